@@ -1,0 +1,35 @@
+// counter --listen HOST:PORT
+//
+// Sells prepaid electricity over a line-based protocol. README.md has the commands and settings.
+import cli
+import net
+import system
+import tasks
+import server/listener
+import server/saved_state
+import ./state { database }
+import ./talk
+
+data Options is cli.Cli {
+  listen: net.Address,  // where vendors connect
+}
+
+fn run_listener(address: net.Address) {
+  has_listened = listener.serve(
+    address.host,
+    address.port,
+    talk.options,
+    port => Console.line("listening on {address.line_with_port(port)}"),
+    connection => talk.handle_connection(edit connection),
+    talk.send_goodbye,
+  )
+  if not has_listened { tasks.quit(1) }
+}
+
+fn main() {
+  system.private_file_modes()  // The saved data includes vouchers.
+  options = cli.read<Options>("counter")
+  with saved_state.Store = database.open() {
+    database.upkeep().run(() => run_listener(options.listen))
+  }
+}

@@ -1,0 +1,25 @@
+// The saved data, and the changes that can be made to it.
+import time
+import server/saved_state
+import server/store
+import ./meter { Meter, MeterNumber }
+import ./refusal { Refusal }
+
+pub type State { meters: store.Table<MeterNumber, Meter> = store.Table() }
+
+pub State is store.Tables
+
+pub const database = saved_state.Database<State>.new()
+
+pub State is saved_state.Stored {
+  fn rules(_before: State, _after: State, edit _tx: saved_state.Tx) {}
+}
+
+pub fn State.meter(self, number: MeterNumber) -> Meter {
+  @meters.get(number) else fail Refusal.unregistered
+}
+
+pub fn State.register(edit self, number: MeterNumber, today: time.Date) {
+  if @meters.has(number) { fail Refusal.registered }
+  @meters.insert(number, Meter(today))
+}
