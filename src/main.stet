@@ -5,6 +5,7 @@ import cli
 import net
 import system
 import tasks
+import server/config
 import server/listener
 import server/saved_state
 import ./state { database }
@@ -14,13 +15,13 @@ data Options is cli.Cli {
   listen: net.Address,  // where vendors connect
 }
 
-fn run_listener(address: net.Address) {
+fn run_listener(address: net.Address, callers: talk.Callers) {
   has_listened = listener.serve(
     address.host,
     address.port,
     talk.options,
     port => Console.line("listening on {address.line_with_port(port)}"),
-    connection => talk.handle_connection(edit connection),
+    connection => talk.handle_connection(edit connection, callers),
     talk.send_goodbye,
   )
   if not has_listened { tasks.quit(1) }
@@ -29,7 +30,12 @@ fn run_listener(address: net.Address) {
 fn main() {
   system.private_file_modes()  // The saved data includes vouchers.
   options = cli.read<Options>("counter")
+  callers = talk.Callers {
+    vendors: config.tokens_from_env("VENDORS"),
+    suppliers: config.tokens_from_env("SUPPLIERS"),
+  }
+
   with saved_state.Store = database.open() {
-    database.upkeep().run(() => run_listener(options.listen))
+    database.upkeep().run(() => run_listener(options.listen, callers))
   }
 }

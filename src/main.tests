@@ -5,8 +5,19 @@ with scenarios
 
 const home = "04123456789"
 
+fn token(name: Str) -> Text { "{name}-0123456789abcdef" }
+
 fn with_server(scenario: fn()) {
-  scenarios.run(main, settings: ["--listen", "127.0.0.1:8090"], scenario)
+  scenarios.run(
+    main,
+    settings: [
+      "--listen",
+      "127.0.0.1:8090",
+      "VENDORS=spaza:{token("spaza")},garage:{token("garage")}",
+      "SUPPLIERS=office:{token("office")}",
+    ],
+    scenario,
+  )
 }
 
 // Sends a request on the named connection, which stays open. Returns the reply, which is empty if
@@ -26,8 +37,17 @@ fn outcome(connection: Str, request: Str) -> Text {
   }
 }
 
+// Opens a connection such as "spaza" or "spaza again", whose first word is the caller's name.
+// Returns the reply to signing in.
+fn connect(connection: Str) -> Text {
+  (name, _) = connection.cut(' ')
+  expect write_bytes(connection, "", 10s).bytes().starts_with("OK Prepaid")
+  send(connection, "{if name == "office" { "SUPPLIER" } else { "VENDOR" }} {token(name)}")
+}
+
 test "a meter is registered once, and survives a power failure" {
   with_server(() => {
+    expect connect("office") == "OK Signed in as office."
     expect outcome("office", "METER {home}") == "unregistered"
     expect outcome("office", "REGISTER 123") == "bad_meter"
     expect outcome("office", "REGISTER") == "arguments"
@@ -35,16 +55,42 @@ test "a meter is registered once, and survives a power failure" {
 
     power_loss()
     start([])
-    expect outcome("later", "REGISTER {home}") == "registered"
-    expect outcome("later", "METER {home}") == "OK"
+    _ = connect("office again")
+    expect outcome("office again", "REGISTER {home}") == "registered"
+    expect outcome("office again", "METER {home}") == "OK"
   })
 }
 
-test "a line that isn't a command closes the connection, and the lines after it aren't run" {
+test "a bad sign-in closes the connection, and the lines after it aren't run" {
   with_server(() => {
-    reply = write_bytes("stranger", "HELLO\nREGISTER {home}\n", 1s)
-    expect reply.bytes() == "ERR unknown There's no such command.\n"
-    expect reply.is_closed()
+    for (first_line, word) in [
+      ("HELLO", "sign_in"),
+      ("REGISTER {home}", "sign_in"),
+      ("SUPPLIER guess", "bad_token"),
+      ("SUPPLIER {token("spaza")}", "bad_token"),
+      ("VENDOR {token("office")}", "bad_token"),
+      ("x".repeat(2_000), "too_long"),
+    ] {
+      reply = write_bytes("stranger", "{first_line}\nREGISTER {home}\n", 1s)
+      expect reply.bytes().utf8_lossy().lines()[1..].map(line => Text(line.words().list()[1]))
+        == [word]
+      expect reply.is_closed()
+    }
+
+    _ = connect("office")
     expect outcome("office", "METER {home}") == "unregistered"
+  })
+}
+
+test "a vendor can't use the supplier's commands, and a typing mistake keeps the connection" {
+  with_server(() => {
+    _ = connect("spaza")
+    expect outcome("spaza", "REGISTER {home}") == "forbidden"
+    expect outcome("spaza", "METRE {home}") == "unknown"
+    expect outcome("spaza", "METER {home}") == "unregistered"
+
+    help = send("spaza", "help")
+    expect help.contains("USAGE METER") and not help.contains("REGISTER")
+    expect write_bytes("spaza", "QUIT\r\n", 1s).is_closed()
   })
 }

@@ -1,8 +1,13 @@
 // Why a request was refused. The client gets "ERR", the case's name and its advice. A request
 // that's refused saves nothing.
 pub table Refusal | advice: Str {
-  unknown         | "There's no such command."
-  arguments       | "That command takes other arguments."
+  sign_in         | "Begin with VENDOR or SUPPLIER, and your token."
+  bad_token       | "That token isn't known."
+  busy            | "Try again later."
+  too_long        | "That line is too long."
+  forbidden       | "That command isn't for you. HELP lists yours."
+  unknown         | "There's no such command. HELP lists them."
+  arguments       | "That command takes other arguments. HELP lists them."
   bad_meter       | "A meter number has 11 or 13 digits."
   unregistered    | "No meter has that number."
   registered      | "That meter is already registered."

@@ -1,67 +1,80 @@
-// Handles one connection. A change gets its reply only once it's safely on disk.
+// Handles one connection: it signs the caller in, and then reads each line and sends its reply.
 import error
 import net
-import time
+import server/auth_throttle
+import server/config
 import server/listener
-import server/rules
-import ./meter { local_date }
+import ./dialogue { Session }
 import ./protocol
 import ./refusal { Refusal }
-import ./state { database, State }
 
 const max_line_size = 1_024
 
 pub const options: listener.Options = listener.Options {
-  idle_timeout: 15m,
+  idle_timeout: 15m,  // A vendor may wait a while between customers.
   request_read_timeout: 30s,
   shutdown_timeout: 4s,
   files_per_connection: 0,
 }
 
-pub fn handle_connection(edit connection: listener.Connection) {
-  loop {
-    connection.mark_idle()  // A shutdown doesn't wait for a connection that is between requests.
-    line = connection.read_line(max_line_size)
-    reply = respond(line) catch e {
-      match e {
-        Refusal(reason) => {
-          refusal = "ERR {reason.name} {reason.advice}"
+pub data Callers { vendors: config.Tokens, suppliers: config.Tokens }
 
-          // The client may be speaking another protocol, so its later lines mustn't be run.
-          if reason is :unknown { return connection.send("{refusal}\n") }
-          refusal
-        }
-        error.Error(failure) => {
-          Log.line("the store failed: {failure}")
-          return connection.send("ERR down That may not have been saved. Reconnect to find out.\n")
-        }
+pub fn handle_connection(edit connection: listener.Connection, callers: Callers) {
+  converse(edit connection, callers) catch e {
+    match e {
+      listener.EndReason(reason) => fail reason
+      Refusal(reason) => connection.send("{refusal_line(reason)}\n")
+      error.Error(failure) => {
+        Log.line("the store failed: {failure}")
+        connection.send("ERR down That may or may not have been saved. Reconnect to find out.\n")
       }
     }
-
-    connection.send("{reply}\n")
   }
 }
+
+// A refused sign-in ends the connection, since the client may be speaking another protocol.
+fn converse(edit connection: listener.Connection, callers: Callers) {
+  connection.send("OK Prepaid electricity counter. Sign in with VENDOR and your token.\n")
+  session = sign_in(edit connection, callers)
+  connection.send("{session.welcome()}\n")
+
+  loop {
+    request = protocol.parse(next_line(edit connection), session.role) catch Refusal(reason) {
+      connection.send("{refusal_line(reason)}\n")
+      continue
+    }
+
+    reply = session.respond(request) catch Refusal(reason) { refusal_line(reason) }
+    connection.send("{reply}\n")
+    if request is :quit { return }
+  }
+}
+
+fn sign_in(edit connection: listener.Connection, callers: Callers) -> Session {
+  (role, token) = protocol.parse_sign_in(next_line(edit connection)) else fail Refusal.sign_in
+  tokens = match role {
+    :vendor => callers.vendors
+    :supplier => callers.suppliers
+  }
+
+  match auth_throttle.verify_token_text(connection.socket, token, tokens) {
+    :valid(name) => Session(role, name)
+    :invalid => fail Refusal.bad_token
+    :try_later => fail Refusal.busy
+  }
+}
+
+fn next_line(edit connection: listener.Connection) -> List<u8> {
+  connection.mark_idle()  // A shutdown doesn't wait for a connection that is between requests.
+  connection.read_line(max_line_size)
+}
+
+fn refusal_line(reason: Refusal) -> Text { "ERR {reason.name} {reason.advice}" }
 
 pub fn send_goodbye(socket: net.Conn, reason: listener.EndReason) {
   match reason {
-    :full => _ = Net.write(socket, "ERR busy Try again later.\n")
-    :too_long => _ = Net.write(socket, "ERR too_long That line is too long.\n")
+    :full => _ = Net.write(socket, "{refusal_line(:busy)}\n")
+    :too_long => _ = Net.write(socket, "{refusal_line(:too_long)}\n")
     :draining | :idle | :stopped(_) | :closed | :aborted => {}
   }
-}
-
-fn respond(line: [u8]) -> Text {
-  match protocol.parse(line) {
-    :register(number) => {
-      change((state, today) => state.register(number, today))
-      "OK Registered."
-    }
-    :meter(number) => "OK Registered on {database.state().meter(number).day}."
-  }
-}
-
-// Runs `apply` on a draft of the State, and waits until its edits are on disk. If it fails, they're
-// discarded.
-fn change<T: Copy + Owned>(apply: pure fn(edit State, time.Date) -> T fails Refusal) -> T {
-  database.change(rules.no_caller(), (state, tx) => apply(edit state, local_date(tx.now)))
 }
