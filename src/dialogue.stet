@@ -5,6 +5,7 @@ import server/rules
 import ./meter { local_date }
 import ./protocol { Request, Role, SupplierCommand }
 import ./refusal { Refusal }
+import ./replies
 import ./state { database, State }
 
 // What the server remembers about one connection.
@@ -21,13 +22,15 @@ pub fn Session.respond(self, request: Request) -> Text {
       "OK Saved."
     }
     :meter(number) => "OK Registered on {database.state().meter(number).day}."
-    :help => protocol.usages(@role).map(usage => "USAGE {usage}\n").join("") + "OK"
+    :prices => replies.prices(database.state().prices())
+    :help => replies.help(protocol.usages(@role))
     :quit => "OK Goodbye."
   }
 }
 
 fn run_supplier_command(edit state: State, command: SupplierCommand, today: time.Date) {
   match command {
+    :tariff(tariff) => state.set_tariff(tariff)
     :register(number) => state.register(number, today)
   }
 }

@@ -94,3 +94,18 @@ test "a vendor can't use the supplier's commands, and a typing mistake keeps the
     expect write_bytes("spaza", "QUIT\r\n", 1s).is_closed()
   })
 }
+
+test "the supplier sets the prices, and a vendor can list them" {
+  with_server(() => {
+    for name in ["office", "spaza"] { _ = connect(name) }
+    expect outcome("spaza", "PRICES") == "no_tariff"
+    expect outcome("spaza", "TARIFF 0.01") == "forbidden"
+    expect outcome("office", "TARIFF 50@2 350@2.5 3.3333") == "OK"
+    expect send("spaza", "PRICES") == """
+      PRICE R2.0000 a kWh from 0.0 to 50.0 kWh in a month
+      PRICE R2.5000 a kWh from 50.0 to 350.0 kWh in a month
+      PRICE R3.3333 a kWh from 350.0 kWh in a month
+      OK
+      """
+  })
+}

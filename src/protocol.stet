@@ -1,16 +1,20 @@
 // Parses a line into a request. README.md lists the commands.
+import ./amounts { Kwh, Price, RandPerKwh, StepLimit }
 import ./meter { MeterNumber }
 import ./refusal { Refusal }
+import ./tariff { Step, Tariff }
 
 pub type Role = vendor | supplier
 
-pub type Request = supplier(SupplierCommand) | meter(MeterNumber) | help | quit
+pub type Request = supplier(SupplierCommand) | meter(MeterNumber) | prices | help | quit
 
-pub type SupplierCommand = register(MeterNumber)
+pub type SupplierCommand = tariff(Tariff) | register(MeterNumber)
 
 // `role` is who may use the command, and none means anyone who has signed in.
 table Verb | role: Role? | usage: Str {
   meter    | none        | "METER number"
+  prices   | none        | "PRICES"
+  tariff   | :supplier   | "TARIFF [kWh@price ...] price"
   register | :supplier   | "REGISTER meter"
   help     | none        | "HELP"
   quit     | none        | "QUIT"
@@ -36,6 +40,8 @@ pub fn parse(line: [u8], role: Role) -> Request {
 
   match (verb, words[1..]) {
     (:meter, [number]) => :meter(parse_meter(number))
+    (:prices, []) => :prices
+    (:tariff, steps) => :supplier(:tariff(parse_tariff(steps) else fail Refusal.bad_tariff))
     (:register, [number]) => :supplier(:register(parse_meter(number)))
     (:help, []) => :help
     (:quit, []) => :quit
@@ -44,3 +50,23 @@ pub fn parse(line: [u8], role: Role) -> Request {
 }
 
 fn parse_meter(word: Str) -> MeterNumber { MeterNumber.of(word) else fail Refusal.bad_meter }
+
+// Reads words such as `50@2.10 350@2.65 3.80`.
+fn parse_tariff(words: [Str]) -> Tariff? {
+  top_price = try parse_price(try words.last())
+  var steps = List<Step>()
+  for word in words[..words.size - 1] {
+    (limit, price) = word.cut('@')
+    up_to = try StepLimit.of(try parse_decimal<Kwh>(limit))
+    steps.push(Step { up_to, price: try parse_price(try price) })
+  }
+
+  Tariff.of(steps, top_price)
+}
+
+fn parse_price(word: Str) -> Price? { Price.of(try parse_decimal<RandPerKwh>(word)) }
+
+// Signs and exponents are refused, since at a till they can only be typing mistakes.
+fn parse_decimal<D: Decimal>(word: Str) -> D? {
+  if word.bytes.all(c => c is '0'..='9' | '.') { D.read(word) } else { none }
+}

@@ -11,4 +11,6 @@ pub table Refusal | advice: Str {
   bad_meter       | "A meter number has 11 or 13 digits."
   unregistered    | "No meter has that number."
   registered      | "That meter is already registered."
+  bad_tariff      | "Give up to ten rising steps, such as 50@2.10 350@2.65 3.80."
+  no_tariff       | "The supplier hasn't set its prices yet."
 }
