@@ -1,18 +1,52 @@
-// One meter's account with the supplier.
-import time
+// One meter's account with the supplier, and how a payment is divided up.
+import time { Date, YearMonth }
 import server/store
+import ./amounts { Energy, Payment }
+import ./tariff { Purchase, Tariff }
 
 pub type MeterNumber = Text where is_meter_number(it)
 
 fn is_meter_number(text: Str) -> Bool { text.size is 11 | 13 and text.bytes.all(c => c.is_digit()) }
 
 pub type Meter {
-  pub readonly day: time.Date,  // The account is up to date as of this day.
+  pub readonly day: Date,           // The account is up to date as of this day.
+  pub readonly bought: Energy = 0,  // What was paid for in that day's month.
 }
 
 pub Meter is store.Row
 
-pub fn Meter.new(today: time.Date) -> Meter { Meter { day: today } }
+// Where a payment goes. It's shown first as a quote, and then as a receipt.
+pub data Bill {
+  month: YearMonth,
+  paid: Payment,
+  purchase: Purchase,
+  change: Payment,
+  bought_before: Energy,
+}
+
+pub fn Meter.new(today: Date) -> Meter { Meter { day: today } }
 
 // South Africa is two hours ahead of UTC all year.
-pub fn local_date(now: Moment) -> time.Date { time.date(now + 2h) }
+pub fn local_date(now: Moment) -> Date { time.date(now + 2h) }
+
+// Brings the account up to date. It never goes back, so setting the clock back can't start a month
+// over again.
+pub fn Meter.advance_to(edit self, today: Date) {
+  if today <= @day { return }
+  if today.year_month() != @day.year_month() { @bought = 0 }
+  @day = today
+}
+
+// To get a quote, pay on a copy of the meter.
+pub fn Meter.pay(edit self, tariff: Tariff, today: Date, paid: Payment) -> Bill {
+  // **Every cent** is in exactly one part.
+  claim result.paid == paid
+  claim paid.units == result.purchase.lines.sum(line => line.cost.units) + result.change.units
+
+  @advance_to(today)
+  bought_before = @bought
+  purchase = tariff.buy(bought_before, paid)
+  @bought += purchase.energy
+
+  Bill { month: @day.year_month(), paid, change: paid - purchase.cost, purchase, bought_before }
+}

@@ -1,0 +1,37 @@
+import ./tariff { Step }
+
+fn sample() -> Tariff {
+  Tariff { steps: [Step { up_to: 50, price: 2 }], top_price: 4 }
+}
+
+fn date(text: Str) -> Date { Date.parse(text) else panic("that's a date") }
+
+fn new_meter() -> Meter { Meter(date("2027-01-01")) }
+
+fn Meter.pay_on(edit self, day: Str, paid: Payment) -> Bill { @pay(sample(), date(day), paid) }
+
+test "the same money buys less late in the month, and the steps start again in the next" {
+  var meter = new_meter()
+  expect meter.pay_on("2027-01-01", 100).purchase.energy == 50
+  expect meter.pay_on("2027-01-31", 100).purchase.energy == 25
+  expect meter.pay_on("2027-02-01", 100).purchase.energy == 50
+  expect meter.pay_on("2028-02-01", 100).purchase.energy == 50
+}
+
+test "setting the clock back doesn't start the steps again" {
+  var meter = new_meter()
+  _ = meter.pay_on("2027-02-01", 100)
+  expect meter.pay_on("2027-01-31", 100).purchase.energy == 25
+  expect meter.pay_on("2027-02-01", 100).purchase.energy == 25
+}
+
+test "cents that can't buy a tenth of a kWh are change" {
+  var meter = new_meter()
+  expect meter.pay_on("2027-01-01", 10.19).change == 0.19
+}
+
+test "a day begins at midnight in South Africa" {
+  midnight = date("2027-01-31").start_of_day() + 22h
+  expect local_date(midnight - 1ms) == date("2027-01-31")
+  expect local_date(midnight) == date("2027-02-01")
+}
