@@ -37,6 +37,7 @@ pub fn Tariff.buy(self, bought: Energy, money: Payment) -> Purchase {
 }
 
 fn buy_from(steps: [Step], top_price: Price, bought: Energy, money: Payment) -> Purchase {
+  claim terminates
   claim is_best_buy(steps, top_price, bought, money, result)
 
   step = steps.first() else return buy_at(top_price, affordable(top_price, money))
