@@ -2,30 +2,65 @@
 // safely on disk.
 import time
 import server/rules
-import ./meter { local_date }
+import ./meter { local_date, MeterNumber }
 import ./protocol { Request, Role, SupplierCommand }
 import ./refusal { Refusal }
 import ./replies
 import ./state { database, State }
 
 // What the server remembers about one connection.
-pub type Session { pub readonly role: Role, name: Text }
+pub type Session { pub readonly role: Role, name: Text, selected: MeterNumber? = none }
 
 pub fn Session.new(role: Role, name: Str) -> Session { Session { role, name } }
 
-pub fn Session.welcome(self) -> Text { "OK Signed in as {@name}." }
+pub fn Session.welcome(self) -> Text {
+  match @role {
+    :vendor => "HELLO {@name}\n{@status()}"
+    :supplier => "HELLO {@name}\nOK"
+  }
+}
 
-pub fn Session.respond(self, request: Request) -> Text {
+pub fn Session.respond(edit self, request: Request) -> Text {
   match request {
     :supplier(command) => {
       change((state, today) => run_supplier_command(edit state, command, today))
       "OK Saved."
     }
-    :meter(number) => "OK Registered on {database.state().meter(number).day}."
+    :meter(number) => @select(number)
+    :amount(paid) => {
+      @check_no_unfinished_sale()
+      number = @selected else fail Refusal.no_meter
+      quote = change((state, today) => state.quote(@name, number, paid, today))
+      @selected = none  // The next customer's money mustn't go to this meter.
+      replies.quote(quote)
+    }
+    :cancel(number) => {
+      change((state, _) => state.cancel(@name, number))
+      "OK Sale {number} is canceled. Hand back any money."
+    }
+    :status => @status()
     :prices => replies.prices(database.state().prices())
     :help => replies.help(protocol.usages(@role))
     :quit => "OK Goodbye."
   }
+}
+
+fn Session.status(self) -> Text { replies.status(database.state().unfinished_sale(@name)) }
+
+fn Session.check_no_unfinished_sale(self) {
+  if @role is :vendor and database.state().unfinished_sale(@name) is not none {
+    fail Refusal.unfinished
+  }
+}
+
+fn Session.select(edit self, given: MeterNumber?) -> Text {
+  @selected = none
+  @check_no_unfinished_sale()
+  number = given else fail Refusal.bad_meter
+  var meter = database.state().meter(number)
+  meter.advance_to(local_date(Clock.now()))
+  @selected = number
+  replies.meter(number, meter)
 }
 
 fn run_supplier_command(edit state: State, command: SupplierCommand, today: time.Date) {

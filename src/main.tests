@@ -1,5 +1,6 @@
 // These tests run the real main on a simulated network, disk and clock.
-import server/scenarios { power_loss, start, write_bytes }
+import time
+import server/scenarios { close, move_clock, power_loss, start, write_bytes }
 
 with scenarios
 
@@ -45,9 +46,27 @@ fn connect(connection: Str) -> Text {
   send(connection, "{if name == "office" { "SUPPLIER" } else { "VENDOR" }} {token(name)}")
 }
 
+// Starts on 9 January 2027, with prices set, `home` registered and everyone signed in.
+fn with_shop(scenario: fn()) {
+  with_server(() => {
+    move_clock(time.Date { year: 2027, month: 1, day: 9 }.start_of_day() - Clock.now())
+    for name in ["office", "spaza", "garage"] { _ = connect(name) }
+    for request in ["TARIFF 50@2 350@2.5 3.3333", "REGISTER {home}"] {
+      expect outcome("office", request) == "OK"
+    }
+
+    scenario()
+  })
+}
+
+fn quote(connection: Str, rands: Str) -> Text {
+  expect outcome(connection, "METER {home}") == "OK"
+  send(connection, "AMOUNT {rands}")
+}
+
 test "a meter is registered once, and survives a power failure" {
   with_server(() => {
-    expect connect("office") == "OK Signed in as office."
+    expect connect("office") == "HELLO office\nOK"
     expect outcome("office", "METER {home}") == "unregistered"
     expect outcome("office", "REGISTER 123") == "bad_meter"
     expect outcome("office", "REGISTER") == "arguments"
@@ -107,5 +126,59 @@ test "the supplier sets the prices, and a vendor can list them" {
       PRICE R3.3333 a kWh from 350.0 kWh in a month
       OK
       """
+  })
+}
+
+// ## Quotes
+
+test "a quote is itemized, and canceling it leaves the meter as it was" {
+  with_shop(() => {
+    expect quote("spaza", "150.10") == """
+      QUOTE 1 for meter 04123456789
+      PAID       R150.10
+      ENERGY     R100.00  50.0 kWh at R2.0000
+      ENERGY      R50.00  20.0 kWh at R2.5000
+      CHANGE       R0.10  to hand back
+      UNITS 70.0 kWh
+      OK CONFIRM 1 or CANCEL 1
+      """
+    expect outcome("spaza", "CANCEL 2") == "no_sale"
+    expect outcome("spaza", "CANCEL 1") == "OK"
+    expect send("spaza", "METER {home}").contains("BOUGHT 0.0 kWh so far in 2027-01")
+
+    expect quote("spaza", "0.19").starts_with("ERR too_little")
+    expect send("spaza", "AMOUNT 0.20").starts_with("QUOTE 2")
+    expect outcome("spaza", "CANCEL 1") == "OK"
+    expect send("spaza", "STATUS").starts_with("UNFINISHED 2")
+  })
+}
+
+test "money never goes to a meter that was selected for someone else" {
+  with_shop(() => {
+    for mistake in ["METER 99999999999", "METER 123", "METER 0412 3456 789", "METER"] {
+      expect outcome("spaza", "METER {home}") == "OK"
+      expect send("spaza", mistake).starts_with("ERR")
+      expect outcome("spaza", "AMOUNT 50") == "no_meter"
+    }
+
+    _ = quote("spaza", "50")
+    expect outcome("spaza", "CANCEL 1") == "OK"
+    expect outcome("spaza", "AMOUNT 50") == "no_meter"
+  })
+}
+
+test "after a dropped connection, the vendor has to resolve the quote first" {
+  with_shop(() => {
+    offer = quote("spaza", "50")
+    close("spaza")
+
+    expect connect("spaza") == "HELLO spaza\nUNFINISHED 1 has not been confirmed\n{offer}"
+    for request in ["METER {home}", "AMOUNT 20"] {
+      expect outcome("spaza", request) == "unfinished"
+    }
+
+    expect quote("garage", "20").starts_with("QUOTE 1")
+    expect outcome("spaza", "CANCEL 1") == "OK"
+    expect quote("spaza", "20").starts_with("QUOTE 2")
   })
 }

@@ -24,6 +24,8 @@ pub data Bill {
   bought_before: Energy,
 }
 
+pub fn Bill.is_empty(self) -> Bool { @change == @paid }
+
 pub fn Meter.new(today: Date) -> Meter { Meter { day: today } }
 
 // South Africa is two hours ahead of UTC all year.

@@ -1,18 +1,30 @@
 // Parses a line into a request. README.md lists the commands.
-import ./amounts { Kwh, Price, RandPerKwh, StepLimit }
+import ./amounts { Kwh, Payment, Price, Rand, RandPerKwh, StepLimit }
 import ./meter { MeterNumber }
 import ./refusal { Refusal }
+import ./sale { SaleNumber }
 import ./tariff { Step, Tariff }
 
 pub type Role = vendor | supplier
 
-pub type Request = supplier(SupplierCommand) | meter(MeterNumber) | prices | help | quit
+pub type Request =
+  | supplier(SupplierCommand)
+  | meter(MeterNumber?)  // Even a malformed number has to clear the meter that was selected.
+  | amount(Payment)
+  | cancel(SaleNumber)
+  | status
+  | prices
+  | help
+  | quit
 
 pub type SupplierCommand = tariff(Tariff) | register(MeterNumber)
 
 // `role` is who may use the command, and none means anyone who has signed in.
 table Verb | role: Role? | usage: Str {
   meter    | none        | "METER number"
+  amount   | :vendor     | "AMOUNT rands"
+  cancel   | :vendor     | "CANCEL sale"
+  status   | :vendor     | "STATUS"
   prices   | none        | "PRICES"
   tariff   | :supplier   | "TARIFF [kWh@price ...] price"
   register | :supplier   | "REGISTER meter"
@@ -39,7 +51,11 @@ pub fn parse(line: [u8], role: Role) -> Request {
   if not verb.is_for(role) { fail Refusal.forbidden }
 
   match (verb, words[1..]) {
-    (:meter, [number]) => :meter(parse_meter(number))
+    (:meter, [number]) => :meter(MeterNumber.of(number))
+    (:meter, _) => :meter(none)
+    (:amount, [rands]) => :amount(parse_payment(rands))
+    (:cancel, [number]) => :cancel(parse_sale(number))
+    (:status, []) => :status
     (:prices, []) => :prices
     (:tariff, steps) => :supplier(:tariff(parse_tariff(steps) else fail Refusal.bad_tariff))
     (:register, [number]) => :supplier(:register(parse_meter(number)))
@@ -50,6 +66,16 @@ pub fn parse(line: [u8], role: Role) -> Request {
 }
 
 fn parse_meter(word: Str) -> MeterNumber { MeterNumber.of(word) else fail Refusal.bad_meter }
+
+fn parse_sale(word: Str) -> SaleNumber {
+  number = word.parse_digits(10) else fail Refusal.no_sale
+  SaleNumber.of(number) else fail Refusal.no_sale
+}
+
+fn parse_payment(word: Str) -> Payment {
+  rands = parse_decimal<Rand>(word) else fail Refusal.bad_amount
+  Payment.of(rands) else fail Refusal.bad_amount
+}
 
 // Reads words such as `50@2.10 350@2.65 3.80`.
 fn parse_tariff(words: [Str]) -> Tariff? {

@@ -14,3 +14,11 @@ test "whatever a vendor sends, it's never a supplier's command" (verb: Verb, res
   request = parse(concat([verb.name, " ", rest]), :vendor) catch _ { return }
   expect request is not :supplier(_)
 }
+
+test "an amount is in rands and whole cents, and has a limit" {
+  expect parse("AMOUNT 49.9", :vendor) == :amount(49.90)
+  expect parse("AMOUNT 100000", :vendor) == :amount(100_000)
+
+  amount = each("-5", "+5", "1e3", "1.005", "1,50", "100000.01", ".", "99999999999999999999")
+  expect parse("AMOUNT {amount}", :vendor) fails :bad_amount
+}

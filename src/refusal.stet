@@ -13,4 +13,9 @@ pub table Refusal | advice: Str {
   registered      | "That meter is already registered."
   bad_tariff      | "Give up to ten rising steps, such as 50@2.10 350@2.65 3.80."
   no_tariff       | "The supplier hasn't set its prices yet."
+  bad_amount      | "Give rands and cents, such as 50 or 49.90, up to 100000."
+  no_meter        | "Select a METER first."
+  too_little      | "That's too little to buy or pay anything."
+  unfinished      | "Resolve your unfinished sale first. STATUS shows it."
+  no_sale         | "You have no sale with that number."
 }

@@ -35,7 +35,7 @@ pub fn handle_connection(edit connection: listener.Connection, callers: Callers)
 // A refused sign-in ends the connection, since the client may be speaking another protocol.
 fn converse(edit connection: listener.Connection, callers: Callers) {
   connection.send("OK Prepaid electricity counter. Sign in with VENDOR and your token.\n")
-  session = sign_in(edit connection, callers)
+  var session = sign_in(edit connection, callers)
   connection.send("{session.welcome()}\n")
 
   loop {

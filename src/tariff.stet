@@ -41,6 +41,8 @@ fn buy_from(steps: [Step], top_price: Price, bought: Energy, money: Payment) -> 
   claim is_best_buy(steps, top_price, bought, money, result)
 
   step = steps.first() else return buy_at(top_price, affordable(top_price, money))
+
+  // allow(deep-input): a tariff has at most `max_steps` prices.
   if bought >= step.up_to { return buy_from(steps[1..], top_price, bought, money) }
 
   room = step.up_to - bought
