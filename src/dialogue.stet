@@ -6,6 +6,7 @@ import ./meter { local_date, MeterNumber }
 import ./protocol { Request, Role, SupplierCommand }
 import ./refusal { Refusal }
 import ./replies
+import ./sale
 import ./state { database, State }
 
 // What the server remembers about one connection.
@@ -23,16 +24,24 @@ pub fn Session.welcome(self) -> Text {
 pub fn Session.respond(edit self, request: Request) -> Text {
   match request {
     :supplier(command) => {
-      change((state, today) => run_supplier_command(edit state, command, today))
+      change((state, now) => run_supplier_command(edit state, command, local_date(now)))
       "OK Saved."
     }
     :meter(number) => @select(number)
     :amount(paid) => {
       @check_no_unfinished_sale()
       number = @selected else fail Refusal.no_meter
-      quote = change((state, today) => state.quote(@name, number, paid, today))
+      quote = change((state, now) => state.quote(@name, number, paid, local_date(now)))
       @selected = none  // The next customer's money mustn't go to this meter.
       replies.quote(quote)
+    }
+    :confirm(number) => {
+      voucher = sale.random_voucher()
+      replies.receipt(change((state, now) => state.confirm(@name, number, now, voucher)))
+    }
+    :done(number) => {
+      change((state, _) => state.finish(@name, number))
+      "OK Sale {number} is finished."
     }
     :cancel(number) => {
       change((state, _) => state.cancel(@name, number))
@@ -72,6 +81,6 @@ fn run_supplier_command(edit state: State, command: SupplierCommand, today: time
 
 // Runs `apply` on a draft of the State, and waits until its edits are on disk. If it fails, they're
 // discarded.
-fn change<T: Copy + Owned>(apply: pure fn(edit State, time.Date) -> T fails Refusal) -> T {
-  database.change(rules.no_caller(), (state, tx) => apply(edit state, local_date(tx.now)))
+fn change<T: Copy + Owned>(apply: fn(edit State, Moment) -> T fails Refusal) -> T {
+  database.change(rules.no_caller(), (state, tx) => apply(edit state, tx.now))
 }

@@ -8,6 +8,7 @@ import tasks
 import server/config
 import server/listener
 import server/saved_state
+import server/saved_state_disk
 import ./state { database }
 import ./talk
 
@@ -35,7 +36,7 @@ fn main() {
     suppliers: config.tokens_from_env("SUPPLIERS"),
   }
 
-  with saved_state.Store = database.open() {
+  with saved_state.Store = saved_state_disk.open(database) {
     database.upkeep().run(() => run_listener(options.listen, callers))
   }
 }

@@ -182,3 +182,69 @@ test "after a dropped connection, the vendor has to resolve the quote first" {
     expect quote("spaza", "20").starts_with("QUOTE 2")
   })
 }
+
+// ## Confirming
+
+// Returns the rest of the first line that begins with the keyword.
+fn field(reply: Str, keyword: Str) -> Text {
+  line = reply.lines().first_where(it => it.starts_with("{keyword} ")) else return ""
+  line.trim_prefix(keyword).trim()
+}
+
+fn bought(connection: Str) -> Text { field(send(connection, "METER {home}"), "BOUGHT").cut(' ').0 }
+
+test "confirming issues a voucher, and repeating it returns the same one, however much later" {
+  with_shop(() => {
+    expect not quote("spaza", "100").contains("VOUCHER")
+    expect outcome("spaza", "DONE 1") == "unconfirmed"
+    receipt = send("spaza", "CONFIRM 1")
+    voucher = field(receipt, "VOUCHER")
+    expect voucher.words().map(group => group.size) == [4, 4, 4, 4, 4]
+    expect receipt == """
+      RECEIPT 1 for meter 04123456789 on 2027-01-09 02:00
+      PAID       R100.00
+      ENERGY     R100.00  50.0 kWh at R2.0000
+      UNITS 50.0 kWh
+      VOUCHER {voucher}
+      OK Hand over the receipt, and then send DONE 1
+      """
+    expect send("spaza", "CONFIRM 1") == receipt
+    expect outcome("spaza", "CANCEL 1") == "confirmed"
+    expect outcome("garage", "CONFIRM 1") == "no_sale"
+    expect outcome("spaza", "DONE 1") == "OK"
+
+    expect field(quote("spaza", "100"), "UNITS") == "40.0 kWh"
+    expect field(send("spaza", "CONFIRM 2"), "VOUCHER") != voucher
+    move_clock(24h * 400)
+    expect send("spaza", "CONFIRM 1") == receipt
+  })
+}
+
+test "a receipt that may not have arrived is shown again, even after a power failure" {
+  with_shop(() => {
+    _ = quote("spaza", "100")
+    receipt = send("spaza", "CONFIRM 1")
+    power_loss()
+    start([])
+
+    expect connect("spaza again") == "HELLO spaza\nUNFINISHED 1 has been confirmed\n{receipt}"
+    expect outcome("spaza again", "METER {home}") == "unfinished"
+    expect outcome("spaza again", "DONE 1") == "OK"
+    expect bought("spaza again") == "50.0"
+  })
+}
+
+test "a quote that's canceled or no longer right can't be confirmed" {
+  with_shop(() => {
+    _ = quote("spaza", "100")
+    expect outcome("office", "TARIFF 2.1") == "OK"
+    expect outcome("spaza", "CONFIRM 1") == "stale"
+    expect outcome("spaza", "CANCEL 1") == "OK"
+    for request in ["CONFIRM 1", "DONE 1"] { expect outcome("spaza", request) == "canceled" }
+
+    _ = quote("spaza", "100")
+    move_clock(24h * 23)
+    expect outcome("spaza", "CONFIRM 2") == "stale"
+    expect bought("garage") == "0.0"
+  })
+}

@@ -29,7 +29,11 @@ pub fn Bill.is_empty(self) -> Bool { @change == @paid }
 pub fn Meter.new(today: Date) -> Meter { Meter { day: today } }
 
 // South Africa is two hours ahead of UTC all year.
-pub fn local_date(now: Moment) -> Date { time.date(now + 2h) }
+const utc_offset = 2h
+
+pub fn local_date(now: Moment) -> Date { time.date(now + utc_offset) }
+
+pub fn local_time(now: Moment) -> time.TimeOfDay { time.time_of_day(now + utc_offset) }
 
 // Brings the account up to date. It never goes back, so setting the clock back can't start a month
 // over again.

@@ -11,7 +11,9 @@ pub type Request =
   | supplier(SupplierCommand)
   | meter(MeterNumber?)  // Even a malformed number has to clear the meter that was selected.
   | amount(Payment)
+  | confirm(SaleNumber)
   | cancel(SaleNumber)
+  | done(SaleNumber)
   | status
   | prices
   | help
@@ -23,7 +25,9 @@ pub type SupplierCommand = tariff(Tariff) | register(MeterNumber)
 table Verb | role: Role? | usage: Str {
   meter    | none        | "METER number"
   amount   | :vendor     | "AMOUNT rands"
+  confirm  | :vendor     | "CONFIRM sale"
   cancel   | :vendor     | "CANCEL sale"
+  done     | :vendor     | "DONE sale"
   status   | :vendor     | "STATUS"
   prices   | none        | "PRICES"
   tariff   | :supplier   | "TARIFF [kWh@price ...] price"
@@ -54,7 +58,9 @@ pub fn parse(line: [u8], role: Role) -> Request {
     (:meter, [number]) => :meter(MeterNumber.of(number))
     (:meter, _) => :meter(none)
     (:amount, [rands]) => :amount(parse_payment(rands))
+    (:confirm, [number]) => :confirm(parse_sale(number))
     (:cancel, [number]) => :cancel(parse_sale(number))
+    (:done, [number]) => :done(parse_sale(number))
     (:status, []) => :status
     (:prices, []) => :prices
     (:tariff, steps) => :supplier(:tariff(parse_tariff(steps) else fail Refusal.bad_tariff))

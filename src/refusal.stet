@@ -18,4 +18,8 @@ pub table Refusal | advice: Str {
   too_little      | "That's too little to buy or pay anything."
   unfinished      | "Resolve your unfinished sale first. STATUS shows it."
   no_sale         | "You have no sale with that number."
+  canceled        | "That sale was canceled."
+  stale           | "The meter's account or the prices have changed. CANCEL the sale and quote it again."
+  confirmed       | "That sale has been confirmed, so it can't be canceled."
+  unconfirmed     | "That sale hasn't been confirmed. CONFIRM or CANCEL it."
 }

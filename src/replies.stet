@@ -1,8 +1,8 @@
 // The wording of replies. Each is some lines that begin with a keyword, and then one that begins
 // with OK.
 import ./amounts { Kwh, Payment }
-import ./meter { Bill, Meter, MeterNumber }
-import ./sale { Quote, Sale }
+import ./meter { Bill, local_date, local_time, Meter, MeterNumber }
+import ./sale { Quote, Receipt, Sale }
 import ./tariff { Tariff }
 
 pub fn help(usages: [Text]) -> Text { usages.map(usage => "USAGE {usage}\n").join("") + "OK" }
@@ -25,6 +25,7 @@ pub fn status(unfinished: Sale?) -> Text {
   match unfinished {
     none => "OK Select a METER, and then enter an AMOUNT."
     some(:quoted(open)) => "UNFINISHED {open.number} has not been confirmed\n{quote(open)}"
+    some(:confirmed(sold)) => "UNFINISHED {sold.quote.number} has been confirmed\n{receipt(sold)}"
   }
 }
 
@@ -32,6 +33,18 @@ pub fn quote(offer: Quote) -> Text {
   "QUOTE {offer.number} for meter {offer.meter}\n"
     + items(offer.bill)
     + "OK CONFIRM {offer.number} or CANCEL {offer.number}"
+}
+
+pub fn receipt(sold: Receipt) -> Text {
+  Quote { number, meter: meter_number, bill } = sold.quote
+  clock = local_time(sold.issued)
+  issued = "{local_date(sold.issued)} {clock.hour.zero_pad(2)}:{clock.minute.zero_pad(2)}"
+  groups = List.filled_by(5, i => Text(sold.voucher[4 * i..4 * i + 4]))
+
+  "RECEIPT {number} for meter {meter_number} on {issued}\n"
+    + items(bill)
+    + "VOUCHER {groups.join(" ")}\n"
+    + "OK Hand over the receipt, and then send DONE {number}"
 }
 
 // The amounts in the lines after PAID add up to it.

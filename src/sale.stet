@@ -6,7 +6,25 @@ pub type SaleNumber = Int where it >= 1
 
 pub data Quote { number: SaleNumber, meter: MeterNumber, bill: Bill }
 
-pub type Sale = quoted(Quote)
+pub type Voucher = Text where it.size == 20 and it.bytes.all(c => c.is_digit())
+
+pub data Receipt { quote: Quote, issued: Moment, voucher: Voucher }
+
+// A confirmed sale is still unfinished, since only the vendor knows whether its receipt arrived.
+pub type Sale = quoted(Quote) | confirmed(Receipt)
+
+pub fn Sale.number(self) -> SaleNumber {
+  match self {
+    :quoted(quote) => quote.number
+    :confirmed(receipt) => receipt.quote.number
+  }
+}
 
 // One vendor's counter. It's saved, so an unfinished sale outlives the connection and the server.
 pub data Till { sales_begun: Size = 0, unfinished: Sale? = none }
+
+pub fn Till.open_sale(self, number: SaleNumber) -> Sale? {
+  if @unfinished is some(sale) and sale.number() == number { sale } else { none }
+}
+
+pub fn random_voucher() -> Voucher { List.filled_by(20, _ => "{Random.below(10)}").join("") }

@@ -3,15 +3,16 @@ import time
 import server/saved_state
 import server/store
 import ./amounts { Payment }
-import ./meter { Meter, MeterNumber }
+import ./meter { local_date, Meter, MeterNumber }
 import ./refusal { Refusal }
-import ./sale { Quote, Sale, SaleNumber, Till }
+import ./sale { Quote, Receipt, Sale, SaleNumber, Till, Voucher }
 import ./tariff { Tariff }
 
 pub type State {
   tariff: Tariff? = none,
   meters: store.Table<MeterNumber, Meter> = store.Table(),
   tills: store.Table<Text, Till> = store.Table(),  // by vendor
+  receipts: store.Table<(Text, SaleNumber), Receipt, store.OnDisk> = store.Table(),
 }
 
 pub State is store.Tables
@@ -19,7 +20,11 @@ pub State is store.Tables
 pub const database = saved_state.Database<State>.new()
 
 pub State is saved_state.Stored {
-  fn rules(_before: State, _after: State, edit _tx: saved_state.Tx) {}
+  // This runs after every change, and nothing is saved if a rule is broken.
+  fn rules(before: State, after: State, edit tx: saved_state.Tx) {
+    receipts_are_fixed = after.receipts.all_old_rows(before.receipts, _ => false)
+    tx.guard_rule("a receipt is never changed or removed", receipts_are_fixed)
+  }
 }
 
 // ## Prices and meters
@@ -40,6 +45,12 @@ pub fn State.register(edit self, number: MeterNumber, today: time.Date) {
 // ## Sales
 
 fn State.till(self, vendor: Str) -> Till { @tills.get(vendor) else Till {} }
+
+fn State.till_with_sale(self, vendor: Str, number: SaleNumber) -> Till {
+  till = @till(vendor)
+  if number > till.sales_begun { fail Refusal.no_sale }
+  till
+}
 
 pub fn State.unfinished_sale(self, vendor: Str) -> Sale? { @till(vendor).unfinished }
 
@@ -68,11 +79,58 @@ pub fn State.quote(
   quote
 }
 
-// Canceling again does nothing, even if the vendor has begun another sale.
-pub fn State.cancel(edit self, vendor: Str, number: SaleNumber) {
-  till = @till(vendor)
-  if number > till.sales_begun { fail Refusal.no_sale }
-  if till.unfinished is some(:quoted(quote)) and quote.number == number {
-    @tills.put(vendor, Till { ..till, unfinished: none })
+// Charges the meter's account and issues a receipt. `voucher` is used only the first time.
+pub fn State.confirm(
+  edit self,
+  vendor: Str,
+  number: SaleNumber,
+  now: Moment,
+  voucher: Voucher,
+) -> Receipt {
+  spec earlier = (old @receipts).row((Text(vendor), number))
+
+  // **Repeating a confirmation** gives the receipt that was saved the first time, and does no more.
+  claim if succeeds { @receipts.row((Text(vendor), number)) == result }
+  claim if earlier is some(receipt) { succeeds and result == receipt and identical(self, old self) }
+
+  // **What's issued** is exactly what this vendor was quoted.
+  claim if succeeds and earlier is none {
+    (old self).unfinished_sale(vendor) == :quoted(result.quote) and result.quote.number == number
   }
+
+  if @receipts.get((vendor, number)) is some(receipt) { return receipt }
+
+  till = @till_with_sale(vendor, number)
+  some(:quoted(quote)) = till.open_sale(number) else fail Refusal.canceled
+
+  // Since the quote, another vendor may have sold the cheap units, or a new month may have begun.
+  var meter = @meters.get(quote.meter) else panic("a meter is never removed")
+  if meter.pay(@prices(), local_date(now), quote.bill.paid) != quote.bill { fail Refusal.stale }
+
+  receipt = Receipt { quote, issued: now, voucher }
+  @meters.put(quote.meter, meter)
+  @receipts.insert((vendor, number), receipt)
+  @tills.put(vendor, Till { ..till, unfinished: :confirmed(receipt) })
+  receipt
+}
+
+// Repeating this or `finish` does nothing, even if the vendor has begun another sale.
+pub fn State.cancel(edit self, vendor: Str, number: SaleNumber) {
+  if @receipts.has((vendor, number)) { fail Refusal.confirmed }
+  @close(vendor, number)
+}
+
+// The vendor has handed the receipt over.
+pub fn State.finish(edit self, vendor: Str, number: SaleNumber) {
+  if not @receipts.has((vendor, number)) {
+    is_open = @till_with_sale(vendor, number).open_sale(number) is not none
+    fail if is_open { Refusal.unconfirmed } else { Refusal.canceled }
+  }
+
+  @close(vendor, number)
+}
+
+fn State.close(edit self, vendor: Str, number: SaleNumber) {
+  till = @till_with_sale(vendor, number)
+  if till.open_sale(number) is not none { @tills.put(vendor, Till { ..till, unfinished: none }) }
 }
