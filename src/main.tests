@@ -1,6 +1,9 @@
 // These tests run the real main on a simulated network, disk and clock.
+import tasks
 import time
-import server/scenarios { close, move_clock, power_loss, start, write_bytes }
+import server/scenarios {
+  close, move_clock, power_loss, send_sigterm, set_disk_fault, start, write_bytes,
+}
 
 with scenarios
 
@@ -246,5 +249,97 @@ test "a quote that's canceled or no longer right can't be confirmed" {
     move_clock(24h * 23)
     expect outcome("spaza", "CONFIRM 2") == "stale"
     expect bought("garage") == "0.0"
+  })
+}
+
+// ## Races and failures
+
+test "when two vendors confirm the same cheap units at once, only one gets them" {
+  with_shop(() => {
+    vendors = ["spaza", "garage"]
+    for vendor in vendors { _ = quote(vendor, "100") }
+    outcomes = simulate(only: [], () => tasks.map(vendors, vendor => outcome(vendor, "CONFIRM 1")))
+    expect outcomes.sorted() == ["OK", "stale"]
+    expect bought("office") == "50.0"
+  })
+}
+
+test "when one vendor confirms on two connections at once, both get the same voucher" {
+  with_shop(() => {
+    _ = connect("spaza again")
+    _ = quote("spaza", "100")
+    (first, second) = simulate(
+      only: [],
+      () => tasks.all(() => send("spaza", "CONFIRM 1"), () => send("spaza again", "CONFIRM 1")),
+    )
+    expect first.starts_with("RECEIPT 1") and first == second
+    expect bought("office") == "50.0"
+  })
+}
+
+test "when a sale is confirmed and canceled at once, only one of those happens" {
+  with_shop(() => {
+    _ = connect("spaza again")
+    _ = quote("spaza", "100")
+    (confirm, cancel) = simulate(
+      only: [],
+      () => tasks.all(
+        () => outcome("spaza", "CONFIRM 1"),
+        () => outcome("spaza again", "CANCEL 1"),
+      ),
+    )
+    expect (confirm, cancel, bought("office")) is ("OK", "confirmed", "50.0")
+      | ("canceled", "OK", "0.0")
+  })
+}
+
+test "a vendor can't begin two sales at once from two connections" {
+  with_shop(() => {
+    _ = connect("spaza again")
+    connections = ["spaza", "spaza again"]
+    for connection in connections { expect outcome(connection, "METER {home}") == "OK" }
+    outcomes = simulate(only: [], () => tasks.map(connections, it => outcome(it, "AMOUNT 100")))
+    expect outcomes.sorted() == ["OK", "unfinished"]
+  })
+}
+
+// This runs many times, with a crash, a power loss, a full disk or a failed sync at each write.
+test "whatever fails during a confirmation, there's one voucher and the meter is charged once" {
+  with_shop(() => {
+    _ = quote("spaza", "100")
+    first = simulate(() => send("spaza", "CONFIRM 1"))
+
+    expect field(connect("spaza again"), "UNFINISHED").starts_with("1 has")
+    receipt = send("spaza again", "CONFIRM 1")
+    expect field(receipt, "UNITS") == "50.0 kWh"
+    if first.contains("VOUCHER") { expect first == receipt }
+
+    power_loss()
+    start([])
+    _ = connect("spaza later")
+    expect send("spaza later", "CONFIRM 1") == receipt
+    expect outcome("spaza later", "DONE 1") == "OK"
+    expect bought("spaza later") == "50.0"
+  })
+}
+
+test "no voucher is shown while it can't be saved" {
+  with_shop(() => {
+    _ = quote("spaza", "100")
+    set_disk_fault(:full)
+    expect send("spaza", "CONFIRM 1").starts_with("ERR down")
+    expect field(connect("spaza again"), "UNFINISHED") == "1 has not been confirmed"
+
+    set_disk_fault(:ok)
+    expect outcome("spaza again", "CONFIRM 1") == "OK"
+  })
+}
+
+test "a shutdown doesn't wait for an idle vendor" {
+  with_shop(() => {
+    since = scenarios.checkpoint()
+    send_sigterm()
+    expect since.exit_codes() == [0]
+    expect scenarios.checkpoint().at - since.at < 1_000
   })
 }
