@@ -76,6 +76,7 @@ fn run_supplier_command(edit state: State, command: SupplierCommand, today: time
   match command {
     :tariff(tariff) => state.set_tariff(tariff)
     :register(number) => state.register(number, today)
+    :allowance(number, kwh) => state.update_meter(number, meter => meter.set_allowance(kwh))
   }
 }
 

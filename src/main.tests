@@ -252,6 +252,27 @@ test "a quote that's canceled or no longer right can't be confirmed" {
   })
 }
 
+// ## Allowances, charges and arrears
+
+test "the allowance can be collected without paying, and a canceled quote doesn't use it up" {
+  with_shop(() => {
+    expect outcome("office", "ALLOWANCE {home} 1000.1") == "bad_allowance"
+    expect outcome("office", "ALLOWANCE 99999999999 50") == "unregistered"
+    expect outcome("office", "ALLOWANCE {home} 50") == "OK"
+    expect field(quote("spaza", "100"), "UNITS") == "100.0 kWh"
+    expect outcome("spaza", "CANCEL 1") == "OK"
+
+    expect field(quote("spaza", "0"), "FREE") == "R0.00  50.0 kWh allowance for 2027-01"
+    expect outcome("spaza", "CONFIRM 2") == "OK"
+    expect field(send("garage", "METER {home}"), "ALLOWANCE") == "50.0 kWh a month, already issued"
+    expect outcome("garage", "AMOUNT 0") == "too_little"
+
+    move_clock(24h * 23)
+    expect field(quote("garage", "0"), "UNITS") == "50.0 kWh"
+    expect outcome("garage", "CONFIRM 1") == "OK"
+  })
+}
+
 // ## Races and failures
 
 test "when two vendors confirm the same cheap units at once, only one gets them" {
@@ -261,6 +282,16 @@ test "when two vendors confirm the same cheap units at once, only one gets them"
     outcomes = simulate(only: [], () => tasks.map(vendors, vendor => outcome(vendor, "CONFIRM 1")))
     expect outcomes.sorted() == ["OK", "stale"]
     expect bought("office") == "50.0"
+  })
+}
+
+test "when two vendors confirm the same allowance at once, it's issued once" {
+  with_shop(() => {
+    expect outcome("office", "ALLOWANCE {home} 50") == "OK"
+    vendors = ["spaza", "garage"]
+    for vendor in vendors { _ = quote(vendor, "0") }
+    outcomes = simulate(only: [], () => tasks.map(vendors, vendor => outcome(vendor, "CONFIRM 1")))
+    expect outcomes.sorted() == ["OK", "stale"]
   })
 }
 

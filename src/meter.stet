@@ -1,7 +1,7 @@
 // One meter's account with the supplier, and how a payment is divided up.
 import time { Date, YearMonth }
 import server/store
-import ./amounts { Energy, Payment }
+import ./amounts { Allowance, Energy, Payment }
 import ./tariff { Purchase, Tariff }
 
 pub type MeterNumber = Text where is_meter_number(it)
@@ -9,9 +9,15 @@ pub type MeterNumber = Text where is_meter_number(it)
 fn is_meter_number(text: Str) -> Bool { text.size is 11 | 13 and text.bytes.all(c => c.is_digit()) }
 
 pub type Meter {
-  pub readonly day: Date,           // The account is up to date as of this day.
-  pub readonly bought: Energy = 0,  // What was paid for in that day's month.
+  pub readonly day: Date,                 // The account is up to date as of this day.
+  pub readonly bought: Energy = 0,        // What was paid for in that day's month.
+  pub readonly allowance: Allowance = 0,  // What's free each month.
+  last_free_month: YearMonth? = none,
 }
+  // Nothing makes a meter forget that it has had a month's allowance.
+  claim every method {
+    if old @last_free_month is some(was) { @last_free_month is some(now) and now >= was }
+  }
 
 pub Meter is store.Row
 
@@ -21,10 +27,14 @@ pub data Bill {
   paid: Payment,
   purchase: Purchase,
   change: Payment,
+  free: Allowance,
   bought_before: Energy,
 }
 
-pub fn Bill.is_empty(self) -> Bool { @change == @paid }
+pub fn Bill.is_empty(self) -> Bool { @change == @paid and @free == 0 }
+
+// What the voucher is for.
+pub fn Bill.energy(self) -> Energy { @purchase.energy + @free }
 
 pub fn Meter.new(today: Date) -> Meter { Meter { day: today } }
 
@@ -43,16 +53,33 @@ pub fn Meter.advance_to(edit self, today: Date) {
   @day = today
 }
 
+pub fn Meter.set_allowance(edit self, allowance: Allowance) { @allowance = allowance }
+
+pub fn Meter.allowance_due(self) -> Allowance {
+  if @last_free_month is some(last) and last >= @day.year_month() { 0 } else { @allowance }
+}
+
 // To get a quote, pay on a copy of the meter.
 pub fn Meter.pay(edit self, tariff: Tariff, today: Date, paid: Payment) -> Bill {
   // **Every cent** is in exactly one part.
   claim result.paid == paid
   claim paid.units == result.purchase.lines.sum(line => line.cost.units) + result.change.units
 
+  // **The allowance** comes in full, but only in a month that's later than the last one that had
+  // it.
+  spec is_new_month =
+    old @last_free_month is none or (old @last_free_month is some(last) and last < result.month)
+  claim result.free == if is_new_month { old @allowance } else { 0 }
+  claim @last_free_month == if result.free > 0 { some(result.month) } else { old @last_free_month }
+
   @advance_to(today)
+  month = @day.year_month()
+  free = @allowance_due()
+  if free > 0 { @last_free_month = month }
+
   bought_before = @bought
   purchase = tariff.buy(bought_before, paid)
   @bought += purchase.energy
 
-  Bill { month: @day.year_month(), paid, change: paid - purchase.cost, purchase, bought_before }
+  Bill { month, paid, change: paid - purchase.cost, purchase, free, bought_before }
 }

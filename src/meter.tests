@@ -35,3 +35,22 @@ test "a day begins at midnight in South Africa" {
   expect local_date(midnight - 1ms) == date("2027-01-31")
   expect local_date(midnight) == date("2027-02-01")
 }
+
+test "the allowance comes once a month, doesn't use up a step, and isn't carried over" {
+  var meter = new_meter()
+  meter.set_allowance(50)
+  expect meter.pay_on("2027-01-01", 100).energy() == 100
+  expect meter.pay_on("2027-01-31", 100).free == 0
+  expect meter.pay_on("2027-04-01", 0).free == 50
+  expect meter.pay_on("2028-04-01", 0).free == 50
+}
+
+test "neither a new allowance nor a clock that's set back issues it again" {
+  var meter = new_meter()
+  meter.set_allowance(50)
+  expect meter.pay_on("2027-02-01", 0).free == 50
+  meter.set_allowance(0)
+  meter.set_allowance(60)
+  for day in ["2027-01-31", "2027-02-02"] { expect meter.pay_on(day, 0).free == 0 }
+  expect meter.pay_on("2027-03-01", 0).free == 60
+}

@@ -1,5 +1,5 @@
 // Parses a line into a request. README.md lists the commands.
-import ./amounts { Kwh, Payment, Price, Rand, RandPerKwh, StepLimit }
+import ./amounts { Allowance, Kwh, Payment, Price, Rand, RandPerKwh, StepLimit }
 import ./meter { MeterNumber }
 import ./refusal { Refusal }
 import ./sale { SaleNumber }
@@ -19,21 +19,25 @@ pub type Request =
   | help
   | quit
 
-pub type SupplierCommand = tariff(Tariff) | register(MeterNumber)
+pub type SupplierCommand =
+  | tariff(Tariff)
+  | register(MeterNumber)
+  | allowance(MeterNumber, Allowance)
 
 // `role` is who may use the command, and none means anyone who has signed in.
-table Verb | role: Role? | usage: Str {
-  meter    | none        | "METER number"
-  amount   | :vendor     | "AMOUNT rands"
-  confirm  | :vendor     | "CONFIRM sale"
-  cancel   | :vendor     | "CANCEL sale"
-  done     | :vendor     | "DONE sale"
-  status   | :vendor     | "STATUS"
-  prices   | none        | "PRICES"
-  tariff   | :supplier   | "TARIFF [kWh@price ...] price"
-  register | :supplier   | "REGISTER meter"
-  help     | none        | "HELP"
-  quit     | none        | "QUIT"
+table Verb  | role: Role? | usage: Str {
+  meter     | none        | "METER number"
+  amount    | :vendor     | "AMOUNT rands"
+  confirm   | :vendor     | "CONFIRM sale"
+  cancel    | :vendor     | "CANCEL sale"
+  done      | :vendor     | "DONE sale"
+  status    | :vendor     | "STATUS"
+  prices    | none        | "PRICES"
+  tariff    | :supplier   | "TARIFF [kWh@price ...] price"
+  register  | :supplier   | "REGISTER meter"
+  allowance | :supplier   | "ALLOWANCE meter kWh"
+  help      | none        | "HELP"
+  quit      | none        | "QUIT"
 }
 
 fn Verb.is_for(self, role: Role) -> Bool { @role is none or @role == role }
@@ -65,6 +69,7 @@ pub fn parse(line: [u8], role: Role) -> Request {
     (:prices, []) => :prices
     (:tariff, steps) => :supplier(:tariff(parse_tariff(steps) else fail Refusal.bad_tariff))
     (:register, [number]) => :supplier(:register(parse_meter(number)))
+    (:allowance, [number, kwh]) => :supplier(:allowance(parse_meter(number), parse_allowance(kwh)))
     (:help, []) => :help
     (:quit, []) => :quit
     else => fail Refusal.arguments
@@ -81,6 +86,11 @@ fn parse_sale(word: Str) -> SaleNumber {
 fn parse_payment(word: Str) -> Payment {
   rands = parse_decimal<Rand>(word) else fail Refusal.bad_amount
   Payment.of(rands) else fail Refusal.bad_amount
+}
+
+fn parse_allowance(word: Str) -> Allowance {
+  kwh = parse_decimal<Kwh>(word) else fail Refusal.bad_allowance
+  Allowance.of(kwh) else fail Refusal.bad_allowance
 }
 
 // Reads words such as `50@2.10 350@2.65 3.80`.

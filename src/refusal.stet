@@ -22,4 +22,5 @@ pub table Refusal | advice: Str {
   stale           | "The meter's account or the prices have changed. CANCEL the sale and quote it again."
   confirmed       | "That sale has been confirmed, so it can't be canceled."
   unconfirmed     | "That sale hasn't been confirmed. CONFIRM or CANCEL it."
+  bad_allowance   | "Give kWh, such as 50, up to 1000."
 }

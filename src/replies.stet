@@ -18,7 +18,13 @@ pub fn prices(tariff: Tariff) -> Text {
 }
 
 pub fn meter(number: MeterNumber, account: Meter) -> Text {
-  "METER {number}\nBOUGHT {account.bought} kWh so far in {account.day.year_month()}\nOK"
+  var text = "METER {number}\nBOUGHT {account.bought} kWh so far in {account.day.year_month()}\n"
+  if account.allowance > 0 {
+    this_month = if account.allowance_due() > 0 { "not yet issued" } else { "already issued" }
+    text.add("ALLOWANCE {account.allowance} kWh a month, {this_month}\n")
+  }
+
+  text + "OK"
 }
 
 pub fn status(unfinished: Sale?) -> Text {
@@ -55,7 +61,11 @@ fn items(bill: Bill) -> Text {
   }
 
   if bill.change > 0 { text.add(item("CHANGE", bill.change, "to hand back")) }
-  text + "UNITS {bill.purchase.energy} kWh\n"
+  if bill.free > 0 {
+    text.add(item("FREE", 0, "{bill.free} kWh allowance for {bill.month}"))
+  }
+
+  text + "UNITS {bill.energy()} kWh\n"
 }
 
 fn item(keyword: Str, amount: Payment, detail: Str) -> Text {

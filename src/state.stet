@@ -12,10 +12,22 @@ pub type State {
   tariff: Tariff? = none,
   meters: store.Table<MeterNumber, Meter> = store.Table(),
   tills: store.Table<Text, Till> = store.Table(),  // by vendor
-  receipts: store.Table<(Text, SaleNumber), Receipt, store.OnDisk> = store.Table(),
+  receipts: store.Table<(Text, SaleNumber), Receipt, store.OnDisk, ReceiptIndexes> = store.Table(),
 }
 
 pub State is store.Tables
+
+data ReceiptIndexes { allowance: store.Index<(MeterNumber, time.Date)> }
+
+// The store refuses to save a second receipt with free units for the same meter and month.
+ReceiptIndexes is store.Indexes<(Text, SaleNumber), Receipt> {
+  fn add_keys(edit self, _key: (Text, SaleNumber), receipt: Receipt) {
+    bill = receipt.quote.bill
+    if bill.free > 0 {
+      @allowance.add_unique((receipt.quote.meter, bill.month.first_day()))
+    }
+  }
+}
 
 pub const database = saved_state.Database<State>.new()
 
@@ -40,6 +52,10 @@ pub fn State.meter(self, number: MeterNumber) -> Meter {
 pub fn State.register(edit self, number: MeterNumber, today: time.Date) {
   if @meters.has(number) { fail Refusal.registered }
   @meters.insert(number, Meter(today))
+}
+
+pub fn State.update_meter(edit self, number: MeterNumber, make_edit: fn(edit Meter)) {
+  if not @meters.update(number, meter => make_edit(edit meter)) { fail Refusal.unregistered }
 }
 
 // ## Sales
