@@ -12,3 +12,4 @@ pub type Payment = Rand where 0 <= it <= 100_000
 pub type Price = RandPerKwh where 0.01 <= it <= 100
 pub type StepLimit = Kwh where 0 < it <= 1_000_000
 pub type Allowance = Kwh where 0 <= it <= 1_000
+pub type DailyCharge = Rand where 0 <= it <= 1_000

@@ -77,6 +77,8 @@ fn run_supplier_command(edit state: State, command: SupplierCommand, today: time
     :tariff(tariff) => state.set_tariff(tariff)
     :register(number) => state.register(number, today)
     :allowance(number, kwh) => state.update_meter(number, meter => meter.set_allowance(kwh))
+    :daily(number, charge) =>
+      state.update_meter(number, meter => meter.set_daily_charge(today, charge))
   }
 }
 

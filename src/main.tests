@@ -273,6 +273,21 @@ test "the allowance can be collected without paying, and a canceled quote doesn'
   })
 }
 
+test "a payment that only covers daily charges gets a receipt with no voucher" {
+  with_shop(() => {
+    expect outcome("office", "DAILY {home} 1000.01") == "bad_charge"
+    expect outcome("office", "DAILY {home} 3.50") == "OK"
+    move_clock(24h * 10)
+    expect field(send("spaza", "METER {home}"), "CHARGES") == "R35.00 owed, at R3.50 a day"
+
+    expect field(send("spaza", "AMOUNT 20"), "UNITS") == "0.0 kWh"
+    receipt = send("spaza", "CONFIRM 1")
+    expect field(receipt, "CHARGES") == "R20.00  daily charges, leaving R15.00 owed"
+    expect field(receipt, "VOUCHER") == "none"
+    expect field(quote("garage", "20"), "UNITS") == "2.5 kWh"
+  })
+}
+
 // ## Races and failures
 
 test "when two vendors confirm the same cheap units at once, only one gets them" {

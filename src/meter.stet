@@ -1,7 +1,7 @@
 // One meter's account with the supplier, and how a payment is divided up.
 import time { Date, YearMonth }
 import server/store
-import ./amounts { Allowance, Energy, Payment }
+import ./amounts { Allowance, DailyCharge, Energy, Money, Payment }
 import ./tariff { Purchase, Tariff }
 
 pub type MeterNumber = Text where is_meter_number(it)
@@ -13,6 +13,8 @@ pub type Meter {
   pub readonly bought: Energy = 0,        // What was paid for in that day's month.
   pub readonly allowance: Allowance = 0,  // What's free each month.
   last_free_month: YearMonth? = none,
+  pub readonly daily_charge: DailyCharge = 0,
+  pub readonly charges_owed: Money = 0,  // The unpaid daily charges, including that day's.
 }
   // Nothing makes a meter forget that it has had a month's allowance.
   claim every method {
@@ -21,10 +23,13 @@ pub type Meter {
 
 pub Meter is store.Row
 
+pub data Repayment { paid: Payment, still_owed: Money }
+
 // Where a payment goes. It's shown first as a quote, and then as a receipt.
 pub data Bill {
   month: YearMonth,
   paid: Payment,
+  charges: Repayment,
   purchase: Purchase,
   change: Payment,
   free: Allowance,
@@ -46,14 +51,21 @@ pub fn local_date(now: Moment) -> Date { time.date(now + utc_offset) }
 pub fn local_time(now: Moment) -> time.TimeOfDay { time.time_of_day(now + utc_offset) }
 
 // Brings the account up to date. It never goes back, so setting the clock back can't start a month
-// over again.
+// over again, or charge for a day twice.
 pub fn Meter.advance_to(edit self, today: Date) {
   if today <= @day { return }
   if today.year_month() != @day.year_month() { @bought = 0 }
+  @charges_owed += @daily_charge * time.days_between(@day, today)
   @day = today
 }
 
 pub fn Meter.set_allowance(edit self, allowance: Allowance) { @allowance = allowance }
+
+// The new charge applies from tomorrow.
+pub fn Meter.set_daily_charge(edit self, today: Date, charge: DailyCharge) {
+  @advance_to(today)
+  @daily_charge = charge
+}
 
 pub fn Meter.allowance_due(self) -> Allowance {
   if @last_free_month is some(last) and last >= @day.year_month() { 0 } else { @allowance }
@@ -63,7 +75,17 @@ pub fn Meter.allowance_due(self) -> Allowance {
 pub fn Meter.pay(edit self, tariff: Tariff, today: Date, paid: Payment) -> Bill {
   // **Every cent** is in exactly one part.
   claim result.paid == paid
-  claim paid.units == result.purchase.lines.sum(line => line.cost.units) + result.change.units
+  claim paid.units
+    == result.charges.paid.units
+      + result.purchase.lines.sum(line => line.cost.units)
+      + result.change.units
+
+  // **Daily charges** are owed once for each day that has passed, and come before electricity.
+  spec days = max(time.days_between(old @day, today), 0)
+  claim result.charges.paid.units + @charges_owed.units
+    == old @charges_owed.units + days * old @daily_charge.units
+  claim result.charges.still_owed == @charges_owed and @day == max(old @day, today)
+  claim if result.purchase.energy > 0 or result.change > 0 { @charges_owed == 0 }
 
   // **The allowance** comes in full, but only in a month that's later than the last one that had
   // it.
@@ -77,9 +99,17 @@ pub fn Meter.pay(edit self, tariff: Tariff, today: Date, paid: Payment) -> Bill 
   free = @allowance_due()
   if free > 0 { @last_free_month = month }
 
+  charges = repay(edit @charges_owed, paid)
+  for_energy = paid - charges.paid
   bought_before = @bought
-  purchase = tariff.buy(bought_before, paid)
+  purchase = tariff.buy(bought_before, for_energy)
   @bought += purchase.energy
 
-  Bill { month, paid, change: paid - purchase.cost, purchase, free, bought_before }
+  Bill { month, paid, change: for_energy - purchase.cost, charges, purchase, free, bought_before }
+}
+
+fn repay(edit owed: Money, at_most: Payment) -> Repayment {
+  paid = min(owed, at_most)
+  owed -= paid
+  Repayment { paid, still_owed: owed }
 }

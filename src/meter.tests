@@ -54,3 +54,30 @@ test "neither a new allowance nor a clock that's set back issues it again" {
   for day in ["2027-01-31", "2027-02-02"] { expect meter.pay_on(day, 0).free == 0 }
   expect meter.pay_on("2027-03-01", 0).free == 60
 }
+
+test "each day is charged once, from the day after the charge is set, and at that day's rate" {
+  var meter = new_meter()
+  meter.set_daily_charge(date("2027-01-30"), 3.50)
+  expect meter.pay_on("2027-01-30", 10).charges.paid == 0
+
+  meter.set_daily_charge(date("2027-02-01"), 5)
+  expect meter.pay_on("2027-02-02", 100).charges.paid == 12
+  for day in ["2027-02-02", "2027-01-15", "2027-02-02"] {
+    expect meter.pay_on(day, 100).charges.paid == 0
+  }
+}
+
+test "charges that a payment doesn't cover stay owed, and don't hold the allowance back" {
+  var meter = new_meter()
+  meter.set_allowance(50)
+  meter.set_daily_charge(date("2027-01-01"), 10)
+  bill = meter.pay_on("2027-01-11", 30)
+  expect bill.charges == Repayment { paid: 30, still_owed: 70 } and bill.energy() == 50
+  expect meter.pay_on("2027-01-11", 80).purchase.energy == 5
+}
+
+test "the largest daily charge adds up over thousands of years" {
+  var meter = new_meter()
+  meter.set_daily_charge(date("2027-01-01"), 1_000)
+  expect meter.pay_on("9999-12-31", 100_000).charges.still_owed == 2_911_977_000
+}

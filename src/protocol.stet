@@ -1,5 +1,5 @@
 // Parses a line into a request. README.md lists the commands.
-import ./amounts { Allowance, Kwh, Payment, Price, Rand, RandPerKwh, StepLimit }
+import ./amounts { Allowance, DailyCharge, Kwh, Payment, Price, Rand, RandPerKwh, StepLimit }
 import ./meter { MeterNumber }
 import ./refusal { Refusal }
 import ./sale { SaleNumber }
@@ -23,6 +23,7 @@ pub type SupplierCommand =
   | tariff(Tariff)
   | register(MeterNumber)
   | allowance(MeterNumber, Allowance)
+  | daily(MeterNumber, DailyCharge)
 
 // `role` is who may use the command, and none means anyone who has signed in.
 table Verb  | role: Role? | usage: Str {
@@ -36,6 +37,7 @@ table Verb  | role: Role? | usage: Str {
   tariff    | :supplier   | "TARIFF [kWh@price ...] price"
   register  | :supplier   | "REGISTER meter"
   allowance | :supplier   | "ALLOWANCE meter kWh"
+  daily     | :supplier   | "DAILY meter rands"
   help      | none        | "HELP"
   quit      | none        | "QUIT"
 }
@@ -70,6 +72,7 @@ pub fn parse(line: [u8], role: Role) -> Request {
     (:tariff, steps) => :supplier(:tariff(parse_tariff(steps) else fail Refusal.bad_tariff))
     (:register, [number]) => :supplier(:register(parse_meter(number)))
     (:allowance, [number, kwh]) => :supplier(:allowance(parse_meter(number), parse_allowance(kwh)))
+    (:daily, [number, rands]) => :supplier(:daily(parse_meter(number), parse_daily_charge(rands)))
     (:help, []) => :help
     (:quit, []) => :quit
     else => fail Refusal.arguments
@@ -91,6 +94,11 @@ fn parse_payment(word: Str) -> Payment {
 fn parse_allowance(word: Str) -> Allowance {
   kwh = parse_decimal<Kwh>(word) else fail Refusal.bad_allowance
   Allowance.of(kwh) else fail Refusal.bad_allowance
+}
+
+fn parse_daily_charge(word: Str) -> DailyCharge {
+  rands = parse_decimal<Rand>(word) else fail Refusal.bad_charge
+  DailyCharge.of(rands) else fail Refusal.bad_charge
 }
 
 // Reads words such as `50@2.10 350@2.65 3.80`.

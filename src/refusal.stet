@@ -23,4 +23,5 @@ pub table Refusal | advice: Str {
   confirmed       | "That sale has been confirmed, so it can't be canceled."
   unconfirmed     | "That sale hasn't been confirmed. CONFIRM or CANCEL it."
   bad_allowance   | "Give kWh, such as 50, up to 1000."
+  bad_charge      | "Give rands and cents for a day, such as 3.50, up to 1000."
 }

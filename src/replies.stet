@@ -2,7 +2,7 @@
 // with OK.
 import ./amounts { Kwh, Payment }
 import ./meter { Bill, local_date, local_time, Meter, MeterNumber }
-import ./sale { Quote, Receipt, Sale }
+import ./sale { Quote, Receipt, Sale, Voucher }
 import ./tariff { Tariff }
 
 pub fn help(usages: [Text]) -> Text { usages.map(usage => "USAGE {usage}\n").join("") + "OK" }
@@ -22,6 +22,10 @@ pub fn meter(number: MeterNumber, account: Meter) -> Text {
   if account.allowance > 0 {
     this_month = if account.allowance_due() > 0 { "not yet issued" } else { "already issued" }
     text.add("ALLOWANCE {account.allowance} kWh a month, {this_month}\n")
+  }
+
+  if account.daily_charge > 0 or account.charges_owed > 0 {
+    text.add("CHARGES R{account.charges_owed} owed, at R{account.daily_charge} a day\n")
   }
 
   text + "OK"
@@ -45,17 +49,27 @@ pub fn receipt(sold: Receipt) -> Text {
   Quote { number, meter: meter_number, bill } = sold.quote
   clock = local_time(sold.issued)
   issued = "{local_date(sold.issued)} {clock.hour.zero_pad(2)}:{clock.minute.zero_pad(2)}"
-  groups = List.filled_by(5, i => Text(sold.voucher[4 * i..4 * i + 4]))
+  voucher = if sold.voucher is some(digits) { in_groups(digits) } else { "none" }
 
   "RECEIPT {number} for meter {meter_number} on {issued}\n"
     + items(bill)
-    + "VOUCHER {groups.join(" ")}\n"
+    + "VOUCHER {voucher}\n"
     + "OK Hand over the receipt, and then send DONE {number}"
+}
+
+fn in_groups(voucher: Voucher) -> Text {
+  List.filled_by(5, i => Text(voucher[4 * i..4 * i + 4])).join(" ")
 }
 
 // The amounts in the lines after PAID add up to it.
 fn items(bill: Bill) -> Text {
   var text = item("PAID", bill.paid, "")
+  if bill.charges.paid > 0 {
+    text.add(
+      item("CHARGES", bill.charges.paid, "daily charges, leaving R{bill.charges.still_owed} owed")
+    )
+  }
+
   for line in bill.purchase.lines {
     text.add(item("ENERGY", line.cost, "{line.energy} kWh at R{line.price}"))
   }

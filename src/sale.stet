@@ -8,7 +8,8 @@ pub data Quote { number: SaleNumber, meter: MeterNumber, bill: Bill }
 
 pub type Voucher = Text where it.size == 20 and it.bytes.all(c => c.is_digit())
 
-pub data Receipt { quote: Quote, issued: Moment, voucher: Voucher }
+// There's no voucher if the whole payment went to what was owed.
+pub data Receipt { quote: Quote, issued: Moment, voucher: Voucher? }
 
 // A confirmed sale is still unfinished, since only the vendor knows whether its receipt arrived.
 pub type Sale = quoted(Quote) | confirmed(Receipt)

@@ -123,7 +123,12 @@ pub fn State.confirm(
   var meter = @meters.get(quote.meter) else panic("a meter is never removed")
   if meter.pay(@prices(), local_date(now), quote.bill.paid) != quote.bill { fail Refusal.stale }
 
-  receipt = Receipt { quote, issued: now, voucher }
+  receipt = Receipt {
+    quote,
+    issued: now,
+    voucher: if quote.bill.energy() > 0 { voucher } else { none },
+  }
+
   @meters.put(quote.meter, meter)
   @receipts.insert((vendor, number), receipt)
   @tills.put(vendor, Till { ..till, unfinished: :confirmed(receipt) })
