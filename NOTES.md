@@ -16,4 +16,4 @@ SPEC.md is a short brief. These are the choices made where it's silent, for the 
 4. Repeating a confirmation gives me the same voucher, and nobody is charged twice.
 5. No voucher is issued until its quote is confirmed, and I get exactly what was quoted.
 6. After a dropped connection or a crash, a vendor has to resolve the unfinished sale before starting another.
-7. I never pay more toward arrears than I owe, or than the share that I agreed to.
+7. I never pay more toward arrears than I owe, or than my agreed share rounded up to a cent.

@@ -79,6 +79,8 @@ fn run_supplier_command(edit state: State, command: SupplierCommand, today: time
     :allowance(number, kwh) => state.update_meter(number, meter => meter.set_allowance(kwh))
     :daily(number, charge) =>
       state.update_meter(number, meter => meter.set_daily_charge(today, charge))
+    :arrears(number, debt, share) =>
+      state.update_meter(number, meter => meter.set_arrears(debt, share))
   }
 }
 

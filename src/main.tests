@@ -288,6 +288,35 @@ test "a payment that only covers daily charges gets a receipt with no voucher" {
   })
 }
 
+test "a quote can have every kind of part, and confirming twice pays the arrears once" {
+  with_shop(() => {
+    for bad in ["300 101", "-300 25", "10000000.01 25"] {
+      expect outcome("office", "ARREARS {home} {bad}") == "bad_arrears"
+    }
+
+    for request in ["ALLOWANCE {home} 50", "DAILY {home} 3.50", "ARREARS {home} 300 25"] {
+      expect outcome("office", request) == "OK"
+    }
+
+    move_clock(24h * 3)
+    expect quote("spaza", "200.10") == """
+      QUOTE 1 for meter 04123456789
+      PAID       R200.10
+      ARREARS     R50.03  up to 25% of the payment, leaving R249.97 owed
+      CHARGES     R10.50  daily charges, leaving R0.00 owed
+      ENERGY     R100.00  50.0 kWh at R2.0000
+      ENERGY      R39.50  15.8 kWh at R2.5000
+      CHANGE       R0.07  to hand back
+      FREE         R0.00  50.0 kWh allowance for 2027-01
+      UNITS 115.8 kWh
+      OK CONFIRM 1 or CANCEL 1
+      """
+    for _ in 0..2 { expect outcome("spaza", "CONFIRM 1") == "OK" }
+    expect field(send("office", "METER {home}"), "ARREARS")
+      == "R249.97 owed, at 25% of each payment"
+  })
+}
+
 // ## Races and failures
 
 test "when two vendors confirm the same cheap units at once, only one gets them" {

@@ -1,7 +1,7 @@
 // One meter's account with the supplier, and how a payment is divided up.
 import time { Date, YearMonth }
 import server/store
-import ./amounts { Allowance, DailyCharge, Energy, Money, Payment }
+import ./amounts { Allowance, DailyCharge, Debt, Energy, Money, Payment, Percent, Rand }
 import ./tariff { Purchase, Tariff }
 
 pub type MeterNumber = Text where is_meter_number(it)
@@ -15,6 +15,8 @@ pub type Meter {
   last_free_month: YearMonth? = none,
   pub readonly daily_charge: DailyCharge = 0,
   pub readonly charges_owed: Money = 0,  // The unpaid daily charges, including that day's.
+  pub readonly arrears: Money = 0,
+  pub readonly share: Percent = 0,  // How much of each payment goes to the arrears.
 }
   // Nothing makes a meter forget that it has had a month's allowance.
   claim every method {
@@ -29,6 +31,8 @@ pub data Repayment { paid: Payment, still_owed: Money }
 pub data Bill {
   month: YearMonth,
   paid: Payment,
+  arrears: Repayment,
+  share: Percent,
   charges: Repayment,
   purchase: Purchase,
   change: Payment,
@@ -67,6 +71,11 @@ pub fn Meter.set_daily_charge(edit self, today: Date, charge: DailyCharge) {
   @daily_charge = charge
 }
 
+pub fn Meter.set_arrears(edit self, debt: Debt, share: Percent) {
+  @arrears = debt
+  @share = share
+}
+
 pub fn Meter.allowance_due(self) -> Allowance {
   if @last_free_month is some(last) and last >= @day.year_month() { 0 } else { @allowance }
 }
@@ -76,9 +85,16 @@ pub fn Meter.pay(edit self, tariff: Tariff, today: Date, paid: Payment) -> Bill 
   // **Every cent** is in exactly one part.
   claim result.paid == paid
   claim paid.units
-    == result.charges.paid.units
+    == result.arrears.paid.units
+      + result.charges.paid.units
       + result.purchase.lines.sum(line => line.cost.units)
       + result.change.units
+
+  // **Arrears** go down by what's paid toward them, which is never more than is owed, or a cent
+  // more than the agreed share. It's less than that share only if it clears them.
+  claim result.arrears.paid + @arrears == old @arrears and result.arrears.still_owed == @arrears
+  claim 100 * (result.arrears.paid.units - 1) < paid.units * old @share
+  claim @arrears == 0 or 100 * result.arrears.paid.units >= paid.units * old @share
 
   // **Daily charges** are owed once for each day that has passed, and come before electricity.
   spec days = max(time.days_between(old @day, today), 0)
@@ -99,13 +115,16 @@ pub fn Meter.pay(edit self, tariff: Tariff, today: Date, paid: Payment) -> Bill 
   free = @allowance_due()
   if free > 0 { @last_free_month = month }
 
-  charges = repay(edit @charges_owed, paid)
-  for_energy = paid - charges.paid
+  // The share is rounded up, or many tiny payments would avoid it.
+  arrears = repay(edit @arrears, Rand.units((paid.units * @share).ceil_div(100)))
+  charges = repay(edit @charges_owed, paid - arrears.paid)
+  for_energy = paid - arrears.paid - charges.paid
   bought_before = @bought
   purchase = tariff.buy(bought_before, for_energy)
   @bought += purchase.energy
+  change = for_energy - purchase.cost
 
-  Bill { month, paid, change: for_energy - purchase.cost, charges, purchase, free, bought_before }
+  Bill { month, paid, arrears, share: @share, charges, purchase, change, free, bought_before }
 }
 
 fn repay(edit owed: Money, at_most: Payment) -> Repayment {

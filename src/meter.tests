@@ -81,3 +81,13 @@ test "the largest daily charge adds up over thousands of years" {
   meter.set_daily_charge(date("2027-01-01"), 1_000)
   expect meter.pay_on("9999-12-31", 100_000).charges.still_owed == 2_911_977_000
 }
+
+test "arrears take their share of the whole payment, rounded up, until they're paid off" {
+  var meter = new_meter()
+  meter.set_arrears(30, 25)
+  meter.set_daily_charge(date("2027-01-01"), 10)
+  bill = meter.pay_on("2027-01-02", 100.01)
+  expect (bill.arrears.paid, bill.charges.paid, bill.purchase.cost) == (25.01, 10, 65)
+  expect meter.pay_on("2027-01-02", 100).arrears == Repayment { paid: 4.99, still_owed: 0 }
+  expect meter.pay_on("2027-01-02", 100).arrears.paid == 0
+}

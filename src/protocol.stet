@@ -1,5 +1,7 @@
 // Parses a line into a request. README.md lists the commands.
-import ./amounts { Allowance, DailyCharge, Kwh, Payment, Price, Rand, RandPerKwh, StepLimit }
+import ./amounts {
+  Allowance, DailyCharge, Debt, Kwh, Payment, Percent, Price, Rand, RandPerKwh, StepLimit,
+}
 import ./meter { MeterNumber }
 import ./refusal { Refusal }
 import ./sale { SaleNumber }
@@ -24,6 +26,7 @@ pub type SupplierCommand =
   | register(MeterNumber)
   | allowance(MeterNumber, Allowance)
   | daily(MeterNumber, DailyCharge)
+  | arrears(MeterNumber, Debt, Percent)
 
 // `role` is who may use the command, and none means anyone who has signed in.
 table Verb  | role: Role? | usage: Str {
@@ -38,6 +41,7 @@ table Verb  | role: Role? | usage: Str {
   register  | :supplier   | "REGISTER meter"
   allowance | :supplier   | "ALLOWANCE meter kWh"
   daily     | :supplier   | "DAILY meter rands"
+  arrears   | :supplier   | "ARREARS meter rands percent"
   help      | none        | "HELP"
   quit      | none        | "QUIT"
 }
@@ -73,6 +77,8 @@ pub fn parse(line: [u8], role: Role) -> Request {
     (:register, [number]) => :supplier(:register(parse_meter(number)))
     (:allowance, [number, kwh]) => :supplier(:allowance(parse_meter(number), parse_allowance(kwh)))
     (:daily, [number, rands]) => :supplier(:daily(parse_meter(number), parse_daily_charge(rands)))
+    (:arrears, [number, rands, percent]) =>
+      :supplier(:arrears(parse_meter(number), parse_debt(rands), parse_percent(percent)))
     (:help, []) => :help
     (:quit, []) => :quit
     else => fail Refusal.arguments
@@ -99,6 +105,16 @@ fn parse_allowance(word: Str) -> Allowance {
 fn parse_daily_charge(word: Str) -> DailyCharge {
   rands = parse_decimal<Rand>(word) else fail Refusal.bad_charge
   DailyCharge.of(rands) else fail Refusal.bad_charge
+}
+
+fn parse_debt(word: Str) -> Debt {
+  rands = parse_decimal<Rand>(word) else fail Refusal.bad_arrears
+  Debt.of(rands) else fail Refusal.bad_arrears
+}
+
+fn parse_percent(word: Str) -> Percent {
+  number = word.parse_digits(10) else fail Refusal.bad_arrears
+  Percent.of(number) else fail Refusal.bad_arrears
 }
 
 // Reads words such as `50@2.10 350@2.65 3.80`.

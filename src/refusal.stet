@@ -24,4 +24,5 @@ pub table Refusal | advice: Str {
   unconfirmed     | "That sale hasn't been confirmed. CONFIRM or CANCEL it."
   bad_allowance   | "Give kWh, such as 50, up to 1000."
   bad_charge      | "Give rands and cents for a day, such as 3.50, up to 1000."
+  bad_arrears     | "Give rands and cents up to 10000000, and a whole percentage up to 100."
 }

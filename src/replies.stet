@@ -28,6 +28,10 @@ pub fn meter(number: MeterNumber, account: Meter) -> Text {
     text.add("CHARGES R{account.charges_owed} owed, at R{account.daily_charge} a day\n")
   }
 
+  if account.arrears > 0 {
+    text.add("ARREARS R{account.arrears} owed, at {account.share}% of each payment\n")
+  }
+
   text + "OK"
 }
 
@@ -64,6 +68,11 @@ fn in_groups(voucher: Voucher) -> Text {
 // The amounts in the lines after PAID add up to it.
 fn items(bill: Bill) -> Text {
   var text = item("PAID", bill.paid, "")
+  if bill.arrears.paid > 0 {
+    detail = "up to {bill.share}% of the payment, leaving R{bill.arrears.still_owed} owed"
+    text.add(item("ARREARS", bill.arrears.paid, detail))
+  }
+
   if bill.charges.paid > 0 {
     text.add(
       item("CHARGES", bill.charges.paid, "daily charges, leaving R{bill.charges.still_owed} owed")
