@@ -2,7 +2,7 @@
 import time { Date, YearMonth }
 import server/store
 import ./amounts { Allowance, DailyCharge, Debt, Energy, Money, Payment, Percent, Rand }
-import ./tariff { Purchase, Tariff }
+import ./tariff { is_best_buy, Purchase, Tariff }
 
 pub type MeterNumber = Text where is_meter_number(it)
 
@@ -41,6 +41,9 @@ pub data Bill {
 }
 
 pub fn Bill.is_empty(self) -> Bool { @change == @paid and @free == 0 }
+
+// What was left after arrears and daily charges.
+pub fn Bill.for_energy(self) -> Payment { @paid - @arrears.paid - @charges.paid }
 
 // What the voucher is for.
 pub fn Bill.energy(self) -> Energy { @purchase.energy + @free }
@@ -102,6 +105,18 @@ pub fn Meter.pay(edit self, tariff: Tariff, today: Date, paid: Payment) -> Bill 
     == old @charges_owed.units + days * old @daily_charge.units
   claim result.charges.still_owed == @charges_owed and @day == max(old @day, today)
   claim if result.purchase.energy > 0 or result.change > 0 { @charges_owed == 0 }
+
+  // **Electricity** is all that the rest can buy, from where the month's purchases had got to.
+  claim result.month == @day.year_month()
+  claim result.bought_before == if result.month == old @day.year_month() { old @bought } else { 0 }
+  claim @bought == result.bought_before + result.purchase.energy
+  claim is_best_buy(
+    tariff.steps,
+    tariff.top_price,
+    result.bought_before,
+    result.for_energy(),
+    result.purchase,
+  )
 
   // **The allowance** comes in full, but only in a month that's later than the last one that had
   // it.

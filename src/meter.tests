@@ -91,3 +91,14 @@ test "arrears take their share of the whole payment, rounded up, until they're p
   expect meter.pay_on("2027-01-02", 100).arrears == Repayment { paid: 4.99, still_owed: 0 }
   expect meter.pay_on("2027-01-02", 100).arrears.paid == 0
 }
+
+test "a thousand small payments get no more than one large one" {
+  var split = new_meter()
+  split.set_allowance(50)
+  split.set_arrears(1_000, 3)
+  var single = copy split, energy: Energy = 0
+  for _ in 0..1_000 { energy += split.pay_on("2027-01-09", 0.41).energy() }
+
+  expect energy == 100
+  expect single.pay_on("2027-01-09", 410).energy() == 174.4
+}
