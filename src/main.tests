@@ -252,6 +252,25 @@ test "a quote that's canceled or no longer right can't be confirmed" {
   })
 }
 
+test "a late purchase says why the same money buys less" {
+  with_shop(() => {
+    expect not quote("spaza", "100").contains("NOTE")
+    expect outcome("spaza", "CONFIRM 1") == "OK"
+
+    move_clock(24h * 20)
+    expect quote("garage", "100") == """
+      QUOTE 1 for meter 04123456789
+      PAID       R100.00
+      ENERGY     R100.00  40.0 kWh at R2.5000
+      UNITS 40.0 kWh
+      NOTE Prices rise in steps, and this meter had already bought 50.0 kWh in 2027-01.
+      NOTE R100.00 buys 40.0 kWh now, and 50.0 kWh when the steps start again on the 1st.
+      OK CONFIRM 1 or CANCEL 1
+      """
+    expect field(send("garage", "CONFIRM 1"), "NOTE").starts_with("Prices rise in steps")
+  })
+}
+
 // ## Allowances, charges and arrears
 
 test "the allowance can be collected without paying, and a canceled quote doesn't use it up" {
@@ -283,6 +302,7 @@ test "a payment that only covers daily charges gets a receipt with no voucher" {
     expect field(send("spaza", "AMOUNT 20"), "UNITS") == "0.0 kWh"
     receipt = send("spaza", "CONFIRM 1")
     expect field(receipt, "CHARGES") == "R20.00  daily charges, leaving R15.00 owed"
+    expect field(receipt, "NOTE").ends_with("too little to buy electricity.")
     expect field(receipt, "VOUCHER") == "none"
     expect field(quote("garage", "20"), "UNITS") == "2.5 kWh"
   })

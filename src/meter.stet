@@ -37,7 +37,10 @@ pub data Bill {
   purchase: Purchase,
   change: Payment,
   free: Allowance,
+  // These explain a late purchase: what the month had already used of the steps, and what the same
+  // money for electricity would have bought as the month's first purchase.
   bought_before: Energy,
+  energy_if_first: Energy,
 }
 
 pub fn Bill.is_empty(self) -> Bool { @change == @paid and @free == 0 }
@@ -139,7 +142,18 @@ pub fn Meter.pay(edit self, tariff: Tariff, today: Date, paid: Payment) -> Bill 
   @bought += purchase.energy
   change = for_energy - purchase.cost
 
-  Bill { month, paid, arrears, share: @share, charges, purchase, change, free, bought_before }
+  Bill {
+    month,
+    paid,
+    arrears,
+    share: @share,
+    charges,
+    purchase,
+    change,
+    free,
+    bought_before,
+    energy_if_first: tariff.buy(0, for_energy).energy,
+  }
 }
 
 fn repay(edit owed: Money, at_most: Payment) -> Repayment {

@@ -46,6 +46,7 @@ pub fn status(unfinished: Sale?) -> Text {
 pub fn quote(offer: Quote) -> Text {
   "QUOTE {offer.number} for meter {offer.meter}\n"
     + items(offer.bill)
+    + explanation(offer.bill)
     + "OK CONFIRM {offer.number} or CANCEL {offer.number}"
 }
 
@@ -57,6 +58,7 @@ pub fn receipt(sold: Receipt) -> Text {
 
   "RECEIPT {number} for meter {meter_number} on {issued}\n"
     + items(bill)
+    + explanation(bill)
     + "VOUCHER {voucher}\n"
     + "OK Hand over the receipt, and then send DONE {number}"
 }
@@ -94,4 +96,16 @@ fn items(bill: Bill) -> Text {
 fn item(keyword: Str, amount: Payment, detail: Str) -> Text {
   line = "{keyword.pad_end(8)}{"R{amount}".pad_start(10)}  {detail}"
   "{line.trim_end()}\n"
+}
+
+// Says why a payment bought less than the customer may have expected.
+fn explanation(bill: Bill) -> Text {
+  if bill.energy_if_first > bill.purchase.energy {
+    "NOTE Prices rise in steps, and this meter had already bought {bill.bought_before} kWh in {bill.month}.\n"
+      + "NOTE R{bill.for_energy()} buys {bill.purchase.energy} kWh now, and {bill.energy_if_first} kWh when the steps start again on the 1st.\n"
+  } else if bill.purchase.energy == 0 and bill.change < bill.paid {
+    "NOTE This pays toward what is owed, and leaves too little to buy electricity.\n"
+  } else {
+    ""
+  }
 }
