@@ -430,6 +430,18 @@ test "no voucher is shown while it can't be saved" {
   })
 }
 
+test "a voucher that was saved can still be fetched while the disk is full" {
+  with_shop(() => {
+    _ = quote("spaza", "100")
+    receipt = send("spaza", "CONFIRM 1")
+    set_disk_fault(:full)
+    expect send("spaza", "CONFIRM 1") == receipt
+    expect outcome("spaza", "DONE 1") == "down"
+    expect connect("spaza again").ends_with(receipt)
+    expect send("spaza again", "CONFIRM 1") == receipt
+  })
+}
+
 test "a shutdown doesn't wait for an idle vendor" {
   with_shop(() => {
     since = scenarios.checkpoint()
