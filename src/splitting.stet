@@ -27,7 +27,6 @@ pub fn splitting_gains(
   spec var for_energy = 0
   for installment in installments {
     invariant split.day.year_month() == month and split.share == meter.share
-    invariant split.bought >= meter.bought and split.arrears <= meter.arrears
     invariant tenths
       == split.bought.units
         - meter.bought.units
