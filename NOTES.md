@@ -17,3 +17,19 @@ SPEC.md is a short brief. These are the choices made where it's silent, for the 
 5. No voucher is issued until its quote is confirmed, and I get exactly what was quoted.
 6. After a dropped connection or a crash, a vendor has to resolve the unfinished sale before starting another.
 7. I never pay more toward arrears than I owe, or than my agreed share rounded up to a cent.
+
+## Other rules
+- Days and months are South African time, UTC+2.
+- A meter's date never goes back. If the clock is set back, its steps and allowance don't start again, and no day is charged twice. If a sale is confirmed or a daily charge is set while the clock is wrongly ahead, the meter stays at that date until the real one catches up.
+- An allowance that isn't collected in its month is lost. It's issued even if the meter owes money, and changing it doesn't issue it again that month.
+- The cost at each step is rounded up to a cent.
+- A new tariff applies at once, and what a meter has bought that month still counts toward its steps.
+- Changing the daily charge leaves the days so far at the old rate. No command writes off daily charges.
+- `ARREARS` replaces the balance and doesn't add to it. So look at `METER` before repeating one, since a sale may have reduced it.
+- A payment that buys no units gets `VOUCHER none`. One that would all come back as change, with no allowance due, is refused.
+- A quote, or a refused `METER`, clears the selected meter, so every sale begins with `METER`.
+- Each vendor's sales are numbered from 1, and it can fetch only its own receipts. All of a vendor's connections share one unfinished sale.
+- Any vendor can look up any meter's account, including its arrears.
+- Commands may be in either case. Amounts have a decimal point, and no sign, `R` or commas.
+- A refused sign-in, a line over 1,024 bytes, `ERR down` or 15 minutes of silence closes the connection.
+- The limits are R100,000 for a payment, R10,000,000 of arrears, R1,000 a day, 1,000 free kWh, and ten prices from R0.01 to R100 a kWh, with steps up to 1,000,000 kWh.
