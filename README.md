@@ -80,4 +80,4 @@ The proofs cover calls that return, and assume that the store's tables work as d
 
 **Checked on every save:** no receipt is changed or removed, and no meter has two receipts with free units for one month.
 
-**Only tested:** that a confirmation saves the meter's new account and refuses a stale quote, `CANCEL` and `DONE`, signing in, parsing, the printed quotes and receipts, the local date, vendors acting at once, and surviving crashes, power failures and a bad disk.
+**Only tested:** how a purchase is divided into a line for each step, that a confirmation saves the meter's new account and refuses a stale quote, `CANCEL` and `DONE`, signing in, parsing, the printed quotes and receipts, the local date, vendors acting at once, and surviving crashes, power failures and a bad disk.
