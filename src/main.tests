@@ -8,6 +8,7 @@ import server/scenarios {
 with scenarios
 
 const home = "04123456789"
+const neighbor = "04123456790"
 
 fn token(name: Str) -> Text { "{name}-0123456789abcdef" }
 
@@ -196,6 +197,14 @@ fn field(reply: Str, keyword: Str) -> Text {
 
 fn bought(connection: Str) -> Text { field(send(connection, "METER {home}"), "BOUGHT").cut(' ').0 }
 
+// Makes a whole sale to `home`, and returns its receipt.
+fn sell(connection: Str, rands: Str) -> Text {
+  number = Text(field(quote(connection, rands), "QUOTE").cut(' ').0)
+  receipt = send(connection, "CONFIRM {number}")
+  expect outcome(connection, "DONE {number}") == "OK"
+  receipt
+}
+
 test "confirming issues a voucher, and repeating it returns the same one, however much later" {
   with_shop(() => {
     expect not quote("spaza", "100").contains("VOUCHER")
@@ -334,6 +343,46 @@ test "a quote can have every kind of part, and confirming twice pays the arrears
     for _ in 0..2 { expect outcome("spaza", "CONFIRM 1") == "OK" }
     expect field(send("office", "METER {home}"), "ARREARS")
       == "R249.97 owed, at 25% of each payment"
+  })
+}
+
+test "a supplier's command changes only its own part of one account" {
+  with_shop(() => {
+    for request in [
+      "REGISTER {neighbor}",
+      "ALLOWANCE {home} 50",
+      "DAILY {home} 10",
+      "ARREARS {home} 300 25",
+    ] {
+      expect outcome("office", request) == "OK"
+    }
+
+    // The first sale uses the allowance and the cheap step, and the second leaves charges owed.
+    _ = sell("spaza", "200")
+    move_clock(24h * 5)
+    _ = sell("spaza", "20")
+    move_clock(24h)
+    account = """
+      METER 04123456789
+      BOUGHT 70.0 kWh so far in 2027-01
+      ALLOWANCE 50.0 kWh a month, already issued
+      CHARGES R45.00 owed, at R10.00 a day
+      ARREARS R245.00 owed, at 25% of each payment
+      OK
+      """
+    expect send("office", "METER {home}") == account
+
+    (request, was, becomes) = each(
+      ("ALLOWANCE {home} 60.5", "50.0 kWh a month", "60.5 kWh a month"),
+      ("DAILY {home} 0", "R10.00 a day", "R0.00 a day"),
+      ("ARREARS {home} 99.95 7", "R245.00 owed, at 25%", "R99.95 owed, at 7%"),
+      ("TARIFF 100@1 2", "OK", "OK"),
+      ("REGISTER 1234567890123", "OK", "OK"),
+    )
+    expect outcome("office", request) == "OK"
+    expect send("office", "METER {home}") == account.replace(was, becomes)
+    expect send("office", "METER {neighbor}")
+      == "METER {neighbor}\nBOUGHT 0.0 kWh so far in 2027-01\nOK"
   })
 }
 

@@ -63,21 +63,43 @@ pub fn local_time(now: Moment) -> time.TimeOfDay { time.time_of_day(now + utc_of
 // Brings the account up to date. It never goes back, so setting the clock back can't start a month
 // over again, or charge for a day twice.
 pub fn Meter.advance_to(edit self, today: Date) {
+  claim @is_advanced_from(old self, today)
+
   if today <= @day { return }
   if today.year_month() != @day.year_month() { @bought = 0 }
   @charges_owed += @daily_charge * time.days_between(@day, today)
   @day = today
 }
 
-pub fn Meter.set_allowance(edit self, allowance: Allowance) { @allowance = allowance }
+// Whether this is the account `was`, with nothing changed but what time changes by `today`.
+pub spec fn Meter.is_advanced_from(self, was: Meter, today: Date) -> Bool {
+  days = max(time.days_between(was.day, today), 0)
+  is_same_month = @day.year == was.day.year and @day.month == was.day.month
+
+  self == Meter { ..was, day: @day, bought: @bought, charges_owed: @charges_owed }
+    and @day == max(was.day, today)
+    and @bought == (if is_same_month { was.bought } else { 0 })
+    and @charges_owed.units == was.charges_owed.units + days * was.daily_charge.units
+}
+
+pub fn Meter.set_allowance(edit self, allowance: Allowance) {
+  claim self == Meter { ..old self, allowance }
+
+  @allowance = allowance
+}
 
 // The new charge applies from tomorrow.
 pub fn Meter.set_daily_charge(edit self, today: Date, charge: DailyCharge) {
+  claim @daily_charge == charge
+  claim Meter { ..self, daily_charge: old @daily_charge }.is_advanced_from(old self, today)
+
   @advance_to(today)
   @daily_charge = charge
 }
 
 pub fn Meter.set_arrears(edit self, debt: Debt, share: Percent) {
+  claim self == Meter { ..old self, arrears: debt, share }
+
   @arrears = debt
   @share = share
 }
@@ -127,6 +149,10 @@ pub fn Meter.pay(edit self, tariff: Tariff, today: Date, paid: Payment) -> Bill 
     old @last_free_month is none or (old @last_free_month is some(last) and last < result.month)
   claim result.free == if is_new_month { old @allowance } else { 0 }
   claim @last_free_month == if result.free > 0 { some(result.month) } else { old @last_free_month }
+
+  // **The supplier's terms** aren't changed by a payment.
+  claim @allowance == old @allowance and @daily_charge == old @daily_charge
+  claim @share == old @share and result.share == @share
 
   @advance_to(today)
   month = @day.year_month()
