@@ -386,6 +386,59 @@ test "a supplier's command changes only its own part of one account" {
   })
 }
 
+// ## Midnight in South Africa, when it's still the day before in UTC
+
+// Sets the clock to a time such as "2027-01-31T23:59", in South Africa.
+fn set_local_time(local: Str) {
+  moment = time.parse("{local}:00+02:00") else panic("that's a time")
+  move_clock(moment - Clock.now())
+}
+
+test "the steps and the allowance start again at midnight, and not before" {
+  with_shop(() => {
+    expect outcome("office", "ALLOWANCE {home} 50") == "OK"
+    expect field(sell("spaza", "100"), "UNITS") == "100.0 kWh"
+
+    set_local_time("2027-01-31T23:59")
+    last = sell("spaza", "100")
+    expect field(last, "RECEIPT").ends_with("on 2027-01-31 23:59")
+    expect field(last, "UNITS") == "40.0 kWh"
+    expect bought("office") == "90.0"
+
+    set_local_time("2027-02-01T00:00")
+    expect field(send("office", "METER {home}"), "BOUGHT") == "0.0 kWh so far in 2027-02"
+    first = sell("spaza", "100")
+    expect field(first, "RECEIPT").ends_with("on 2027-02-01 00:00")
+    expect field(first, "FREE") == "R0.00  50.0 kWh allowance for 2027-02"
+    expect field(first, "UNITS") == "100.0 kWh"
+
+    // They don't start a second time when the month changes in UTC.
+    set_local_time("2027-02-01T02:00")
+    expect field(sell("spaza", "100"), "UNITS") == "40.0 kWh"
+  })
+}
+
+test "a quote from the month's last minute is stale a minute later" {
+  with_shop(() => {
+    set_local_time("2027-01-31T23:59")
+    _ = quote("spaza", "100")
+    set_local_time("2027-02-01T00:00")
+    expect outcome("spaza", "CONFIRM 1") == "stale"
+  })
+}
+
+test "a daily charge is first owed at the midnight after it's set" {
+  with_shop(() => {
+    set_local_time(each("2027-01-20T00:00", "2027-01-20T23:58"))
+    expect outcome("office", "DAILY {home} 3.50") == "OK"
+
+    set_local_time("2027-01-20T23:59")
+    expect field(sell("spaza", "20"), "CHARGES") == ""
+    set_local_time("2027-01-21T00:00")
+    expect field(sell("spaza", "20"), "CHARGES") == "R3.50  daily charges, leaving R0.00 owed"
+  })
+}
+
 // ## Races and failures
 
 test "when two vendors confirm the same cheap units at once, only one gets them" {

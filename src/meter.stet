@@ -56,7 +56,13 @@ pub fn Meter.new(today: Date) -> Meter { Meter { day: today } }
 // South Africa is two hours ahead of UTC all year.
 const utc_offset = 2h
 
-pub fn local_date(now: Moment) -> Date { time.date(now + utc_offset) }
+pub fn local_date(now: Moment) -> Date {
+  // A day begins at 22:00 UTC on the day before. Dates only cover the years 0 to 9999.
+  spec hours_in = (now.micros() - time.epoch_day(result) * 86_400_000_000).floor_div(3_600_000_000)
+  claim if 0 < time.date(now).year < 9999 { -2 <= hours_in < 22 }
+
+  time.date(now + utc_offset)
+}
 
 pub fn local_time(now: Moment) -> time.TimeOfDay { time.time_of_day(now + utc_offset) }
 
