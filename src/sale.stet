@@ -28,4 +28,19 @@ pub fn Till.open_sale(self, number: SaleNumber) -> Sale? {
   if @unfinished is some(sale) and sale.number() == number { sale } else { none }
 }
 
-pub fn random_voucher() -> Voucher { List.filled_by(20, _ => "{Random.below(10)}").join("") }
+pub fn random_voucher() -> Voucher {
+  // Each digit is a draw of its own, from all ten.
+  claim before Random.below(choices) { choices == 10 }
+  claim Random.below.calls.size == 20
+  claim every i in 0..20 { Random.below.calls[i].result == result[i] - '0' }
+
+  var digits = ""
+  for done in 0..20 {
+    invariant digits.size == done and Random.below.calls.size == done
+    invariant every i in 0..done { Random.below.calls[i].result == digits[i] - '0' }
+
+    digits.push('0' + u8(Random.below(10)))
+  }
+
+  digits
+}
