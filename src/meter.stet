@@ -2,7 +2,7 @@
 import time { Date, YearMonth }
 import server/store
 import ./amounts { Allowance, DailyCharge, Debt, Energy, Money, Payment, Percent, Rand }
-import ./tariff { is_best_buy, Purchase, Tariff }
+import ./tariff { is_best_buy, is_itemized, Purchase, Tariff }
 
 pub type MeterNumber = Text where is_meter_number(it)
 
@@ -147,6 +147,9 @@ pub fn Meter.pay(edit self, tariff: Tariff, today: Date, paid: Payment) -> Bill 
     result.bought_before,
     result.for_energy(),
     result.purchase,
+  )
+  claim is_itemized(
+    tariff.steps, tariff.top_price, result.bought_before.units, result.purchase.lines,
   )
 
   // **The allowance** comes in full, but only in a month that's later than the last one that had

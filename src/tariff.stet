@@ -32,6 +32,7 @@ pub data Purchase { lines: List<Line>, energy: Energy, cost: Payment }
 // Buys as much as `money` pays for, for a meter that has already `bought` some this month.
 pub fn Tariff.buy(self, bought: Energy, money: Payment) -> Purchase {
   claim is_best_buy(@steps, @top_price, bought, money, result)
+  claim is_itemized(@steps, @top_price, bought.units, result.lines)
 
   buy_from(@steps, @top_price, bought, money)
 }
@@ -39,11 +40,16 @@ pub fn Tariff.buy(self, bought: Energy, money: Payment) -> Purchase {
 fn buy_from(steps: [Step], top_price: Price, bought: Energy, money: Payment) -> Purchase {
   claim terminates
   claim is_best_buy(steps, top_price, bought, money, result)
+  claim is_itemized(steps, top_price, bought.units, result.lines)
 
   step = steps.first() else return buy_at(top_price, affordable(top_price, money))
 
-  // allow(deep-input): a tariff has at most `max_steps` prices.
-  if bought >= step.up_to { return buy_from(steps[1..], top_price, bought, money) }
+  if bought >= step.up_to {
+    // allow(deep-input): a tariff has at most `max_steps` prices.
+    later = buy_from(steps[1..], top_price, bought, money)
+    proof used_step_is_skipped(steps, top_price, bought.units, later.lines)
+    return later
+  }
 
   room = step.up_to - bought
   wanted = affordable(step.price, money)
@@ -51,6 +57,7 @@ fn buy_from(steps: [Step], top_price: Price, bought: Energy, money: Payment) -> 
 
   first = buy_at(step.price, room)
   rest = buy_from(steps[1..], top_price, step.up_to, money - first.cost)
+  proof used_step_is_skipped(steps, top_price, step.up_to.units, rest.lines)
   Purchase {
     lines: first.lines + rest.lines,
     energy: first.energy + rest.energy,
@@ -99,4 +106,34 @@ pub spec fn is_best_buy(
     // The money covers it, and wouldn't cover another tenth of a kWh.
     and purchase.cost <= money
     and money.units < cents_between(steps, top_price, bought.units, total + 1)
+}
+
+// Whether there's one line for each step that a purchase reaches, in order, with that step's price
+// and its own cost. The month had got to `from`, in tenths of a kWh.
+pub spec fn is_itemized(steps: [Step], top_price: Price, from: Int, lines: [Line]) -> Bool {
+  line = lines.first() else return true
+  to = from + line.energy.units
+  is_last = lines.size == 1
+
+  // A line stays inside its step, and only the last may leave some of it unused.
+  fits_step = match steps.find_where(step => from < step.up_to.units) {
+    some(at) => line.price == steps[at].price
+      and (to == steps[at].up_to.units or (is_last and to < steps[at].up_to.units))
+    none => line.price == top_price and is_last
+  }
+
+  fits_step
+    and line.energy > 0
+    and line.cost.units == cents_for(line.energy.units, line.price)
+    and is_itemized(steps, top_price, to, lines[1..])
+}
+
+proof fn used_step_is_skipped(steps: [Step], top_price: Price, from: Int, lines: [Line]) {
+  require steps.size > 0, steps[0].up_to.units <= from
+  require is_itemized(steps[1..], top_price, from, lines)
+  claim is_itemized(steps, top_price, from, lines)
+
+  if lines.first() is some(line) {
+    used_step_is_skipped(steps, top_price, from + line.energy.units, lines[1..])
+  }
 }

@@ -47,12 +47,13 @@ test "buying agrees with a model that adds a tenth of a kWh at a time" (
   }
 
   // Each step's exact cost so far, in thousandths of a cent.
-  var exact = [0; 4], tenths = 0, spent = 0
+  var exact = [0; 4], sold = [0; 4], tenths = 0, spent = 0
   loop {
     at = steps.count(step => step.up_to.units <= bought_tenths + tenths)
     exact[at] += steps.get(at)?.price.units else price
     total = exact.sum(parts => (parts + 999) / 1_000)
     if total > cents { break }
+    sold[at] += 1
     tenths += 1
     spent = total
   }
@@ -60,4 +61,16 @@ test "buying agrees with a model that adds a tenth of a kWh at a time" (
   tariff = Tariff { steps, top_price: amounts.RandPerKwh.units(price) }
   purchase = tariff.buy(Kwh.units(Int(bought_tenths)), Rand.units(cents))
   expect (purchase.energy.units, purchase.cost.units) == (tenths, spent)
+
+  var lines = List<(Int, Int, Int)>()
+  for at, step_tenths in sold {
+    step_price = steps.get(at)?.price.units else price
+    if step_tenths > 0 {
+      lines.push((step_tenths, step_price, (step_tenths * step_price + 999) / 1_000))
+    }
+  }
+
+  expect purchase.lines.map(
+    line => (Int(line.energy.units), Int(line.price.units), Int(line.cost.units))
+  ) == lines
 }
