@@ -1,9 +1,8 @@
 // Carries out the requests of a caller who has signed in. A change gets its reply only once it's
 // safely on disk.
-import time
 import server/rules
 import ./meter { local_date, MeterNumber }
-import ./protocol { Request, Role, SupplierCommand }
+import ./protocol { Request, Role }
 import ./refusal { Refusal }
 import ./replies
 import ./sale
@@ -24,7 +23,7 @@ pub fn Session.welcome(self) -> Text {
 pub fn Session.respond(edit self, request: Request) -> Text {
   match request {
     :supplier(command) => {
-      change((state, now) => run_supplier_command(edit state, command, local_date(now)))
+      change((state, now) => state.carry_out(command, now))
       "OK Saved."
     }
     :meter(number) => @select(number)
@@ -70,18 +69,6 @@ fn Session.select(edit self, given: MeterNumber?) -> Text {
   meter.advance_to(local_date(Clock.now()))
   @selected = number
   replies.meter(number, meter)
-}
-
-fn run_supplier_command(edit state: State, command: SupplierCommand, today: time.Date) {
-  match command {
-    :tariff(tariff) => state.set_tariff(tariff)
-    :register(number) => state.register(number, today)
-    :allowance(number, kwh) => state.update_meter(number, meter => meter.set_allowance(kwh))
-    :daily(number, charge) =>
-      state.update_meter(number, meter => meter.set_daily_charge(today, charge))
-    :arrears(number, debt, share) =>
-      state.update_meter(number, meter => meter.set_arrears(debt, share))
-  }
 }
 
 // Runs `apply` on a draft of the State, and waits until its edits are on disk. If it fails, they're

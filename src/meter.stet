@@ -51,7 +51,14 @@ pub fn Bill.for_energy(self) -> Payment { @paid - @arrears.paid - @charges.paid 
 // What the voucher is for.
 pub fn Bill.energy(self) -> Energy { @purchase.energy + @free }
 
-pub fn Meter.new(today: Date) -> Meter { Meter { day: today } }
+pub fn Meter.new(today: Date) -> Meter {
+  // It has bought nothing, owes nothing and has no terms yet.
+  claim result.day == today and result.bought == 0 and result.last_free_month is none
+  claim result.charges_owed == 0 and result.arrears == 0
+  claim result.allowance == 0 and result.daily_charge == 0 and result.share == 0
+
+  Meter { day: today }
+}
 
 // South Africa is two hours ahead of UTC all year.
 const utc_offset = 2h
@@ -77,34 +84,22 @@ pub fn Meter.advance_to(edit self, today: Date) {
   @day = today
 }
 
-// Whether this is the account `was`, with nothing changed but what time changes by `today`.
-pub spec fn Meter.is_advanced_from(self, was: Meter, today: Date) -> Bool {
-  days = max(time.days_between(was.day, today), 0)
-  is_same_month = @day.year == was.day.year and @day.month == was.day.month
-
-  self == Meter { ..was, day: @day, bought: @bought, charges_owed: @charges_owed }
-    and @day == max(was.day, today)
-    and @bought == (if is_same_month { was.bought } else { 0 })
-    and @charges_owed.units == was.charges_owed.units + days * was.daily_charge.units
-}
-
 pub fn Meter.set_allowance(edit self, allowance: Allowance) {
-  claim self == Meter { ..old self, allowance }
+  claim @is_with_allowance(old self, allowance)
 
   @allowance = allowance
 }
 
 // The new charge applies from tomorrow.
 pub fn Meter.set_daily_charge(edit self, today: Date, charge: DailyCharge) {
-  claim @daily_charge == charge
-  claim Meter { ..self, daily_charge: old @daily_charge }.is_advanced_from(old self, today)
+  claim @is_with_daily_charge(old self, today, charge)
 
   @advance_to(today)
   @daily_charge = charge
 }
 
 pub fn Meter.set_arrears(edit self, debt: Debt, share: Percent) {
-  claim self == Meter { ..old self, arrears: debt, share }
+  claim @is_with_arrears(old self, debt, share)
 
   @arrears = debt
   @share = share
@@ -195,4 +190,31 @@ fn repay(edit owed: Money, at_most: Payment) -> Repayment {
   paid = min(owed, at_most)
   owed -= paid
   Repayment { paid, still_owed: owed }
+}
+
+// ## What each change should do to the account `was`
+
+// Nothing changes but what time changes by `today`.
+spec fn Meter.is_advanced_from(self, was: Meter, today: Date) -> Bool {
+  days = max(time.days_between(was.day, today), 0)
+  is_same_month = @day.year == was.day.year and @day.month == was.day.month
+
+  self == Meter { ..was, day: @day, bought: @bought, charges_owed: @charges_owed }
+    and @day == max(was.day, today)
+    and @bought == (if is_same_month { was.bought } else { 0 })
+    and @charges_owed.units == was.charges_owed.units + days * was.daily_charge.units
+}
+
+pub spec fn Meter.is_with_allowance(self, was: Meter, allowance: Allowance) -> Bool {
+  self == Meter { ..was, allowance }
+}
+
+// The days so far are charged at the old rate.
+pub spec fn Meter.is_with_daily_charge(self, was: Meter, today: Date, charge: DailyCharge) -> Bool {
+  @daily_charge == charge
+    and Meter { ..self, daily_charge: was.daily_charge }.is_advanced_from(was, today)
+}
+
+pub spec fn Meter.is_with_arrears(self, was: Meter, debt: Debt, share: Percent) -> Bool {
+  self == Meter { ..was, arrears: debt, share }
 }

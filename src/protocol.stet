@@ -5,6 +5,7 @@ import ./amounts {
 import ./meter { MeterNumber }
 import ./refusal { Refusal }
 import ./sale { SaleNumber }
+import ./state { SupplierCommand }
 import ./tariff { Step, Tariff }
 
 pub type Role = vendor | supplier
@@ -20,13 +21,6 @@ pub type Request =
   | prices
   | help
   | quit
-
-pub type SupplierCommand =
-  | tariff(Tariff)
-  | register(MeterNumber)
-  | allowance(MeterNumber, Allowance)
-  | daily(MeterNumber, DailyCharge)
-  | arrears(MeterNumber, Debt, Percent)
 
 // `role` is who may use the command, and none means anyone who has signed in.
 table Verb  | role: Role? | usage: Str {

@@ -2,7 +2,7 @@
 import time
 import server/saved_state
 import server/store
-import ./amounts { Payment }
+import ./amounts { Allowance, DailyCharge, Debt, Payment, Percent }
 import ./meter { local_date, Meter, MeterNumber }
 import ./refusal { Refusal }
 import ./sale { Quote, Receipt, Sale, SaleNumber, Till, Voucher }
@@ -43,18 +43,65 @@ pub State is saved_state.Stored {
 
 pub fn State.prices(self) -> Tariff { @tariff else fail Refusal.no_tariff }
 
-pub fn State.set_tariff(edit self, take tariff: Tariff) { @tariff = tariff }
-
 pub fn State.meter(self, number: MeterNumber) -> Meter {
   @meters.get(number) else fail Refusal.unregistered
 }
 
-pub fn State.register(edit self, number: MeterNumber, today: time.Date) {
-  if @meters.has(number) { fail Refusal.registered }
-  @meters.insert(number, Meter(today))
+pub type SupplierCommand =
+  | tariff(Tariff)
+  | register(MeterNumber)
+  | allowance(MeterNumber, Allowance)
+  | daily(MeterNumber, DailyCharge)
+  | arrears(MeterNumber, Debt, Percent)
+
+pub fn State.carry_out(edit self, command: SupplierCommand, now: Moment) {
+  // **A supplier's command** sets what it names, and changes no other account, and no sale.
+  claim identical(@tills, old @tills) and identical(@receipts, old @receipts)
+  claim @tariff == if command is :tariff(tariff) { some(tariff) } else { old @tariff }
+  claim match command {
+    :tariff(_) => succeeds and identical(@meters, old @meters)
+    :register(number) => if (old @meters).row(number) is none {
+      succeeds
+        and @meters.differs_only_at(old @meters, number)
+        and @meters.row(number) == Meter(local_date(now))
+    } else {
+      fails and identical(@meters, old @meters)
+    }
+    :allowance(number, _) | :daily(number, _) | :arrears(number, _, _) => if (old @meters).row(
+      number
+    ) is some(was) {
+      succeeds
+        and @meters.differs_only_at(old @meters, number)
+        and @meters.row(number) is some(meter)
+        and is_set_by(command, was, meter, local_date(now))
+    } else {
+      fails
+    }
+  }
+
+  today = local_date(now)
+  match command {
+    :tariff(tariff) => @tariff = tariff
+    :register(number) => {
+      if @meters.has(number) { fail Refusal.registered }
+      @meters.insert(number, Meter(today))
+    }
+    :allowance(number, kwh) => @update_meter(number, meter => meter.set_allowance(kwh))
+    :daily(number, charge) => @update_meter(number, meter => meter.set_daily_charge(today, charge))
+    :arrears(number, debt, share) => @update_meter(number, meter => meter.set_arrears(debt, share))
+  }
 }
 
-pub fn State.update_meter(edit self, number: MeterNumber, make_edit: fn(edit Meter)) {
+spec fn is_set_by(command: SupplierCommand, was: Meter, meter: Meter, today: time.Date) -> Bool {
+  match command {
+    :allowance(_, allowance) => meter.is_with_allowance(was, allowance)
+    :daily(_, charge) => meter.is_with_daily_charge(was, today, charge)
+    :arrears(_, debt, share) => meter.is_with_arrears(was, debt, share)
+    :tariff(_) | :register(_) => false
+  }
+}
+
+fn State.update_meter(edit self, number: MeterNumber, make_edit: fn(edit Meter)) {
   if not @meters.update(number, meter => make_edit(edit meter)) { fail Refusal.unregistered }
 }
 

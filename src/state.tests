@@ -1,12 +1,18 @@
 const home: MeterNumber = "04123456789"
 const voucher: Voucher = "01234567890123456789"
 
+// A State with one price, in which `home` has an allowance.
+fn with_home() -> State {
+  var state = State {}
+  state.carry_out(:tariff(Tariff { steps: [], top_price: 2 }), Moment.epoch())
+  state.carry_out(:register(home), Moment.epoch())
+  state.carry_out(:allowance(home, 50), Moment.epoch())
+  state
+}
+
 // A State in which spaza has sold `home` its allowance.
 fn after_one_sale() -> State {
-  var state = State {}
-  state.set_tariff(Tariff { steps: [], top_price: 2 })
-  state.register(home, local_date(Moment.epoch()))
-  state.update_meter(home, meter => meter.set_allowance(50))
+  var state = with_home()
   _ = state.quote("spaza", home, 10, local_date(Moment.epoch()))
   _ = state.confirm("spaza", 1, Moment.epoch(), voucher)
   state
@@ -47,12 +53,9 @@ fn is_unfinished(stage: Stage) -> Bool { stage is :open(_) | :issued(_) }
 test "any order of commands agrees with a plain list of each vendor's sales" (
   actions: List<Action>,
 ) {
-  var state = State {}, now = Moment.epoch(), sales = [List<Stage>(), List<Stage>()]
+  var state = with_home(), now = Moment.epoch(), sales = [List<Stage>(), List<Stage>()]
   var era = 0, confirmations = 0, is_allowance_due = true
-  state.set_tariff(Tariff { steps: [], top_price: 2 })
-  state.register(home, local_date(now))
-  state.update_meter(home, meter => meter.set_allowance(50))
-  state.update_meter(home, meter => meter.set_arrears(10_000, 10))
+  state.carry_out(:arrears(home, 10_000, 10), now)
 
   for step, action in actions {
     match action {
