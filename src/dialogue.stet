@@ -30,7 +30,7 @@ pub fn Session.respond(edit self, request: Request) -> Text {
     :amount(paid) => {
       @check_no_unfinished_sale()
       number = @selected else fail Refusal.no_meter
-      quote = change((state, now) => state.quote(@name, number, paid, local_date(now)))
+      quote = change((state, now) => state.quote(@name, number, paid, now))
       @selected = none  // The next customer's money mustn't go to this meter.
       replies.quote(quote)
     }

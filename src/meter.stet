@@ -46,10 +46,18 @@ pub data Bill {
 pub fn Bill.is_empty(self) -> Bool { @change == @paid and @free == 0 }
 
 // What was left after arrears and daily charges.
-pub fn Bill.for_energy(self) -> Payment { @paid - @arrears.paid - @charges.paid }
+pub fn Bill.for_energy(self) -> Payment {
+  claim result.units + @arrears.paid.units + @charges.paid.units == @paid.units
+
+  @paid - @arrears.paid - @charges.paid
+}
 
 // What the voucher is for.
-pub fn Bill.energy(self) -> Energy { @purchase.energy + @free }
+pub fn Bill.energy(self) -> Energy {
+  claim result.units == @purchase.energy.units + @free.units
+
+  @purchase.energy + @free
+}
 
 pub fn Meter.new(today: Date) -> Meter {
   // It has bought nothing, owes nothing and has no terms yet.
@@ -217,4 +225,11 @@ pub spec fn Meter.is_with_daily_charge(self, was: Meter, today: Date, charge: Da
 
 pub spec fn Meter.is_with_arrears(self, was: Meter, debt: Debt, share: Percent) -> Bool {
   self == Meter { ..was, arrears: debt, share }
+}
+
+// The account after a payment, and its bill. `Meter.pay` has the claims about both.
+pub spec fn Meter.after_paying(self, tariff: Tariff, today: Date, paid: Payment) -> (Meter, Bill) {
+  var meter = self
+  bill = meter.pay(tariff, today, paid)
+  (meter, bill)
 }

@@ -3,7 +3,7 @@ import time
 import server/saved_state
 import server/store
 import ./amounts { Allowance, DailyCharge, Debt, Payment, Percent }
-import ./meter { local_date, Meter, MeterNumber }
+import ./meter { Bill, local_date, Meter, MeterNumber }
 import ./refusal { Refusal }
 import ./sale { Quote, Receipt, Sale, SaleNumber, Till, Voucher }
 import ./tariff { Tariff }
@@ -115,7 +115,11 @@ fn State.till_with_sale(self, vendor: Str, number: SaleNumber) -> Till {
   till
 }
 
-pub fn State.unfinished_sale(self, vendor: Str) -> Sale? { @till(vendor).unfinished }
+pub fn State.unfinished_sale(self, vendor: Str) -> Sale? {
+  claim result == if @tills.row(Text(vendor)) is some(till) { till.unfinished } else { none }
+
+  @till(vendor).unfinished
+}
 
 // Begins a sale. The meter isn't changed or held, so an abandoned quote costs its customer nothing.
 pub fn State.quote(
@@ -123,18 +127,35 @@ pub fn State.quote(
   vendor: Str,
   number: MeterNumber,
   paid: Payment,
-  today: time.Date,
+  now: Moment,
 ) -> Quote {
   // **An unfinished sale** has to be resolved first.
   claim if (old self).unfinished_sale(vendor) is not none { fails }
   claim if succeeds { @unfinished_sale(vendor) == :quoted(result) }
+
+  // **Any other request is quoted,** if it buys or pays something, from the meter's saved account.
+  spec sale = (old self).sale_at(number, paid, now)
+  claim succeeds
+    == ((old self).unfinished_sale(vendor) is none
+      and sale is some((_, bill))
+      and (bill.change < paid or bill.free > 0))
+  claim if succeeds {
+    sale is some((_, bill)) and result.bill == bill and result.meter == number
+  }
+
+  claim if succeeds {
+    result.number == (old self).sales_begun(vendor) + 1 and @sales_begun(vendor) == result.number
+  }
+
+  // **Nothing else changes.**
   claim identical(@meters, old @meters)
+  claim if succeeds { @differs_only_in_till(old self, vendor) } else { identical(self, old self) }
 
   till = @till(vendor)
   if till.unfinished is not none { fail Refusal.unfinished }
 
   var meter = @meter(number)
-  bill = meter.pay(@prices(), today, paid)
+  bill = meter.pay(@prices(), local_date(now), paid)
   if bill.is_empty() { fail Refusal.too_little }
 
   quote = Quote { number: till.sales_begun + 1, meter: number, bill }
@@ -160,6 +181,35 @@ pub fn State.confirm(
   claim if succeeds and earlier is none {
     (old self).unfinished_sale(vendor) == :quoted(result.quote) and result.quote.number == number
   }
+
+  claim if succeeds and earlier is none {
+    result.issued == now
+      and result.voucher == if result.quote.bill.energy() > 0 { some(voucher) } else { none }
+  }
+
+  // **A quote is accepted** if it's still exactly right, and is refused as stale if it isn't.
+  claim if earlier is none
+      and (old self).unfinished_sale(vendor) is some(:quoted(quote))
+      and quote.number == number
+      and number <= (old self).sales_begun(vendor)
+      and (old self).sale_at(quote.meter, quote.bill.paid, now) is some((_, bill)) {
+    if bill == quote.bill { succeeds } else { fails Refusal.stale }
+  }
+
+  // **The meter's new account is saved** with the receipt, and nothing else changes.
+  claim if succeeds and earlier is none {
+    Quote { meter, bill, .. } = result.quote
+    (old self).sale_at(meter, bill.paid, now) is some((account, due))
+      and due == bill
+      and @meters.row(meter) == account
+      and @meters.differs_only_at(old @meters, meter)
+      and @receipts.differs_only_at(old @receipts, (Text(vendor), number))
+      and @tills.differs_only_at(old @tills, Text(vendor))
+      and @unfinished_sale(vendor) == :confirmed(result)
+  }
+
+  claim @tariff == old @tariff and @sales_begun(vendor) == (old self).sales_begun(vendor)
+  claim if fails { identical(self, old self) }
 
   if @receipts.get((vendor, number)) is some(receipt) { return receipt }
 
@@ -201,4 +251,21 @@ pub fn State.finish(edit self, vendor: Str, number: SaleNumber) {
 fn State.close(edit self, vendor: Str, number: SaleNumber) {
   till = @till_with_sale(vendor, number)
   if till.open_sale(number) is not none { @tills.put(vendor, Till { ..till, unfinished: none }) }
+}
+
+// ## Terms for the claims
+
+spec fn State.sales_begun(self, vendor: Str) -> Int { @tills.row(Text(vendor))?.sales_begun else 0 }
+
+// The account and the bill that a payment would give, or none if there's no such meter or no
+// tariff.
+spec fn State.sale_at(self, number: MeterNumber, paid: Payment, now: Moment) -> (Meter, Bill)? {
+  meter = @meters.row(number) else return none
+  tariff = @tariff else return none
+  meter.after_paying(tariff, local_date(now), paid)
+}
+
+spec fn State.differs_only_in_till(self, was: State, vendor: Str) -> Bool {
+  identical(self, State { ..was, tills: @tills })
+    and @tills.differs_only_at(was.tills, Text(vendor))
 }

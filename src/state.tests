@@ -13,7 +13,7 @@ fn with_home() -> State {
 // A State in which spaza has sold `home` its allowance.
 fn after_one_sale() -> State {
   var state = with_home()
-  _ = state.quote("spaza", home, 10, local_date(Moment.epoch()))
+  _ = state.quote("spaza", home, 10, Moment.epoch())
   _ = state.confirm("spaza", 1, Moment.epoch(), voucher)
   state
 }
@@ -66,10 +66,10 @@ test "any order of commands agrees with a plain list of each vendor's sales" (
       }
       :quote(shop) => {
         if sales[Int(shop)].any(is_unfinished) {
-          expect state.quote(shop.name, home, 10, local_date(now)) fails :unfinished
+          expect state.quote(shop.name, home, 10, now) fails :unfinished
         } else {
           sales[Int(shop)].push(:open(era))
-          expect state.quote(shop.name, home, 10, local_date(now)).number == sales[Int(shop)].size
+          expect state.quote(shop.name, home, 10, now).number == sales[Int(shop)].size
         }
       }
       :confirm(shop, number) => {
