@@ -234,12 +234,20 @@ pub fn State.confirm(
 
 // Repeating this or `finish` does nothing, even if the vendor has begun another sale.
 pub fn State.cancel(edit self, vendor: Str, number: SaleNumber) {
+  spec is_confirmed = (old @receipts).row((Text(vendor), number)) is not none
+  claim succeeds == (not is_confirmed and number <= (old self).sales_begun(vendor))
+  claim if succeeds { @ends_only(old self, vendor, number) } else { identical(self, old self) }
+
   if @receipts.has((vendor, number)) { fail Refusal.confirmed }
   @close(vendor, number)
 }
 
 // The vendor has handed the receipt over.
 pub fn State.finish(edit self, vendor: Str, number: SaleNumber) {
+  spec is_confirmed = (old @receipts).row((Text(vendor), number)) is not none
+  claim succeeds == (is_confirmed and number <= (old self).sales_begun(vendor))
+  claim if succeeds { @ends_only(old self, vendor, number) } else { identical(self, old self) }
+
   if not @receipts.has((vendor, number)) {
     is_open = @till_with_sale(vendor, number).open_sale(number) is not none
     fail if is_open { Refusal.unconfirmed } else { Refusal.canceled }
@@ -268,4 +276,18 @@ spec fn State.sale_at(self, number: MeterNumber, paid: Payment, now: Moment) -> 
 spec fn State.differs_only_in_till(self, was: State, vendor: Str) -> Bool {
   identical(self, State { ..was, tills: @tills })
     and @tills.differs_only_at(was.tills, Text(vendor))
+}
+
+// Whether this is `was` with that sale ended, if it was the vendor's unfinished one.
+spec fn State.ends_only(self, was: State, vendor: Str, number: SaleNumber) -> Bool {
+  is_named = match was.unfinished_sale(vendor) {
+    some(:quoted(quote)) => quote.number == number
+    some(:confirmed(receipt)) => receipt.quote.number == number
+    none => false
+  }
+
+  if not is_named { return identical(self, was) }
+  @differs_only_in_till(was, vendor)
+    and @unfinished_sale(vendor) is none
+    and @sales_begun(vendor) == was.sales_begun(vendor)
 }
