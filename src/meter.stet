@@ -200,6 +200,29 @@ fn repay(edit owed: Money, at_most: Payment) -> Repayment {
   Repayment { paid, still_owed: owed }
 }
 
+// ## The store's rules for an account that used to be `was`
+
+// Nothing starts a month's steps or its allowance again.
+pub fn Meter.remembers(self, was: Meter) -> Bool {
+  @day >= was.day
+    and (@day.year_month() != was.day.year_month() or @bought >= was.bought)
+    and (was.last_free_month is none
+      or (was.last_free_month is some(had) and @has_had_allowance(had)))
+}
+
+// The bill begins where the month had got to, and what it issues is counted against that month.
+pub fn Meter.counts(self, was: Meter, bill: Bill) -> Bool {
+  bill.month == @day.year_month()
+    and bill.bought_before == (if bill.month == was.day.year_month() { was.bought } else { 0 })
+    and @bought - bill.bought_before == bill.purchase.energy
+    and (bill.free == 0
+      or (@has_had_allowance(bill.month) and not was.has_had_allowance(bill.month)))
+}
+
+pub fn Meter.has_had_allowance(self, month: YearMonth) -> Bool {
+  @last_free_month is some(last) and last >= month
+}
+
 // ## What each change should do to the account `was`
 
 // Nothing changes but what time changes by `today`.

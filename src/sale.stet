@@ -28,6 +28,19 @@ pub fn Till.open_sale(self, number: SaleNumber) -> Sale? {
   if @unfinished is some(sale) and sale.number() == number { sale } else { none }
 }
 
+// The store's rule for a till: a sale begins only when none is unfinished, and takes the next
+// number.
+pub fn Till.follows(self, was: Till) -> Bool {
+  is_same_sale = @sales_begun == was.sales_begun
+  match (was.unfinished, @unfinished) {
+    (_, none) => is_same_sale
+    (none, some(:quoted(quote))) =>
+      quote.number == @sales_begun and @sales_begun - 1 == was.sales_begun
+    (some(:quoted(quote)), some(:confirmed(receipt))) => is_same_sale and receipt.quote == quote
+    else => self == was
+  }
+}
+
 pub fn random_voucher() -> Voucher {
   // Each digit is a draw of its own, from all ten.
   claim before Random.below(choices) { choices == 10 }

@@ -35,8 +35,40 @@ pub State is saved_state.Stored {
   // This runs after every change, and nothing is saved if a rule is broken.
   fn rules(before: State, after: State, edit tx: saved_state.Tx) {
     receipts_are_fixed = after.receipts.all_old_rows(before.receipts, _ => false)
-    tx.guard_rule("a receipt is never changed or removed", receipts_are_fixed)
+    kept_receipts = tx.keeps_rule("a receipt is never changed or removed", receipts_are_fixed)
+    proved require kept_receipts
+
+    months_go_forward = after.meters.all_changes(before.meters, (_, was, now) => {
+      was is none or (was is some(earlier) and now is some(later) and later.remembers(earlier))
+    })
+
+    kept_months = tx.keeps_rule("a meter never forgets what it has had", months_go_forward)
+    proved require kept_months
+
+    receipts_are_earned = after.receipts.all_changes(before.receipts, (key, _, now) => {
+      now is none or (now is some(receipt) and is_earned(before, after, key.0, receipt))
+    })
+
+    kept_earned =
+      tx.keeps_rule("a receipt was quoted, and is counted on its meter", receipts_are_earned)
+    proved require kept_earned
+
+    sales_are_in_order = after.tills.all_changes(before.tills, (_, was, now) => {
+      now is some(till) and till.follows(was else Till {})
+    })
+
+    kept_order = tx.keeps_rule("a sale ends before the next begins", sales_are_in_order)
+    proved require kept_order
   }
+}
+
+fn is_earned(before: State, after: State, vendor: Str, receipt: Receipt) -> Bool {
+  quote = receipt.quote
+  was = before.meters.get(quote.meter) else return false
+  now = after.meters.get(quote.meter) else return false
+  before.unfinished_sale(vendor) == :quoted(quote)
+    and after.unfinished_sale(vendor) == :confirmed(receipt)
+    and now.counts(was, quote.bill)
 }
 
 // ## Prices and meters

@@ -18,13 +18,81 @@ fn after_one_sale() -> State {
   state
 }
 
-// These two break the store's rules on purpose, which the commands never do.
-test "the store refuses to remove a receipt" {
-  before = after_one_sale()
+// ## Changes that break the store's rules on purpose, which the commands never do
+
+fn broken_rule(before: State, change: fn(edit State) fails Refusal) -> Text {
   var after = copy before, tx = saved_state.fake_tx("", Moment.epoch())
-  after.receipts.remove(("spaza", 1))
+  change(edit after)
   saved_state.run_rules(before, after, edit tx)
-  expect tx.broken_rule is not none
+  if tx.broken_rule is some(rule) { "{rule}" } else { "none" }
+}
+
+test "the store refuses to remove a receipt" {
+  expect broken_rule(after_one_sale(), state => state.receipts.remove(("spaza", 1)))
+    == "a receipt is never changed or removed"
+}
+
+// The account that `home` would have after one payment, had it been registered on `day`.
+fn account_after(day: Str, allowance: Allowance, paid: Payment) -> Meter {
+  date = time.Date.parse(day) else panic("that's a date")
+  var meter = Meter(date)
+  meter.set_allowance(allowance)
+  _ = meter.pay(Tariff { steps: [], top_price: 2 }, date, paid)
+  meter
+}
+
+test "the store refuses to give a meter its cheap units or its allowance again" {
+  rule = "a meter never forgets what it has had"
+  var before = State {}
+  before.meters.put(home, account_after("2027-01-09", 50, 10))
+  expect broken_rule(before, state => state.meters.remove(home)) == rule
+
+  for (account, broken) in [
+    (account_after("2027-01-09", 50, 9), rule),
+    (account_after("2027-01-08", 50, 10), rule),
+    (account_after("2027-01-09", 0, 10), rule),
+    (account_after("2027-02-01", 50, 0), "none"),
+  ] {
+    expect broken_rule(before, state => state.meters.put(home, account)) == broken
+  }
+}
+
+test "the store refuses a receipt that wasn't quoted, or isn't counted on its meter" {
+  var before = with_home()
+  _ = before.quote("spaza", home, 10, Moment.epoch())
+  var sold = copy before
+  receipt = sold.confirm("spaza", 1, Moment.epoch(), voucher)
+
+  for (vendor, account, is_allowed) in [
+    ("spaza", account_after("1970-01-01", 50, 10), true),
+    ("garage", account_after("1970-01-01", 50, 10), false),
+    ("spaza", account_after("1970-01-01", 50, 9), false),
+    ("spaza", account_after("1970-01-01", 0, 10), false),
+  ] {
+    broken = broken_rule(before, state => {
+      state.meters.put(home, account)
+      state.receipts.put((vendor, 1), receipt)
+      state.tills.put(vendor, sold.till("spaza"))
+    })
+
+    expect broken
+      == if is_allowed { "none" } else { "a receipt was quoted, and is counted on its meter" }
+  }
+}
+
+test "the store refuses to replace an unfinished sale, or to use a sale's number again" {
+  rule = "a sale ends before the next begins"
+  before = after_one_sale()
+  receipt = before.receipts.get(("spaza", 1)) else panic("it was confirmed")
+  expect broken_rule(before, state => state.tills.remove("spaza")) == rule
+
+  for till in [
+    Till { sales_begun: 2, unfinished: :quoted(Quote { ..receipt.quote, number: 2 }) },
+    Till { sales_begun: 1, unfinished: :quoted(receipt.quote) },
+    Till { sales_begun: 0 },
+  ] {
+    expect broken_rule(before, state => state.tills.put("spaza", till)) == rule
+  }
 }
 
 test "the store refuses a second allowance in a month" {
