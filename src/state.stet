@@ -1,4 +1,6 @@
 // The saved data, and the changes that can be made to it.
+part history
+
 import time
 import server/saved_state
 import server/store
@@ -59,6 +61,10 @@ pub State is saved_state.Stored {
 
     kept_order = tx.keeps_rule("a sale ends before the next begins", sales_are_in_order)
     proved require kept_order
+
+    if not tx.skips_proof {
+      proved require if before.is_consistent() { after.is_consistent() }
+    }
   }
 }
 

@@ -1,0 +1,93 @@
+// The proof of what holds among all the receipts that were ever saved. The server doesn't run this.
+part of state
+
+// A new server's data is consistent, and `State.rules` proves that every change keeps it so.
+spec fn State.is_consistent(self) -> Bool {
+  @has_sound_tills() and @has_counted_receipts() and @issues_nothing_twice()
+}
+
+pub proof fn new_state_is_consistent() { claim State {}.is_consistent() }
+
+// An unfinished sale is the vendor's latest, and it has a saved receipt just if it shows one.
+spec fn State.has_sound_tills(self) -> Bool {
+  every vendor: Text {
+    if @tills.row(vendor) is some(till) {
+      match till.unfinished {
+        none => true
+        some(:quoted(quote)) => quote.number == till.sales_begun
+          and @receipts.row((vendor, quote.number)) is none
+          and @meters.row(quote.meter) is not none
+          and @tariff is not none
+        some(:confirmed(receipt)) => receipt.quote.number == till.sales_begun
+          and @receipts.row((vendor, receipt.quote.number)) == receipt
+      }
+    }
+  }
+}
+
+// Each receipt's number has been used, and its meter remembers what it issued.
+spec fn State.has_counted_receipts(self) -> Bool {
+  every key: (Text, SaleNumber) {
+    if @receipts.row(key) is some(receipt) {
+      bill = receipt.quote.bill
+      receipt.quote.number == key.1
+        and key.1 <= @sales_begun(key.0)
+        and @meters.row(receipt.quote.meter) is some(meter)
+        and bill.month <= meter.day.year_month()
+        and (bill.month != meter.day.year_month() or bought_after(bill) <= meter.bought.units)
+        and (bill.free == 0 or meter.has_had_allowance(bill.month))
+    }
+  }
+}
+
+// Of any two receipts for one meter and month, from any vendors, at most one has **the allowance**,
+// and they don't overlap in the steps, so no **cheap unit** is sold twice.
+spec fn State.issues_nothing_twice(self) -> Bool {
+  every one: (Text, SaleNumber) {
+    every other: (Text, SaleNumber) {
+      if one != other and @receipts.row(one) is some(a) and @receipts.row(other) is some(b) {
+        a.quote.meter != b.quote.meter or are_apart(a.quote.bill, b.quote.bill)
+      }
+    }
+  }
+}
+
+spec fn are_apart(a: Bill, b: Bill) -> Bool {
+  if a.month != b.month { return true }
+  (a.free == 0 or b.free == 0)
+    and (bought_after(a) <= b.bought_before.units or bought_after(b) <= a.bought_before.units)
+}
+
+spec fn bought_after(bill: Bill) -> Int { bill.bought_before.units + bill.purchase.energy.units }
+
+// ## A vendor is never stuck
+
+// A quote can be confirmed at once, for a new receipt with the same items, and then finished.
+pub fn completes_sale(
+  edit state: State,
+  vendor: Str,
+  meter: MeterNumber,
+  paid: Payment,
+  now: Moment,
+  voucher: Voucher,
+) -> Bool {
+  claim if (old state).is_consistent() { succeeds and result }
+
+  quote = state.quote(vendor, meter, paid, now) catch _ { return true }
+  receipt = state.confirm(vendor, quote.number, now, voucher)
+  state.finish(vendor, quote.number)
+  receipt.quote == quote and receipt.issued == now and state.unfinished_sale(vendor) is none
+}
+
+// Whatever has happened since, an unfinished sale can be ended by CANCEL or DONE.
+pub fn resolves_sale(edit state: State, vendor: Str) -> Bool {
+  claim if (old state).is_consistent() { succeeds and result }
+
+  match state.unfinished_sale(vendor) {
+    some(:quoted(quote)) => state.cancel(vendor, quote.number)
+    some(:confirmed(receipt)) => state.finish(vendor, receipt.quote.number)
+    none => {}
+  }
+
+  state.unfinished_sale(vendor) is none
+}
