@@ -171,6 +171,16 @@ test "money never goes to a meter that was selected for someone else" {
   })
 }
 
+test "a METER that isn't valid UTF-8 clears the selected meter too" {
+  with_shop(() => {
+    expect outcome("spaza", "METER {home}") == "OK"
+    no_break_space: [u8] = [0xA0]  // as a Latin-1 terminal sends it
+    reply = write_bytes("spaza", concat(["METER ", neighbor, no_break_space, "\n"]), 10s)
+    expect outcome("spaza", "AMOUNT 50") == "no_meter"
+    expect reply.bytes().starts_with("ERR bad_meter")
+  })
+}
+
 test "after a dropped connection, the vendor has to resolve the quote first" {
   with_shop(() => {
     offer = quote("spaza", "50")

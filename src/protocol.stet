@@ -53,7 +53,8 @@ pub fn parse_sign_in(line: [u8]) -> (Role, Text)? {
 }
 
 pub fn parse(line: [u8], role: Role) -> Request {
-  words = (line.utf8() else fail Refusal.unknown).words().list()
+  text = line.utf8_lossy()  // A stray byte mustn't stop a METER from clearing the selection.
+  words = text.words().list()
   first = words.first() else fail Refusal.unknown
   verb = Verb.from_name(first.lower_ascii()) else fail Refusal.unknown
   if not verb.is_for(role) { fail Refusal.forbidden }
