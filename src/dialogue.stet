@@ -21,6 +21,31 @@ pub fn Session.welcome(self) -> Text {
 }
 
 pub fn Session.respond(edit self, request: Request) -> Text {
+  // **A caller acts only as itself,** and only on the meter, the amount and the sale that it named.
+  claim @name == old @name and @role == old @role
+  claim before State.quote(_, vendor, number, paid, _) {
+    vendor == old @name and old @selected == number and request == :amount(paid)
+  }
+
+  claim before State.cancel(_, vendor, number) {
+    vendor == old @name and request == :cancel(number)
+  }
+
+  claim before State.finish(_, vendor, number) { vendor == old @name and request == :done(number) }
+  claim before State.carry_out(_, command, _) { request == :supplier(command) }
+
+  // **A voucher** is newly drawn, and is issued only by CONFIRM.
+  claim before State.confirm(_, vendor, number, _, voucher) {
+    vendor == old @name and request == :confirm(number) and sale.random_voucher returned voucher
+  }
+
+  // **A meter stays selected** only if the latest METER named it and was accepted, until a quote.
+  claim match request {
+    :meter(given) => @selected == if succeeds { given } else { none }
+    :amount(_) => @selected == if succeeds { none } else { old @selected }
+    else => @selected == old @selected
+  }
+
   match request {
     :supplier(command) => {
       change((state, now) => state.carry_out(command, now))

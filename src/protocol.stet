@@ -53,6 +53,12 @@ pub fn parse_sign_in(line: [u8]) -> (Role, Text)? {
 }
 
 pub fn parse(line: [u8], role: Role) -> Request {
+  // **Only the supplier** sets prices and terms, and only a vendor sells.
+  claim if succeeds and result is :supplier(_) { role is :supplier }
+  claim if succeeds and result is :amount(_) | :confirm(_) | :cancel(_) | :done(_) | :status {
+    role is :vendor
+  }
+
   text = line.utf8_lossy()  // A stray byte mustn't stop a METER from clearing the selection.
   words = text.words().list()
   first = words.first() else fail Refusal.unknown
