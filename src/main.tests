@@ -449,6 +449,33 @@ test "a daily charge is first owed at the midnight after it's set" {
   })
 }
 
+// ## Privacy
+
+// All that garage is sent, after spaza has made these requests about `neighbor`.
+fn seen_by_garage(secret_requests: [Text]) -> List<Text> {
+  var seen = List<Text>()
+  with_shop(() => {
+    expect outcome("office", "REGISTER {neighbor}") == "OK"
+    for request in secret_requests { expect outcome("spaza", request) == "OK" }
+
+    set_local_time("2027-01-10T12:00")
+    seen.push(connect("garage again"))
+    probes: List<Text> = ["STATUS", "DONE 1", "CANCEL 1", "CONFIRM 1", "CONFIRM 2"]
+    for request in probes + ["METER {home}", "AMOUNT 50"] + probes {
+      seen.push(send("garage", request))
+    }
+  })
+
+  seen
+}
+
+test "a vendor can't tell how far another's sale has got, or see its voucher" {
+  sale: List<Text> = ["METER {neighbor}", "AMOUNT 100", "CONFIRM 1", "DONE 1"]
+  alone = seen_by_garage([])
+  expect alone.any(reply => reply.starts_with("QUOTE 1"))
+  expect seen_by_garage(sale[..each(2..=4)]) == alone
+}
+
 // ## Races and failures
 
 test "when two vendors confirm the same cheap units at once, only one gets them" {

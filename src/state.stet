@@ -1,5 +1,5 @@
 // The saved data, and the changes that can be made to it.
-part history
+part history, privacy
 
 import time
 import server/saved_state

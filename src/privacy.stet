@@ -1,0 +1,53 @@
+// The proof that a vendor's sales and vouchers are its own. The server doesn't run this.
+part of state
+
+pub type SaleRequest =
+  | status
+  | quote(MeterNumber, Payment)
+  | confirm(SaleNumber, Voucher)
+  | cancel(SaleNumber)
+  | finish(SaleNumber)
+
+type Answer = shown(Sale?) | ended | refused(Refusal)
+
+// Another vendor's till and receipts make no difference to what a vendor is given or refused. The
+// meters' accounts are the same in both, since any vendor may look those up.
+pub fn hides_other_vendors(
+  edit state: State,
+  vendor: Str,
+  request: SaleRequest,
+  now: Moment,
+  other: Str,
+  other_till: Till,
+  other_receipt: Receipt,
+) -> Bool fails nothing {
+  claim result
+
+  if other == vendor { return true }
+  var changed = copy state
+
+  // allow(lost-edit): this State exists only to be compared with the real one.
+  changed.tills.put(other, other_till)
+  changed.receipts.put((other, other_receipt.quote.number), other_receipt)
+  answer(edit state, vendor, request, now) == answer(edit changed, vendor, request, now)
+}
+
+fn answer(edit state: State, vendor: Str, request: SaleRequest, now: Moment) -> Answer {
+  {
+    match request {
+      :status => :shown(state.unfinished_sale(vendor))
+      :quote(meter, paid) => :shown(:quoted(state.quote(vendor, meter, paid, now)))
+      :confirm(number, voucher) => :shown(:confirmed(state.confirm(vendor, number, now, voucher)))
+      :cancel(number) => {
+        state.cancel(vendor, number)
+        :ended
+      }
+      :finish(number) => {
+        state.finish(vendor, number)
+        :ended
+      }
+    }
+  } catch refusal {
+    :refused(refusal)
+  }
+}
