@@ -22,3 +22,44 @@ test "an amount is in rands and whole cents, and has a limit" {
   amount = each("-5", "+5", "1e3", "1.005", "1,50", "100000.01", ".", "99999999999999999999")
   expect parse("AMOUNT {amount}", :vendor) fails :bad_amount
 }
+
+test "every value in range is read as it was written" (
+  paid: Payment,
+  sale: SaleNumber,
+  kwh: Allowance,
+  charge: DailyCharge,
+  debt: Debt,
+  share: Percent,
+  step: Step,
+) {
+  expect parse("AMOUNT {paid}", :vendor) == :amount(paid)
+  expect parse("CONFIRM {sale}", :vendor) == :confirm(sale)
+  expect parse("CANCEL {sale}", :vendor) == :cancel(sale)
+  expect parse("DONE {sale}", :vendor) == :done(sale)
+
+  meter: MeterNumber = each("04123456789", "0412345678901")
+  expect parse("METER {meter}", :vendor) == :meter(meter)
+  expect parse("REGISTER {meter}", :supplier) == :supplier(:register(meter))
+  expect parse("ALLOWANCE {meter} {kwh}", :supplier) == :supplier(:allowance(meter, kwh))
+  expect parse("DAILY {meter} {charge}", :supplier) == :supplier(:daily(meter, charge))
+  expect parse("ARREARS {meter} {debt} {share}", :supplier)
+    == :supplier(:arrears(meter, debt, share))
+  expect parse("TARIFF {step.up_to}@{step.price} 100", :supplier)
+    == :supplier(:tariff(Tariff { steps: [step], top_price: 100 }))
+}
+
+test "a malformed term is refused, and never rounded or taken as zero" {
+  bad = each("x", "-1", "1,5", "1.005", "R5")
+  expect parse("ALLOWANCE 04123456789 {bad}", :supplier) fails :bad_allowance
+  expect parse("DAILY 04123456789 {bad}", :supplier) fails :bad_charge
+  expect parse("ARREARS 04123456789 {bad} 25", :supplier) fails :bad_arrears
+  expect parse("ARREARS 04123456789 300 {bad}", :supplier) fails :bad_arrears
+  expect parse("CONFIRM {bad}", :vendor) fails :no_sale
+}
+
+test "a meter number has 11 or 13 digits and nothing else" {
+  number = each("0412345678", "041234567890", "04123456789012", "0412345678x")
+  expect parse("REGISTER {number}", :supplier) fails :bad_meter
+}
+
+test "a blank line isn't a command" { expect parse(each("", " "), :vendor) fails :unknown }

@@ -16,6 +16,13 @@ fn printed_total(text: Str, keywords: [Str]) -> Rand {
   total
 }
 
+// The words after the keyword, on each line that begins with it.
+fn printed(text: Str, keyword: Str) -> List<Text> {
+  text.lines()
+    .filter(line => line.starts_with("{keyword} "))
+    .map(line => line.words().list()[1..].join(" "))
+}
+
 test "every cent that's paid is printed in exactly one part of the receipt" (
   allowance: Allowance,
   charge: DailyCharge,
@@ -47,5 +54,28 @@ test "every cent that's paid is printed in exactly one part of the receipt" (
 
     expect printed_total(text, ["PAID"]) == paid
     expect printed_total(text, ["ARREARS", "CHARGES", "ENERGY", "CHANGE", "FREE"]) == paid
+
+    // Each line has its own figures, and the units are the sum of what's listed.
+    lines = bill.purchase.lines
+    expect printed(text, "ENERGY") == lines.map(it => "R{it.cost} {it.energy} kWh at R{it.price}")
+    tenths = lines.sum(it => Int(it.energy.units)) + bill.free.units
+    expect printed(text, "UNITS") == ["{tenths / 10}.{tenths % 10} kWh"]
+
+    // The customer was shown the same items before confirming.
+    offer = quote(Quote { number: 1, meter: "04123456789", bill }).lines().map(line => Text(line))
+    sold = text.lines().map(line => Text(line))
+    expect offer[1..offer.size - 1] == sold[1..sold.size - 2]
   }
+}
+
+test "a receipt prints all of its voucher's digits, in order" {
+  var account = Meter(local_date(Moment.epoch()))
+  bill = account.pay(Tariff { steps: [], top_price: 2 }, account.day, 10)
+  text = receipt(Receipt {
+    quote: Quote { number: 1, meter: "04123456789", bill },
+    issued: Moment.epoch(),
+    voucher: "00918273645546372819",
+  })
+
+  expect printed(text, "VOUCHER") == ["0091 8273 6455 4637 2819"]
 }
