@@ -557,6 +557,67 @@ test "whatever fails during a confirmation, there's one voucher and the meter is
   })
 }
 
+test "whatever fails while two connections confirm, a voucher that either saw is the one saved" {
+  with_shop(() => {
+    _ = connect("spaza again")
+    _ = quote("spaza", "100")
+    replies = simulate(() => tasks.map(["spaza", "spaza again"], it => send(it, "CONFIRM 1")))
+
+    power_loss()
+    start([])
+    _ = connect("spaza later")
+    receipt = send("spaza later", "CONFIRM 1")
+    expect field(receipt, "UNITS") == "50.0 kWh"
+    for reply in replies { expect reply == receipt or not reply.contains("VOUCHER") }
+  })
+}
+
+test "whatever fails during a quote, one that was shown still has to be resolved" {
+  with_shop(() => {
+    expect outcome("spaza", "METER {home}") == "OK"
+    offer = simulate(() => send("spaza", "AMOUNT 100"))
+
+    power_loss()
+    start([])
+    welcome = connect("spaza again")
+    if offer.starts_with("QUOTE") { expect welcome.ends_with(offer) }
+    expect outcome("spaza again", "METER {home}")
+      == if welcome.contains("UNFINISHED") { "unfinished" } else { "OK" }
+    _ = connect("office again")
+    expect bought("office again") == "0.0"
+  })
+}
+
+test "whatever fails during a cancellation, money that was handed back never buys a voucher" {
+  with_shop(() => {
+    _ = quote("spaza", "100")
+    cancel = simulate(() => outcome("spaza", "CANCEL 1"))
+
+    power_loss()
+    start([])
+    is_open = connect("spaza again").contains("UNFINISHED 1")
+    expect not (is_open and cancel == "OK")
+    expect outcome("spaza again", "CONFIRM 1") == if is_open { "OK" } else { "canceled" }
+  })
+}
+
+test "when the supplier changes an account during a confirmation, neither change is lost" {
+  with_shop(() => {
+    expect outcome("office", "ARREARS {home} 300 50") == "OK"
+    _ = quote("spaza", "100")
+    (confirm, arrears) = simulate(
+      only: [],
+      () => tasks.all(
+        () => outcome("spaza", "CONFIRM 1"),
+        () => outcome("office", "ARREARS {home} 900 10"),
+      ),
+    )
+    expect arrears == "OK" and (confirm, bought("office")) is ("OK", "25.0") | ("stale", "0.0")
+    expect field(send("office", "METER {home}"), "ARREARS")
+      == "R900.00 owed, at 10% of each payment"
+  })
+}
+
 test "no voucher is shown while it can't be saved" {
   with_shop(() => {
     _ = quote("spaza", "100")
@@ -578,6 +639,15 @@ test "a voucher that was saved can still be fetched while the disk is full" {
     expect outcome("spaza", "DONE 1") == "down"
     expect connect("spaza again").ends_with(receipt)
     expect send("spaza again", "CONFIRM 1") == receipt
+  })
+}
+
+test "a vendor may be silent for 15 minutes, and its sale outlives the connection" {
+  with_shop(() => {
+    offer = quote("spaza", "100")
+    expect not write_bytes("spaza", "", 14m).is_closed()
+    expect write_bytes("spaza", "", 2m).is_closed()
+    expect connect("spaza again").ends_with(offer)
   })
 }
 
