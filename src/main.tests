@@ -290,6 +290,14 @@ test "a late purchase says why the same money buys less" {
   })
 }
 
+test "the comparison with the 1st leaves out what goes to arrears" {
+  with_shop(() => {
+    expect outcome("office", "ARREARS {home} 300 50") == "OK"
+    _ = sell("spaza", "200")
+    expect quote("spaza", "200").contains("NOTE R100.00 buys 40.0 kWh now, and 50.0 kWh when")
+  })
+}
+
 // ## Allowances, charges and arrears
 
 test "the allowance can be collected without paying, and a canceled quote doesn't use it up" {

@@ -2,7 +2,7 @@
 import time { Date, YearMonth }
 import server/store
 import ./amounts { Allowance, DailyCharge, Debt, Energy, Money, Payment, Percent, Rand }
-import ./tariff { is_best_buy, is_itemized, Purchase, Tariff }
+import ./tariff { cents_between, is_best_buy, is_itemized, Purchase, Tariff }
 
 pub type MeterNumber = Text where is_meter_number(it)
 
@@ -154,6 +154,12 @@ pub fn Meter.pay(edit self, tariff: Tariff, today: Date, paid: Payment) -> Bill 
   claim is_itemized(
     tariff.steps, tariff.top_price, result.bought_before.units, result.purchase.lines,
   )
+
+  // **The comparison** is with all that the same money would buy at the start of a month.
+  spec if_first = result.energy_if_first.units
+  claim cents_between(tariff.steps, tariff.top_price, 0, if_first)
+    <= result.for_energy().units
+    < cents_between(tariff.steps, tariff.top_price, 0, if_first + 1)
 
   // **The allowance** comes in full, but only in a month that's later than the last one that had
   // it.
