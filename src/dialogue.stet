@@ -78,7 +78,11 @@ pub fn Session.respond(edit self, request: Request) -> Text {
   }
 }
 
-fn Session.status(self) -> Text { replies.status(database.state().unfinished_sale(@name)) }
+fn Session.status(self) -> Text {
+  claim before State.unfinished_sale(_, vendor) { vendor == @name }
+
+  replies.status(database.state().unfinished_sale(@name))
+}
 
 fn Session.check_no_unfinished_sale(self) {
   if @role is :vendor and database.state().unfinished_sale(@name) is not none {

@@ -2,6 +2,7 @@
 # Runs the built server on real sockets: the largest sale, a kill, many vendors at one meter, and
 # SIGTERM. The test runner sets PROGRAM and PORT.
 set -e
+umask 022
 trap 'kill "$pid" 2> /dev/null || true' EXIT
 
 vendor_count=20
@@ -61,6 +62,10 @@ check "AMOUNT 100000" "UNITS 9901000.0 kWh"
 [ "$(grep -c ^ENERGY <<< "$reply")" = 10 ]
 check "CONFIRM 1" VOUCHER
 voucher=$(grep ^VOUCHER <<< "$reply")
+
+# The saved data has vouchers in it, so only its owner may read it.
+readable=$(find data -perm /077)
+[ -z "$readable" ] || { echo "others may read $readable"; exit 1; }
 
 kill -9 "$pid"
 wait "$pid" 2> /dev/null || true
