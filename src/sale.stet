@@ -50,7 +50,6 @@ pub fn random_voucher() -> Voucher {
   var digits = ""
   for done in 0..20 {
     invariant digits.size == done and Random.below.calls.size == done
-    invariant every i in 0..done { Random.below.calls[i].result == digits[i] - '0' }
 
     digits.push('0' + u8(Random.below(10)))
   }

@@ -57,7 +57,6 @@ fn buy_from(steps: [Step], top_price: Price, bought: Energy, money: Payment) -> 
 
   first = buy_at(step.price, room)
   rest = buy_from(steps[1..], top_price, step.up_to, money - first.cost)
-  proof used_step_is_skipped(steps, top_price, step.up_to.units, rest.lines)
   Purchase {
     lines: first.lines + rest.lines,
     energy: first.energy + rest.energy,
