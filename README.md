@@ -63,21 +63,47 @@ The greeting and every reply end with a line that begins with `OK` or `ERR word`
 **Interrupted sales.** A sale is unfinished from its quote until `CANCEL` or `DONE`, even across a restart. Signing in shows it again, with its voucher if it was confirmed, and `METER` and `AMOUNT` get `ERR unfinished` until it's resolved. If the prices or the meter's account have changed the quote meanwhile, `CONFIRM` gets `ERR stale`: cancel it, and quote again.
 
 ## What's proved
-About how a payment is divided up (src/meter.stet, src/tariff.stet and src/splitting.stet):
+**How a payment is divided up** (src/meter.stet, src/tariff.stet and src/splitting.stet):
 - Arrears, daily charges, electricity and change add up to exactly what was paid.
-- The money for electricity buys as many tenths of a kWh as it can, at the steps that the month has reached.
+- The money for electricity buys as many tenths of a kWh as it can, at the steps that the month has reached. There's one line for each step, with that step's own price, energy and cost.
+- The amount that a late purchase is compared with is what the same money for electricity would buy at the start of a month.
 - A meter's allowance is given in full, and only in a later month than the last one that had it.
 - While the prices and the meter's terms stay the same, any number of payments in a month get no more electricity than one payment of their total on the first one's day.
 - Arrears take the agreed share, rounded up to a cent, or what's owed if that's less.
-- A payment adds one daily charge for each day since the account was last brought up to date, and buys electricity only once those are all paid.
+- A payment adds one daily charge for each day since the account was last brought up to date, and buys electricity only once those are all paid. It never changes the supplier's terms.
 
-About a vendor's sales (src/state.stet):
+**What each command does** (src/state.stet):
+- A quote is given just when the vendor has no unfinished sale, the meter and the prices exist, and the payment buys or pays something or collects the allowance. It's worked out from the meter's saved account, and changes only that vendor's sales.
+- A first confirmation is accepted if the quote is still exactly right, and is refused as stale if it isn't. It issues just what that vendor was quoted, with a voucher if there are any units. It saves the meter's new account, and changes no other meter, and no other vendor's sales.
 - Repeating a confirmation returns the saved receipt, and changes nothing.
-- A first confirmation issues only what that vendor was quoted.
-- No quote is given while the vendor has an unfinished sale, and quoting changes no meter.
+- `CANCEL` and `DONE` end only the sale that they name. Only a confirmed sale can be finished, and only an unconfirmed one canceled.
+- A supplier's command sets what it names, and changes nothing else, except that `DAILY` first brings that account up to date.
+- Quotes, confirmations and the supplier's commands go by the date in South Africa.
 
-The proofs cover calls that return, and assume that the store's tables work as documented.
+**Every save, whichever command makes it** (`State.rules` and src/history.stet):
+- No receipt is changed or removed. A new one is the vendor's open quote, and its units are counted on its meter in the same save.
+- No meter is removed, its date never goes back, and it never forgets the month's purchases or an allowance.
+- A vendor's next sale begins only once the last has ended, and takes the next number.
+- Of all the receipts for one meter and month, from any vendors, at most one has the allowance, and no two were sold the same part of a step.
+- The voucher in an unfinished sale is the one on its saved receipt. A new quote can be confirmed at once, and any unfinished sale can be resolved.
 
-**Checked on every save:** no receipt is changed or removed, and no meter has two receipts with free units for one month.
+The first three of those, and the one allowance, are also checked at run time, before each save.
 
-**Only tested:** how a purchase is divided into a line for each step, that a confirmation saves the meter's new account and refuses a stale quote, `CANCEL` and `DONE`, signing in, parsing, the printed quotes and receipts, the local date, vendors acting at once, and surviving crashes, power failures and a bad disk.
+**Callers** (src/protocol.stet, src/dialogue.stet, src/sale.stet and src/privacy.stet):
+- A vendor's line is never read as a supplier's command, nor a supplier's as a sale.
+- A connection sells only under its own name, and to the meter that its latest `METER` selected.
+- Each of a voucher's 20 digits is a new random draw from all ten. That no two vouchers are equal rests on chance alone.
+- Another vendor's sales and vouchers make no difference to the quote, receipt, status or refusal that a vendor gets, except through the meter's account, which any vendor may look up. This doesn't cover timing.
+
+### Where the proofs stop
+- They cover calls that return, and assume that the store and the random numbers work as documented. A command that's accepted can still fail to be saved.
+- Apart from the rule about roles, they begin with a parsed request and the time. They end with a quote or a receipt that hasn't been printed yet.
+- The last two rules about every save are proved for data that began empty under these rules. Data that an earlier version saved isn't checked against them at startup.
+
+### Only tested
+- Signing in, and that a connection keeps the role that it signed in with.
+- Reading a command's figures, and printing quotes, receipts, vouchers and accounts.
+- That each command is given the current time, and the date that `METER` shows.
+- Which word a refusal has, apart from `stale`.
+- Vendors and the supplier acting at once, and surviving crashes, power failures and a bad disk.
+- That other users of the machine can't read the saved data.
