@@ -181,6 +181,15 @@ test "a METER that isn't valid UTF-8 clears the selected meter too" {
   })
 }
 
+test "a METER whose first word is mistyped clears the selected meter too" {
+  with_shop(() => {
+    expect outcome("office", "REGISTER {neighbor}") == "OK"
+    expect outcome("spaza", "METER {home}") == "OK"
+    expect outcome("spaza", "{each("METRE ", "METER", "METER\u{A0}", "")}{neighbor}") == "unknown"
+    expect outcome("spaza", "AMOUNT 50") == "no_meter"
+  })
+}
+
 test "after a dropped connection, the vendor has to resolve the quote first" {
   with_shop(() => {
     offer = quote("spaza", "50")
