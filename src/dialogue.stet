@@ -9,7 +9,12 @@ import ./sale
 import ./state { database, State }
 
 // What the server remembers about one connection.
-pub type Session { pub readonly role: Role, name: Text, selected: MeterNumber? = none }
+pub type Session {
+  role: Role,
+  name: Text,
+  selected: MeterNumber? = none,
+  pub readonly has_quit: Bool = false,
+}
 
 pub fn Session.new(role: Role, name: Str) -> Session { Session { role, name } }
 
@@ -20,7 +25,23 @@ pub fn Session.welcome(self) -> Text {
   }
 }
 
-pub fn Session.respond(edit self, request: Request) -> Text {
+pub fn Session.answer(edit self, line: [u8]) -> Text {
+  // **Whatever a caller sends,** only the supplier sets prices and terms, and only a vendor sells.
+  claim @name == old @name and @role == old @role
+  claim before State.carry_out(_, _, _) { old @role is :supplier }
+  claim before State.quote(_, _, _, _, _) { old @role is :vendor }
+  claim before State.confirm(_, _, _, _, _) { old @role is :vendor }
+
+  // **Any line that isn't understood may have been meant to name another meter.** So none is
+  // selected after it, unless all that's wrong is the figure in an AMOUNT.
+  claim if @selected is not none {
+    protocol.parse returned _ or protocol.parse failed Refusal.bad_amount
+  }
+
+  @respond(protocol.parse(line, @role))
+}
+
+fn Session.respond(edit self, request: Request) -> Text {
   // **A caller acts only as itself,** and only on the meter, the amount and the sale that it named.
   claim @name == old @name and @role == old @role
   claim before State.quote(_, vendor, number, paid, _) {
@@ -74,7 +95,10 @@ pub fn Session.respond(edit self, request: Request) -> Text {
     :status => @status()
     :prices => replies.prices(database.state().prices())
     :help => replies.help(protocol.usages(@role))
-    :quit => "OK Goodbye."
+    :quit => {
+      @has_quit = true
+      "OK Goodbye."
+    }
   }
 }
 

@@ -190,6 +190,33 @@ test "a METER whose first word is mistyped clears the selected meter too" {
   })
 }
 
+type Column = Int where 0 <= it <= 17
+type FewBytes = Int where 0 <= it <= 3
+
+test "however the next customer's METER is garbled, their money isn't quoted to the last one's" (
+  at: Column,
+  lost: FewBytes,
+  noise: [u8; 3],
+  added: FewBytes,
+) {
+  line = "METER 9876543210987"
+  garbled = concat([line[..at], noise[..added], line[min(at + lost, line.size)..], "\n"])
+  with_shop(() => {
+    expect outcome("office", "REGISTER 9876543210987") == "OK"
+    expect outcome("spaza", "METER {home}") == "OK"
+    _ = write_bytes("spaza", garbled, 10s)
+    reply = send("spaza", "AMOUNT 50")
+    expect reply.starts_with("ERR no_meter") or reply.starts_with("QUOTE 1 for meter 9876543210987")
+  })
+}
+
+test "a mistyped amount can be typed again" {
+  with_shop(() => {
+    expect quote("spaza", "49,90").starts_with("ERR bad_amount")
+    expect send("spaza", "AMOUNT 49.90").starts_with("QUOTE 1 for meter {home}")
+  })
+}
+
 test "after a dropped connection, the vendor has to resolve the quote first" {
   with_shop(() => {
     offer = quote("spaza", "50")

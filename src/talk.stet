@@ -38,15 +38,10 @@ fn converse(edit connection: listener.Connection, callers: Callers) {
   var session = sign_in(edit connection, callers)
   connection.send("{session.welcome()}\n")
 
-  loop {
-    request = protocol.parse(next_line(edit connection), session.role) catch Refusal(reason) {
-      connection.send("{refusal_line(reason)}\n")
-      continue
-    }
-
-    reply = session.respond(request) catch Refusal(reason) { refusal_line(reason) }
+  while not session.has_quit {
+    line = next_line(edit connection)
+    reply = session.answer(line) catch Refusal(reason) { refusal_line(reason) }
     connection.send("{reply}\n")
-    if request is :quit { return }
   }
 }
 
