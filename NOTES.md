@@ -27,7 +27,7 @@ SPEC.md is a short brief. These are the choices made where it's silent, for the 
 - Changing the daily charge leaves the days so far at the old rate. No command writes off daily charges.
 - `ARREARS` replaces the balance and doesn't add to it. So look at `METER` before repeating one, since a sale may have reduced it.
 - A payment that buys no units gets `VOUCHER none`. One that would all come back as change, with no allowance due, is refused.
-- A quote, or a refused `METER`, clears the selected meter, so every sale begins with `METER`.
+- A quote, a refused `METER` or a line that isn't understood clears the selected meter, so every sale begins with `METER`. Only a refused amount can be typed again without it.
 - Each vendor's sales are numbered from 1, and it can fetch only its own receipts. All of a vendor's connections share one unfinished sale.
 - Any vendor can look up any meter's account, including its arrears.
 - Commands may be in either case. Amounts have a decimal point, and no sign, `R` or commas.

@@ -38,7 +38,12 @@ pub fn Session.answer(edit self, line: [u8]) -> Text {
     protocol.parse returned _ or protocol.parse failed Refusal.bad_amount
   }
 
-  @respond(protocol.parse(line, @role))
+  request = protocol.parse(line, @role) catch reason {
+    if reason is not :bad_amount { @selected = none }
+    fail reason
+  }
+
+  @respond(request)
 }
 
 fn Session.respond(edit self, request: Request) -> Text {
