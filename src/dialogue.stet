@@ -67,7 +67,7 @@ fn Session.respond(edit self, request: Request) -> Text {
 
   // **A meter stays selected** only if the latest METER named it and was accepted, until a quote.
   claim match request {
-    :meter(given) => @selected == if succeeds { given } else { none }
+    :meter(number) => @selected == if succeeds { some(number) } else { none }
     :amount(_) => @selected == if succeeds { none } else { old @selected }
     else => @selected == old @selected
   }
@@ -119,10 +119,9 @@ fn Session.check_no_unfinished_sale(self) {
   }
 }
 
-fn Session.select(edit self, given: MeterNumber?) -> Text {
+fn Session.select(edit self, number: MeterNumber) -> Text {
   @selected = none
   @check_no_unfinished_sale()
-  number = given else fail Refusal.bad_meter
   var meter = database.state().meter(number)
   meter.advance_to(local_date(Clock.now()))
   @selected = number

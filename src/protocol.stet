@@ -12,7 +12,7 @@ pub type Role = vendor | supplier
 
 pub type Request =
   | supplier(SupplierCommand)
-  | meter(MeterNumber?)  // Even a malformed number has to clear the meter that was selected.
+  | meter(MeterNumber)
   | amount(Payment)
   | confirm(SaleNumber)
   | cancel(SaleNumber)
@@ -59,15 +59,15 @@ pub fn parse(line: [u8], role: Role) -> Request {
     role is :vendor
   }
 
-  text = line.utf8_lossy()  // A stray byte mustn't stop a METER from clearing the selection.
+  text = line.utf8_lossy()
   words = text.words().list()
   first = words.first() else fail Refusal.unknown
   verb = Verb.from_name(first.lower_ascii()) else fail Refusal.unknown
   if not verb.is_for(role) { fail Refusal.forbidden }
 
   match (verb, words[1..]) {
-    (:meter, [number]) => :meter(MeterNumber.of(number))
-    (:meter, _) => :meter(none)
+    (:meter, [number]) => :meter(parse_meter(number))
+    (:meter, _) => fail Refusal.bad_meter  // A number is often typed in groups.
     (:amount, [rands]) => :amount(parse_payment(rands))
     (:confirm, [number]) => :confirm(parse_sale(number))
     (:cancel, [number]) => :cancel(parse_sale(number))
