@@ -662,6 +662,21 @@ test "when the supplier changes an account during a confirmation, neither change
   })
 }
 
+test "a receipt isn't held back while the command behind it waits for the disk" {
+  with_shop(() => {
+    _ = quote("spaza", "100")
+    set_disk_fault(:slow(2s))
+    reply = write_bytes("spaza", "CONFIRM 1\nDONE 1\n", 3s).bytes().utf8_lossy()
+    scenarios.kill()
+    set_disk_fault(:ok)
+    start([])
+
+    // The sale is finished, so signing in doesn't show the voucher again.
+    expect not connect("spaza again").contains("UNFINISHED")
+    expect reply.trim_end() == send("spaza again", "CONFIRM 1")
+  })
+}
+
 test "no voucher is shown while it can't be saved" {
   with_shop(() => {
     _ = quote("spaza", "100")
