@@ -9,6 +9,8 @@ import ./protocol
 import ./refusal { Refusal }
 
 const max_line_size = 1_024
+const greeting = "OK Prepaid electricity counter. Sign in with VENDOR and your token."
+const down_line = "ERR down That may or may not have been saved. Reconnect to find out."
 
 pub const options: listener.Options = listener.Options {
   idle_timeout: 15m,  // A vendor may wait a while between customers.
@@ -23,10 +25,10 @@ pub fn handle_connection(edit connection: listener.Connection, callers: Callers)
   converse(edit connection, callers) catch e {
     match e {
       listener.EndReason(reason) => fail reason
-      Refusal(reason) => connection.send("{refusal_line(reason)}\n")
+      Refusal(reason) => send_reply(edit connection, refusal_line(reason))
       error.Error(failure) => {
         Log.line("the store failed: {failure}")
-        connection.send("ERR down That may or may not have been saved. Reconnect to find out.\n")
+        send_reply(edit connection, down_line)
       }
     }
   }
@@ -34,14 +36,14 @@ pub fn handle_connection(edit connection: listener.Connection, callers: Callers)
 
 // A refused sign-in ends the connection, since the client may be speaking another protocol.
 fn converse(edit connection: listener.Connection, callers: Callers) {
-  connection.send("OK Prepaid electricity counter. Sign in with VENDOR and your token.\n")
+  send_reply(edit connection, greeting)
   var session = sign_in(edit connection, callers)
-  connection.send("{session.welcome()}\n")
+  send_reply(edit connection, session.welcome())
 
   while not session.has_quit {
     line = next_line(edit connection)
     reply = session.answer(line) catch Refusal(reason) { refusal_line(reason) }
-    connection.send("{reply}\n")
+    send_reply(edit connection, reply)
   }
 }
 
@@ -62,6 +64,12 @@ fn sign_in(edit connection: listener.Connection, callers: Callers) -> Session {
 fn next_line(edit connection: listener.Connection) -> List<u8> {
   connection.mark_idle()  // A shutdown doesn't wait for a connection that is between requests.
   connection.read_line(max_line_size)
+}
+
+// `send` alone would hold the reply back while any lines behind it wait for the disk.
+fn send_reply(edit connection: listener.Connection, reply: Str) {
+  connection.send("{reply}\n")
+  connection.flush()
 }
 
 fn refusal_line(reason: Refusal) -> Text { "ERR {reason.name} {reason.advice}" }
