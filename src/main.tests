@@ -105,6 +105,17 @@ test "a bad sign-in closes the connection, and the lines after it aren't run" {
   })
 }
 
+test "the server doesn't start if a vendor's token is also a supplier's" {
+  with_server(() => {
+    send_sigterm()
+    since = scenarios.checkpoint()
+    start(["SUPPLIERS=office:{token("office")},clerk:{token("garage")}"])
+    expect not write_bytes("garage", "SUPPLIER {token("garage")}\n", 1s).bytes().contains("HELLO")
+    expect since.exit_codes() == [2]
+    expect since.was_logged("VENDORS") and not since.was_logged(token("garage"))
+  })
+}
+
 test "a vendor can't use the supplier's commands, and a typing mistake keeps the connection" {
   with_server(() => {
     _ = connect("spaza")
