@@ -19,7 +19,9 @@ pub const options: listener.Options = listener.Options {
   files_per_connection: 0,
 }
 
+// A caller chooses its role when it signs in, so no token may be good for both.
 pub data Callers { vendors: config.Tokens, suppliers: config.Tokens }
+  where not vendors.overlaps(suppliers)
 
 pub fn handle_connection(edit connection: listener.Connection, callers: Callers) {
   converse(edit connection, callers) catch e {
