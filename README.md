@@ -7,7 +7,7 @@ A TCP server through which vendors sell prepaid electricity. It applies the supp
     echo "$VENDORS $SUPPLIERS"
     tmp/main --listen 127.0.0.1:9000
 
-Each variable is a comma-separated list of `name:token`. A vendor's sales are saved under its name, so its token can be changed. The data goes in the folder that `DATA` names, or else in `data`. The connection isn't encrypted, so use a private network or a TLS tunnel.
+Each variable is a comma-separated list of `name:token`. No token may appear twice, in one list or across both. A vendor's sales are saved under its name, so its token can be changed. The data goes in the folder that `DATA` names, or else in `data`. The connection isn't encrypted, so use a private network or a TLS tunnel.
 
 ## A sale
 Connect with any client that sends lines, such as `nc`. First the supplier sets things up:

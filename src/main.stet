@@ -3,6 +3,7 @@
 // Sells prepaid electricity over a line-based protocol. README.md has the commands and settings.
 import cli
 import net
+import settings
 import system
 import tasks
 import server/config
@@ -14,6 +15,16 @@ import ./talk
 
 data Options is cli.Cli {
   listen: net.Address,  // where vendors connect
+}
+
+fn read_callers() -> talk.Callers {
+  vendors = config.tokens_from_env("VENDORS")
+  suppliers = config.tokens_from_env("SUPPLIERS")
+  if vendors.overlaps(suppliers) {
+    fail settings.invalid("VENDORS", "it has a token that's also in SUPPLIERS")
+  }
+
+  talk.Callers { vendors, suppliers }
 }
 
 fn run_listener(address: net.Address, callers: talk.Callers) {
@@ -31,10 +42,7 @@ fn run_listener(address: net.Address, callers: talk.Callers) {
 fn main() {
   system.private_file_modes()  // The saved data includes vouchers.
   options = cli.read<Options>("counter")
-  callers = talk.Callers {
-    vendors: config.tokens_from_env("VENDORS"),
-    suppliers: config.tokens_from_env("SUPPLIERS"),
-  }
+  callers = read_callers()
 
   with saved_state.Store = saved_state_disk.open(database) {
     database.upkeep().run(() => run_listener(options.listen, callers))
