@@ -1,4 +1,5 @@
 // A sale, from its quote until the vendor has finished with it.
+import clock
 import ./meter { Bill, MeterNumber }
 
 // Each vendor's sales are numbered from 1.
@@ -42,16 +43,16 @@ pub fn Till.follows(self, was: Till) -> Bool {
 }
 
 pub fn random_voucher() -> Voucher {
-  // Each digit is a draw of its own, from all ten.
-  claim before Random.below(choices) { choices == 10 }
-  claim Random.below.calls.size == 20
-  claim every i in 0..20 { Random.below.calls[i].result == result[i] - '0' }
+  // Each digit is a draw of its own, from all ten. `Random.below` would repeat in a copied process.
+  claim before clock.random_id(choices) { choices == 10 }
+  claim clock.random_id.calls.size == 20
+  claim every i in 0..20 { clock.random_id.calls[i].result == result[i] - '0' }
 
   var digits = ""
   for done in 0..20 {
-    invariant digits.size == done and Random.below.calls.size == done
+    invariant digits.size == done and clock.random_id.calls.size == done
 
-    digits.push('0' + u8(Random.below(10)))
+    digits.push('0' + u8(clock.random_id(10)))
   }
 
   digits
