@@ -656,6 +656,34 @@ test "whatever fails during a cancellation, money that was handed back never buy
   })
 }
 
+test "whatever fails during a confirmation, a sale that's then canceled is never charged" {
+  with_shop(() => {
+    _ = quote("spaza", "100")
+    confirm = simulate(() => outcome("spaza", "CONFIRM 1"))
+    _ = connect("spaza again")
+    cancel = outcome("spaza again", "CANCEL 1")
+    expect not (confirm == "OK" and cancel == "OK")
+
+    power_loss()
+    start([])
+    _ = connect("office again")
+    expect (cancel, bought("office again")) is ("OK", "0.0") | ("confirmed", "50.0")
+  })
+}
+
+test "a vendor who reconnects while its confirmation is still being saved can't cancel it" {
+  with_shop(() => {
+    _ = quote("spaza", "100")
+    set_disk_fault(:slow(5s))
+    expect write_bytes("spaza", "CONFIRM 1\n", 1s).bytes().is_empty()
+    close("spaza")
+
+    expect field(connect("spaza again"), "UNFINISHED") == "1 has not been confirmed"
+    expect outcome("spaza again", "CANCEL 1") == "confirmed"
+    expect field(send("spaza again", "CONFIRM 1"), "UNITS") == "50.0 kWh"
+  })
+}
+
 test "when the supplier changes an account during a confirmation, neither change is lost" {
   with_shop(() => {
     expect outcome("office", "ARREARS {home} 300 50") == "OK"
@@ -718,6 +746,45 @@ test "a vendor may be silent for 15 minutes, and its sale outlives the connectio
     expect not write_bytes("spaza", "", 14m).is_closed()
     expect write_bytes("spaza", "", 2m).is_closed()
     expect connect("spaza again").ends_with(offer)
+  })
+}
+
+test "a line that's cut off, or takes over 30 seconds to arrive, isn't carried out" {
+  with_shop(() => {
+    expect outcome("spaza", "METER {home}") == "OK"
+    expect not write_bytes("spaza", "AMOUNT 10", 25s).is_closed()
+    if each(true, false) {
+      close("spaza")
+    } else {
+      expect write_bytes("spaza", "", 10s).is_closed()
+    }
+
+    expect not connect("spaza again").contains("UNFINISHED")
+  })
+}
+
+test "a shutdown during a batch of commands leaves at most one saved without a reply" {
+  with_shop(() => {
+    meters = List.filled_by(30, i => i.zero_pad(11))
+    set_disk_fault(:slow(300ms))
+    batch = meters.map(it => "REGISTER {it}\n").join("")
+
+    // The client keeps reading, since a reset drops whatever it hasn't read.
+    (received, _) = tasks.all(
+      () => scenarios.write_bytes_until("office", batch, 20s, _ => false),
+      () => {
+        scenarios.wait(1s)
+        send_sigterm()
+      },
+    )
+    replies = received.bytes().utf8_lossy().count("OK Saved.")
+
+    set_disk_fault(:ok)
+    start([])
+    _ = connect("office again")
+    saved = meters.count(it => outcome("office again", "METER {it}") == "OK")
+    expect 1 < saved < meters.size
+    expect replies <= saved <= replies + 1
   })
 }
 
