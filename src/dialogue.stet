@@ -32,6 +32,9 @@ pub fn Session.answer(edit self, line: [u8]) -> Text {
   claim before State.quote(_, _, _, _, _) { old @role is :vendor }
   claim before State.confirm(_, _, _, _, _) { old @role is :vendor }
 
+  // **What's carried out** is what the line says.
+  claim before Session.respond(_, request) { protocol.parse(line, old @role) returned request }
+
   // **Any line that isn't understood may have been meant to name another meter.** So none is
   // selected after it, unless all that's wrong is the figure in an AMOUNT.
   claim if @selected is not none {
@@ -63,6 +66,18 @@ fn Session.respond(edit self, request: Request) -> Text {
   // **A voucher** is newly drawn, and is issued only by CONFIRM.
   claim before State.confirm(_, vendor, number, _, voucher) {
     vendor == old @name and request == :confirm(number) and sale.random_voucher returned voucher
+  }
+
+  // **A command is acknowledged** only if its change was made.
+  claim if succeeds {
+    match request {
+      :supplier(_) => State.carry_out returned _
+      :amount(_) => State.quote returned _
+      :confirm(_) => State.confirm returned _
+      :cancel(_) => State.cancel returned _
+      :done(_) => State.finish returned _
+      :meter(_) | :status | :prices | :help | :quit => true
+    }
   }
 
   // **A meter stays selected** only if the latest METER named it and was accepted, until a quote.
