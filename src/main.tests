@@ -289,6 +289,16 @@ test "confirming issues a voucher, and repeating it returns the same one, howeve
   })
 }
 
+test "a 13-digit meter's number is printed whole" {
+  with_shop(() => {
+    long = "{home}01"
+    expect outcome("office", "REGISTER {long}") == "OK"
+    expect field(send("spaza", "METER {long}"), "METER") == long
+    expect field(send("spaza", "AMOUNT 100"), "QUOTE") == "1 for meter {long}"
+    expect field(send("spaza", "CONFIRM 1"), "RECEIPT").starts_with("1 for meter {long} on ")
+  })
+}
+
 test "a receipt that may not have arrived is shown again, even after a power failure" {
   with_shop(() => {
     _ = quote("spaza", "100")
@@ -337,6 +347,16 @@ test "a late purchase says why the same money buys less" {
   })
 }
 
+test "a late purchase that crosses a step is explained too, with the meter's own total" {
+  with_shop(() => {
+    _ = sell("spaza", "60")
+    expect quote("spaza", "100").lines().filter(line => line.starts_with("NOTE")) == [
+      "NOTE Prices rise in steps, and this meter had already bought 30.0 kWh in 2027-01.",
+      "NOTE R100.00 buys 44.0 kWh now, and 50.0 kWh when the steps start again on the 1st.",
+    ]
+  })
+}
+
 test "the comparison with the 1st leaves out what goes to arrears" {
   with_shop(() => {
     expect outcome("office", "ARREARS {home} 300 50") == "OK"
@@ -354,6 +374,7 @@ test "the allowance can be collected without paying, and a canceled quote doesn'
     expect outcome("office", "ALLOWANCE {home} 50") == "OK"
     expect field(quote("spaza", "100"), "UNITS") == "100.0 kWh"
     expect outcome("spaza", "CANCEL 1") == "OK"
+    expect field(send("garage", "METER {home}"), "ALLOWANCE") == "50.0 kWh a month, not yet issued"
 
     expect field(quote("spaza", "0"), "FREE") == "R0.00  50.0 kWh allowance for 2027-01"
     expect outcome("spaza", "CONFIRM 2") == "OK"
