@@ -34,6 +34,9 @@ pub fn Session.answer(edit self, line: [u8]) -> Text {
 
   // **What's carried out** is what the line says.
   claim before Session.respond(_, request) { protocol.parse(line, old @role) returned request }
+  claim if @selected is some(number) and @selected != old @selected {
+    protocol.parse returned :meter(number)
+  }
 
   // **Any line that isn't understood may have been meant to name another meter.** So none is
   // selected after it, unless all that's wrong is the figure in an AMOUNT.
