@@ -7,7 +7,9 @@ A TCP server through which vendors sell prepaid electricity. It applies the supp
     echo "$VENDORS $SUPPLIERS"
     tmp/main --listen 127.0.0.1:9000
 
-Each variable is a comma-separated list of `name:token`. No token may appear twice, in one list or across both. A vendor's sales are saved under its name, so its token can be changed. The data goes in the folder that `DATA` names, or else in `data`. The connection isn't encrypted, so use a private network or a TLS tunnel.
+Each variable is a comma-separated list of `name:token`. No token may appear twice, in one list or across both. A vendor's sales are saved under its name, so its token can be changed. The connection isn't encrypted, so use a private network or a TLS tunnel. Make sure that the machine's clock is right before you start, since what's saved under a wrong date can't be corrected.
+
+The data goes in the folder that `DATA` names, or else in `data`. After the first start, set `DATA_THERE=1`, so that the server won't start empty if that folder is missing. Nothing backs it up, but you can copy it while the server is stopped. Going back to a copy forgets the sales since then, so their numbers, allowances and cheap units can be issued again.
 
 ## A sale
 Connect with any client that sends lines, such as `nc`. First the supplier sets things up:
@@ -90,20 +92,23 @@ The greeting and every reply end with a line that begins with `OK` or `ERR word`
 The first three of those, and the one allowance, are also checked at run time, before each save.
 
 **Callers** (src/protocol.stet, src/dialogue.stet, src/sale.stet and src/privacy.stet):
-- A vendor's line is never read as a supplier's command, nor a supplier's as a sale.
-- A connection sells only under its own name, and to the meter that its latest `METER` selected.
+- A vendor's line is never carried out as a supplier's command, nor a supplier's as a sale, and no line changes a connection's name or role.
+- A connection sells only under its own name, and to the meter that its latest `METER` selected. After a line that isn't understood, no meter is selected, unless it was refused as a bad amount.
+- A command that makes a change is acknowledged only if it was carried out.
 - Each of a voucher's 20 digits is a new random draw from all ten. That no two vouchers are equal rests on chance alone.
 - Another vendor's sales and vouchers make no difference to the quote, receipt, status or refusal that a vendor gets, except through the meter's account, which any vendor may look up. This doesn't cover timing.
 
 ### Where the proofs stop
 - They cover calls that return, and assume that the store and the random numbers work as documented. A command that's accepted can still fail to be saved.
-- Apart from the rule about roles, they begin with a parsed request and the time. They end with a quote or a receipt that hasn't been printed yet.
+- Apart from the rules about roles and lines that aren't understood, they begin with a parsed request and the time. They end with a quote or a receipt that hasn't been printed yet.
+- They take the clock as right. A meter that was saved under a later date goes by that date, so nothing proves that its steps and allowance start again each real month.
 - The last two rules about every save are proved for data that began empty under these rules. Data that an earlier version saved isn't checked against them at startup.
 
 ### Only tested
-- Signing in, and that a connection keeps the role that it signed in with.
+- Signing in, including the name and the role that a token gets.
 - Reading a command's figures, and printing quotes, receipts, vouchers and accounts.
 - That each command is given the current time, and the date that `METER` shows.
 - Which word a refusal has, apart from `stale`.
+- That a change is on disk before its reply, and that the reply is sent before the next line is carried out.
 - Vendors and the supplier acting at once, and surviving crashes, power failures and a bad disk.
 - That other users of the machine can't read the saved data.
