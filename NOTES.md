@@ -1,16 +1,7 @@
 # Notes
 
 ## Open questions
-SPEC.md is a short brief. These are the choices made where it's silent, for the owner to confirm.
-- **How should a wrong clock be put right?** The machine's clock is trusted, and no command corrects a meter's date or writes off daily charges. A sale, `REGISTER` or `DAILY` while it's a year ahead leaves that meter without new steps or another allowance for a year, and a sale also adds that year's daily charges. `DAILY` on a new meter while it's behind charges for every day in between. The alternatives are a supplier's command that corrects an account, which would be an exception to rules 2 and 3, or refusing changes after a large jump until the supplier confirms the date.
-- **How far is a vendor trusted?** Fully. Any vendor can see any meter's arrears, and collect its allowance with `AMOUNT 0` while the customer isn't there. Only that vendor can then fetch the voucher. There's no limit on a vendor's sales or connections, so one can fill the disk, or take every connection and shut the rest out. The supplier can't list a vendor's sales. The alternatives are a credit limit and a connection limit for each vendor, and a command that shows the supplier receipts.
-- **Should a quote say that the allowance has been used?** Its note only explains the price steps. `METER` says whether the allowance has been issued, but a later quote or receipt just has no `FREE` line.
-- **In what order is a payment used?** Arrears take their agreed share of the whole payment, daily charges are paid from the rest, and what remains buys electricity. So a small payment may buy none. Its quote says so, and it can still be confirmed, so that a customer can pay off charges a little at a time.
-- **What happens to cents that can't buy another 0.1 kWh?** They're change, which the vendor hands back.
-- **Do free units use up the cheapest step?** No. Only units that were paid for count toward the steps.
-- **Does a quote hold its price?** No, since one vendor's dropped connection would then keep a customer from buying elsewhere. A quote can be confirmed only while it's still exactly right.
-- **Is a voucher a real STS token?** No. It's 20 random digits, since a real one needs the supplier's keys and security module.
-- **Is VAT a part of the receipt?** No. Prices and charges are taken to include it.
+None.
 
 ## Rules that must always hold
 1. Every cent that I pay appears in exactly one part of my receipt.
@@ -22,6 +13,14 @@ SPEC.md is a short brief. These are the choices made where it's silent, for the 
 7. I never pay more toward arrears than I owe, or than my agreed share rounded up to a cent.
 
 ## Other rules
+- Arrears take their agreed share of the whole payment, daily charges are paid from the rest, and what remains buys electricity. So a small payment may buy none. Its quote says so, and it can still be confirmed.
+- Cents that can't buy another 0.1 kWh are change, which the vendor hands back.
+- Only units that were paid for count toward the steps, so free units don't use up the cheapest one.
+- A quote doesn't hold its price. It can be confirmed only while it's still exactly right.
+- A voucher is 20 random digits, and not an STS token. Vouchers are unique only by chance.
+- VAT isn't a part of the receipt. Prices and charges include it.
+- If an earlier sale issued the meter's allowance for a quote's month, the quote and its receipt say so in their last note, even if the allowance has since been changed or set to 0.
+- A receipt is always repeated as it was first issued, even one from an earlier version.
 - Days and months are South African time, UTC+2.
 - A meter's date never goes back. If the clock is set back, its steps and allowance don't start again, and no day is charged twice.
 - An allowance that isn't collected in its month is lost. It's issued even if the meter owes money, and changing it doesn't issue it again that month.
@@ -32,7 +31,7 @@ SPEC.md is a short brief. These are the choices made where it's silent, for the 
 - A payment that buys no units gets `VOUCHER none`. One that would all come back as change, with no allowance due, is refused.
 - A quote, a refused `METER` or a line that isn't understood clears the selected meter, so every sale begins with `METER`. Only a refused amount can be typed again without it.
 - Each vendor's sales are numbered from 1, and it can fetch only its own receipts. All of a vendor's connections share one unfinished sale.
-- Any vendor can look up any meter's account, including its arrears.
+- Vendors are trusted. Any vendor can look up any meter's account, including its arrears, and collect its allowance while the customer isn't there. There's no limit on a vendor's sales, and the supplier can't list them.
 - A client may send several lines at once. Each is answered before the next is carried out.
 - Commands may be in either case. Amounts have a decimal point, and no sign, `R` or commas.
 - A refused sign-in, a line over 1,024 bytes, a line that takes over 30 seconds to arrive, `ERR down` or 15 minutes of silence closes the connection.
