@@ -50,12 +50,13 @@ fn connect(connection: Str) -> Text {
   send(connection, "{if name == "office" { "SUPPLIER" } else { "VENDOR" }} {token(name)}")
 }
 
-// Starts on 9 January 2027, with prices set, `home` registered and everyone signed in.
+// Starts on 9 January 2027, with that date trusted, prices set, `home` registered and everyone
+// signed in.
 fn with_shop(scenario: fn()) {
   with_server(() => {
     move_clock(time.Date { year: 2027, month: 1, day: 9 }.start_of_day() - Clock.now())
     for name in ["office", "spaza", "garage"] { _ = connect(name) }
-    for request in ["TARIFF 50@2 350@2.5 3.3333", "REGISTER {home}"] {
+    for request in ["TODAY 2027-01-09", "TARIFF 50@2 350@2.5 3.3333", "REGISTER {home}"] {
       expect outcome("office", request) == "OK"
     }
 
@@ -522,6 +523,17 @@ test "a daily charge is first owed at the midnight after it's set" {
     expect field(sell("spaza", "20"), "CHARGES") == ""
     set_local_time("2027-01-21T00:00")
     expect field(sell("spaza", "20"), "CHARGES") == "R3.50  daily charges, leaving R0.00 owed"
+  })
+}
+
+// ## A wrong clock
+
+test "TODAY is saved only if it's the clock's date in South Africa" {
+  with_shop(() => {
+    set_local_time(each("2027-01-10T00:00", "2027-01-10T23:59"))
+    for date in ["2027-01-09", "2027-01-11"] { expect outcome("office", "TODAY {date}") == "clock" }
+    expect send("office", "TODAY 2027-01-10") == "OK Saved."
+    expect send("office", "HELP").contains("USAGE TODAY YYYY-MM-DD")
   })
 }
 

@@ -1,4 +1,5 @@
 // Parses a line into a request. README.md lists the commands.
+import time { Date }
 import ./amounts {
   Allowance, DailyCharge, Debt, Kwh, Payment, Percent, Price, Rand, RandPerKwh, StepLimit,
 }
@@ -31,6 +32,7 @@ table Verb  | role: Role? | usage: Str {
   done      | :vendor     | "DONE sale"
   status    | :vendor     | "STATUS"
   prices    | none        | "PRICES"
+  today     | :supplier   | "TODAY YYYY-MM-DD"
   tariff    | :supplier   | "TARIFF [kWh@price ...] price"
   register  | :supplier   | "REGISTER meter"
   allowance | :supplier   | "ALLOWANCE meter kWh"
@@ -74,6 +76,7 @@ pub fn parse(line: [u8], role: Role) -> Request {
     (:done, [number]) => :done(parse_sale(number))
     (:status, []) => :status
     (:prices, []) => :prices
+    (:today, [date]) => :supplier(:today(Date.parse(date) else fail Refusal.bad_date))
     (:tariff, steps) => :supplier(:tariff(parse_tariff(steps) else fail Refusal.bad_tariff))
     (:register, [number]) => :supplier(:register(parse_meter(number)))
     (:allowance, [number, kwh]) => :supplier(:allowance(parse_meter(number), parse_allowance(kwh)))

@@ -63,3 +63,15 @@ test "a meter number has 11 or 13 digits and nothing else" {
 }
 
 test "a blank line isn't a command" { expect parse(each("", " "), :vendor) fails :unknown }
+
+test "TODAY takes one real date, written as YYYY-MM-DD" (date: Date) {
+  expect parse("today {date}", :supplier) == :supplier(:today(date))
+  expect parse("TODAY {date}", :vendor) fails :forbidden
+  for words in ["", "{date} 12:00"] { expect parse("TODAY {words}", :supplier) fails :arguments }
+
+  for bad in [
+    "2027-02-29", "2027-13-01", "2027-01-00", "2027-1-9", "20270109", "2027-01-09Z", "x",
+  ] {
+    expect parse("TODAY {bad}", :supplier) fails :bad_date
+  }
+}

@@ -25,4 +25,6 @@ pub table Refusal | advice: Str {
   bad_allowance   | "Give kWh, such as 50, up to 1000."
   bad_charge      | "Give rands and cents for a day, such as 3.50, up to 1000."
   bad_arrears     | "Give rands and cents up to 10000000, and a whole percentage up to 100."
+  bad_date        | "Give a real date, as YYYY-MM-DD."
+  clock           | "The server's date may be wrong. The supplier must check the clock and send TODAY."
 }

@@ -15,6 +15,7 @@ pub type State {
   meters: store.Table<MeterNumber, Meter> = store.Table(),
   tills: store.Table<Text, Till> = store.Table(),  // by vendor
   receipts: store.Table<(Text, SaleNumber), Receipt, store.OnDisk, ReceiptIndexes> = store.Table(),
+  trusted_date: time.Date? = none,  // the supplier's last TODAY, or the day of a later sale
 }
 
 pub State is store.Tables
@@ -86,6 +87,7 @@ pub fn State.meter(self, number: MeterNumber) -> Meter {
 }
 
 pub type SupplierCommand =
+  | today(time.Date)
   | tariff(Tariff)
   | register(MeterNumber)
   | allowance(MeterNumber, Allowance)
@@ -96,7 +98,11 @@ pub fn State.carry_out(edit self, command: SupplierCommand, now: Moment) {
   // **A supplier's command** sets what it names, and changes no other account, and no sale.
   claim identical(@tills, old @tills) and identical(@receipts, old @receipts)
   claim @tariff == if command is :tariff(tariff) { some(tariff) } else { old @tariff }
+  claim @trusted_date
+    == if succeeds and command is :today(date) { some(date) } else { old @trusted_date }
   claim match command {
+    :today(date) => identical(@meters, old @meters)
+      and if date == local_date(now) { succeeds } else { fails Refusal.clock }
     :tariff(_) => succeeds and identical(@meters, old @meters)
     :register(number) => if (old @meters).row(number) is none {
       succeeds
@@ -119,6 +125,10 @@ pub fn State.carry_out(edit self, command: SupplierCommand, now: Moment) {
 
   today = local_date(now)
   match command {
+    :today(date) => {
+      if date != today { fail Refusal.clock }
+      @trusted_date = date
+    }
     :tariff(tariff) => @tariff = tariff
     :register(number) => {
       if @meters.has(number) { fail Refusal.registered }
@@ -135,7 +145,7 @@ spec fn is_set_by(command: SupplierCommand, was: Meter, meter: Meter, today: tim
     :allowance(_, allowance) => meter.is_with_allowance(was, allowance)
     :daily(_, charge) => meter.is_with_daily_charge(was, today, charge)
     :arrears(_, debt, share) => meter.is_with_arrears(was, debt, share)
-    :tariff(_) | :register(_) => false
+    :today(_) | :tariff(_) | :register(_) => false
   }
 }
 
@@ -246,6 +256,11 @@ pub fn State.confirm(
       and @unfinished_sale(vendor) == :confirmed(result)
   }
 
+  // **A new sale** moves the trusted date forward to the clock's, and never back.
+  claim if succeeds and earlier is none {
+    @trusted_date == (old @trusted_date).map(date => max(date, local_date(now)))
+  }
+
   claim @tariff == old @tariff and @sales_begun(vendor) == (old self).sales_begun(vendor)
   claim if fails { identical(self, old self) }
 
@@ -267,6 +282,7 @@ pub fn State.confirm(
   @meters.put(quote.meter, meter)
   @receipts.insert((vendor, number), receipt)
   @tills.put(vendor, Till { ..till, unfinished: :confirmed(receipt) })
+  @trusted_date = @trusted_date.map(date => max(date, local_date(now)))
   receipt
 }
 

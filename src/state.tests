@@ -1,9 +1,13 @@
 const home: MeterNumber = "04123456789"
 const voucher: Voucher = "01234567890123456789"
 
+// The supplier sends TODAY.
+fn State.trust(edit self, now: Moment) { @carry_out(:today(local_date(now)), now) }
+
 // A State with one price, in which `home` has an allowance.
 fn with_home() -> State {
   var state = State {}
+  state.trust(Moment.epoch())
   state.carry_out(:tariff(Tariff { steps: [], top_price: 2 }), Moment.epoch())
   state.carry_out(:register(home), Moment.epoch())
   state.carry_out(:allowance(home, 50), Moment.epoch())
@@ -16,6 +20,23 @@ fn after_one_sale() -> State {
   _ = state.quote("spaza", home, 10, Moment.epoch())
   _ = state.confirm("spaza", 1, Moment.epoch(), voucher)
   state
+}
+
+test "a new sale moves the trusted date forward, and only TODAY moves it back" {
+  var state = with_home()
+  later = Moment.epoch() + 24h * 5
+  state.carry_out(:daily(home, 1), later)
+  _ = state.quote("spaza", home, 10, later)
+  expect state.trusted_date == local_date(Moment.epoch())
+
+  _ = state.confirm("spaza", 1, later, voucher)
+  _ = state.confirm("spaza", 1, later + 24h, voucher)
+  _ = state.quote("garage", home, 10, later - 24h)
+  _ = state.confirm("garage", 1, later - 24h, voucher)
+  expect state.trusted_date == local_date(later)
+
+  state.trust(Moment.epoch())
+  expect state.trusted_date == local_date(Moment.epoch())
 }
 
 // ## Changes that break the store's rules on purpose, which the commands never do
