@@ -537,6 +537,31 @@ test "TODAY is saved only if it's the clock's date in South Africa" {
   })
 }
 
+test "a clock that's a year ahead doesn't charge for that year, or stop the steps restarting" {
+  with_shop(() => {
+    expect outcome("office", "DAILY {home} 3.50") == "OK"
+    set_local_time("2028-01-09T12:00")
+    outcomes = ["METER {home}", "AMOUNT 200", "CONFIRM 1"].map(it => outcome("spaza", it))
+
+    set_local_time("2027-01-10T12:00")
+    account = send("office", "METER {home}")
+    expect field(account, "CHARGES") == "R3.50 owed, at R3.50 a day"
+    expect field(account, "BOUGHT") == "0.0 kWh so far in 2027-01"
+    expect outcomes == ["clock", "no_meter", "no_sale"]
+  })
+}
+
+test "a meter can't be set up with the clock at 2000, and so owe for every day since" {
+  with_shop(() => {
+    set_local_time("2000-01-01T12:00")
+    outcomes = ["REGISTER {neighbor}", "DAILY {neighbor} 3.50"].map(it => outcome("office", it))
+
+    set_local_time("2027-01-09T12:00")
+    expect field(send("office", "METER {neighbor}"), "CHARGES") == ""
+    expect outcomes == ["clock", "unregistered"]
+  })
+}
+
 // ## Privacy
 
 // All that garage is sent, after spaza has made these requests about `neighbor`.
