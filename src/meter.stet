@@ -225,6 +225,11 @@ pub fn Meter.counts(self, was: Meter, bill: Bill) -> Bool {
       or (@has_had_allowance(bill.month) and not was.has_had_allowance(bill.month)))
 }
 
+// Its date, its daily charges, and its month's steps and allowance are all as they were.
+pub fn Meter.stands_still(self, was: Meter) -> Bool {
+  self == Meter { ..was, allowance: @allowance, arrears: @arrears, share: @share }
+}
+
 pub fn Meter.has_had_allowance(self, month: YearMonth) -> Bool {
   @last_free_month is some(last) and last >= month
 }

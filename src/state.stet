@@ -63,6 +63,13 @@ pub State is saved_state.Stored {
     kept_order = tx.keeps_rule("a sale ends before the next begins", sales_are_in_order)
     proved require kept_order
 
+    dates_are_trusted = after.meters.all_changes(before.meters, (_, was, now) => {
+      now is some(later) and is_moved_by_trusted_clock(before, tx.now, was, later)
+    })
+
+    kept_dates = tx.keeps_rule("only a trusted clock moves an account", dates_are_trusted)
+    proved require kept_dates
+
     if not tx.skips_proof {
       proved require if before.is_consistent() { after.is_consistent() }
     }
@@ -76,6 +83,26 @@ fn is_earned(before: State, after: State, vendor: Str, receipt: Receipt) -> Bool
   before.unfinished_sale(vendor) == :quoted(quote)
     and after.unfinished_sale(vendor) == :confirmed(receipt)
     and now.counts(was, quote.bill)
+}
+
+// An account either stands still in time, or is brought up to the date of a trusted clock.
+fn is_moved_by_trusted_clock(before: State, now: Moment, was: Meter?, meter: Meter) -> Bool {
+  today = local_date(now)
+  (was is some(earlier) and meter.stands_still(earlier))
+    or (before.trusts_clock(now) and meter.day == max(was?.day else today, today))
+}
+
+// ## The clock
+
+const max_days_from_trusted = 7
+
+fn State.trusts_clock(self, now: Moment) -> Bool {
+  claim result
+    == (@trusted_date is some(date)
+      and time.epoch_day(date) - 7 <= time.epoch_day(local_date(now)) <= time.epoch_day(date) + 7)
+
+  trusted = @trusted_date else return false
+  time.days_between(trusted, local_date(now)).abs() <= max_days_from_trusted
 }
 
 // ## Prices and meters

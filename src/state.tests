@@ -41,8 +41,12 @@ test "a new sale moves the trusted date forward, and only TODAY moves it back" {
 
 // ## Changes that break the store's rules on purpose, which the commands never do
 
-fn broken_rule(before: State, change: fn(edit State) fails Refusal) -> Text {
-  var after = copy before, tx = saved_state.fake_tx("", Moment.epoch())
+fn date(text: Str) -> time.Date { time.Date.parse(text) else panic("that's a date") }
+
+// The clock is at the trusted date, unless it's `days_out` from that.
+fn broken_rule(before: State, change: fn(edit State) fails Refusal, days_out: Int = 0) -> Text {
+  trusted = before.trusted_date?.start_of_day() else Moment.epoch()
+  var after = copy before, tx = saved_state.fake_tx("", trusted + 24h * days_out)
   change(edit after)
   saved_state.run_rules(before, after, edit tx)
   if tx.broken_rule is some(rule) { "{rule}" } else { "none" }
@@ -55,16 +59,15 @@ test "the store refuses to remove a receipt" {
 
 // The account that `home` would have after one payment, had it been registered on `day`.
 fn account_after(day: Str, allowance: Allowance, paid: Payment) -> Meter {
-  date = time.Date.parse(day) else panic("that's a date")
-  var meter = Meter(date)
+  var meter = Meter(date(day))
   meter.set_allowance(allowance)
-  _ = meter.pay(Tariff { steps: [], top_price: 2 }, date, paid)
+  _ = meter.pay(Tariff { steps: [], top_price: 2 }, date(day), paid)
   meter
 }
 
 test "the store refuses to give a meter its cheap units or its allowance again" {
   rule = "a meter never forgets what it has had"
-  var before = State {}
+  var before = State { trusted_date: date("2027-02-01") }
   before.meters.put(home, account_after("2027-01-09", 50, 10))
   expect broken_rule(before, state => state.meters.remove(home)) == rule
 
@@ -114,6 +117,30 @@ test "the store refuses to replace an unfinished sale, or to use a sale's number
   ] {
     expect broken_rule(before, state => state.tills.put("spaza", till)) == rule
   }
+}
+
+test "the store refuses to move an account by a clock that isn't trusted" {
+  rule = "only a trusted clock moves an account"
+  var before = State { trusted_date: date("2027-01-09") }
+  before.meters.put(home, account_after("2027-01-09", 50, 10))
+
+  for (days_out, day, broken) in [
+    (7, "2027-01-16", "none"),
+    (8, "2027-01-17", rule),
+    (0, "2027-01-10", rule),
+  ] {
+    account = account_after(day, 50, 10)
+    number: MeterNumber = each(home, "04123456780")
+    expect broken_rule(before, state => state.meters.put(number, account), days_out) == broken
+  }
+
+  // A clock that's behind wouldn't change the date, but would still change what's charged.
+  set_charge = broken_rule(before, days_out: -8, change: state => {
+    state.update_meter(home, meter => meter.set_daily_charge(date("2027-01-01"), 9))
+  })
+
+  expect set_charge == rule
+  expect broken_rule(State {}, state => state.meters.put(home, Meter(date("1970-01-01")))) == rule
 }
 
 test "the store refuses a second allowance in a month" {
