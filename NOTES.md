@@ -11,6 +11,8 @@ None.
 5. No voucher is issued until its quote is confirmed, and I get exactly what was quoted.
 6. After a dropped connection or a crash, a vendor has to resolve the unfinished sale before starting another.
 7. I never pay more toward arrears than I owe, or than my agreed share rounded up to a cent.
+8. No account's date, daily charges or month is moved by a clock that's more than 7 days from the trusted date.
+9. Whatever the clock says, I can resolve my unfinished sale and fetch any receipt of mine again.
 
 ## Other rules
 - Arrears take their agreed share of the whole payment, daily charges are paid from the rest, and what remains buys electricity. So a small payment may buy none. Its quote says so, and it can still be confirmed.
@@ -23,6 +25,8 @@ None.
 - A receipt is always repeated as it was first issued, even one from an earlier version.
 - Days and months are South African time, UTC+2.
 - A meter's date never goes back. If the clock is set back, its steps and allowance don't start again, and no day is charged twice.
+- A command's other refusals come before `ERR clock`, except `stale` and `too_little`.
+- If the clock steps back by a minute or less, changes, including `TODAY`, go by the time of the last change until it catches up.
 - An allowance that isn't collected in its month is lost. It's issued even if the meter owes money, and changing it doesn't issue it again that month.
 - The cost at each step is rounded up to a cent.
 - A new tariff applies at once, and what a meter has bought that month still counts toward its steps.

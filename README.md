@@ -7,14 +7,15 @@ A TCP server through which vendors sell prepaid electricity. It applies the supp
     echo "$VENDORS $SUPPLIERS"
     tmp/main --listen 127.0.0.1:9000
 
-Each variable is a comma-separated list of `name:token`. No token may appear twice, in one list or across both. A vendor's sales are saved under its name, so its token can be changed. The connection isn't encrypted, so use a private network or a TLS tunnel. Make sure that the machine's clock is right before you start, since what's saved under a wrong date can't be corrected.
+Each variable is a comma-separated list of `name:token`. No token may appear twice, in one list or across both. A vendor's sales are saved under its name, so its token can be changed. The connection isn't encrypted, so use a private network or a TLS tunnel.
 
 The data goes in the folder that `DATA` names, or else in `data`. After the first start, set `DATA_THERE=1`, so that the server won't start empty if that folder is missing. Nothing backs it up, but you can copy it while the server is stopped. Going back to a copy forgets the sales since then, so their numbers, allowances and cheap units can be issued again.
 
 ## A sale
-Connect with any client that sends lines, such as `nc`. First the supplier sets things up:
+Connect with any client that sends lines, such as `nc`. First the supplier sets things up, beginning with today's date in South Africa:
 
     SUPPLIER <office's token>
+    TODAY 2027-01-09
     TARIFF 50@2.10 350@2.65 3.80
     REGISTER 04123456789
     ALLOWANCE 04123456789 50
@@ -54,7 +55,8 @@ The greeting and every reply end with a line that begins with `OK` or `ERR word`
 | | `CANCEL sale` | Drops a sale that hasn't been confirmed. |
 | | `DONE sale` | Says that the receipt was handed over. |
 | | `STATUS` | Shows the unfinished sale, if there is one. |
-| Supplier | `TARIFF [kWh@price ...] price` | Sets the rands per kWh up to each monthly total, and then the price above them all. |
+| Supplier | `TODAY YYYY-MM-DD` | Sets the trusted date, even to an earlier one. It gets `ERR clock` unless that's the clock's date in South Africa. |
+| | `TARIFF [kWh@price ...] price` | Sets the rands per kWh up to each monthly total, and then the price above them all. |
 | | `REGISTER meter` | Adds a meter, whose number has 11 or 13 digits. |
 | | `ALLOWANCE meter kWh` | Sets what's free each month. |
 | | `DAILY meter rands` | Sets the daily charge, from tomorrow. |
@@ -63,6 +65,11 @@ The greeting and every reply end with a line that begins with `OK` or `ERR word`
 | | `PRICES`, `HELP`, `QUIT` | List the steps, list your commands, and disconnect. |
 
 **Interrupted sales.** A sale is unfinished from its quote until `CANCEL` or `DONE`, even across a restart. Signing in shows it again, with its voucher if it was confirmed, and `METER` and `AMOUNT` get `ERR unfinished` until it's resolved. If the prices or the meter's account have changed the quote meanwhile, `CONFIRM` gets `ERR stale`: cancel it, and quote again.
+
+**A wrong clock.** The server saves a trusted date, which `TODAY` sets and each newly confirmed sale moves forward to the clock's date. New data has none, and nor does data from a version without `TODAY`. While there's none, or the clock's date is more than 7 days before or after it, `METER`, `AMOUNT`, a first `CONFIRM`, `REGISTER` and `DAILY` get `ERR clock`, and everything else still works. The supplier then checks the clock, and sends `TODAY` with the date from a calendar, not from the server. This has limits:
+- An error of 7 days or less goes unnoticed, and a sale then moves the trusted date with it.
+- Over 7 days without a sale needs `TODAY` again.
+- No account is corrected afterwards.
 
 ## What's proved
 **How a payment is divided up** (src/meter.stet, src/tariff.stet and src/splitting.stet):

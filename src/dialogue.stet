@@ -1,7 +1,7 @@
 // Carries out the requests of a caller who has signed in. A change gets its reply only once it's
 // safely on disk.
 import server/rules
-import ./meter { local_date, MeterNumber }
+import ./meter { MeterNumber }
 import ./protocol { Request, Role }
 import ./refusal { Refusal }
 import ./replies
@@ -140,8 +140,7 @@ fn Session.check_no_unfinished_sale(self) {
 fn Session.select(edit self, number: MeterNumber) -> Text {
   @selected = none
   @check_no_unfinished_sale()
-  var meter = database.state().meter(number)
-  meter.advance_to(local_date(Clock.now()))
+  meter = database.state().account(number, Clock.now())
   @selected = number
   replies.meter(number, meter)
 }

@@ -1,6 +1,7 @@
 // These tests run the real main on a simulated network, disk and clock.
 import tasks
 import time
+import ./meter { local_date }
 import server/scenarios {
   close, move_clock, power_loss, send_sigterm, set_disk_fault, start, write_bytes,
 }
@@ -64,6 +65,16 @@ fn with_shop(scenario: fn()) {
   })
 }
 
+// The supplier sends TODAY, as it has to after more than 7 days without a sale.
+fn trust_clock() {
+  expect outcome("office", "TODAY {local_date(Clock.now())}") == "OK"
+}
+
+fn pass_days(days: Int) {
+  move_clock(24h * days)
+  trust_clock()
+}
+
 fn quote(connection: Str, rands: Str) -> Text {
   expect outcome(connection, "METER {home}") == "OK"
   send(connection, "AMOUNT {rands}")
@@ -75,6 +86,7 @@ test "a meter is registered once, and survives a power failure" {
     expect outcome("office", "METER {home}") == "unregistered"
     expect outcome("office", "REGISTER 123") == "bad_meter"
     expect outcome("office", "REGISTER") == "arguments"
+    trust_clock()
     expect outcome("office", "register {home}") == "OK"
 
     power_loss()
@@ -323,7 +335,7 @@ test "a quote that's canceled or no longer right can't be confirmed" {
     for request in ["CONFIRM 1", "DONE 1"] { expect outcome("spaza", request) == "canceled" }
 
     _ = quote("spaza", "100")
-    move_clock(24h * 23)
+    pass_days(23)
     expect outcome("spaza", "CONFIRM 2") == "stale"
     expect bought("garage") == "0.0"
   })
@@ -334,7 +346,7 @@ test "a late purchase says why the same money buys less" {
     expect not quote("spaza", "100").contains("NOTE")
     expect outcome("spaza", "CONFIRM 1") == "OK"
 
-    move_clock(24h * 20)
+    pass_days(20)
     expect quote("garage", "100") == """
       QUOTE 1 for meter 04123456789
       PAID       R100.00
@@ -382,7 +394,7 @@ test "the allowance can be collected without paying, and a canceled quote doesn'
     expect field(send("garage", "METER {home}"), "ALLOWANCE") == "50.0 kWh a month, already issued"
     expect outcome("garage", "AMOUNT 0") == "too_little"
 
-    move_clock(24h * 23)
+    pass_days(23)
     expect field(quote("garage", "0"), "UNITS") == "50.0 kWh"
     expect outcome("garage", "CONFIRM 1") == "OK"
   })
@@ -392,7 +404,7 @@ test "a payment that only covers daily charges gets a receipt with no voucher" {
   with_shop(() => {
     expect outcome("office", "DAILY {home} 1000.01") == "bad_charge"
     expect outcome("office", "DAILY {home} 3.50") == "OK"
-    move_clock(24h * 10)
+    pass_days(10)
     expect field(send("spaza", "METER {home}"), "CHARGES") == "R35.00 owed, at R3.50 a day"
 
     expect field(send("spaza", "AMOUNT 20"), "UNITS") == "0.0 kWh"
@@ -478,7 +490,7 @@ test "a supplier's command changes only its own part of one account" {
 // Sets the clock to a time such as "2027-01-31T23:59", in South Africa.
 fn set_local_time(local: Str) {
   moment = time.parse("{local}:00+02:00") else panic("that's a time")
-  move_clock(moment - Clock.now())
+  move_clock(moment - Clock.now() + 1ms)  // `move_clock` drops any part of a millisecond.
 }
 
 test "the steps and the allowance start again at midnight, and not before" {
@@ -487,6 +499,7 @@ test "the steps and the allowance start again at midnight, and not before" {
     expect field(sell("spaza", "100"), "UNITS") == "100.0 kWh"
 
     set_local_time("2027-01-31T23:59")
+    trust_clock()
     last = sell("spaza", "100")
     expect field(last, "RECEIPT").ends_with("on 2027-01-31 23:59")
     expect field(last, "UNITS") == "40.0 kWh"
@@ -508,6 +521,7 @@ test "the steps and the allowance start again at midnight, and not before" {
 test "a quote from the month's last minute is stale a minute later" {
   with_shop(() => {
     set_local_time("2027-01-31T23:59")
+    trust_clock()
     _ = quote("spaza", "100")
     set_local_time("2027-02-01T00:00")
     expect outcome("spaza", "CONFIRM 1") == "stale"
@@ -517,6 +531,7 @@ test "a quote from the month's last minute is stale a minute later" {
 test "a daily charge is first owed at the midnight after it's set" {
   with_shop(() => {
     set_local_time(each("2027-01-20T00:00", "2027-01-20T23:58"))
+    trust_clock()
     expect outcome("office", "DAILY {home} 3.50") == "OK"
 
     set_local_time("2027-01-20T23:59")
@@ -559,6 +574,112 @@ test "a meter can't be set up with the clock at 2000, and so owe for every day s
     set_local_time("2027-01-09T12:00")
     expect field(send("office", "METER {neighbor}"), "CHARGES") == ""
     expect outcomes == ["clock", "unregistered"]
+  })
+}
+
+test "the clock may be 7 days from the trusted date either way, and no more" {
+  (time_then, expected) = each(
+    ("2027-01-16T23:59", "OK"),
+    ("2027-01-17T00:00", "clock"),
+    ("2027-01-02T00:00", "OK"),
+    ("2027-01-01T23:59", "clock"),
+  )
+  with_shop(() => {
+    _ = quote("garage", "100")
+    expect outcome("spaza", "METER {home}") == "OK"
+    set_local_time(time_then)
+    for (name, request) in [
+      ("spaza", "AMOUNT 50"),
+      ("office", "METER {home}"),
+      ("office", "REGISTER {neighbor}"),
+      ("office", "DAILY {home} 1"),
+      ("garage", "CONFIRM 1"),
+    ] {
+      expect outcome(name, request) == expected
+    }
+  })
+}
+
+test "after a step back of under a minute, changes keep their date until the clock catches up" {
+  with_shop(() => {
+    set_local_time("2027-01-10T00:00")
+    trust_clock()
+    move_clock(-30s)
+    expect outcome("office", "TODAY 2027-01-09") == "clock"
+    expect outcome("office", "TODAY 2027-01-10") == "OK"
+
+    move_clock(-1m)
+    expect outcome("office", "TODAY 2027-01-09") == "OK"
+  })
+}
+
+test "other refusals come before the clock's, except stale and too_little" {
+  with_server(() => {
+    set_local_time("2027-01-09T12:00")
+    for name in ["office", "spaza", "garage"] { _ = connect(name) }
+    trust_clock()
+    expect outcome("office", "REGISTER {home}") == "OK"
+    expect outcome("spaza", "METER {home}") == "OK"
+    set_local_time("2028-01-09T12:00")
+    expect outcome("spaza", "AMOUNT 50") == "no_tariff"
+
+    expect outcome("office", "TARIFF 2") == "OK"
+    set_local_time("2027-01-09T12:00")
+    _ = quote("garage", "50")
+    expect outcome("garage", "CANCEL 1") == "OK"
+    _ = quote("garage", "50")
+    set_local_time("2028-01-09T12:00")
+    for (name, request, word) in [
+      ("office", "REGISTER {home}", "registered"),
+      ("office", "DAILY {neighbor} 1", "unregistered"),
+      ("office", "DAILY {home} x", "bad_charge"),
+      ("office", "METER {neighbor}", "unregistered"),
+      ("garage", "METER {home}", "unfinished"),
+      ("garage", "AMOUNT 50", "unfinished"),
+      ("garage", "CONFIRM 1", "canceled"),
+      ("garage", "CONFIRM 3", "no_sale"),
+      ("garage", "CONFIRM 2", "clock"),
+      ("spaza", "AMOUNT 0", "clock"),
+      ("spaza", "METER {home}", "clock"),
+      ("spaza", "AMOUNT 50", "no_meter"),
+    ] {
+      expect outcome(name, request) == word
+    }
+  })
+}
+
+test "whatever the clock says, sales can be resolved, receipts fetched and other terms set" {
+  with_shop(() => {
+    _ = quote("spaza", "100")
+    receipt = send("spaza", "CONFIRM 1")
+    offer = quote("garage", "100")
+
+    // The simulated disk can't date its files much later than this.
+    set_local_time(each("1970-01-01T00:00", "2028-01-09T12:00", "2200-12-31T23:59"))
+
+    expect connect("spaza again").ends_with(receipt) and send("garage", "STATUS").ends_with(offer)
+    expect outcome("spaza", "DONE 1") == "OK" and outcome("garage", "CANCEL 1") == "OK"
+    expect send("spaza", "CONFIRM 1") == receipt
+    for request in ["TARIFF 3", "ALLOWANCE {home} 50", "ARREARS {home} 300 25", "PRICES", "HELP"] {
+      expect outcome("office", request) == "OK"
+    }
+
+    expect send("spaza", "METER {home}").ends_with("supplier must check the clock and send TODAY.")
+  })
+}
+
+test "whatever fails during a confirmation, the trusted date moves just if the sale is saved" {
+  with_shop(() => {
+    set_local_time("2027-01-15T12:00")
+    _ = quote("spaza", "100")
+    _ = simulate(() => send("spaza", "CONFIRM 1"))
+
+    power_loss()
+    start([])
+    is_sold = connect("spaza again").contains("VOUCHER")
+    set_local_time("2027-01-20T12:00")
+    _ = connect("office again")
+    expect outcome("office again", "METER {home}") == if is_sold { "OK" } else { "clock" }
   })
 }
 

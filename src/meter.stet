@@ -237,7 +237,7 @@ pub fn Meter.has_had_allowance(self, month: YearMonth) -> Bool {
 // ## What each change should do to the account `was`
 
 // Nothing changes but what time changes by `today`.
-spec fn Meter.is_advanced_from(self, was: Meter, today: Date) -> Bool {
+pub spec fn Meter.is_advanced_from(self, was: Meter, today: Date) -> Bool {
   days = max(time.days_between(was.day, today), 0)
   is_same_month = @day.year == was.day.year and @day.month == was.day.month
 

@@ -105,12 +105,35 @@ fn State.trusts_clock(self, now: Moment) -> Bool {
   time.days_between(trusted, local_date(now)).abs() <= max_days_from_trusted
 }
 
+// The date that accounts go by.
+fn State.today(self, now: Moment) -> time.Date {
+  if not @trusts_clock(now) { fail Refusal.clock }
+  local_date(now)
+}
+
 // ## Prices and meters
 
 pub fn State.prices(self) -> Tariff { @tariff else fail Refusal.no_tariff }
 
-pub fn State.meter(self, number: MeterNumber) -> Meter {
+fn State.meter(self, number: MeterNumber) -> Meter {
   @meters.get(number) else fail Refusal.unregistered
+}
+
+// The account as METER shows it, which is brought up to date but not saved.
+pub fn State.account(self, number: MeterNumber, now: Moment) -> Meter {
+  claim if @meters.row(number) is some(saved) {
+    if @trusts_clock(now) {
+      succeeds and result.is_advanced_from(saved, local_date(now))
+    } else {
+      fails Refusal.clock
+    }
+  } else {
+    fails Refusal.unregistered
+  }
+
+  var meter = @meter(number)
+  meter.advance_to(@today(now))
+  meter
 }
 
 pub type SupplierCommand =
@@ -127,42 +150,49 @@ pub fn State.carry_out(edit self, command: SupplierCommand, now: Moment) {
   claim @tariff == if command is :tariff(tariff) { some(tariff) } else { old @tariff }
   claim @trusted_date
     == if succeeds and command is :today(date) { some(date) } else { old @trusted_date }
+
+  spec meters = old @meters
+  spec is_trusted = (old self).trusts_clock(now)
   claim match command {
-    :today(date) => identical(@meters, old @meters)
+    :today(date) => identical(@meters, meters)
       and if date == local_date(now) { succeeds } else { fails Refusal.clock }
-    :tariff(_) => succeeds and identical(@meters, old @meters)
-    :register(number) => if (old @meters).row(number) is none {
-      succeeds
-        and @meters.differs_only_at(old @meters, number)
-        and @meters.row(number) == Meter(local_date(now))
+    :tariff(_) => succeeds and identical(@meters, meters)
+    :register(number) => if meters.row(number) is not none {
+      fails Refusal.registered and identical(@meters, meters)
+    } else if not is_trusted {
+      fails Refusal.clock and identical(@meters, meters)
     } else {
-      fails and identical(@meters, old @meters)
-    }
-    :allowance(number, _) | :daily(number, _) | :arrears(number, _, _) => if (old @meters).row(
-      number
-    ) is some(was) {
       succeeds
-        and @meters.differs_only_at(old @meters, number)
+        and @meters.differs_only_at(meters, number)
+        and @meters.row(number) == Meter(local_date(now))
+    }
+    :allowance(number, _) | :daily(number, _) | :arrears(number, _, _) => match meters.row(number) {
+      none => fails Refusal.unregistered
+      some(_) if command is :daily(_, _) and not is_trusted =>
+        fails Refusal.clock and identical(@meters, meters)
+      some(was) => succeeds
+        and @meters.differs_only_at(meters, number)
         and @meters.row(number) is some(meter)
         and is_set_by(command, was, meter, local_date(now))
-    } else {
-      fails
     }
   }
 
-  today = local_date(now)
   match command {
     :today(date) => {
-      if date != today { fail Refusal.clock }
+      if date != local_date(now) { fail Refusal.clock }
       @trusted_date = date
     }
     :tariff(tariff) => @tariff = tariff
     :register(number) => {
       if @meters.has(number) { fail Refusal.registered }
-      @meters.insert(number, Meter(today))
+      @meters.insert(number, Meter(@today(now)))
     }
     :allowance(number, kwh) => @update_meter(number, meter => meter.set_allowance(kwh))
-    :daily(number, charge) => @update_meter(number, meter => meter.set_daily_charge(today, charge))
+    :daily(number, charge) => {
+      if not @meters.has(number) { fail Refusal.unregistered }
+      today = @today(now)
+      @update_meter(number, meter => meter.set_daily_charge(today, charge))
+    }
     :arrears(number, debt, share) => @update_meter(number, meter => meter.set_arrears(debt, share))
   }
 }
@@ -208,10 +238,12 @@ pub fn State.quote(
   claim if (old self).unfinished_sale(vendor) is not none { fails }
   claim if succeeds { @unfinished_sale(vendor) == :quoted(result) }
 
-  // **Any other request is quoted,** if it buys or pays something, from the meter's saved account.
+  // **Any other request is quoted** from the meter's saved account, if the clock is trusted and the
+  // payment buys or pays something.
   spec sale = (old self).sale_at(number, paid, now)
   claim succeeds
     == ((old self).unfinished_sale(vendor) is none
+      and (old self).trusts_clock(now)
       and sale is some((_, bill))
       and (bill.change < paid or bill.free > 0))
   claim if succeeds {
@@ -230,7 +262,7 @@ pub fn State.quote(
   if till.unfinished is not none { fail Refusal.unfinished }
 
   var meter = @meter(number)
-  bill = meter.pay(@prices(), local_date(now), paid)
+  bill = meter.pay(@prices(), @today(now), paid)
   if bill.is_empty() { fail Refusal.too_little }
 
   quote = Quote { number: till.sales_begun + 1, meter: number, bill }
@@ -262,13 +294,20 @@ pub fn State.confirm(
       and result.voucher == if result.quote.bill.energy() > 0 { some(voucher) } else { none }
   }
 
-  // **A quote is accepted** if it's still exactly right, and is refused as stale if it isn't.
+  // **A quote is accepted** if it's still exactly right, and is refused as stale if it isn't. A
+  // clock that isn't trusted can't tell which.
   claim if earlier is none
       and (old self).unfinished_sale(vendor) is some(:quoted(quote))
       and quote.number == number
       and number <= (old self).sales_begun(vendor)
       and (old self).sale_at(quote.meter, quote.bill.paid, now) is some((_, bill)) {
-    if bill == quote.bill { succeeds } else { fails Refusal.stale }
+    if not (old self).trusts_clock(now) {
+      fails Refusal.clock
+    } else if bill == quote.bill {
+      succeeds
+    } else {
+      fails Refusal.stale
+    }
   }
 
   // **The meter's new account is saved** with the receipt, and nothing else changes.
@@ -298,7 +337,7 @@ pub fn State.confirm(
 
   // Since the quote, another vendor may have sold the cheap units, or a new month may have begun.
   var meter = @meters.get(quote.meter) else panic("a meter is never removed")
-  if meter.pay(@prices(), local_date(now), quote.bill.paid) != quote.bill { fail Refusal.stale }
+  if meter.pay(@prices(), @today(now), quote.bill.paid) != quote.bill { fail Refusal.stale }
 
   receipt = Receipt {
     quote,

@@ -39,6 +39,11 @@ test "a new sale moves the trusted date forward, and only TODAY moves it back" {
   expect state.trusted_date == local_date(Moment.epoch())
 }
 
+test "a receipt is repeated at any time at all" (now: Moment) {
+  var state = after_one_sale()
+  expect state.confirm("spaza", 1, now, voucher).issued == Moment.epoch()
+}
+
 // ## Changes that break the store's rules on purpose, which the commands never do
 
 fn date(text: Str) -> time.Date { time.Date.parse(text) else panic("that's a date") }
@@ -177,6 +182,7 @@ test "any order of commands agrees with a plain list of each vendor's sales" (
     match action {
       :next_month => {
         now += 24h * 31
+        state.trust(now)
         era += 1
         is_allowance_due = true
       }

@@ -46,11 +46,18 @@ sign_in() {
   check "$1 $(token "$2")" "HELLO $2"
 }
 
+# Sends TODAY, again if midnight in South Africa came in between.
+trust_clock() {
+  send "TODAY $(TZ=SAST-2 date +%F)"
+  [[ $reply == OK* ]] || check "TODAY $(TZ=SAST-2 date +%F)" OK
+}
+
 start_server
 
 # The largest payment, through as many steps as there can be, at the lowest price.
 big=9999999999999
 sign_in SUPPLIER office
+trust_clock
 check "TARIFF $(for i in $(seq 2 10); do printf '%s00000@0.01 ' "$i"; done)0.01" OK
 for request in "REGISTER $big" "ALLOWANCE $big 1000" "ARREARS $big 10000000 1"; do
   check "$request" OK
