@@ -683,6 +683,28 @@ test "whatever fails during a confirmation, the trusted date moves just if the s
   })
 }
 
+// ## A crowded server
+
+// Signs in on the connections "NAME 1" to "NAME count".
+fn connect_many(name: Str, count: Int) {
+  for i in 1..=count { expect connect("{name} {i}").starts_with("HELLO {name}") }
+}
+
+test "a vendor's 21st sign-in is refused, and its first 20 and its sale are untouched" {
+  with_shop(() => {
+    offer = quote("spaza", "100")
+    connect_many("spaza", 19)
+    refusal = write_bytes("spaza 20", "VENDOR {token("spaza")}\nCANCEL 1\n", 10s)
+    expect refusal.bytes().utf8_lossy().lines()[1..].join("\n") == "ERR busy Try again later."
+    expect refusal.is_closed()
+
+    for i in 1..=19 { expect send("spaza {i}", "STATUS").ends_with(offer) }
+    expect outcome("spaza", "CONFIRM 1") == "OK"
+    connect_many("garage", 19)
+    connect_many("office", 25)
+  })
+}
+
 // ## Privacy
 
 // All that garage is sent, after spaza has made these requests about `neighbor`.

@@ -1,6 +1,6 @@
 #!/bin/bash
-# Runs the built server on real sockets: the largest sale, a kill, many vendors at one meter, and
-# SIGTERM. The test runner sets PROGRAM and PORT.
+# Runs the built server on real sockets: the largest sale, a kill, many vendors at one meter, a
+# vendor that leaves its connections open, and SIGTERM. The test runner sets PROGRAM and PORT.
 set -e
 umask 022
 trap 'kill "$pid" 2> /dev/null || true' EXIT
@@ -12,7 +12,7 @@ VENDORS=$(for i in $(seq $vendor_count); do echo "shop$i:$(token "shop$i")"; don
 export VENDORS SUPPLIERS="office:$(token office)" DATA=data
 
 start_server() {
-  "$PROGRAM" --listen "127.0.0.1:$PORT" &
+  (ulimit -n 1024; exec "$PROGRAM" --listen "127.0.0.1:$PORT") &
   pid=$!
   for _ in $(seq 300); do
     (exec 3<> "/dev/tcp/127.0.0.1/$PORT") 2> /dev/null && return
@@ -117,6 +117,27 @@ for seller in "${sellers[@]}"; do wait "$seller"; done
 check "METER $home" "BOUGHT 525.0 kWh"
 [ "$(cat ./*.receipts | grep -c ^FREE)" = 1 ]
 [ "$(cat ./*.receipts | grep ^VOUCHER | sort -u | wc -l)" = $((vendor_count * sales_each)) ]
+
+# A faulty till signs in more often than the server has room for, and never closes a connection.
+(
+  ulimit -n 1024
+  exec 3<&-
+  accepted=0
+  for _ in $(seq 900); do
+    exec 3<> "/dev/tcp/127.0.0.1/$PORT" {kept}<&3
+    receive
+    [[ $reply == OK* ]] && send "VENDOR $(token shop1)"
+    case $reply in
+      HELLO*) accepted=$((accepted + 1)) ;;
+      "ERR busy"*) ;;
+      *) echo "signing in gave $reply"; exit 1 ;;
+    esac
+  done
+
+  sign_in VENDOR shop2
+  sign_in SUPPLIER office
+  [ $accepted = 20 ] || { echo "one vendor signed in $accepted times"; exit 1; }
+)
 
 kill "$pid"
 wait "$pid" || { echo "the server didn't exit cleanly on SIGTERM"; exit 1; }
