@@ -705,6 +705,59 @@ test "a vendor's 21st sign-in is refused, and its first 20 and its sale are unto
   })
 }
 
+type Shop = spaza | garage
+type Ending = quit | dropped | dropped_in_a_line | dropped_before_reply | too_long | too_slow | down
+type Visit = sign_in(Shop) | end(Shop, Ending, which: u8)
+
+fn end_connection(connection: Str, ending: Ending) {
+  match ending {
+    :quit => expect outcome(connection, "QUIT") == "OK"
+    :dropped => close(connection)
+    :dropped_in_a_line | :dropped_before_reply => {
+      _ = write_bytes(connection, if ending is :dropped_in_a_line { "STA" } else { "STATUS\n" }, 0s)
+      close(connection)
+    }
+    :too_long => expect outcome(connection, "x".repeat(2_000)) == "too_long"
+    :too_slow => expect write_bytes(connection, "STA", 40s).is_closed()
+    :down => {
+      set_disk_fault(:full)
+      expect quote(connection, "100").starts_with("ERR down")
+      set_disk_fault(:ok)
+    }
+  }
+}
+
+test "however connections come and go, a vendor gets in just when it has fewer than 20" (
+  visits: [Visit; 8],
+) {
+  with_shop(() => {
+    // Each vendor begins with 19.
+    var open = Shop.all.map(shop => [Text(shop.name)] + List.filled_by(18, i => "{shop} {i + 1}"))
+    for shop in Shop.all { connect_many(shop.name, 18) }
+
+    for step, visit in visits {
+      match visit {
+        :sign_in(shop) => {
+          connection = "{shop} visit {step}"
+          has_room = open[Int(shop)].size < 20
+          expect connect(connection).starts_with(if has_room { "HELLO" } else { "ERR busy" })
+          if has_room { open[Int(shop)].push(connection) }
+        }
+        :end(shop, ending, which) => {
+          at = Int(which) % open[Int(shop)].size
+          end_connection(open[Int(shop)].remove(at), ending)
+        }
+      }
+    }
+
+    for shop in Shop.all {
+      room = 20 - open[Int(shop)].size
+      replies = List.filled_by(room + 1, i => connect("{shop} last {i}"))
+      expect replies.count(reply => reply.starts_with("HELLO")) == room
+    }
+  })
+}
+
 // ## Privacy
 
 // All that garage is sent, after spaza has made these requests about `neighbor`.
