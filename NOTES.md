@@ -13,6 +13,7 @@ None.
 7. I never pay more toward arrears than I owe, or than my agreed share rounded up to a cent.
 8. No account's date, daily charges or month is moved by a clock that's more than 7 days from the trusted date.
 9. Whatever the clock says, I can resolve my unfinished sale and fetch any receipt of mine again.
+10. No vendor has more than 20 connections signed in.
 
 ## Other rules
 - Arrears take their agreed share of the whole payment, daily charges are paid from the rest, and what remains buys electricity. So a small payment may buy none. Its quote says so, and it can still be confirmed.

@@ -66,6 +66,8 @@ The greeting and every reply end with a line that begins with `OK` or `ERR word`
 
 **Interrupted sales.** A sale is unfinished from its quote until `CANCEL` or `DONE`, even across a restart. Signing in shows it again, with its voucher if it was confirmed, and `METER` and `AMOUNT` get `ERR unfinished` until it's resolved. If the prices or the meter's account have changed the quote meanwhile, `CONFIRM` gets `ERR stale`: cancel it, and quote again.
 
+**Connections.** A vendor may have 20 signed in at once. A further sign-in gets `ERR busy` and is closed, and the first 20 and any unfinished sale are untouched. A place is freed whenever a connection ends, which takes up to 15 minutes if the till vanishes without closing it. The supplier has no such limit.
+
 **A wrong clock.** The server saves a trusted date, which `TODAY` sets and each newly confirmed sale moves forward to the clock's date. New data has none, and nor does data from a version without `TODAY`. While there's none, or the clock's date is more than 7 days before or after it, `METER`, `AMOUNT`, a first `CONFIRM`, `REGISTER` and `DAILY` get `ERR clock`, and everything else still works. The supplier then checks the clock, and sends `TODAY` with the date from a calendar, not from the server. This has limits:
 - An error of 7 days or less goes unnoticed, and a sale then moves the trusted date with it.
 - Over 7 days without a sale needs `TODAY` again.

@@ -2,6 +2,7 @@
 // safely on disk.
 import server/rules
 import ./meter { MeterNumber }
+import ./places { Place, Places }
 import ./protocol { Request, Role }
 import ./refusal { Refusal }
 import ./replies
@@ -12,11 +13,25 @@ import ./state { database, State }
 pub type Session {
   role: Role,
   name: Text,
+  place: Place?,
   selected: MeterNumber? = none,
   pub readonly has_quit: Bool = false,
 }
+  // A vendor holds one of its own places for as long as it's signed in. The supplier needs none.
+  claim if @role is :vendor {
+    @place is some(place) and place.vendor == @name
+  } else {
+    @place is none
+  }
 
-pub fn Session.new(role: Role, name: Str) -> Session { Session { role, name } }
+pub fn Session.new(role: Role, name: Str) -> Session {
+  place: Place? = match role {
+    :vendor => Places.enter(name) else fail Refusal.busy
+    :supplier => none
+  }
+
+  Session { role, name, place }
+}
 
 pub fn Session.welcome(self) -> Text {
   match @role {

@@ -10,6 +10,7 @@ import server/config
 import server/listener
 import server/saved_state
 import server/saved_state_disk
+import ./places { Occupancy, Places }
 import ./state { database }
 import ./talk
 
@@ -44,7 +45,7 @@ fn main() {
   options = cli.read<Options>("counter")
   callers = read_callers()
 
-  with saved_state.Store = saved_state_disk.open(database) {
+  with saved_state.Store = saved_state_disk.open(database), Places = Occupancy() {
     database.upkeep().run(() => run_listener(options.listen, callers))
   }
 }

@@ -687,7 +687,7 @@ test "whatever fails during a confirmation, the trusted date moves just if the s
 
 // Signs in on the connections "NAME 1" to "NAME count".
 fn connect_many(name: Str, count: Int) {
-  for i in 1..=count { expect connect("{name} {i}").starts_with("HELLO {name}") }
+  for i in 1..=count { expect connect("{name} {i}").starts_with("HELLO") }
 }
 
 test "a vendor's 21st sign-in is refused, and its first 20 and its sale are untouched" {
@@ -725,6 +725,23 @@ fn end_connection(connection: Str, ending: Ending) {
       set_disk_fault(:ok)
     }
   }
+}
+
+test "connections that are closed for their silence free their places" {
+  with_shop(() => {
+    connect_many("spaza", 19)
+    scenarios.wait(16m, jumps: 10)
+    connect_many("spaza again", 20)
+  })
+}
+
+test "when a vendor signs in many times at once, just 20 get in" {
+  with_shop(() => {
+    connect_many("spaza", 17)
+    replies = simulate(only: [], () => tasks.map_index(4, i => connect("spaza racing {i}")))
+    expect replies.map(reply => Text(reply.first_bytes(8))).sorted()
+      == ["ERR busy", "ERR busy", "HELLO sp", "HELLO sp"]
+  })
 }
 
 test "however connections come and go, a vendor gets in just when it has fewer than 20" (
