@@ -19,11 +19,11 @@ None.
 - Arrears take their agreed share of the whole payment, daily charges are paid from the rest, and what remains buys electricity. So a small payment may buy none. Its quote says so, and it can still be confirmed.
 - Cents that can't buy another 0.1 kWh are change, which the vendor hands back.
 - Only units that were paid for count toward the steps, so free units don't use up the cheapest one.
-- A quote doesn't hold its price. It can be confirmed only while it's still exactly right.
+- A quote doesn't hold its price. It can be confirmed only while it's still exactly right, including its notes.
 - A voucher is 20 random digits, and not an STS token. Vouchers are unique only by chance.
 - VAT isn't a part of the receipt. Prices and charges include it.
 - If an earlier sale issued the meter's allowance for a quote's month, the quote and its receipt say so in their last note, even if the allowance has since been changed or set to 0.
-- A receipt is always repeated as it was first issued, even one from an earlier version.
+- A receipt is always repeated as it was first issued, even one from an earlier version. A quote that an earlier version left open can still be confirmed, and its receipt has just the notes that it had.
 - Days and months are South African time, UTC+2.
 - A meter's date never goes back. If the clock is set back, its steps and allowance don't start again, and no day is charged twice.
 - A command's other refusals come before `ERR clock`, except `stale` and `too_little`.

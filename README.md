@@ -44,6 +44,7 @@ Then a vendor signs in with `VENDOR <spaza's token>`, and sells. Lines with `>` 
 
     NOTE Prices rise in steps, and this meter had already bought 66.9 kWh in 2027-01.
     NOTE R150.00 buys 56.6 kWh now, and 66.9 kWh when the steps start again on the 1st.
+    NOTE This meter has already had its free allowance for 2027-01.
 
 ## Commands
 The greeting and every reply end with a line that begins with `OK` or `ERR word`. src/refusal.stet lists the words. A refused request saves nothing, but after `ERR down` or no reply, a change may or may not have been saved.

@@ -400,6 +400,60 @@ test "the allowance can be collected without paying, and a canceled quote doesn'
   })
 }
 
+const allowance_note = "NOTE This meter has already had its free allowance for 2027-01."
+
+fn notes(reply: Str) -> List<Text> {
+  reply.lines().filter(line => line.starts_with("NOTE ")).map(line => Text(line))
+}
+
+test "a quote and its receipt say that the allowance was issued, even if it has changed since" {
+  with_shop(() => {
+    expect outcome("office", "ALLOWANCE {home} 50") == "OK"
+    expect notes(sell("garage", "0")) == []
+    expect outcome("office", "ALLOWANCE {home} {each(50, 60, 0)}") == "OK"
+    expect notes(quote("spaza", "20")) == [allowance_note]
+    receipt = send("spaza", "CONFIRM 1")
+    expect receipt.contains("UNITS 10.0 kWh\n{allowance_note}\nVOUCHER ")
+
+    // The next month has had none, whether or not one is due.
+    pass_days(23)
+    expect notes(quote("garage", "20")) == []
+    expect send("spaza", "CONFIRM 1") == receipt
+  })
+}
+
+test "the allowance's note comes after the one that says that nothing was bought" {
+  with_shop(() => {
+    for request in ["ALLOWANCE {home} 50", "ARREARS {home} 300 100"] {
+      expect outcome("office", request) == "OK"
+    }
+
+    _ = sell("spaza", "0")
+    expect notes(quote("spaza", "20")) == [
+      "NOTE This pays toward what is owed, and leaves too little to buy electricity.",
+      allowance_note,
+    ]
+  })
+}
+
+test "an allowance that was only quoted isn't said to have been issued" {
+  with_shop(() => {
+    expect outcome("office", "ALLOWANCE {home} 50") == "OK"
+    _ = quote("garage", "0")
+    expect outcome("office", "ALLOWANCE {home} 0") == "OK"
+    for _ in 0..2 { expect notes(sell("spaza", "20")) == [] }
+  })
+}
+
+test "a quote is stale if it would now need the allowance's note" {
+  with_shop(() => {
+    _ = quote("spaza", "20")
+    expect outcome("office", "ALLOWANCE {home} 50") == "OK"
+    _ = sell("garage", "0")
+    expect outcome("spaza", "CONFIRM 1") == "stale"
+  })
+}
+
 test "a payment that only covers daily charges gets a receipt with no voucher" {
   with_shop(() => {
     expect outcome("office", "DAILY {home} 1000.01") == "bad_charge"

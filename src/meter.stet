@@ -41,6 +41,20 @@ pub data Bill {
   // money for electricity would have bought as the month's first purchase.
   bought_before: Energy,
   energy_if_first: Energy,
+  // Whether an earlier sale issued the month's allowance. It's none if an earlier version made the
+  // bill.
+  had_allowance: Bool? = none,
+}
+
+// A quote that an earlier version left open isn't stale just because it lacks the allowance's note.
+pub fn Bill.is_as_quoted(self, quoted: Bill) -> Bool {
+  claim if quoted.had_allowance is none {
+    result == (Bill { ..quoted, had_allowance: @had_allowance } == self)
+  } else {
+    result == (quoted == self)
+  }
+
+  quoted == self or quoted == Bill { ..self, had_allowance: none }
 }
 
 pub fn Bill.is_empty(self) -> Bool { @change == @paid and @free == 0 }
@@ -168,12 +182,17 @@ pub fn Meter.pay(edit self, tariff: Tariff, today: Date, paid: Payment) -> Bill 
   claim result.free == if is_new_month { old @allowance } else { 0 }
   claim @last_free_month == if result.free > 0 { some(result.month) } else { old @last_free_month }
 
+  // **The note about the allowance** is for a month that has had it, and never comes beside it.
+  claim result.had_allowance == (old @last_free_month == result.month)
+  claim result.free == 0 or result.had_allowance == false
+
   // **The supplier's terms** aren't changed by a payment.
   claim @allowance == old @allowance and @daily_charge == old @daily_charge
   claim @share == old @share and result.share == @share
 
   @advance_to(today)
   month = @day.year_month()
+  had_allowance = @last_free_month == month
   free = @allowance_due()
   if free > 0 { @last_free_month = month }
 
@@ -197,6 +216,7 @@ pub fn Meter.pay(edit self, tariff: Tariff, today: Date, paid: Payment) -> Bill 
     free,
     bought_before,
     energy_if_first: tariff.buy(0, for_energy).energy,
+    had_allowance,
   }
 }
 

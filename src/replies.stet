@@ -100,7 +100,7 @@ fn item(keyword: Str, amount: Payment, detail: Str) -> Text {
 
 // Says why a payment bought less than the customer may have expected.
 fn explanation(bill: Bill) -> Text {
-  if bill.energy_if_first > bill.purchase.energy {
+  text: Text = if bill.energy_if_first > bill.purchase.energy {
     "NOTE Prices rise in steps, and this meter had already bought {bill.bought_before} kWh in {bill.month}.\n"
       + "NOTE R{bill.for_energy()} buys {bill.purchase.energy} kWh now, and {bill.energy_if_first} kWh when the steps start again on the 1st.\n"
   } else if bill.purchase.energy == 0 and bill.change < bill.paid {
@@ -108,4 +108,7 @@ fn explanation(bill: Bill) -> Text {
   } else {
     ""
   }
+
+  if bill.had_allowance != true { return text }
+  text + "NOTE This meter has already had its free allowance for {bill.month}.\n"
 }

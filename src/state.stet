@@ -303,7 +303,7 @@ pub fn State.confirm(
       and (old self).sale_at(quote.meter, quote.bill.paid, now) is some((_, bill)) {
     if not (old self).trusts_clock(now) {
       fails Refusal.clock
-    } else if bill == quote.bill {
+    } else if bill.is_as_quoted(quote.bill) {
       succeeds
     } else {
       fails Refusal.stale
@@ -314,7 +314,7 @@ pub fn State.confirm(
   claim if succeeds and earlier is none {
     Quote { meter, bill, .. } = result.quote
     (old self).sale_at(meter, bill.paid, now) is some((account, due))
-      and due == bill
+      and due.is_as_quoted(bill)
       and @meters.row(meter) == account
       and @meters.differs_only_at(old @meters, meter)
       and @receipts.differs_only_at(old @receipts, (Text(vendor), number))
@@ -337,7 +337,8 @@ pub fn State.confirm(
 
   // Since the quote, another vendor may have sold the cheap units, or a new month may have begun.
   var meter = @meters.get(quote.meter) else panic("a meter is never removed")
-  if meter.pay(@prices(), @today(now), quote.bill.paid) != quote.bill { fail Refusal.stale }
+  due = meter.pay(@prices(), @today(now), quote.bill.paid)
+  if not due.is_as_quoted(quote.bill) { fail Refusal.stale }
 
   receipt = Receipt {
     quote,

@@ -206,6 +206,7 @@ test "any order of commands agrees with a plain list of each vendor's sales" (
           some(:open(_)) => {
             receipt = state.confirm(shop.name, number, now, fresh)
             expect receipt.voucher == fresh and (receipt.quote.bill.free == 50) == is_allowance_due
+            expect receipt.quote.bill.had_allowance == not is_allowance_due
             sales[Int(shop)][number - 1] = :issued(receipt)
             era += 1
             confirmations += 1
