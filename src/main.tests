@@ -13,7 +13,7 @@ const neighbor = "04123456790"
 
 fn token(name: Str) -> Text { "{name}-0123456789abcdef" }
 
-fn with_server(scenario: fn()) {
+fn with_server(scenario: fn(), files: [(Str, [u8])] = []) {
   scenarios.run(
     main,
     settings: [
@@ -22,7 +22,8 @@ fn with_server(scenario: fn()) {
       "VENDORS=spaza:{token("spaza")},garage:{token("garage")}",
       "SUPPLIERS=office:{token("office")}",
     ],
-    scenario,
+    files: files,
+    scene: scenario,
   )
 }
 
@@ -826,6 +827,149 @@ test "however connections come and go, a vendor gets in just when it has fewer t
       replies = List.filled_by(room + 1, i => connect("{shop} last {i}"))
       expect replies.count(reply => reply.starts_with("HELLO")) == room
     }
+  })
+}
+
+// ## From set-up to the next month
+
+fn is_saved(request: Str) -> Bool { send("office", request) == "OK Saved." }
+
+fn set_up_new_server() {
+  set_local_time("2027-01-09T12:00")
+  for name in ["office", "spaza"] { _ = connect(name) }
+  expect is_saved("TARIFF 50@2.10 350@2.65 3.80")
+  expect outcome("office", "REGISTER {home}") == "clock"
+  expect outcome("office", "TODAY 2027-01-10") == "clock"
+  expect outcome("office", "TODAY 2027-02-30") == "bad_date"
+  expect outcome("spaza", "TODAY 2027-01-09") == "forbidden"
+  for request in [
+    "TODAY 2027-01-09",
+    "REGISTER {home}",
+    "ALLOWANCE {home} 50",
+    "DAILY {home} 3.50",
+  ] {
+    expect is_saved(request)
+  }
+}
+
+test "a meter comes through wrong clocks, a quiet spell and a crowded till unharmed" {
+  with_server(() => {
+    set_up_new_server()
+    first = sell("spaza", "200")
+    expect field(first, "FREE") != ""
+      and field(first, "UNITS") == "135.8 kWh"
+      and notes(first) == []
+    second = quote("spaza", "200")
+    expect field(second, "UNITS") == "75.4 kWh"
+    expect notes(second) == [
+      "NOTE Prices rise in steps, and this meter had already bought 85.8 kWh in 2027-01.",
+      "NOTE R200.00 buys 75.4 kWh now, and 85.8 kWh when the steps start again on the 1st.",
+      allowance_note,
+    ]
+
+    // The server restarts a year ahead, and then its clock falls back to 2000.
+    send_sigterm()
+    for name in ["office", "spaza"] { close(name) }
+    set_local_time("2028-01-09T12:00")
+    start([])
+    _ = connect("office")
+    expect connect("spaza") == "HELLO spaza\nUNFINISHED 2 has not been confirmed\n{second}"
+    expect outcome("spaza", "CONFIRM 2") == "clock"
+    expect send("spaza", "CONFIRM 1") == first
+    expect outcome("spaza", "CANCEL 2") == "OK"
+    expect outcome("spaza", "METER {home}") == "clock"
+    set_local_time("2000-01-01T12:00")
+    for request in ["REGISTER 04123456780", "DAILY {home} 9"] {
+      expect outcome("office", request) == "clock"
+    }
+
+    // The clock is put right, and needs no TODAY.
+    set_local_time("2027-01-10T12:00")
+    third = sell("spaza", "200")
+    expect field(third, "RECEIPT").starts_with("3 for")
+    expect field(third, "CHARGES") == "R3.50  daily charges, leaving R0.00 owed"
+    expect field(third, "ENERGY") == "R196.37  74.1 kWh at R2.6500"
+    expect field(third, "CHANGE") == "R0.13  to hand back"
+    expect third.contains("{allowance_note}\nVOUCHER ")
+
+    // That sale moved the trusted date.
+    set_local_time("2027-01-17T23:59")
+    expect field(send("spaza", "METER {home}"), "CHARGES") == "R24.50 owed, at R3.50 a day"
+    for (time_then, expected) in [
+      ("2027-01-18T00:00", "clock"),
+      ("2027-01-03T00:00", "OK"),
+      ("2027-01-02T23:59", "clock"),
+      ("2027-02-01T12:00", "clock"),
+    ] {
+      set_local_time(time_then)
+      expect outcome("spaza", "METER {home}") == expected
+    }
+
+    expect is_saved("TODAY 2027-02-01")
+    fourth = quote("spaza", "200")
+    expect fourth == """
+      QUOTE 4 for meter 04123456789
+      PAID       R200.00
+      CHARGES     R77.00  daily charges, leaving R0.00 owed
+      ENERGY     R105.00  50.0 kWh at R2.1000
+      ENERGY      R17.76  6.7 kWh at R2.6500
+      CHANGE       R0.24  to hand back
+      FREE         R0.00  50.0 kWh allowance for 2027-02
+      UNITS 106.7 kWh
+      OK CONFIRM 4 or CANCEL 4
+      """
+
+    connect_many("spaza", 19)
+    _ = write_bytes("spaza 20", "", 1s)
+    refusal = write_bytes("spaza 20", "VENDOR {token("spaza")}\n", 1s)
+    expect refusal.bytes() == "ERR busy Try again later.\n" and refusal.is_closed()
+    for name in ["garage", "office"] { connect_many(name, 1) }
+    close("spaza 7")
+    expect connect("spaza 21").ends_with(fourth)
+  })
+}
+
+// ## Data from before there was a trusted date
+
+// That version saved this on 2027-01-09, and the zeros that it reserves have been left out. `home`
+// has an allowance and a daily charge. Spaza made two sales of R200, and garage left a quote open.
+const old_data = embed "../test/old_data/"
+
+fn with_old_data(scenario: fn()) {
+  paths = old_data.map(file => "data/{file.0}")
+  with_server(scenario, files: List.filled_by(paths.size, i => (paths[i][..], old_data[i].1)))
+}
+
+test "old data has no trusted date, and its receipts and quotes stay as they were" {
+  with_old_data(() => {
+    set_local_time("2027-01-09T15:00")
+    for name in ["office", "spaza"] { _ = connect(name) }
+    expect send("spaza", "CONFIRM 2") == """
+      RECEIPT 2 for meter 04123456789 on 2027-01-09 14:23
+      PAID       R200.00
+      ENERGY     R199.81  75.4 kWh at R2.6500
+      CHANGE       R0.19  to hand back
+      UNITS 75.4 kWh
+      NOTE Prices rise in steps, and this meter had already bought 85.8 kWh in 2027-01.
+      NOTE R200.00 buys 75.4 kWh now, and 85.8 kWh when the steps start again on the 1st.
+      VOUCHER 5285 6138 1711 0215 8771
+      OK Hand over the receipt, and then send DONE 2
+      """
+    offer = connect("garage")
+    expect outcome("spaza", "METER {home}") == "clock" and outcome("garage", "CONFIRM 1") == "clock"
+
+    trust_clock()
+    expect send("spaza", "METER {home}") == """
+      METER 04123456789
+      BOUGHT 161.2 kWh so far in 2027-01
+      ALLOWANCE 50.0 kWh a month, already issued
+      CHARGES R0.00 owed, at R3.50 a day
+      OK
+      """
+    receipt = send("garage", "CONFIRM 1")
+    expect field(receipt, "UNITS") == "37.7 kWh"
+    expect notes(offer).size == 2 and notes(receipt) == notes(offer)
+    expect notes(send("spaza", "AMOUNT 200")).has(allowance_note)
   })
 }
 

@@ -1,0 +1,2 @@
+
+338911084 6083 22 2 4143

@@ -1,0 +1,1 @@
+?KÚñ/GÕpzDx…ìêv½	ÜÃŠ”-Ì9þ§ýàÚ
