@@ -1,5 +1,5 @@
 # Prepaid Electricity Counter
-A TCP server through which vendors sell prepaid electricity. It applies the supplier's monthly price steps, free allowances, daily charges and debt recovery, shows an itemized quote, and issues a voucher number once that's confirmed. NOTES.md has the choices that SPEC.md left open.
+A TCP server through which vendors sell prepaid electricity. It applies the supplier's monthly price steps, free allowances, daily charges and debt recovery, shows an itemized quote, and issues a voucher number once that's confirmed. NOTES.md has the rules that SPEC.md leaves open.
 
 ## Running it
     stet build
@@ -9,7 +9,7 @@ A TCP server through which vendors sell prepaid electricity. It applies the supp
 
 Each variable is a comma-separated list of `name:token`. No token may appear twice, in one list or across both. A vendor's sales are saved under its name, so its token can be changed. The connection isn't encrypted, so use a private network or a TLS tunnel.
 
-The data goes in the folder that `DATA` names, or else in `data`. After the first start, set `DATA_THERE=1`, so that the server won't start empty if that folder is missing. Nothing backs it up, but you can copy it while the server is stopped. Going back to a copy forgets the sales since then, so their numbers, allowances and cheap units can be issued again.
+The data goes in the folder that `DATA` names, or else in `data`. After the first start, set `DATA_THERE=1`, so that the server won't start empty if that folder is missing. Nothing backs it up, but you can copy it while the server is stopped. Going back to a copy forgets the sales since then, so their numbers, allowances and cheap units can be issued again. A version without `TODAY` can't open data that this one has saved.
 
 ## A sale
 Connect with any client that sends lines, such as `nc`. First the supplier sets things up, beginning with today's date in South Africa:
@@ -80,45 +80,52 @@ The greeting and every reply end with a line that begins with `OK` or `ERR word`
 - The money for electricity buys as many tenths of a kWh as it can, at the steps that the month has reached. There's one line for each step, with that step's own price, energy and cost.
 - The amount that a late purchase is compared with is what the same money for electricity would buy at the start of a month.
 - A meter's allowance is given in full, and only in a later month than the last one that had it.
+- A bill is marked for the allowance's note just when the account shows that its month has had the allowance, and never when it has free units.
 - While the prices and the meter's terms stay the same, any number of payments in a month get no more electricity than one payment of their total on the first one's day.
 - Arrears take the agreed share, rounded up to a cent, or what's owed if that's less.
 - A payment adds one daily charge for each day since the account was last brought up to date, and buys electricity only once those are all paid. It never changes the supplier's terms.
 
 **What each command does** (src/state.stet):
-- A quote is given just when the vendor has no unfinished sale, the meter and the prices exist, and the payment buys or pays something or collects the allowance. It's worked out from the meter's saved account, and changes only that vendor's sales.
-- A first confirmation is accepted if the quote is still exactly right, and is refused as stale if it isn't. It issues just what that vendor was quoted, with a voucher if there are any units. It saves the meter's new account, and changes no other meter, and no other vendor's sales.
-- Repeating a confirmation returns the saved receipt, and changes nothing.
+- A quote is given just when the vendor has no unfinished sale, the meter and the prices exist, the clock is trusted, and the payment buys or pays something or collects the allowance. It's worked out from the meter's saved account, and changes only that vendor's sales.
+- A first confirmation gets `ERR clock` unless the clock is trusted. Otherwise it's accepted if the quote is still exactly right, and is refused as stale if it isn't. An earlier version's quote may lack the allowance's note. It issues just what that vendor was quoted, with a voucher if there are any units. It saves the meter's new account, and changes no other meter, and no other vendor's sales.
+- Repeating a confirmation returns the saved receipt, whatever the clock says, and changes nothing.
 - `CANCEL` and `DONE` end only the sale that they name. Only a confirmed sale can be finished, and only an unconfirmed one canceled.
 - A supplier's command sets what it names, and changes nothing else, except that `DAILY` first brings that account up to date.
+- `METER` finds the saved account, brought up to the clock's date. It, `REGISTER` and `DAILY` are refused while the clock isn't trusted, and `TARIFF`, `ALLOWANCE` and `ARREARS` don't depend on that.
+- The clock is trusted just when there's a trusted date, and its own is at most 7 days from that. `TODAY` sets the trusted date just when it names the clock's date, a new sale moves it forward to the clock's, and nothing else changes it.
 - Quotes, confirmations and the supplier's commands go by the date in South Africa.
 
 **Every save, whichever command makes it** (`State.rules` and src/history.stet):
 - No receipt is changed or removed. A new one is the vendor's open quote, and its units are counted on its meter in the same save.
 - No meter is removed, its date never goes back, and it never forgets the month's purchases or an allowance.
+- Unless the clock is trusted, no meter is added, and none has its date, its daily charges, or its month's purchases or use of the allowance changed. A date only ever moves to the clock's.
 - A vendor's next sale begins only once the last has ended, and takes the next number.
 - Of all the receipts for one meter and month, from any vendors, at most one has the allowance, and no two were sold the same part of a step.
-- The voucher in an unfinished sale is the one on its saved receipt. A new quote can be confirmed at once, and any unfinished sale can be resolved.
+- The voucher in an unfinished sale is the one on its saved receipt. A new quote can be confirmed at once, and any unfinished sale can be resolved, whatever the clock says.
 
-The first three of those, and the one allowance, are also checked at run time, before each save.
+The first four of those, and the one allowance, are also checked at run time, before each save.
 
-**Callers** (src/protocol.stet, src/dialogue.stet, src/sale.stet and src/privacy.stet):
+**Callers** (src/protocol.stet, src/dialogue.stet, src/places.stet, src/sale.stet and src/privacy.stet):
 - A vendor's line is never carried out as a supplier's command, nor a supplier's as a sale, and no line changes a connection's name or role.
 - A connection sells only under its own name, and to the meter that its latest `METER` selected. After a line that isn't understood, no meter is selected, unless it was refused as a bad amount.
 - A command that makes a change is acknowledged only if it was carried out.
+- Every signed-in vendor connection holds one of that vendor's places, and the supplier's holds none. A vendor is given a place just when it has fewer than 20, and freeing one frees no other.
 - Each of a voucher's 20 digits is a new random draw from all ten. That no two vouchers are equal rests on chance alone.
-- Another vendor's sales and vouchers make no difference to the quote, receipt, status or refusal that a vendor gets, except through the meter's account, which any vendor may look up. This doesn't cover timing.
+- Another vendor's sales and vouchers make no difference to the quote, receipt, status or refusal that a vendor gets, except through the meter's account, which any vendor may look up, and the trusted date. This doesn't cover timing.
 
 ### Where the proofs stop
 - They cover calls that return, and assume that the store and the random numbers work as documented. A command that's accepted can still fail to be saved.
 - Apart from the rules about roles and lines that aren't understood, they begin with a parsed request and the time. They end with a quote or a receipt that hasn't been printed yet.
-- They take the clock as right. A meter that was saved under a later date goes by that date, so nothing proves that its steps and allowance start again each real month.
+- They take a trusted clock as right. A meter that was saved under a later date goes by that date, so nothing proves that its steps and allowance start again each real month.
 - The last two rules about every save are proved for data that began empty under these rules. Data that an earlier version saved isn't checked against them at startup.
 
 ### Only tested
 - Signing in, including the name and the role that a token gets.
 - Reading a command's figures, and printing quotes, receipts, vouchers and accounts.
-- That each command is given the current time, and the date that `METER` shows.
-- Which word a refusal has, apart from `stale`.
+- That a place is freed when its connection ends, and not before.
+- That each command is given the current time.
+- Which word a refusal has, and which comes first, except as stated above.
+- Opening an earlier version's data, and repeating its receipts word for word.
 - That a change is on disk before its reply, and that the reply is sent before the next line is carried out.
 - Vendors and the supplier acting at once, and surviving crashes, power failures and a bad disk.
 - That other users of the machine can't read the saved data.

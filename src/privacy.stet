@@ -11,7 +11,7 @@ pub type SaleRequest =
 type Answer = shown(Sale?) | ended | refused(Refusal)
 
 // Another vendor's till and receipts make no difference to what a vendor is given or refused. The
-// meters' accounts are the same in both, since any vendor may look those up.
+// meters' accounts and the trusted date are the same in both, since all vendors share those.
 pub fn hides_other_vendors(
   edit state: State,
   vendor: Str,
