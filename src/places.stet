@@ -9,7 +9,7 @@ pub shared port Places = Occupancy { enter, leave }
 pub unique type Place { pub readonly vendor: Text, id: Int } cleanup Places.leave(vendor, id)
 
 pub type Occupancy { taken: Map<Text, Set<Int>> = Map(), last_id: Int = 0 }
-  // No vendor has more than 20 places, and no id is given out twice.
+  // No vendor has more than 20 places, and the next id is above all that are in use.
   claim every _, ids in @taken {
     ids.size <= 20 and every id in ids { id <= @last_id }
   }
