@@ -1,7 +1,7 @@
 # Notes
 
 ## Open questions
-None.
+1. Should a vendor's name be allowed to have a space in it? `VENDORS` allows that, but a command's words are split at spaces. For now such a vendor sells, cashes up and appears in `BALANCE`, but the supplier can't name it in `DEPOSIT`, `LIMIT` or `CASHUP`.
 
 ## Rules that must always hold
 1. Every cent that I pay appears in exactly one part of my receipt.
@@ -14,6 +14,10 @@ None.
 8. No account's date, daily charges or month is moved by a clock that's more than 7 days from the trusted date.
 9. Whatever the clock says, I can resolve my unfinished sale and fetch any receipt of mine again.
 10. No vendor has more than 20 connections signed in.
+11. A vendor owes exactly its receipts' takings, less each deposit that stands, counted once, whatever is repeated or interrupted. Sales that a version without accounts confirmed count nowhere.
+12. Every counted sale is in exactly one cash-up or the open shift, and a closed cash-up never changes.
+13. No sale with takings leaves its vendor owing more than its limit.
+14. No vendor can see another's account or cash-ups.
 
 ## Other rules
 - Arrears take their agreed share of the whole payment, daily charges are paid from the rest, and what remains buys electricity. So a small payment may buy none. Its quote says so, and it can still be confirmed.
@@ -26,7 +30,7 @@ None.
 - A receipt is always repeated as it was first issued, even one from an earlier version. A quote that an earlier version left open can still be confirmed, and its receipt has just the notes that it had.
 - Days and months are South African time, UTC+2.
 - A meter's date never goes back. If the clock is set back, its steps and allowance don't start again, and no day is charged twice.
-- A command's other refusals come before `ERR clock`, except `stale` and `too_little`.
+- A command's other refusals come before `ERR clock`, except `stale`, `too_little` and `credit`.
 - If the clock steps back by a minute or less, changes, including `TODAY`, go by the time of the last change until it catches up.
 - An allowance that isn't collected in its month is lost. It's issued even if the meter owes money, and changing it doesn't issue it again that month.
 - The cost at each step is rounded up to a cent.
@@ -36,8 +40,14 @@ None.
 - A payment that buys no units gets `VOUCHER none`. One that would all come back as change, with no allowance due, is refused.
 - A quote, a refused `METER` or a line that isn't understood clears the selected meter, so every sale begins with `METER`. Only a refused amount can be typed again without it.
 - Each vendor's sales are numbered from 1, and it can fetch only its own receipts. All of a vendor's connections share one unfinished sale.
-- Vendors are trusted. Any vendor can look up any meter's account, including its arrears, and collect its allowance while the customer isn't there. There's no limit on a vendor's sales, and the supplier can't list them.
+- Vendors are trusted. Any vendor can look up any meter's account, including its arrears, and collect its allowance while the customer isn't there. The supplier sees its totals, but can't list its sales.
+- A quote doesn't reserve any credit, so a `LIMIT` or a `VOID` can stop it from being confirmed.
+- `LIMIT vendor none` for a vendor that has never had a limit doesn't count as having had one. A limit that was removed, a deposit that was voided, a sale with no takings and an empty cash-up all keep a former vendor listed.
+- `DEPOSIT` gets `ERR no_vendor` before `ERR reference`. A malformed reference in `VOID` gets `ERR bad_deposit`.
+- A cash-up's number that's 0 or isn't a number gets `ERR no_cashup`, whichever vendor is named. A number that would close nothing never gets `ERR unfinished`.
+- A cash-up's `FIRST` and `LAST` go by the order of the sales, even if the clock was set back between them.
+- `BALANCE` sorts names by their bytes, so capitals come first.
 - A client may send several lines at once. Each is answered before the next is carried out.
-- Commands may be in either case. Amounts have a decimal point, and no sign, `R` or commas.
+- Commands, and `none` in `LIMIT`, may be in either case. Amounts have a decimal point, and no sign, `R` or commas.
 - A refused sign-in, a line over 1,024 bytes, a line that takes over 30 seconds to arrive, `ERR down` or 15 minutes of silence closes the connection.
 - The limits are R100,000 for a payment, R10,000,000 of arrears, R1,000 a day, 1,000 free kWh, and ten prices from R0.01 to R100 a kWh, with steps up to 1,000,000 kWh.
