@@ -1,5 +1,6 @@
 // Carries out the requests of a caller who has signed in. A change gets its reply only once it's
 // safely on disk.
+import server/config { Tokens }
 import server/rules
 import ./meter { MeterNumber }
 import ./places { Place, Places }
@@ -40,7 +41,8 @@ pub fn Session.welcome(self) -> Text {
   }
 }
 
-pub fn Session.answer(edit self, line: [u8]) -> Text {
+// `vendors` are those who can sign in.
+pub fn Session.answer(edit self, line: [u8], vendors: Tokens) -> Text {
   // **Whatever a caller sends,** only the supplier sets prices and terms, and only a vendor sells.
   claim @name == old @name and @role == old @role
   claim before State.carry_out(_, _, _) { old @role is :supplier }
@@ -48,7 +50,7 @@ pub fn Session.answer(edit self, line: [u8]) -> Text {
   claim before State.confirm(_, _, _, _, _) { old @role is :vendor }
 
   // **What's carried out** is what the line says.
-  claim before Session.respond(_, request) { protocol.parse(line, old @role) returned request }
+  claim before Session.respond(_, request, _) { protocol.parse(line, old @role) returned request }
   claim if @selected is some(number) and @selected != old @selected {
     protocol.parse returned :meter(number)
   }
@@ -64,10 +66,10 @@ pub fn Session.answer(edit self, line: [u8]) -> Text {
     fail reason
   }
 
-  @respond(request)
+  @respond(request, vendors)
 }
 
-fn Session.respond(edit self, request: Request) -> Text {
+fn Session.respond(edit self, request: Request, vendors: Tokens) -> Text {
   // **A caller acts only as itself,** and only on the meter, the amount and the sale that it named.
   claim @name == old @name and @role == old @role
   claim before State.quote(_, vendor, number, paid, _) {
@@ -94,7 +96,7 @@ fn Session.respond(edit self, request: Request) -> Text {
       :confirm(_) => State.confirm returned _
       :cancel(_) => State.cancel returned _
       :done(_) => State.finish returned _
-      :meter(_) | :status | :prices | :help | :quit => true
+      :meter(_) | :status | :balance | :prices | :help | :quit => true
     }
   }
 
@@ -131,6 +133,7 @@ fn Session.respond(edit self, request: Request) -> Text {
       "OK Sale {number} is canceled. Hand back any money."
     }
     :status => @status()
+    :balance => @balance(vendors)
     :prices => replies.prices(database.state().prices())
     :help => replies.help(protocol.usages(@role))
     :quit => {
@@ -144,6 +147,20 @@ fn Session.status(self) -> Text {
   claim before State.unfinished_sale(_, vendor) { vendor == @name }
 
   replies.status(database.state().unfinished_sale(@name))
+}
+
+fn Session.balance(self, vendors: Tokens) -> Text {
+  // **A vendor sees only its own account.**
+  claim before State.vendor_account(_, vendor) { @role is :supplier or vendor == @name }
+  claim if @role is :vendor { State.vendors never called }
+
+  state = database.state()
+  names: List<Text> = match @role {
+    :vendor => [@name]
+    :supplier => state.vendors(vendors.names())
+  }
+
+  names.map(name => replies.account(name, state.vendor_account(name))).join("") + "OK"
 }
 
 fn Session.check_no_unfinished_sale(self) {

@@ -830,6 +830,56 @@ test "however connections come and go, a vendor gets in just when it has fewer t
   })
 }
 
+// ## Vendors' accounts
+
+// The part of a vendor's own line that begins with the word, such as "R5.00" for "owes".
+fn balance(connection: Str, word: Str) -> Text {
+  line = field(send(connection, "BALANCE"), "ACCOUNT").cut(' ').1 else return "no reply"
+  field(line.replace(", ", "\n"), word)
+}
+
+// The vendors in the supplier's BALANCE.
+fn listed() -> List<Text> {
+  send("office", "BALANCE").lines().filter_map(line => line.words().get(1).map(it => Text(it)))
+}
+
+// Kills the server, and starts it with just these vendors. The supplier signs in again.
+fn restart_with(vendors: [Str]) {
+  scenarios.kill()
+  start(["VENDORS={vendors.map(name => "{name}:{token(name)}").join(",")}"])
+  close("office")
+  _ = connect("office")
+}
+
+test "a sale's takings leave out its change, and count once, when it's first confirmed" {
+  with_shop(() => {
+    _ = quote("spaza", "50")
+    expect outcome("spaza", "CANCEL 1") == "OK"
+    _ = quote("spaza", "150.10")
+    expect balance("spaza", "taken") == "R0.00"
+
+    for request in ["CONFIRM 2", "CONFIRM 2", "DONE 2", "CONFIRM 2"] {
+      expect outcome("spaza", request) == "OK"
+      expect balance("spaza", "taken") == "R150.00" and balance("spaza", "owes") == "R150.00"
+    }
+
+    expect balance("garage", "taken") == "R0.00"
+    expect not send("garage", "BALANCE").contains("spaza")
+    expect outcome("garage", "BALANCE spaza") == "arguments"
+  })
+}
+
+test "the supplier sees the vendors in order, and a former one only if it had a sale" {
+  with_shop(() => {
+    _ = sell("spaza", "20")
+    _ = quote("garage", "20")
+    expect listed() == ["garage", "spaza"]
+
+    restart_with(["tavern", "cafe", "Zoo"])
+    expect listed() == ["Zoo", "cafe", "spaza", "tavern"]
+  })
+}
+
 // ## From set-up to the next month
 
 fn is_saved(request: Str) -> Bool { send("office", request) == "OK Saved." }

@@ -59,6 +59,13 @@ pub fn Bill.is_as_quoted(self, quoted: Bill) -> Bool {
 
 pub fn Bill.is_empty(self) -> Bool { @change == @paid and @free == 0 }
 
+// What the vendor keeps for the supplier.
+pub fn Bill.takings(self) -> Payment {
+  claim result.units == @paid.units - @change.units
+
+  @paid - @change
+}
+
 // What was left after arrears and daily charges.
 pub fn Bill.for_energy(self) -> Payment {
   claim result.units + @arrears.paid.units + @charges.paid.units == @paid.units

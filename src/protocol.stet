@@ -19,6 +19,7 @@ pub type Request =
   | cancel(SaleNumber)
   | done(SaleNumber)
   | status
+  | balance
   | prices
   | help
   | quit
@@ -38,6 +39,7 @@ table Verb  | role: Role? | usage: Str {
   allowance | :supplier   | "ALLOWANCE meter kWh"
   daily     | :supplier   | "DAILY meter rands"
   arrears   | :supplier   | "ARREARS meter rands percent"
+  balance   | none        | "BALANCE"
   help      | none        | "HELP"
   quit      | none        | "QUIT"
 }
@@ -83,6 +85,7 @@ pub fn parse(line: [u8], role: Role) -> Request {
     (:daily, [number, rands]) => :supplier(:daily(parse_meter(number), parse_daily_charge(rands)))
     (:arrears, [number, rands, percent]) =>
       :supplier(:arrears(parse_meter(number), parse_debt(rands), parse_percent(percent)))
+    (:balance, []) => :balance
     (:help, []) => :help
     (:quit, []) => :quit
     else => fail Refusal.arguments

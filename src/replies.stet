@@ -1,5 +1,6 @@
 // The wording of replies. Each is some lines that begin with a keyword, and then one that begins
 // with OK.
+import ./account { Account }
 import ./amounts { Kwh, Payment }
 import ./meter { Bill, local_date, local_time, Meter, MeterNumber }
 import ./sale { Quote, Receipt, Sale, Voucher }
@@ -33,6 +34,11 @@ pub fn meter(number: MeterNumber, account: Meter) -> Text {
   }
 
   text + "OK"
+}
+
+// One of BALANCE's lines.
+pub fn account(vendor: Str, totals: Account) -> Text {
+  "ACCOUNT {vendor} taken R{totals.taken}, owes R{totals.owed()}\n"
 }
 
 pub fn status(unfinished: Sale?) -> Text {

@@ -1,9 +1,10 @@
 // The saved data, and the changes that can be made to it.
-part history, privacy
+part history, ledger, privacy
 
 import time
 import server/saved_state
 import server/store
+import ./account { Account }
 import ./amounts { Allowance, DailyCharge, Debt, Payment, Percent }
 import ./meter { Bill, local_date, Meter, MeterNumber }
 import ./refusal { Refusal }
@@ -16,6 +17,8 @@ pub type State {
   tills: store.Table<Text, Till> = store.Table(),  // by vendor
   receipts: store.Table<(Text, SaleNumber), Receipt, store.OnDisk, ReceiptIndexes> = store.Table(),
   trusted_date: time.Date? = none,  // the supplier's last TODAY, or the day of a later sale
+  // By vendor. A row keeps a former vendor listed, so none is added until there's something in it.
+  accounts: store.Table<Text, Account> = store.Table(),
 }
 
 pub State is store.Tables
@@ -69,6 +72,17 @@ pub State is saved_state.Stored {
 
     kept_dates = tx.keeps_rule("only a trusted clock moves an account", dates_are_trusted)
     proved require kept_dates
+
+    sales_are_counted = after.receipts.all_changes(
+      before.receipts,
+      (key, _, _) => counts_takings(before, after, key.0),
+    )
+      and after.accounts.all_changes(before.accounts, (vendor, _, now) => {
+        now is not none and counts_takings(before, after, vendor)
+      })
+
+    kept_takings = tx.keeps_rule("each sale is counted once for its vendor", sales_are_counted)
+    proved require kept_takings
 
     if not tx.skips_proof {
       proved require if before.is_consistent() { after.is_consistent() }
@@ -147,6 +161,7 @@ pub type SupplierCommand =
 pub fn State.carry_out(edit self, command: SupplierCommand, now: Moment) {
   // **A supplier's command** sets what it names, and changes no other account, and no sale.
   claim identical(@tills, old @tills) and identical(@receipts, old @receipts)
+  claim identical(@accounts, old @accounts)
   claim @tariff == if command is :tariff(tariff) { some(tariff) } else { old @tariff }
   claim @trusted_date
     == if succeeds and command is :today(date) { some(date) } else { old @trusted_date }
@@ -310,7 +325,7 @@ pub fn State.confirm(
     }
   }
 
-  // **The meter's new account is saved** with the receipt, and nothing else changes.
+  // **The meter's new account is saved** with the receipt, and no other meter or sale changes.
   claim if succeeds and earlier is none {
     Quote { meter, bill, .. } = result.quote
     (old self).sale_at(meter, bill.paid, now) is some((account, due))
@@ -320,6 +335,12 @@ pub fn State.confirm(
       and @receipts.differs_only_at(old @receipts, (Text(vendor), number))
       and @tills.differs_only_at(old @tills, Text(vendor))
       and @unfinished_sale(vendor) == :confirmed(result)
+  }
+
+  // **The sale is counted** in its own vendor's account, and in no other.
+  claim if succeeds and earlier is none {
+    @accounts.row(Text(vendor)) == (old self).vendor_account(vendor).with_sale(result)
+      and @accounts.differs_only_at(old @accounts, Text(vendor))
   }
 
   // **A new sale** moves the trusted date forward to the clock's, and never back.
@@ -349,6 +370,7 @@ pub fn State.confirm(
   @meters.put(quote.meter, meter)
   @receipts.insert((vendor, number), receipt)
   @tills.put(vendor, Till { ..till, unfinished: :confirmed(receipt) })
+  @accounts.put(vendor, @vendor_account(vendor).with_sale(receipt))
   @trusted_date = @trusted_date.map(date => max(date, local_date(now)))
   receipt
 }

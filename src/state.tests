@@ -1,3 +1,5 @@
+import ./amounts { Rand }
+
 const home: MeterNumber = "04123456789"
 const voucher: Voucher = "01234567890123456789"
 
@@ -102,6 +104,7 @@ test "the store refuses a receipt that wasn't quoted, or isn't counted on its me
       state.meters.put(home, account)
       state.receipts.put((vendor, 1), receipt)
       state.tills.put(vendor, sold.till("spaza"))
+      state.accounts.put(vendor, sold.vendor_account("spaza"))
     })
 
     expect broken
@@ -152,6 +155,26 @@ test "the store refuses a second allowance in a month" {
   state = after_one_sale()
   receipt = state.receipts.get(("spaza", 1)) else panic("it was confirmed")
   expect state.receipts.has_conflict(("garage", 1), receipt)
+}
+
+test "the store refuses a sale that isn't counted just once, for its own vendor" {
+  rule = "each sale is counted once for its vendor"
+  var before = with_home()
+  _ = before.quote("spaza", home, 10.05, Moment.epoch())
+  (vendor, taken, broken) = each(
+    ("spaza", 1_000, "none"),
+    ("spaza", 0, rule),
+    ("spaza", 1_005, rule),
+    ("spaza", 2_000, rule),
+    ("garage", 1_000, rule),
+  )
+
+  expect broken == broken_rule(before, state => {
+    _ = state.confirm("spaza", 1, Moment.epoch(), voucher)
+    state.accounts.put(vendor, Account { ..state.vendor_account(vendor), taken: Rand.units(taken) })
+  })
+
+  expect broken_rule(after_one_sale(), state => state.accounts.remove("spaza")) == rule
 }
 
 // ## A model of the dialogue

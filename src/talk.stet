@@ -44,7 +44,7 @@ fn converse(edit connection: listener.Connection, callers: Callers) {
 
   while not session.has_quit {
     line = next_line(edit connection)
-    reply = session.answer(line) catch Refusal(reason) { refusal_line(reason) }
+    reply = session.answer(line, callers.vendors) catch Refusal(reason) { refusal_line(reason) }
     send_reply(edit connection, reply)
   }
 }
