@@ -1,16 +1,37 @@
 // One vendor's account with the supplier.
-import ./amounts { Money, Rand }
+import ./amounts { DepositAmount, Money, Rand }
 import ./sale { Receipt }
 
 // These are running totals, so that no command has to read the vendor's receipts.
-pub data Account { taken: Money = 0 }
+pub data Account {
+  taken: Money = 0,
+  deposited: Money = 0,  // the deposits that haven't been voided
+}
 
 // It's negative for a vendor who has paid ahead.
-pub fn Account.owed(self) -> Rand { @taken }
+pub fn Account.owed(self) -> Rand {
+  claim result.units == @taken.units - @deposited.units
+
+  @taken - @deposited
+}
 
 pub fn Account.with_sale(self, receipt: Receipt) -> Account {
   spec bill = receipt.quote.bill
   claim result.taken.units == @taken.units + bill.paid.units - bill.change.units
 
   Account { ..self, taken: @taken + receipt.quote.bill.takings() }
+}
+
+// ## Deposits
+
+// It's kept in capitals, since case is ignored.
+pub type Reference = Text
+  where 1 <= it.size <= 32 and it.bytes.all(c => c is 'A'..='Z' | '0'..='9' | '-')
+
+// A voided deposit is kept, so that a late repeat can't record it again.
+pub data Deposit { vendor: Text, amount: DepositAmount, is_void: Bool = false }
+
+// How much it takes off what its vendor owes.
+pub fn Deposit.standing(self) -> Money {
+  if @is_void { 0 } else { @amount }
 }

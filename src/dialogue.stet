@@ -46,6 +46,8 @@ pub fn Session.answer(edit self, line: [u8], vendors: Tokens) -> Text {
   // **Whatever a caller sends,** only the supplier sets prices and terms, and only a vendor sells.
   claim @name == old @name and @role == old @role
   claim before State.carry_out(_, _, _) { old @role is :supplier }
+  claim before State.deposit(_, _, _, _, _) { old @role is :supplier }
+  claim before State.void(_, _) { old @role is :supplier }
   claim before State.quote(_, _, _, _, _) { old @role is :vendor }
   claim before State.confirm(_, _, _, _, _) { old @role is :vendor }
 
@@ -82,6 +84,10 @@ fn Session.respond(edit self, request: Request, vendors: Tokens) -> Text {
 
   claim before State.finish(_, vendor, number) { vendor == old @name and request == :done(number) }
   claim before State.carry_out(_, command, _) { request == :supplier(command) }
+  claim before State.void(_, reference) { request == :void(reference) }
+  claim before State.deposit(_, vendor, reference, amount, _) {
+    request == :deposit(vendor, reference, amount)
+  }
 
   // **A voucher** is newly drawn, and is issued only by CONFIRM.
   claim before State.confirm(_, vendor, number, _, voucher) {
@@ -96,6 +102,8 @@ fn Session.respond(edit self, request: Request, vendors: Tokens) -> Text {
       :confirm(_) => State.confirm returned _
       :cancel(_) => State.cancel returned _
       :done(_) => State.finish returned _
+      :deposit(_, _, _) => State.deposit returned _
+      :void(_) => State.void returned _
       :meter(_) | :status | :balance | :prices | :help | :quit => true
     }
   }
@@ -134,6 +142,14 @@ fn Session.respond(edit self, request: Request, vendors: Tokens) -> Text {
     }
     :status => @status()
     :balance => @balance(vendors)
+    :deposit(vendor, reference, amount) => {
+      change((state, _) => state.deposit(vendor, reference, amount, vendors.names()))
+      "OK Saved."
+    }
+    :void(reference) => {
+      change((state, _) => state.void(reference))
+      "OK Saved."
+    }
     :prices => replies.prices(database.state().prices())
     :help => replies.help(protocol.usages(@role))
     :quit => {

@@ -14,6 +14,71 @@ pub fn State.vendors(self, current: [Text]) -> List<Text> {
   names
 }
 
+fn State.check_vendor(self, vendor: Str, current: [Text]) {
+  if not @accounts.has(vendor) and not current.has(vendor) { fail Refusal.no_vendor }
+}
+
+// ## Deposits
+
+pub fn State.deposit(
+  edit self,
+  vendor: Str,
+  reference: Reference,
+  amount: DepositAmount,
+  current: [Text],
+) {
+  // **A reference is used once.** Repeating its deposit does nothing, and any other use is refused.
+  spec earlier = (old @deposits).row(reference)
+  spec recorded = Deposit { vendor, amount }
+  claim if not (old self).is_vendor(vendor, current) {
+    fails Refusal.no_vendor
+  } else if earlier is none or earlier == recorded {
+    succeeds and @deposits.row(reference) == recorded
+  } else {
+    fails Refusal.reference
+  }
+
+  claim if succeeds and earlier is none {
+    @differs_only_by_deposit(old self, vendor, reference, amount.units)
+  } else {
+    identical(self, old self)
+  }
+
+  @check_vendor(vendor, current)
+  deposit = Deposit { vendor, amount }
+  if @deposits.get(reference) is some(saved) {
+    if saved != deposit { fail Refusal.reference }
+    return
+  }
+
+  account = @vendor_account(vendor)
+  @accounts.put(vendor, Account { ..account, deposited: account.deposited + amount })
+  @deposits.insert(reference, deposit)
+}
+
+pub fn State.void(edit self, reference: Reference) {
+  // **A deposit is undone once,** however often that's repeated.
+  spec earlier = (old @deposits).row(reference)
+  claim if earlier is none { fails Refusal.no_deposit } else { succeeds }
+  claim if earlier is some(deposit) and not deposit.is_void {
+    @deposits.row(reference) == Deposit { ..deposit, is_void: true }
+      and @differs_only_by_deposit(old self, deposit.vendor, reference, -deposit.amount.units)
+  } else {
+    identical(self, old self)
+  }
+
+  deposit = @deposits.get(reference) else fail Refusal.no_deposit
+  if deposit.is_void { return }
+
+  account = @vendor_account(deposit.vendor)
+  @accounts.put(deposit.vendor, Account {
+    ..account,
+    deposited: account.deposited - deposit.amount,
+  })
+
+  @deposits.put(reference, Deposit { ..deposit, is_void: true })
+}
+
 // ## The store's rules
 
 // The receipt that a change issued to this vendor, if it issued one.
@@ -27,4 +92,27 @@ fn new_receipt(before: State, after: State, vendor: Str) -> Receipt? {
 fn counts_takings(before: State, after: State, vendor: Str) -> Bool {
   takings = new_receipt(before, after, vendor)?.quote.bill.takings() else 0
   after.vendor_account(vendor).taken - before.vendor_account(vendor).taken == takings
+}
+
+// ## Terms for the claims
+
+spec fn State.is_vendor(self, vendor: Str, current: [Text]) -> Bool {
+  @accounts.row(Text(vendor)) is not none or current.has(Text(vendor))
+}
+
+// Whether this is `was` with that one deposit changed, and its vendor's total moved by `cents`.
+spec fn State.differs_only_by_deposit(
+  self,
+  was: State,
+  vendor: Str,
+  reference: Reference,
+  cents: Int,
+) -> Bool {
+  earlier = was.accounts.row(Text(vendor)) else Account {}
+  identical(self, State { ..was, accounts: @accounts, deposits: @deposits })
+    and @deposits.differs_only_at(was.deposits, reference)
+    and @accounts.differs_only_at(was.accounts, Text(vendor))
+    and @accounts.row(Text(vendor)) is some(account)
+    and account == Account { ..earlier, deposited: account.deposited }
+    and account.deposited.units == earlier.deposited.units + cents
 }

@@ -880,6 +880,63 @@ test "the supplier sees the vendors in order, and a former one only if it had a 
   })
 }
 
+test "a deposit counts once, and its reference is never used for another" {
+  with_shop(() => {
+    _ = sell("spaza", "100")
+    for request in ["DEPOSIT spaza abc-1 60", "DEPOSIT spaza ABC-1 60.00"] {
+      expect is_saved(request)
+      expect balance("spaza", "deposited") == "R60.00" and balance("spaza", "owes") == "R40.00"
+    }
+
+    for (request, word) in [
+      ("DEPOSIT spaza ABC-1 60.01", "reference"),
+      ("DEPOSIT garage ABC-1 60", "reference"),
+      ("DEPOSIT office ABC-1 60", "no_vendor"),
+      ("VOID ABC-2", "no_deposit"),
+    ] {
+      expect outcome("office", request) == word
+    }
+
+    expect is_saved("DEPOSIT spaza ABC-2 40.01") and balance("spaza", "ahead") == "R0.01"
+    for _ in 0..2 {
+      expect is_saved("VOID Abc-1") and balance("spaza", "owes") == "R59.99"
+    }
+
+    expect outcome("office", "DEPOSIT spaza ABC-1 60") == "reference"
+    expect balance("garage", "deposited") == "R0.00"
+  })
+}
+
+test "whatever fails during a deposit or its voiding, repeating it counts once" {
+  (request, deposited) = each(("DEPOSIT spaza B 7", "R12.00"), ("VOID A", "R0.00"))
+  with_shop(() => {
+    expect is_saved("DEPOSIT spaza A 5")
+    first = simulate(() => outcome("office", request))
+
+    power_loss()
+    start([])
+    for name in ["office", "spaza"] { _ = connect("{name} again") }
+    if first == "OK" { expect balance("spaza again", "deposited") == deposited }
+    expect outcome("office again", request) == "OK"
+    expect balance("spaza again", "deposited") == deposited
+  })
+}
+
+test "when one reference is given to two vendors at once, only one gets it" {
+  with_shop(() => {
+    vendors = ["spaza", "garage"]
+    for vendor in vendors { _ = connect("office {vendor}") }
+    outcomes = simulate(only: [], () => {
+      tasks.map(vendors, vendor => outcome("office {vendor}", "DEPOSIT {vendor} A 5"))
+    })
+
+    expect outcomes.sorted() == ["OK", "reference"]
+    for i, vendor in vendors {
+      expect balance(vendor, "deposited") == if outcomes[i] == "OK" { "R5.00" } else { "R0.00" }
+    }
+  })
+}
+
 // ## From set-up to the next month
 
 fn is_saved(request: Str) -> Bool { send("office", request) == "OK Saved." }

@@ -1,7 +1,9 @@
 // Parses a line into a request. README.md lists the commands.
 import time { Date }
+import ./account { Reference }
 import ./amounts {
-  Allowance, DailyCharge, Debt, Kwh, Payment, Percent, Price, Rand, RandPerKwh, StepLimit,
+  Allowance, DailyCharge, Debt, DepositAmount, Kwh, Payment, Percent, Price, Rand, RandPerKwh,
+  StepLimit,
 }
 import ./meter { MeterNumber }
 import ./refusal { Refusal }
@@ -20,6 +22,8 @@ pub type Request =
   | done(SaleNumber)
   | status
   | balance
+  | deposit(vendor: Text, Reference, DepositAmount)
+  | void(Reference)
   | prices
   | help
   | quit
@@ -40,6 +44,8 @@ table Verb  | role: Role? | usage: Str {
   daily     | :supplier   | "DAILY meter rands"
   arrears   | :supplier   | "ARREARS meter rands percent"
   balance   | none        | "BALANCE"
+  deposit   | :supplier   | "DEPOSIT vendor reference rands"
+  void      | :supplier   | "VOID reference"
   help      | none        | "HELP"
   quit      | none        | "QUIT"
 }
@@ -57,8 +63,8 @@ pub fn parse_sign_in(line: [u8]) -> (Role, Text)? {
 }
 
 pub fn parse(line: [u8], role: Role) -> Request {
-  // **Only the supplier** sets prices and terms, and only a vendor sells.
-  claim if succeeds and result is :supplier(_) { role is :supplier }
+  // **Only the supplier** sets prices and terms or records deposits, and only a vendor sells.
+  claim if succeeds and result is :supplier(_) | :deposit(_, _, _) | :void(_) { role is :supplier }
   claim if succeeds and result is :amount(_) | :confirm(_) | :cancel(_) | :done(_) | :status {
     role is :vendor
   }
@@ -86,6 +92,9 @@ pub fn parse(line: [u8], role: Role) -> Request {
     (:arrears, [number, rands, percent]) =>
       :supplier(:arrears(parse_meter(number), parse_debt(rands), parse_percent(percent)))
     (:balance, []) => :balance
+    (:deposit, [vendor, reference, rands]) =>
+      :deposit(vendor, parse_reference(reference), parse_deposit(rands))
+    (:void, [reference]) => :void(parse_reference(reference))
     (:help, []) => :help
     (:quit, []) => :quit
     else => fail Refusal.arguments
@@ -122,6 +131,15 @@ fn parse_debt(word: Str) -> Debt {
 fn parse_percent(word: Str) -> Percent {
   number = word.parse_digits(10) else fail Refusal.bad_arrears
   Percent.of(number) else fail Refusal.bad_arrears
+}
+
+fn parse_reference(word: Str) -> Reference {
+  Reference.of(word.upper_ascii()) else fail Refusal.bad_deposit
+}
+
+fn parse_deposit(word: Str) -> DepositAmount {
+  rands = parse_decimal<Rand>(word) else fail Refusal.bad_deposit
+  DepositAmount.of(rands) else fail Refusal.bad_deposit
 }
 
 // Reads words such as `50@2.10 350@2.65 3.80`.

@@ -75,3 +75,23 @@ test "TODAY takes one real date, written as YYYY-MM-DD" (date: Date) {
     expect parse("TODAY {bad}", :supplier) fails :bad_date
   }
 }
+
+test "a deposit's reference ignores case, and its vendor's name doesn't" (amount: DepositAmount) {
+  expect parse("deposit Spaza fnb-1 {amount}", :supplier) == :deposit("Spaza", "FNB-1", amount)
+  expect parse("VOID {"z".repeat(32)}", :supplier) == :void("Z".repeat(32))
+}
+
+test "a malformed deposit is refused" {
+  for rands in ["0", "0.001", "10000000.01", "-5", "1e3", "R5"] {
+    expect parse("DEPOSIT spaza X {rands}", :supplier) fails :bad_deposit
+  }
+
+  for reference in ["A".repeat(33), "FNB_1", "É", "ſ"] {
+    expect parse("DEPOSIT spaza {reference} 5", :supplier) fails :bad_deposit
+    expect parse("VOID {reference}", :supplier) fails :bad_deposit
+  }
+
+  for line in ["DEPOSIT spaza 5", "DEPOSIT spaza X 5 5", "VOID", "VOID spaza X"] {
+    expect parse(line, :supplier) fails :arguments
+  }
+}

@@ -26,5 +26,9 @@ pub table Refusal | advice: Str {
   bad_charge      | "Give rands and cents for a day, such as 3.50, up to 1000."
   bad_arrears     | "Give rands and cents up to 10000000, and a whole percentage up to 100."
   bad_date        | "Give a real date, as YYYY-MM-DD."
+  no_vendor       | "No vendor has that name. BALANCE lists them."
+  bad_deposit     | "A reference is up to 32 letters, digits or hyphens, and a deposit is 0.01 to 10000000 rands."
+  reference       | "That reference is for another deposit, or has been voided."
+  no_deposit      | "No deposit has that reference."
   clock           | "The server's date may be wrong. The supplier must check the clock and send TODAY."
 }

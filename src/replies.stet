@@ -38,7 +38,9 @@ pub fn meter(number: MeterNumber, account: Meter) -> Text {
 
 // One of BALANCE's lines.
 pub fn account(vendor: Str, totals: Account) -> Text {
-  "ACCOUNT {vendor} taken R{totals.taken}, owes R{totals.owed()}\n"
+  owed = totals.owed()
+  position = if owed < 0 { "ahead R{-owed}" } else { "owes R{owed}" }
+  "ACCOUNT {vendor} taken R{totals.taken}, deposited R{totals.deposited}, {position}\n"
 }
 
 pub fn status(unfinished: Sale?) -> Text {

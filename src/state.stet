@@ -4,8 +4,8 @@ part history, ledger, privacy
 import time
 import server/saved_state
 import server/store
-import ./account { Account }
-import ./amounts { Allowance, DailyCharge, Debt, Payment, Percent }
+import ./account { Account, Deposit, Reference }
+import ./amounts { Allowance, DailyCharge, Debt, DepositAmount, Payment, Percent }
 import ./meter { Bill, local_date, Meter, MeterNumber }
 import ./refusal { Refusal }
 import ./sale { Quote, Receipt, Sale, SaleNumber, Till, Voucher }
@@ -19,6 +19,7 @@ pub type State {
   trusted_date: time.Date? = none,  // the supplier's last TODAY, or the day of a later sale
   // By vendor. A row keeps a former vendor listed, so none is added until there's something in it.
   accounts: store.Table<Text, Account> = store.Table(),
+  deposits: store.Table<Reference, Deposit, store.OnDisk> = store.Table(),
 }
 
 pub State is store.Tables
@@ -83,6 +84,25 @@ pub State is saved_state.Stored {
 
     kept_takings = tx.keeps_rule("each sale is counted once for its vendor", sales_are_counted)
     proved require kept_takings
+
+    deposits_are_fixed = after.deposits.all_changes(before.deposits, (_, was, now) => {
+      was is none or (was is some(deposit) and now == Deposit { ..deposit, is_void: true })
+    })
+
+    kept_deposits = tx.keeps_rule("a deposit changes only by being voided", deposits_are_fixed)
+    proved require kept_deposits
+
+    deposits_add_up = after.deposits.totals_match(
+      before.deposits,
+      key: deposit => deposit.vendor,
+      amount: deposit => deposit.standing().units,
+      totals: after.accounts,
+      totals_before: before.accounts,
+      total: account => account.deposited.units,
+    )
+
+    kept_deposited = tx.keeps_rule("each deposit that stands is counted once", deposits_add_up)
+    proved require kept_deposited
 
     if not tx.skips_proof {
       proved require if before.is_consistent() { after.is_consistent() }
@@ -161,7 +181,7 @@ pub type SupplierCommand =
 pub fn State.carry_out(edit self, command: SupplierCommand, now: Moment) {
   // **A supplier's command** sets what it names, and changes no other account, and no sale.
   claim identical(@tills, old @tills) and identical(@receipts, old @receipts)
-  claim identical(@accounts, old @accounts)
+  claim identical(@accounts, old @accounts) and identical(@deposits, old @deposits)
   claim @tariff == if command is :tariff(tariff) { some(tariff) } else { old @tariff }
   claim @trusted_date
     == if succeeds and command is :today(date) { some(date) } else { old @trusted_date }

@@ -177,6 +177,31 @@ test "the store refuses a sale that isn't counted just once, for its own vendor"
   expect broken_rule(after_one_sale(), state => state.accounts.remove("spaza")) == rule
 }
 
+test "the store refuses to rewrite a deposit, or to count it wrongly" {
+  var before = State {}
+  before.deposit("spaza", "A", 5, ["spaza"])
+  before.deposit("spaza", "B", 5, ["spaza"])
+  before.void("B")
+
+  fixed = "a deposit changes only by being voided"
+  counted = "each deposit that stands is counted once"
+  (reference, deposit, cents, broken) = each(
+    ("A", Deposit { vendor: "spaza", amount: 5, is_void: true }, 0, "none"),
+    ("A", Deposit { vendor: "spaza", amount: 5, is_void: true }, 500, counted),
+    ("A", Deposit { vendor: "spaza", amount: 6 }, 600, fixed),
+    ("B", Deposit { vendor: "spaza", amount: 5 }, 1_000, fixed),
+    ("C", Deposit { vendor: "spaza", amount: 5 }, 1_500, counted),
+    ("C", Deposit { vendor: "garage", amount: 5 }, 1_000, counted),
+  )
+
+  expect broken == broken_rule(before, state => {
+    state.deposits.put(reference, deposit)
+    state.accounts.put("spaza", Account { deposited: Rand.units(cents) })
+  })
+
+  expect broken_rule(before, state => state.deposits.remove("B")) == fixed
+}
+
 // ## A model of the dialogue
 
 type Shop = spaza | garage
