@@ -1,11 +1,12 @@
 // One vendor's account with the supplier.
-import ./amounts { DepositAmount, Money, Rand }
+import ./amounts { CreditLimit, DepositAmount, Money, Payment, Rand }
 import ./sale { Receipt }
 
 // These are running totals, so that no command has to read the vendor's receipts.
 pub data Account {
   taken: Money = 0,
   deposited: Money = 0,  // the deposits that haven't been voided
+  limit: CreditLimit? = none,
 }
 
 // It's negative for a vendor who has paid ahead.
@@ -13,6 +14,12 @@ pub fn Account.owed(self) -> Rand {
   claim result.units == @taken.units - @deposited.units
 
   @taken - @deposited
+}
+
+// A sale with no takings needs none, so customers can always collect their allowance.
+pub fn Account.has_credit_for(self, takings: Payment) -> Bool {
+  limit = @limit else return true
+  takings == 0 or @owed() + takings <= limit
 }
 
 pub fn Account.with_sale(self, receipt: Receipt) -> Account {

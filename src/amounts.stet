@@ -15,4 +15,5 @@ pub type Allowance = Kwh where 0 <= it <= 1_000
 pub type DailyCharge = Rand where 0 <= it <= 1_000
 pub type Debt = Rand where 0 <= it <= 10_000_000
 pub type DepositAmount = Rand where 0.01 <= it <= 10_000_000
+pub type CreditLimit = Rand where 0 <= it <= 10_000_000
 pub type Percent = Int where 0 <= it <= 100

@@ -48,6 +48,7 @@ pub fn Session.answer(edit self, line: [u8], vendors: Tokens) -> Text {
   claim before State.carry_out(_, _, _) { old @role is :supplier }
   claim before State.deposit(_, _, _, _, _) { old @role is :supplier }
   claim before State.void(_, _) { old @role is :supplier }
+  claim before State.set_limit(_, _, _, _) { old @role is :supplier }
   claim before State.quote(_, _, _, _, _) { old @role is :vendor }
   claim before State.confirm(_, _, _, _, _) { old @role is :vendor }
 
@@ -85,6 +86,7 @@ fn Session.respond(edit self, request: Request, vendors: Tokens) -> Text {
   claim before State.finish(_, vendor, number) { vendor == old @name and request == :done(number) }
   claim before State.carry_out(_, command, _) { request == :supplier(command) }
   claim before State.void(_, reference) { request == :void(reference) }
+  claim before State.set_limit(_, vendor, limit, _) { request == :limit(vendor, limit) }
   claim before State.deposit(_, vendor, reference, amount, _) {
     request == :deposit(vendor, reference, amount)
   }
@@ -104,6 +106,7 @@ fn Session.respond(edit self, request: Request, vendors: Tokens) -> Text {
       :done(_) => State.finish returned _
       :deposit(_, _, _) => State.deposit returned _
       :void(_) => State.void returned _
+      :limit(_, _) => State.set_limit returned _
       :meter(_) | :status | :balance | :prices | :help | :quit => true
     }
   }
@@ -148,6 +151,10 @@ fn Session.respond(edit self, request: Request, vendors: Tokens) -> Text {
     }
     :void(reference) => {
       change((state, _) => state.void(reference))
+      "OK Saved."
+    }
+    :limit(vendor, limit) => {
+      change((state, _) => state.set_limit(vendor, limit, vendors.names()))
       "OK Saved."
     }
     :prices => replies.prices(database.state().prices())

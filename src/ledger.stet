@@ -79,6 +79,30 @@ pub fn State.void(edit self, reference: Reference) {
   @deposits.put(reference, Deposit { ..deposit, is_void: true })
 }
 
+// ## The limit
+
+pub fn State.set_limit(edit self, vendor: Str, limit: CreditLimit?, current: [Text]) {
+  // **Any limit can be set,** whatever the vendor owes, and nothing else changes.
+  claim if (old self).is_vendor(vendor, current) { succeeds } else { fails Refusal.no_vendor }
+
+  spec earlier = (old @accounts).row(Text(vendor)) else Account {}
+  claim if succeeds and earlier.limit != limit {
+    @accounts.row(Text(vendor)) == Account { ..earlier, limit }
+      and @accounts.differs_only_at(old @accounts, Text(vendor))
+      and identical(self, State { ..old self, accounts: @accounts })
+  } else {
+    identical(self, old self)
+  }
+
+  @check_vendor(vendor, current)
+  account = @vendor_account(vendor)
+  if account.limit != limit { @accounts.put(vendor, Account { ..account, limit }) }
+}
+
+fn State.check_credit(self, vendor: Str, bill: Bill) {
+  if not @vendor_account(vendor).has_credit_for(bill.takings()) { fail Refusal.credit }
+}
+
 // ## The store's rules
 
 // The receipt that a change issued to this vendor, if it issued one.
@@ -94,7 +118,21 @@ fn counts_takings(before: State, after: State, vendor: Str) -> Bool {
   after.vendor_account(vendor).taken - before.vendor_account(vendor).taken == takings
 }
 
+// LIMIT and VOID may leave a vendor over its limit, but new takings never do.
+fn keeps_limit(was: Account, now: Account) -> Bool {
+  limit = now.limit else return true
+  now.taken == was.taken or now.taken - now.deposited <= limit
+}
+
 // ## Terms for the claims
+
+// Whether the bill has takings, and they'd leave the vendor owing more than its limit.
+spec fn State.breaks_limit(self, vendor: Str, bill: Bill) -> Bool {
+  account = @accounts.row(Text(vendor)) else return false
+  limit = account.limit else return false
+  takings = bill.paid.units - bill.change.units
+  takings > 0 and account.taken.units + takings - account.deposited.units > limit.units
+}
 
 spec fn State.is_vendor(self, vendor: Str, current: [Text]) -> Bool {
   @accounts.row(Text(vendor)) is not none or current.has(Text(vendor))

@@ -937,6 +937,80 @@ test "when one reference is given to two vendors at once, only one gets it" {
   })
 }
 
+test "a sale may reach the limit and not pass it, and can be tried again after a deposit" {
+  with_shop(() => {
+    expect is_saved("LIMIT spaza 99.99") and balance("spaza", "limit") == "R99.99"
+    expect quote("spaza", "100.10").starts_with("ERR credit")
+    expect is_saved("DEPOSIT spaza A 0.01")
+    offer = send("spaza", "AMOUNT 100.10")
+    expect offer.starts_with("QUOTE 1")
+
+    expect is_saved("VOID A") and outcome("spaza", "CONFIRM 1") == "credit"
+    expect send("spaza", "STATUS").ends_with(offer) and bought("office") == "0.0"
+    expect is_saved("DEPOSIT spaza B 0.01") and outcome("spaza", "CONFIRM 1") == "OK"
+    expect balance("spaza", "owes") == "R99.99"
+    expect outcome("spaza", "DONE 1") == "OK"
+
+    expect quote("spaza", "1").starts_with("ERR credit")
+    _ = sell("garage", "1000")
+    expect is_saved("LIMIT spaza none") and balance("spaza", "limit") == "none"
+    expect outcome("spaza", "AMOUNT 100000") == "OK"
+  })
+}
+
+test "a vendor that's over its limit can still hand out an allowance" {
+  with_shop(() => {
+    _ = sell("spaza", "100")
+    for request in ["LIMIT spaza 0", "ALLOWANCE {home} 50"] { expect is_saved(request) }
+    expect quote("spaza", "0.25").starts_with("ERR credit")
+
+    // R0.24 buys nothing, so it all comes back as change.
+    expect field(sell("spaza", each("0", "0.24")), "UNITS") == "50.0 kWh"
+    expect balance("spaza", "owes") == "R100.00"
+  })
+}
+
+test "a sale's other refusals come before credit" {
+  with_shop(() => {
+    _ = quote("spaza", "100")
+    expect outcome("garage", "METER {home}") == "OK"
+    for request in ["LIMIT spaza 0", "LIMIT garage 0", "TARIFF 3"] { expect is_saved(request) }
+    expect outcome("spaza", "CONFIRM 1") == "stale" and outcome("spaza", "AMOUNT 5") == "unfinished"
+
+    move_clock(24h * 8)
+    expect outcome("spaza", "CONFIRM 1") == "clock" and outcome("garage", "AMOUNT 5") == "clock"
+  })
+}
+
+test "a former vendor is listed if it ever had a limit or a deposit" {
+  with_shop(() => {
+    expect is_saved("LIMIT garage none")
+    for request in each(["LIMIT spaza 5", "LIMIT spaza none"], ["DEPOSIT spaza A 5", "VOID A"]) {
+      expect is_saved(request)
+    }
+
+    restart_with(["tavern"])
+    expect listed() == ["spaza", "tavern"]
+    expect is_saved("LIMIT spaza 1") and outcome("office", "LIMIT garage 1") == "no_vendor"
+  })
+}
+
+test "when the supplier takes credit away during a confirmation, neither change is lost" {
+  (request, if_sold, if_refused) =
+    each(("VOID A", "R100.00", "R0.00"), ("LIMIT spaza 0", "R40.00", ""))
+  with_shop(() => {
+    expect is_saved("LIMIT spaza 40") and is_saved("DEPOSIT spaza A 60")
+    _ = quote("spaza", "100")
+    (confirm, supplier) = simulate(
+      only: [],
+      () => tasks.all(() => outcome("spaza", "CONFIRM 1"), () => outcome("office", request)),
+    )
+    expect supplier == "OK" and (confirm, bought("office")) is ("OK", "50.0") | ("credit", "0.0")
+    expect balance("spaza", "owes") == if confirm == "OK" { if_sold } else { if_refused }
+    expect balance("spaza", "limit") == if request == "VOID A" { "R40.00" } else { "R0.00" }
+  })
+}
+
 // ## From set-up to the next month
 
 fn is_saved(request: Str) -> Bool { send("office", request) == "OK Saved." }

@@ -2,8 +2,8 @@
 import time { Date }
 import ./account { Reference }
 import ./amounts {
-  Allowance, DailyCharge, Debt, DepositAmount, Kwh, Payment, Percent, Price, Rand, RandPerKwh,
-  StepLimit,
+  Allowance, CreditLimit, DailyCharge, Debt, DepositAmount, Kwh, Payment, Percent, Price, Rand,
+  RandPerKwh, StepLimit,
 }
 import ./meter { MeterNumber }
 import ./refusal { Refusal }
@@ -24,6 +24,7 @@ pub type Request =
   | balance
   | deposit(vendor: Text, Reference, DepositAmount)
   | void(Reference)
+  | limit(vendor: Text, CreditLimit?)
   | prices
   | help
   | quit
@@ -46,6 +47,7 @@ table Verb  | role: Role? | usage: Str {
   balance   | none        | "BALANCE"
   deposit   | :supplier   | "DEPOSIT vendor reference rands"
   void      | :supplier   | "VOID reference"
+  limit     | :supplier   | "LIMIT vendor rands|none"
   help      | none        | "HELP"
   quit      | none        | "QUIT"
 }
@@ -63,8 +65,12 @@ pub fn parse_sign_in(line: [u8]) -> (Role, Text)? {
 }
 
 pub fn parse(line: [u8], role: Role) -> Request {
-  // **Only the supplier** sets prices and terms or records deposits, and only a vendor sells.
-  claim if succeeds and result is :supplier(_) | :deposit(_, _, _) | :void(_) { role is :supplier }
+  // **Only the supplier** sets prices, terms and limits or records deposits, and only a vendor
+  // sells.
+  claim if succeeds and result is :supplier(_) | :deposit(_, _, _) | :void(_) | :limit(_, _) {
+    role is :supplier
+  }
+
   claim if succeeds and result is :amount(_) | :confirm(_) | :cancel(_) | :done(_) | :status {
     role is :vendor
   }
@@ -95,6 +101,7 @@ pub fn parse(line: [u8], role: Role) -> Request {
     (:deposit, [vendor, reference, rands]) =>
       :deposit(vendor, parse_reference(reference), parse_deposit(rands))
     (:void, [reference]) => :void(parse_reference(reference))
+    (:limit, [vendor, rands]) => :limit(vendor, parse_limit(rands))
     (:help, []) => :help
     (:quit, []) => :quit
     else => fail Refusal.arguments
@@ -140,6 +147,12 @@ fn parse_reference(word: Str) -> Reference {
 fn parse_deposit(word: Str) -> DepositAmount {
   rands = parse_decimal<Rand>(word) else fail Refusal.bad_deposit
   DepositAmount.of(rands) else fail Refusal.bad_deposit
+}
+
+fn parse_limit(word: Str) -> CreditLimit? {
+  if word.equals_no_case_ascii("none") { return none }
+  rands = parse_decimal<Rand>(word) else fail Refusal.bad_limit
+  some(CreditLimit.of(rands) else fail Refusal.bad_limit)
 }
 
 // Reads words such as `50@2.10 350@2.65 3.80`.

@@ -95,3 +95,11 @@ test "a malformed deposit is refused" {
     expect parse(line, :supplier) fails :arguments
   }
 }
+
+test "a limit is an amount in range, or none" (limit: CreditLimit) {
+  expect parse("LIMIT spaza {limit}", :supplier) == :limit("spaza", limit)
+  expect parse("LIMIT spaza {each("none", "NONE")}", :supplier) == :limit("spaza", none)
+  for bad in ["-1", "10000000.01", "1.005", "no", "R5"] {
+    expect parse("LIMIT spaza {bad}", :supplier) fails :bad_limit
+  }
+}

@@ -30,5 +30,7 @@ pub table Refusal | advice: Str {
   bad_deposit     | "A reference is up to 32 letters, digits or hyphens, and a deposit is 0.01 to 10000000 rands."
   reference       | "That reference is for another deposit, or has been voided."
   no_deposit      | "No deposit has that reference."
+  bad_limit       | "Give rands and cents up to 10000000, or none."
+  credit          | "That sale would leave you owing more than your limit. Try again after a deposit."
   clock           | "The server's date may be wrong. The supplier must check the clock and send TODAY."
 }

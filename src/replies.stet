@@ -40,7 +40,10 @@ pub fn meter(number: MeterNumber, account: Meter) -> Text {
 pub fn account(vendor: Str, totals: Account) -> Text {
   owed = totals.owed()
   position = if owed < 0 { "ahead R{-owed}" } else { "owes R{owed}" }
-  "ACCOUNT {vendor} taken R{totals.taken}, deposited R{totals.deposited}, {position}\n"
+  limit: Text = if totals.limit is some(rands) { "R{rands}" } else { "none" }
+
+  "ACCOUNT {vendor} taken R{totals.taken}, deposited R{totals.deposited}, {position}, "
+    + "limit {limit}\n"
 }
 
 pub fn status(unfinished: Sale?) -> Text {

@@ -5,7 +5,7 @@ import time
 import server/saved_state
 import server/store
 import ./account { Account, Deposit, Reference }
-import ./amounts { Allowance, DailyCharge, Debt, DepositAmount, Payment, Percent }
+import ./amounts { Allowance, CreditLimit, DailyCharge, Debt, DepositAmount, Payment, Percent }
 import ./meter { Bill, local_date, Meter, MeterNumber }
 import ./refusal { Refusal }
 import ./sale { Quote, Receipt, Sale, SaleNumber, Till, Voucher }
@@ -84,6 +84,13 @@ pub State is saved_state.Stored {
 
     kept_takings = tx.keeps_rule("each sale is counted once for its vendor", sales_are_counted)
     proved require kept_takings
+
+    limits_are_kept = after.accounts.all_changes(before.accounts, (vendor, _, now) => {
+      now is none or (now is some(account) and keeps_limit(before.vendor_account(vendor), account))
+    })
+
+    kept_limits = tx.keeps_rule("no takings leave a vendor over its limit", limits_are_kept)
+    proved require kept_limits
 
     deposits_are_fixed = after.deposits.all_changes(before.deposits, (_, was, now) => {
       was is none or (was is some(deposit) and now == Deposit { ..deposit, is_void: true })
@@ -273,14 +280,15 @@ pub fn State.quote(
   claim if (old self).unfinished_sale(vendor) is not none { fails }
   claim if succeeds { @unfinished_sale(vendor) == :quoted(result) }
 
-  // **Any other request is quoted** from the meter's saved account, if the clock is trusted and the
-  // payment buys or pays something.
+  // **Any other request is quoted** from the meter's saved account, if the clock is trusted, the
+  // payment buys or pays something, and the vendor has the credit.
   spec sale = (old self).sale_at(number, paid, now)
   claim succeeds
     == ((old self).unfinished_sale(vendor) is none
       and (old self).trusts_clock(now)
       and sale is some((_, bill))
-      and (bill.change < paid or bill.free > 0))
+      and (bill.change < paid or bill.free > 0)
+      and not (old self).breaks_limit(vendor, bill))
   claim if succeeds {
     sale is some((_, bill)) and result.bill == bill and result.meter == number
   }
@@ -288,6 +296,13 @@ pub fn State.quote(
   claim if succeeds {
     result.number == (old self).sales_begun(vendor) + 1 and @sales_begun(vendor) == result.number
   }
+
+  // **Credit** is the reason only if nothing else is wrong.
+  claim (fails Refusal.credit)
+    == ((old self).unfinished_sale(vendor) is none
+      and (old self).trusts_clock(now)
+      and sale is some((_, bill))
+      and (old self).breaks_limit(vendor, bill))
 
   // **Nothing else changes.**
   claim identical(@meters, old @meters)
@@ -299,6 +314,7 @@ pub fn State.quote(
   var meter = @meter(number)
   bill = meter.pay(@prices(), @today(now), paid)
   if bill.is_empty() { fail Refusal.too_little }
+  @check_credit(vendor, bill)
 
   quote = Quote { number: till.sales_begun + 1, meter: number, bill }
   @tills.put(vendor, Till { sales_begun: quote.number, unfinished: :quoted(quote) })
@@ -329,8 +345,8 @@ pub fn State.confirm(
       and result.voucher == if result.quote.bill.energy() > 0 { some(voucher) } else { none }
   }
 
-  // **A quote is accepted** if it's still exactly right, and is refused as stale if it isn't. A
-  // clock that isn't trusted can't tell which.
+  // **A quote is accepted** if it's still exactly right and the vendor has the credit, and is
+  // refused as stale if it isn't right. A clock that isn't trusted can't tell which.
   claim if earlier is none
       and (old self).unfinished_sale(vendor) is some(:quoted(quote))
       and quote.number == number
@@ -338,10 +354,12 @@ pub fn State.confirm(
       and (old self).sale_at(quote.meter, quote.bill.paid, now) is some((_, bill)) {
     if not (old self).trusts_clock(now) {
       fails Refusal.clock
-    } else if bill.is_as_quoted(quote.bill) {
-      succeeds
-    } else {
+    } else if not bill.is_as_quoted(quote.bill) {
       fails Refusal.stale
+    } else if (old self).breaks_limit(vendor, bill) {
+      fails Refusal.credit
+    } else {
+      succeeds
     }
   }
 
@@ -380,6 +398,7 @@ pub fn State.confirm(
   var meter = @meters.get(quote.meter) else panic("a meter is never removed")
   due = meter.pay(@prices(), @today(now), quote.bill.paid)
   if not due.is_as_quoted(quote.bill) { fail Refusal.stale }
+  @check_credit(vendor, quote.bill)
 
   receipt = Receipt {
     quote,

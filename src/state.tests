@@ -177,6 +177,16 @@ test "the store refuses a sale that isn't counted just once, for its own vendor"
   expect broken_rule(after_one_sale(), state => state.accounts.remove("spaza")) == rule
 }
 
+test "the store refuses a sale that leaves its vendor over its limit" {
+  var before = with_home()
+  _ = before.quote("spaza", home, 10, Moment.epoch())
+  (cents, broken) = each((1_000, "none"), (999, "no takings leave a vendor over its limit"))
+  expect broken == broken_rule(before, state => {
+    _ = state.confirm("spaza", 1, Moment.epoch(), voucher)
+    state.set_limit("spaza", Rand.units(cents), [])
+  })
+}
+
 test "the store refuses to rewrite a deposit, or to count it wrongly" {
   var before = State {}
   before.deposit("spaza", "A", 5, ["spaza"])
