@@ -1,12 +1,15 @@
 // One vendor's account with the supplier.
 import ./amounts { CreditLimit, DepositAmount, Money, Payment, Rand }
 import ./sale { Receipt }
+import ./shift { Shift }
 
 // These are running totals, so that no command has to read the vendor's receipts.
 pub data Account {
   taken: Money = 0,
   deposited: Money = 0,  // the deposits that haven't been voided
   limit: CreditLimit? = none,
+  cashups: Size = 0,
+  shift: Shift = Shift {},  // the sales since the last cash-up
 }
 
 // It's negative for a vendor who has paid ahead.
@@ -25,8 +28,9 @@ pub fn Account.has_credit_for(self, takings: Payment) -> Bool {
 pub fn Account.with_sale(self, receipt: Receipt) -> Account {
   spec bill = receipt.quote.bill
   claim result.taken.units == @taken.units + bill.paid.units - bill.change.units
+  claim result == Account { ..self, taken: result.taken, shift: @shift.with_sale(receipt) }
 
-  Account { ..self, taken: @taken + receipt.quote.bill.takings() }
+  Account { ..self, taken: @taken + receipt.quote.bill.takings(), shift: @shift.with_sale(receipt) }
 }
 
 // ## Deposits

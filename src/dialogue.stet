@@ -2,6 +2,7 @@
 // safely on disk.
 import server/config { Tokens }
 import server/rules
+import server/store
 import ./meter { MeterNumber }
 import ./places { Place, Places }
 import ./protocol { Request, Role }
@@ -49,6 +50,8 @@ pub fn Session.answer(edit self, line: [u8], vendors: Tokens) -> Text {
   claim before State.deposit(_, _, _, _, _) { old @role is :supplier }
   claim before State.void(_, _) { old @role is :supplier }
   claim before State.set_limit(_, _, _, _) { old @role is :supplier }
+  claim before State.closed_cashup(_, _, _, _) { old @role is :supplier }
+  claim before State.cash_up(_, _, _) { old @role is :vendor }
   claim before State.quote(_, _, _, _, _) { old @role is :vendor }
   claim before State.confirm(_, _, _, _, _) { old @role is :vendor }
 
@@ -84,6 +87,10 @@ fn Session.respond(edit self, request: Request, vendors: Tokens) -> Text {
   }
 
   claim before State.finish(_, vendor, number) { vendor == old @name and request == :done(number) }
+  claim before State.cash_up(_, vendor, number) {
+    vendor == old @name and request == :cash_up(number)
+  }
+
   claim before State.carry_out(_, command, _) { request == :supplier(command) }
   claim before State.void(_, reference) { request == :void(reference) }
   claim before State.set_limit(_, vendor, limit, _) { request == :limit(vendor, limit) }
@@ -107,7 +114,8 @@ fn Session.respond(edit self, request: Request, vendors: Tokens) -> Text {
       :deposit(_, _, _) => State.deposit returned _
       :void(_) => State.void returned _
       :limit(_, _) => State.set_limit returned _
-      :meter(_) | :status | :balance | :prices | :help | :quit => true
+      :cash_up(_) => State.cash_up returned _
+      :meter(_) | :read_cashup(_, _) | :status | :balance | :prices | :help | :quit => true
     }
   }
 
@@ -156,6 +164,14 @@ fn Session.respond(edit self, request: Request, vendors: Tokens) -> Text {
     :limit(vendor, limit) => {
       change((state, _) => state.set_limit(vendor, limit, vendors.names()))
       "OK Saved."
+    }
+    :cash_up(number) =>
+      replies.cashup(@name, number, change((state, _) => state.cash_up(@name, number)))
+    :read_cashup(vendor, number) => {
+      current = vendors.names()
+      shift =
+        store.read_state(database.state(), state => state.closed_cashup(vendor, number, current))
+      replies.cashup(vendor, number, shift)
     }
     :prices => replies.prices(database.state().prices())
     :help => replies.help(protocol.usages(@role))

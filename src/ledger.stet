@@ -103,6 +103,58 @@ fn State.check_credit(self, vendor: Str, bill: Bill) {
   if not @vendor_account(vendor).has_credit_for(bill.takings()) { fail Refusal.credit }
 }
 
+// ## Cash-ups
+
+pub fn State.closed_cashup(self, vendor: Str, number: CashupNumber, current: [Text]) -> Shift {
+  claim if not @is_vendor(vendor, current) {
+    fails Refusal.no_vendor
+  } else if @cashups.row((Text(vendor), number)) is some(shift) {
+    succeeds and result == shift
+  } else {
+    fails Refusal.no_cashup
+  }
+
+  @check_vendor(vendor, current)
+  @cashups.get((vendor, number)) else fail Refusal.no_cashup
+}
+
+// The vendor's own CASHUP.
+pub fn State.cash_up(edit self, vendor: Str, number: CashupNumber) -> Shift {
+  // **An earlier number** repeats that cash-up, and only the next one closes the shift.
+  spec earlier = (old @cashups).row((Text(vendor), number))
+  spec was = (old @accounts).row(Text(vendor)) else Account {}
+  claim if earlier is some(shift) {
+    succeeds and result == shift
+  } else if number != was.cashups + 1 {
+    fails Refusal.no_cashup
+  } else if (old self).unfinished_sale(vendor) is not none {
+    fails Refusal.unfinished
+  } else {
+    succeeds and result == was.shift
+  }
+
+  // **Closing** saves the shift and begins an empty one. It doesn't change what's owed.
+  claim if succeeds and earlier is none {
+    @cashups.row((Text(vendor), number)) == result
+      and @accounts.row(Text(vendor)) == Account { ..was, cashups: number, shift: Shift {} }
+      and @cashups.differs_only_at(old @cashups, (Text(vendor), number))
+      and @accounts.differs_only_at(old @accounts, Text(vendor))
+      and identical(self, State { ..old self, accounts: @accounts, cashups: @cashups })
+  } else {
+    identical(self, old self)
+  }
+
+  if @cashups.get((vendor, number)) is some(closed) { return closed }
+
+  account = @vendor_account(vendor)
+  if number != account.cashups + 1 { fail Refusal.no_cashup }
+  if @unfinished_sale(vendor) is not none { fail Refusal.unfinished }
+
+  @cashups.insert((vendor, number), account.shift)
+  @accounts.put(vendor, Account { ..account, cashups: number, shift: Shift {} })
+  account.shift
+}
+
 // ## The store's rules
 
 // The receipt that a change issued to this vendor, if it issued one.
@@ -122,6 +174,19 @@ fn counts_takings(before: State, after: State, vendor: Str) -> Bool {
 fn keeps_limit(was: Account, now: Account) -> Bool {
   limit = now.limit else return true
   now.taken == was.taken or now.taken - now.deposited <= limit
+}
+
+// A new sale joins the open shift, which otherwise changes only by becoming the next cash-up.
+fn keeps_shift(before: State, after: State, vendor: Str) -> Bool {
+  was = before.vendor_account(vendor)
+  now = after.vendor_account(vendor)
+  if new_receipt(before, after, vendor) is some(receipt) {
+    now.cashups == was.cashups and now.shift == was.shift.with_sale(receipt)
+  } else if now.cashups == was.cashups + 1 {
+    after.cashups.get((vendor, now.cashups)) == was.shift and now.shift == Shift {}
+  } else {
+    now.cashups == was.cashups and now.shift == was.shift
+  }
 }
 
 // ## Terms for the claims

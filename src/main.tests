@@ -1011,6 +1011,87 @@ test "when the supplier takes credit away during a confirmation, neither change 
   })
 }
 
+// ## Cash-ups
+
+test "a cash-up totals the sales since the last, and is repeated even during a sale" {
+  with_shop(() => {
+    for request in ["ALLOWANCE {home} 50", "DAILY {home} 3.50", "ARREARS {home} 300 25"] {
+      expect is_saved(request)
+    }
+
+    set_local_time("2027-01-12T09:05")
+    _ = sell("spaza", "200.10")
+    _ = sell("garage", "20")
+    _ = quote("spaza", "20")
+    expect outcome("spaza", "CASHUP 1") == "unfinished"
+    expect outcome("spaza", "CASHUP 2") == "no_cashup" and outcome("spaza", "CANCEL 2") == "OK"
+
+    // The clock has been set back.
+    set_local_time("2027-01-11T23:59")
+    _ = sell("spaza", "10.10")
+    expect outcome("office", "CASHUP spaza 1") == "no_cashup"
+    first = send("spaza", "CASHUP 1")
+    expect first == """
+      CASHUP 1 for spaza
+      SALES 2
+      FIRST sale 1 on 2027-01-12 09:05
+      LAST sale 3 on 2027-01-11 23:59
+      PAID R210.20
+      ARREARS R52.56
+      CHARGES R10.50
+      ENERGY R147.00 for 68.8 kWh
+      CHANGE R0.14
+      FREE 50.0 kWh, allowances 1
+      TAKEN R210.06
+      OK
+      """
+    expect balance("spaza", "owes") == "R210.06" and balance("spaza", "cash-ups") == "1"
+
+    _ = quote("spaza", "20")
+    expect send("spaza", "CASHUP 1") == first and send("office", "CASHUP spaza 1") == first
+    expect field(send("garage", "CASHUP 1"), "TAKEN") == "R20.00"
+    expect outcome("office", "CASHUP Spaza 1") == "no_vendor"
+  })
+}
+
+test "whatever fails during a cash-up, it's closed once, with the totals that were shown" {
+  with_shop(() => {
+    _ = sell("spaza", "100")
+    first = simulate(() => send("spaza", "CASHUP 1"))
+
+    power_loss()
+    start([])
+    _ = connect("spaza again")
+    is_closed = balance("spaza again", "cash-ups") == "1"
+    _ = sell("spaza again", "20")
+    again = send("spaza again", "CASHUP 1")
+    if first.ends_with("OK") { expect again == first }
+    expect (field(again, "TAKEN"), field(send("spaza again", "CASHUP 2"), "TAKEN"))
+      == if is_closed { ("R100.00", "R20.00") } else { ("R120.00", "R0.00") }
+  })
+}
+
+test "when a vendor cashes up twice and sells at once, each sale is in one cash-up" {
+  with_shop(() => {
+    _ = sell("spaza", "100")
+    connect_many("spaza", 2)
+    (_, replies) = simulate(
+      only: [],
+      () => tasks.all(
+        () => sell("spaza", "20"),
+        () => tasks.map(["spaza 1", "spaza 2"], it => send(it, "CASHUP 1")),
+      ),
+    )
+
+    first = send("spaza", "CASHUP 1")
+    for reply in replies { expect reply == first or reply.starts_with("ERR unfinished") }
+    expect (field(first, "TAKEN"), field(send("spaza", "CASHUP 2"), "TAKEN")) is (
+      "R100.00",
+      "R20.00",
+    ) | ("R120.00", "R0.00")
+  })
+}
+
 // ## From set-up to the next month
 
 fn is_saved(request: Str) -> Bool { send("office", request) == "OK Saved." }

@@ -8,6 +8,7 @@ import ./amounts {
 import ./meter { MeterNumber }
 import ./refusal { Refusal }
 import ./sale { SaleNumber }
+import ./shift { CashupNumber }
 import ./state { SupplierCommand }
 import ./tariff { Step, Tariff }
 
@@ -25,6 +26,8 @@ pub type Request =
   | deposit(vendor: Text, Reference, DepositAmount)
   | void(Reference)
   | limit(vendor: Text, CreditLimit?)
+  | cash_up(CashupNumber)
+  | read_cashup(vendor: Text, CashupNumber)
   | prices
   | help
   | quit
@@ -48,14 +51,19 @@ table Verb  | role: Role? | usage: Str {
   deposit   | :supplier   | "DEPOSIT vendor reference rands"
   void      | :supplier   | "VOID reference"
   limit     | :supplier   | "LIMIT vendor rands|none"
+  cashup    | none        | "CASHUP number"
   help      | none        | "HELP"
   quit      | none        | "QUIT"
 }
 
 fn Verb.is_for(self, role: Role) -> Bool { @role is none or @role == role }
 
+fn Verb.usage_for(self, role: Role) -> Text {
+  if self is :cashup and role is :supplier { "CASHUP vendor number" } else { @usage }
+}
+
 pub fn usages(role: Role) -> List<Text> {
-  Verb.all.filter(verb => verb.is_for(role)).map(verb => Text(verb.usage))
+  Verb.all.filter(verb => verb.is_for(role)).map(verb => verb.usage_for(role))
 }
 
 // A connection's first line is a role and a token.
@@ -74,6 +82,10 @@ pub fn parse(line: [u8], role: Role) -> Request {
   claim if succeeds and result is :amount(_) | :confirm(_) | :cancel(_) | :done(_) | :status {
     role is :vendor
   }
+
+  // **Only the supplier** names another's cash-up, and only a vendor closes one.
+  claim if succeeds and result is :read_cashup(_, _) { role is :supplier }
+  claim if succeeds and result is :cash_up(_) { role is :vendor }
 
   text = line.utf8_lossy()
   words = text.words().list()
@@ -102,6 +114,8 @@ pub fn parse(line: [u8], role: Role) -> Request {
       :deposit(vendor, parse_reference(reference), parse_deposit(rands))
     (:void, [reference]) => :void(parse_reference(reference))
     (:limit, [vendor, rands]) => :limit(vendor, parse_limit(rands))
+    (:cashup, [number]) if role is :vendor => :cash_up(parse_cashup(number))
+    (:cashup, [vendor, number]) if role is :supplier => :read_cashup(vendor, parse_cashup(number))
     (:help, []) => :help
     (:quit, []) => :quit
     else => fail Refusal.arguments
@@ -153,6 +167,11 @@ fn parse_limit(word: Str) -> CreditLimit? {
   if word.equals_no_case_ascii("none") { return none }
   rands = parse_decimal<Rand>(word) else fail Refusal.bad_limit
   some(CreditLimit.of(rands) else fail Refusal.bad_limit)
+}
+
+fn parse_cashup(word: Str) -> CashupNumber {
+  number = word.parse_digits(10) else fail Refusal.no_cashup
+  CashupNumber.of(number) else fail Refusal.no_cashup
 }
 
 // Reads words such as `50@2.10 350@2.65 3.80`.

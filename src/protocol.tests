@@ -103,3 +103,25 @@ test "a limit is an amount in range, or none" (limit: CreditLimit) {
     expect parse("LIMIT spaza {bad}", :supplier) fails :bad_limit
   }
 }
+
+test "a vendor's CASHUP takes a number, and the supplier's a name too" (number: CashupNumber) {
+  expect parse("CASHUP {number}", :vendor) == :cash_up(number)
+  expect parse("CASHUP spaza {number}", :supplier) == :read_cashup("spaza", number)
+  expect parse("CASHUP spaza {number}", :vendor) fails :arguments
+  expect parse("CASHUP {number}", :supplier) fails :arguments
+  for bad in ["0", "-1", "1.0", "x", "99999999999999999999"] {
+    expect parse("CASHUP {bad}", :vendor) fails :no_cashup
+    expect parse("CASHUP spaza {bad}", :supplier) fails :no_cashup
+  }
+}
+
+test "each role's help has its own commands for accounts" {
+  expect usages(:vendor).last_items(4) == ["BALANCE", "CASHUP number", "HELP", "QUIT"]
+  expect usages(:supplier).last_items(7)[..5] == [
+    "BALANCE",
+    "DEPOSIT vendor reference rands",
+    "VOID reference",
+    "LIMIT vendor rands|none",
+    "CASHUP vendor number",
+  ]
+}

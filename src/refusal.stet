@@ -32,5 +32,6 @@ pub table Refusal | advice: Str {
   no_deposit      | "No deposit has that reference."
   bad_limit       | "Give rands and cents up to 10000000, or none."
   credit          | "That sale would leave you owing more than your limit. Try again after a deposit."
+  no_cashup       | "There's no cash-up with that number. BALANCE says how many are closed."
   clock           | "The server's date may be wrong. The supplier must check the clock and send TODAY."
 }

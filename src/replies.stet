@@ -4,6 +4,7 @@ import ./account { Account }
 import ./amounts { Kwh, Payment }
 import ./meter { Bill, local_date, local_time, Meter, MeterNumber }
 import ./sale { Quote, Receipt, Sale, Voucher }
+import ./shift { CashupNumber, Shift }
 import ./tariff { Tariff }
 
 pub fn help(usages: [Text]) -> Text { usages.map(usage => "USAGE {usage}\n").join("") + "OK" }
@@ -43,7 +44,29 @@ pub fn account(vendor: Str, totals: Account) -> Text {
   limit: Text = if totals.limit is some(rands) { "R{rands}" } else { "none" }
 
   "ACCOUNT {vendor} taken R{totals.taken}, deposited R{totals.deposited}, {position}, "
-    + "limit {limit}\n"
+    + "limit {limit}, cash-ups {totals.cashups}\n"
+}
+
+pub fn cashup(vendor: Str, number: CashupNumber, shift: Shift) -> Text {
+  var text = "CASHUP {number} for {vendor}\nSALES {shift.sales}\n"
+  if shift.first is some(sale) {
+    text.add("FIRST sale {sale.number} on {minute(sale.issued)}\n")
+  }
+
+  if shift.last is some(sale) {
+    text.add("LAST sale {sale.number} on {minute(sale.issued)}\n")
+  }
+
+  text + """
+    PAID R{shift.paid}
+    ARREARS R{shift.arrears}
+    CHARGES R{shift.charges}
+    ENERGY R{shift.energy_cost} for {shift.energy} kWh
+    CHANGE R{shift.change}
+    FREE {shift.free} kWh, allowances {shift.allowances}
+    TAKEN R{shift.taken()}
+    OK
+    """
 }
 
 pub fn status(unfinished: Sale?) -> Text {
@@ -63,15 +86,18 @@ pub fn quote(offer: Quote) -> Text {
 
 pub fn receipt(sold: Receipt) -> Text {
   Quote { number, meter: meter_number, bill } = sold.quote
-  clock = local_time(sold.issued)
-  issued = "{local_date(sold.issued)} {clock.hour.zero_pad(2)}:{clock.minute.zero_pad(2)}"
   voucher = if sold.voucher is some(digits) { in_groups(digits) } else { "none" }
 
-  "RECEIPT {number} for meter {meter_number} on {issued}\n"
+  "RECEIPT {number} for meter {meter_number} on {minute(sold.issued)}\n"
     + items(bill)
     + explanation(bill)
     + "VOUCHER {voucher}\n"
     + "OK Hand over the receipt, and then send DONE {number}"
+}
+
+fn minute(moment: Moment) -> Text {
+  clock = local_time(moment)
+  "{local_date(moment)} {clock.hour.zero_pad(2)}:{clock.minute.zero_pad(2)}"
 }
 
 fn in_groups(voucher: Voucher) -> Text {

@@ -9,6 +9,7 @@ import ./amounts { Allowance, CreditLimit, DailyCharge, Debt, DepositAmount, Pay
 import ./meter { Bill, local_date, Meter, MeterNumber }
 import ./refusal { Refusal }
 import ./sale { Quote, Receipt, Sale, SaleNumber, Till, Voucher }
+import ./shift { CashupNumber, Shift }
 import ./tariff { Tariff }
 
 pub type State {
@@ -20,6 +21,7 @@ pub type State {
   // By vendor. A row keeps a former vendor listed, so none is added until there's something in it.
   accounts: store.Table<Text, Account> = store.Table(),
   deposits: store.Table<Reference, Deposit, store.OnDisk> = store.Table(),
+  cashups: store.Table<(Text, CashupNumber), Shift, store.OnDisk> = store.Table(),
 }
 
 pub State is store.Tables
@@ -111,6 +113,25 @@ pub State is saved_state.Stored {
     kept_deposited = tx.keeps_rule("each deposit that stands is counted once", deposits_add_up)
     proved require kept_deposited
 
+    cashups_are_fixed = after.cashups.all_old_rows(before.cashups, _ => false)
+    kept_cashups = tx.keeps_rule("a cash-up is never changed or removed", cashups_are_fixed)
+    proved require kept_cashups
+
+    shifts_are_whole = after.accounts.all_changes(
+      before.accounts,
+      (vendor, _, _) => keeps_shift(before, after, vendor),
+    )
+      and after.receipts.all_changes(
+        before.receipts,
+        (key, _, _) => keeps_shift(before, after, key.0),
+      )
+      and after.cashups.all_changes(before.cashups, (key, _, _) => {
+        before.vendor_account(key.0).cashups < key.1 <= after.vendor_account(key.0).cashups
+      })
+
+    kept_shifts = tx.keeps_rule("each sale is in just one shift", shifts_are_whole)
+    proved require kept_shifts
+
     if not tx.skips_proof {
       proved require if before.is_consistent() { after.is_consistent() }
     }
@@ -189,6 +210,7 @@ pub fn State.carry_out(edit self, command: SupplierCommand, now: Moment) {
   // **A supplier's command** sets what it names, and changes no other account, and no sale.
   claim identical(@tills, old @tills) and identical(@receipts, old @receipts)
   claim identical(@accounts, old @accounts) and identical(@deposits, old @deposits)
+  claim identical(@cashups, old @cashups)
   claim @tariff == if command is :tariff(tariff) { some(tariff) } else { old @tariff }
   claim @trusted_date
     == if succeeds and command is :today(date) { some(date) } else { old @trusted_date }
@@ -387,6 +409,7 @@ pub fn State.confirm(
   }
 
   claim @tariff == old @tariff and @sales_begun(vendor) == (old self).sales_begun(vendor)
+  claim identical(@deposits, old @deposits) and identical(@cashups, old @cashups)
   claim if fails { identical(self, old self) }
 
   if @receipts.get((vendor, number)) is some(receipt) { return receipt }

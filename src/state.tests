@@ -212,6 +212,33 @@ test "the store refuses to rewrite a deposit, or to count it wrongly" {
   expect broken_rule(before, state => state.deposits.remove("B")) == fixed
 }
 
+test "the store refuses to change a cash-up, or to leave a sale in two shifts or none" {
+  rule = "each sale is in just one shift"
+  var open = after_one_sale()
+  open.finish("spaza", 1)
+  account = open.vendor_account("spaza")
+  emptied = Account { ..account, cashups: 1, shift: Shift {} }
+
+  cases: List<(Shift?, Account, Text)> = [
+    (some(account.shift), emptied, "none"),
+    (some(account.shift), Account { ..account, cashups: 1 }, rule),
+    (some(account.shift), account, rule),
+    (some(Shift {}), emptied, rule),
+    (none, emptied, rule),
+    (none, Account { ..account, shift: Shift {} }, rule),
+  ]
+  for (saved, later, broken) in cases {
+    expect broken == broken_rule(open, state => {
+      if saved is some(shift) { state.cashups.put(("spaza", 1), shift) }
+      state.accounts.put("spaza", later)
+    })
+  }
+
+  _ = open.cash_up("spaza", 1)
+  expect broken_rule(open, state => state.cashups.put(("spaza", 1), Shift {}))
+    == "a cash-up is never changed or removed"
+}
+
 // ## A model of the dialogue
 
 type Shop = spaza | garage
