@@ -1114,73 +1114,76 @@ fn set_up_new_server() {
   }
 }
 
+// Ends at noon on 2027-02-01, and returns the quote that spaza then has open.
+fn trade_into_february() -> Text {
+  set_up_new_server()
+  first = sell("spaza", "200")
+  expect field(first, "FREE") != "" and field(first, "UNITS") == "135.8 kWh" and notes(first) == []
+  second = quote("spaza", "200")
+  expect field(second, "UNITS") == "75.4 kWh"
+  expect notes(second) == [
+    "NOTE Prices rise in steps, and this meter had already bought 85.8 kWh in 2027-01.",
+    "NOTE R200.00 buys 75.4 kWh now, and 85.8 kWh when the steps start again on the 1st.",
+    allowance_note,
+  ]
+
+  // The server restarts a year ahead, and then its clock falls back to 2000.
+  send_sigterm()
+  for name in ["office", "spaza"] { close(name) }
+  set_local_time("2028-01-09T12:00")
+  start([])
+  _ = connect("office")
+  expect connect("spaza") == "HELLO spaza\nUNFINISHED 2 has not been confirmed\n{second}"
+  expect outcome("spaza", "CONFIRM 2") == "clock"
+  expect send("spaza", "CONFIRM 1") == first
+  expect outcome("spaza", "CANCEL 2") == "OK"
+  expect outcome("spaza", "METER {home}") == "clock"
+  set_local_time("2000-01-01T12:00")
+  for request in ["REGISTER 04123456780", "DAILY {home} 9"] {
+    expect outcome("office", request) == "clock"
+  }
+
+  // The clock is put right, and needs no TODAY.
+  set_local_time("2027-01-10T12:00")
+  third = sell("spaza", "200")
+  expect field(third, "RECEIPT").starts_with("3 for")
+  expect field(third, "CHARGES") == "R3.50  daily charges, leaving R0.00 owed"
+  expect field(third, "ENERGY") == "R196.37  74.1 kWh at R2.6500"
+  expect field(third, "CHANGE") == "R0.13  to hand back"
+  expect third.contains("{allowance_note}\nVOUCHER ")
+
+  // That sale moved the trusted date.
+  set_local_time("2027-01-17T23:59")
+  expect field(send("spaza", "METER {home}"), "CHARGES") == "R24.50 owed, at R3.50 a day"
+  for (time_then, expected) in [
+    ("2027-01-18T00:00", "clock"),
+    ("2027-01-03T00:00", "OK"),
+    ("2027-01-02T23:59", "clock"),
+    ("2027-02-01T12:00", "clock"),
+  ] {
+    set_local_time(time_then)
+    expect outcome("spaza", "METER {home}") == expected
+  }
+
+  expect is_saved("TODAY 2027-02-01")
+  fourth = quote("spaza", "200")
+  expect fourth == """
+    QUOTE 4 for meter 04123456789
+    PAID       R200.00
+    CHARGES     R77.00  daily charges, leaving R0.00 owed
+    ENERGY     R105.00  50.0 kWh at R2.1000
+    ENERGY      R17.76  6.7 kWh at R2.6500
+    CHANGE       R0.24  to hand back
+    FREE         R0.00  50.0 kWh allowance for 2027-02
+    UNITS 106.7 kWh
+    OK CONFIRM 4 or CANCEL 4
+    """
+  fourth
+}
+
 test "a meter comes through wrong clocks, a quiet spell and a crowded till unharmed" {
   with_server(() => {
-    set_up_new_server()
-    first = sell("spaza", "200")
-    expect field(first, "FREE") != ""
-      and field(first, "UNITS") == "135.8 kWh"
-      and notes(first) == []
-    second = quote("spaza", "200")
-    expect field(second, "UNITS") == "75.4 kWh"
-    expect notes(second) == [
-      "NOTE Prices rise in steps, and this meter had already bought 85.8 kWh in 2027-01.",
-      "NOTE R200.00 buys 75.4 kWh now, and 85.8 kWh when the steps start again on the 1st.",
-      allowance_note,
-    ]
-
-    // The server restarts a year ahead, and then its clock falls back to 2000.
-    send_sigterm()
-    for name in ["office", "spaza"] { close(name) }
-    set_local_time("2028-01-09T12:00")
-    start([])
-    _ = connect("office")
-    expect connect("spaza") == "HELLO spaza\nUNFINISHED 2 has not been confirmed\n{second}"
-    expect outcome("spaza", "CONFIRM 2") == "clock"
-    expect send("spaza", "CONFIRM 1") == first
-    expect outcome("spaza", "CANCEL 2") == "OK"
-    expect outcome("spaza", "METER {home}") == "clock"
-    set_local_time("2000-01-01T12:00")
-    for request in ["REGISTER 04123456780", "DAILY {home} 9"] {
-      expect outcome("office", request) == "clock"
-    }
-
-    // The clock is put right, and needs no TODAY.
-    set_local_time("2027-01-10T12:00")
-    third = sell("spaza", "200")
-    expect field(third, "RECEIPT").starts_with("3 for")
-    expect field(third, "CHARGES") == "R3.50  daily charges, leaving R0.00 owed"
-    expect field(third, "ENERGY") == "R196.37  74.1 kWh at R2.6500"
-    expect field(third, "CHANGE") == "R0.13  to hand back"
-    expect third.contains("{allowance_note}\nVOUCHER ")
-
-    // That sale moved the trusted date.
-    set_local_time("2027-01-17T23:59")
-    expect field(send("spaza", "METER {home}"), "CHARGES") == "R24.50 owed, at R3.50 a day"
-    for (time_then, expected) in [
-      ("2027-01-18T00:00", "clock"),
-      ("2027-01-03T00:00", "OK"),
-      ("2027-01-02T23:59", "clock"),
-      ("2027-02-01T12:00", "clock"),
-    ] {
-      set_local_time(time_then)
-      expect outcome("spaza", "METER {home}") == expected
-    }
-
-    expect is_saved("TODAY 2027-02-01")
-    fourth = quote("spaza", "200")
-    expect fourth == """
-      QUOTE 4 for meter 04123456789
-      PAID       R200.00
-      CHARGES     R77.00  daily charges, leaving R0.00 owed
-      ENERGY     R105.00  50.0 kWh at R2.1000
-      ENERGY      R17.76  6.7 kWh at R2.6500
-      CHANGE       R0.24  to hand back
-      FREE         R0.00  50.0 kWh allowance for 2027-02
-      UNITS 106.7 kWh
-      OK CONFIRM 4 or CANCEL 4
-      """
-
+    fourth = trade_into_february()
     connect_many("spaza", 19)
     _ = write_bytes("spaza 20", "", 1s)
     refusal = write_bytes("spaza 20", "VENDOR {token("spaza")}\n", 1s)
@@ -1191,19 +1194,146 @@ test "a meter comes through wrong clocks, a quiet spell and a crowded till unhar
   })
 }
 
+const first_cashup = """
+  CASHUP 1 for spaza
+  SALES 3
+  FIRST sale 1 on 2027-01-09 12:00
+  LAST sale 4 on 2027-02-01 12:00
+  PAID R600.00
+  ARREARS R0.00
+  CHARGES R80.50
+  ENERGY R519.00 for 216.6 kWh
+  CHANGE R0.50
+  FREE 100.0 kWh, allowances 2
+  TAKEN R599.50
+  OK
+  """
+
+fn reach_limit_and_cash_up() {
+  garage = "ACCOUNT garage taken R0.00, deposited R0.00, owes R0.00, limit none, cash-ups 0"
+  spaza = "ACCOUNT spaza taken R399.74, deposited R0.00, owes R399.74, limit none, cash-ups 0"
+  expect send("office", "BALANCE") == "{garage}\n{spaza}\nOK"
+  expect send("spaza", "BALANCE") == "{spaza}\nOK"
+  expect outcome("spaza", "CASHUP 1") == "unfinished"
+  for request in ["LIMIT spaza none", "DEPOSIT spaza X 5", "VOID X"] {
+    expect outcome("spaza", request) == "forbidden"
+  }
+
+  expect is_saved("LIMIT spaza 599.49") and outcome("spaza", "CONFIRM 4") == "credit"
+  expect field(send("office", "METER {home}"), "ALLOWANCE").ends_with("not yet issued")
+  expect is_saved("LIMIT spaza 599.50")
+  receipt = send("spaza", "CONFIRM 4")
+  expect receipt.starts_with("RECEIPT 4")
+  expect is_saved("LIMIT spaza 0") and send("spaza", "CONFIRM 4") == receipt
+  expect balance("spaza", "owes") == "R599.50"
+  expect outcome("spaza", "CASHUP 1") == "unfinished" and outcome("spaza", "DONE 4") == "OK"
+
+  expect outcome("spaza", "CASHUP 2") == "no_cashup"
+  expect outcome("office", "CASHUP spaza 1") == "no_cashup"
+  expect send("spaza", "CASHUP 1") == first_cashup
+  expect send("office", "CASHUP spaza 1") == first_cashup
+  _ = connect("garage")
+  expect outcome("garage", "CASHUP spaza 1") == "arguments"
+}
+
+fn sell_against_deposits() {
+  other = "04123456780"
+  for request in ["REGISTER {other}", "ALLOWANCE {other} 50", "ARREARS {other} 300 25"] {
+    expect is_saved(request)
+  }
+
+  expect outcome("spaza", "METER {other}") == "OK" and outcome("spaza", "AMOUNT 200") == "credit"
+  fifth = send("spaza", "AMOUNT 0")
+  expect fifth.starts_with("QUOTE 5") and field(fifth, "UNITS") == "50.0 kWh"
+  for request in ["CONFIRM 5", "DONE 5"] { expect outcome("spaza", request) == "OK" }
+  expect quote("spaza", "0.01").starts_with("ERR too_little")
+
+  expect is_saved("DEPOSIT spaza FNB-1001 7000") and is_saved("DEPOSIT spaza fnb-1001 7000.00")
+  expect send("spaza", "BALANCE")
+    .ends_with("deposited R7000.00, ahead R6400.50, limit R0.00, cash-ups 1\nOK")
+  for (request, word) in [
+    ("DEPOSIT spaza FNB-1001 700", "reference"),
+    ("DEPOSIT garage FNB-1001 7000", "reference"),
+    ("DEPOSIT Spaza X 5", "no_vendor"),
+    ("DEPOSIT nobody X 0", "bad_deposit"),
+    ("LIMIT spaza -1", "bad_limit"),
+    ("VOID X", "no_deposit"),
+  ] {
+    expect outcome("office", request) == word
+  }
+
+  expect outcome("spaza", "METER {other}") == "OK"
+  sixth = send("spaza", "AMOUNT 200")
+  expect field(sixth, "ARREARS").starts_with("R50.00 ") and field(sixth, "UNITS") == "66.9 kWh"
+  expect field(sixth, "CHANGE").starts_with("R0.21 ")
+  for _ in 0..2 { expect is_saved("VOID FNB-1001") }
+  expect outcome("office", "DEPOSIT spaza FNB-1001 7000") == "reference"
+  expect outcome("spaza", "CONFIRM 6") == "credit" and send("spaza", "CASHUP 1") == first_cashup
+  expect is_saved("DEPOSIT spaza FNB-1002 799.29")
+  for request in ["CONFIRM 6", "DONE 6"] { expect outcome("spaza", request) == "OK" }
+  expect send("spaza", "BALANCE").contains("taken R799.29, deposited R799.29, owes R0.00")
+}
+
+test "a vendor's account comes through limits, deposits, a crash and the vendor's removal" {
+  with_server(() => {
+    _ = trade_into_february()
+    reach_limit_and_cash_up()
+    sell_against_deposits()
+
+    scenarios.kill()
+    set_local_time("2028-02-01T12:00")
+    start([])
+    _ = connect("spaza again")
+    expect send("spaza again", "CASHUP 2") == """
+      CASHUP 2 for spaza
+      SALES 2
+      FIRST sale 5 on 2027-02-01 12:00
+      LAST sale 6 on 2027-02-01 12:00
+      PAID R200.00
+      ARREARS R50.00
+      CHARGES R0.00
+      ENERGY R149.79 for 66.9 kWh
+      CHANGE R0.21
+      FREE 50.0 kWh, allowances 1
+      TAKEN R199.79
+      OK
+      """
+    expect send("spaza again", "CASHUP 3") == """
+      CASHUP 3 for spaza
+      SALES 0
+      PAID R0.00
+      ARREARS R0.00
+      CHARGES R0.00
+      ENERGY R0.00 for 0.0 kWh
+      CHANGE R0.00
+      FREE 0.0 kWh, allowances 0
+      TAKEN R0.00
+      OK
+      """
+
+    restart_with(["garage"])
+    expect send("office", "BALANCE").lines()[1]
+      == "ACCOUNT spaza taken R799.29, deposited R799.29, owes R0.00, limit R0.00, cash-ups 3"
+    expect send("office", "CASHUP spaza 1") == first_cashup
+    for request in ["DEPOSIT spaza FNB-1003 1", "VOID FNB-1003", "LIMIT spaza 5"] {
+      expect is_saved(request)
+    }
+  })
+}
+
 // ## Data from before there was a trusted date
 
 // That version saved this on 2027-01-09, and the zeros that it reserves have been left out. `home`
 // has an allowance and a daily charge. Spaza made two sales of R200, and garage left a quote open.
 const old_data = embed "../test/old_data/"
 
-fn with_old_data(scenario: fn()) {
-  paths = old_data.map(file => "data/{file.0}")
-  with_server(scenario, files: List.filled_by(paths.size, i => (paths[i][..], old_data[i].1)))
+fn with_data(saved: [(Str, [u8])], scenario: fn()) {
+  paths = saved.map(file => "data/{file.0}")
+  with_server(scenario, files: List.filled_by(paths.size, i => (paths[i][..], saved[i].1)))
 }
 
 test "old data has no trusted date, and its receipts and quotes stay as they were" {
-  with_old_data(() => {
+  with_data(old_data, () => {
     set_local_time("2027-01-09T15:00")
     for name in ["office", "spaza"] { _ = connect(name) }
     expect send("spaza", "CONFIRM 2") == """
@@ -1232,6 +1362,56 @@ test "old data has no trusted date, and its receipts and quotes stay as they wer
     expect field(receipt, "UNITS") == "37.7 kWh"
     expect notes(offer).size == 2 and notes(receipt) == notes(offer)
     expect notes(send("spaza", "AMOUNT 200")).has(allowance_note)
+  })
+}
+
+// ## Data from before there were accounts
+
+// That version saved this on 2027-01-09 too. Spaza finished sale 1 and left quote 2 open, each of
+// R200. Garage confirmed sale 1, and didn't finish it.
+const data_before_accounts = embed "../test/data_before_accounts/"
+
+test "an earlier version's sales count nowhere, and its open quote counts once it's confirmed" {
+  with_data(data_before_accounts, () => {
+    set_local_time("2027-01-09T16:00")
+    for name in ["office", "spaza"] { _ = connect(name) }
+    expect balance("spaza", "taken") == "R0.00"
+    expect field(send("spaza", "CONFIRM 1"), "VOUCHER") == "0021 7313 1856 2308 6154"
+    expect balance("spaza", "taken") == "R0.00"
+
+    expect is_saved("LIMIT spaza 199.80") and outcome("spaza", "CONFIRM 2") == "credit"
+    expect is_saved("LIMIT spaza 199.81")
+    for request in ["CONFIRM 2", "DONE 2"] { expect outcome("spaza", request) == "OK" }
+    expect balance("spaza", "taken") == "R199.81"
+    expect send("spaza", "CASHUP 1") == """
+      CASHUP 1 for spaza
+      SALES 1
+      FIRST sale 2 on 2027-01-09 16:00
+      LAST sale 2 on 2027-01-09 16:00
+      PAID R200.00
+      ARREARS R0.00
+      CHARGES R0.00
+      ENERGY R199.81 for 75.4 kWh
+      CHANGE R0.19
+      FREE 0.0 kWh, allowances 0
+      TAKEN R199.81
+      OK
+      """
+  })
+}
+
+test "a sale that an earlier version confirmed and left unfinished counts nowhere" {
+  with_data(data_before_accounts, () => {
+    set_local_time("2027-01-09T16:00")
+    for name in ["office", "garage"] { _ = connect(name) }
+    expect is_saved("DEPOSIT garage A 5") and outcome("garage", "CASHUP 1") == "unfinished"
+    for request in ["CONFIRM 1", "DONE 1"] { expect outcome("garage", request) == "OK" }
+    expect balance("garage", "taken") == "R0.00"
+    expect field(send("garage", "CASHUP 1"), "SALES") == "0"
+
+    // Spaza has had no counted sale.
+    restart_with(["tavern"])
+    expect listed() == ["garage", "tavern"]
   })
 }
 

@@ -1,0 +1,2 @@
+
+1395780782 6405 22 2 4469
