@@ -1,6 +1,7 @@
 // These tests run the real main on a simulated network, disk and clock.
 import tasks
 import time
+import ./amounts { Kwh, Rand }
 import ./meter { local_date }
 import server/scenarios {
   close, move_clock, power_loss, send_sigterm, set_disk_fault, start, write_bytes,
@@ -1089,6 +1090,154 @@ test "when a vendor cashes up twice and sells at once, each sale is in one cash-
       "R100.00",
       "R20.00",
     ) | ("R120.00", "R0.00")
+  })
+}
+
+// ## Accounts, against books that are kept by hand from the printed receipts
+
+type Slip = a | b | c
+
+table Sum | rands: Rand {
+  nothing | 0
+  small   | 20.10
+  large   | 150.15
+}
+
+type Entry =
+  | sale(Shop, Sum)
+  | fetch_receipts(Shop)
+  | deposit(Shop, Slip, Sum)
+  | void(Slip)
+  | limit(Shop, Sum?)
+  | cash_up(Shop)
+
+type Book {
+  receipts: List<Text> = [],
+  cashed_up: Size = 0,  // how many of those are in a closed cash-up
+  cashups: List<Text> = [],
+  limit: Rand? = none,
+}
+
+type Banked { shop: Shop, rands: Rand, stands: Bool = true }
+
+// Adds up one column of the lines that begin with the keyword.
+fn added<D: Decimal>(replies: [Text], keyword: Str, column: Size = 1) -> D {
+  replies
+    .flat_map(reply => reply.lines().map(line => Text(line)))
+    .filter(line => line.starts_with("{keyword} "))
+    .sum(line => D.read(line.words().list()[column].trim_prefix("R")) else panic("it's a figure"))
+}
+
+fn takings(replies: [Text]) -> Rand {
+  added<Rand>(replies, "PAID") - added<Rand>(replies, "CHANGE")
+}
+
+fn cashup_by_hand(shop: Shop, number: Int, receipts: [Text]) -> Text {
+  times = receipts.map(receipt => field(receipt, "RECEIPT").replace(" for meter {home}", ""))
+  span: Text = if times.is_empty() {
+    ""
+  } else {
+    "FIRST sale {times[0]}\nLAST sale {times[times.size - 1]}\n"
+  }
+
+  "CASHUP {number} for {shop}\nSALES {receipts.size}\n{span}"
+    + ["PAID", "ARREARS", "CHARGES"].map(it => "{it} R{added<Rand>(receipts, it)}\n").join("")
+    + "ENERGY R{added<Rand>(receipts, "ENERGY")} for {added<Kwh>(receipts, "ENERGY", 2)} kWh\n"
+    + "CHANGE R{added<Rand>(receipts, "CHANGE")}\n"
+    + "FREE {added<Kwh>(receipts, "FREE", 2)} kWh, "
+    + "allowances {receipts.count(it => field(it, "FREE") != "")}\n"
+    + "TAKEN R{takings(receipts)}\nOK"
+}
+
+fn deposited_by_hand(bank: Map<Slip, Banked>, shop: Shop) -> Rand {
+  bank.values().filter(it => it.shop == shop and it.stands).sum(it => it.rands)
+}
+
+fn Book.line(self, shop: Shop, deposited: Rand) -> Text {
+  taken = takings(@receipts)
+  position = if deposited > taken {
+    "ahead R{deposited - taken}"
+  } else {
+    "owes R{taken - deposited}"
+  }
+
+  "ACCOUNT {shop} taken R{taken}, deposited R{deposited}, {position}, "
+    + "limit {@limit.map(it => "R{it}") else "none"}, cash-ups {@cashups.size}\n"
+}
+
+// A refused quote is made again with the limit lifted, to see what it would have taken.
+fn Book.sell(edit self, shop: Shop, rands: Rand, deposited: Rand) {
+  is_quoted = quote(shop.name, "{rands}").starts_with("QUOTE")
+  expect is_saved("LIMIT {shop} none")
+  if not is_quoted { _ = send(shop.name, "AMOUNT {rands}") }
+  expect is_saved("LIMIT {shop} {@limit.map(it => "{it}") else "none"}")
+
+  offer = send(shop.name, "STATUS")
+  number = Text(field(offer, "QUOTE").cut(' ').0)
+  if number == "" { return }  // It was too little.
+
+  owed = takings(@receipts + [offer]) - deposited
+  fits = takings([offer]) == 0 or owed <= (@limit else owed)
+  expect is_quoted == fits
+
+  reply = send(shop.name, "CONFIRM {number}")
+  expect reply.starts_with(if fits { "RECEIPT" } else { "ERR credit" })
+  expect outcome(shop.name, "{if fits { "DONE" } else { "CANCEL" }} {number}") == "OK"
+  if fits { @receipts.push(reply) }
+}
+
+test "any order of sales, deposits, limits and cash-ups agrees with the books" (
+  entries: [Entry; 24],
+) {
+  with_shop(() => {
+    for request in ["ALLOWANCE {home} 50", "DAILY {home} 0.35", "ARREARS {home} 100 25"] {
+      expect is_saved(request)
+    }
+
+    var books = [Book {}, Book {}], bank = Map<Slip, Banked>()
+    for entry in entries {
+      pass_days(3)
+      match entry {
+        :sale(shop, sum) => books[Int(shop)].sell(shop, sum.rands, deposited_by_hand(bank, shop))
+        :fetch_receipts(shop) => for receipt in books[Int(shop)].receipts {
+          expect send(shop.name, "CONFIRM {field(receipt, "RECEIPT").cut(' ').0}") == receipt
+        }
+        :deposit(shop, slip, sum) => {
+          banked = Banked { shop, rands: sum.rands }
+          expect outcome("office", "DEPOSIT {shop} {slip} {sum.rands}")
+            == if sum is :nothing {
+              "bad_deposit"
+            } else if bank.get_or_insert(slip, banked) == banked {
+              "OK"
+            } else {
+              "reference"
+            }
+        }
+        :void(slip) => {
+          expect outcome("office", "VOID {slip}")
+            == if bank.has(slip) { "OK" } else { "no_deposit" }
+          if edit bank.get(slip) is some(banked) { banked.stands = false }
+        }
+        :limit(shop, sum) => {
+          expect is_saved("LIMIT {shop} {sum.map(it => "{it.rands}") else "none"}")
+          books[Int(shop)].limit = sum?.rands
+        }
+        :cash_up(shop) => {
+          edit book = books[Int(shop)]
+          book.cashups.push(
+            cashup_by_hand(shop, book.cashups.size + 1, book.receipts[book.cashed_up..])
+          )
+          book.cashed_up = book.receipts.size
+          for i, cashup in book.cashups {
+            expect send(shop.name, "CASHUP {i + 1}") == cashup
+            expect send("office", "CASHUP {shop} {i + 1}") == cashup
+          }
+        }
+      }
+
+      lines = Shop.all.map(shop => books[Int(shop)].line(shop, deposited_by_hand(bank, shop)))
+      expect send("office", "BALANCE") == lines.sorted().join("") + "OK"
+    }
   })
 }
 
