@@ -98,6 +98,8 @@ fn Session.respond(edit self, request: Request, vendors: Tokens) -> Text {
     request == :deposit(vendor, reference, amount)
   }
 
+  claim before State.closed_cashup(_, vendor, number, _) { request == :read_cashup(vendor, number) }
+
   // **A voucher** is newly drawn, and is issued only by CONFIRM.
   claim before State.confirm(_, vendor, number, _, voucher) {
     vendor == old @name and request == :confirm(number) and sale.random_voucher returned voucher

@@ -60,6 +60,67 @@ spec fn are_apart(a: Bill, b: Bill) -> Bool {
 
 spec fn bought_after(bill: Bill) -> Int { bill.bought_before.units + bill.purchase.energy.units }
 
+// ## The vendors' accounts
+
+// A new server's accounts balance, and `State.rules` proves that every change keeps them so. This
+// isn't so of older data, whose receipts count nowhere.
+spec fn State.is_balanced(self) -> Bool {
+  every vendor: Text { @balances(vendor) }
+}
+
+spec fn State.balances(self, vendor: Text) -> Bool {
+  account = @accounts.row(vendor) else Account {}
+
+  // **What's owed** is the receipts' takings, less the deposits that stand.
+  account.taken.units == @cents_in_sales(vendor, @sales_begun(vendor))
+    and account.deposited.units == @deposits.sum(deposit => cents_standing(deposit, vendor))
+    // **The cash-ups and the open shift** have all of those takings between them, and no more.
+    and account.taken.units
+      == @cents_in_cashups(vendor, account.cashups) + cents_in_shift(account.shift)
+}
+
+pub proof fn new_state_is_balanced() { claim State {}.is_balanced() }
+
+// The takings on the vendor's receipts, up to that number.
+spec fn State.cents_in_sales(self, vendor: Text, last: Size) -> Int {
+  if last == 0 { return 0 }
+  earlier = @cents_in_sales(vendor, last - 1)
+  receipt = @receipts.row((vendor, last)) else return earlier
+  earlier + receipt.quote.bill.paid.units - receipt.quote.bill.change.units
+}
+
+spec fn State.cents_in_cashups(self, vendor: Text, last: Size) -> Int {
+  if last == 0 { return 0 }
+  earlier = @cents_in_cashups(vendor, last - 1)
+  shift = @cashups.row((vendor, last)) else return earlier
+  earlier + cents_in_shift(shift)
+}
+
+spec fn cents_in_shift(shift: Shift) -> Int { shift.paid.units - shift.change.units }
+
+spec fn cents_standing(deposit: Deposit, vendor: Text) -> Int {
+  if deposit.vendor == vendor and not deposit.is_void { deposit.amount.units } else { 0 }
+}
+
+// A total depends only on the rows that it adds up.
+proof fn same_rows_add_up_alike(a: State, b: State) {
+  claim every vendor: Text {
+    every last: Size {
+      if every n in 1..=last { a.receipts.row((vendor, n)) == b.receipts.row((vendor, n)) } {
+        a.cents_in_sales(vendor, last) == b.cents_in_sales(vendor, last)
+      }
+    }
+  }
+
+  claim every vendor: Text {
+    every last: Size {
+      if every n in 1..=last { a.cashups.row((vendor, n)) == b.cashups.row((vendor, n)) } {
+        a.cents_in_cashups(vendor, last) == b.cents_in_cashups(vendor, last)
+      }
+    }
+  }
+}
+
 // ## A vendor is never stuck
 
 // A quote can be confirmed at once, for a new receipt with the same items, and then finished.

@@ -9,6 +9,9 @@ pub fn State.vendor_account(self, vendor: Str) -> Account {
 
 // Sorted by name.
 pub fn State.vendors(self, current: [Text]) -> List<Text> {
+  claim result.is_sorted()
+  claim every name: Text { result.has(name) == @is_vendor(name, current) }
+
   var names = (@accounts.all().keys() + current).sorted()
   names.dedup()
   names

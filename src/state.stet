@@ -134,6 +134,8 @@ pub State is saved_state.Stored {
 
     if not tx.skips_proof {
       proved require if before.is_consistent() { after.is_consistent() }
+      proof same_rows_add_up_alike(before, after)
+      proved require if before.is_consistent() and before.is_balanced() { after.is_balanced() }
     }
   }
 }
@@ -468,7 +470,9 @@ fn State.close(edit self, vendor: Str, number: SaleNumber) {
 
 // ## Terms for the claims
 
-spec fn State.sales_begun(self, vendor: Str) -> Int { @tills.row(Text(vendor))?.sales_begun else 0 }
+spec fn State.sales_begun(self, vendor: Str) -> Size {
+  @tills.row(Text(vendor))?.sales_begun else 0
+}
 
 // The account and the bill that a payment would give, or none if there's no such meter or no
 // tariff.
