@@ -1,6 +1,7 @@
 #!/bin/bash
-# Runs the built server on real sockets: the largest sale, a kill, many vendors at one meter, a
-# vendor that leaves its connections open, and SIGTERM. The test runner sets PROGRAM and PORT.
+# Runs the built server on real sockets: the largest sale, deposit and limit, a kill, many vendors
+# at one meter, a vendor that leaves its connections open, and SIGTERM. The test runner sets PROGRAM
+# and PORT.
 set -e
 umask 022
 trap 'kill "$pid" 2> /dev/null || true' EXIT
@@ -63,6 +64,11 @@ for request in "REGISTER $big" "ALLOWANCE $big 1000" "ARREARS $big 10000000 1"; 
   check "$request" OK
 done
 
+reference=$(printf 'R%.0s' $(seq 32))
+for request in "DEPOSIT shop1 $reference 10000000" "LIMIT shop1 10000000"; do
+  check "$request" OK
+done
+
 sign_in VENDOR shop1
 check "METER $big" OK
 check "AMOUNT 100000" "UNITS 9901000.0 kWh"
@@ -82,6 +88,8 @@ check "METER $big" "ERR unfinished"
 check STATUS "$voucher"
 check "CONFIRM 1" "$voucher"
 check "DONE 1" OK
+check "CASHUP 1" "ENERGY R99000.00 for 9900000.0 kWh"
+check BALANCE "taken R100000.00, deposited R10000000.00, ahead R9900000.00, limit R10000000.00"
 
 # Every vendor sells to one meter at once, and quotes again whenever another got there first.
 home=04123456789
@@ -117,6 +125,17 @@ for seller in "${sellers[@]}"; do wait "$seller"; done
 check "METER $home" "BOUGHT 525.0 kWh"
 [ "$(cat ./*.receipts | grep -c ^FREE)" = 1 ]
 [ "$(cat ./*.receipts | grep ^VOUCHER | sort -u | wc -l)" = $((vendor_count * sales_each)) ]
+
+# Each vendor took R100 of that.
+for i in $(seq 2 $vendor_count); do
+  sign_in VENDOR "shop$i"
+  check "CASHUP 1" "TAKEN R100.00"
+done
+
+sign_in SUPPLIER office
+check "VOID $reference" OK
+check BALANCE "ACCOUNT shop1 taken R100100.00, deposited R0.00, owes R100100.00,"
+[ "$(grep -c 'owes R100.00, limit none, cash-ups 1$' <<< "$reply")" = $((vendor_count - 1)) ]
 
 # A faulty till signs in more often than the server has room for, and never closes a connection.
 (
