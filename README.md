@@ -1,5 +1,5 @@
 # Prepaid Electricity Counter
-A TCP server through which vendors sell prepaid electricity. It applies the supplier's monthly price steps, free allowances, daily charges and debt recovery, shows an itemized quote, and issues a voucher number once that's confirmed. NOTES.md has the rules that SPEC.md leaves open.
+A TCP server through which vendors sell prepaid electricity. It applies the supplier's monthly price steps, free allowances, daily charges and debt recovery, shows an itemized quote, and issues a voucher number once that's confirmed. It keeps each vendor's account of takings and deposits. NOTES.md has the rules that SPEC.md leaves open.
 
 ## Running it
     stet build
@@ -7,9 +7,9 @@ A TCP server through which vendors sell prepaid electricity. It applies the supp
     echo "$VENDORS $SUPPLIERS"
     tmp/main --listen 127.0.0.1:9000
 
-Each variable is a comma-separated list of `name:token`. No token may appear twice, in one list or across both. A vendor's sales are saved under its name, so its token can be changed. The connection isn't encrypted, so use a private network or a TLS tunnel.
+Each variable is a comma-separated list of `name:token`. No token may appear twice, in one list or across both. A vendor's sales and account are saved under its name, so its token can be changed. The connection isn't encrypted, so use a private network or a TLS tunnel.
 
-The data goes in the folder that `DATA` names, or else in `data`. After the first start, set `DATA_THERE=1`, so that the server won't start empty if that folder is missing. Nothing backs it up, but you can copy it while the server is stopped. Going back to a copy forgets the sales since then, so their numbers, allowances and cheap units can be issued again. A version without `TODAY` can't open data that this one has saved.
+The data goes in the folder that `DATA` names, or else in `data`. After the first start, set `DATA_THERE=1`, so that the server won't start empty if that folder is missing. Nothing backs it up, but you can copy it while the server is stopped. Going back to a copy forgets the sales since then, so their numbers, allowances and cheap units can be issued again. It also forgets later deposits, limits and cash-ups. A version without `BALANCE` can't open data that this one has saved.
 
 ## A sale
 Connect with any client that sends lines, such as `nc`. First the supplier sets things up, beginning with today's date in South Africa:
@@ -56,16 +56,47 @@ The greeting and every reply end with a line that begins with `OK` or `ERR word`
 | | `CANCEL sale` | Drops a sale that hasn't been confirmed. |
 | | `DONE sale` | Says that the receipt was handed over. |
 | | `STATUS` | Shows the unfinished sale, if there is one. |
+| | `CASHUP number` | Closes the shift, if that's the next number, and totals it. An earlier number repeats that cash-up. |
 | Supplier | `TODAY YYYY-MM-DD` | Sets the trusted date, even to an earlier one. It gets `ERR clock` unless that's the clock's date in South Africa. |
 | | `TARIFF [kWh@price ...] price` | Sets the rands per kWh up to each monthly total, and then the price above them all. |
 | | `REGISTER meter` | Adds a meter, whose number has 11 or 13 digits. |
 | | `ALLOWANCE meter kWh` | Sets what's free each month. |
 | | `DAILY meter rands` | Sets the daily charge, from tomorrow. |
 | | `ARREARS meter rands percent` | Sets the debt, and the share of each payment that recovers it. |
+| | `DEPOSIT vendor reference rands` | Records R0.01 to R10,000,000 that a vendor has paid in. Repeating it changes nothing. |
+| | `VOID reference` | Undoes a deposit. Its reference can't be used again. |
+| | `LIMIT vendor rands` | Sets the most that a vendor may owe, from 0 to R10,000,000, or `none`. |
+| | `CASHUP vendor number` | Reads a closed cash-up. |
 | Both | `METER number` | Selects a meter, and shows its account. |
+| | `BALANCE` | Shows a vendor its own account, and the supplier every vendor's. |
 | | `PRICES`, `HELP`, `QUIT` | List the steps, list your commands, and disconnect. |
 
 **Interrupted sales.** A sale is unfinished from its quote until `CANCEL` or `DONE`, even across a restart. Signing in shows it again, with its voucher if it was confirmed, and `METER` and `AMOUNT` get `ERR unfinished` until it's resolved. If the prices or the meter's account have changed the quote meanwhile, `CONFIRM` gets `ERR stale`: cancel it, and quote again.
+
+**A vendor's account.** A sale's takings are what was paid, less its change, and count when it's first confirmed. A vendor owes its takings, less its deposits, or is `ahead` if those are more. Sales that a version without `BALANCE` confirmed count nowhere.
+
+    ACCOUNT spaza taken R599.50, deposited R500.00, owes R99.50, limit R600.00, cash-ups 1
+
+- The vendors are those in `VENDORS`, and any former ones who ever had a counted sale, a deposit, a limit or a cash-up. Names match exactly.
+- A reference is 1 to 32 ASCII letters, digits or hyphens, ignoring case. It belongs to one deposit, among all vendors.
+- Nobody has a limit until the supplier sets one. `AMOUNT` and a first `CONFIRM` then get `ERR credit` if the takings would leave the vendor owing more, and nothing else is wrong. The meter stays selected, or the quote open, so it can be tried again after a deposit. A sale with no takings is never refused for this.
+- `LIMIT` and `VOID` may leave a vendor over its limit, which undoes no sale.
+
+**Cash-ups.** Each vendor's are numbered from 1. One totals the sales since the last, and doesn't change what's owed. A shift can't be closed during an unfinished sale. An empty one can, and has no `FIRST` or `LAST` line.
+
+    > CASHUP 1
+    CASHUP 1 for spaza
+    SALES 3
+    FIRST sale 1 on 2027-01-09 12:00
+    LAST sale 4 on 2027-02-01 12:00
+    PAID R600.00
+    ARREARS R0.00
+    CHARGES R80.50
+    ENERGY R519.00 for 216.6 kWh
+    CHANGE R0.50
+    FREE 100.0 kWh, allowances 2
+    TAKEN R599.50
+    OK
 
 **Connections.** A vendor may have 20 signed in at once. A further sign-in gets `ERR busy` and is closed, and the first 20 and any unfinished sale are untouched. A place is freed whenever a connection ends, which takes up to 15 minutes if the till vanishes without closing it. The supplier has no such limit.
 
@@ -85,12 +116,15 @@ The greeting and every reply end with a line that begins with `OK` or `ERR word`
 - Arrears take the agreed share, rounded up to a cent, or what's owed if that's less.
 - A payment adds one daily charge for each day since the account was last brought up to date, and buys electricity only once those are all paid. It never changes the supplier's terms.
 
-**What each command does** (src/state.stet):
-- A quote is given just when the vendor has no unfinished sale, the meter and the prices exist, the clock is trusted, and the payment buys or pays something or collects the allowance. It's worked out from the meter's saved account, and changes only that vendor's sales.
-- A first confirmation gets `ERR clock` unless the clock is trusted. Otherwise it's accepted if the quote is still exactly right, and is refused as stale if it isn't. An earlier version's quote may lack the allowance's note. It issues just what that vendor was quoted, with a voucher if there are any units. It saves the meter's new account, and changes no other meter, and no other vendor's sales.
+**What each command does** (src/state.stet and src/ledger.stet):
+- A quote is given just when the vendor has no unfinished sale, the meter and the prices exist, the clock is trusted, the payment buys or pays something or collects the allowance, and any takings would leave the vendor within its limit. It's worked out from the meter's saved account, and changes only that vendor's sales.
+- A first confirmation gets `ERR clock` unless the clock is trusted. Otherwise it's refused as stale if the quote isn't still exactly right, then gets `ERR credit` if its takings would leave the vendor over its limit, and is accepted if not. An earlier version's quote may lack the allowance's note. It issues just what that vendor was quoted, with a voucher if there are any units. It saves the meter's new account and the vendor's, and changes no other meter, and no other vendor's sales or account.
 - Repeating a confirmation returns the saved receipt, whatever the clock says, and changes nothing.
 - `CANCEL` and `DONE` end only the sale that they name. Only a confirmed sale can be finished, and only an unconfirmed one canceled.
 - A supplier's command sets what it names, and changes nothing else, except that `DAILY` first brings that account up to date.
+- `DEPOSIT` records a new reference, accepts an exact repeat of a deposit that stands without changing anything, and refuses any other use. `VOID` undoes a deposit once. `LIMIT` can be set whatever is owed.
+- A vendor's `CASHUP` repeats a closed one, or closes the shift just when it has the next number and no sale is unfinished. That doesn't change what's owed. The supplier's finds the closed one.
+- The supplier's list of vendors is in order, and has just those who can sign in or have a saved account. Any other name gets `ERR no_vendor`.
 - `METER` finds the saved account, brought up to the clock's date. It, `REGISTER` and `DAILY` are refused while the clock isn't trusted, and `TARIFF`, `ALLOWANCE` and `ARREARS` don't depend on that.
 - The clock is trusted just when there's a trusted date, and its own is at most 7 days from that. `TODAY` sets the trusted date just when it names the clock's date, a new sale moves it forward to the clock's, and nothing else changes it.
 - Quotes, confirmations and the supplier's commands go by the date in South Africa.
@@ -100,28 +134,35 @@ The greeting and every reply end with a line that begins with `OK` or `ERR word`
 - No meter is removed, its date never goes back, and it never forgets the month's purchases or an allowance.
 - Unless the clock is trusted, no meter is added, and none has its date, its daily charges, or its month's purchases or use of the allowance changed. A date only ever moves to the clock's.
 - A vendor's next sale begins only once the last has ended, and takes the next number.
+- A vendor's takings go up by those of each new receipt, and change in no other way. New takings never leave it owing more than its limit.
+- A vendor's deposits move by just what's recorded or voided. A deposit is never removed, and changes only by being voided.
+- A new sale is added to its vendor's open shift, which otherwise changes only by becoming the next cash-up. No cash-up is changed or removed.
 - Of all the receipts for one meter and month, from any vendors, at most one has the allowance, and no two were sold the same part of a step.
 - The voucher in an unfinished sale is the one on its saved receipt. A new quote can be confirmed at once, and any unfinished sale can be resolved, whatever the clock says.
+- A vendor owes exactly the takings on all its receipts, less all its deposits that stand. Its cash-ups and its open shift add up to those same takings.
 
-The first four of those, and the one allowance, are also checked at run time, before each save.
+The first seven of those, and the one allowance, are also checked at run time, before each save.
 
 **Callers** (src/protocol.stet, src/dialogue.stet, src/places.stet, src/sale.stet and src/privacy.stet):
-- A vendor's line is never carried out as a supplier's command, nor a supplier's as a sale, and no line changes a connection's name or role.
+- A vendor's line is never carried out as a supplier's command, nor a supplier's as a sale or the closing of a shift, and no line changes a connection's name or role.
 - A connection sells only under its own name, and to the meter that its latest `METER` selected. After a line that isn't understood, no meter is selected, unless it was refused as a bad amount.
+- A vendor's `BALANCE` and `CASHUP` look up only its own name.
 - A command that makes a change is acknowledged only if it was carried out.
 - Every signed-in vendor connection holds one of that vendor's places, and the supplier's holds none. A vendor is given a place just when it has fewer than 20, and freeing one frees no other.
 - Each of a voucher's 20 digits is a new random draw from all ten. That no two vouchers are equal rests on chance alone.
-- Another vendor's sales and vouchers make no difference to the quote, receipt, status or refusal that a vendor gets, except through the meter's account, which any vendor may look up, and the trusted date. This doesn't cover timing.
+- Another vendor's sales, vouchers, account and cash-ups make no difference to the quote, receipt, status, balance, cash-up or refusal that a vendor gets, except through the meter's account, which any vendor may look up, and the trusted date. This doesn't cover timing.
 
 ### Where the proofs stop
 - They cover calls that return, and assume that the store and the random numbers work as documented. A command that's accepted can still fail to be saved.
-- Apart from the rules about roles and lines that aren't understood, they begin with a parsed request and the time. They end with a quote or a receipt that hasn't been printed yet.
+- Apart from the rules about roles and lines that aren't understood, they begin with a parsed request and the time. They end with a quote, a receipt, an account or a cash-up that hasn't been printed yet.
 - They take a trusted clock as right. A meter that was saved under a later date goes by that date, so nothing proves that its steps and allowance start again each real month.
-- The last two rules about every save are proved for data that began empty under these rules. Data that an earlier version saved isn't checked against them at startup.
+- The last three rules about every save are proved for data that began empty under these rules. Data that an earlier version saved isn't checked against them at startup, and its uncounted receipts are outside the last.
 
 ### Only tested
 - Signing in, including the name and the role that a token gets.
-- Reading a command's figures, and printing quotes, receipts, vouchers and accounts.
+- Reading a command's figures and references, and printing quotes, receipts, vouchers, accounts and cash-ups.
+- Adding up a cash-up's lines other than `TAKEN`, and finding its first and last sales.
+- That the supplier's commands are given the right list of who can sign in, and that `BALANCE` lists each vendor once.
 - That a place is freed when its connection ends, and not before.
 - That each command is given the current time.
 - Which word a refusal has, and which comes first, except as stated above.
