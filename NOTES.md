@@ -40,7 +40,7 @@
 - A payment that buys no units gets `VOUCHER none`. One that would all come back as change, with no allowance due, is refused.
 - A quote, a refused `METER` or a line that isn't understood clears the selected meter, so every sale begins with `METER`. Only a refused amount can be typed again without it.
 - Each vendor's sales are numbered from 1, and it can fetch only its own receipts. All of a vendor's connections share one unfinished sale.
-- Vendors are trusted. Any vendor can look up any meter's account, including its arrears, and collect its allowance while the customer isn't there. The supplier sees its totals, but can't list its sales.
+- Vendors are trusted. Any vendor can look up any meter's account, including its arrears, and collect its allowance while the customer isn't there. The supplier sees each vendor's totals, but can't list its sales.
 - A quote doesn't reserve any credit, so a `LIMIT` or a `VOID` can stop it from being confirmed.
 - `LIMIT vendor none` for a vendor that has never had a limit doesn't count as having had one. A limit that was removed, a deposit that was voided, a sale with no takings and an empty cash-up all keep a former vendor listed.
 - `DEPOSIT` gets `ERR no_vendor` before `ERR reference`. A malformed reference in `VOID` gets `ERR bad_deposit`.
