@@ -1,12 +1,12 @@
 # Notes
 
 ## Open questions
-1. Should a vendor's name be allowed to have a space in it? `VENDORS` allows that, but a command's words are split at spaces. For now such a vendor sells, cashes up and appears in `BALANCE`, but the supplier can't name it in `DEPOSIT`, `LIMIT` or `CASHUP`.
+1. Should a household get anything back for units that were left in a broken meter, or for a voucher that it hadn't yet entered? For now it doesn't: the month's purchases and its use of the allowance carry over to the new meter, as rules 2 and 3 need.
 
 ## Rules that must always hold
 1. Every cent that I pay appears in exactly one part of my receipt.
-2. My meter gets its free allowance at most once a month.
-3. Splitting a purchase never earns extra cheap units.
+2. My meter gets its free allowance at most once a month, even if it's replaced.
+3. Splitting a purchase never earns extra cheap units, even between a meter and its replacement.
 4. Repeating a confirmation gives me the same voucher, and nobody is charged twice.
 5. No voucher is issued until its quote is confirmed, and I get exactly what was quoted.
 6. After a dropped connection or a crash, a vendor has to resolve the unfinished sale before starting another.
@@ -18,6 +18,8 @@
 12. Every counted sale is in exactly one cash-up or the open shift, and a closed cash-up never changes.
 13. No sale with takings leaves its vendor owing more than its limit.
 14. No vendor can see another's account or cash-ups.
+15. No new voucher is ever issued for a number that has been replaced.
+16. A replacement neither loses nor doubles a cent that my household owes, or a day's charge.
 
 ## Other rules
 - Arrears take their agreed share of the whole payment, daily charges are paid from the rest, and what remains buys electricity. So a small payment may buy none. Its quote says so, and it can still be confirmed.
@@ -30,6 +32,9 @@
 - A receipt is always repeated as it was first issued, even one from an earlier version. A quote that an earlier version left open can still be confirmed, and its receipt has just the notes that it had.
 - Days and months are South African time, UTC+2.
 - A meter's date never goes back. If the clock is set back, its steps and allowance don't start again, and no day is charged twice.
+- If a meter is replaced after it was selected or quoted, `AMOUNT` or a first `CONFIRM` gets `ERR replaced`, even for a payment that would buy no units. The quote stays open until it's canceled, and is never moved to the new number.
+- `ERR replaced` doesn't give the new number.
+- No command undoes a replacement. If the new number was mistyped, replace that one with the right one. The mistyped number is then used up.
 - A command's other refusals come before `ERR clock`, except `stale`, `too_little` and `credit`.
 - If the clock steps back by a minute or less, changes, including `TODAY`, go by the time of the last change until it catches up.
 - An allowance that isn't collected in its month is lost. It's issued even if the meter owes money, and changing it doesn't issue it again that month.
@@ -46,6 +51,7 @@
 - `DEPOSIT` gets `ERR no_vendor` before `ERR reference`. A malformed reference in `VOID` gets `ERR bad_deposit`.
 - A cash-up's number that's 0 or isn't a number gets `ERR no_cashup`, whichever vendor is named. A number that would close nothing never gets `ERR unfinished`.
 - A cash-up's `FIRST` and `LAST` go by the order of the sales, even if the clock was set back between them.
+- A vendor's name is one word, so it isn't empty, and has no space, tab, line break or form feed. A former vendor whose name breaks that rule is still listed, but no command can name it. The names in `SUPPLIERS` have no such limit.
 - `BALANCE` sorts names by their bytes, so capitals come first.
 - A client may send several lines at once. Each is answered before the next is carried out.
 - Commands, and `none` in `LIMIT`, may be in either case. Amounts have a decimal point, and no sign, `R` or commas.
