@@ -7,7 +7,7 @@ A TCP server through which vendors sell prepaid electricity. It applies the supp
     echo "$VENDORS $SUPPLIERS"
     tmp/main --listen 127.0.0.1:9000
 
-Each variable is a comma-separated list of `name:token`. No token may appear twice, in one list or across both. A vendor's sales and account are saved under its name, so its token can be changed. The connection isn't encrypted, so use a private network or a TLS tunnel.
+Each variable is a comma-separated list of `name:token`. No token may appear twice, in one list or across both. A vendor's sales and account are saved under its name, so its token can be changed. That name has to be one word, with no spaces, so that the supplier's commands can name it. Otherwise the server exits with status 2 before it listens. A former vendor whose name had a space stays in `BALANCE`, under that name. The connection isn't encrypted, so use a private network or a TLS tunnel.
 
 The data goes in the folder that `DATA` names, or else in `data`. After the first start, set `DATA_THERE=1`, so that the server won't start empty if that folder is missing. Nothing backs it up, but you can copy it while the server is stopped. Going back to a copy forgets the sales since then, so their numbers, allowances and cheap units can be issued again. It also forgets later deposits, limits and cash-ups. A version without `BALANCE` can't open data that this one has saved.
 

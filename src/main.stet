@@ -11,6 +11,7 @@ import server/listener
 import server/saved_state
 import server/saved_state_disk
 import ./places { Occupancy, Places }
+import ./protocol
 import ./state { database }
 import ./talk
 
@@ -23,6 +24,11 @@ fn read_callers() -> talk.Callers {
   suppliers = config.tokens_from_env("SUPPLIERS")
   if vendors.overlaps(suppliers) {
     fail settings.invalid("VENDORS", "it has a token that's also in SUPPLIERS")
+  }
+
+  // The name isn't shown, since a mistyped list can leave a token in it.
+  if not vendors.names().all(protocol.is_one_word) {
+    fail settings.invalid("VENDORS", "each name has to be one word, with no spaces")
   }
 
   talk.Callers { vendors, suppliers }

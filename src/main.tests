@@ -131,6 +131,22 @@ test "the server doesn't start if a vendor's token is also a supplier's" {
   })
 }
 
+test "the server doesn't start if a vendor's name isn't one word, and shows no token" {
+  vendors = each(
+    "spaza:{token("spaza")},joe spaza:{token("joe")}",
+    "spaza {token("spaza")} joe:{token("joe")}",
+    "\{\"{token("joe")}\": \"joe spaza\"}",
+  )
+  with_server(() => {
+    send_sigterm()
+    since = scenarios.checkpoint()
+    start(["VENDORS={vendors}"])
+    expect since.exit_codes() == [2] and since.output() == ""
+    expect since.was_logged("VENDORS: each name has to be one word")
+    expect not since.was_logged("0123456789abcdef")
+  })
+}
+
 test "a vendor can't use the supplier's commands, and a typing mistake keeps the connection" {
   with_server(() => {
     _ = connect("spaza")
@@ -1561,6 +1577,24 @@ test "a sale that an earlier version confirmed and left unfinished counts nowher
     // Spaza has had no counted sale.
     restart_with(["tavern"])
     expect listed() == ["garage", "tavern"]
+  })
+}
+
+// ## Data from before meters could be replaced
+
+// That version saved this on 2027-01-09 too. `home` has an allowance, a daily charge and arrears.
+// A vendor named "joe spaza" finished a sale of R200, and garage left quote 1 open.
+const data_before_replacements = embed "../test/data_before_replacements/"
+
+test "a former vendor with a space in its name is still listed" {
+  with_data(data_before_replacements, () => {
+    _ = connect("office")
+    expect send("office", "BALANCE") == """
+      ACCOUNT garage taken R0.00, deposited R0.00, owes R0.00, limit none, cash-ups 0
+      ACCOUNT joe spaza taken R199.79, deposited R0.00, owes R199.79, limit none, cash-ups 0
+      ACCOUNT spaza taken R0.00, deposited R0.00, owes R0.00, limit none, cash-ups 0
+      OK
+      """
   })
 }
 

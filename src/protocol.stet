@@ -66,6 +66,9 @@ pub fn usages(role: Role) -> List<Text> {
   Verb.all.filter(verb => verb.is_for(role)).map(verb => verb.usage_for(role))
 }
 
+// Whether a command could have the text as one of its arguments.
+pub fn is_one_word(text: Str) -> Bool { text.words().list() == [text] }
+
 // A connection's first line is a role and a token.
 pub fn parse_sign_in(line: [u8]) -> (Role, Text)? {
   [role, token] = (try line.utf8()).words().list() else return none

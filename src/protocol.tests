@@ -125,3 +125,18 @@ test "each role's help has its own commands for accounts" {
     "CASHUP vendor number",
   ]
 }
+
+test "a name is one word just if LIMIT can name it" (name: Text) {
+  is_named = (parse("LIMIT {name} 5", :supplier) == :limit(name, 5)) catch _ { false }
+  expect is_one_word(name) == is_named
+}
+
+test "only the characters that divide a command's words divide a name" {
+  for name in ["", " ", "joe spaza", " joe", "joe ", "joe\tspaza", "joe\u{C}spaza", "joe\rspaza"] {
+    expect not is_one_word(name)
+  }
+
+  for name in ["joe-spaza", "Zoë's", "joe\u{A0}spaza"] {
+    expect is_one_word(name) and parse("LIMIT {name} 5", :supplier) == :limit(name, 5)
+  }
+}

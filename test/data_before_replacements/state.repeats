@@ -1,0 +1,1 @@
+(อดZ๖(๚iüzธuิ(\{ใGmฺโ๗ฎUฃงค
