@@ -1257,6 +1257,106 @@ test "any order of sales, deposits, limits and cash-ups agrees with the books" (
   })
 }
 
+// ## Replacing a meter
+
+const fitted = "0412345678902"
+const spare = "04123456783"
+
+test "a new meter has the old one's whole account, with the month's steps and allowance" {
+  with_shop(() => {
+    for request in ["ALLOWANCE {home} 50", "DAILY {home} 10", "ARREARS {home} 300 25"] {
+      expect is_saved(request)
+    }
+
+    _ = sell("spaza", "200")
+    move_clock(24h * 3)
+    offer = quote("spaza", "100")
+    expect outcome("spaza", "CANCEL 2") == "OK" and is_saved("REPLACE {home} {fitted}")
+    expect send("garage", "METER {fitted}") == """
+      METER 0412345678902
+      BOUGHT 70.0 kWh so far in 2027-01
+      ALLOWANCE 50.0 kWh a month, already issued
+      CHARGES R30.00 owed, at R10.00 a day
+      ARREARS R250.00 owed, at 25% of each payment
+      OK
+      """
+    expect send("garage", "AMOUNT 100")
+      == offer
+        .replace("2 for meter {home}", "1 for meter {fitted}")
+        .replace("CONFIRM 2 or CANCEL 2", "CONFIRM 1 or CANCEL 1")
+    expect field(send("garage", "CONFIRM 1"), "RECEIPT").starts_with("1 for meter {fitted} on")
+
+    for request in ["ALLOWANCE {fitted} 60", "DAILY {fitted} 1", "REPLACE {fitted} {spare}"] {
+      expect is_saved(request)
+    }
+
+    move_clock(24h)
+    expect send("office", "METER {spare}") == """
+      METER 04123456783
+      BOUGHT 88.0 kWh so far in 2027-01
+      ALLOWANCE 60.0 kWh a month, already issued
+      CHARGES R1.00 owed, at R1.00 a day
+      ARREARS R225.00 owed, at 25% of each payment
+      OK
+      """
+  })
+}
+
+test "a meter that's replaced after it was selected or quoted is sold nothing more" {
+  with_shop(() => {
+    expect is_saved("ARREARS {home} 300 {each(0, 100)}")
+    offer = quote("spaza", "100")
+    expect outcome("garage", "METER {home}") == "OK" and is_saved("REPLACE {home} {fitted}")
+
+    move_clock(24h * each(0, 8))
+    expect outcome("garage", "AMOUNT 100") == "replaced"
+    expect send("spaza", "CONFIRM 1")
+      == "ERR replaced That meter has been replaced. Use the new meter's number."
+    expect send("spaza", "STATUS").ends_with(offer) and outcome("spaza", "CANCEL 1") == "OK"
+    expect balance("spaza", "taken") == "R0.00"
+  })
+}
+
+test "a sale that was confirmed before the replacement keeps its receipt, and can be finished" {
+  with_shop(() => {
+    _ = quote("spaza", "100")
+    receipt = send("spaza", "CONFIRM 1")
+    expect is_saved("REPLACE {home} {fitted}")
+    expect connect("spaza again").ends_with(receipt) and send("spaza", "CONFIRM 1") == receipt
+    expect outcome("spaza", "DONE 1") == "OK" and balance("spaza", "taken") == "R100.00"
+  })
+}
+
+test "a replacement can be repeated whatever the clock says, whose refusal comes last" {
+  with_shop(() => {
+    for request in ["REGISTER {neighbor}", "REPLACE {home} {fitted}", "REPLACE {fitted} {spare}"] {
+      expect is_saved(request)
+    }
+
+    unused = "99999999999"
+    set_local_time(each("2000-01-01T12:00", "2028-01-09T12:00"))
+    for (request, word) in [
+      ("REPLACE {home} {fitted}", "OK"),
+      ("REPLACE {fitted} {spare}", "OK"),
+      ("REPLACE {home} 123", "bad_meter"),
+      ("REPLACE {unused} {neighbor}", "unregistered"),
+      ("REPLACE {unused} {unused}", "unregistered"),
+      ("REPLACE {home} {spare}", "replaced"),
+      ("REPLACE {home} {home}", "replaced"),
+      ("REPLACE {fitted} {home}", "replaced"),
+      ("REPLACE {spare} {home}", "registered"),
+      ("REPLACE {spare} {fitted}", "registered"),
+      ("REPLACE {neighbor} {spare}", "registered"),
+      ("REPLACE {spare} {unused}", "clock"),
+      ("REGISTER {fitted}", "registered"),
+      ("METER {fitted}", "replaced"),
+      ("DAILY {fitted} 1", "replaced"),
+    ] {
+      expect outcome("office", request) == word
+    }
+  })
+}
+
 // ## From set-up to the next month
 
 fn is_saved(request: Str) -> Bool { send("office", request) == "OK Saved." }

@@ -44,6 +44,7 @@ table Verb  | role: Role? | usage: Str {
   today     | :supplier   | "TODAY YYYY-MM-DD"
   tariff    | :supplier   | "TARIFF [kWh@price ...] price"
   register  | :supplier   | "REGISTER meter"
+  replace   | :supplier   | "REPLACE old new"
   allowance | :supplier   | "ALLOWANCE meter kWh"
   daily     | :supplier   | "DAILY meter rands"
   arrears   | :supplier   | "ARREARS meter rands percent"
@@ -108,6 +109,7 @@ pub fn parse(line: [u8], role: Role) -> Request {
     (:today, [date]) => :supplier(:today(Date.parse(date) else fail Refusal.bad_date))
     (:tariff, steps) => :supplier(:tariff(parse_tariff(steps) else fail Refusal.bad_tariff))
     (:register, [number]) => :supplier(:register(parse_meter(number)))
+    (:replace, [broken, fitted]) => :supplier(:replace(parse_meter(broken), parse_meter(fitted)))
     (:allowance, [number, kwh]) => :supplier(:allowance(parse_meter(number), parse_allowance(kwh)))
     (:daily, [number, rands]) => :supplier(:daily(parse_meter(number), parse_daily_charge(rands)))
     (:arrears, [number, rands, percent]) =>

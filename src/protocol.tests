@@ -62,6 +62,20 @@ test "a meter number has 11 or 13 digits and nothing else" {
   expect parse("REGISTER {number}", :supplier) fails :bad_meter
 }
 
+test "REPLACE takes the old meter's number and then the new one's" {
+  expect parse("replace 04123456789 0412345678902", :supplier)
+    == :supplier(:replace("04123456789", "0412345678902"))
+  expect usages(:supplier).has("REPLACE old new") and not usages(:vendor).has("REPLACE old new")
+
+  for words in ["123 04123456789", "04123456789 123"] {
+    expect parse("REPLACE {words}", :supplier) fails :bad_meter
+  }
+
+  for words in ["", "04123456789", "04123456789 04123456780 04123456781"] {
+    expect parse("REPLACE {words}", :supplier) fails :arguments
+  }
+}
+
 test "a blank line isn't a command" { expect parse(each("", " "), :vendor) fails :unknown }
 
 test "TODAY takes one real date, written as YYYY-MM-DD" (date: Date) {

@@ -1,5 +1,5 @@
 // The saved data, and the changes that can be made to it.
-part history, ledger, privacy
+part history, households, ledger, privacy
 
 import time
 import server/saved_state
@@ -14,14 +14,18 @@ import ./tariff { Tariff }
 
 pub type State {
   tariff: Tariff? = none,
-  meters: store.Table<MeterNumber, Meter> = store.Table(),
-  tills: store.Table<Text, Till> = store.Table(),  // by vendor
+  meters: store.Table<MeterNumber, Meter> = store.Table(),  // by household
+  tills: store.Table<Text, Till> = store.Table(),           // by vendor
   receipts: store.Table<(Text, SaleNumber), Receipt, store.OnDisk, ReceiptIndexes> = store.Table(),
   trusted_date: time.Date? = none,  // the supplier's last TODAY, or the day of a later sale
   // By vendor. A row keeps a former vendor listed, so none is added until there's something in it.
   accounts: store.Table<Text, Account> = store.Table(),
   deposits: store.Table<Reference, Deposit, store.OnDisk> = store.Table(),
   cashups: store.Table<(Text, CashupNumber), Shift, store.OnDisk> = store.Table(),
+  // For each meter that has been replaced, the one that was fitted in its place.
+  replacements: store.Table<MeterNumber, MeterNumber> = store.Table(),
+  // For each meter that was fitted, its household, which goes by the number of its first meter.
+  households: store.Table<MeterNumber, MeterNumber> = store.Table(),
 }
 
 pub State is store.Tables
@@ -142,8 +146,9 @@ pub State is saved_state.Stored {
 
 fn is_earned(before: State, after: State, vendor: Str, receipt: Receipt) -> Bool {
   quote = receipt.quote
-  was = before.meters.get(quote.meter) else return false
-  now = after.meters.get(quote.meter) else return false
+  household = before.household(quote.meter)
+  was = before.meters.get(household) else return false
+  now = after.meters.get(household) else return false
   before.unfinished_sale(vendor) == :quoted(quote)
     and after.unfinished_sale(vendor) == :confirmed(receipt)
     and now.counts(was, quote.bill)
@@ -180,12 +185,15 @@ fn State.today(self, now: Moment) -> time.Date {
 pub fn State.prices(self) -> Tariff { @tariff else fail Refusal.no_tariff }
 
 fn State.meter(self, number: MeterNumber) -> Meter {
-  @meters.get(number) else fail Refusal.unregistered
+  @check_not_replaced(number)
+  @meters.get(@household(number)) else fail Refusal.unregistered
 }
 
 // The account as METER shows it, which is brought up to date but not saved.
 pub fn State.account(self, number: MeterNumber, now: Moment) -> Meter {
-  claim if @meters.row(number) is some(saved) {
+  claim if @is_replaced(number) {
+    fails Refusal.replaced
+  } else if @saved_meter(number) is some(saved) {
     if @trusts_clock(now) {
       succeeds and result.is_advanced_from(saved, local_date(now))
     } else {
@@ -204,6 +212,7 @@ pub type SupplierCommand =
   | today(time.Date)
   | tariff(Tariff)
   | register(MeterNumber)
+  | replace(broken: MeterNumber, fitted: MeterNumber)
   | allowance(MeterNumber, Allowance)
   | daily(MeterNumber, DailyCharge)
   | arrears(MeterNumber, Debt, Percent)
@@ -213,6 +222,7 @@ pub fn State.carry_out(edit self, command: SupplierCommand, now: Moment) {
   claim identical(@tills, old @tills) and identical(@receipts, old @receipts)
   claim identical(@accounts, old @accounts) and identical(@deposits, old @deposits)
   claim identical(@cashups, old @cashups)
+  claim command is :replace(_, _) or @has_same_numbers(old self)
   claim @tariff == if command is :tariff(tariff) { some(tariff) } else { old @tariff }
   claim @trusted_date
     == if succeeds and command is :today(date) { some(date) } else { old @trusted_date }
@@ -223,7 +233,7 @@ pub fn State.carry_out(edit self, command: SupplierCommand, now: Moment) {
     :today(date) => identical(@meters, meters)
       and if date == local_date(now) { succeeds } else { fails Refusal.clock }
     :tariff(_) => succeeds and identical(@meters, meters)
-    :register(number) => if meters.row(number) is not none {
+    :register(number) => if (old self).has_used(number) {
       fails Refusal.registered and identical(@meters, meters)
     } else if not is_trusted {
       fails Refusal.clock and identical(@meters, meters)
@@ -232,16 +242,34 @@ pub fn State.carry_out(edit self, command: SupplierCommand, now: Moment) {
         and @meters.differs_only_at(meters, number)
         and @meters.row(number) == Meter(local_date(now))
     }
-    :allowance(number, _) | :daily(number, _) | :arrears(number, _, _) => match meters.row(number) {
-      none => fails Refusal.unregistered
-      some(_) if command is :daily(_, _) and not is_trusted =>
-        fails Refusal.clock and identical(@meters, meters)
-      some(was) => succeeds
-        and @meters.differs_only_at(meters, number)
-        and @meters.row(number) is some(meter)
-        and is_set_by(command, was, meter, local_date(now))
+    :replace(broken, fitted) => if (old @replacements).row(broken) == fitted {
+      succeeds and identical(self, old self)
+    } else if (old self).is_replaced(broken) {
+      fails Refusal.replaced
+    } else if (old self).saved_meter(broken) is none {
+      fails Refusal.unregistered
+    } else if (old self).has_used(fitted) {
+      fails Refusal.registered
+    } else if not is_trusted {
+      fails Refusal.clock
+    } else {
+      succeeds and @differs_only_by_replacement(old self, broken, fitted)
     }
+    :allowance(number, _)
+      | :daily(number, _)
+      | :arrears(number, _, _) => match (old self).saved_meter(number) {
+        _ if (old self).is_replaced(number) => fails Refusal.replaced
+        none => fails Refusal.unregistered
+        some(_) if command is :daily(_, _) and not is_trusted =>
+          fails Refusal.clock and identical(@meters, meters)
+        some(was) => succeeds
+          and @meters.differs_only_at(meters, @household(number))
+          and @saved_meter(number) is some(meter)
+          and is_set_by(command, was, meter, local_date(now))
+      }
   }
+
+  claim if fails { identical(self, old self) }
 
   match command {
     :today(date) => {
@@ -250,12 +278,13 @@ pub fn State.carry_out(edit self, command: SupplierCommand, now: Moment) {
     }
     :tariff(tariff) => @tariff = tariff
     :register(number) => {
-      if @meters.has(number) { fail Refusal.registered }
+      if @has_used(number) { fail Refusal.registered }
       @meters.insert(number, Meter(@today(now)))
     }
+    :replace(broken, fitted) => @replace_meter(broken, fitted, now)
     :allowance(number, kwh) => @update_meter(number, meter => meter.set_allowance(kwh))
     :daily(number, charge) => {
-      if not @meters.has(number) { fail Refusal.unregistered }
+      _ = @meter(number)
       today = @today(now)
       @update_meter(number, meter => meter.set_daily_charge(today, charge))
     }
@@ -268,12 +297,14 @@ spec fn is_set_by(command: SupplierCommand, was: Meter, meter: Meter, today: tim
     :allowance(_, allowance) => meter.is_with_allowance(was, allowance)
     :daily(_, charge) => meter.is_with_daily_charge(was, today, charge)
     :arrears(_, debt, share) => meter.is_with_arrears(was, debt, share)
-    :today(_) | :tariff(_) | :register(_) => false
+    :today(_) | :tariff(_) | :register(_) | :replace(_, _) => false
   }
 }
 
 fn State.update_meter(edit self, number: MeterNumber, make_edit: fn(edit Meter)) {
-  if not @meters.update(number, meter => make_edit(edit meter)) { fail Refusal.unregistered }
+  var meter = @meter(number)
+  make_edit(edit meter)
+  @meters.put(@household(number), meter)
 }
 
 // ## Sales
@@ -304,11 +335,12 @@ pub fn State.quote(
   claim if (old self).unfinished_sale(vendor) is not none { fails }
   claim if succeeds { @unfinished_sale(vendor) == :quoted(result) }
 
-  // **Any other request is quoted** from the meter's saved account, if the clock is trusted, the
-  // payment buys or pays something, and the vendor has the credit.
+  // **Any other request is quoted** from the meter's saved account, if it hasn't been replaced, the
+  // clock is trusted, the payment buys or pays something, and the vendor has the credit.
   spec sale = (old self).sale_at(number, paid, now)
   claim succeeds
     == ((old self).unfinished_sale(vendor) is none
+      and not (old self).is_replaced(number)
       and (old self).trusts_clock(now)
       and sale is some((_, bill))
       and (bill.change < paid or bill.free > 0)
@@ -324,9 +356,15 @@ pub fn State.quote(
   // **Credit** is the reason only if nothing else is wrong.
   claim (fails Refusal.credit)
     == ((old self).unfinished_sale(vendor) is none
+      and not (old self).is_replaced(number)
       and (old self).trusts_clock(now)
       and sale is some((_, bill))
       and (old self).breaks_limit(vendor, bill))
+
+  // **A replaced meter** gets no quote.
+  claim if (old self).unfinished_sale(vendor) is none and (old self).is_replaced(number) {
+    fails Refusal.replaced
+  }
 
   // **Nothing else changes.**
   claim identical(@meters, old @meters)
@@ -370,13 +408,16 @@ pub fn State.confirm(
   }
 
   // **A quote is accepted** if it's still exactly right and the vendor has the credit, and is
-  // refused as stale if it isn't right. A clock that isn't trusted can't tell which.
+  // refused as stale if it isn't right. A clock that isn't trusted can't tell which. If its meter
+  // has been replaced, none of that matters.
   claim if earlier is none
       and (old self).unfinished_sale(vendor) is some(:quoted(quote))
       and quote.number == number
       and number <= (old self).sales_begun(vendor)
       and (old self).sale_at(quote.meter, quote.bill.paid, now) is some((_, bill)) {
-    if not (old self).trusts_clock(now) {
+    if (old self).is_replaced(quote.meter) {
+      fails Refusal.replaced
+    } else if not (old self).trusts_clock(now) {
       fails Refusal.clock
     } else if not bill.is_as_quoted(quote.bill) {
       fails Refusal.stale
@@ -392,8 +433,8 @@ pub fn State.confirm(
     Quote { meter, bill, .. } = result.quote
     (old self).sale_at(meter, bill.paid, now) is some((account, due))
       and due.is_as_quoted(bill)
-      and @meters.row(meter) == account
-      and @meters.differs_only_at(old @meters, meter)
+      and @saved_meter(meter) == account
+      and @meters.differs_only_at(old @meters, @household(meter))
       and @receipts.differs_only_at(old @receipts, (Text(vendor), number))
       and @tills.differs_only_at(old @tills, Text(vendor))
       and @unfinished_sale(vendor) == :confirmed(result)
@@ -412,15 +453,18 @@ pub fn State.confirm(
 
   claim @tariff == old @tariff and @sales_begun(vendor) == (old self).sales_begun(vendor)
   claim identical(@deposits, old @deposits) and identical(@cashups, old @cashups)
+  claim @has_same_numbers(old self)
   claim if fails { identical(self, old self) }
 
   if @receipts.get((vendor, number)) is some(receipt) { return receipt }
 
   till = @till_with_sale(vendor, number)
   some(:quoted(quote)) = till.open_sale(number) else fail Refusal.canceled
+  @check_not_replaced(quote.meter)
 
   // Since the quote, another vendor may have sold the cheap units, or a new month may have begun.
-  var meter = @meters.get(quote.meter) else panic("a meter is never removed")
+  household = @household(quote.meter)
+  var meter = @meters.get(household) else panic("a meter is never removed")
   due = meter.pay(@prices(), @today(now), quote.bill.paid)
   if not due.is_as_quoted(quote.bill) { fail Refusal.stale }
   @check_credit(vendor, quote.bill)
@@ -431,7 +475,7 @@ pub fn State.confirm(
     voucher: if quote.bill.energy() > 0 { voucher } else { none },
   }
 
-  @meters.put(quote.meter, meter)
+  @meters.put(household, meter)
   @receipts.insert((vendor, number), receipt)
   @tills.put(vendor, Till { ..till, unfinished: :confirmed(receipt) })
   @accounts.put(vendor, @vendor_account(vendor).with_sale(receipt))
@@ -477,7 +521,7 @@ spec fn State.sales_begun(self, vendor: Str) -> Size {
 // The account and the bill that a payment would give, or none if there's no such meter or no
 // tariff.
 spec fn State.sale_at(self, number: MeterNumber, paid: Payment, now: Moment) -> (Meter, Bill)? {
-  meter = @meters.row(number) else return none
+  meter = @saved_meter(number) else return none
   tariff = @tariff else return none
   meter.after_paying(tariff, local_date(now), paid)
 }

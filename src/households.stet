@@ -1,0 +1,58 @@
+// Replacing a meter. A household's account stays where it was saved, under the number of its first
+// meter, so a replacement has nothing to copy. It only changes which number leads to that account.
+part of state
+
+// The key of the account that this number leads to, or led to before it was replaced.
+fn State.household(self, number: MeterNumber) -> MeterNumber {
+  claim result == (@households.row(number) else number)
+
+  @households.get(number) else number
+}
+
+// Whether REGISTER or REPLACE ever brought the number into use.
+fn State.has_used(self, number: MeterNumber) -> Bool {
+  claim result == (@meters.row(number) is not none or @households.row(number) is not none)
+
+  @meters.has(number) or @households.has(number)
+}
+
+fn State.check_not_replaced(self, number: MeterNumber) {
+  if @replacements.has(number) { fail Refusal.replaced }
+}
+
+fn State.replace_meter(edit self, broken: MeterNumber, fitted: MeterNumber, now: Moment) {
+  if @replacements.get(broken) == fitted { return }
+
+  _ = @meter(broken)
+  if @has_used(fitted) { fail Refusal.registered }
+  _ = @today(now)
+
+  @households.insert(fitted, @household(broken))
+  @replacements.insert(broken, fitted)
+}
+
+// ## Terms for the claims
+
+spec fn State.is_replaced(self, number: MeterNumber) -> Bool {
+  @replacements.row(number) is not none
+}
+
+spec fn State.saved_meter(self, number: MeterNumber) -> Meter? { @meters.row(@household(number)) }
+
+spec fn State.has_same_numbers(self, was: State) -> Bool {
+  identical(@replacements, was.replacements) and identical(@households, was.households)
+}
+
+// Whether this is `was`, except that `fitted` has taken over from `broken`.
+spec fn State.differs_only_by_replacement(
+  self,
+  was: State,
+  broken: MeterNumber,
+  fitted: MeterNumber,
+) -> Bool {
+  identical(self, State { ..was, replacements: @replacements, households: @households })
+    and @replacements.differs_only_at(was.replacements, broken)
+    and @replacements.row(broken) == fitted
+    and @households.differs_only_at(was.households, fitted)
+    and @households.row(fitted) == was.household(broken)
+}
