@@ -31,6 +31,24 @@ fn State.replace_meter(edit self, broken: MeterNumber, fitted: MeterNumber, now:
   @replacements.insert(broken, fitted)
 }
 
+// ## The store's rules
+
+// A number that was never used takes over the account, which the same save leaves alone.
+fn hands_over(
+  before: State,
+  after: State,
+  now: Moment,
+  broken: MeterNumber,
+  fitted: MeterNumber,
+) -> Bool {
+  household = before.household(broken)
+  account = before.meters.get(household) else return false
+  before.trusts_clock(now)
+    and not before.has_used(fitted)
+    and after.households.get(fitted) == household
+    and after.meters.get(household) == account
+}
+
 // ## Terms for the claims
 
 spec fn State.is_replaced(self, number: MeterNumber) -> Bool {

@@ -80,6 +80,34 @@ pub State is saved_state.Stored {
     kept_dates = tx.keeps_rule("only a trusted clock moves an account", dates_are_trusted)
     proved require kept_dates
 
+    numbers_are_live = after.receipts.all_changes(before.receipts, (_, _, now) => {
+      now is none or (now is some(receipt) and not after.replacements.has(receipt.quote.meter))
+    })
+
+    kept_live = tx.keeps_rule("no receipt is issued for a replaced meter", numbers_are_live)
+    proved require kept_live
+
+    numbers_are_spent = after.replacements.all_old_rows(before.replacements, _ => false)
+      and after.households.all_old_rows(before.households, _ => false)
+      and after.households.all_changes(before.households, (number, _, _) => {
+        not after.meters.has(number)
+      })
+      and after.meters.all_changes(before.meters, (number, was, _) => {
+        was is not none or not after.households.has(number)
+      })
+
+    kept_numbers = tx.keeps_rule("a meter's number is never used again", numbers_are_spent)
+    proved require kept_numbers
+
+    accounts_are_handed_over = after.replacements.all_changes(
+      before.replacements,
+      (broken, _, now) => now is some(fitted) and hands_over(before, after, tx.now, broken, fitted),
+    )
+
+    kept_handed_over =
+      tx.keeps_rule("a new meter gets the old one's account as it was", accounts_are_handed_over)
+    proved require kept_handed_over
+
     sales_are_counted = after.receipts.all_changes(
       before.receipts,
       (key, _, _) => counts_takings(before, after, key.0),

@@ -239,6 +239,59 @@ test "the store refuses to change a cash-up, or to leave a sale in two shifts or
     == "a cash-up is never changed or removed"
 }
 
+const fitted: MeterNumber = "0412345678902"
+const spare: MeterNumber = "04123456783"
+
+test "the store refuses a receipt for a meter that has been replaced" {
+  var before = with_home()
+  _ = before.quote("spaza", home, 10, Moment.epoch())
+  before.carry_out(:replace(home, fitted), Moment.epoch())
+  broken = broken_rule(before, state => {
+    state.replacements.remove(home)
+    _ = state.confirm("spaza", 1, Moment.epoch(), voucher)
+    state.replacements.put(home, fitted)
+  })
+
+  expect broken == "no receipt is issued for a replaced meter"
+}
+
+test "the store refuses to undo a replacement, or to use a meter's number again" {
+  rule = "a meter's number is never used again"
+  var before = with_home()
+  before.carry_out(:register(spare), Moment.epoch())
+  before.carry_out(:replace(home, fitted), Moment.epoch())
+
+  expect broken_rule(before, state => state.replacements.remove(home)) == rule
+  expect broken_rule(before, state => state.replacements.put(home, spare)) == rule
+  expect broken_rule(before, state => state.households.remove(fitted)) == rule
+  expect broken_rule(before, state => state.households.put(fitted, spare)) == rule
+  expect broken_rule(before, state => state.households.put(spare, home)) == rule
+  expect broken_rule(before, state => state.meters.put(fitted, Meter(date("1970-01-01")))) == rule
+}
+
+test "the store refuses a replacement that loses or changes the account, or has a wrong clock" {
+  rule = "a new meter gets the old one's account as it was"
+  var before = with_home()
+  before.carry_out(:register(spare), Moment.epoch())
+  replace_home: SupplierCommand = :replace(home, fitted)
+
+  for (days_out, broken) in [(7, "none"), (8, rule)] {
+    expect broken
+      == broken_rule(before, state => state.carry_out(replace_home, Moment.epoch()), days_out)
+  }
+
+  expect broken_rule(before, state => state.replacements.put(home, each(fitted, spare))) == rule
+  expect rule == broken_rule(before, state => {
+    state.carry_out(replace_home, Moment.epoch())
+    state.households.put(fitted, spare)
+  })
+
+  expect rule == broken_rule(before, state => {
+    state.carry_out(replace_home, Moment.epoch())
+    state.carry_out(:arrears(fitted, 5, 5), Moment.epoch())
+  })
+}
+
 // ## A model of the dialogue
 
 type Shop = spaza | garage
