@@ -1539,50 +1539,182 @@ fn sell_against_deposits() {
   expect send("spaza", "BALANCE").contains("taken R799.29, deposited R799.29, owes R0.00")
 }
 
+// Ends with garage as the only vendor, and returns spaza's receipt 4.
+fn trade_until_spaza_leaves() -> Text {
+  _ = trade_into_february()
+  reach_limit_and_cash_up()
+  receipt = send("spaza", "CONFIRM 4")
+  sell_against_deposits()
+
+  scenarios.kill()
+  set_local_time("2028-02-01T12:00")
+  start([])
+  _ = connect("spaza again")
+  expect send("spaza again", "CASHUP 2") == """
+    CASHUP 2 for spaza
+    SALES 2
+    FIRST sale 5 on 2027-02-01 12:00
+    LAST sale 6 on 2027-02-01 12:00
+    PAID R200.00
+    ARREARS R50.00
+    CHARGES R0.00
+    ENERGY R149.79 for 66.9 kWh
+    CHANGE R0.21
+    FREE 50.0 kWh, allowances 1
+    TAKEN R199.79
+    OK
+    """
+  expect send("spaza again", "CASHUP 3") == """
+    CASHUP 3 for spaza
+    SALES 0
+    PAID R0.00
+    ARREARS R0.00
+    CHARGES R0.00
+    ENERGY R0.00 for 0.0 kWh
+    CHANGE R0.00
+    FREE 0.0 kWh, allowances 0
+    TAKEN R0.00
+    OK
+    """
+
+  restart_with(["garage"])
+  expect send("office", "BALANCE").lines()[1]
+    == "ACCOUNT spaza taken R799.29, deposited R799.29, owes R0.00, limit R0.00, cash-ups 3"
+  expect send("office", "CASHUP spaza 1") == first_cashup
+  expect is_saved("DEPOSIT spaza FNB-1003 1")
+  receipt
+}
+
 test "a vendor's account comes through limits, deposits, a crash and the vendor's removal" {
   with_server(() => {
-    _ = trade_into_february()
-    reach_limit_and_cash_up()
-    sell_against_deposits()
+    _ = trade_until_spaza_leaves()
+    for request in ["VOID FNB-1003", "LIMIT spaza 5"] { expect is_saved(request) }
+  })
+}
 
-    scenarios.kill()
-    set_local_time("2028-02-01T12:00")
-    start([])
-    _ = connect("spaza again")
-    expect send("spaza again", "CASHUP 2") == """
-      CASHUP 2 for spaza
-      SALES 2
-      FIRST sale 5 on 2027-02-01 12:00
-      LAST sale 6 on 2027-02-01 12:00
-      PAID R200.00
-      ARREARS R50.00
-      CHARGES R0.00
-      ENERGY R149.79 for 66.9 kWh
-      CHANGE R0.21
-      FREE 50.0 kWh, allowances 1
-      TAKEN R199.79
+// `home` is replaced by C, and B by D and then E.
+const meter_b = "04123456780"
+const meter_c = "04123456781"
+const meter_d = "0412345678902"
+const meter_e = "04123456783"
+
+// Kills the server, and starts it at that time. Both vendors and the supplier sign in again.
+fn restart_at(local: Str) {
+  scenarios.kill()
+  set_local_time(local)
+  start(["VENDORS=spaza:{token("spaza")},garage:{token("garage")}"])
+  for name in ["office", "spaza", "garage"] {
+    close(name)
+    _ = connect(name)
+  }
+}
+
+fn replace_home() {
+  restart_at("2027-03-03T12:00")
+  for (request, word) in [
+    ("REPLACE {home} {meter_c}", "clock"),
+    ("REPLACE {meter_c} {meter_d}", "unregistered"),
+    ("REPLACE {home} {meter_b}", "registered"),
+    ("REPLACE {home} {home}", "registered"),
+    ("REPLACE {meter_c} 123", "bad_meter"),
+    ("REPLACE {home}", "arguments"),
+  ] {
+    expect outcome("office", request) == word
+  }
+
+  expect outcome("garage", "REPLACE {home} {meter_c}") == "forbidden"
+  expect is_saved("TODAY 2027-03-03") and is_saved("REPLACE {home} {meter_c}")
+  expect send("office", "METER {meter_c}") == """
+    METER 04123456781
+    BOUGHT 0.0 kWh so far in 2027-03
+    ALLOWANCE 50.0 kWh a month, not yet issued
+    CHARGES R105.00 owed, at R3.50 a day
+    OK
+    """
+
+  for request in [
+    "METER {home}",
+    "ALLOWANCE {home} 10",
+    "DAILY {home} 1",
+    "ARREARS {home} 5 5",
+    "REPLACE {home} {meter_d}",
+    "REPLACE {home} {meter_b}",
+  ] {
+    expect outcome("office", request) == "replaced"
+  }
+
+  for request in ["REGISTER {home}", "REGISTER {meter_c}", "REPLACE {meter_b} {home}"] {
+    expect outcome("office", request) == "registered"
+  }
+
+  expect ["METER {meter_c}", "METER {home}", "AMOUNT 200"].map(it => outcome("garage", it))
+    == ["OK", "replaced", "no_meter"]
+}
+
+fn replace_b_twice() {
+  for (broken, new) in [(meter_b, meter_d), (meter_d, meter_e), (meter_b, meter_d)] {
+    expect is_saved("REPLACE {broken} {new}")
+  }
+
+  for request in ["METER {meter_d}", "REPLACE {meter_b} {meter_e}"] {
+    expect outcome("office", request) == "replaced"
+  }
+
+  expect outcome("garage", "METER {meter_e}") == "OK"
+  expect send("garage", "AMOUNT 200") == """
+    QUOTE 1 for meter 04123456783
+    PAID       R200.00
+    ARREARS     R50.00  up to 25% of the payment, leaving R200.00 owed
+    ENERGY     R105.00  50.0 kWh at R2.1000
+    ENERGY      R44.79  16.9 kWh at R2.6500
+    CHANGE       R0.21  to hand back
+    FREE         R0.00  50.0 kWh allowance for 2027-03
+    UNITS 116.9 kWh
+    OK CONFIRM 1 or CANCEL 1
+    """
+  for request in ["CONFIRM 1", "DONE 1"] { expect outcome("garage", request) == "OK" }
+}
+
+test "two households come through replaced meters and a crash, owing just what they did" {
+  with_server(() => {
+    receipt = trade_until_spaza_leaves()
+    replace_home()
+    replace_b_twice()
+
+    restart_at("2027-03-05T12:00")
+    expect outcome("garage", "METER {home}") == "replaced"
+    expect outcome("garage", "METER {meter_c}") == "OK"
+    expect send("garage", "AMOUNT 200") == """
+      QUOTE 2 for meter 04123456781
+      PAID       R200.00
+      CHARGES    R112.00  daily charges, leaving R0.00 owed
+      ENERGY      R87.99  41.9 kWh at R2.1000
+      CHANGE       R0.01  to hand back
+      FREE         R0.00  50.0 kWh allowance for 2027-03
+      UNITS 91.9 kWh
+      OK CONFIRM 2 or CANCEL 2
+      """
+    for request in ["CONFIRM 2", "DONE 2"] { expect outcome("garage", request) == "OK" }
+    expect is_saved("REPLACE {home} {meter_c}")
+    expect field(send("office", "METER {meter_c}"), "CHARGES") == "R0.00 owed, at R3.50 a day"
+
+    expect receipt.starts_with("RECEIPT 4 for meter {home}")
+    expect send("spaza", "CONFIRM 4") == receipt and send("spaza", "CASHUP 1") == first_cashup
+    expect send("office", "BALANCE") == """
+      ACCOUNT garage taken R399.78, deposited R0.00, owes R399.78, limit none, cash-ups 0
+      ACCOUNT spaza taken R799.29, deposited R800.29, ahead R1.00, limit R0.00, cash-ups 3
       OK
       """
-    expect send("spaza again", "CASHUP 3") == """
-      CASHUP 3 for spaza
-      SALES 0
-      PAID R0.00
-      ARREARS R0.00
-      CHARGES R0.00
-      ENERGY R0.00 for 0.0 kWh
-      CHANGE R0.00
-      FREE 0.0 kWh, allowances 0
-      TAKEN R0.00
-      OK
-      """
 
-    restart_with(["garage"])
-    expect send("office", "BALANCE").lines()[1]
-      == "ACCOUNT spaza taken R799.29, deposited R799.29, owes R0.00, limit R0.00, cash-ups 3"
-    expect send("office", "CASHUP spaza 1") == first_cashup
-    for request in ["DEPOSIT spaza FNB-1003 1", "VOID FNB-1003", "LIMIT spaza 5"] {
-      expect is_saved(request)
-    }
+    send_sigterm()
+    since = scenarios.checkpoint()
+    start(["VENDORS=spaza:{token("spaza")},garage:{token("garage")},joe spaza:{token("joe")}"])
+    expect since.exit_codes() == [2]
+    expect since.was_logged("VENDORS") and not since.was_logged("0123456789abcdef")
+
+    start(["VENDORS=spaza:{token("spaza")},garage:{token("garage")},joe-spaza:{token("joe")}"])
+    _ = connect("office again")
+    expect send("office again", "LIMIT joe-spaza 500") == "OK Saved."
   })
 }
 
@@ -1693,6 +1825,23 @@ test "a former vendor with a space in its name is still listed" {
       ACCOUNT garage taken R0.00, deposited R0.00, owes R0.00, limit none, cash-ups 0
       ACCOUNT joe spaza taken R199.79, deposited R0.00, owes R199.79, limit none, cash-ups 0
       ACCOUNT spaza taken R0.00, deposited R0.00, owes R0.00, limit none, cash-ups 0
+      OK
+      """
+  })
+}
+
+test "an earlier version's meter can be replaced, and then its open quote can't be confirmed" {
+  with_data(data_before_replacements, () => {
+    set_local_time("2027-01-11T12:00")
+    for name in ["office", "garage"] { _ = connect(name) }
+    expect is_saved("REPLACE {home} {fitted}")
+    expect outcome("garage", "CONFIRM 1") == "replaced" and outcome("garage", "CANCEL 1") == "OK"
+    expect send("garage", "METER {fitted}") == """
+      METER 0412345678902
+      BOUGHT 66.9 kWh so far in 2027-01
+      ALLOWANCE 50.0 kWh a month, already issued
+      CHARGES R7.00 owed, at R3.50 a day
+      ARREARS R250.00 owed, at 25% of each payment
       OK
       """
   })
