@@ -1357,6 +1357,65 @@ test "a replacement can be repeated whatever the clock says, whose refusal comes
   })
 }
 
+test "whatever fails during a replacement, just one of the two numbers has the account" {
+  with_shop(() => {
+    for request in ["DAILY {home} 3.50", "ARREARS {home} 300 25"] { expect is_saved(request) }
+    move_clock(24h * 2)
+    account = send("office", "METER {home}")
+    first = simulate(() => outcome("office", "REPLACE {home} {fitted}"))
+
+    power_loss()
+    start([])
+    _ = connect("office again")
+    outcomes = [home, fitted].map(it => outcome("office again", "METER {it}"))
+    expect outcomes == ["replaced", "OK"] or (first != "OK" and outcomes == ["OK", "unregistered"])
+    expect outcome("office again", "REPLACE {home} {fitted}") == "OK"
+    expect send("office again", "METER {fitted}") == account.replace(home, fitted)
+  })
+}
+
+test "when a meter is replaced during a confirmation, the sale is counted in full or refused" {
+  with_shop(() => {
+    expect is_saved("ARREARS {home} 300 50")
+    _ = quote("spaza", "100")
+    (confirm, supplier) = simulate(
+      only: [],
+      () => tasks.all(
+        () => outcome("spaza", "CONFIRM 1"),
+        () => outcome("office", "REPLACE {home} {fitted}"),
+      ),
+    )
+
+    owed = field(send("office", "METER {fitted}"), "ARREARS")
+    expect supplier == "OK"
+    expect (confirm, owed.cut(' ').0, balance("spaza", "taken")) is ("OK", "R250.00", "R100.00")
+      | ("replaced", "R300.00", "R0.00")
+  })
+}
+
+test "when two commands want the same meter or the same new number at once, only one gets it" {
+  (rival, refusal) = each(
+    ("REPLACE {home} {spare}", "replaced"),
+    ("REPLACE {neighbor} {fitted}", "registered"),
+    ("REGISTER {fitted}", "registered"),
+  )
+  with_shop(() => {
+    for request in ["REGISTER {neighbor}", "ARREARS {home} 300 50"] { expect is_saved(request) }
+    _ = connect("office again")
+    (first, second) = simulate(
+      only: [],
+      () => tasks.all(
+        () => outcome("office", "REPLACE {home} {fitted}"),
+        () => outcome("office again", rival),
+      ),
+    )
+
+    expect [first, second].sorted() == ["OK", refusal]
+    accounts = [home, neighbor, fitted, spare].map(it => send("office", "METER {it}"))
+    expect added<Rand>(accounts, "ARREARS") == 300
+  })
+}
+
 // ## From set-up to the next month
 
 fn is_saved(request: Str) -> Bool { send("office", request) == "OK Saved." }

@@ -379,3 +379,104 @@ test "any order of commands agrees with a plain list of each vendor's sales" (
     }
   }
 }
+
+// ## A model of replacing meters, which moves each account to its new number
+
+type FewMeters = Int where 0 <= it <= 4
+type FewDays = Int where 0 <= it <= 20
+
+type Job =
+  | register(FewMeters)
+  | replace(FewMeters, FewMeters)
+  | set_terms(FewMeters, Allowance, DailyCharge, Debt, Percent)
+  | sell(FewMeters, Payment)
+  | wait(FewDays)
+
+type Street {
+  live: Map<MeterNumber, Meter> = Map(),
+  replaced_by: Map<MeterNumber, MeterNumber> = Map(),
+}
+
+fn numbered(i: FewMeters) -> MeterNumber { i.zero_pad(11) }
+
+fn Street.refusal_for(self, number: MeterNumber) -> Refusal? {
+  if @replaced_by.has(number) { return :replaced }
+  if @live.has(number) { none } else { :unregistered }
+}
+
+fn Street.refusal_for_new(self, number: MeterNumber) -> Refusal? {
+  if @refusal_for(number) == Refusal.unregistered { none } else { :registered }
+}
+
+fn Street.replace(edit self, broken: MeterNumber, new: MeterNumber) -> Refusal? {
+  if @replaced_by.get(broken) == new { return none }
+  if (@refusal_for(broken) else @refusal_for_new(new)) is some(refusal) { return refusal }
+  meter = @live.swap_remove(broken) else panic("it's live")
+  @live[new] = meter
+  @replaced_by[broken] = new
+  none
+}
+
+fn refusal_of(command: fn() fails Refusal) -> Refusal? {
+  command() catch refusal { return refusal }
+  none
+}
+
+test "any order of replacements, terms and sales agrees with accounts that are moved by hand" (
+  jobs: [Job; 30],
+) {
+  tariff = Tariff { steps: [], top_price: 2 }
+  var state = State { tariff }, street = Street {}, now = Moment.epoch()
+
+  for job in jobs {
+    if job is :wait(days) { now += 24h * days }
+    state.trust(now)
+    today = local_date(now)
+
+    match job {
+      :wait(_) => {}
+      :register(i) => {
+        refusal = street.refusal_for_new(numbered(i))
+        expect refusal_of(() => state.carry_out(:register(numbered(i)), now)) == refusal
+        if refusal is none { street.live[numbered(i)] = Meter(today) }
+      }
+      :replace(i, j) => expect refusal_of(
+        () => state.carry_out(:replace(numbered(i), numbered(j)), now)
+      ) == street.replace(numbered(i), numbered(j))
+      :set_terms(i, allowance, charge, debt, share) => {
+        number = numbered(i)
+        commands: List<SupplierCommand> = [
+          :allowance(number, allowance),
+          :daily(number, charge),
+          :arrears(number, debt, share),
+        ]
+        for command in commands {
+          expect refusal_of(() => state.carry_out(command, now)) == street.refusal_for(number)
+        }
+
+        if edit street.live.get(number) is some(meter) {
+          meter.set_allowance(allowance)
+          meter.set_daily_charge(today, charge)
+          meter.set_arrears(debt, share)
+        }
+      }
+      :sell(i, rands) => {
+        paid = max(rands, 1)  // Less may be too little to buy anything.
+        expect refusal_of(() => { _ = state.quote("spaza", numbered(i), paid, now) })
+          == street.refusal_for(numbered(i))
+        if edit street.live.get(numbered(i)) is some(meter) {
+          sale = state.till("spaza").sales_begun
+          expect state.confirm("spaza", sale, now, voucher).quote
+            == Quote { number: sale, meter: numbered(i), bill: meter.pay(tariff, today, paid) }
+          state.finish("spaza", sale)
+        }
+      }
+    }
+
+    for i in 0..=4 {
+      expect refusal_of(() => { _ = state.meter(numbered(i)) }) == street.refusal_for(numbered(i))
+    }
+
+    for number, meter in street.live { expect state.meter(number) == meter }
+  }
+}
