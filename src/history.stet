@@ -3,10 +3,32 @@ part of state
 
 // A new server's data is consistent, and `State.rules` proves that every change keeps it so.
 spec fn State.is_consistent(self) -> Bool {
-  @has_sound_tills() and @has_counted_receipts() and @issues_nothing_twice()
+  @has_sound_numbers()
+    and @has_sound_tills()
+    and @has_counted_receipts()
+    and @issues_nothing_twice()
 }
 
 pub proof fn new_state_is_consistent() { claim State {}.is_consistent() }
+
+// A fitted meter has no account but its household's, and only a number that was used is replaced.
+// **No two numbers that are in service** lead to one account.
+spec fn State.has_sound_numbers(self) -> Bool {
+  every number: MeterNumber {
+    (@households.row(number) is none
+        or (@meters.row(number) is none and @saved_meter(number) is not none))
+      and (not @is_replaced(number) or @saved_meter(number) is not none)
+      and every other: MeterNumber {
+        if other != number and @is_in_service(number) and @is_in_service(other) {
+          @household(other) != @household(number)
+        }
+      }
+  }
+}
+
+spec fn State.is_in_service(self, number: MeterNumber) -> Bool {
+  @saved_meter(number) is not none and not @is_replaced(number)
+}
 
 // An unfinished sale is the vendor's latest, and it has a saved receipt just if it shows one.
 spec fn State.has_sound_tills(self) -> Bool {
@@ -16,7 +38,7 @@ spec fn State.has_sound_tills(self) -> Bool {
         none => true
         some(:quoted(quote)) => quote.number == till.sales_begun
           and @receipts.row((vendor, quote.number)) is none
-          and @meters.row(quote.meter) is not none
+          and @saved_meter(quote.meter) is not none
           and @tariff is not none
         some(:confirmed(receipt)) => receipt.quote.number == till.sales_begun
           and @receipts.row((vendor, receipt.quote.number)) == receipt
@@ -32,7 +54,7 @@ spec fn State.has_counted_receipts(self) -> Bool {
       bill = receipt.quote.bill
       receipt.quote.number == key.1
         and key.1 <= @sales_begun(key.0)
-        and @meters.row(receipt.quote.meter) is some(meter)
+        and @saved_meter(receipt.quote.meter) is some(meter)
         and bill.month <= meter.day.year_month()
         and (bill.month != meter.day.year_month() or bought_after(bill) <= meter.bought.units)
         and (bill.free == 0 or meter.has_had_allowance(bill.month))
@@ -40,13 +62,15 @@ spec fn State.has_counted_receipts(self) -> Bool {
   }
 }
 
-// Of any two receipts for one meter and month, from any vendors, at most one has **the allowance**,
-// and they don't overlap in the steps, so no **cheap unit** is sold twice.
+// Of any two receipts for one household and month, from any vendors and for any of its meters, at
+// most one has **the allowance**, and they don't overlap in the steps, so no **cheap unit** is sold
+// twice.
 spec fn State.issues_nothing_twice(self) -> Bool {
   every one: (Text, SaleNumber) {
     every other: (Text, SaleNumber) {
       if one != other and @receipts.row(one) is some(a) and @receipts.row(other) is some(b) {
-        a.quote.meter != b.quote.meter or are_apart(a.quote.bill, b.quote.bill)
+        @household(a.quote.meter) != @household(b.quote.meter)
+          or are_apart(a.quote.bill, b.quote.bill)
       }
     }
   }
@@ -119,6 +143,39 @@ proof fn same_rows_add_up_alike(a: State, b: State) {
       }
     }
   }
+}
+
+// ## A household carries on under its new number
+
+// At any time, the new number shows just what the old one would have shown, to the cent and the
+// day. The old one shows nothing, and every other number shows what it did.
+pub fn replacing_keeps_accounts(
+  edit state: State,
+  broken: MeterNumber,
+  fitted: MeterNumber,
+  now: Moment,
+  other: MeterNumber,
+  later: Moment,
+) -> Bool fails nothing {
+  claim if (old state).is_consistent() { result }
+
+  was = copy state
+  state.carry_out(:replace(broken, fitted), now) catch _ { return true }
+  if was.replacements.has(broken) {
+    return shown(state, other, later) == shown(was, other, later)
+  }
+
+  shown(state, fitted, later) == shown(was, broken, later)
+    and shown(state, broken, later) == :refused(:replaced)
+    and (other == broken
+      or other == fitted
+      or shown(state, other, later) == shown(was, other, later))
+}
+
+type Lookup = found(Meter) | refused(Refusal)
+
+fn shown(state: State, number: MeterNumber, now: Moment) -> Lookup {
+  Lookup.found(state.account(number, now)) catch refusal { :refused(refusal) }
 }
 
 // ## A vendor is never stuck
