@@ -1,7 +1,7 @@
 #!/bin/bash
-# Runs the built server on real sockets: the largest sale, deposit and limit, a kill, many vendors
-# at one meter, a vendor that leaves its connections open, and SIGTERM. The test runner sets PROGRAM
-# and PORT.
+# Runs the built server on real sockets: the largest sale, deposit and limit, a meter that's replaced
+# many times, a kill, many vendors at one meter, a vendor that leaves its connections open, and
+# SIGTERM. The test runner sets PROGRAM and PORT.
 set -e
 umask 022
 trap 'kill "$pid" 2> /dev/null || true' EXIT
@@ -80,6 +80,14 @@ voucher=$(grep ^VOUCHER <<< "$reply")
 readable=$(find data -perm /077)
 [ -z "$readable" ] || { echo "others may read $readable"; exit 1; }
 
+# That meter is replaced, and so is each new one in its turn.
+sign_in SUPPLIER office
+latest=$big
+for _ in $(seq 200); do
+  check "REPLACE $latest $((latest - 1))" "OK Saved."
+  latest=$((latest - 1))
+done
+
 kill -9 "$pid"
 wait "$pid" 2> /dev/null || true
 start_server
@@ -90,6 +98,8 @@ check "CONFIRM 1" "$voucher"
 check "DONE 1" OK
 check "CASHUP 1" "ENERGY R99000.00 for 9900000.0 kWh"
 check BALANCE "taken R100000.00, deposited R10000000.00, ahead R9900000.00, limit R10000000.00"
+check "METER $big" "ERR replaced"
+check "METER $latest" "ARREARS R9999000.00 owed, at 1%"
 
 # Every vendor sells to one meter at once, and quotes again whenever another got there first.
 home=04123456789
