@@ -32,7 +32,7 @@
 - A receipt is always repeated as it was first issued, even one from an earlier version. A quote that an earlier version left open can still be confirmed, and its receipt has just the notes that it had.
 - Days and months are South African time, UTC+2.
 - A meter's date never goes back. If the clock is set back, its steps and allowance don't start again, and no day is charged twice.
-- If a meter is replaced after it was selected or quoted, `AMOUNT` or a first `CONFIRM` gets `ERR replaced`, even for a payment that would buy no units. The quote stays open until it's canceled, and is never moved to the new number.
+- A sale to a meter that has since been replaced is refused even if it would buy no units. Its quote stays open until it's canceled, and is never moved to the new number.
 - `ERR replaced` doesn't give the new number.
 - No command undoes a replacement. If the new number was mistyped, replace that one with the right one. The mistyped number is then used up.
 - A command's other refusals come before `ERR clock`, except `stale`, `too_little` and `credit`.
@@ -51,7 +51,7 @@
 - `DEPOSIT` gets `ERR no_vendor` before `ERR reference`. A malformed reference in `VOID` gets `ERR bad_deposit`.
 - A cash-up's number that's 0 or isn't a number gets `ERR no_cashup`, whichever vendor is named. A number that would close nothing never gets `ERR unfinished`.
 - A cash-up's `FIRST` and `LAST` go by the order of the sales, even if the clock was set back between them.
-- A vendor's name is one word, so it isn't empty, and has no space, tab, line break or form feed. A former vendor whose name breaks that rule is still listed, but no command can name it. The names in `SUPPLIERS` have no such limit.
+- No command can name a former vendor whose name has a space, so its account can't be settled or moved to a new name. A name in `SUPPLIERS` may still have a space.
 - `BALANCE` sorts names by their bytes, so capitals come first.
 - A client may send several lines at once. Each is answered before the next is carried out.
 - Commands, and `none` in `LIMIT`, may be in either case. Amounts have a decimal point, and no sign, `R` or commas.

@@ -9,7 +9,7 @@ A TCP server through which vendors sell prepaid electricity. It applies the supp
 
 Each variable is a comma-separated list of `name:token`. No token may appear twice, in one list or across both. A vendor's sales and account are saved under its name, so its token can be changed. That name has to be one word, with no spaces, so that the supplier's commands can name it. Otherwise the server exits with status 2 before it listens. A former vendor whose name had a space stays in `BALANCE`, under that name. The connection isn't encrypted, so use a private network or a TLS tunnel.
 
-The data goes in the folder that `DATA` names, or else in `data`. After the first start, set `DATA_THERE=1`, so that the server won't start empty if that folder is missing. Nothing backs it up, but you can copy it while the server is stopped. Going back to a copy forgets the sales since then, so their numbers, allowances and cheap units can be issued again. It also forgets later deposits, limits and cash-ups. A version without `BALANCE` can't open data that this one has saved.
+The data goes in the folder that `DATA` names, or else in `data`. After the first start, set `DATA_THERE=1`, so that the server won't start empty if that folder is missing. Nothing backs it up, but you can copy it while the server is stopped. Going back to a copy forgets the sales since then, so their numbers, allowances and cheap units can be issued again. It also forgets later deposits, limits, cash-ups and replacements. A version without `REPLACE` can't open data that this one has saved.
 
 ## A sale
 Connect with any client that sends lines, such as `nc`. First the supplier sets things up, beginning with today's date in South Africa:
@@ -60,6 +60,7 @@ The greeting and every reply end with a line that begins with `OK` or `ERR word`
 | Supplier | `TODAY YYYY-MM-DD` | Sets the trusted date, even to an earlier one. It gets `ERR clock` unless that's the clock's date in South Africa. |
 | | `TARIFF [kWh@price ...] price` | Sets the rands per kWh up to each monthly total, and then the price above them all. |
 | | `REGISTER meter` | Adds a meter, whose number has 11 or 13 digits. |
+| | `REPLACE old new` | Moves a household to a new meter, which needs no `REGISTER`. Repeating it changes nothing. |
 | | `ALLOWANCE meter kWh` | Sets what's free each month. |
 | | `DAILY meter rands` | Sets the daily charge, from tomorrow. |
 | | `ARREARS meter rands percent` | Sets the debt, and the share of each payment that recovers it. |
@@ -72,6 +73,11 @@ The greeting and every reply end with a line that begins with `OK` or `ERR word`
 | | `PRICES`, `HELP`, `QUIT` | List the steps, list your commands, and disconnect. |
 
 **Interrupted sales.** A sale is unfinished from its quote until `CANCEL` or `DONE`, even across a restart. Signing in shows it again, with its voucher if it was confirmed, and `METER` and `AMOUNT` get `ERR unfinished` until it's resolved. If the prices or the meter's account have changed the quote meanwhile, `CONFIRM` gets `ERR stale`: cancel it, and quote again.
+
+**A broken meter.** After `REPLACE`, the household carries on under the new number with its whole account: its allowance, its daily charge, its unpaid charges, and its arrears with their share. The month's steps and allowance don't start again. A new meter can be replaced in its turn.
+- The old number is never used again. `METER`, `ALLOWANCE`, `DAILY` and `ARREARS` get `ERR replaced` for it, and `REGISTER` gets `ERR registered`.
+- A sale to it that wasn't yet confirmed gets `ERR replaced` too: cancel any quote, and quote again for the new number. Earlier receipts keep the old number, and vendors' accounts and cash-ups don't change.
+- Repeating a `REPLACE` is accepted however much later, whatever the clock says. Any other gets, in this order, `ERR unregistered` if the old number was never in use, `ERR replaced` if it has been replaced, `ERR registered` if the new number was ever in use, and `ERR clock`.
 
 **A vendor's account.** A sale's takings are what was paid, less its change, and count when it's first confirmed. A vendor owes its takings, less its deposits, or is `ahead` if those are more. Sales that a version without `BALANCE` confirmed count nowhere.
 
@@ -100,7 +106,7 @@ The greeting and every reply end with a line that begins with `OK` or `ERR word`
 
 **Connections.** A vendor may have 20 signed in at once. A further sign-in gets `ERR busy` and is closed, and the first 20 and any unfinished sale are untouched. A place is freed whenever a connection ends, which takes up to 15 minutes if the till vanishes without closing it. The supplier has no such limit.
 
-**A wrong clock.** The server saves a trusted date, which `TODAY` sets and each newly confirmed sale moves forward to the clock's date. New data has none, and nor does data from a version without `TODAY`. While there's none, or the clock's date is more than 7 days before or after it, `METER`, `AMOUNT`, a first `CONFIRM`, `REGISTER` and `DAILY` get `ERR clock`, and everything else still works. The supplier then checks the clock, and sends `TODAY` with the date from a calendar, not from the server. This has limits:
+**A wrong clock.** The server saves a trusted date, which `TODAY` sets and each newly confirmed sale moves forward to the clock's date. New data has none, and nor does data from a version without `TODAY`. While there's none, or the clock's date is more than 7 days before or after it, `METER`, `AMOUNT`, a first `CONFIRM`, `REGISTER`, a first `REPLACE` and `DAILY` get `ERR clock`, and everything else still works. The supplier then checks the clock, and sends `TODAY` with the date from a calendar, not from the server. This has limits:
 - An error of 7 days or less goes unnoticed, and a sale then moves the trusted date with it.
 - Over 7 days without a sale needs `TODAY` again.
 - No account is corrected afterwards.
@@ -116,12 +122,14 @@ The greeting and every reply end with a line that begins with `OK` or `ERR word`
 - Arrears take the agreed share, rounded up to a cent, or what's owed if that's less.
 - A payment adds one daily charge for each day since the account was last brought up to date, and buys electricity only once those are all paid. It never changes the supplier's terms.
 
-**What each command does** (src/state.stet and src/ledger.stet):
-- A quote is given just when the vendor has no unfinished sale, the meter and the prices exist, the clock is trusted, the payment buys or pays something or collects the allowance, and any takings would leave the vendor within its limit. It's worked out from the meter's saved account, and changes only that vendor's sales.
-- A first confirmation gets `ERR clock` unless the clock is trusted. Otherwise it's refused as stale if the quote isn't still exactly right, then gets `ERR credit` if its takings would leave the vendor over its limit, and is accepted if not. An earlier version's quote may lack the allowance's note. It issues just what that vendor was quoted, with a voucher if there are any units. It saves the meter's new account and the vendor's, and changes no other meter, and no other vendor's sales or account.
+**What each command does** (src/state.stet, src/households.stet and src/ledger.stet):
+- A quote is given just when the vendor has no unfinished sale, the meter and the prices exist, the meter hasn't been replaced, the clock is trusted, the payment buys or pays something or collects the allowance, and any takings would leave the vendor within its limit. It's worked out from the meter's saved account, and changes only that vendor's sales.
+- A first confirmation gets `ERR replaced` if its meter has been replaced, and then `ERR clock` unless the clock is trusted. Otherwise it's refused as stale if the quote isn't still exactly right, then gets `ERR credit` if its takings would leave the vendor over its limit, and is accepted if not. An earlier version's quote may lack the allowance's note. It issues just what that vendor was quoted, with a voucher if there are any units. It saves the meter's new account and the vendor's, and changes no other meter, and no other vendor's sales or account.
 - Repeating a confirmation returns the saved receipt, whatever the clock says, and changes nothing.
 - `CANCEL` and `DONE` end only the sale that they name. Only a confirmed sale can be finished, and only an unconfirmed one canceled.
 - A supplier's command sets what it names, and changes nothing else, except that `DAILY` first brings that account up to date.
+- `REPLACE` accepts a repeat without changing anything. Any other is accepted just when the old number is in service, the new one was never used and the clock is trusted. It changes no account, receipt or sale, but only which number leads to the account.
+- A replaced number gets `ERR replaced` when its account is looked up or its terms are set, and no number that was ever used can be registered.
 - `DEPOSIT` records a new reference, accepts an exact repeat of a deposit that stands without changing anything, and refuses any other use. `VOID` undoes a deposit once. `LIMIT` can be set whatever is owed.
 - A vendor's `CASHUP` repeats a closed one, or closes the shift just when it has the next number and no sale is unfinished. That doesn't change what's owed. The supplier's finds the closed one.
 - The supplier's list of vendors is in order, and has just those who can sign in or have a saved account. Any other name gets `ERR no_vendor`.
@@ -132,16 +140,19 @@ The greeting and every reply end with a line that begins with `OK` or `ERR word`
 **Every save, whichever command makes it** (`State.rules` and src/history.stet):
 - No receipt is changed or removed. A new one is the vendor's open quote, and its units are counted on its meter in the same save.
 - No meter is removed, its date never goes back, and it never forgets the month's purchases or an allowance.
-- Unless the clock is trusted, no meter is added, and none has its date, its daily charges, or its month's purchases or use of the allowance changed. A date only ever moves to the clock's.
+- Unless the clock is trusted, no meter is registered or replaced, and none has its date, its daily charges, or its month's purchases or use of the allowance changed. A date only ever moves to the clock's.
 - A vendor's next sale begins only once the last has ended, and takes the next number.
+- No new receipt, and so no new voucher, is issued for a number that has been replaced.
+- A replacement is never changed or undone. It gives a number that was never used the household's account, which that save leaves as it was.
 - A vendor's takings go up by those of each new receipt, and change in no other way. New takings never leave it owing more than its limit.
 - A vendor's deposits move by just what's recorded or voided. A deposit is never removed, and changes only by being voided.
 - A new sale is added to its vendor's open shift, which otherwise changes only by becoming the next cash-up. No cash-up is changed or removed.
-- Of all the receipts for one meter and month, from any vendors, at most one has the allowance, and no two were sold the same part of a step.
+- No two numbers that are in service share an account. Once a replacement is saved, looking up the new number gives just what the old one would have given, for any date, and every other number gives what it did.
+- Of all the receipts for one household and month, from any vendors and for any of its meters, at most one has the allowance, and no two were sold the same part of a step.
 - The voucher in an unfinished sale is the one on its saved receipt. A new quote can be confirmed at once, and any unfinished sale can be resolved, whatever the clock says.
 - A vendor owes exactly the takings on all its receipts, less all its deposits that stand. Its cash-ups and its open shift add up to those same takings.
 
-The first seven of those, and the one allowance, are also checked at run time, before each save.
+The first nine of those, and the one allowance for each meter's number, are also checked at run time, before each save.
 
 **Callers** (src/protocol.stet, src/dialogue.stet, src/places.stet, src/sale.stet and src/privacy.stet):
 - A vendor's line is never carried out as a supplier's command, nor a supplier's as a sale or the closing of a shift, and no line changes a connection's name or role.
@@ -156,11 +167,12 @@ The first seven of those, and the one allowance, are also checked at run time, b
 - They cover calls that return, and assume that the store and the random numbers work as documented. A command that's accepted can still fail to be saved.
 - Apart from the rules about roles and lines that aren't understood, they begin with a parsed request and the time. They end with a quote, a receipt, an account or a cash-up that hasn't been printed yet.
 - They take a trusted clock as right. A meter that was saved under a later date goes by that date, so nothing proves that its steps and allowance start again each real month.
-- The last three rules about every save are proved for data that began empty under these rules. Data that an earlier version saved isn't checked against them at startup, and its uncounted receipts are outside the last.
+- The last four rules about every save are proved for data that began empty under these rules. Data that an earlier version saved isn't checked against them at startup, and its uncounted receipts are outside the last.
 
 ### Only tested
 - Signing in, including the name and the role that a token gets.
-- Reading a command's figures and references, and printing quotes, receipts, vouchers, accounts and cash-ups.
+- Refusing to start if a vendor's name isn't one word.
+- Reading a command's figures, meter numbers and references, and printing quotes, receipts, vouchers, accounts and cash-ups.
 - Adding up a cash-up's lines other than `TAKEN`, and finding its first and last sales.
 - That the supplier's commands are given the right list of who can sign in, and that `BALANCE` lists each vendor once.
 - That a place is freed when its connection ends, and not before.
