@@ -147,7 +147,7 @@ The greeting and every reply end with a line that begins with `OK` or `ERR word`
 - A vendor's takings go up by those of each new receipt, and change in no other way. New takings never leave it owing more than its limit.
 - A vendor's deposits move by just what's recorded or voided. A deposit is never removed, and changes only by being voided.
 - A new sale is added to its vendor's open shift, which otherwise changes only by becoming the next cash-up. No cash-up is changed or removed.
-- No two numbers that are in service share an account. Once a replacement is saved, looking up the new number gives just what the old one would have given, for any date, and every other number gives what it did.
+- No two numbers that are in service share an account. A replacement leaves the new number showing just the account that the old one would have shown, for any date, and makes no difference to any third number.
 - Of all the receipts for one household and month, from any vendors and for any of its meters, at most one has the allowance, and no two were sold the same part of a step.
 - The voucher in an unfinished sale is the one on its saved receipt. A new quote can be confirmed at once, and any unfinished sale can be resolved, whatever the clock says.
 - A vendor owes exactly the takings on all its receipts, less all its deposits that stand. Its cash-ups and its open shift add up to those same takings.
