@@ -4,7 +4,7 @@
 **No bug found.** Everything below was run on the built server.
 
 ### What was tried
-- 67,000 random commands against a separately written model, with replacements, kills, and a clock that jumped both ways. Every figure and refusal agreed.
+- 67,000 random commands against a separately written model, with replacements, kills, and a clock that jumped both ways. Every itemized amount, total and refusal agreed.
 - 584,000 sales by 24 vendors at once to 500,000 meters, through 16 kills and shutdowns. No sale was lost or doubled, and no allowance came twice. Each restart took under a second.
 - Odd and huge figures, dates, tariffs and references, bad UTF-8, lines at the size limit, lines cut off or stalled, and 27 odd values of `VENDORS`.
 - 1,200 silent strangers, a vendor's 21st connection, and two servers on one data folder.
