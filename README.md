@@ -115,29 +115,34 @@ The greeting and every reply end with a line that begins with `OK` or `ERR word`
 **How a payment is divided up** (src/meter.stet, src/tariff.stet and src/splitting.stet):
 - Arrears, daily charges, electricity and change add up to exactly what was paid.
 - The money for electricity buys as many tenths of a kWh as it can, at the steps that the month has reached. There's one line for each step, with that step's own price, energy and cost.
-- The amount that a late purchase is compared with is what the same money for electricity would buy at the start of a month.
+- The note that explains a late purchase compares it with what the same money for electricity would buy at the start of a month.
 - A meter's allowance is given in full, and only in a later month than the last one that had it.
-- A bill is marked for the allowance's note just when the account shows that its month has had the allowance, and never when it has free units.
+- The note that the allowance has been used is due just when the account has had it that month, and never beside free units.
 - While the prices and the meter's terms stay the same, any number of payments in a month get no more electricity than one payment of their total on the first one's day.
 - Arrears take the agreed share, rounded up to a cent, or what's owed if that's less.
 - A payment adds one daily charge for each day since the account was last brought up to date, and buys electricity only once those are all paid. It never changes the supplier's terms.
 
 **What each command does** (src/state.stet, src/households.stet and src/ledger.stet):
-- A quote is given just when the vendor has no unfinished sale, the meter and the prices exist, the meter hasn't been replaced, the clock is trusted, the payment buys or pays something or collects the allowance, and any takings would leave the vendor within its limit. It's worked out from the meter's saved account, and changes only that vendor's sales.
-- A first confirmation gets `ERR replaced` if its meter has been replaced, and then `ERR clock` unless the clock is trusted. Otherwise it's refused as stale if the quote isn't still exactly right, then gets `ERR credit` if its takings would leave the vendor over its limit, and is accepted if not. An earlier version's quote may lack the allowance's note. It issues just what that vendor was quoted, with a voucher if there are any units. It saves the meter's new account and the vendor's, and changes no other meter, and no other vendor's sales or account.
+- A quote is worked out from the meter's saved account, and changes only that vendor's sales. It's given just when all of these hold:
+  - The vendor has no unfinished sale, and any takings would leave it within its limit.
+  - The meter exists and hasn't been replaced, the prices are set, and the clock is trusted.
+  - The payment buys or pays something, or collects the allowance.
+- A first confirmation is accepted unless, in this order, its meter has been replaced, the clock isn't trusted, the quote is no longer exactly right, or its takings would leave the vendor over its limit. An earlier version's quote may lack the note about the allowance.
+- A confirmation issues just what that vendor was quoted, with a voucher if there are any units. It saves the meter's new account and the vendor's, and changes no other meter, and no other vendor's sales or account.
 - Repeating a confirmation returns the saved receipt, whatever the clock says, and changes nothing.
 - `CANCEL` and `DONE` end only the sale that they name. Only a confirmed sale can be finished, and only an unconfirmed one canceled.
 - A supplier's command sets what it names, and changes nothing else, except that `DAILY` first brings that account up to date.
 - `REPLACE` accepts a repeat without changing anything. Any other is accepted just when the old number is in service, the new one was never used and the clock is trusted. It changes no account, receipt or sale, but only which number leads to the account.
 - A replaced number gets `ERR replaced` when its account is looked up or its terms are set, and no number that was ever used can be registered.
 - `DEPOSIT` records a new reference, accepts an exact repeat of a deposit that stands without changing anything, and refuses any other use. `VOID` undoes a deposit once. `LIMIT` can be set whatever is owed.
-- A vendor's `CASHUP` repeats a closed one, or closes the shift just when it has the next number and no sale is unfinished. That doesn't change what's owed. The supplier's finds the closed one.
+- A vendor's `CASHUP` repeats a closed one, or closes the shift just when it has the next number and no sale is unfinished. That doesn't change what's owed. The supplier's `CASHUP` only reads a closed one.
 - The supplier's list of vendors is in order, and has just those who can sign in or have a saved account. Any other name gets `ERR no_vendor`.
-- `METER` finds the saved account, brought up to the clock's date. It, `REGISTER` and `DAILY` are refused while the clock isn't trusted, and `TARIFF`, `ALLOWANCE` and `ARREARS` don't depend on that.
+- Looking a meter up gives its saved account, brought up to the clock's date.
+- While the clock isn't trusted, looking a meter up, `REGISTER` and `DAILY` are refused, and `TARIFF`, `ALLOWANCE` and `ARREARS` still work.
 - The clock is trusted just when there's a trusted date, and its own is at most 7 days from that. `TODAY` sets the trusted date just when it names the clock's date, a new sale moves it forward to the clock's, and nothing else changes it.
 - Quotes, confirmations and the supplier's commands go by the date in South Africa.
 
-**Every save, whichever command makes it** (`State.rules` and src/history.stet):
+**Every save, whichever command makes it** (`State.rules`). These are also checked at run time, before each save:
 - No receipt is changed or removed. A new one is the vendor's open quote, and its units are counted on its meter in the same save.
 - No meter is removed, its date never goes back, and it never forgets the month's purchases or an allowance.
 - Unless the clock is trusted, no meter is registered or replaced, and none has its date, its daily charges, or its month's purchases or use of the allowance changed. A date only ever moves to the clock's.
@@ -147,34 +152,40 @@ The greeting and every reply end with a line that begins with `OK` or `ERR word`
 - A vendor's takings go up by those of each new receipt, and change in no other way. New takings never leave it owing more than its limit.
 - A vendor's deposits move by just what's recorded or voided. A deposit is never removed, and changes only by being voided.
 - A new sale is added to its vendor's open shift, which otherwise changes only by becoming the next cash-up. No cash-up is changed or removed.
-- No two numbers that are in service share an account. A replacement leaves the new number showing just the account that the old one would have shown, for any date, and makes no difference to any third number.
+
+**The whole history, if the data began empty under this version** (src/history.stet). For data that was carried over from an earlier version, these aren't proved, or checked at startup:
+- No two numbers that are in service share an account.
+- After a replacement, the new number has just the account that the old one would have had, on any date. No third number is affected.
 - Of all the receipts for one household and month, from any vendors and for any of its meters, at most one has the allowance, and no two were sold the same part of a step.
 - The voucher in an unfinished sale is the one on its saved receipt. A new quote can be confirmed at once, and any unfinished sale can be resolved, whatever the clock says.
 - A vendor owes exactly the takings on all its receipts, less all its deposits that stand. Its cash-ups and its open shift add up to those same takings.
 
-The first nine of those, and the one allowance for each meter's number, are also checked at run time, before each save.
+On any data, a second allowance in a month for the same meter number is also refused at run time.
 
 **Callers** (src/protocol.stet, src/dialogue.stet, src/places.stet, src/sale.stet and src/privacy.stet):
 - A vendor's line is never carried out as a supplier's command, nor a supplier's as a sale or the closing of a shift, and no line changes a connection's name or role.
-- A connection sells only under its own name, and to the meter that its latest `METER` selected. After a line that isn't understood, no meter is selected, unless it was refused as a bad amount.
+- A connection sells only under its own name. Its `AMOUNT` quotes for the meter that its latest `METER` selected. Its `CONFIRM` goes by the sale's number alone, so it can confirm a quote that the same vendor got on another connection, for another meter.
+- After a line that isn't understood, no meter is selected, unless it was refused as a bad amount.
 - A vendor's `BALANCE` and `CASHUP` look up only its own name.
 - A command that makes a change is acknowledged only if it was carried out.
-- Every signed-in vendor connection holds one of that vendor's places, and the supplier's holds none. A vendor is given a place just when it has fewer than 20, and freeing one frees no other.
+- Each vendor has 20 places for connections. Every one that's signed in holds a place, and the supplier's need none. A place is given just when one is free, and freeing one frees no other.
 - Each of a voucher's 20 digits is a new random draw from all ten. That no two vouchers are equal rests on chance alone.
 - Another vendor's sales, vouchers, account and cash-ups make no difference to the quote, receipt, status, balance, cash-up or refusal that a vendor gets, except through the meter's account, which any vendor may look up, and the trusted date. This doesn't cover timing.
 
 ### Where the proofs stop
 - They cover calls that return, and assume that the store and the random numbers work as documented. A command that's accepted can still fail to be saved.
-- Apart from the rules about roles and lines that aren't understood, they begin with a parsed request and the time. They end with a quote, a receipt, an account or a cash-up that hasn't been printed yet.
+- Apart from the rules about roles and lines that aren't understood, they begin once a line has been read as a command, and end before its reply is printed.
 - They take a trusted clock as right. A meter that was saved under a later date goes by that date, so nothing proves that its steps and allowance start again each real month.
-- The last four rules about every save are proved for data that began empty under these rules. Data that an earlier version saved isn't checked against them at startup, and its uncounted receipts are outside the last.
 
 ### Only tested
 - Signing in, including the name and the role that a token gets.
 - Refusing to start if a vendor's name isn't one word.
-- Reading a command's figures, meter numbers and references, and printing quotes, receipts, vouchers, accounts and cash-ups.
+- Reading a line: which command it is, and its figures, meter numbers, names and references.
+- Printing quotes, receipts, their notes, vouchers, accounts and cash-ups.
+- That `METER` looks up the number that it was given, and shows that account or its refusal.
+- That signing in and `STATUS` show an unfinished sale, and that `METER` is refused during one.
 - Adding up a cash-up's lines other than `TAKEN`, and finding its first and last sales.
-- That the supplier's commands are given the right list of who can sign in, and that `BALANCE` lists each vendor once.
+- That the supplier's commands are given the right list of who can sign in, and that its `BALANCE` lists each vendor once, with that vendor's own account.
 - That a place is freed when its connection ends, and not before.
 - That each command is given the current time.
 - Which word a refusal has, and which comes first, except as stated above.
