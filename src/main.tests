@@ -1416,6 +1416,25 @@ test "when two commands want the same meter or the same new number at once, only
   })
 }
 
+// ## Putting the office's slips right
+
+test "a replacement of the wrong meter can be undone, and the right one made" {
+  with_shop(() => {
+    for request in ["REGISTER {neighbor}", "ARREARS {neighbor} 5000 50"] {
+      expect is_saved(request)
+    }
+
+    account = send("spaza", "METER {neighbor}")
+    expect is_saved("REPLACE {neighbor} {fitted}")
+
+    expect send("office", "UNREPLACE {neighbor} {fitted}") == "OK Saved."
+    expect send("spaza", "METER {neighbor}") == account
+    expect outcome("spaza", "METER {fitted}") == "unregistered"
+    expect is_saved("REPLACE {home} {fitted}") and outcome("spaza", "METER {fitted}") == "OK"
+    expect field(send("spaza", "AMOUNT 200"), "UNITS") == "90.0 kWh"
+  })
+}
+
 // ## From set-up to the next month
 
 fn is_saved(request: Str) -> Bool { send("office", request) == "OK Saved." }
