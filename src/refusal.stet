@@ -12,6 +12,8 @@ pub table Refusal | advice: Str {
   unregistered    | "No meter has that number."
   registered      | "That meter is already registered."
   replaced        | "That meter has been replaced. Use the new meter's number."
+  no_replacement  | "That meter doesn't stand replaced by that one."
+  sold            | "There has been a sale to the new meter, so the replacement can't be undone."
   bad_tariff      | "Give up to ten rising steps, such as 50@2.10 350@2.65 3.80."
   no_tariff       | "The supplier hasn't set its prices yet."
   bad_amount      | "Give rands and cents, such as 50 or 49.90, up to 100000."

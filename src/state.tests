@@ -1,4 +1,5 @@
 import ./amounts { Rand }
+import ./protocol
 
 const home: MeterNumber = "04123456789"
 const voucher: Voucher = "01234567890123456789"
@@ -388,13 +389,20 @@ type FewDays = Int where 0 <= it <= 20
 type Job =
   | register(FewMeters)
   | replace(FewMeters, FewMeters)
+  | unreplace(FewMeters, FewMeters)
+  | unreplace_standing(which: u8)
   | set_terms(FewMeters, Allowance, DailyCharge, Debt, Percent)
   | sell(FewMeters, Payment)
+  | leave_quote_open(FewMeters, Payment)
+  | confirm_open_quote
   | wait(FewDays)
+
+const flat_tariff = Tariff { steps: [], top_price: 2 }
 
 type Street {
   live: Map<MeterNumber, Meter> = Map(),
   replaced_by: Map<MeterNumber, MeterNumber> = Map(),
+  sold: Set<MeterNumber> = Set(),
 }
 
 fn numbered(i: FewMeters) -> MeterNumber { i.zero_pad(11) }
@@ -408,12 +416,34 @@ fn Street.refusal_for_new(self, number: MeterNumber) -> Refusal? {
   if @refusal_for(number) == Refusal.unregistered { none } else { :registered }
 }
 
+fn Street.move_account(edit self, from: MeterNumber, to: MeterNumber) {
+  meter = @live.swap_remove(from) else panic("it's live")
+  @live[to] = meter
+}
+
 fn Street.replace(edit self, broken: MeterNumber, new: MeterNumber) -> Refusal? {
   if @replaced_by.get(broken) == new { return none }
   if (@refusal_for(broken) else @refusal_for_new(new)) is some(refusal) { return refusal }
-  meter = @live.swap_remove(broken) else panic("it's live")
-  @live[new] = meter
+  @move_account(broken, new)
   @replaced_by[broken] = new
+  none
+}
+
+fn Street.unreplace(edit self, broken: MeterNumber, new: MeterNumber) -> Refusal? {
+  if @replaced_by.get(broken) != new { return :no_replacement }
+  if @replaced_by.has(new) { return :replaced }
+  if @sold.has(new) { return :sold }
+  @move_account(new, broken)
+  _ = @replaced_by.swap_remove(broken)
+  none
+}
+
+fn Street.confirm(edit self, quote: Quote, today: time.Date) -> Refusal? {
+  if @refusal_for(quote.meter) is some(refusal) { return refusal }
+  var meter = @live.get(quote.meter) else panic("it's live")
+  if meter.pay(flat_tariff, today, quote.bill.paid) != quote.bill { return :stale }
+  @live[quote.meter] = meter
+  @sold.add(quote.meter)
   none
 }
 
@@ -422,11 +452,47 @@ fn refusal_of(command: fn() fails Refusal) -> Refusal? {
   none
 }
 
-test "any order of replacements, terms and sales agrees with accounts that are moved by hand" (
-  jobs: [Job; 30],
+// The supplier sends a line.
+fn State.refusal_for(edit self, line: Str, now: Moment) -> Refusal? {
+  refusal_of(() => {
+    :supplier(command) = protocol.parse(line, :supplier) else panic("it's about a meter")
+    @carry_out(command, now)
+  })
+}
+
+// Confirms any quote that the vendor has open, and ends its sale.
+fn end_sale(edit state: State, edit street: Street, vendor: Str, now: Moment) -> Refusal? {
+  some(:quoted(quote)) = state.unfinished_sale(vendor) else return none
+  refusal = street.confirm(quote, local_date(now))
+  expect refusal == refusal_of(() => {
+    expect state.confirm(vendor, quote.number, now, voucher).quote == quote
+  })
+
+  expect resolves_sale(edit state, vendor)
+  refusal
+}
+
+// Ends the vendor's last sale first.
+fn begin_sale(
+  edit state: State,
+  edit street: Street,
+  vendor: Str,
+  number: MeterNumber,
+  rands: Payment,
+  now: Moment,
 ) {
-  tariff = Tariff { steps: [], top_price: 2 }
-  var state = State { tariff }, street = Street {}, now = Moment.epoch()
+  _ = end_sale(edit state, edit street, vendor, now)
+  paid = max(rands, 1)  // Less may be too little to buy anything.
+  expect street.refusal_for(number) == refusal_of(() => {
+    quote = state.quote(vendor, number, paid, now)
+    expect quote.meter == number and quote.bill.paid == paid
+  })
+}
+
+test "any order of replacements, terms and sales agrees with accounts that are moved by hand" (
+  jobs: [Job; 60],
+) {
+  var state = State { tariff: flat_tariff }, street = Street {}, now = Moment.epoch()
 
   for job in jobs {
     if job is :wait(days) { now += 24h * days }
@@ -437,21 +503,27 @@ test "any order of replacements, terms and sales agrees with accounts that are m
       :wait(_) => {}
       :register(i) => {
         refusal = street.refusal_for_new(numbered(i))
-        expect refusal_of(() => state.carry_out(:register(numbered(i)), now)) == refusal
+        expect state.refusal_for("REGISTER {numbered(i)}", now) == refusal
         if refusal is none { street.live[numbered(i)] = Meter(today) }
       }
-      :replace(i, j) => expect refusal_of(
-        () => state.carry_out(:replace(numbered(i), numbered(j)), now)
-      ) == street.replace(numbered(i), numbered(j))
+      :replace(i, j) => expect state.refusal_for("REPLACE {numbered(i)} {numbered(j)}", now)
+        == street.replace(numbered(i), numbered(j))
+      :unreplace(i, j) => expect state.refusal_for("UNREPLACE {numbered(i)} {numbered(j)}", now)
+        == street.unreplace(numbered(i), numbered(j))
+      :unreplace_standing(which) => {
+        standing = street.replaced_by.entry_list()
+        if standing.is_empty() { continue }
+        MapEntry { key: broken, value: new } = standing[Int(which) % standing.size]
+        expect state.refusal_for("UNREPLACE {broken} {new}", now) == street.unreplace(broken, new)
+      }
       :set_terms(i, allowance, charge, debt, share) => {
         number = numbered(i)
-        commands: List<SupplierCommand> = [
-          :allowance(number, allowance),
-          :daily(number, charge),
-          :arrears(number, debt, share),
-        ]
-        for command in commands {
-          expect refusal_of(() => state.carry_out(command, now)) == street.refusal_for(number)
+        for line in [
+          "ALLOWANCE {number} {allowance}",
+          "DAILY {number} {charge}",
+          "ARREARS {number} {debt} {share}",
+        ] {
+          expect state.refusal_for(line, now) == street.refusal_for(number)
         }
 
         if edit street.live.get(number) is some(meter) {
@@ -461,16 +533,12 @@ test "any order of replacements, terms and sales agrees with accounts that are m
         }
       }
       :sell(i, rands) => {
-        paid = max(rands, 1)  // Less may be too little to buy anything.
-        expect refusal_of(() => { _ = state.quote("spaza", numbered(i), paid, now) })
-          == street.refusal_for(numbered(i))
-        if edit street.live.get(numbered(i)) is some(meter) {
-          sale = state.till("spaza").sales_begun
-          expect state.confirm("spaza", sale, now, voucher).quote
-            == Quote { number: sale, meter: numbered(i), bill: meter.pay(tariff, today, paid) }
-          state.finish("spaza", sale)
-        }
+        begin_sale(edit state, edit street, "spaza", numbered(i), rands, now)
+        expect end_sale(edit state, edit street, "spaza", now) is none
       }
+      :leave_quote_open(i, rands) =>
+        begin_sale(edit state, edit street, "garage", numbered(i), rands, now)
+      :confirm_open_quote => _ = end_sale(edit state, edit street, "garage", now)
     }
 
     for i in 0..=4 {
