@@ -1,12 +1,12 @@
 # Notes
 
 ## Open questions
-1. Should a household get anything back for units that were left in a broken meter, or for a voucher that it hadn't yet entered? For now it doesn't: the month's purchases and its use of the allowance carry over to the new meter, as rules 2 and 3 need.
+None.
 
 ## Rules that must always hold
 1. Every cent that I pay appears in exactly one part of my receipt.
-2. My meter gets its free allowance at most once a month, even if it's replaced.
-3. Splitting a purchase never earns extra cheap units, even between a meter and its replacement.
+2. My meter gets its free allowance at most once a month, even if it's replaced, or that's undone.
+3. Splitting a purchase never earns extra cheap units, even between a meter and its replacement, or if that's undone.
 4. Repeating a confirmation gives me the same voucher, and nobody is charged twice.
 5. No voucher is issued until its quote is confirmed, and I get exactly what was quoted.
 6. After a dropped connection or a crash, a vendor has to resolve the unfinished sale before starting another.
@@ -18,8 +18,8 @@
 12. Every counted sale is in exactly one cash-up or the open shift, and a closed cash-up never changes.
 13. No sale with takings leaves its vendor owing more than its limit.
 14. No vendor can see another's account or cash-ups.
-15. No new voucher is ever issued for a number that has been replaced.
-16. A replacement neither loses nor doubles a cent that my household owes, or a day's charge.
+15. No new voucher is issued for a number while it stands replaced.
+16. Making or undoing a replacement neither loses nor doubles a cent that my household owes, or a day's charge.
 
 ## Other rules
 - Arrears take their agreed share of the whole payment, daily charges are paid from the rest, and what remains buys electricity. So a small payment may buy none. Its quote says so, and it can still be confirmed.
@@ -34,7 +34,10 @@
 - A meter's date never goes back. If the clock is set back, its steps and allowance don't start again, and no day is charged twice.
 - A sale to a meter that has since been replaced is refused even if it would buy no units. Its quote stays open until it's canceled, and is never moved to the new number.
 - `ERR replaced` doesn't give the new number.
-- No command undoes a replacement. If the new number was mistyped, replace that one with the right one. The mistyped number is then used up.
+- Nothing is given back for units that were left in a broken meter, or for a voucher that wasn't entered.
+- Any confirmed sale counts as a sale to its number, even one that had no voucher or no takings.
+- `REPLACE` and `UNREPLACE` leave open quotes alone. One can be confirmed whenever its number is in service and it's exactly right for the account that the number then has.
+- An undone replacement is forgotten, so a late repeat of its `REPLACE` makes it again.
 - A command's other refusals come before `ERR clock`, except `stale`, `too_little` and `credit`.
 - If the clock steps back by a minute or less, changes, including `TODAY`, go by the time of the last change until it catches up.
 - An allowance that isn't collected in its month is lost. It's issued even if the meter owes money, and changing it doesn't issue it again that month.

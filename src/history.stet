@@ -38,7 +38,6 @@ spec fn State.has_sound_tills(self) -> Bool {
         none => true
         some(:quoted(quote)) => quote.number == till.sales_begun
           and @receipts.row((vendor, quote.number)) is none
-          and @saved_meter(quote.meter) is not none
           and @tariff is not none
         some(:confirmed(receipt)) => receipt.quote.number == till.sales_begun
           and @receipts.row((vendor, receipt.quote.number)) == receipt

@@ -9,7 +9,7 @@ fn State.household(self, number: MeterNumber) -> MeterNumber {
   @households.get(number) else number
 }
 
-// Whether REGISTER or REPLACE ever brought the number into use.
+// Whether REGISTER, or a REPLACE that stands, brought the number into use.
 fn State.has_used(self, number: MeterNumber) -> Bool {
   claim result == (@meters.row(number) is not none or @households.row(number) is not none)
 
@@ -29,6 +29,17 @@ fn State.replace_meter(edit self, broken: MeterNumber, fitted: MeterNumber, now:
 
   @households.insert(fitted, @household(broken))
   @replacements.insert(broken, fitted)
+  @unsold.put(fitted, ())
+}
+
+fn State.undo_replacement(edit self, broken: MeterNumber, fitted: MeterNumber) {
+  if @replacements.get(broken) != fitted { fail Refusal.no_replacement }
+  @check_not_replaced(fitted)
+  if not @unsold.has(fitted) { fail Refusal.sold }
+
+  @households.remove(fitted)
+  @replacements.remove(broken)
+  @unsold.remove(fitted)
 }
 
 // ## The store's rules
@@ -49,11 +60,27 @@ fn hands_over(
     and after.meters.get(household) == account
 }
 
+// A new number that had no sale gives the account back, and the same save leaves that alone.
+fn hands_back(before: State, after: State, broken: MeterNumber, fitted: MeterNumber) -> Bool {
+  household = before.household(broken)
+  before.unsold.has(fitted)
+    and not before.replacements.has(fitted)
+    and not after.households.has(fitted)
+    and after.meters.get(household) == before.meters.get(household)
+}
+
+// Whether the save undoes the replacement that fitted this number.
+fn is_taken_out(before: State, after: State, number: MeterNumber) -> Bool {
+  not after.replacements.all_old_rows(before.replacements, fitted => fitted != number)
+}
+
 // ## Terms for the claims
 
 spec fn State.is_replaced(self, number: MeterNumber) -> Bool {
   @replacements.row(number) is not none
 }
+
+spec fn State.is_unsold(self, number: MeterNumber) -> Bool { @unsold.row(number) is not none }
 
 spec fn State.saved_meter(self, number: MeterNumber) -> Meter? { @meters.row(@household(number)) }
 
@@ -68,9 +95,38 @@ spec fn State.differs_only_by_replacement(
   broken: MeterNumber,
   fitted: MeterNumber,
 ) -> Bool {
-  identical(self, State { ..was, replacements: @replacements, households: @households })
-    and @replacements.differs_only_at(was.replacements, broken)
+  @differs_only_in_numbers(was, broken, fitted)
     and @replacements.row(broken) == fitted
-    and @households.differs_only_at(was.households, fitted)
     and @households.row(fitted) == was.household(broken)
+    and @is_unsold(fitted)
+}
+
+// Whether this is `was`, except that `broken` is back in service, and `fitted` is forgotten.
+spec fn State.differs_only_by_undoing(
+  self,
+  was: State,
+  broken: MeterNumber,
+  fitted: MeterNumber,
+) -> Bool {
+  @differs_only_in_numbers(was, broken, fitted)
+    and not @is_replaced(broken)
+    and @households.row(fitted) is none
+    and not @is_unsold(fitted)
+}
+
+spec fn State.differs_only_in_numbers(
+  self,
+  was: State,
+  broken: MeterNumber,
+  fitted: MeterNumber,
+) -> Bool {
+  identical(self, State {
+    ..was,
+    replacements: @replacements,
+    households: @households,
+    unsold: @unsold,
+  })
+    and @replacements.differs_only_at(was.replacements, broken)
+    and @households.differs_only_at(was.households, fitted)
+    and @unsold.differs_only_at(was.unsold, fitted)
 }

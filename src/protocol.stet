@@ -45,6 +45,7 @@ table Verb  | role: Role? | usage: Str {
   tariff    | :supplier   | "TARIFF [kWh@price ...] price"
   register  | :supplier   | "REGISTER meter"
   replace   | :supplier   | "REPLACE old new"
+  unreplace | :supplier   | "UNREPLACE old new"
   allowance | :supplier   | "ALLOWANCE meter kWh"
   daily     | :supplier   | "DAILY meter rands"
   arrears   | :supplier   | "ARREARS meter rands percent"
@@ -110,6 +111,8 @@ pub fn parse(line: [u8], role: Role) -> Request {
     (:tariff, steps) => :supplier(:tariff(parse_tariff(steps) else fail Refusal.bad_tariff))
     (:register, [number]) => :supplier(:register(parse_meter(number)))
     (:replace, [broken, fitted]) => :supplier(:replace(parse_meter(broken), parse_meter(fitted)))
+    (:unreplace, [broken, fitted]) =>
+      :supplier(:unreplace(parse_meter(broken), parse_meter(fitted)))
     (:allowance, [number, kwh]) => :supplier(:allowance(parse_meter(number), parse_allowance(kwh)))
     (:daily, [number, rands]) => :supplier(:daily(parse_meter(number), parse_daily_charge(rands)))
     (:arrears, [number, rands, percent]) =>

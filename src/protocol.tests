@@ -76,6 +76,21 @@ test "REPLACE takes the old meter's number and then the new one's" {
   }
 }
 
+test "UNREPLACE takes the same two numbers, and only from the supplier" {
+  line = "unreplace 04123456789 0412345678902"
+  expect parse(line, :supplier) == :supplier(:unreplace("04123456789", "0412345678902"))
+  expect parse(line, :vendor) fails :forbidden
+  expect usages(:supplier).has("UNREPLACE old new")
+
+  for words in ["123 04123456789", "04123456789 123"] {
+    expect parse("UNREPLACE {words}", :supplier) fails :bad_meter
+  }
+
+  for words in ["", "04123456789", "04123456789 04123456780 04123456781"] {
+    expect parse("UNREPLACE {words}", :supplier) fails :arguments
+  }
+}
+
 test "a blank line isn't a command" { expect parse(each("", " "), :vendor) fails :unknown }
 
 test "TODAY takes one real date, written as YYYY-MM-DD" (date: Date) {

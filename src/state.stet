@@ -26,6 +26,8 @@ pub type State {
   replacements: store.Table<MeterNumber, MeterNumber> = store.Table(),
   // For each meter that was fitted, its household, which goes by the number of its first meter.
   households: store.Table<MeterNumber, MeterNumber> = store.Table(),
+  // The numbers that have had no sale. One that an earlier version brought into use is never here.
+  unsold: store.Table<MeterNumber, ()> = store.Table(),
 }
 
 pub State is store.Tables
@@ -87,21 +89,30 @@ pub State is saved_state.Stored {
     kept_live = tx.keeps_rule("no receipt is issued for a replaced meter", numbers_are_live)
     proved require kept_live
 
-    numbers_are_spent = after.replacements.all_old_rows(before.replacements, _ => false)
-      and after.households.all_old_rows(before.households, _ => false)
-      and after.households.all_changes(before.households, (number, _, _) => {
-        not after.meters.has(number)
+    numbers_are_spent = after.replacements.all_changes(before.replacements, (broken, was, now) => {
+      was is none
+        or (was is some(fitted) and now is none and hands_back(before, after, broken, fitted))
+    })
+      and after.households.all_changes(before.households, (number, was, now) => {
+        if now is none {
+          is_taken_out(before, after, number)
+        } else {
+          was is none and not after.meters.has(number)
+        }
       })
       and after.meters.all_changes(before.meters, (number, was, _) => {
         was is not none or not after.households.has(number)
       })
 
-    kept_numbers = tx.keeps_rule("a meter's number is never used again", numbers_are_spent)
+    kept_numbers =
+      tx.keeps_rule("only an unsold number in service is used again", numbers_are_spent)
     proved require kept_numbers
 
     accounts_are_handed_over = after.replacements.all_changes(
       before.replacements,
-      (broken, _, now) => now is some(fitted) and hands_over(before, after, tx.now, broken, fitted),
+      (broken, _, now) => {
+        now is none or (now is some(fitted) and hands_over(before, after, tx.now, broken, fitted))
+      },
     )
 
     kept_handed_over =
@@ -163,6 +174,16 @@ pub State is saved_state.Stored {
 
     kept_shifts = tx.keeps_rule("each sale is in just one shift", shifts_are_whole)
     proved require kept_shifts
+
+    sales_are_remembered = after.receipts.all_changes(before.receipts, (_, _, now) => {
+      now is none or (now is some(receipt) and not after.unsold.has(receipt.quote.meter))
+    })
+      and after.unsold.all_changes(before.unsold, (number, _, now) => {
+        now is none or not before.has_used(number)
+      })
+
+    kept_sold = tx.keeps_rule("a number is unsold only until its first sale", sales_are_remembered)
+    proved require kept_sold
 
     if not tx.skips_proof {
       proved require if before.is_consistent() { after.is_consistent() }
@@ -241,6 +262,7 @@ pub type SupplierCommand =
   | tariff(Tariff)
   | register(MeterNumber)
   | replace(broken: MeterNumber, fitted: MeterNumber)
+  | unreplace(broken: MeterNumber, fitted: MeterNumber)
   | allowance(MeterNumber, Allowance)
   | daily(MeterNumber, DailyCharge)
   | arrears(MeterNumber, Debt, Percent)
@@ -250,7 +272,8 @@ pub fn State.carry_out(edit self, command: SupplierCommand, now: Moment) {
   claim identical(@tills, old @tills) and identical(@receipts, old @receipts)
   claim identical(@accounts, old @accounts) and identical(@deposits, old @deposits)
   claim identical(@cashups, old @cashups)
-  claim command is :replace(_, _) or @has_same_numbers(old self)
+  claim command is :replace(_, _) | :unreplace(_, _)
+    or (@has_same_numbers(old self) and identical(@unsold, old @unsold))
   claim @tariff == if command is :tariff(tariff) { some(tariff) } else { old @tariff }
   claim @trusted_date
     == if succeeds and command is :today(date) { some(date) } else { old @trusted_date }
@@ -283,6 +306,15 @@ pub fn State.carry_out(edit self, command: SupplierCommand, now: Moment) {
     } else {
       succeeds and @differs_only_by_replacement(old self, broken, fitted)
     }
+    :unreplace(broken, fitted) => if (old @replacements).row(broken) != fitted {
+      fails Refusal.no_replacement
+    } else if (old self).is_replaced(fitted) {
+      fails Refusal.replaced
+    } else if not (old self).is_unsold(fitted) {
+      fails Refusal.sold
+    } else {
+      succeeds and @differs_only_by_undoing(old self, broken, fitted)
+    }
     :allowance(number, _)
       | :daily(number, _)
       | :arrears(number, _, _) => match (old self).saved_meter(number) {
@@ -310,6 +342,7 @@ pub fn State.carry_out(edit self, command: SupplierCommand, now: Moment) {
       @meters.insert(number, Meter(@today(now)))
     }
     :replace(broken, fitted) => @replace_meter(broken, fitted, now)
+    :unreplace(broken, fitted) => @undo_replacement(broken, fitted)
     :allowance(number, kwh) => @update_meter(number, meter => meter.set_allowance(kwh))
     :daily(number, charge) => {
       _ = @meter(number)
@@ -325,7 +358,7 @@ spec fn is_set_by(command: SupplierCommand, was: Meter, meter: Meter, today: tim
     :allowance(_, allowance) => meter.is_with_allowance(was, allowance)
     :daily(_, charge) => meter.is_with_daily_charge(was, today, charge)
     :arrears(_, debt, share) => meter.is_with_arrears(was, debt, share)
-    :today(_) | :tariff(_) | :register(_) | :replace(_, _) => false
+    :today(_) | :tariff(_) | :register(_) | :replace(_, _) | :unreplace(_, _) => false
   }
 }
 
@@ -437,22 +470,19 @@ pub fn State.confirm(
 
   // **A quote is accepted** if it's still exactly right and the vendor has the credit, and is
   // refused as stale if it isn't right. A clock that isn't trusted can't tell which. If its meter
-  // has been replaced, none of that matters.
+  // has been replaced, or is no longer in use, none of that matters.
   claim if earlier is none
       and (old self).unfinished_sale(vendor) is some(:quoted(quote))
       and quote.number == number
-      and number <= (old self).sales_begun(vendor)
-      and (old self).sale_at(quote.meter, quote.bill.paid, now) is some((_, bill)) {
-    if (old self).is_replaced(quote.meter) {
-      fails Refusal.replaced
-    } else if not (old self).trusts_clock(now) {
-      fails Refusal.clock
-    } else if not bill.is_as_quoted(quote.bill) {
-      fails Refusal.stale
-    } else if (old self).breaks_limit(vendor, bill) {
-      fails Refusal.credit
-    } else {
-      succeeds
+      and number <= (old self).sales_begun(vendor) {
+    match (old self).sale_at(quote.meter, quote.bill.paid, now) {
+      _ if (old self).is_replaced(quote.meter) => fails Refusal.replaced
+      _ if (old self).saved_meter(quote.meter) is none => fails Refusal.unregistered
+      none => fails Refusal.no_tariff
+      some(_) if not (old self).trusts_clock(now) => fails Refusal.clock
+      some((_, bill)) if not bill.is_as_quoted(quote.bill) => fails Refusal.stale
+      some((_, bill)) if (old self).breaks_limit(vendor, bill) => fails Refusal.credit
+      some(_) => succeeds
     }
   }
 
@@ -474,6 +504,11 @@ pub fn State.confirm(
       and @accounts.differs_only_at(old @accounts, Text(vendor))
   }
 
+  // **Its number has now had a sale.**
+  claim if succeeds and earlier is none {
+    not @is_unsold(result.quote.meter) and @unsold.differs_only_at(old @unsold, result.quote.meter)
+  }
+
   // **A new sale** moves the trusted date forward to the clock's, and never back.
   claim if succeeds and earlier is none {
     @trusted_date == (old @trusted_date).map(date => max(date, local_date(now)))
@@ -488,11 +523,9 @@ pub fn State.confirm(
 
   till = @till_with_sale(vendor, number)
   some(:quoted(quote)) = till.open_sale(number) else fail Refusal.canceled
-  @check_not_replaced(quote.meter)
 
   // Since the quote, another vendor may have sold the cheap units, or a new month may have begun.
-  household = @household(quote.meter)
-  var meter = @meters.get(household) else panic("a meter is never removed")
+  var meter = @meter(quote.meter)
   due = meter.pay(@prices(), @today(now), quote.bill.paid)
   if not due.is_as_quoted(quote.bill) { fail Refusal.stale }
   @check_credit(vendor, quote.bill)
@@ -503,7 +536,8 @@ pub fn State.confirm(
     voucher: if quote.bill.energy() > 0 { voucher } else { none },
   }
 
-  @meters.put(household, meter)
+  @meters.put(@household(quote.meter), meter)
+  @unsold.remove(quote.meter)
   @receipts.insert((vendor, number), receipt)
   @tills.put(vendor, Till { ..till, unfinished: :confirmed(receipt) })
   @accounts.put(vendor, @vendor_account(vendor).with_sale(receipt))

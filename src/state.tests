@@ -256,8 +256,8 @@ test "the store refuses a receipt for a meter that has been replaced" {
   expect broken == "no receipt is issued for a replaced meter"
 }
 
-test "the store refuses to undo a replacement, or to use a meter's number again" {
-  rule = "a meter's number is never used again"
+test "the store refuses to undo half of a replacement, or to use a meter's number again" {
+  rule = "only an unsold number in service is used again"
   var before = with_home()
   before.carry_out(:register(spare), Moment.epoch())
   before.carry_out(:replace(home, fitted), Moment.epoch())
@@ -268,6 +268,47 @@ test "the store refuses to undo a replacement, or to use a meter's number again"
   expect broken_rule(before, state => state.households.put(fitted, spare)) == rule
   expect broken_rule(before, state => state.households.put(spare, home)) == rule
   expect broken_rule(before, state => state.meters.put(fitted, Meter(date("1970-01-01")))) == rule
+}
+
+fn State.sell_to(edit self, number: MeterNumber) {
+  sale = @quote("spaza", number, 10, Moment.epoch()).number
+  _ = @confirm("spaza", sale, Moment.epoch(), voucher)
+}
+
+test "the store refuses to undo a replacement after a sale or another, or to change its account" {
+  rule = "only an unsold number in service is used again"
+  var before = with_home()
+  before.carry_out(:replace(home, fitted), Moment.epoch())
+  undo: SupplierCommand = :unreplace(home, fitted)
+  expect broken_rule(before, state => state.carry_out(undo, Moment.epoch()), days_out: 8) == "none"
+  expect rule == broken_rule(before, state => {
+    state.carry_out(undo, Moment.epoch())
+    state.carry_out(:arrears(home, 5, 5), Moment.epoch())
+  })
+
+  if each(true, false) {
+    before.sell_to(fitted)
+  } else {
+    before.carry_out(:replace(fitted, spare), Moment.epoch())
+  }
+
+  expect rule == broken_rule(before, state => {
+    state.replacements.remove(home)
+    state.households.remove(fitted)
+  })
+}
+
+test "the store refuses to forget that a number has had a sale" {
+  rule = "a number is unsold only until its first sale"
+  var before = with_home()
+  before.carry_out(:replace(home, fitted), Moment.epoch())
+  _ = before.quote("spaza", fitted, 10, Moment.epoch())
+  expect rule == broken_rule(before, state => {
+    _ = state.confirm("spaza", 1, Moment.epoch(), voucher)
+    state.unsold.put(fitted, ())
+  })
+
+  expect broken_rule(after_one_sale(), state => state.unsold.put(home, ())) == rule
 }
 
 test "the store refuses a replacement that loses or changes the account, or has a wrong clock" {
@@ -465,7 +506,8 @@ fn end_sale(edit state: State, edit street: Street, vendor: Str, now: Moment) ->
   some(:quoted(quote)) = state.unfinished_sale(vendor) else return none
   refusal = street.confirm(quote, local_date(now))
   expect refusal == refusal_of(() => {
-    expect state.confirm(vendor, quote.number, now, voucher).quote == quote
+    receipt = state.confirm(vendor, quote.number, now, voucher)
+    expect receipt.quote == quote
   })
 
   expect resolves_sale(edit state, vendor)
