@@ -1435,6 +1435,20 @@ test "a replacement of the wrong meter can be undone, and the right one made" {
   })
 }
 
+test "a new meter that was registered first can still take over its household's account" {
+  with_shop(() => {
+    for request in ["ALLOWANCE {home} 50", "DAILY {home} 3.50"] { expect is_saved(request) }
+    _ = sell("spaza", "100")
+    move_clock(24h * 2)
+    account = send("spaza", "METER {home}")
+
+    expect is_saved("REGISTER {fitted}")
+    expect send("office", "REPLACE {home} {fitted}") == "OK Saved."
+    expect send("spaza", "METER {fitted}") == account.replace(home, fitted)
+    expect outcome("spaza", "METER {home}") == "replaced"
+  })
+}
+
 // ## From set-up to the next month
 
 fn is_saved(request: Str) -> Bool { send("office", request) == "OK Saved." }
