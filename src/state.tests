@@ -427,12 +427,16 @@ test "any order of commands agrees with a plain list of each vendor's sales" (
 type FewMeters = Int where 0 <= it <= 4
 type FewDays = Int where 0 <= it <= 20
 
+type Term = allowance | daily_charge | arrears
+data Terms { allowance: Allowance, charge: DailyCharge, debt: Debt, share: Percent }
+
 type Job =
   | register(FewMeters)
   | replace(FewMeters, FewMeters)
   | unreplace(FewMeters, FewMeters)
   | unreplace_standing(which: u8)
-  | set_terms(FewMeters, Allowance, DailyCharge, Debt, Percent)
+  | set_terms(FewMeters, Terms)
+  | clear_terms(FewMeters, but: Term?)
   | sell(FewMeters, Payment)
   | leave_quote_open(FewMeters, Payment)
   | confirm_open_quote
@@ -457,6 +461,14 @@ fn Street.refusal_for_new(self, number: MeterNumber) -> Refusal? {
   if @refusal_for(number) == Refusal.unregistered { none } else { :registered }
 }
 
+// Whether REGISTER added the number, and nobody would lose or gain anything if it were unused.
+fn Street.is_spare(self, number: MeterNumber) -> Bool {
+  meter = @live.get(number) else return false
+  not @replaced_by.values().has(number)
+    and not @sold.has(number)
+    and (meter.allowance, meter.daily_charge, meter.charges_owed, meter.arrears) == (0, 0, 0, 0)
+}
+
 fn Street.move_account(edit self, from: MeterNumber, to: MeterNumber) {
   meter = @live.swap_remove(from) else panic("it's live")
   @live[to] = meter
@@ -464,7 +476,11 @@ fn Street.move_account(edit self, from: MeterNumber, to: MeterNumber) {
 
 fn Street.replace(edit self, broken: MeterNumber, new: MeterNumber) -> Refusal? {
   if @replaced_by.get(broken) == new { return none }
-  if (@refusal_for(broken) else @refusal_for_new(new)) is some(refusal) { return refusal }
+  if @refusal_for(broken) is some(refusal) { return refusal }
+  if new == broken or (@refusal_for_new(new) is not none and not @is_spare(new)) {
+    return :registered
+  }
+
   @move_account(broken, new)
   @replaced_by[broken] = new
   none
@@ -499,6 +515,27 @@ fn State.refusal_for(edit self, line: Str, now: Moment) -> Refusal? {
     :supplier(command) = protocol.parse(line, :supplier) else panic("it's about a meter")
     @carry_out(command, now)
   })
+}
+
+fn set_terms(
+  edit state: State,
+  edit street: Street,
+  number: MeterNumber,
+  terms: Terms,
+  now: Moment,
+) {
+  for line in [
+    "ALLOWANCE {number} {terms.allowance}",
+    "DAILY {number} {terms.charge}",
+    "ARREARS {number} {terms.debt} {terms.share}",
+  ] {
+    expect state.refusal_for(line, now) == street.refusal_for(number)
+  }
+
+  edit meter = street.live.get(number) else return
+  meter.set_allowance(terms.allowance)
+  meter.set_daily_charge(local_date(now), terms.charge)
+  meter.set_arrears(terms.debt, terms.share)
 }
 
 // Confirms any quote that the vendor has open, and ends its sale.
@@ -558,21 +595,16 @@ test "any order of replacements, terms and sales agrees with accounts that are m
         MapEntry { key: broken, value: new } = standing[Int(which) % standing.size]
         expect state.refusal_for("UNREPLACE {broken} {new}", now) == street.unreplace(broken, new)
       }
-      :set_terms(i, allowance, charge, debt, share) => {
-        number = numbered(i)
-        for line in [
-          "ALLOWANCE {number} {allowance}",
-          "DAILY {number} {charge}",
-          "ARREARS {number} {debt} {share}",
-        ] {
-          expect state.refusal_for(line, now) == street.refusal_for(number)
+      :set_terms(i, terms) => set_terms(edit state, edit street, numbered(i), terms, now)
+      :clear_terms(i, but) => {
+        terms = Terms {
+          allowance: if but == Term.allowance { 0.1 } else { 0 },
+          charge: if but == Term.daily_charge { 0.01 } else { 0 },
+          debt: if but == Term.arrears { 0.01 } else { 0 },
+          share: 25,
         }
 
-        if edit street.live.get(number) is some(meter) {
-          meter.set_allowance(allowance)
-          meter.set_daily_charge(today, charge)
-          meter.set_arrears(debt, share)
-        }
+        set_terms(edit state, edit street, numbered(i), terms, now)
       }
       :sell(i, rands) => {
         begin_sale(edit state, edit street, "spaza", numbered(i), rands, now)
