@@ -37,6 +37,7 @@ None.
 - Nothing is given back for units that were left in a broken meter, or for a voucher that wasn't entered.
 - Any confirmed sale counts as a sale to its number, even one that had no voucher or no takings.
 - `REPLACE` and `UNREPLACE` leave open quotes alone. One can be confirmed whenever its number is in service and it's exactly right for the account that the number then has.
+- A registered meter that has taken over an account no longer counts as one that `REGISTER` added. So it can't take over another, and `UNREPLACE` leaves it unregistered.
 - An undone replacement is forgotten, so a late repeat of its `REPLACE` makes it again.
 - A command's other refusals come before `ERR clock`, except `stale`, `too_little` and `credit`.
 - If the clock steps back by a minute or less, changes, including `TODAY`, go by the time of the last change until it catches up.

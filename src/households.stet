@@ -16,6 +16,21 @@ fn State.has_used(self, number: MeterNumber) -> Bool {
   @meters.has(number) or @households.has(number)
 }
 
+// Whether the number was registered and then left idle, so that no household's account is under it.
+fn State.is_spare(self, number: MeterNumber) -> Bool {
+  claim result
+    == (@meters.row(number) is some(meter)
+      and not @is_replaced(number)
+      and @is_unsold(number)
+      and meter.allowance == 0
+      and meter.daily_charge == 0
+      and meter.charges_owed == 0
+      and meter.arrears == 0)
+
+  meter = @meters.get(number) else return false
+  not @replacements.has(number) and @unsold.has(number) and meter.is_blank()
+}
+
 fn State.check_not_replaced(self, number: MeterNumber) {
   if @replacements.has(number) { fail Refusal.replaced }
 }
@@ -24,10 +39,15 @@ fn State.replace_meter(edit self, broken: MeterNumber, fitted: MeterNumber, now:
   if @replacements.get(broken) == fitted { return }
 
   _ = @meter(broken)
-  if @has_used(fitted) { fail Refusal.registered }
+  household = @household(broken)
+  if fitted == household or (@has_used(fitted) and not @is_spare(fitted)) {
+    fail Refusal.registered
+  }
+
   _ = @today(now)
 
-  @households.insert(fitted, @household(broken))
+  @meters.remove(fitted)  // A spare meter has an empty account of its own.
+  @households.insert(fitted, household)
   @replacements.insert(broken, fitted)
   @unsold.put(fitted, ())
 }
@@ -44,7 +64,7 @@ fn State.undo_replacement(edit self, broken: MeterNumber, fitted: MeterNumber) {
 
 // ## The store's rules
 
-// A number that was never used takes over the account, which the same save leaves alone.
+// An unused or spare number takes over the account, which the same save leaves alone.
 fn hands_over(
   before: State,
   after: State,
@@ -55,7 +75,7 @@ fn hands_over(
   household = before.household(broken)
   account = before.meters.get(household) else return false
   before.trusts_clock(now)
-    and not before.has_used(fitted)
+    and (not before.has_used(fitted) or before.is_spare(fitted))
     and after.households.get(fitted) == household
     and after.meters.get(household) == account
 }
@@ -67,6 +87,10 @@ fn hands_back(before: State, after: State, broken: MeterNumber, fitted: MeterNum
     and not before.replacements.has(fitted)
     and not after.households.has(fitted)
     and after.meters.get(household) == before.meters.get(household)
+}
+
+fn State.remembers_sale_to(self, number: MeterNumber) -> Bool {
+  not @unsold.has(number) and not @unsold.has(@household(number))
 }
 
 // Whether the save undoes the replacement that fitted this number.
@@ -88,14 +112,17 @@ spec fn State.has_same_numbers(self, was: State) -> Bool {
   identical(@replacements, was.replacements) and identical(@households, was.households)
 }
 
-// Whether this is `was`, except that `fitted` has taken over from `broken`.
+// Whether this is `was`, except that `fitted` has taken over from `broken`, and has no account of
+// its own.
 spec fn State.differs_only_by_replacement(
   self,
   was: State,
   broken: MeterNumber,
   fitted: MeterNumber,
 ) -> Bool {
-  @differs_only_in_numbers(was, broken, fitted)
+  @differs_only_in_numbers(State { ..was, meters: @meters }, broken, fitted)
+    and @meters.differs_only_at(was.meters, fitted)
+    and @meters.row(fitted) is none
     and @replacements.row(broken) == fitted
     and @households.row(fitted) == was.household(broken)
     and @is_unsold(fitted)

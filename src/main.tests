@@ -1394,11 +1394,8 @@ test "when a meter is replaced during a confirmation, the sale is counted in ful
 }
 
 test "when two commands want the same meter or the same new number at once, only one gets it" {
-  (rival, refusal) = each(
-    ("REPLACE {home} {spare}", "replaced"),
-    ("REPLACE {neighbor} {fitted}", "registered"),
-    ("REGISTER {fitted}", "registered"),
-  )
+  (rival, refusal) =
+    each(("REPLACE {home} {spare}", "replaced"), ("REPLACE {neighbor} {fitted}", "registered"))
   with_shop(() => {
     for request in ["REGISTER {neighbor}", "ARREARS {home} 300 50"] { expect is_saved(request) }
     _ = connect("office again")
@@ -1413,6 +1410,25 @@ test "when two commands want the same meter or the same new number at once, only
     expect [first, second].sorted() == ["OK", refusal]
     accounts = [home, neighbor, fitted, spare].map(it => send("office", "METER {it}"))
     expect added<Rand>(accounts, "ARREARS") == 300
+  })
+}
+
+test "when a new meter is registered and fitted at once, it gets the household's account" {
+  with_shop(() => {
+    expect is_saved("ARREARS {home} 300 50")
+    account = send("office", "METER {home}")
+    _ = connect("office again")
+    outcomes = simulate(
+      only: [],
+      () => tasks.all(
+        () => outcome("office", "REPLACE {home} {fitted}"),
+        () => outcome("office again", "REGISTER {fitted}"),
+      ),
+    )
+
+    expect outcomes is ("OK", "OK") | ("OK", "registered")
+    expect send("office", "METER {fitted}") == account.replace(home, fitted)
+    expect outcome("office", "METER {home}") == "replaced"
   })
 }
 
@@ -1446,6 +1462,45 @@ test "a new meter that was registered first can still take over its household's 
     expect send("office", "REPLACE {home} {fitted}") == "OK Saved."
     expect send("spaza", "METER {fitted}") == account.replace(home, fitted)
     expect outcome("spaza", "METER {home}") == "replaced"
+  })
+}
+
+test "a registered meter can't take over while it has terms or owes anything" {
+  (term, cleared) = each(
+    ("ALLOWANCE {fitted} 0.1", "ALLOWANCE {fitted} 0"),
+    ("DAILY {fitted} 0.01", "DAILY {fitted} 0"),
+    ("ARREARS {fitted} 0.01 0", "ARREARS {fitted} 0 25"),
+    ("REPLACE {fitted} {spare}", "UNREPLACE {fitted} {spare}"),
+  )
+  with_shop(() => {
+    for request in ["REGISTER {fitted}", term] { expect is_saved(request) }
+    expect outcome("office", "REPLACE {home} {fitted}") == "registered"
+    expect is_saved(cleared)
+    move_clock(24h * 8)
+    expect outcome("office", "REPLACE {home} {fitted}") == "clock"
+    trust_clock()
+    expect is_saved("REPLACE {home} {fitted}")
+  })
+}
+
+test "a registered meter takes over one account at most, and is unregistered if that's undone" {
+  with_shop(() => {
+    for request in ["REGISTER {neighbor}", "REGISTER {fitted}", "REPLACE {home} {fitted}"] {
+      expect is_saved(request)
+    }
+
+    expect outcome("office", "REPLACE {neighbor} {fitted}") == "registered"
+    expect is_saved("UNREPLACE {home} {fitted}")
+    expect outcome("office", "METER {fitted}") == "unregistered"
+  })
+}
+
+test "a quote from before a registered meter took over can't earn cheap units again" {
+  with_shop(() => {
+    _ = sell("spaza", "100")
+    expect is_saved("REGISTER {fitted}") and outcome("garage", "METER {fitted}") == "OK"
+    expect field(send("garage", "AMOUNT 100"), "UNITS") == "50.0 kWh"
+    expect is_saved("REPLACE {home} {fitted}") and outcome("garage", "CONFIRM 1") == "stale"
   })
 }
 

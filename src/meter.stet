@@ -138,6 +138,11 @@ pub fn Meter.allowance_due(self) -> Allowance {
   if @last_free_month is some(last) and last >= @day.year_month() { 0 } else { @allowance }
 }
 
+// It's given nothing and owes nothing, however much time passes.
+pub fn Meter.is_blank(self) -> Bool {
+  @allowance == 0 and @daily_charge == 0 and @charges_owed == 0 and @arrears == 0
+}
+
 // To get a quote, pay on a copy of the meter.
 pub fn Meter.pay(edit self, tariff: Tariff, today: Date, paid: Payment) -> Bill {
   // **Every cent** is in exactly one part.

@@ -27,6 +27,7 @@ pub type State {
   // For each meter that was fitted, its household, which goes by the number of its first meter.
   households: store.Table<MeterNumber, MeterNumber> = store.Table(),
   // The numbers that have had no sale. One that an earlier version brought into use is never here.
+  // A sale also counts for its household's number, since that holds the account.
   unsold: store.Table<MeterNumber, ()> = store.Table(),
 }
 
@@ -53,8 +54,12 @@ pub State is saved_state.Stored {
     kept_receipts = tx.keeps_rule("a receipt is never changed or removed", receipts_are_fixed)
     proved require kept_receipts
 
-    months_go_forward = after.meters.all_changes(before.meters, (_, was, now) => {
-      was is none or (was is some(earlier) and now is some(later) and later.remembers(earlier))
+    months_go_forward = after.meters.all_changes(before.meters, (number, was, now) => {
+      match (was, now) {
+        (none, _) => true
+        (some(earlier), some(later)) => later.remembers(earlier)
+        (some(_), none) => before.is_spare(number) and after.households.has(number)
+      }
     })
 
     kept_months = tx.keeps_rule("a meter never forgets what it has had", months_go_forward)
@@ -76,7 +81,10 @@ pub State is saved_state.Stored {
     proved require kept_order
 
     dates_are_trusted = after.meters.all_changes(before.meters, (_, was, now) => {
-      now is some(later) and is_moved_by_trusted_clock(before, tx.now, was, later)
+      match now {
+        some(later) => is_moved_by_trusted_clock(before, tx.now, was, later)
+        none => before.trusts_clock(tx.now)
+      }
     })
 
     kept_dates = tx.keeps_rule("only a trusted clock moves an account", dates_are_trusted)
@@ -176,7 +184,7 @@ pub State is saved_state.Stored {
     proved require kept_shifts
 
     sales_are_remembered = after.receipts.all_changes(before.receipts, (_, _, now) => {
-      now is none or (now is some(receipt) and not after.unsold.has(receipt.quote.meter))
+      now is none or (now is some(receipt) and after.remembers_sale_to(receipt.quote.meter))
     })
       and after.unsold.all_changes(before.unsold, (number, _, now) => {
         now is none or not before.has_used(number)
@@ -272,8 +280,9 @@ pub fn State.carry_out(edit self, command: SupplierCommand, now: Moment) {
   claim identical(@tills, old @tills) and identical(@receipts, old @receipts)
   claim identical(@accounts, old @accounts) and identical(@deposits, old @deposits)
   claim identical(@cashups, old @cashups)
-  claim command is :replace(_, _) | :unreplace(_, _)
-    or (@has_same_numbers(old self) and identical(@unsold, old @unsold))
+  claim command is :replace(_, _) | :unreplace(_, _) or @has_same_numbers(old self)
+  claim command is :register(_) | :replace(_, _) | :unreplace(_, _)
+    or identical(@unsold, old @unsold)
   claim @tariff == if command is :tariff(tariff) { some(tariff) } else { old @tariff }
   claim @trusted_date
     == if succeeds and command is :today(date) { some(date) } else { old @trusted_date }
@@ -292,6 +301,8 @@ pub fn State.carry_out(edit self, command: SupplierCommand, now: Moment) {
       succeeds
         and @meters.differs_only_at(meters, number)
         and @meters.row(number) == Meter(local_date(now))
+        and @unsold.differs_only_at(old @unsold, number)
+        and @is_unsold(number)
     }
     :replace(broken, fitted) => if (old @replacements).row(broken) == fitted {
       succeeds and identical(self, old self)
@@ -299,7 +310,9 @@ pub fn State.carry_out(edit self, command: SupplierCommand, now: Moment) {
       fails Refusal.replaced
     } else if (old self).saved_meter(broken) is none {
       fails Refusal.unregistered
-    } else if (old self).has_used(fitted) {
+    } else if fitted == (old self).household(broken) {
+      fails Refusal.registered
+    } else if (old self).has_used(fitted) and not (old self).is_spare(fitted) {
       fails Refusal.registered
     } else if not is_trusted {
       fails Refusal.clock
@@ -340,6 +353,7 @@ pub fn State.carry_out(edit self, command: SupplierCommand, now: Moment) {
     :register(number) => {
       if @has_used(number) { fail Refusal.registered }
       @meters.insert(number, Meter(@today(now)))
+      @unsold.put(number, ())
     }
     :replace(broken, fitted) => @replace_meter(broken, fitted, now)
     :unreplace(broken, fitted) => @undo_replacement(broken, fitted)
@@ -504,9 +518,14 @@ pub fn State.confirm(
       and @accounts.differs_only_at(old @accounts, Text(vendor))
   }
 
-  // **Its number has now had a sale.**
+  // **The sale is remembered** for its number and its household's, and for no other.
   claim if succeeds and earlier is none {
-    not @is_unsold(result.quote.meter) and @unsold.differs_only_at(old @unsold, result.quote.meter)
+    every other: MeterNumber {
+      @is_unsold(other)
+        == ((old self).is_unsold(other)
+          and other != result.quote.meter
+          and other != @household(result.quote.meter))
+    }
   }
 
   // **A new sale** moves the trusted date forward to the clock's, and never back.
@@ -536,7 +555,9 @@ pub fn State.confirm(
     voucher: if quote.bill.energy() > 0 { voucher } else { none },
   }
 
-  @meters.put(@household(quote.meter), meter)
+  household = @household(quote.meter)
+  @meters.put(household, meter)
+  @unsold.remove(household)
   @unsold.remove(quote.meter)
   @receipts.insert((vendor, number), receipt)
   @tills.put(vendor, Till { ..till, unfinished: :confirmed(receipt) })

@@ -104,6 +104,7 @@ test "the store refuses a receipt that wasn't quoted, or isn't counted on its me
     broken = broken_rule(before, state => {
       state.meters.put(home, account)
       state.receipts.put((vendor, 1), receipt)
+      state.unsold.remove(home)
       state.tills.put(vendor, sold.till("spaza"))
       state.accounts.put(vendor, sold.vendor_account("spaza"))
     })
@@ -298,6 +299,27 @@ test "the store refuses to undo a replacement after a sale or another, or to cha
   })
 }
 
+test "the store refuses to drop an account, except a spare meter's as it's fitted" {
+  rule = "a meter never forgets what it has had"
+  var before = with_home()
+  before.carry_out(:register(spare), Moment.epoch())
+  expect broken_rule(before, state => state.carry_out(:replace(home, spare), Moment.epoch()))
+    == "none"
+  expect broken_rule(before, state => state.meters.remove(spare)) == rule
+
+  match each("sold", "owing", "replaced") {
+    "sold" => before.sell_to(spare)
+    "owing" => before.carry_out(:arrears(spare, 0.01, 0), Moment.epoch())
+    else => before.carry_out(:replace(spare, fitted), Moment.epoch())
+  }
+
+  expect rule == broken_rule(before, state => {
+    state.meters.remove(spare)
+    state.households.put(spare, home)
+    state.replacements.put(home, spare)
+  })
+}
+
 test "the store refuses to forget that a number has had a sale" {
   rule = "a number is unsold only until its first sale"
   var before = with_home()
@@ -305,7 +327,7 @@ test "the store refuses to forget that a number has had a sale" {
   _ = before.quote("spaza", fitted, 10, Moment.epoch())
   expect rule == broken_rule(before, state => {
     _ = state.confirm("spaza", 1, Moment.epoch(), voucher)
-    state.unsold.put(fitted, ())
+    state.unsold.put(each(fitted, home), ())
   })
 
   expect broken_rule(after_one_sale(), state => state.unsold.put(home, ())) == rule
