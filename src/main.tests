@@ -1504,6 +1504,19 @@ test "a quote from before a registered meter took over can't earn cheap units ag
   })
 }
 
+test "what a mistyped daily charge added can be taken off" {
+  with_shop(() => {
+    expect is_saved("DAILY {home} 350")
+    pass_days(7)
+    expect is_saved("DAILY {home} 3.50")
+
+    expect send("office", "CHARGES {home} 24.50") == "OK Saved."
+    receipt = sell("spaza", "200")
+    expect field(receipt, "CHARGES") == "R24.50  daily charges, leaving R0.00 owed"
+    expect field(receipt, "UNITS") == "80.2 kWh"
+  })
+}
+
 // ## From set-up to the next month
 
 fn is_saved(request: Str) -> Bool { send("office", request) == "OK Saved." }
