@@ -1,7 +1,7 @@
 // These tests run the real main on a simulated network, disk and clock.
 import tasks
 import time
-import ./amounts { Kwh, Rand }
+import ./amounts { DailyCharge, Kwh, Rand }
 import ./meter { local_date }
 import server/scenarios {
   close, move_clock, power_loss, send_sigterm, set_disk_fault, start, write_bytes,
@@ -1515,6 +1515,59 @@ test "what a mistyped daily charge added can be taken off" {
     expect field(receipt, "CHARGES") == "R24.50  daily charges, leaving R0.00 owed"
     expect field(receipt, "UNITS") == "80.2 kWh"
   })
+}
+
+type FewDays = Int where 0 <= it <= 20
+type Nearby = Int where -1 <= it <= 1
+
+type Charging =
+  | set_rate(DailyCharge)
+  | wait(FewDays)
+  | pay(Sum)
+  | correct_to(Sum)
+  | correct_by(cents: Nearby)
+
+test "any order of daily charges, payments and corrections leaves owed what's counted by hand" (
+  steps: [Charging; 16],
+) {
+  with_shop(() => {
+    for request in ["ALLOWANCE {home} 50", "DAILY {home} 3.50", "ARREARS {home} 300 25"] {
+      expect is_saved(request)
+    }
+
+    var rate: Rand = 3.50, owed: Rand = 0
+    for step in steps {
+      match step {
+        :set_rate(rands) => {
+          expect is_saved("DAILY {home} {rands}")
+          rate = rands
+        }
+        :wait(days) => {
+          pass_days(days)
+          owed += rate * days
+        }
+        :pay(sum) => owed -= added<Rand>([sell("spaza", "{sum.rands + 1}")], "CHARGES")
+        :correct_to(sum) => correct_charges(edit owed, sum.rands)
+        :correct_by(cents) => correct_charges(edit owed, owed + Rand.units(cents))
+      }
+
+      expect added<Rand>([send("office", "METER {home}")], "CHARGES") == owed
+    }
+  })
+}
+
+// The rest of the meter's account, and the vendors' accounts, have to stay as they were.
+fn correct_charges(edit owed: Rand, figure: Rand) {
+  others = all_but_charges()
+  expect outcome("office", "CHARGES {home} {figure}")
+    == if figure < 0 { "bad_owed" } else if figure > owed { "too_much" } else { "OK" }
+  expect all_but_charges() == others
+  if 0 <= figure <= owed { owed = figure }
+}
+
+fn all_but_charges() -> List<Text> {
+  shown = send("office", "METER {home}") + send("office", "BALANCE")
+  shown.lines().filter(line => not line.starts_with("CHARGES ")).map(line => Text(line))
 }
 
 // ## From set-up to the next month
