@@ -20,6 +20,7 @@ None.
 14. No vendor can see another's account or cash-ups.
 15. No new voucher is issued for a number while it stands replaced.
 16. Making or undoing a replacement neither loses nor doubles a cent that my household owes, or a day's charge.
+17. Correcting my daily charges never raises what I owe.
 
 ## Other rules
 - Arrears take their agreed share of the whole payment, daily charges are paid from the rest, and what remains buys electricity. So a small payment may buy none. Its quote says so, and it can still be confirmed.
@@ -39,12 +40,14 @@ None.
 - `REPLACE` and `UNREPLACE` leave open quotes alone. One can be confirmed whenever its number is in service and it's exactly right for the account that the number then has.
 - A registered meter that has taken over an account no longer counts as one that `REGISTER` added. So it can't take over another, and `UNREPLACE` leaves it unregistered.
 - An undone replacement is forgotten, so a late repeat of its `REPLACE` makes it again.
-- A command's other refusals come before `ERR clock`, except `stale`, `too_little` and `credit`.
+- A command's other refusals come before `ERR clock`, except `stale`, `too_little`, `too_much` and `credit`.
 - If the clock steps back by a minute or less, changes, including `TODAY`, go by the time of the last change until it catches up.
 - An allowance that isn't collected in its month is lost. It's issued even if the meter owes money, and changing it doesn't issue it again that month.
 - The cost at each step is rounded up to a cent.
 - A new tariff applies at once, and what a meter has bought that month still counts toward its steps.
-- Changing the daily charge leaves the days so far at the old rate. No command writes off daily charges.
+- Changing the daily charge leaves the days so far at the old rate.
+- `CHARGES` sets the figure as of today, and gives nothing back for charges that were paid. Repeating one on a later day writes off the days between, so look at `METER` first.
+- If both of its arguments are malformed, `CHARGES` gets `ERR bad_owed`. The other commands check the meter's number first.
 - `ARREARS` replaces the balance and doesn't add to it. So look at `METER` before repeating one, since a sale may have reduced it.
 - A payment that buys no units gets `VOUCHER none`. One that would all come back as change, with no allowance due, is refused.
 - A quote, a refused `METER` or a line that isn't understood clears the selected meter, so every sale begins with `METER`. Only a refused amount can be typed again without it.
@@ -60,4 +63,4 @@ None.
 - A client may send several lines at once. Each is answered before the next is carried out.
 - Commands, and `none` in `LIMIT`, may be in either case. Amounts have a decimal point, and no sign, `R` or commas.
 - A refused sign-in, a line over 1,024 bytes, a line that takes over 30 seconds to arrive, `ERR down` or 15 minutes of silence closes the connection.
-- The limits are R100,000 for a payment, R10,000,000 of arrears, R1,000 a day, 1,000 free kWh, and ten prices from R0.01 to R100 a kWh, with steps up to 1,000,000 kWh.
+- The limits are R100,000 for a payment, R10,000,000 of arrears or in `CHARGES`, R1,000 a day, 1,000 free kWh, and ten prices from R0.01 to R100 a kWh, with steps up to 1,000,000 kWh.

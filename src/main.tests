@@ -546,6 +546,7 @@ test "a supplier's command changes only its own part of one account" {
     (request, was, becomes) = each(
       ("ALLOWANCE {home} 60.5", "50.0 kWh a month", "60.5 kWh a month"),
       ("DAILY {home} 0", "R10.00 a day", "R0.00 a day"),
+      ("CHARGES {home} 44.99", "R45.00 owed, at R10", "R44.99 owed, at R10"),
       ("ARREARS {home} 99.95 7", "R245.00 owed, at 25%", "R99.95 owed, at 7%"),
       ("TARIFF 100@1 2", "OK", "OK"),
       ("REGISTER 1234567890123", "OK", "OK"),
@@ -665,6 +666,7 @@ test "the clock may be 7 days from the trusted date either way, and no more" {
       ("office", "METER {home}"),
       ("office", "REGISTER {neighbor}"),
       ("office", "DAILY {home} 1"),
+      ("office", "CHARGES {home} 0"),
       ("garage", "CONFIRM 1"),
     ] {
       expect outcome(name, request) == expected
@@ -685,7 +687,7 @@ test "after a step back of under a minute, changes keep their date until the clo
   })
 }
 
-test "other refusals come before the clock's, except stale and too_little" {
+test "other refusals come before the clock's, except stale, too_little and too_much" {
   with_server(() => {
     set_local_time("2027-01-09T12:00")
     for name in ["office", "spaza", "garage"] { _ = connect(name) }
@@ -705,6 +707,9 @@ test "other refusals come before the clock's, except stale and too_little" {
       ("office", "REGISTER {home}", "registered"),
       ("office", "DAILY {neighbor} 1", "unregistered"),
       ("office", "DAILY {home} x", "bad_charge"),
+      ("office", "CHARGES {neighbor} 1", "unregistered"),
+      ("office", "CHARGES {neighbor} x", "bad_owed"),
+      ("office", "CHARGES {home} 1", "clock"),
       ("office", "METER {neighbor}", "unregistered"),
       ("garage", "METER {home}", "unfinished"),
       ("garage", "AMOUNT 50", "unfinished"),
@@ -1514,6 +1519,16 @@ test "what a mistyped daily charge added can be taken off" {
     receipt = sell("spaza", "200")
     expect field(receipt, "CHARGES") == "R24.50  daily charges, leaving R0.00 owed"
     expect field(receipt, "UNITS") == "80.2 kWh"
+  })
+}
+
+test "a registered meter's unpaid charges have to be written off before it takes over" {
+  with_shop(() => {
+    for request in ["REGISTER {fitted}", "DAILY {fitted} 0.01"] { expect is_saved(request) }
+    move_clock(24h)
+    expect is_saved("DAILY {fitted} 0")
+    expect outcome("office", "REPLACE {home} {fitted}") == "registered"
+    expect is_saved("CHARGES {fitted} 0") and is_saved("REPLACE {home} {fitted}")
   })
 }
 

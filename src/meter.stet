@@ -127,6 +127,13 @@ pub fn Meter.set_daily_charge(edit self, today: Date, charge: DailyCharge) {
   @daily_charge = charge
 }
 
+pub fn Meter.lower_charges(edit self, owed: Debt) {
+  proved require owed <= @charges_owed
+  claim self == Meter { ..old self, charges_owed: owed }
+
+  @charges_owed = owed
+}
+
 pub fn Meter.set_arrears(edit self, debt: Debt, share: Percent) {
   claim @is_with_arrears(old self, debt, share)
 
@@ -287,6 +294,19 @@ pub spec fn Meter.is_with_allowance(self, was: Meter, allowance: Allowance) -> B
 pub spec fn Meter.is_with_daily_charge(self, was: Meter, today: Date, charge: DailyCharge) -> Bool {
   @daily_charge == charge
     and Meter { ..self, daily_charge: was.daily_charge }.is_advanced_from(was, today)
+}
+
+// It's brought up to date, and then owes just that much in daily charges.
+pub spec fn Meter.is_with_charges(self, was: Meter, today: Date, owed: Debt) -> Bool {
+  @charges_owed == owed
+    and @day == max(was.day, today)
+    and @bought == (if @day.year_month() == was.day.year_month() { was.bought } else { 0 })
+    and self == Meter { ..was, day: @day, bought: @bought, charges_owed: owed }
+}
+
+// What it owes in daily charges by `today`.
+pub spec fn Meter.cents_charged_by(self, today: Date) -> Int {
+  @charges_owed.units + max(time.days_between(@day, today), 0) * @daily_charge.units
 }
 
 pub spec fn Meter.is_with_arrears(self, was: Meter, debt: Debt, share: Percent) -> Bool {

@@ -48,6 +48,7 @@ table Verb  | role: Role? | usage: Str {
   unreplace | :supplier   | "UNREPLACE old new"
   allowance | :supplier   | "ALLOWANCE meter kWh"
   daily     | :supplier   | "DAILY meter rands"
+  charges   | :supplier   | "CHARGES meter rands"
   arrears   | :supplier   | "ARREARS meter rands percent"
   balance   | none        | "BALANCE"
   deposit   | :supplier   | "DEPOSIT vendor reference rands"
@@ -115,6 +116,10 @@ pub fn parse(line: [u8], role: Role) -> Request {
       :supplier(:unreplace(parse_meter(broken), parse_meter(fitted)))
     (:allowance, [number, kwh]) => :supplier(:allowance(parse_meter(number), parse_allowance(kwh)))
     (:daily, [number, rands]) => :supplier(:daily(parse_meter(number), parse_daily_charge(rands)))
+    (:charges, [number, rands]) => {
+      owed = parse_owed(rands)  // A bad figure is refused before a bad meter.
+      :supplier(:charges(parse_meter(number), owed))
+    }
     (:arrears, [number, rands, percent]) =>
       :supplier(:arrears(parse_meter(number), parse_debt(rands), parse_percent(percent)))
     (:balance, []) => :balance
@@ -150,6 +155,11 @@ fn parse_allowance(word: Str) -> Allowance {
 fn parse_daily_charge(word: Str) -> DailyCharge {
   rands = parse_decimal<Rand>(word) else fail Refusal.bad_charge
   DailyCharge.of(rands) else fail Refusal.bad_charge
+}
+
+fn parse_owed(word: Str) -> Debt {
+  rands = parse_decimal<Rand>(word) else fail Refusal.bad_owed
+  Debt.of(rands) else fail Refusal.bad_owed
 }
 
 fn parse_debt(word: Str) -> Debt {

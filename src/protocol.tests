@@ -91,6 +91,20 @@ test "UNREPLACE takes the same two numbers, and only from the supplier" {
   }
 }
 
+test "CHARGES takes a meter and a figure in range, and only from the supplier" (owed: Debt) {
+  line = "charges 04123456789 {owed}"
+  expect parse(line, :supplier) == :supplier(:charges("04123456789", owed))
+  expect parse(line, :vendor) fails :forbidden
+  expect usages(:supplier).has("CHARGES meter rands")
+
+  for words in ["04123456789 -1", "04123456789 10000000.01", "04123456789 R5", "123 x"] {
+    expect parse("CHARGES {words}", :supplier) fails :bad_owed
+  }
+
+  expect parse("CHARGES 123 10000000", :supplier) fails :bad_meter
+  expect parse("CHARGES 04123456789", :supplier) fails :arguments
+}
+
 test "a blank line isn't a command" { expect parse(each("", " "), :vendor) fails :unknown }
 
 test "TODAY takes one real date, written as YYYY-MM-DD" (date: Date) {

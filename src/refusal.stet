@@ -27,6 +27,8 @@ pub table Refusal | advice: Str {
   unconfirmed     | "That sale hasn't been confirmed. CONFIRM or CANCEL it."
   bad_allowance   | "Give kWh, such as 50, up to 1000."
   bad_charge      | "Give rands and cents for a day, such as 3.50, up to 1000."
+  bad_owed        | "Give rands and cents, such as 24.50, up to 10000000."
+  too_much        | "That's more than the meter owes in daily charges. METER shows what it owes."
   bad_arrears     | "Give rands and cents up to 10000000, and a whole percentage up to 100."
   bad_date        | "Give a real date, as YYYY-MM-DD."
   no_vendor       | "No vendor has that name. BALANCE lists them."

@@ -273,6 +273,7 @@ pub type SupplierCommand =
   | unreplace(broken: MeterNumber, fitted: MeterNumber)
   | allowance(MeterNumber, Allowance)
   | daily(MeterNumber, DailyCharge)
+  | charges(MeterNumber, owed: Debt)
   | arrears(MeterNumber, Debt, Percent)
 
 pub fn State.carry_out(edit self, command: SupplierCommand, now: Moment) {
@@ -330,11 +331,15 @@ pub fn State.carry_out(edit self, command: SupplierCommand, now: Moment) {
     }
     :allowance(number, _)
       | :daily(number, _)
+      | :charges(number, _)
       | :arrears(number, _, _) => match (old self).saved_meter(number) {
         _ if (old self).is_replaced(number) => fails Refusal.replaced
         none => fails Refusal.unregistered
-        some(_) if command is :daily(_, _) and not is_trusted =>
+        some(_) if command is :daily(_, _) | :charges(_, _) and not is_trusted =>
           fails Refusal.clock and identical(@meters, meters)
+        some(was)
+          if command is :charges(_, owed) and owed.units > was.cents_charged_by(local_date(now)) =>
+            fails Refusal.too_much
         some(was) => succeeds
           and @meters.differs_only_at(meters, @household(number))
           and @saved_meter(number) is some(meter)
@@ -363,6 +368,12 @@ pub fn State.carry_out(edit self, command: SupplierCommand, now: Moment) {
       today = @today(now)
       @update_meter(number, meter => meter.set_daily_charge(today, charge))
     }
+    :charges(number, owed) => {
+      var meter = @account(number, now)
+      if owed > meter.charges_owed { fail Refusal.too_much }
+      meter.lower_charges(owed)
+      @meters.put(@household(number), meter)
+    }
     :arrears(number, debt, share) => @update_meter(number, meter => meter.set_arrears(debt, share))
   }
 }
@@ -371,6 +382,7 @@ spec fn is_set_by(command: SupplierCommand, was: Meter, meter: Meter, today: tim
   match command {
     :allowance(_, allowance) => meter.is_with_allowance(was, allowance)
     :daily(_, charge) => meter.is_with_daily_charge(was, today, charge)
+    :charges(_, owed) => meter.is_with_charges(was, today, owed)
     :arrears(_, debt, share) => meter.is_with_arrears(was, debt, share)
     :today(_) | :tariff(_) | :register(_) | :replace(_, _) | :unreplace(_, _) => false
   }
