@@ -1585,6 +1585,16 @@ fn all_but_charges() -> List<Text> {
   shown.lines().filter(line => not line.starts_with("CHARGES ")).map(line => Text(line))
 }
 
+test "a point between thousands isn't read as a decimal point" {
+  with_shop(() => {
+    expect outcome("office", "DEPOSIT spaza X1 1.500") == "bad_deposit"
+    expect outcome("office", "ARREARS {home} 5.000 25") == "bad_arrears"
+    expect outcome("office", "ALLOWANCE {home} 1.000") == "bad_allowance"
+    expect balance("spaza", "deposited") == "R0.00"
+    expect send("office", "METER {home}") == "METER {home}\nBOUGHT 0.0 kWh so far in 2027-01\nOK"
+  })
+}
+
 // ## From set-up to the next month
 
 fn is_saved(request: Str) -> Bool { send("office", request) == "OK Saved." }
