@@ -57,6 +57,53 @@ test "a malformed term is refused, and never rounded or taken as zero" {
   expect parse("CONFIRM {bad}", :vendor) fails :no_sale
 }
 
+// Each line that has the figure in one of the places where HELP asks for rands or kWh.
+fn lines_with(figure: Str) -> List<(Text, Role)> {
+  var lines = List<(Text, Role)>()
+  for role in Role.all {
+    for usage in usages(role) {
+      line = usage
+        .replace("[kWh@price ...] price", "kWh@2 3")
+        .replace("|none", "")
+        .replace("meter", "04123456789")
+        .replace("percent", "25")
+      for unit in ["rands", "kWh"] {
+        if line.contains(unit) { lines.push((line.replace(unit, figure), role)) }
+      }
+    }
+  }
+
+  lines
+}
+
+fn parsed(line: Str, role: Role) -> Text {
+  "{parse(line, role)}" catch reason { "ERR {reason.name}" }
+}
+
+type Tenths = Int where 1 <= it <= 10_000
+type FewZeros = Int where 0 <= it <= 8
+
+test "in every command, rands and kWh may have two digits after the point, and no more" (
+  tenths: Tenths,
+  zeros: FewZeros,
+) {
+  figure = "{tenths / 10}.{tenths % 10}"
+  padded = lines_with(figure + "0".repeat(zeros))
+  is_allowed = 1 + zeros <= 2
+  expect padded.size >= 8
+
+  for i, (line, role) in lines_with(if is_allowed { figure } else { "x" }) {
+    expect parsed(line, role).starts_with("ERR bad_") != is_allowed
+    expect parsed(padded[i].0, role) == parsed(line, role)
+  }
+}
+
+test "a price has up to four places, and then any number of zeros" (price: Price, zeros: FewZeros) {
+  word = "{price}{"0".repeat(zeros)}"
+  expect parse("TARIFF 50@{word} {word}", :supplier)
+    == :supplier(:tariff(Tariff { steps: [Step { up_to: 50, price }], top_price: price }))
+}
+
 test "a meter number has 11 or 13 digits and nothing else" {
   number = each("0412345678", "041234567890", "04123456789012", "0412345678x")
   expect parse("REGISTER {number}", :supplier) fails :bad_meter
