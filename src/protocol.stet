@@ -143,27 +143,27 @@ fn parse_sale(word: Str) -> SaleNumber {
 }
 
 fn parse_payment(word: Str) -> Payment {
-  rands = parse_decimal<Rand>(word) else fail Refusal.bad_amount
+  rands = parse_quantity<Rand>(word) else fail Refusal.bad_amount
   Payment.of(rands) else fail Refusal.bad_amount
 }
 
 fn parse_allowance(word: Str) -> Allowance {
-  kwh = parse_decimal<Kwh>(word) else fail Refusal.bad_allowance
+  kwh = parse_quantity<Kwh>(word) else fail Refusal.bad_allowance
   Allowance.of(kwh) else fail Refusal.bad_allowance
 }
 
 fn parse_daily_charge(word: Str) -> DailyCharge {
-  rands = parse_decimal<Rand>(word) else fail Refusal.bad_charge
+  rands = parse_quantity<Rand>(word) else fail Refusal.bad_charge
   DailyCharge.of(rands) else fail Refusal.bad_charge
 }
 
 fn parse_owed(word: Str) -> Debt {
-  rands = parse_decimal<Rand>(word) else fail Refusal.bad_owed
+  rands = parse_quantity<Rand>(word) else fail Refusal.bad_owed
   Debt.of(rands) else fail Refusal.bad_owed
 }
 
 fn parse_debt(word: Str) -> Debt {
-  rands = parse_decimal<Rand>(word) else fail Refusal.bad_arrears
+  rands = parse_quantity<Rand>(word) else fail Refusal.bad_arrears
   Debt.of(rands) else fail Refusal.bad_arrears
 }
 
@@ -177,13 +177,13 @@ fn parse_reference(word: Str) -> Reference {
 }
 
 fn parse_deposit(word: Str) -> DepositAmount {
-  rands = parse_decimal<Rand>(word) else fail Refusal.bad_deposit
+  rands = parse_quantity<Rand>(word) else fail Refusal.bad_deposit
   DepositAmount.of(rands) else fail Refusal.bad_deposit
 }
 
 fn parse_limit(word: Str) -> CreditLimit? {
   if word.equals_no_case_ascii("none") { return none }
-  rands = parse_decimal<Rand>(word) else fail Refusal.bad_limit
+  rands = parse_quantity<Rand>(word) else fail Refusal.bad_limit
   some(CreditLimit.of(rands) else fail Refusal.bad_limit)
 }
 
@@ -198,7 +198,7 @@ fn parse_tariff(words: [Str]) -> Tariff? {
   var steps = List<Step>()
   for word in words[..words.size - 1] {
     (limit, price) = word.cut('@')
-    up_to = try StepLimit.of(try parse_decimal<Kwh>(limit))
+    up_to = try StepLimit.of(try parse_quantity<Kwh>(limit))
     steps.push(Step { up_to, price: try parse_price(try price) })
   }
 
@@ -206,6 +206,12 @@ fn parse_tariff(words: [Str]) -> Tariff? {
 }
 
 fn parse_price(word: Str) -> Price? { Price.of(try parse_decimal<RandPerKwh>(word)) }
+
+// Reads rands or kWh. In a figure such as 1.500, the point may be meant to divide thousands.
+fn parse_quantity<D: Decimal>(word: Str) -> D? {
+  (_, fraction) = word.cut('.')
+  if fraction is some(digits) and digits.size > 2 { none } else { parse_decimal<D>(word) }
+}
 
 // Signs and exponents are refused, since at a till they can only be typing mistakes.
 fn parse_decimal<D: Decimal>(word: Str) -> D? {
