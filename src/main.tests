@@ -1595,6 +1595,18 @@ test "a point between thousands isn't read as a decimal point" {
   })
 }
 
+const warning = "WARNING This voucher is for a meter that has since been replaced. Refer the customer to the supplier."
+
+test "a vendor is warned before handing over a voucher for a meter that has been replaced" {
+  with_shop(() => {
+    _ = quote("spaza", "100")
+    receipt = send("spaza", "CONFIRM 1")
+    close("spaza")
+    expect is_saved("REPLACE {home} {fitted}")
+    expect connect("spaza") == "HELLO spaza\nUNFINISHED 1 has been confirmed\n{warning}\n{receipt}"
+  })
+}
+
 // ## From set-up to the next month
 
 fn is_saved(request: Str) -> Bool { send("office", request) == "OK Saved." }
