@@ -1607,6 +1607,67 @@ test "a vendor is warned before handing over a voucher for a meter that has been
   })
 }
 
+type Happening = next_step(has_units: Bool) | replace | unreplace
+
+test "however a sale and replacements interleave, just a voucher for a replaced meter has a warning" (
+  happenings: [Happening; 16],
+) {
+  with_shop(() => {
+    // The household's numbers, up to the one that's in service, and spaza's unfinished sale.
+    var numbers: List<Text> = [home], shown = ""
+    for step, happening in happenings {
+      current = Text(numbers[numbers.size - 1])
+      match happening {
+        :replace => {
+          numbers.push(step.zero_pad(11))
+          expect is_saved("REPLACE {current} {step.zero_pad(11)}")
+        }
+        :unreplace => if numbers is [.., previous, _]
+            and is_saved("UNREPLACE {previous} {current}") {
+          _ = numbers.pop()
+        }
+        :next_step(has_units) => shown = take_next_step(shown, current, has_units)
+      }
+
+      expected: Text = match shown.words().list() {
+        ["QUOTE", sale, ..] => "UNFINISHED {sale} has not been confirmed\n{shown}"
+        ["RECEIPT", sale, "for", "meter", number, ..] => {
+          is_useless = field(shown, "VOUCHER") != "none" and number != numbers[numbers.size - 1]
+          expect send("spaza", "CONFIRM {sale}") == shown
+          "UNFINISHED {sale} has been confirmed\n{if is_useless { warning + "\n" } else { "" }}{shown}"
+        }
+        else => "OK Select a METER, and then enter an AMOUNT."
+      }
+
+      expect send("spaza", "STATUS") == expected
+      expect connect("spaza again") == "HELLO spaza\n{expected}"
+      close("spaza again")
+    }
+  })
+}
+
+// Takes spaza's sale on from the quote or receipt that it was shown, and returns the next one.
+// That's empty once the sale has ended.
+fn take_next_step(shown: Str, number: Str, has_units: Bool) -> Text {
+  match shown.words().list() {
+    ["QUOTE", sale, ..] => {
+      reply = send("spaza", "CONFIRM {sale}")
+      if reply.starts_with("RECEIPT") { return reply }
+      expect outcome("spaza", "CANCEL {sale}") == "OK"
+      ""
+    }
+    ["RECEIPT", sale, ..] => {
+      expect outcome("spaza", "DONE {sale}") == "OK"
+      ""
+    }
+    else => {
+      expect is_saved("ARREARS {number} 300 {if has_units { 0 } else { 100 }}")
+      expect outcome("spaza", "METER {number}") == "OK"
+      send("spaza", "AMOUNT 20")
+    }
+  }
+}
+
 // ## From set-up to the next month
 
 fn is_saved(request: Str) -> Bool { send("office", request) == "OK Saved." }
