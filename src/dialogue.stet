@@ -186,8 +186,10 @@ fn Session.respond(edit self, request: Request, vendors: Tokens) -> Text {
 
 fn Session.status(self) -> Text {
   claim before State.unfinished_sale(_, vendor) { vendor == @name }
+  claim before State.has_useless_voucher(_, vendor) { vendor == @name }
 
-  replies.status(database.state().unfinished_sale(@name))
+  state = database.state()
+  replies.status(state.unfinished_sale(@name), state.has_useless_voucher(@name))
 }
 
 fn Session.balance(self, vendors: Tokens) -> Text {

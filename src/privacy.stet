@@ -10,7 +10,13 @@ pub type SaleRequest =
   | balance
   | cash_up(CashupNumber)
 
-type Answer = shown(Sale?) | account(Account) | cashup(Shift) | ended | refused(Refusal)
+type Answer =
+  | status(Sale?, has_warning: Bool)
+  | shown(Sale)
+  | account(Account)
+  | cashup(Shift)
+  | ended
+  | refused(Refusal)
 
 // Another vendor's till, receipts, account and cash-ups make no difference to what a vendor is
 // given or refused, and nor do the records of deposits. The meters' accounts and the trusted date
@@ -44,7 +50,7 @@ pub fn hides_other_vendors(
 fn answer(edit state: State, vendor: Str, request: SaleRequest, now: Moment) -> Answer {
   {
     match request {
-      :status => :shown(state.unfinished_sale(vendor))
+      :status => :status(state.unfinished_sale(vendor), state.has_useless_voucher(vendor))
       :quote(meter, paid) => :shown(:quoted(state.quote(vendor, meter, paid, now)))
       :confirm(number, voucher) => :shown(:confirmed(state.confirm(vendor, number, now, voucher)))
       :balance => :account(state.vendor_account(vendor))

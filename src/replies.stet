@@ -69,11 +69,16 @@ pub fn cashup(vendor: Str, number: CashupNumber, shift: Shift) -> Text {
     """
 }
 
-pub fn status(unfinished: Sale?) -> Text {
+const useless_voucher_warning = "WARNING This voucher is for a meter that has since been replaced. Refer the customer to the supplier.\n"
+
+pub fn status(unfinished: Sale?, has_useless_voucher: Bool) -> Text {
   match unfinished {
     none => "OK Select a METER, and then enter an AMOUNT."
     some(:quoted(open)) => "UNFINISHED {open.number} has not been confirmed\n{quote(open)}"
-    some(:confirmed(sold)) => "UNFINISHED {sold.quote.number} has been confirmed\n{receipt(sold)}"
+    some(:confirmed(sold)) => {
+      warning = if has_useless_voucher { useless_voucher_warning } else { "" }
+      "UNFINISHED {sold.quote.number} has been confirmed\n{warning}{receipt(sold)}"
+    }
   }
 }
 

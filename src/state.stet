@@ -410,6 +410,17 @@ pub fn State.unfinished_sale(self, vendor: Str) -> Sale? {
   @till(vendor).unfinished
 }
 
+// Whether the vendor's unfinished sale has a voucher for a meter that stands replaced.
+pub fn State.has_useless_voucher(self, vendor: Str) -> Bool {
+  claim result
+    == (@unfinished_sale(vendor) is some(:confirmed(receipt))
+      and receipt.voucher is not none
+      and @is_replaced(receipt.quote.meter))
+
+  some(:confirmed(receipt)) = @unfinished_sale(vendor) else return false
+  receipt.voucher is not none and @replacements.has(receipt.quote.meter)
+}
+
 // Begins a sale. The meter isn't changed or held, so an abandoned quote costs its customer nothing.
 pub fn State.quote(
   edit self,
