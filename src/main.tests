@@ -1986,36 +1986,41 @@ fn replace_b_twice() {
   for request in ["CONFIRM 1", "DONE 1"] { expect outcome("garage", request) == "OK" }
 }
 
+// Ends at noon on 2027-03-05.
+fn trade_through_replacements() {
+  receipt = trade_until_spaza_leaves()
+  replace_home()
+  replace_b_twice()
+
+  restart_at("2027-03-05T12:00")
+  expect outcome("garage", "METER {home}") == "replaced"
+  expect outcome("garage", "METER {meter_c}") == "OK"
+  expect send("garage", "AMOUNT 200") == """
+    QUOTE 2 for meter 04123456781
+    PAID       R200.00
+    CHARGES    R112.00  daily charges, leaving R0.00 owed
+    ENERGY      R87.99  41.9 kWh at R2.1000
+    CHANGE       R0.01  to hand back
+    FREE         R0.00  50.0 kWh allowance for 2027-03
+    UNITS 91.9 kWh
+    OK CONFIRM 2 or CANCEL 2
+    """
+  for request in ["CONFIRM 2", "DONE 2"] { expect outcome("garage", request) == "OK" }
+  expect is_saved("REPLACE {home} {meter_c}")
+  expect field(send("office", "METER {meter_c}"), "CHARGES") == "R0.00 owed, at R3.50 a day"
+
+  expect receipt.starts_with("RECEIPT 4 for meter {home}")
+  expect send("spaza", "CONFIRM 4") == receipt and send("spaza", "CASHUP 1") == first_cashup
+  expect send("office", "BALANCE") == """
+    ACCOUNT garage taken R399.78, deposited R0.00, owes R399.78, limit none, cash-ups 0
+    ACCOUNT spaza taken R799.29, deposited R800.29, ahead R1.00, limit R0.00, cash-ups 3
+    OK
+    """
+}
+
 test "two households come through replaced meters and a crash, owing just what they did" {
   with_server(() => {
-    receipt = trade_until_spaza_leaves()
-    replace_home()
-    replace_b_twice()
-
-    restart_at("2027-03-05T12:00")
-    expect outcome("garage", "METER {home}") == "replaced"
-    expect outcome("garage", "METER {meter_c}") == "OK"
-    expect send("garage", "AMOUNT 200") == """
-      QUOTE 2 for meter 04123456781
-      PAID       R200.00
-      CHARGES    R112.00  daily charges, leaving R0.00 owed
-      ENERGY      R87.99  41.9 kWh at R2.1000
-      CHANGE       R0.01  to hand back
-      FREE         R0.00  50.0 kWh allowance for 2027-03
-      UNITS 91.9 kWh
-      OK CONFIRM 2 or CANCEL 2
-      """
-    for request in ["CONFIRM 2", "DONE 2"] { expect outcome("garage", request) == "OK" }
-    expect is_saved("REPLACE {home} {meter_c}")
-    expect field(send("office", "METER {meter_c}"), "CHARGES") == "R0.00 owed, at R3.50 a day"
-
-    expect receipt.starts_with("RECEIPT 4 for meter {home}")
-    expect send("spaza", "CONFIRM 4") == receipt and send("spaza", "CASHUP 1") == first_cashup
-    expect send("office", "BALANCE") == """
-      ACCOUNT garage taken R399.78, deposited R0.00, owes R399.78, limit none, cash-ups 0
-      ACCOUNT spaza taken R799.29, deposited R800.29, ahead R1.00, limit R0.00, cash-ups 3
-      OK
-      """
+    trade_through_replacements()
 
     send_sigterm()
     since = scenarios.checkpoint()
@@ -2026,6 +2031,144 @@ test "two households come through replaced meters and a crash, owing just what t
     start(["VENDORS=spaza:{token("spaza")},garage:{token("garage")},joe-spaza:{token("joe")}"])
     _ = connect("office again")
     expect send("office again", "LIMIT joe-spaza 500") == "OK Saved."
+  })
+}
+
+const meter_f = "04123456784"
+const meter_g = "04123456785"
+const meter_h = "04123456786"
+
+fn undo_mistyped_replacement() {
+  expect is_saved("REPLACE {meter_e} {meter_f}") and outcome("garage", "METER {meter_f}") == "OK"
+  offer = send("garage", "AMOUNT 200")
+  expect offer.starts_with("QUOTE 3") and field(offer, "ARREARS").starts_with("R50.00 ")
+  expect outcome("office", "UNREPLACE {meter_c} {meter_f}") == "no_replacement"
+  expect is_saved("UNREPLACE {meter_e} {meter_f}")
+  expect outcome("office", "UNREPLACE {meter_e} {meter_f}") == "no_replacement"
+  expect ["CONFIRM 3", "CANCEL 3", "METER {meter_f}"].map(it => outcome("garage", it))
+    == ["unregistered", "OK", "unregistered"]
+  expect send("garage", "METER {meter_e}") == """
+    METER 04123456783
+    BOUGHT 66.9 kWh so far in 2027-03
+    ALLOWANCE 50.0 kWh a month, already issued
+    ARREARS R200.00 owed, at 25% of each payment
+    OK
+    """
+
+  for (name, request, word) in [
+    ("office", "UNREPLACE {home} {meter_c}", "sold"),
+    ("office", "UNREPLACE {meter_d} {meter_e}", "sold"),
+    ("office", "UNREPLACE {meter_b} {meter_d}", "replaced"),
+    ("office", "UNREPLACE {meter_b} {meter_e}", "no_replacement"),
+    ("office", "UNREPLACE {meter_e} 123", "bad_meter"),
+    ("office", "UNREPLACE {meter_e}", "arguments"),
+    ("garage", "UNREPLACE {home} {meter_c}", "forbidden"),
+    ("garage", "CHARGES {meter_c} 0", "forbidden"),
+  ] {
+    expect outcome(name, request) == word
+  }
+}
+
+fn fit_registered_meter() {
+  expect is_saved("REGISTER {meter_f}") and is_saved("ALLOWANCE {meter_f} 50")
+  expect outcome("office", "REPLACE {meter_c} {meter_f}") == "registered"
+  expect is_saved("ALLOWANCE {meter_f} 0")
+  expect outcome("office", "REPLACE {meter_f} {meter_f}") == "registered"
+  expect is_saved("REPLACE {meter_c} {meter_f}")
+  expect outcome("office", "METER {meter_c}") == "replaced"
+  expect send("office", "METER {meter_f}") == """
+    METER 04123456784
+    BOUGHT 41.9 kWh so far in 2027-03
+    ALLOWANCE 50.0 kWh a month, already issued
+    CHARGES R0.00 owed, at R3.50 a day
+    OK
+    """
+
+  expect is_saved("REGISTER {meter_g}") and outcome("garage", "METER {meter_g}") == "OK"
+  expect field(send("garage", "AMOUNT 10"), "ENERGY") == "R9.87  4.7 kWh at R2.1000"
+  for request in ["CONFIRM 4", "DONE 4"] { expect outcome("garage", request) == "OK" }
+  expect outcome("office", "REPLACE {meter_e} {meter_g}") == "registered"
+}
+
+// Returns the receipt of garage's sale 5, which is left unfinished.
+fn correct_mistyped_charge() -> Text {
+  expect is_saved("DAILY {meter_f} 350")
+  restart_at("2027-03-12T12:00")
+  expect is_saved("DAILY {meter_f} 3.50")
+  expect field(send("office", "METER {meter_f}"), "CHARGES") == "R2450.00 owed, at R3.50 a day"
+  for (request, word) in [
+    ("CHARGES {meter_f} 2450.01", "too_much"),
+    ("CHARGES {meter_f} -1", "bad_owed"),
+    ("CHARGES {meter_c} 0", "replaced"),
+    ("CHARGES {meter_h} 0", "unregistered"),
+  ] {
+    expect outcome("office", request) == word
+  }
+
+  for _ in 0..2 { expect is_saved("CHARGES {meter_f} 24.50") }
+  expect outcome("garage", "METER {meter_f}") == "OK" and outcome("garage", "AMOUNT 200") == "OK"
+  receipt = send("garage", "CONFIRM 5")
+  expect receipt.lines()[1..7].join("\n") == """
+    PAID       R200.00
+    CHARGES     R24.50  daily charges, leaving R0.00 owed
+    ENERGY      R17.01  8.1 kWh at R2.1000
+    ENERGY     R158.47  59.8 kWh at R2.6500
+    CHANGE       R0.02  to hand back
+    UNITS 67.9 kWh
+    """
+  expect outcome("office", "CHARGES {meter_f} 24.50") == "too_much"
+  receipt
+}
+
+fn replace_under_voucher(receipt: Str) {
+  expect is_saved("REPLACE {meter_f} {meter_h}")
+  warned = "UNFINISHED 5 has been confirmed\n{warning}\n{receipt}"
+  expect connect("garage again") == "HELLO garage\n{warned}" and send("garage", "STATUS") == warned
+  expect send("garage", "CONFIRM 5") == receipt
+
+  restart_at("2027-03-20T12:00")
+  expect outcome("office", "CHARGES {meter_h} 0") == "clock"
+  expect is_saved("UNREPLACE {meter_f} {meter_h}")
+  expect send("garage", "STATUS") == "UNFINISHED 5 has been confirmed\n{receipt}"
+  expect outcome("garage", "DONE 5") == "OK"
+  expect outcome("office", "UNREPLACE {meter_c} {meter_f}") == "sold"
+  expect is_saved("TODAY 2027-03-20")
+  account = send("office", "METER {meter_f}")
+  expect field(account, "BOUGHT") == "109.8 kWh so far in 2027-03"
+  expect field(account, "CHARGES") == "R28.00 owed, at R3.50 a day"
+}
+
+fn type_thousands_points() {
+  for (request, word) in [
+    ("DEPOSIT garage X1 1.500", "bad_deposit"),
+    ("LIMIT garage 10.000", "bad_limit"),
+    ("ARREARS {meter_e} 5.000 25", "bad_arrears"),
+    ("DAILY {meter_f} 3.500", "bad_charge"),
+    ("CHARGES {meter_f} 1.000", "bad_owed"),
+    ("ALLOWANCE {meter_e} 1.000", "bad_allowance"),
+    ("TARIFF 1.000@2.10 3.80", "bad_tariff"),
+  ] {
+    expect outcome("office", request) == word
+  }
+
+  expect ["METER {meter_e}", "AMOUNT 1.000"].map(it => outcome("garage", it))
+    == ["OK", "bad_amount"]
+  for request in [
+    "ALLOWANCE {meter_e} 50.00",
+    "TARIFF 50@2.100 350@2.6500 3.80",
+    "DEPOSIT garage X1 1.50",
+  ] {
+    expect is_saved(request)
+  }
+}
+
+test "two households come through the office's slips and two crashes, owing what they should" {
+  with_server(() => {
+    trade_through_replacements()
+    undo_mistyped_replacement()
+    fit_registered_meter()
+    replace_under_voucher(correct_mistyped_charge())
+    type_thousands_points()
   })
 }
 
@@ -2155,6 +2298,23 @@ test "an earlier version's meter can be replaced, and then its open quote can't 
       ARREARS R250.00 owed, at 25% of each payment
       OK
       """
+  })
+}
+
+// ## Data from before a replacement could be undone
+
+// That version saved this on 2027-01-09 too. It registered `home` and B, replaced `home` by C, and
+// made no sale.
+const data_before_undoing = embed "../test/data_before_undoing/"
+
+test "a number that an earlier version brought into use counts as having had a sale" {
+  with_data(data_before_undoing, () => {
+    set_local_time("2027-01-09T20:00")
+    _ = connect("office")
+    expect outcome("office", "UNREPLACE {home} {meter_c}") == "sold"
+    expect outcome("office", "REPLACE {meter_c} {meter_b}") == "registered"
+    expect is_saved("REPLACE {meter_c} {meter_f}") and is_saved("UNREPLACE {meter_c} {meter_f}")
+    expect outcome("office", "UNREPLACE {home} {meter_c}") == "sold"
   })
 }
 

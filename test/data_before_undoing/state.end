@@ -1,0 +1,2 @@
+
+623391476 6340 15 2 5860

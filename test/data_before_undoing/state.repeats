@@ -1,0 +1,3 @@
+*ûíBL<gê4þ…Áˆw9ÒOP§ÅÍÃ¼©hØ
+_&
+‹S(Àh
