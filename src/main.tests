@@ -1668,6 +1668,95 @@ fn take_next_step(shown: Str, number: Str, has_units: Bool) -> Text {
   }
 }
 
+test "whatever fails while a replacement is undone, just one of the two numbers has the account" {
+  with_shop(() => {
+    for request in ["DAILY {home} 3.50", "ARREARS {home} 300 25"] { expect is_saved(request) }
+    move_clock(24h * 2)
+    account = send("office", "METER {home}")
+    expect is_saved("REPLACE {home} {fitted}")
+    first = simulate(() => outcome("office", "UNREPLACE {home} {fitted}"))
+
+    power_loss()
+    start([])
+    _ = connect("office again")
+    outcomes = ["METER {home}", "METER {fitted}", "UNREPLACE {home} {fitted}"].map(
+      it => outcome("office again", it)
+    )
+    expect outcomes == ["OK", "unregistered", "no_replacement"]
+      or (first != "OK" and outcomes == ["replaced", "OK", "OK"])
+    expect send("office again", "METER {home}") == account
+  })
+}
+
+test "whatever fails during a new meter's first sale, its replacement can be undone just if it's lost" {
+  with_shop(() => {
+    expect is_saved("REGISTER {fitted}") and is_saved("REPLACE {home} {fitted}")
+    expect outcome("spaza", "METER {fitted}") == "OK" and outcome("spaza", "AMOUNT 100") == "OK"
+    _ = simulate(() => send("spaza", "CONFIRM 1"))
+
+    power_loss()
+    start([])
+    is_sold = connect("spaza again").contains("VOUCHER")
+    _ = connect("office again")
+    expect outcome("office again", "UNREPLACE {home} {fitted}")
+      == if is_sold { "sold" } else { "OK" }
+  })
+}
+
+test "whatever fails while charges are corrected, they're the old figure or the new one" {
+  with_shop(() => {
+    expect is_saved("DAILY {home} 350")
+    move_clock(24h * 2)
+    first = simulate(() => outcome("office", "CHARGES {home} 7"))
+
+    power_loss()
+    start([])
+    _ = connect("office again")
+    owed = added<Rand>([send("office again", "METER {home}")], "CHARGES")
+    expect owed == 7 or (first != "OK" and owed == 700)
+  })
+}
+
+// Spaza confirms its quote 1 while the supplier sends the request. Returns both outcomes.
+fn confirm_during(request: Str) -> (Text, Text) {
+  simulate(
+    only: [],
+    () => tasks.all(() => outcome("spaza", "CONFIRM 1"), () => outcome("office", request)),
+  )
+}
+
+test "when a replacement is undone during a sale to the new number, only one of those happens" {
+  with_shop(() => {
+    expect is_saved("ARREARS {home} 300 50") and is_saved("REPLACE {home} {fitted}")
+    expect outcome("spaza", "METER {fitted}") == "OK" and outcome("spaza", "AMOUNT 100") == "OK"
+    (confirm, undo) = confirm_during("UNREPLACE {home} {fitted}")
+    owed = [home, fitted].map(it => "{added<Rand>([send("office", "METER {it}")], "ARREARS")}")
+    expect (confirm, undo, owed.join(" ")) is ("OK", "sold", "0.00 250.00")
+      | ("unregistered", "OK", "300.00 0.00")
+  })
+}
+
+test "when a registered meter is fitted during its own first sale, only one of those happens" {
+  with_shop(() => {
+    _ = sell("garage", "100")
+    expect is_saved("REGISTER {fitted}")
+    expect outcome("spaza", "METER {fitted}") == "OK" and outcome("spaza", "AMOUNT 100") == "OK"
+    expect confirm_during("REPLACE {home} {fitted}") is ("OK", "registered") | ("stale", "OK")
+  })
+}
+
+test "when charges are corrected during a confirmation, what was paid off is never owed again" {
+  with_shop(() => {
+    expect is_saved("DAILY {home} 50")
+    move_clock(24h)
+    _ = quote("spaza", "100")
+    (confirm, correction) = confirm_during("CHARGES {home} 5")
+    owed = field(send("office", "METER {home}"), "CHARGES")
+    expect (confirm, correction, owed.cut(' ').0) is ("OK", "too_much", "R0.00")
+      | ("stale", "OK", "R5.00")
+  })
+}
+
 // ## From set-up to the next month
 
 fn is_saved(request: Str) -> Bool { send("office", request) == "OK Saved." }

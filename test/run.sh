@@ -1,7 +1,7 @@
 #!/bin/bash
 # Runs the built server on real sockets: the largest sale, deposit and limit, a meter that's replaced
-# many times, a kill, many vendors at one meter, a vendor that leaves its connections open, and
-# SIGTERM. The test runner sets PROGRAM and PORT.
+# many times and put back, a kill, many vendors at one meter, a vendor that leaves its connections
+# open, and SIGTERM. The test runner sets PROGRAM and PORT.
 set -e
 umask 022
 trap 'kill "$pid" 2> /dev/null || true' EXIT
@@ -80,10 +80,11 @@ voucher=$(grep ^VOUCHER <<< "$reply")
 readable=$(find data -perm /077)
 [ -z "$readable" ] || { echo "others may read $readable"; exit 1; }
 
-# That meter is replaced, and so is each new one in its turn.
+# That meter is replaced, and so is each new one in its turn. Half of them are registered first.
 sign_in SUPPLIER office
 latest=$big
 for _ in $(seq 200); do
+  if ((latest % 2)); then check "REGISTER $((latest - 1))" "OK Saved."; fi
   check "REPLACE $latest $((latest - 1))" "OK Saved."
   latest=$((latest - 1))
 done
@@ -94,12 +95,24 @@ start_server
 sign_in VENDOR shop1
 check "METER $big" "ERR unfinished"
 check STATUS "$voucher"
+check STATUS "WARNING"
 check "CONFIRM 1" "$voucher"
 check "DONE 1" OK
 check "CASHUP 1" "ENERGY R99000.00 for 9900000.0 kWh"
 check BALANCE "taken R100000.00, deposited R10000000.00, ahead R9900000.00, limit R10000000.00"
 check "METER $big" "ERR replaced"
 check "METER $latest" "ARREARS R9999000.00 owed, at 1%"
+
+# All of those replacements are undone, from the last to the first.
+sign_in SUPPLIER office
+check "CHARGES $latest 10000000" "ERR too_much"
+check "CHARGES $latest 0" "OK Saved."
+while [ "$latest" != $big ]; do
+  check "UNREPLACE $((latest + 1)) $latest" "OK Saved."
+  check "METER $latest" "ERR unregistered"
+  latest=$((latest + 1))
+done
+check "METER $big" "ARREARS R9999000.00 owed, at 1%"
 
 # Every vendor sells to one meter at once, and quotes again whenever another got there first.
 home=04123456789
