@@ -4,6 +4,7 @@ part of state
 // A new server's data is consistent, and `State.rules` proves that every change keeps it so.
 spec fn State.is_consistent(self) -> Bool {
   @has_sound_numbers()
+    and @has_sound_replacements()
     and @has_sound_tills()
     and @has_counted_receipts()
     and @issues_nothing_twice()
@@ -11,18 +12,30 @@ spec fn State.is_consistent(self) -> Bool {
 
 pub proof fn new_state_is_consistent() { claim State {}.is_consistent() }
 
-// A fitted meter has no account but its household's, and only a number that was used is replaced.
+// A fitted meter has no account but its household's, which is there until the meter is replaced.
 // **No two numbers that are in service** lead to one account.
 spec fn State.has_sound_numbers(self) -> Bool {
   every number: MeterNumber {
     (@households.row(number) is none
-        or (@meters.row(number) is none and @saved_meter(number) is not none))
-      and (not @is_replaced(number) or @saved_meter(number) is not none)
+        or (@meters.row(number) is none
+          and (@is_replaced(number) or @saved_meter(number) is not none)))
       and every other: MeterNumber {
         if other != number and @is_in_service(number) and @is_in_service(other) {
           @household(other) != @household(number)
         }
       }
+  }
+}
+
+// Only a number that was used is replaced, and by one that has its household and took over from no
+// other. So undoing a replacement gives the account back to the number that had it.
+spec fn State.has_sound_replacements(self) -> Bool {
+  every broken: MeterNumber {
+    if @replacements.row(broken) is some(fitted) {
+      (@meters.row(broken) is not none or @households.row(broken) is not none)
+        and @households.row(fitted) == @household(broken)
+        and every other: MeterNumber { other == broken or @replacements.row(other) != fitted }
+    }
   }
 }
 
@@ -46,13 +59,15 @@ spec fn State.has_sound_tills(self) -> Bool {
   }
 }
 
-// Each receipt's number has been used, and its meter remembers what it issued.
+// Each receipt's number has been used, its meter counts as sold, and remembers what it issued.
 spec fn State.has_counted_receipts(self) -> Bool {
   every key: (Text, SaleNumber) {
     if @receipts.row(key) is some(receipt) {
       bill = receipt.quote.bill
       receipt.quote.number == key.1
         and key.1 <= @sales_begun(key.0)
+        and not @is_unsold(receipt.quote.meter)
+        and not @is_unsold(@household(receipt.quote.meter))
         and @saved_meter(receipt.quote.meter) is some(meter)
         and bill.month <= meter.day.year_month()
         and (bill.month != meter.day.year_month() or bought_after(bill) <= meter.bought.units)
@@ -169,6 +184,80 @@ pub fn replacing_keeps_accounts(
     and (other == broken
       or other == fitted
       or shown(state, other, later) == shown(was, other, later))
+}
+
+// The old number shows just what the new one would have shown, and the new one is unregistered.
+// Every other number shows what it did.
+pub fn undoing_keeps_accounts(
+  edit state: State,
+  broken: MeterNumber,
+  fitted: MeterNumber,
+  now: Moment,
+  other: MeterNumber,
+  later: Moment,
+) -> Bool fails nothing {
+  claim if (old state).is_consistent() { result }
+
+  was = copy state
+  state.carry_out(:unreplace(broken, fitted), now) catch _ { return true }
+  shown(state, broken, later) == shown(was, fitted, later)
+    and not state.has_used(fitted)
+    and shown(state, fitted, later) == :refused(:unregistered)
+    and (other == broken
+      or other == fitted
+      or shown(state, other, later) == shown(was, other, later))
+}
+
+// A number that REPLACE takes over owed nothing, and no receipt was for it or for its account.
+pub fn replacing_drops_nothing(
+  edit state: State,
+  broken: MeterNumber,
+  fitted: MeterNumber,
+  now: Moment,
+  sale: (Text, SaleNumber),
+  later: Moment,
+) -> Bool fails nothing {
+  claim if (old state).is_consistent() { result }
+
+  was = copy state
+  state.carry_out(:replace(broken, fitted), now) catch _ { return true }
+  if was.replacements.has(broken) { return true }
+  if shown(was, fitted, later) is :found(meter) and (meter.charges_owed > 0 or meter.arrears > 0) {
+    return false
+  }
+
+  receipt = was.receipts.get(sale) else return true
+  receipt.quote.meter != fitted and was.household(receipt.quote.meter) != fitted
+}
+
+// After CHARGES, no meter owes more than it would have, on that day or any later one.
+pub fn correcting_raises_nothing(
+  edit state: State,
+  number: MeterNumber,
+  owed: Debt,
+  now: Moment,
+  other: MeterNumber,
+  later: Moment,
+) -> Bool fails nothing {
+  claim if local_date(later) >= local_date(now) { result }
+
+  was = copy state
+  state.carry_out(:charges(number, owed), now) catch _ {}
+  proof days_are_charged_alike(was.saved_meter(number), local_date(now), local_date(later))
+  match (shown(was, other, later), shown(state, other, later)) {
+    (:found(before), :found(after)) =>
+      after.charges_owed <= before.charges_owed and after.arrears == before.arrears
+    (before, after) => before == after
+  }
+}
+
+// It makes no difference to what's owed later whether the account is brought up to date on the way.
+proof fn days_are_charged_alike(account: Meter?, today: time.Date, later: time.Date) {
+  claim if account is some(meter) and today <= later {
+    days_left = max(time.days_between(max(meter.day, today), later), 0)
+    meter.cents_charged_by(later)
+      == meter.cents_charged_by(today) + days_left * meter.daily_charge.units
+  }
 }
 
 type Lookup = found(Meter) | refused(Refusal)
