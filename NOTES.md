@@ -1,7 +1,7 @@
 # Notes
 
 ## Open questions
-None.
+1. Does rule 17 have to hold if the clock is then set back? For now it holds from the clock's date on. `CHARGES` with a clock that's up to 7 days fast brings the account up to that date, as `DAILY` does, so those days can be owed early. None is charged twice.
 
 ## Rules that must always hold
 1. Every cent that I pay appears in exactly one part of my receipt.

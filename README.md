@@ -9,7 +9,7 @@ A TCP server through which vendors sell prepaid electricity. It applies the supp
 
 Each variable is a comma-separated list of `name:token`. No token may appear twice, in one list or across both. A vendor's sales and account are saved under its name, so its token can be changed. That name has to be one word, with no spaces, so that the supplier's commands can name it. Otherwise the server exits with status 2 before it listens. A former vendor whose name had a space stays in `BALANCE`, under that name. The connection isn't encrypted, so use a private network or a TLS tunnel.
 
-The data goes in the folder that `DATA` names, or else in `data`. After the first start, set `DATA_THERE=1`, so that the server won't start empty if that folder is missing. Nothing backs it up, but you can copy it while the server is stopped. Going back to a copy forgets the sales since then, so their numbers, allowances and cheap units can be issued again. It also forgets later deposits, limits, cash-ups and replacements. A version without `REPLACE` can't open data that this one has saved.
+The data goes in the folder that `DATA` names, or else in `data`. After the first start, set `DATA_THERE=1`, so that the server won't start empty if that folder is missing. Nothing backs it up, but you can copy it while the server is stopped. Going back to a copy forgets the sales since then, so their numbers, allowances and cheap units can be issued again. It also forgets later deposits, limits, cash-ups, replacements and corrections. An earlier version refuses to start on data that it can't keep in full, so don't count on going back to one.
 
 ## A sale
 Connect with any client that sends lines, such as `nc`. First the supplier sets things up, beginning with today's date in South Africa:
@@ -61,8 +61,10 @@ The greeting and every reply end with a line that begins with `OK` or `ERR word`
 | | `TARIFF [kWh@price ...] price` | Sets the rands per kWh up to each monthly total, and then the price above them all. |
 | | `REGISTER meter` | Adds a meter, whose number has 11 or 13 digits. |
 | | `REPLACE old new` | Moves a household to a new meter, which needs no `REGISTER`. Repeating it changes nothing. |
+| | `UNREPLACE old new` | Undoes a replacement, unless there has been a sale to the new number. |
 | | `ALLOWANCE meter kWh` | Sets what's free each month. |
 | | `DAILY meter rands` | Sets the daily charge, from tomorrow. |
+| | `CHARGES meter rands` | Lowers the unpaid daily charges to that figure, from 0 to R10,000,000. |
 | | `ARREARS meter rands percent` | Sets the debt, and the share of each payment that recovers it. |
 | | `DEPOSIT vendor reference rands` | Records R0.01 to R10,000,000 that a vendor has paid in. Repeating it changes nothing. |
 | | `VOID reference` | Undoes a deposit. Its reference can't be used again. |
@@ -72,12 +74,26 @@ The greeting and every reply end with a line that begins with `OK` or `ERR word`
 | | `BALANCE` | Shows a vendor its own account, and the supplier every vendor's. |
 | | `PRICES`, `HELP`, `QUIT` | List the steps, list your commands, and disconnect. |
 
+**Figures.** Rands and kWh may have at most two digits after the point, so `1.500` is refused, and not read as R1.50. Prices per kWh have up to four places, and may have more zeros.
+
 **Interrupted sales.** A sale is unfinished from its quote until `CANCEL` or `DONE`, even across a restart. Signing in shows it again, with its voucher if it was confirmed, and `METER` and `AMOUNT` get `ERR unfinished` until it's resolved. If the prices or the meter's account have changed the quote meanwhile, `CONFIRM` gets `ERR stale`: cancel it, and quote again.
 
+While the unfinished sale has a voucher for a number that stands replaced, signing in and `STATUS` add this after the `UNFINISHED` line. The receipt doesn't change.
+
+    WARNING This voucher is for a meter that has since been replaced. Refer the customer to the supplier.
+
 **A broken meter.** After `REPLACE`, the household carries on under the new number with its whole account: its allowance, its daily charge, its unpaid charges, and its arrears with their share. The month's steps and allowance don't start again. A new meter can be replaced in its turn.
-- The old number is never used again. `METER`, `ALLOWANCE`, `DAILY` and `ARREARS` get `ERR replaced` for it, and `REGISTER` gets `ERR registered`.
+- While the replacement stands, the old number is out of service. `METER`, `ALLOWANCE`, `DAILY`, `CHARGES` and `ARREARS` get `ERR replaced` for it, and `REGISTER` gets `ERR registered`.
 - A sale to it that wasn't yet confirmed gets `ERR replaced` too: cancel any quote, and quote again for the new number. Earlier receipts keep the old number, and vendors' accounts and cash-ups don't change.
-- Repeating a `REPLACE` is accepted however much later, whatever the clock says. Any other gets, in this order, `ERR unregistered` if the old number was never in use, `ERR replaced` if it has been replaced, `ERR registered` if the new number was ever in use, and `ERR clock`.
+- The new number has to be unused, or else *spare*: another number that `REGISTER` added, which is in service, has never had a confirmed sale, and now has no allowance, daily charge, unpaid charges or arrears.
+- Repeating a `REPLACE` that stands is accepted however much later, whatever the clock says. Any other gets, in this order, `ERR unregistered` if the old number isn't in use, `ERR replaced` if it has been replaced, `ERR registered` if the new number is neither unused nor spare, and `ERR clock`.
+
+**A mistyped replacement.** `UNREPLACE` puts the old number back in service, with the account as it now stands, whatever the clock says. The new number is then as if it had never been used, so quoting or confirming for it gets `ERR unregistered`.
+- **A replacement can't be undone after a sale to the new number.** So check it with `METER` before the customer buys.
+- The refusals are, in this order, `ERR no_replacement` unless that replacement stands, `ERR replaced` if the new number has itself been replaced, and `ERR sold` if a sale to it was ever confirmed.
+- A number that a version without `UNREPLACE` brought into use counts as having had a sale. So that version's replacements can't be undone, and none of its meters is spare.
+
+**A mistyped daily charge.** Put the rate right with `DAILY`, and what's owed with `CHARGES`, which first brings the account up to date. It gets `ERR bad_owed` for a bad figure, then the same refusals as `DAILY` for the meter and the clock, and last `ERR too_much` if the figure is more than is owed.
 
 **A vendor's account.** A sale's takings are what was paid, less its change, and count when it's first confirmed. A vendor owes its takings, less its deposits, or is `ahead` if those are more. Sales that a version without `BALANCE` confirmed count nowhere.
 
@@ -106,10 +122,10 @@ The greeting and every reply end with a line that begins with `OK` or `ERR word`
 
 **Connections.** A vendor may have 20 signed in at once. A further sign-in gets `ERR busy` and is closed, and the first 20 and any unfinished sale are untouched. A place is freed whenever a connection ends, which takes up to 15 minutes if the till vanishes without closing it. The supplier has no such limit.
 
-**A wrong clock.** The server saves a trusted date, which `TODAY` sets and each newly confirmed sale moves forward to the clock's date. New data has none, and nor does data from a version without `TODAY`. While there's none, or the clock's date is more than 7 days before or after it, `METER`, `AMOUNT`, a first `CONFIRM`, `REGISTER`, a first `REPLACE` and `DAILY` get `ERR clock`, and everything else still works. The supplier then checks the clock, and sends `TODAY` with the date from a calendar, not from the server. This has limits:
+**A wrong clock.** The server saves a trusted date, which `TODAY` sets and each newly confirmed sale moves forward to the clock's date. New data has none, and nor does data from a version without `TODAY`. While there's none, or the clock's date is more than 7 days before or after it, `METER`, `AMOUNT`, a first `CONFIRM`, `REGISTER`, a first `REPLACE`, `DAILY` and `CHARGES` get `ERR clock`, and everything else still works. The supplier then checks the clock, and sends `TODAY` with the date from a calendar, not from the server. This has limits:
 - An error of 7 days or less goes unnoticed, and a sale then moves the trusted date with it.
 - Over 7 days without a sale needs `TODAY` again.
-- No account is corrected afterwards.
+- No account's date or month is corrected afterwards.
 
 ## What's proved
 **How a payment is divided up** (src/meter.stet, src/tariff.stet and src/splitting.stet):
@@ -127,28 +143,33 @@ The greeting and every reply end with a line that begins with `OK` or `ERR word`
   - The vendor has no unfinished sale, and any takings would leave it within its limit.
   - The meter exists and hasn't been replaced, the prices are set, and the clock is trusted.
   - The payment buys or pays something, or collects the allowance.
-- A first confirmation is accepted unless, in this order, its meter has been replaced, the clock isn't trusted, the quote is no longer exactly right, or its takings would leave the vendor over its limit. An earlier version's quote may lack the note about the allowance.
+- A first confirmation is accepted unless, in this order, its meter has been replaced or is no longer in use, the clock isn't trusted, the quote is no longer exactly right, or its takings would leave the vendor over its limit. An earlier version's quote may lack the note about the allowance.
 - A confirmation issues just what that vendor was quoted, with a voucher if there are any units. It saves the meter's new account and the vendor's, and changes no other meter, and no other vendor's sales or account.
 - Repeating a confirmation returns the saved receipt, whatever the clock says, and changes nothing.
 - `CANCEL` and `DONE` end only the sale that they name. Only a confirmed sale can be finished, and only an unconfirmed one canceled.
-- A supplier's command sets what it names, and changes nothing else, except that `DAILY` first brings that account up to date.
-- `REPLACE` accepts a repeat without changing anything. Any other is accepted just when the old number is in service, the new one was never used and the clock is trusted. It changes no account, receipt or sale, but only which number leads to the account.
-- A replaced number gets `ERR replaced` when its account is looked up or its terms are set, and no number that was ever used can be registered.
+- A supplier's command sets what it names, and changes nothing else, except that `DAILY` and `CHARGES` first bring that account up to date.
+- `CHARGES` is accepted just when the meter is in service, the clock is trusted and the figure is at most what's owed. No meter then owes more than it would have, on that day or any later one.
+- `REPLACE` accepts a repeat without changing anything. Any other is accepted just when the old number is in service, the new one is unused or spare and the clock is trusted. It changes which number leads to the account, and drops a spare meter's empty one. It changes no other account, and no receipt or sale.
+- `UNREPLACE` is accepted just when that replacement stands, and the new number hasn't been replaced or had a sale. It changes no account, receipt or sale.
+- A number counts as having had no sale only from its `REGISTER` or `REPLACE` until the first sale to it, or to a meter that took over its own account.
+- A vendor's warning is due just when its unfinished sale has a voucher for a number that stands replaced.
+- A replaced number gets `ERR replaced` when its account is looked up or its terms are set, and no number that's in service or stands replaced can be registered.
 - `DEPOSIT` records a new reference, accepts an exact repeat of a deposit that stands without changing anything, and refuses any other use. `VOID` undoes a deposit once. `LIMIT` can be set whatever is owed.
 - A vendor's `CASHUP` repeats a closed one, or closes the shift just when it has the next number and no sale is unfinished. That doesn't change what's owed. The supplier's `CASHUP` only reads a closed one.
 - The supplier's list of vendors is in order, and has just those who can sign in or have a saved account. Any other name gets `ERR no_vendor`.
 - Looking a meter up gives its saved account, brought up to the clock's date.
-- While the clock isn't trusted, looking a meter up, `REGISTER` and `DAILY` are refused, and `TARIFF`, `ALLOWANCE` and `ARREARS` still work.
+- While the clock isn't trusted, looking a meter up, `REGISTER`, `DAILY` and `CHARGES` are refused, and `TARIFF`, `ALLOWANCE`, `ARREARS` and `UNREPLACE` still work.
 - The clock is trusted just when there's a trusted date, and its own is at most 7 days from that. `TODAY` sets the trusted date just when it names the clock's date, a new sale moves it forward to the clock's, and nothing else changes it.
 - Quotes, confirmations and the supplier's commands go by the date in South Africa.
 
 **Every save, whichever command makes it** (`State.rules`). These are also checked at run time, before each save:
 - No receipt is changed or removed. A new one is the vendor's open quote, and its units are counted on its meter in the same save.
-- No meter is removed, its date never goes back, and it never forgets the month's purchases or an allowance.
+- No meter's account is removed, except a spare one's as it takes over another. Its date never goes back, and it never forgets the month's purchases or an allowance.
 - Unless the clock is trusted, no meter is registered or replaced, and none has its date, its daily charges, or its month's purchases or use of the allowance changed. A date only ever moves to the clock's.
 - A vendor's next sale begins only once the last has ended, and takes the next number.
-- No new receipt, and so no new voucher, is issued for a number that has been replaced.
-- A replacement is never changed or undone. It gives a number that was never used the household's account, which that save leaves as it was.
+- No new receipt, and so no new voucher, is issued for a number while it stands replaced.
+- A replacement gives an unused or spare number the household's account. It changes only by being undone, while the new number hasn't been replaced or had a sale. Both saves leave the account as it was.
+- A number that gets a receipt counts as having had a sale, and that's never forgotten while it's in use.
 - A vendor's takings go up by those of each new receipt, and change in no other way. New takings never leave it owing more than its limit.
 - A vendor's deposits move by just what's recorded or voided. A deposit is never removed, and changes only by being voided.
 - A new sale is added to its vendor's open shift, which otherwise changes only by becoming the next cash-up. No cash-up is changed or removed.
@@ -156,6 +177,8 @@ The greeting and every reply end with a line that begins with `OK` or `ERR word`
 **The whole history, if the data began empty under this version** (src/history.stet). For data that was carried over from an earlier version, these aren't proved, or checked at startup:
 - No two numbers that are in service share an account.
 - After a replacement, the new number has just the account that the old one would have had, on any date. No third number is affected.
+- A spare meter that takes over an account owed nothing, and had no receipt.
+- After `UNREPLACE`, the old number has just the account that the new one would have had, on any date, and the new one is unused. No third number is affected.
 - Of all the receipts for one household and month, from any vendors and for any of its meters, at most one has the allowance, and no two were sold the same part of a step.
 - The voucher in an unfinished sale is the one on its saved receipt. A new quote can be confirmed at once, and any unfinished sale can be resolved, whatever the clock says.
 - A vendor owes exactly the takings on all its receipts, less all its deposits that stand. Its cash-ups and its open shift add up to those same takings.
@@ -170,7 +193,7 @@ On any data, a second allowance in a month for the same meter number is also ref
 - A command that makes a change is acknowledged only if it was carried out.
 - Each vendor has 20 places for connections. Every one that's signed in holds a place, and the supplier's need none. A place is given just when one is free, and freeing one frees no other.
 - Each of a voucher's 20 digits is a new random draw from all ten. That no two vouchers are equal rests on chance alone.
-- Another vendor's sales, vouchers, account and cash-ups make no difference to the quote, receipt, status, balance, cash-up or refusal that a vendor gets, except through the meter's account, which any vendor may look up, and the trusted date. This doesn't cover timing.
+- Another vendor's sales, vouchers, account and cash-ups make no difference to the quote, receipt, status, warning, balance, cash-up or refusal that a vendor gets, except through the meter's account and whether it's in service, which any vendor may look up, and the trusted date. This doesn't cover timing.
 
 ### Where the proofs stop
 - They cover calls that return, and assume that the store and the random numbers work as documented. A command that's accepted can still fail to be saved.
@@ -183,13 +206,13 @@ On any data, a second allowance in a month for the same meter number is also ref
 - Reading a line: which command it is, and its figures, meter numbers, names and references.
 - Printing quotes, receipts, their notes, vouchers, accounts and cash-ups.
 - That `METER` looks up the number that it was given, and shows that account or its refusal.
-- That signing in and `STATUS` show an unfinished sale, and that `METER` is refused during one.
+- That signing in and `STATUS` show an unfinished sale and any warning that's due, and that `METER` is refused during one.
 - Adding up a cash-up's lines other than `TAKEN`, and finding its first and last sales.
 - That the supplier's commands are given the right list of who can sign in, and that its `BALANCE` lists each vendor once, with that vendor's own account.
 - That a place is freed when its connection ends, and not before.
 - That each command is given the current time.
 - Which word a refusal has, and which comes first, except as stated above.
-- Opening an earlier version's data, and repeating its receipts word for word.
+- Opening an earlier version's data, repeating its receipts word for word, and counting its numbers as having had a sale.
 - That a change is on disk before its reply, and that the reply is sent before the next line is carried out.
 - Vendors and the supplier acting at once, and surviving crashes, power failures and a bad disk.
 - That other users of the machine can't read the saved data.

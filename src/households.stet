@@ -1,5 +1,5 @@
-// Replacing a meter. A household's account stays where it was saved, under the number of its first
-// meter, so a replacement has nothing to copy. It only changes which number leads to that account.
+// Replacing a meter, and undoing that. A household's account stays where it was saved, under the
+// number of its first meter, so there's nothing to copy. Both only change which number leads to it.
 part of state
 
 // The key of the account that this number leads to, or led to before it was replaced.
@@ -16,7 +16,7 @@ fn State.has_used(self, number: MeterNumber) -> Bool {
   @meters.has(number) or @households.has(number)
 }
 
-// Whether the number was registered and then left idle, so that no household's account is under it.
+// Whether REGISTER added the number and it was then left idle, so that its account can be dropped.
 fn State.is_spare(self, number: MeterNumber) -> Bool {
   claim result
     == (@meters.row(number) is some(meter)
