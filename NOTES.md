@@ -1,8 +1,5 @@
 # Notes
 
-## Open questions
-1. Does rule 17 have to hold if the clock is then set back? For now it holds from the clock's date on. `CHARGES` with a clock that's up to 7 days fast brings the account up to that date, as `DAILY` does, so those days can be owed early. None is charged twice.
-
 ## Rules that must always hold
 1. Every cent that I pay appears in exactly one part of my receipt.
 2. My meter gets its free allowance at most once a month, even if it's replaced, or that's undone.
@@ -20,7 +17,7 @@
 14. No vendor can see another's account or cash-ups.
 15. No new voucher is issued for a number while it stands replaced.
 16. Making or undoing a replacement neither loses nor doubles a cent that my household owes, or a day's charge.
-17. Correcting my daily charges never raises what I owe.
+17. Correcting my daily charges never raises what I owe, from the clock's date on.
 
 ## Other rules
 - Arrears take their agreed share of the whole payment, daily charges are paid from the rest, and what remains buys electricity. So a small payment may buy none. Its quote says so, and it can still be confirmed.

@@ -124,6 +124,7 @@ While the unfinished sale has a voucher for a number that stands replaced, signi
 
 **A wrong clock.** The server saves a trusted date, which `TODAY` sets and each newly confirmed sale moves forward to the clock's date. New data has none, and nor does data from a version without `TODAY`. While there's none, or the clock's date is more than 7 days before or after it, `METER`, `AMOUNT`, a first `CONFIRM`, `REGISTER`, a first `REPLACE`, `DAILY` and `CHARGES` get `ERR clock`, and everything else still works. The supplier then checks the clock, and sends `TODAY` with the date from a calendar, not from the server. This has limits:
 - An error of 7 days or less goes unnoticed, and a sale then moves the trusted date with it.
+- `DAILY` and `CHARGES` bring an account up to the clock's date. If a fast clock is then set back, those days are owed early, though none is charged twice.
 - Over 7 days without a sale needs `TODAY` again.
 - No account's date or month is corrected afterwards.
 
