@@ -2251,13 +2251,157 @@ fn type_thousands_points() {
   }
 }
 
+// Ends at noon on 2027-03-20.
+fn trade_through_slips() {
+  trade_through_replacements()
+  undo_mistyped_replacement()
+  fit_registered_meter()
+  replace_under_voucher(correct_mistyped_charge())
+  type_thousands_points()
+}
+
 test "two households come through the office's slips and two crashes, owing what they should" {
+  with_server(trade_through_slips)
+}
+
+fn cash_up_after_replacements() {
+  expect send("garage", "CASHUP 1") == """
+    CASHUP 1 for garage
+    SALES 4
+    FIRST sale 1 on 2027-03-03 12:00
+    LAST sale 5 on 2027-03-12 12:00
+    PAID R610.00
+    ARREARS R50.00
+    CHARGES R136.50
+    ENERGY R423.13 for 181.4 kWh
+    CHANGE R0.37
+    FREE 100.0 kWh, allowances 2
+    TAKEN R609.63
+    OK
+    """
+  expect balance("garage", "owes") == "R608.13"
+}
+
+// The lines of a quote or a receipt from PAID to UNITS.
+fn items(reply: Str) -> Text {
+  lines = reply.lines()
+  last = lines.find_where(line => line.starts_with("UNITS ")) else return ""
+  lines[1..last + 1].join("\n")
+}
+
+fn sell_between_replacements() {
+  expect outcome("garage", "METER {meter_e}") == "OK"
+  expect is_saved("REPLACE {meter_e} {meter_h}") and outcome("garage", "AMOUNT 100") == "replaced"
+  expect is_saved("UNREPLACE {meter_e} {meter_h}")
+  offer = send("garage", "AMOUNT 100")
+  expect field(offer, "QUOTE") == "6 for meter {meter_e}"
+  expect items(offer) == """
+    PAID       R100.00
+    ARREARS     R25.00  up to 25% of the payment, leaving R175.00 owed
+    ENERGY      R75.00  28.3 kWh at R2.6500
+    UNITS 28.3 kWh
+    """
+
+  expect is_saved("REPLACE {meter_e} {meter_h}") and outcome("garage", "CONFIRM 6") == "replaced"
+  expect is_saved("UNREPLACE {meter_e} {meter_h}")
+  expect items(send("garage", "CONFIRM 6")) == items(offer) and outcome("garage", "DONE 6") == "OK"
+}
+
+fn undo_replacement_with_new_terms() {
+  for request in [
+    "REPLACE {meter_e} {meter_h}",
+    "ARREARS {meter_h} 150 10",
+    "UNREPLACE {meter_e} {meter_h}",
+  ] {
+    expect is_saved(request)
+  }
+
+  shown = send("office", "METER {meter_e}")
+  expect field(shown, "BOUGHT") == "95.2 kWh so far in 2027-03"
+  expect field(shown, "ARREARS") == "R150.00 owed, at 10% of each payment"
+  expect is_saved("REGISTER {meter_h}")
+  expect send("office", "METER {meter_h}")
+    == "METER {meter_h}\nBOUGHT 0.0 kWh so far in 2027-03\nOK"
+}
+
+fn correct_charges_under_quotes() {
+  expect outcome("garage", "METER {meter_f}") == "OK"
+  expect field(send("garage", "AMOUNT 100"), "CHARGES").starts_with("R28.00 ")
+  expect is_saved("CHARGES {meter_f} 20")
+  expect outcome("garage", "CONFIRM 7") == "stale" and outcome("garage", "CANCEL 7") == "OK"
+
+  expect outcome("garage", "METER {meter_f}") == "OK"
+  offer = send("garage", "AMOUNT 100")
+  expect items(offer) == """
+    PAID       R100.00
+    CHARGES     R20.00  daily charges, leaving R0.00 owed
+    ENERGY      R79.77  30.1 kWh at R2.6500
+    CHANGE       R0.23  to hand back
+    UNITS 30.1 kWh
+    """
+  expect is_saved("CHARGES {meter_f} 20")
+  expect items(send("garage", "CONFIRM 8")) == items(offer) and outcome("garage", "DONE 8") == "OK"
+}
+
+fn quote_under_new_tariff() {
+  expect is_saved("TARIFF 10@1 2")
+  expect outcome("garage", "METER {meter_g}") == "OK"
+  expect send("garage", "AMOUNT 10") == """
+    QUOTE 9 for meter 04123456785
+    PAID        R10.00
+    ENERGY       R5.30  5.3 kWh at R1.0000
+    ENERGY       R4.60  2.3 kWh at R2.0000
+    CHANGE       R0.10  to hand back
+    UNITS 7.6 kWh
+    NOTE Prices rise in steps, and this meter had already bought 4.7 kWh in 2027-03.
+    NOTE R10.00 buys 7.6 kWh now, and 10.0 kWh when the steps start again on the 1st.
+    OK CONFIRM 9 or CANCEL 9
+    """
+  expect outcome("garage", "CANCEL 9") == "OK"
+}
+
+fn sell_no_units_to_new_meter() {
+  for request in ["REPLACE {meter_g} {meter_h}", "ARREARS {meter_h} 50 100"] {
+    expect is_saved(request)
+  }
+
+  expect outcome("garage", "METER {meter_h}") == "OK"
+  expect field(send("garage", "AMOUNT 20"), "ARREARS").starts_with("R20.00 ")
+  expect field(send("garage", "CONFIRM 10"), "VOUCHER") == "none"
+  expect outcome("garage", "DONE 10") == "OK"
+  expect outcome("office", "UNREPLACE {meter_g} {meter_h}") == "sold"
+}
+
+fn charges_shown(meter: Str) -> Text {
+  field(send("office", "METER {meter}"), "CHARGES").cut(' ').0
+}
+
+fn correct_charges_with_fast_clock() {
+  restart_at("2027-03-27T12:00")
+  expect charges_shown(meter_f) == "R24.50"
+  expect is_saved("CHARGES {meter_f} 20")
+  for time_then in ["2027-03-20T12:00", "2027-03-27T12:00"] {
+    set_local_time(time_then)
+    expect charges_shown(meter_f) == "R20.00"
+  }
+
+  set_local_time("2027-03-28T12:00")
+  expect is_saved("TODAY 2027-03-28")
+  expect charges_shown(meter_f) == "R23.50"
+  expect is_saved("CHARGES {meter_f} 20")
+  expect charges_shown(meter_f) == "R20.00"
+}
+
+test "open quotes and accounts come through undoings, corrections, new prices and a fast clock" {
   with_server(() => {
-    trade_through_replacements()
-    undo_mistyped_replacement()
-    fit_registered_meter()
-    replace_under_voucher(correct_mistyped_charge())
-    type_thousands_points()
+    trade_through_slips()
+    cash_up_after_replacements()
+    sell_between_replacements()
+    undo_replacement_with_new_terms()
+    correct_charges_under_quotes()
+    quote_under_new_tariff()
+    sell_no_units_to_new_meter()
+    correct_charges_with_fast_clock()
   })
 }
 
