@@ -1,20 +1,19 @@
 // These tests run the real main on a simulated network, disk and clock.
 import tasks
-import time
 import ./amounts { DailyCharge, Kwh, Rand }
-import ./meter { local_date }
+import ./samples { FewDays, home, neighbor, Shop }
+import ./scenes/helpers {
+  added, allowance_note, balance, bought, charges_shown, confirm_during, connect, connect_many,
+  field, is_saved, items, listed, notes, outcome, pass_days, quote, restart_at, restart_with, sell,
+  send, set_local_time, token, trust_clock, warning, with_shop,
+}
 import server/scenarios {
   close, move_clock, power_loss, send_sigterm, set_disk_fault, start, write_bytes,
 }
 
 with scenarios
 
-const home = "04123456789"
-const neighbor = "04123456790"
-
-fn token(name: Str) -> Text { "{name}-0123456789abcdef" }
-
-fn with_server(scenario: fn(), files: [(Str, [u8])] = []) {
+pub fn with_server(scenario: fn(), files: [(Str, [u8])] = []) {
   scenarios.run(
     main,
     settings: [
@@ -26,60 +25,6 @@ fn with_server(scenario: fn(), files: [(Str, [u8])] = []) {
     files: files,
     scene: scenario,
   )
-}
-
-// Sends a request on the named connection, which stays open. Returns the reply, which is empty if
-// there wasn't one.
-fn send(connection: Str, request: Str) -> Text {
-  write_bytes(connection, "{request}\n", 10s).bytes().utf8_lossy().trim_end()
-}
-
-// Returns "OK", or the word after "ERR".
-fn outcome(connection: Str, request: Str) -> Text {
-  reply = send(connection, request)
-  last_line = reply.lines().last() else return "no reply"
-  match last_line.words().list() {
-    ["OK", ..] => "OK"
-    ["ERR", word, ..] => word
-    else => "cut off"
-  }
-}
-
-// Opens a connection such as "spaza" or "spaza again", whose first word is the caller's name.
-// Returns the reply to signing in.
-fn connect(connection: Str) -> Text {
-  (name, _) = connection.cut(' ')
-  expect write_bytes(connection, "", 10s).bytes().starts_with("OK Prepaid")
-  send(connection, "{if name == "office" { "SUPPLIER" } else { "VENDOR" }} {token(name)}")
-}
-
-// Starts on 9 January 2027, with that date trusted, prices set, `home` registered and everyone
-// signed in.
-fn with_shop(scenario: fn()) {
-  with_server(() => {
-    move_clock(time.Date { year: 2027, month: 1, day: 9 }.start_of_day() - Clock.now())
-    for name in ["office", "spaza", "garage"] { _ = connect(name) }
-    for request in ["TODAY 2027-01-09", "TARIFF 50@2 350@2.5 3.3333", "REGISTER {home}"] {
-      expect outcome("office", request) == "OK"
-    }
-
-    scenario()
-  })
-}
-
-// The supplier sends TODAY, as it has to after more than 7 days without a sale.
-fn trust_clock() {
-  expect outcome("office", "TODAY {local_date(Clock.now())}") == "OK"
-}
-
-fn pass_days(days: Int) {
-  move_clock(24h * days)
-  trust_clock()
-}
-
-fn quote(connection: Str, rands: Str) -> Text {
-  expect outcome(connection, "METER {home}") == "OK"
-  send(connection, "AMOUNT {rands}")
 }
 
 test "a meter is registered once, and survives a power failure" {
@@ -277,22 +222,6 @@ test "after a dropped connection, the vendor has to resolve the quote first" {
 
 // ## Confirming
 
-// Returns the rest of the first line that begins with the keyword.
-fn field(reply: Str, keyword: Str) -> Text {
-  line = reply.lines().first_where(it => it.starts_with("{keyword} ")) else return ""
-  line.trim_prefix(keyword).trim()
-}
-
-fn bought(connection: Str) -> Text { field(send(connection, "METER {home}"), "BOUGHT").cut(' ').0 }
-
-// Makes a whole sale to `home`, and returns its receipt.
-fn sell(connection: Str, rands: Str) -> Text {
-  number = Text(field(quote(connection, rands), "QUOTE").cut(' ').0)
-  receipt = send(connection, "CONFIRM {number}")
-  expect outcome(connection, "DONE {number}") == "OK"
-  receipt
-}
-
 test "confirming issues a voucher, and repeating it returns the same one, however much later" {
   with_shop(() => {
     expect not quote("spaza", "100").contains("VOUCHER")
@@ -416,12 +345,6 @@ test "the allowance can be collected without paying, and a canceled quote doesn'
     expect field(quote("garage", "0"), "UNITS") == "50.0 kWh"
     expect outcome("garage", "CONFIRM 1") == "OK"
   })
-}
-
-const allowance_note = "NOTE This meter has already had its free allowance for 2027-01."
-
-fn notes(reply: Str) -> List<Text> {
-  reply.lines().filter(line => line.starts_with("NOTE ")).map(line => Text(line))
 }
 
 test "a quote and its receipt say that the allowance was issued, even if it has changed since" {
@@ -559,12 +482,6 @@ test "a supplier's command changes only its own part of one account" {
 }
 
 // ## Midnight in South Africa, when it's still the day before in UTC
-
-// Sets the clock to a time such as "2027-01-31T23:59", in South Africa.
-fn set_local_time(local: Str) {
-  moment = time.parse("{local}:00+02:00") else panic("that's a time")
-  move_clock(moment - Clock.now() + 1ms)  // `move_clock` drops any part of a millisecond.
-}
 
 test "the steps and the allowance start again at midnight, and not before" {
   with_shop(() => {
@@ -762,11 +679,6 @@ test "whatever fails during a confirmation, the trusted date moves just if the s
 
 // ## A crowded server
 
-// Signs in on the connections "NAME 1" to "NAME count".
-fn connect_many(name: Str, count: Int) {
-  for i in 1..=count { expect connect("{name} {i}").starts_with("HELLO") }
-}
-
 test "a vendor's 21st sign-in is refused, and its first 20 and its sale are untouched" {
   with_shop(() => {
     offer = quote("spaza", "100")
@@ -782,7 +694,6 @@ test "a vendor's 21st sign-in is refused, and its first 20 and its sale are unto
   })
 }
 
-type Shop = spaza | garage
 type Ending = quit | dropped | dropped_in_a_line | dropped_before_reply | too_long | too_slow | down
 type Visit = sign_in(Shop) | end(Shop, Ending, which: u8)
 
@@ -853,25 +764,6 @@ test "however connections come and go, a vendor gets in just when it has fewer t
 }
 
 // ## Vendors' accounts
-
-// The part of a vendor's own line that begins with the word, such as "R5.00" for "owes".
-fn balance(connection: Str, word: Str) -> Text {
-  line = field(send(connection, "BALANCE"), "ACCOUNT").cut(' ').1 else return "no reply"
-  field(line.replace(", ", "\n"), word)
-}
-
-// The vendors in the supplier's BALANCE.
-fn listed() -> List<Text> {
-  send("office", "BALANCE").lines().filter_map(line => line.words().get(1).map(it => Text(it)))
-}
-
-// Kills the server, and starts it with just these vendors. The supplier signs in again.
-fn restart_with(vendors: [Str]) {
-  scenarios.kill()
-  start(["VENDORS={vendors.map(name => "{name}:{token(name)}").join(",")}"])
-  close("office")
-  _ = connect("office")
-}
 
 test "a sale's takings leave out its change, and count once, when it's first confirmed" {
   with_shop(() => {
@@ -1140,14 +1032,6 @@ type Book {
 }
 
 type Banked { shop: Shop, rands: Rand, stands: Bool = true }
-
-// Adds up one column of the lines that begin with the keyword.
-fn added<D: Decimal>(replies: [Text], keyword: Str, column: Size = 1) -> D {
-  replies
-    .flat_map(reply => reply.lines().map(line => Text(line)))
-    .filter(line => line.starts_with("{keyword} "))
-    .sum(line => D.read(line.words().list()[column].trim_prefix("R")) else panic("it's a figure"))
-}
 
 fn takings(replies: [Text]) -> Rand {
   added<Rand>(replies, "PAID") - added<Rand>(replies, "CHANGE")
@@ -1532,7 +1416,6 @@ test "a registered meter's unpaid charges have to be written off before it takes
   })
 }
 
-type FewDays = Int where 0 <= it <= 20
 type Nearby = Int where -1 <= it <= 1
 
 type Charging =
@@ -1594,8 +1477,6 @@ test "a point between thousands isn't read as a decimal point" {
     expect send("office", "METER {home}") == "METER {home}\nBOUGHT 0.0 kWh so far in 2027-01\nOK"
   })
 }
-
-const warning = "WARNING This voucher is for a meter that has since been replaced. Refer the customer to the supplier."
 
 test "a vendor is warned before handing over a voucher for a meter that has been replaced" {
   with_shop(() => {
@@ -1717,14 +1598,6 @@ test "whatever fails while charges are corrected, they're the old figure or the 
   })
 }
 
-// Spaza confirms its quote 1 while the supplier sends the request. Returns both outcomes.
-fn confirm_during(request: Str) -> (Text, Text) {
-  simulate(
-    only: [],
-    () => tasks.all(() => outcome("spaza", "CONFIRM 1"), () => outcome("office", request)),
-  )
-}
-
 test "when a replacement is undone during a sale to the new number, only one of those happens" {
   with_shop(() => {
     expect is_saved("ARREARS {home} 300 50") and is_saved("REPLACE {home} {fitted}")
@@ -1758,8 +1631,6 @@ test "when charges are corrected during a confirmation, what was paid off is nev
 }
 
 // ## From set-up to the next month
-
-fn is_saved(request: Str) -> Bool { send("office", request) == "OK Saved." }
 
 fn set_up_new_server() {
   set_local_time("2027-01-09T12:00")
@@ -1997,17 +1868,6 @@ const meter_b = "04123456780"
 const meter_c = "04123456781"
 const meter_d = "0412345678902"
 const meter_e = "04123456783"
-
-// Kills the server, and starts it at that time. Both vendors and the supplier sign in again.
-fn restart_at(local: Str) {
-  scenarios.kill()
-  set_local_time(local)
-  start(["VENDORS=spaza:{token("spaza")},garage:{token("garage")}"])
-  for name in ["office", "spaza", "garage"] {
-    close(name)
-    _ = connect(name)
-  }
-}
 
 fn replace_home() {
   restart_at("2027-03-03T12:00")
@@ -2282,13 +2142,6 @@ fn cash_up_after_replacements() {
   expect balance("garage", "owes") == "R608.13"
 }
 
-// The lines of a quote or a receipt from PAID to UNITS.
-fn items(reply: Str) -> Text {
-  lines = reply.lines()
-  last = lines.find_where(line => line.starts_with("UNITS ")) else return ""
-  lines[1..last + 1].join("\n")
-}
-
 fn sell_between_replacements() {
   expect outcome("garage", "METER {meter_e}") == "OK"
   expect is_saved("REPLACE {meter_e} {meter_h}") and outcome("garage", "AMOUNT 100") == "replaced"
@@ -2370,10 +2223,6 @@ fn sell_no_units_to_new_meter() {
   expect field(send("garage", "CONFIRM 10"), "VOUCHER") == "none"
   expect outcome("garage", "DONE 10") == "OK"
   expect outcome("office", "UNREPLACE {meter_g} {meter_h}") == "sold"
-}
-
-fn charges_shown(meter: Str) -> Text {
-  field(send("office", "METER {meter}"), "CHARGES").cut(' ').0
 }
 
 fn correct_charges_with_fast_clock() {

@@ -1,7 +1,7 @@
 import ./amounts { Rand }
 import ./protocol
+import ./samples { FewDays, home, Shop }
 
-const home: MeterNumber = "04123456789"
 const voucher: Voucher = "01234567890123456789"
 
 // The supplier sends TODAY.
@@ -358,7 +358,6 @@ test "the store refuses a replacement that loses or changes the account, or has 
 
 // ## A model of the dialogue
 
-type Shop = spaza | garage
 type FewSales = Int where 1 <= it <= 3
 
 type Action =
@@ -447,7 +446,6 @@ test "any order of commands agrees with a plain list of each vendor's sales" (
 // ## A model of replacing meters, which moves each account to its new number
 
 type FewMeters = Int where 0 <= it <= 4
-type FewDays = Int where 0 <= it <= 20
 
 type Term = allowance | daily_charge | arrears
 data Terms { allowance: Allowance, charge: DailyCharge, debt: Debt, share: Percent }

@@ -1,0 +1,171 @@
+// What the scenes share. A scene runs the real main on a simulated network, disk and clock.
+import tasks
+import time
+import server/scenarios { close, move_clock, start, write_bytes }
+import ../main { with_server }
+import ../meter { local_date }
+import ../samples { home }
+
+// ## Talking to the server
+
+pub fn token(name: Str) -> Text { "{name}-0123456789abcdef" }
+
+// Sends a request on the named connection, which stays open. Returns the reply, which is empty if
+// there wasn't one.
+pub fn send(connection: Str, request: Str) -> Text {
+  write_bytes(connection, "{request}\n", 10s).bytes().utf8_lossy().trim_end()
+}
+
+// Returns "OK", or the word after "ERR".
+pub fn outcome(connection: Str, request: Str) -> Text {
+  reply = send(connection, request)
+  last_line = reply.lines().last() else return "no reply"
+  match last_line.words().list() {
+    ["OK", ..] => "OK"
+    ["ERR", word, ..] => word
+    else => "cut off"
+  }
+}
+
+pub fn is_saved(request: Str) -> Bool { send("office", request) == "OK Saved." }
+
+// Opens a connection such as "spaza" or "spaza again", whose first word is the caller's name.
+// Returns the reply to signing in.
+pub fn connect(connection: Str) -> Text {
+  (name, _) = connection.cut(' ')
+  expect write_bytes(connection, "", 10s).bytes().starts_with("OK Prepaid")
+  send(connection, "{if name == "office" { "SUPPLIER" } else { "VENDOR" }} {token(name)}")
+}
+
+// Signs in on the connections "NAME 1" to "NAME count".
+pub fn connect_many(name: Str, count: Int) {
+  for i in 1..=count { expect connect("{name} {i}").starts_with("HELLO") }
+}
+
+// ## Reading replies
+
+// Returns the rest of the first line that begins with the keyword.
+pub fn field(reply: Str, keyword: Str) -> Text {
+  line = reply.lines().first_where(it => it.starts_with("{keyword} ")) else return ""
+  line.trim_prefix(keyword).trim()
+}
+
+pub fn notes(reply: Str) -> List<Text> {
+  reply.lines().filter(line => line.starts_with("NOTE ")).map(line => Text(line))
+}
+
+// The lines of a quote or a receipt from PAID to UNITS.
+pub fn items(reply: Str) -> Text {
+  lines = reply.lines()
+  last = lines.find_where(line => line.starts_with("UNITS ")) else return ""
+  lines[1..last + 1].join("\n")
+}
+
+// Adds up one column of the lines that begin with the keyword.
+pub fn added<D: Decimal>(replies: [Text], keyword: Str, column: Size = 1) -> D {
+  replies
+    .flat_map(reply => reply.lines().map(line => Text(line)))
+    .filter(line => line.starts_with("{keyword} "))
+    .sum(line => D.read(line.words().list()[column].trim_prefix("R")) else panic("it's a figure"))
+}
+
+pub const allowance_note = "NOTE This meter has already had its free allowance for 2027-01."
+
+pub const warning = "WARNING This voucher is for a meter that has since been replaced. Refer the customer to the supplier."
+
+// ## The clock
+
+// Sets the clock to a time such as "2027-01-31T23:59", in South Africa.
+pub fn set_local_time(local: Str) {
+  moment = time.parse("{local}:00+02:00") else panic("that's a time")
+  move_clock(moment - Clock.now() + 1ms)  // `move_clock` drops any part of a millisecond.
+}
+
+// The supplier sends TODAY, as it has to after more than 7 days without a sale.
+pub fn trust_clock() {
+  expect outcome("office", "TODAY {local_date(Clock.now())}") == "OK"
+}
+
+pub fn pass_days(days: Int) {
+  move_clock(24h * days)
+  trust_clock()
+}
+
+// ## Starting the server
+
+// Starts on 9 January 2027, with that date trusted, prices set, `home` registered and everyone
+// signed in.
+pub fn with_shop(scenario: fn()) {
+  with_server(() => {
+    move_clock(time.Date { year: 2027, month: 1, day: 9 }.start_of_day() - Clock.now())
+    for name in ["office", "spaza", "garage"] { _ = connect(name) }
+    for request in ["TODAY 2027-01-09", "TARIFF 50@2 350@2.5 3.3333", "REGISTER {home}"] {
+      expect outcome("office", request) == "OK"
+    }
+
+    scenario()
+  })
+}
+
+// Kills the server, and starts it with just these vendors. The supplier signs in again.
+pub fn restart_with(vendors: [Str]) {
+  scenarios.kill()
+  start(["VENDORS={vendors.map(name => "{name}:{token(name)}").join(",")}"])
+  close("office")
+  _ = connect("office")
+}
+
+// Kills the server, and starts it at that time. Both vendors and the supplier sign in again.
+pub fn restart_at(local: Str) {
+  scenarios.kill()
+  set_local_time(local)
+  start(["VENDORS=spaza:{token("spaza")},garage:{token("garage")}"])
+  for name in ["office", "spaza", "garage"] {
+    close(name)
+    _ = connect(name)
+  }
+}
+
+// ## Selling
+
+pub fn quote(connection: Str, rands: Str) -> Text {
+  expect outcome(connection, "METER {home}") == "OK"
+  send(connection, "AMOUNT {rands}")
+}
+
+// Makes a whole sale to `home`, and returns its receipt.
+pub fn sell(connection: Str, rands: Str) -> Text {
+  number = Text(field(quote(connection, rands), "QUOTE").cut(' ').0)
+  receipt = send(connection, "CONFIRM {number}")
+  expect outcome(connection, "DONE {number}") == "OK"
+  receipt
+}
+
+// Spaza confirms its quote 1 while the supplier sends the request. Returns both outcomes.
+pub fn confirm_during(request: Str) -> (Text, Text) {
+  simulate(
+    only: [],
+    () => tasks.all(() => outcome("spaza", "CONFIRM 1"), () => outcome("office", request)),
+  )
+}
+
+// ## Looking accounts up
+
+pub fn bought(connection: Str) -> Text {
+  field(send(connection, "METER {home}"), "BOUGHT").cut(' ').0
+}
+
+pub fn charges_shown(meter: Str) -> Text {
+  field(send("office", "METER {meter}"), "CHARGES").cut(' ').0
+}
+
+// The part of a vendor's own line that begins with the word, such as "R5.00" for "owes".
+pub fn balance(connection: Str, word: Str) -> Text {
+  line = field(send(connection, "BALANCE"), "ACCOUNT").cut(' ').1 else return "no reply"
+  field(line.replace(", ", "\n"), word)
+}
+
+// The vendors in the supplier's BALANCE.
+pub fn listed() -> List<Text> {
+  send("office", "BALANCE").lines().filter_map(line => line.words().get(1).map(it => Text(it)))
+}
