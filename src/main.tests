@@ -4,8 +4,8 @@ import ./amounts { DailyCharge, Kwh, Rand }
 import ./samples { FewDays, home, neighbor, Shop }
 import ./scenes/helpers {
   added, allowance_note, balance, bought, charges_shown, confirm_during, connect, connect_many,
-  field, is_saved, items, listed, notes, outcome, pass_days, quote, restart_at, restart_with, sell,
-  send, set_local_time, token, trust_clock, warning, with_shop,
+  field, is_saved, items, listed, notes, outcome, pass_days, quote, restart_at, restart_with, save,
+  sell, send, set_local_time, token, trust_clock, warning, with_shop,
 }
 import server/scenarios {
   close, move_clock, power_loss, send_sigterm, set_disk_fault, start, write_bytes,
@@ -34,7 +34,7 @@ test "a meter is registered once, and survives a power failure" {
     expect outcome("office", "REGISTER 123") == "bad_meter"
     expect outcome("office", "REGISTER") == "arguments"
     trust_clock()
-    expect outcome("office", "register {home}") == "OK"
+    expect is_saved("register {home}")
 
     power_loss()
     start([])
@@ -110,7 +110,7 @@ test "the supplier sets the prices, and a vendor can list them" {
     for name in ["office", "spaza"] { _ = connect(name) }
     expect outcome("spaza", "PRICES") == "no_tariff"
     expect outcome("spaza", "TARIFF 0.01") == "forbidden"
-    expect outcome("office", "TARIFF 50@2 350@2.5 3.3333") == "OK"
+    expect is_saved("TARIFF 50@2 350@2.5 3.3333")
     expect send("spaza", "PRICES") == """
       PRICE R2.0000 a kWh from 0.0 to 50.0 kWh in a month
       PRICE R2.5000 a kWh from 50.0 to 350.0 kWh in a month
@@ -170,7 +170,7 @@ test "a METER that isn't valid UTF-8 clears the selected meter too" {
 
 test "a METER whose first word is mistyped clears the selected meter too" {
   with_shop(() => {
-    expect outcome("office", "REGISTER {neighbor}") == "OK"
+    expect is_saved("REGISTER {neighbor}")
     expect outcome("spaza", "METER {home}") == "OK"
     expect outcome("spaza", "{each("METRE ", "METER", "METER\u{A0}", "")}{neighbor}") == "unknown"
     expect outcome("spaza", "AMOUNT 50") == "no_meter"
@@ -189,7 +189,7 @@ test "however the next customer's METER is garbled, their money isn't quoted to 
   line = "METER 9876543210987"
   garbled = concat([line[..at], noise[..added], line[min(at + lost, line.size)..], "\n"])
   with_shop(() => {
-    expect outcome("office", "REGISTER 9876543210987") == "OK"
+    expect is_saved("REGISTER 9876543210987")
     expect outcome("spaza", "METER {home}") == "OK"
     _ = write_bytes("spaza", garbled, 10s)
     reply = send("spaza", "AMOUNT 50")
@@ -252,7 +252,7 @@ test "confirming issues a voucher, and repeating it returns the same one, howeve
 test "a 13-digit meter's number is printed whole" {
   with_shop(() => {
     long = "{home}01"
-    expect outcome("office", "REGISTER {long}") == "OK"
+    expect is_saved("REGISTER {long}")
     expect field(send("spaza", "METER {long}"), "METER") == long
     expect field(send("spaza", "AMOUNT 100"), "QUOTE") == "1 for meter {long}"
     expect field(send("spaza", "CONFIRM 1"), "RECEIPT").starts_with("1 for meter {long} on ")
@@ -276,7 +276,7 @@ test "a receipt that may not have arrived is shown again, even after a power fai
 test "a quote that's canceled or no longer right can't be confirmed" {
   with_shop(() => {
     _ = quote("spaza", "100")
-    expect outcome("office", "TARIFF 2.1") == "OK"
+    expect is_saved("TARIFF 2.1")
     expect outcome("spaza", "CONFIRM 1") == "stale"
     expect outcome("spaza", "CANCEL 1") == "OK"
     for request in ["CONFIRM 1", "DONE 1"] { expect outcome("spaza", request) == "canceled" }
@@ -319,7 +319,7 @@ test "a late purchase that crosses a step is explained too, with the meter's own
 
 test "the comparison with the 1st leaves out what goes to arrears" {
   with_shop(() => {
-    expect outcome("office", "ARREARS {home} 300 50") == "OK"
+    expect is_saved("ARREARS {home} 300 50")
     _ = sell("spaza", "200")
     expect quote("spaza", "200").contains("NOTE R100.00 buys 40.0 kWh now, and 50.0 kWh when")
   })
@@ -331,7 +331,7 @@ test "the allowance can be collected without paying, and a canceled quote doesn'
   with_shop(() => {
     expect outcome("office", "ALLOWANCE {home} 1000.1") == "bad_allowance"
     expect outcome("office", "ALLOWANCE 99999999999 50") == "unregistered"
-    expect outcome("office", "ALLOWANCE {home} 50") == "OK"
+    expect is_saved("ALLOWANCE {home} 50")
     expect field(quote("spaza", "100"), "UNITS") == "100.0 kWh"
     expect outcome("spaza", "CANCEL 1") == "OK"
     expect field(send("garage", "METER {home}"), "ALLOWANCE") == "50.0 kWh a month, not yet issued"
@@ -349,9 +349,9 @@ test "the allowance can be collected without paying, and a canceled quote doesn'
 
 test "a quote and its receipt say that the allowance was issued, even if it has changed since" {
   with_shop(() => {
-    expect outcome("office", "ALLOWANCE {home} 50") == "OK"
+    expect is_saved("ALLOWANCE {home} 50")
     expect notes(sell("garage", "0")) == []
-    expect outcome("office", "ALLOWANCE {home} {each(50, 60, 0)}") == "OK"
+    expect is_saved("ALLOWANCE {home} {each(50, 60, 0)}")
     expect notes(quote("spaza", "20")) == [allowance_note]
     receipt = send("spaza", "CONFIRM 1")
     expect receipt.contains("UNITS 10.0 kWh\n{allowance_note}\nVOUCHER ")
@@ -365,9 +365,7 @@ test "a quote and its receipt say that the allowance was issued, even if it has 
 
 test "the allowance's note comes after the one that says that nothing was bought" {
   with_shop(() => {
-    for request in ["ALLOWANCE {home} 50", "ARREARS {home} 300 100"] {
-      expect outcome("office", request) == "OK"
-    }
+    save(["ALLOWANCE {home} 50", "ARREARS {home} 300 100"])
 
     _ = sell("spaza", "0")
     expect notes(quote("spaza", "20")) == [
@@ -379,9 +377,9 @@ test "the allowance's note comes after the one that says that nothing was bought
 
 test "an allowance that was only quoted isn't said to have been issued" {
   with_shop(() => {
-    expect outcome("office", "ALLOWANCE {home} 50") == "OK"
+    expect is_saved("ALLOWANCE {home} 50")
     _ = quote("garage", "0")
-    expect outcome("office", "ALLOWANCE {home} 0") == "OK"
+    expect is_saved("ALLOWANCE {home} 0")
     for _ in 0..2 { expect notes(sell("spaza", "20")) == [] }
   })
 }
@@ -389,7 +387,7 @@ test "an allowance that was only quoted isn't said to have been issued" {
 test "a quote is stale if it would now need the allowance's note" {
   with_shop(() => {
     _ = quote("spaza", "20")
-    expect outcome("office", "ALLOWANCE {home} 50") == "OK"
+    expect is_saved("ALLOWANCE {home} 50")
     _ = sell("garage", "0")
     expect outcome("spaza", "CONFIRM 1") == "stale"
   })
@@ -398,7 +396,7 @@ test "a quote is stale if it would now need the allowance's note" {
 test "a payment that only covers daily charges gets a receipt with no voucher" {
   with_shop(() => {
     expect outcome("office", "DAILY {home} 1000.01") == "bad_charge"
-    expect outcome("office", "DAILY {home} 3.50") == "OK"
+    expect is_saved("DAILY {home} 3.50")
     pass_days(10)
     expect field(send("spaza", "METER {home}"), "CHARGES") == "R35.00 owed, at R3.50 a day"
 
@@ -417,9 +415,7 @@ test "a quote can have every kind of part, and confirming twice pays the arrears
       expect outcome("office", "ARREARS {home} {bad}") == "bad_arrears"
     }
 
-    for request in ["ALLOWANCE {home} 50", "DAILY {home} 3.50", "ARREARS {home} 300 25"] {
-      expect outcome("office", request) == "OK"
-    }
+    save(["ALLOWANCE {home} 50", "DAILY {home} 3.50", "ARREARS {home} 300 25"])
 
     move_clock(24h * 3)
     expect quote("spaza", "200.10") == """
@@ -442,14 +438,7 @@ test "a quote can have every kind of part, and confirming twice pays the arrears
 
 test "a supplier's command changes only its own part of one account" {
   with_shop(() => {
-    for request in [
-      "REGISTER {neighbor}",
-      "ALLOWANCE {home} 50",
-      "DAILY {home} 10",
-      "ARREARS {home} 300 25",
-    ] {
-      expect outcome("office", request) == "OK"
-    }
+    save(["REGISTER {neighbor}", "ALLOWANCE {home} 50", "DAILY {home} 10", "ARREARS {home} 300 25"])
 
     // The first sale uses the allowance and the cheap step, and the second leaves charges owed.
     _ = sell("spaza", "200")
@@ -474,7 +463,7 @@ test "a supplier's command changes only its own part of one account" {
       ("TARIFF 100@1 2", "OK", "OK"),
       ("REGISTER 1234567890123", "OK", "OK"),
     )
-    expect outcome("office", request) == "OK"
+    expect is_saved(request)
     expect send("office", "METER {home}") == account.replace(was, becomes)
     expect send("office", "METER {neighbor}")
       == "METER {neighbor}\nBOUGHT 0.0 kWh so far in 2027-01\nOK"
@@ -485,7 +474,7 @@ test "a supplier's command changes only its own part of one account" {
 
 test "the steps and the allowance start again at midnight, and not before" {
   with_shop(() => {
-    expect outcome("office", "ALLOWANCE {home} 50") == "OK"
+    expect is_saved("ALLOWANCE {home} 50")
     expect field(sell("spaza", "100"), "UNITS") == "100.0 kWh"
 
     set_local_time("2027-01-31T23:59")
@@ -522,7 +511,7 @@ test "a daily charge is first owed at the midnight after it's set" {
   with_shop(() => {
     set_local_time(each("2027-01-20T00:00", "2027-01-20T23:58"))
     trust_clock()
-    expect outcome("office", "DAILY {home} 3.50") == "OK"
+    expect is_saved("DAILY {home} 3.50")
 
     set_local_time("2027-01-20T23:59")
     expect field(sell("spaza", "20"), "CHARGES") == ""
@@ -537,14 +526,14 @@ test "TODAY is saved only if it's the clock's date in South Africa" {
   with_shop(() => {
     set_local_time(each("2027-01-10T00:00", "2027-01-10T23:59"))
     for date in ["2027-01-09", "2027-01-11"] { expect outcome("office", "TODAY {date}") == "clock" }
-    expect send("office", "TODAY 2027-01-10") == "OK Saved."
+    expect is_saved("TODAY 2027-01-10")
     expect send("office", "HELP").contains("USAGE TODAY YYYY-MM-DD")
   })
 }
 
 test "a clock that's a year ahead doesn't charge for that year, or stop the steps restarting" {
   with_shop(() => {
-    expect outcome("office", "DAILY {home} 3.50") == "OK"
+    expect is_saved("DAILY {home} 3.50")
     set_local_time("2028-01-09T12:00")
     outcomes = ["METER {home}", "AMOUNT 200", "CONFIRM 1"].map(it => outcome("spaza", it))
 
@@ -597,10 +586,10 @@ test "after a step back of under a minute, changes keep their date until the clo
     trust_clock()
     move_clock(-30s)
     expect outcome("office", "TODAY 2027-01-09") == "clock"
-    expect outcome("office", "TODAY 2027-01-10") == "OK"
+    expect is_saved("TODAY 2027-01-10")
 
     move_clock(-1m)
-    expect outcome("office", "TODAY 2027-01-09") == "OK"
+    expect is_saved("TODAY 2027-01-09")
   })
 }
 
@@ -609,12 +598,12 @@ test "other refusals come before the clock's, except stale, too_little and too_m
     set_local_time("2027-01-09T12:00")
     for name in ["office", "spaza", "garage"] { _ = connect(name) }
     trust_clock()
-    expect outcome("office", "REGISTER {home}") == "OK"
+    expect is_saved("REGISTER {home}")
     expect outcome("spaza", "METER {home}") == "OK"
     set_local_time("2028-01-09T12:00")
     expect outcome("spaza", "AMOUNT 50") == "no_tariff"
 
-    expect outcome("office", "TARIFF 2") == "OK"
+    expect is_saved("TARIFF 2")
     set_local_time("2027-01-09T12:00")
     _ = quote("garage", "50")
     expect outcome("garage", "CANCEL 1") == "OK"
@@ -875,7 +864,7 @@ test "a sale may reach the limit and not pass it, and can be tried again after a
 test "a vendor that's over its limit can still hand out an allowance" {
   with_shop(() => {
     _ = sell("spaza", "100")
-    for request in ["LIMIT spaza 0", "ALLOWANCE {home} 50"] { expect is_saved(request) }
+    save(["LIMIT spaza 0", "ALLOWANCE {home} 50"])
     expect quote("spaza", "0.25").starts_with("ERR credit")
 
     // R0.24 buys nothing, so it all comes back as change.
@@ -888,7 +877,7 @@ test "a sale's other refusals come before credit" {
   with_shop(() => {
     _ = quote("spaza", "100")
     expect outcome("garage", "METER {home}") == "OK"
-    for request in ["LIMIT spaza 0", "LIMIT garage 0", "TARIFF 3"] { expect is_saved(request) }
+    save(["LIMIT spaza 0", "LIMIT garage 0", "TARIFF 3"])
     expect outcome("spaza", "CONFIRM 1") == "stale" and outcome("spaza", "AMOUNT 5") == "unfinished"
 
     move_clock(24h * 8)
@@ -899,9 +888,7 @@ test "a sale's other refusals come before credit" {
 test "a former vendor is listed if it ever had a limit or a deposit" {
   with_shop(() => {
     expect is_saved("LIMIT garage none")
-    for request in each(["LIMIT spaza 5", "LIMIT spaza none"], ["DEPOSIT spaza A 5", "VOID A"]) {
-      expect is_saved(request)
-    }
+    save(each(["LIMIT spaza 5", "LIMIT spaza none"], ["DEPOSIT spaza A 5", "VOID A"]))
 
     restart_with(["tavern"])
     expect listed() == ["spaza", "tavern"]
@@ -913,7 +900,7 @@ test "when the supplier takes credit away during a confirmation, neither change 
   (request, if_sold, if_refused) =
     each(("VOID A", "R100.00", "R0.00"), ("LIMIT spaza 0", "R40.00", ""))
   with_shop(() => {
-    expect is_saved("LIMIT spaza 40") and is_saved("DEPOSIT spaza A 60")
+    save(["LIMIT spaza 40", "DEPOSIT spaza A 60"])
     _ = quote("spaza", "100")
     (confirm, supplier) = simulate(
       only: [],
@@ -929,9 +916,7 @@ test "when the supplier takes credit away during a confirmation, neither change 
 
 test "a cash-up totals the sales since the last, and is repeated even during a sale" {
   with_shop(() => {
-    for request in ["ALLOWANCE {home} 50", "DAILY {home} 3.50", "ARREARS {home} 300 25"] {
-      expect is_saved(request)
-    }
+    save(["ALLOWANCE {home} 50", "DAILY {home} 3.50", "ARREARS {home} 300 25"])
 
     set_local_time("2027-01-12T09:05")
     _ = sell("spaza", "200.10")
@@ -1095,9 +1080,7 @@ test "any order of sales, deposits, limits and cash-ups agrees with the books" (
   entries: [Entry; 24],
 ) {
   with_shop(() => {
-    for request in ["ALLOWANCE {home} 50", "DAILY {home} 0.35", "ARREARS {home} 100 25"] {
-      expect is_saved(request)
-    }
+    save(["ALLOWANCE {home} 50", "DAILY {home} 0.35", "ARREARS {home} 100 25"])
 
     var books = [Book {}, Book {}], bank = Map<Slip, Banked>()
     for entry in entries {
@@ -1153,9 +1136,7 @@ const spare = "04123456783"
 
 test "a new meter has the old one's whole account, with the month's steps and allowance" {
   with_shop(() => {
-    for request in ["ALLOWANCE {home} 50", "DAILY {home} 10", "ARREARS {home} 300 25"] {
-      expect is_saved(request)
-    }
+    save(["ALLOWANCE {home} 50", "DAILY {home} 10", "ARREARS {home} 300 25"])
 
     _ = sell("spaza", "200")
     move_clock(24h * 3)
@@ -1175,9 +1156,7 @@ test "a new meter has the old one's whole account, with the month's steps and al
         .replace("CONFIRM 2 or CANCEL 2", "CONFIRM 1 or CANCEL 1")
     expect field(send("garage", "CONFIRM 1"), "RECEIPT").starts_with("1 for meter {fitted} on")
 
-    for request in ["ALLOWANCE {fitted} 60", "DAILY {fitted} 1", "REPLACE {fitted} {spare}"] {
-      expect is_saved(request)
-    }
+    save(["ALLOWANCE {fitted} 60", "DAILY {fitted} 1", "REPLACE {fitted} {spare}"])
 
     move_clock(24h)
     expect send("office", "METER {spare}") == """
@@ -1218,9 +1197,7 @@ test "a sale that was confirmed before the replacement keeps its receipt, and ca
 
 test "a replacement can be repeated whatever the clock says, whose refusal comes last" {
   with_shop(() => {
-    for request in ["REGISTER {neighbor}", "REPLACE {home} {fitted}", "REPLACE {fitted} {spare}"] {
-      expect is_saved(request)
-    }
+    save(["REGISTER {neighbor}", "REPLACE {home} {fitted}", "REPLACE {fitted} {spare}"])
 
     unused = "99999999999"
     set_local_time(each("2000-01-01T12:00", "2028-01-09T12:00"))
@@ -1248,7 +1225,7 @@ test "a replacement can be repeated whatever the clock says, whose refusal comes
 
 test "whatever fails during a replacement, just one of the two numbers has the account" {
   with_shop(() => {
-    for request in ["DAILY {home} 3.50", "ARREARS {home} 300 25"] { expect is_saved(request) }
+    save(["DAILY {home} 3.50", "ARREARS {home} 300 25"])
     move_clock(24h * 2)
     account = send("office", "METER {home}")
     first = simulate(() => outcome("office", "REPLACE {home} {fitted}"))
@@ -1286,7 +1263,7 @@ test "when two commands want the same meter or the same new number at once, only
   (rival, refusal) =
     each(("REPLACE {home} {spare}", "replaced"), ("REPLACE {neighbor} {fitted}", "registered"))
   with_shop(() => {
-    for request in ["REGISTER {neighbor}", "ARREARS {home} 300 50"] { expect is_saved(request) }
+    save(["REGISTER {neighbor}", "ARREARS {home} 300 50"])
     _ = connect("office again")
     (first, second) = simulate(
       only: [],
@@ -1325,14 +1302,12 @@ test "when a new meter is registered and fitted at once, it gets the household's
 
 test "a replacement of the wrong meter can be undone, and the right one made" {
   with_shop(() => {
-    for request in ["REGISTER {neighbor}", "ARREARS {neighbor} 5000 50"] {
-      expect is_saved(request)
-    }
+    save(["REGISTER {neighbor}", "ARREARS {neighbor} 5000 50"])
 
     account = send("spaza", "METER {neighbor}")
     expect is_saved("REPLACE {neighbor} {fitted}")
 
-    expect send("office", "UNREPLACE {neighbor} {fitted}") == "OK Saved."
+    expect is_saved("UNREPLACE {neighbor} {fitted}")
     expect send("spaza", "METER {neighbor}") == account
     expect outcome("spaza", "METER {fitted}") == "unregistered"
     expect is_saved("REPLACE {home} {fitted}") and outcome("spaza", "METER {fitted}") == "OK"
@@ -1342,13 +1317,13 @@ test "a replacement of the wrong meter can be undone, and the right one made" {
 
 test "a new meter that was registered first can still take over its household's account" {
   with_shop(() => {
-    for request in ["ALLOWANCE {home} 50", "DAILY {home} 3.50"] { expect is_saved(request) }
+    save(["ALLOWANCE {home} 50", "DAILY {home} 3.50"])
     _ = sell("spaza", "100")
     move_clock(24h * 2)
     account = send("spaza", "METER {home}")
 
     expect is_saved("REGISTER {fitted}")
-    expect send("office", "REPLACE {home} {fitted}") == "OK Saved."
+    expect is_saved("REPLACE {home} {fitted}")
     expect send("spaza", "METER {fitted}") == account.replace(home, fitted)
     expect outcome("spaza", "METER {home}") == "replaced"
   })
@@ -1362,7 +1337,7 @@ test "a registered meter can't take over while it has terms or owes anything" {
     ("REPLACE {fitted} {spare}", "UNREPLACE {fitted} {spare}"),
   )
   with_shop(() => {
-    for request in ["REGISTER {fitted}", term] { expect is_saved(request) }
+    save(["REGISTER {fitted}", term])
     expect outcome("office", "REPLACE {home} {fitted}") == "registered"
     expect is_saved(cleared)
     move_clock(24h * 8)
@@ -1374,9 +1349,7 @@ test "a registered meter can't take over while it has terms or owes anything" {
 
 test "a registered meter takes over one account at most, and is unregistered if that's undone" {
   with_shop(() => {
-    for request in ["REGISTER {neighbor}", "REGISTER {fitted}", "REPLACE {home} {fitted}"] {
-      expect is_saved(request)
-    }
+    save(["REGISTER {neighbor}", "REGISTER {fitted}", "REPLACE {home} {fitted}"])
 
     expect outcome("office", "REPLACE {neighbor} {fitted}") == "registered"
     expect is_saved("UNREPLACE {home} {fitted}")
@@ -1399,7 +1372,7 @@ test "what a mistyped daily charge added can be taken off" {
     pass_days(7)
     expect is_saved("DAILY {home} 3.50")
 
-    expect send("office", "CHARGES {home} 24.50") == "OK Saved."
+    expect is_saved("CHARGES {home} 24.50")
     receipt = sell("spaza", "200")
     expect field(receipt, "CHARGES") == "R24.50  daily charges, leaving R0.00 owed"
     expect field(receipt, "UNITS") == "80.2 kWh"
@@ -1408,11 +1381,11 @@ test "what a mistyped daily charge added can be taken off" {
 
 test "a registered meter's unpaid charges have to be written off before it takes over" {
   with_shop(() => {
-    for request in ["REGISTER {fitted}", "DAILY {fitted} 0.01"] { expect is_saved(request) }
+    save(["REGISTER {fitted}", "DAILY {fitted} 0.01"])
     move_clock(24h)
     expect is_saved("DAILY {fitted} 0")
     expect outcome("office", "REPLACE {home} {fitted}") == "registered"
-    expect is_saved("CHARGES {fitted} 0") and is_saved("REPLACE {home} {fitted}")
+    save(["CHARGES {fitted} 0", "REPLACE {home} {fitted}"])
   })
 }
 
@@ -1429,9 +1402,7 @@ test "any order of daily charges, payments and corrections leaves owed what's co
   steps: [Charging; 16],
 ) {
   with_shop(() => {
-    for request in ["ALLOWANCE {home} 50", "DAILY {home} 3.50", "ARREARS {home} 300 25"] {
-      expect is_saved(request)
-    }
+    save(["ALLOWANCE {home} 50", "DAILY {home} 3.50", "ARREARS {home} 300 25"])
 
     var rate: Rand = 3.50, owed: Rand = 0
     for step in steps {
@@ -1551,7 +1522,7 @@ fn take_next_step(shown: Str, number: Str, has_units: Bool) -> Text {
 
 test "whatever fails while a replacement is undone, just one of the two numbers has the account" {
   with_shop(() => {
-    for request in ["DAILY {home} 3.50", "ARREARS {home} 300 25"] { expect is_saved(request) }
+    save(["DAILY {home} 3.50", "ARREARS {home} 300 25"])
     move_clock(24h * 2)
     account = send("office", "METER {home}")
     expect is_saved("REPLACE {home} {fitted}")
@@ -1571,7 +1542,7 @@ test "whatever fails while a replacement is undone, just one of the two numbers 
 
 test "whatever fails during a new meter's first sale, its replacement can be undone just if it's lost" {
   with_shop(() => {
-    expect is_saved("REGISTER {fitted}") and is_saved("REPLACE {home} {fitted}")
+    save(["REGISTER {fitted}", "REPLACE {home} {fitted}"])
     expect outcome("spaza", "METER {fitted}") == "OK" and outcome("spaza", "AMOUNT 100") == "OK"
     _ = simulate(() => send("spaza", "CONFIRM 1"))
 
@@ -1600,7 +1571,7 @@ test "whatever fails while charges are corrected, they're the old figure or the 
 
 test "when a replacement is undone during a sale to the new number, only one of those happens" {
   with_shop(() => {
-    expect is_saved("ARREARS {home} 300 50") and is_saved("REPLACE {home} {fitted}")
+    save(["ARREARS {home} 300 50", "REPLACE {home} {fitted}"])
     expect outcome("spaza", "METER {fitted}") == "OK" and outcome("spaza", "AMOUNT 100") == "OK"
     (confirm, undo) = confirm_during("UNREPLACE {home} {fitted}")
     owed = [home, fitted].map(it => "{added<Rand>([send("office", "METER {it}")], "ARREARS")}")
@@ -1640,14 +1611,7 @@ fn set_up_new_server() {
   expect outcome("office", "TODAY 2027-01-10") == "clock"
   expect outcome("office", "TODAY 2027-02-30") == "bad_date"
   expect outcome("spaza", "TODAY 2027-01-09") == "forbidden"
-  for request in [
-    "TODAY 2027-01-09",
-    "REGISTER {home}",
-    "ALLOWANCE {home} 50",
-    "DAILY {home} 3.50",
-  ] {
-    expect is_saved(request)
-  }
+  save(["TODAY 2027-01-09", "REGISTER {home}", "ALLOWANCE {home} 50", "DAILY {home} 3.50"])
 }
 
 // Ends at noon on 2027-02-01, and returns the quote that spaza then has open.
@@ -1774,9 +1738,7 @@ fn reach_limit_and_cash_up() {
 
 fn sell_against_deposits() {
   other = "04123456780"
-  for request in ["REGISTER {other}", "ALLOWANCE {other} 50", "ARREARS {other} 300 25"] {
-    expect is_saved(request)
-  }
+  save(["REGISTER {other}", "ALLOWANCE {other} 50", "ARREARS {other} 300 25"])
 
   expect outcome("spaza", "METER {other}") == "OK" and outcome("spaza", "AMOUNT 200") == "credit"
   fifth = send("spaza", "AMOUNT 0")
@@ -1784,7 +1746,7 @@ fn sell_against_deposits() {
   for request in ["CONFIRM 5", "DONE 5"] { expect outcome("spaza", request) == "OK" }
   expect quote("spaza", "0.01").starts_with("ERR too_little")
 
-  expect is_saved("DEPOSIT spaza FNB-1001 7000") and is_saved("DEPOSIT spaza fnb-1001 7000.00")
+  save(["DEPOSIT spaza FNB-1001 7000", "DEPOSIT spaza fnb-1001 7000.00"])
   expect send("spaza", "BALANCE")
     .ends_with("deposited R7000.00, ahead R6400.50, limit R0.00, cash-ups 1\nOK")
   for (request, word) in [
@@ -1859,7 +1821,7 @@ fn trade_until_spaza_leaves() -> Text {
 test "a vendor's account comes through limits, deposits, a crash and the vendor's removal" {
   with_server(() => {
     _ = trade_until_spaza_leaves()
-    for request in ["VOID FNB-1003", "LIMIT spaza 5"] { expect is_saved(request) }
+    save(["VOID FNB-1003", "LIMIT spaza 5"])
   })
 }
 
@@ -1883,7 +1845,7 @@ fn replace_home() {
   }
 
   expect outcome("garage", "REPLACE {home} {meter_c}") == "forbidden"
-  expect is_saved("TODAY 2027-03-03") and is_saved("REPLACE {home} {meter_c}")
+  save(["TODAY 2027-03-03", "REPLACE {home} {meter_c}"])
   expect send("office", "METER {meter_c}") == """
     METER 04123456781
     BOUGHT 0.0 kWh so far in 2027-03
@@ -2019,7 +1981,7 @@ fn undo_mistyped_replacement() {
 }
 
 fn fit_registered_meter() {
-  expect is_saved("REGISTER {meter_f}") and is_saved("ALLOWANCE {meter_f} 50")
+  save(["REGISTER {meter_f}", "ALLOWANCE {meter_f} 50"])
   expect outcome("office", "REPLACE {meter_c} {meter_f}") == "registered"
   expect is_saved("ALLOWANCE {meter_f} 0")
   expect outcome("office", "REPLACE {meter_f} {meter_f}") == "registered"
@@ -2102,13 +2064,7 @@ fn type_thousands_points() {
 
   expect ["METER {meter_e}", "AMOUNT 1.000"].map(it => outcome("garage", it))
     == ["OK", "bad_amount"]
-  for request in [
-    "ALLOWANCE {meter_e} 50.00",
-    "TARIFF 50@2.100 350@2.6500 3.80",
-    "DEPOSIT garage X1 1.50",
-  ] {
-    expect is_saved(request)
-  }
+  save(["ALLOWANCE {meter_e} 50.00", "TARIFF 50@2.100 350@2.6500 3.80", "DEPOSIT garage X1 1.50"])
 }
 
 // Ends at noon on 2027-03-20.
@@ -2161,13 +2117,7 @@ fn sell_between_replacements() {
 }
 
 fn undo_replacement_with_new_terms() {
-  for request in [
-    "REPLACE {meter_e} {meter_h}",
-    "ARREARS {meter_h} 150 10",
-    "UNREPLACE {meter_e} {meter_h}",
-  ] {
-    expect is_saved(request)
-  }
+  save(["REPLACE {meter_e} {meter_h}", "ARREARS {meter_h} 150 10", "UNREPLACE {meter_e} {meter_h}"])
 
   shown = send("office", "METER {meter_e}")
   expect field(shown, "BOUGHT") == "95.2 kWh so far in 2027-03"
@@ -2214,9 +2164,7 @@ fn quote_under_new_tariff() {
 }
 
 fn sell_no_units_to_new_meter() {
-  for request in ["REPLACE {meter_g} {meter_h}", "ARREARS {meter_h} 50 100"] {
-    expect is_saved(request)
-  }
+  save(["REPLACE {meter_g} {meter_h}", "ARREARS {meter_h} 50 100"])
 
   expect outcome("garage", "METER {meter_h}") == "OK"
   expect field(send("garage", "AMOUNT 20"), "ARREARS").starts_with("R20.00 ")
@@ -2395,7 +2343,7 @@ test "a number that an earlier version brought into use counts as having had a s
     _ = connect("office")
     expect outcome("office", "UNREPLACE {home} {meter_c}") == "sold"
     expect outcome("office", "REPLACE {meter_c} {meter_b}") == "registered"
-    expect is_saved("REPLACE {meter_c} {meter_f}") and is_saved("UNREPLACE {meter_c} {meter_f}")
+    save(["REPLACE {meter_c} {meter_f}", "UNREPLACE {meter_c} {meter_f}"])
     expect outcome("office", "UNREPLACE {home} {meter_c}") == "sold"
   })
 }
@@ -2406,7 +2354,7 @@ test "a number that an earlier version brought into use counts as having had a s
 fn seen_by_garage(secret_requests: [Text]) -> List<Text> {
   var seen = List<Text>()
   with_shop(() => {
-    expect outcome("office", "REGISTER {neighbor}") == "OK"
+    expect is_saved("REGISTER {neighbor}")
     for request in secret_requests { expect outcome("spaza", request) == "OK" }
 
     set_local_time("2027-01-10T12:00")
@@ -2441,7 +2389,7 @@ test "when two vendors confirm the same cheap units at once, only one gets them"
 
 test "when two vendors confirm the same allowance at once, it's issued once" {
   with_shop(() => {
-    expect outcome("office", "ALLOWANCE {home} 50") == "OK"
+    expect is_saved("ALLOWANCE {home} 50")
     vendors = ["spaza", "garage"]
     for vendor in vendors { _ = quote(vendor, "0") }
     outcomes = simulate(only: [], () => tasks.map(vendors, vendor => outcome(vendor, "CONFIRM 1")))
@@ -2582,7 +2530,7 @@ test "a vendor who reconnects while its confirmation is still being saved can't 
 
 test "when the supplier changes an account during a confirmation, neither change is lost" {
   with_shop(() => {
-    expect outcome("office", "ARREARS {home} 300 50") == "OK"
+    expect is_saved("ARREARS {home} 300 50")
     _ = quote("spaza", "100")
     (confirm, arrears) = simulate(
       only: [],

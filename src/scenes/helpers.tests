@@ -29,6 +29,13 @@ pub fn outcome(connection: Str, request: Str) -> Text {
 
 pub fn is_saved(request: Str) -> Bool { send("office", request) == "OK Saved." }
 
+// The supplier sends each request, and all have to be saved.
+pub fn save(requests: [Str]) {
+  for request in requests {
+    expect (request, send("office", request)) == (request, "OK Saved.")
+  }
+}
+
 // Opens a connection such as "spaza" or "spaza again", whose first word is the caller's name.
 // Returns the reply to signing in.
 pub fn connect(connection: Str) -> Text {
@@ -82,9 +89,7 @@ pub fn set_local_time(local: Str) {
 }
 
 // The supplier sends TODAY, as it has to after more than 7 days without a sale.
-pub fn trust_clock() {
-  expect outcome("office", "TODAY {local_date(Clock.now())}") == "OK"
-}
+pub fn trust_clock() { expect is_saved("TODAY {local_date(Clock.now())}") }
 
 pub fn pass_days(days: Int) {
   move_clock(24h * days)
@@ -99,9 +104,7 @@ pub fn with_shop(scenario: fn()) {
   with_server(() => {
     move_clock(time.Date { year: 2027, month: 1, day: 9 }.start_of_day() - Clock.now())
     for name in ["office", "spaza", "garage"] { _ = connect(name) }
-    for request in ["TODAY 2027-01-09", "TARIFF 50@2 350@2.5 3.3333", "REGISTER {home}"] {
-      expect outcome("office", request) == "OK"
-    }
+    save(["TODAY 2027-01-09", "TARIFF 50@2 350@2.5 3.3333", "REGISTER {home}"])
 
     scenario()
   })
