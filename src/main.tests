@@ -4,8 +4,8 @@ import ./amounts { DailyCharge, Kwh, Rand }
 import ./samples { FewDays, home, neighbor, Shop }
 import ./scenes/helpers {
   added, allowance_note, balance, bought, charges_shown, confirm_during, connect, connect_many,
-  field, is_saved, items, listed, notes, outcome, pass_days, quote, restart_at, restart_with, save,
-  sell, send, set_local_time, token, trust_clock, warning, with_shop,
+  field, is_saved, items, listed, lose_power, notes, outcome, pass_days, quote, restart, save, sell,
+  send, set_local_time, token, trust_clock, warning, with_shop,
 }
 import server/scenarios {
   close, move_clock, power_loss, send_sigterm, set_disk_fault, start, write_bytes,
@@ -36,11 +36,9 @@ test "a meter is registered once, and survives a power failure" {
     trust_clock()
     expect is_saved("register {home}")
 
-    power_loss()
-    start([])
-    _ = connect("office again")
-    expect outcome("office again", "REGISTER {home}") == "registered"
-    expect outcome("office again", "METER {home}") == "OK"
+    lose_power()
+    expect outcome("office", "REGISTER {home}") == "registered"
+    expect outcome("office", "METER {home}") == "OK"
   })
 }
 
@@ -263,8 +261,7 @@ test "a receipt that may not have arrived is shown again, even after a power fai
   with_shop(() => {
     _ = quote("spaza", "100")
     receipt = send("spaza", "CONFIRM 1")
-    power_loss()
-    start([])
+    lose_power()
 
     expect connect("spaza again") == "HELLO spaza\nUNFINISHED 1 has been confirmed\n{receipt}"
     expect outcome("spaza again", "METER {home}") == "unfinished"
@@ -657,12 +654,10 @@ test "whatever fails during a confirmation, the trusted date moves just if the s
     _ = quote("spaza", "100")
     _ = simulate(() => send("spaza", "CONFIRM 1"))
 
-    power_loss()
-    start([])
+    lose_power()
     is_sold = connect("spaza again").contains("VOUCHER")
     set_local_time("2027-01-20T12:00")
-    _ = connect("office again")
-    expect outcome("office again", "METER {home}") == if is_sold { "OK" } else { "clock" }
+    expect outcome("office", "METER {home}") == if is_sold { "OK" } else { "clock" }
   })
 }
 
@@ -778,7 +773,7 @@ test "the supplier sees the vendors in order, and a former one only if it had a 
     _ = quote("garage", "20")
     expect listed() == ["garage", "spaza"]
 
-    restart_with(["tavern", "cafe", "Zoo"])
+    restart(vendors: ["tavern", "cafe", "Zoo"])
     expect listed() == ["Zoo", "cafe", "spaza", "tavern"]
   })
 }
@@ -816,12 +811,10 @@ test "whatever fails during a deposit or its voiding, repeating it counts once" 
     expect is_saved("DEPOSIT spaza A 5")
     first = simulate(() => outcome("office", request))
 
-    power_loss()
-    start([])
-    for name in ["office", "spaza"] { _ = connect("{name} again") }
-    if first == "OK" { expect balance("spaza again", "deposited") == deposited }
-    expect outcome("office again", request) == "OK"
-    expect balance("spaza again", "deposited") == deposited
+    lose_power()
+    if first == "OK" { expect balance("spaza", "deposited") == deposited }
+    expect outcome("office", request) == "OK"
+    expect balance("spaza", "deposited") == deposited
   })
 }
 
@@ -890,7 +883,7 @@ test "a former vendor is listed if it ever had a limit or a deposit" {
     expect is_saved("LIMIT garage none")
     save(each(["LIMIT spaza 5", "LIMIT spaza none"], ["DEPOSIT spaza A 5", "VOID A"]))
 
-    restart_with(["tavern"])
+    restart(vendors: ["tavern"])
     expect listed() == ["spaza", "tavern"]
     expect is_saved("LIMIT spaza 1") and outcome("office", "LIMIT garage 1") == "no_vendor"
   })
@@ -958,14 +951,12 @@ test "whatever fails during a cash-up, it's closed once, with the totals that we
     _ = sell("spaza", "100")
     first = simulate(() => send("spaza", "CASHUP 1"))
 
-    power_loss()
-    start([])
-    _ = connect("spaza again")
-    is_closed = balance("spaza again", "cash-ups") == "1"
-    _ = sell("spaza again", "20")
-    again = send("spaza again", "CASHUP 1")
+    lose_power()
+    is_closed = balance("spaza", "cash-ups") == "1"
+    _ = sell("spaza", "20")
+    again = send("spaza", "CASHUP 1")
     if first.ends_with("OK") { expect again == first }
-    expect (field(again, "TAKEN"), field(send("spaza again", "CASHUP 2"), "TAKEN"))
+    expect (field(again, "TAKEN"), field(send("spaza", "CASHUP 2"), "TAKEN"))
       == if is_closed { ("R100.00", "R20.00") } else { ("R120.00", "R0.00") }
   })
 }
@@ -1230,13 +1221,11 @@ test "whatever fails during a replacement, just one of the two numbers has the a
     account = send("office", "METER {home}")
     first = simulate(() => outcome("office", "REPLACE {home} {fitted}"))
 
-    power_loss()
-    start([])
-    _ = connect("office again")
-    outcomes = [home, fitted].map(it => outcome("office again", "METER {it}"))
+    lose_power()
+    outcomes = [home, fitted].map(it => outcome("office", "METER {it}"))
     expect outcomes == ["replaced", "OK"] or (first != "OK" and outcomes == ["OK", "unregistered"])
-    expect outcome("office again", "REPLACE {home} {fitted}") == "OK"
-    expect send("office again", "METER {fitted}") == account.replace(home, fitted)
+    expect outcome("office", "REPLACE {home} {fitted}") == "OK"
+    expect send("office", "METER {fitted}") == account.replace(home, fitted)
   })
 }
 
@@ -1528,15 +1517,13 @@ test "whatever fails while a replacement is undone, just one of the two numbers 
     expect is_saved("REPLACE {home} {fitted}")
     first = simulate(() => outcome("office", "UNREPLACE {home} {fitted}"))
 
-    power_loss()
-    start([])
-    _ = connect("office again")
+    lose_power()
     outcomes = ["METER {home}", "METER {fitted}", "UNREPLACE {home} {fitted}"].map(
-      it => outcome("office again", it)
+      it => outcome("office", it)
     )
     expect outcomes == ["OK", "unregistered", "no_replacement"]
       or (first != "OK" and outcomes == ["replaced", "OK", "OK"])
-    expect send("office again", "METER {home}") == account
+    expect send("office", "METER {home}") == account
   })
 }
 
@@ -1546,12 +1533,9 @@ test "whatever fails during a new meter's first sale, its replacement can be und
     expect outcome("spaza", "METER {fitted}") == "OK" and outcome("spaza", "AMOUNT 100") == "OK"
     _ = simulate(() => send("spaza", "CONFIRM 1"))
 
-    power_loss()
-    start([])
+    lose_power()
     is_sold = connect("spaza again").contains("VOUCHER")
-    _ = connect("office again")
-    expect outcome("office again", "UNREPLACE {home} {fitted}")
-      == if is_sold { "sold" } else { "OK" }
+    expect outcome("office", "UNREPLACE {home} {fitted}") == if is_sold { "sold" } else { "OK" }
   })
 }
 
@@ -1561,10 +1545,8 @@ test "whatever fails while charges are corrected, they're the old figure or the 
     move_clock(24h * 2)
     first = simulate(() => outcome("office", "CHARGES {home} 7"))
 
-    power_loss()
-    start([])
-    _ = connect("office again")
-    owed = added<Rand>([send("office again", "METER {home}")], "CHARGES")
+    lose_power()
+    owed = added<Rand>([send("office", "METER {home}")], "CHARGES")
     expect owed == 7 or (first != "OK" and owed == 700)
   })
 }
@@ -1779,11 +1761,8 @@ fn trade_until_spaza_leaves() -> Text {
   receipt = send("spaza", "CONFIRM 4")
   sell_against_deposits()
 
-  scenarios.kill()
-  set_local_time("2028-02-01T12:00")
-  start([])
-  _ = connect("spaza again")
-  expect send("spaza again", "CASHUP 2") == """
+  restart(at: "2028-02-01T12:00")
+  expect send("spaza", "CASHUP 2") == """
     CASHUP 2 for spaza
     SALES 2
     FIRST sale 5 on 2027-02-01 12:00
@@ -1797,7 +1776,7 @@ fn trade_until_spaza_leaves() -> Text {
     TAKEN R199.79
     OK
     """
-  expect send("spaza again", "CASHUP 3") == """
+  expect send("spaza", "CASHUP 3") == """
     CASHUP 3 for spaza
     SALES 0
     PAID R0.00
@@ -1810,7 +1789,7 @@ fn trade_until_spaza_leaves() -> Text {
     OK
     """
 
-  restart_with(["garage"])
+  restart(vendors: ["garage"])
   expect send("office", "BALANCE").lines()[1]
     == "ACCOUNT spaza taken R799.29, deposited R799.29, owes R0.00, limit R0.00, cash-ups 3"
   expect send("office", "CASHUP spaza 1") == first_cashup
@@ -1832,7 +1811,7 @@ const meter_d = "0412345678902"
 const meter_e = "04123456783"
 
 fn replace_home() {
-  restart_at("2027-03-03T12:00")
+  restart(at: "2027-03-03T12:00")
   for (request, word) in [
     ("REPLACE {home} {meter_c}", "clock"),
     ("REPLACE {meter_c} {meter_d}", "unregistered"),
@@ -1903,7 +1882,7 @@ fn trade_through_replacements() {
   replace_home()
   replace_b_twice()
 
-  restart_at("2027-03-05T12:00")
+  restart(at: "2027-03-05T12:00")
   expect outcome("garage", "METER {home}") == "replaced"
   expect outcome("garage", "METER {meter_c}") == "OK"
   expect send("garage", "AMOUNT 200") == """
@@ -2004,7 +1983,7 @@ fn fit_registered_meter() {
 // Returns the receipt of garage's sale 5, which is left unfinished.
 fn correct_mistyped_charge() -> Text {
   expect is_saved("DAILY {meter_f} 350")
-  restart_at("2027-03-12T12:00")
+  restart(at: "2027-03-12T12:00")
   expect is_saved("DAILY {meter_f} 3.50")
   expect field(send("office", "METER {meter_f}"), "CHARGES") == "R2450.00 owed, at R3.50 a day"
   for (request, word) in [
@@ -2037,7 +2016,7 @@ fn replace_under_voucher(receipt: Str) {
   expect connect("garage again") == "HELLO garage\n{warned}" and send("garage", "STATUS") == warned
   expect send("garage", "CONFIRM 5") == receipt
 
-  restart_at("2027-03-20T12:00")
+  restart(at: "2027-03-20T12:00")
   expect outcome("office", "CHARGES {meter_h} 0") == "clock"
   expect is_saved("UNREPLACE {meter_f} {meter_h}")
   expect send("garage", "STATUS") == "UNFINISHED 5 has been confirmed\n{receipt}"
@@ -2174,7 +2153,7 @@ fn sell_no_units_to_new_meter() {
 }
 
 fn correct_charges_with_fast_clock() {
-  restart_at("2027-03-27T12:00")
+  restart(at: "2027-03-27T12:00")
   expect charges_shown(meter_f) == "R24.50"
   expect is_saved("CHARGES {meter_f} 20")
   for time_then in ["2027-03-20T12:00", "2027-03-27T12:00"] {
@@ -2291,7 +2270,7 @@ test "a sale that an earlier version confirmed and left unfinished counts nowher
     expect field(send("garage", "CASHUP 1"), "SALES") == "0"
 
     // Spaza has had no counted sale.
-    restart_with(["tavern"])
+    restart(vendors: ["tavern"])
     expect listed() == ["garage", "tavern"]
   })
 }
@@ -2447,12 +2426,10 @@ test "whatever fails during a confirmation, there's one voucher and the meter is
     expect field(receipt, "UNITS") == "50.0 kWh"
     if first.contains("VOUCHER") { expect first == receipt }
 
-    power_loss()
-    start([])
-    _ = connect("spaza later")
-    expect send("spaza later", "CONFIRM 1") == receipt
-    expect outcome("spaza later", "DONE 1") == "OK"
-    expect bought("spaza later") == "50.0"
+    lose_power()
+    expect send("spaza", "CONFIRM 1") == receipt
+    expect outcome("spaza", "DONE 1") == "OK"
+    expect bought("spaza") == "50.0"
   })
 }
 
@@ -2462,10 +2439,8 @@ test "whatever fails while two connections confirm, a voucher that either saw is
     _ = quote("spaza", "100")
     replies = simulate(() => tasks.map(["spaza", "spaza again"], it => send(it, "CONFIRM 1")))
 
-    power_loss()
-    start([])
-    _ = connect("spaza later")
-    receipt = send("spaza later", "CONFIRM 1")
+    lose_power()
+    receipt = send("spaza", "CONFIRM 1")
     expect field(receipt, "UNITS") == "50.0 kWh"
     for reply in replies { expect reply == receipt or not reply.contains("VOUCHER") }
   })
@@ -2476,14 +2451,12 @@ test "whatever fails during a quote, one that was shown still has to be resolved
     expect outcome("spaza", "METER {home}") == "OK"
     offer = simulate(() => send("spaza", "AMOUNT 100"))
 
-    power_loss()
-    start([])
+    lose_power()
     welcome = connect("spaza again")
     if offer.starts_with("QUOTE") { expect welcome.ends_with(offer) }
     expect outcome("spaza again", "METER {home}")
       == if welcome.contains("UNFINISHED") { "unfinished" } else { "OK" }
-    _ = connect("office again")
-    expect bought("office again") == "0.0"
+    expect bought("office") == "0.0"
   })
 }
 
@@ -2492,8 +2465,7 @@ test "whatever fails during a cancellation, money that was handed back never buy
     _ = quote("spaza", "100")
     cancel = simulate(() => outcome("spaza", "CANCEL 1"))
 
-    power_loss()
-    start([])
+    lose_power()
     is_open = connect("spaza again").contains("UNFINISHED 1")
     expect not (is_open and cancel == "OK")
     expect outcome("spaza again", "CONFIRM 1") == if is_open { "OK" } else { "canceled" }
@@ -2508,10 +2480,8 @@ test "whatever fails during a confirmation, a sale that's then canceled is never
     cancel = outcome("spaza again", "CANCEL 1")
     expect not (confirm == "OK" and cancel == "OK")
 
-    power_loss()
-    start([])
-    _ = connect("office again")
-    expect (cancel, bought("office again")) is ("OK", "0.0") | ("confirmed", "50.0")
+    lose_power()
+    expect (cancel, bought("office")) is ("OK", "0.0") | ("confirmed", "50.0")
   })
 }
 

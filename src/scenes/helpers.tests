@@ -1,7 +1,7 @@
 // What the scenes share. A scene runs the real main on a simulated network, disk and clock.
 import tasks
 import time
-import server/scenarios { close, move_clock, start, write_bytes }
+import server/scenarios { close, move_clock, power_loss, start, write_bytes }
 import ../main { with_server }
 import ../meter { local_date }
 import ../samples { home }
@@ -110,21 +110,27 @@ pub fn with_shop(scenario: fn()) {
   })
 }
 
-// Kills the server, and starts it with just these vendors. The supplier signs in again.
-pub fn restart_with(vendors: [Str]) {
+// Kills the server, and starts it again, at another time or with other vendors if those are given.
+pub fn restart(at: Str? = none, vendors: [Str] = usual_vendors) {
   scenarios.kill()
-  start(["VENDORS={vendors.map(name => "{name}:{token(name)}").join(",")}"])
-  close("office")
-  _ = connect("office")
+  if at is some(local) { set_local_time(local) }
+  start_and_sign_in(vendors)
 }
 
-// Kills the server, and starts it at that time. Both vendors and the supplier sign in again.
-pub fn restart_at(local: Str) {
-  scenarios.kill()
-  set_local_time(local)
-  start(["VENDORS=spaza:{token("spaza")},garage:{token("garage")}"])
-  for name in ["office", "spaza", "garage"] {
-    close(name)
+// Whatever wasn't synced is lost, and the server starts again.
+pub fn lose_power() {
+  power_loss()
+  start_and_sign_in(usual_vendors)
+}
+
+const usual_vendors: [Str] = ["spaza", "garage"]
+
+// The supplier and each vendor sign in again, on the connections that have their names.
+fn start_and_sign_in(vendors: [Str]) {
+  start(["VENDORS={vendors.map(name => "{name}:{token(name)}").join(",")}"])
+  for name in ["office"] + vendors {
+    // Only an open connection can be closed, and this one may never have been used.
+    if not write_bytes(name, "", 0s).is_closed() { close(name) }
     _ = connect(name)
   }
 }
