@@ -4,8 +4,8 @@ import ./amounts { DailyCharge, Kwh, Rand }
 import ./samples { FewDays, home, neighbor, Shop }
 import ./scenes/helpers {
   added, allowance_note, balance, bought, charges_shown, confirm_during, connect, connect_many,
-  field, is_saved, items, listed, lose_power, notes, outcome, pass_days, quote, restart, save, sell,
-  send, set_local_time, token, trust_clock, warning, with_shop,
+  field, is_saved, items, listed, lose_power, notes, outcome, pass_days, quote, race, restart, save,
+  sell, send, set_local_time, token, trust_clock, warning, with_shop,
 }
 import server/scenarios {
   close, move_clock, power_loss, send_sigterm, set_disk_fault, start, write_bytes,
@@ -895,10 +895,7 @@ test "when the supplier takes credit away during a confirmation, neither change 
   with_shop(() => {
     save(["LIMIT spaza 40", "DEPOSIT spaza A 60"])
     _ = quote("spaza", "100")
-    (confirm, supplier) = simulate(
-      only: [],
-      () => tasks.all(() => outcome("spaza", "CONFIRM 1"), () => outcome("office", request)),
-    )
+    (confirm, supplier) = confirm_during(request)
     expect supplier == "OK" and (confirm, bought("office")) is ("OK", "50.0") | ("credit", "0.0")
     expect balance("spaza", "owes") == if confirm == "OK" { if_sold } else { if_refused }
     expect balance("spaza", "limit") == if request == "VOID A" { "R40.00" } else { "R0.00" }
@@ -1233,13 +1230,7 @@ test "when a meter is replaced during a confirmation, the sale is counted in ful
   with_shop(() => {
     expect is_saved("ARREARS {home} 300 50")
     _ = quote("spaza", "100")
-    (confirm, supplier) = simulate(
-      only: [],
-      () => tasks.all(
-        () => outcome("spaza", "CONFIRM 1"),
-        () => outcome("office", "REPLACE {home} {fitted}"),
-      ),
-    )
+    (confirm, supplier) = confirm_during("REPLACE {home} {fitted}")
 
     owed = field(send("office", "METER {fitted}"), "ARREARS")
     expect supplier == "OK"
@@ -1254,13 +1245,7 @@ test "when two commands want the same meter or the same new number at once, only
   with_shop(() => {
     save(["REGISTER {neighbor}", "ARREARS {home} 300 50"])
     _ = connect("office again")
-    (first, second) = simulate(
-      only: [],
-      () => tasks.all(
-        () => outcome("office", "REPLACE {home} {fitted}"),
-        () => outcome("office again", rival),
-      ),
-    )
+    (first, second) = race(("office", "REPLACE {home} {fitted}"), ("office again", rival))
 
     expect [first, second].sorted() == ["OK", refusal]
     accounts = [home, neighbor, fitted, spare].map(it => send("office", "METER {it}"))
@@ -1273,13 +1258,7 @@ test "when a new meter is registered and fitted at once, it gets the household's
     expect is_saved("ARREARS {home} 300 50")
     account = send("office", "METER {home}")
     _ = connect("office again")
-    outcomes = simulate(
-      only: [],
-      () => tasks.all(
-        () => outcome("office", "REPLACE {home} {fitted}"),
-        () => outcome("office again", "REGISTER {fitted}"),
-      ),
-    )
+    outcomes = race(("office", "REPLACE {home} {fitted}"), ("office again", "REGISTER {fitted}"))
 
     expect outcomes is ("OK", "OK") | ("OK", "registered")
     expect send("office", "METER {fitted}") == account.replace(home, fitted)
@@ -2393,13 +2372,7 @@ test "when a sale is confirmed and canceled at once, only one of those happens" 
   with_shop(() => {
     _ = connect("spaza again")
     _ = quote("spaza", "100")
-    (confirm, cancel) = simulate(
-      only: [],
-      () => tasks.all(
-        () => outcome("spaza", "CONFIRM 1"),
-        () => outcome("spaza again", "CANCEL 1"),
-      ),
-    )
+    (confirm, cancel) = race(("spaza", "CONFIRM 1"), ("spaza again", "CANCEL 1"))
     expect (confirm, cancel, bought("office")) is ("OK", "confirmed", "50.0")
       | ("canceled", "OK", "0.0")
   })
@@ -2502,13 +2475,7 @@ test "when the supplier changes an account during a confirmation, neither change
   with_shop(() => {
     expect is_saved("ARREARS {home} 300 50")
     _ = quote("spaza", "100")
-    (confirm, arrears) = simulate(
-      only: [],
-      () => tasks.all(
-        () => outcome("spaza", "CONFIRM 1"),
-        () => outcome("office", "ARREARS {home} 900 10"),
-      ),
-    )
+    (confirm, arrears) = confirm_during("ARREARS {home} 900 10")
     expect arrears == "OK" and (confirm, bought("office")) is ("OK", "25.0") | ("stale", "0.0")
     expect field(send("office", "METER {home}"), "ARREARS")
       == "R900.00 owed, at 10% of each payment"

@@ -150,12 +150,19 @@ pub fn sell(connection: Str, rands: Str) -> Text {
   receipt
 }
 
-// Spaza confirms its quote 1 while the supplier sends the request. Returns both outcomes.
-pub fn confirm_during(request: Str) -> (Text, Text) {
+// ## Acting at once
+
+// Sends two requests at once, each on its own connection. Returns both outcomes.
+pub fn race(first: (Str, Str), second: (Str, Str)) -> (Text, Text) {
   simulate(
     only: [],
-    () => tasks.all(() => outcome("spaza", "CONFIRM 1"), () => outcome("office", request)),
+    () => tasks.all(() => outcome(first.0, first.1), () => outcome(second.0, second.1)),
   )
+}
+
+// Spaza confirms its quote 1 while the supplier sends the request.
+pub fn confirm_during(request: Str) -> (Text, Text) {
+  race(("spaza", "CONFIRM 1"), ("office", request))
 }
 
 // ## Looking accounts up
