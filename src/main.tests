@@ -3,9 +3,9 @@ import tasks
 import ./amounts { DailyCharge, Kwh, Rand }
 import ./samples { FewDays, home, neighbor, Shop }
 import ./scenes/helpers {
-  added, allowance_note, balance, bought, charges_shown, confirm_during, connect, connect_many,
-  field, is_saved, items, listed, lose_power, notes, outcome, pass_days, quote, race, restart, save,
-  sell, send, set_local_time, token, trust_clock, warning, with_shop,
+  added, allowance_note, balance, bought, charges_shown, complete_sale, confirm_during, connect,
+  connect_many, field, is_saved, items, listed, lose_power, notes, outcome, pass_days, quote, race,
+  restart, save, sell, send, set_local_time, token, trust_clock, warning, with_shop,
 }
 import server/scenarios {
   close, move_clock, power_loss, send_sigterm, set_disk_fault, start, write_bytes,
@@ -1278,8 +1278,8 @@ test "a replacement of the wrong meter can be undone, and the right one made" {
     expect is_saved("UNREPLACE {neighbor} {fitted}")
     expect send("spaza", "METER {neighbor}") == account
     expect outcome("spaza", "METER {fitted}") == "unregistered"
-    expect is_saved("REPLACE {home} {fitted}") and outcome("spaza", "METER {fitted}") == "OK"
-    expect field(send("spaza", "AMOUNT 200"), "UNITS") == "90.0 kWh"
+    expect is_saved("REPLACE {home} {fitted}")
+    expect field(quote("spaza", "200", fitted), "UNITS") == "90.0 kWh"
   })
 }
 
@@ -1328,8 +1328,8 @@ test "a registered meter takes over one account at most, and is unregistered if 
 test "a quote from before a registered meter took over can't earn cheap units again" {
   with_shop(() => {
     _ = sell("spaza", "100")
-    expect is_saved("REGISTER {fitted}") and outcome("garage", "METER {fitted}") == "OK"
-    expect field(send("garage", "AMOUNT 100"), "UNITS") == "50.0 kWh"
+    expect is_saved("REGISTER {fitted}")
+    expect field(quote("garage", "100", fitted), "UNITS") == "50.0 kWh"
     expect is_saved("REPLACE {home} {fitted}") and outcome("garage", "CONFIRM 1") == "stale"
   })
 }
@@ -1482,8 +1482,7 @@ fn take_next_step(shown: Str, number: Str, has_units: Bool) -> Text {
     }
     else => {
       expect is_saved("ARREARS {number} 300 {if has_units { 0 } else { 100 }}")
-      expect outcome("spaza", "METER {number}") == "OK"
-      send("spaza", "AMOUNT 20")
+      quote("spaza", "20", number)
     }
   }
 }
@@ -1509,7 +1508,7 @@ test "whatever fails while a replacement is undone, just one of the two numbers 
 test "whatever fails during a new meter's first sale, its replacement can be undone just if it's lost" {
   with_shop(() => {
     save(["REGISTER {fitted}", "REPLACE {home} {fitted}"])
-    expect outcome("spaza", "METER {fitted}") == "OK" and outcome("spaza", "AMOUNT 100") == "OK"
+    expect quote("spaza", "100", fitted).starts_with("QUOTE")
     _ = simulate(() => send("spaza", "CONFIRM 1"))
 
     lose_power()
@@ -1533,7 +1532,7 @@ test "whatever fails while charges are corrected, they're the old figure or the 
 test "when a replacement is undone during a sale to the new number, only one of those happens" {
   with_shop(() => {
     save(["ARREARS {home} 300 50", "REPLACE {home} {fitted}"])
-    expect outcome("spaza", "METER {fitted}") == "OK" and outcome("spaza", "AMOUNT 100") == "OK"
+    expect quote("spaza", "100", fitted).starts_with("QUOTE")
     (confirm, undo) = confirm_during("UNREPLACE {home} {fitted}")
     owed = [home, fitted].map(it => "{added<Rand>([send("office", "METER {it}")], "ARREARS")}")
     expect (confirm, undo, owed.join(" ")) is ("OK", "sold", "0.00 250.00")
@@ -1545,7 +1544,7 @@ test "when a registered meter is fitted during its own first sale, only one of t
   with_shop(() => {
     _ = sell("garage", "100")
     expect is_saved("REGISTER {fitted}")
-    expect outcome("spaza", "METER {fitted}") == "OK" and outcome("spaza", "AMOUNT 100") == "OK"
+    expect quote("spaza", "100", fitted).starts_with("QUOTE")
     expect confirm_during("REPLACE {home} {fitted}") is ("OK", "registered") | ("stale", "OK")
   })
 }
@@ -1701,10 +1700,10 @@ fn sell_against_deposits() {
   other = "04123456780"
   save(["REGISTER {other}", "ALLOWANCE {other} 50", "ARREARS {other} 300 25"])
 
-  expect outcome("spaza", "METER {other}") == "OK" and outcome("spaza", "AMOUNT 200") == "credit"
+  expect quote("spaza", "200", other).starts_with("ERR credit ")
   fifth = send("spaza", "AMOUNT 0")
   expect fifth.starts_with("QUOTE 5") and field(fifth, "UNITS") == "50.0 kWh"
-  for request in ["CONFIRM 5", "DONE 5"] { expect outcome("spaza", request) == "OK" }
+  _ = complete_sale("spaza", 5)
   expect quote("spaza", "0.01").starts_with("ERR too_little")
 
   save(["DEPOSIT spaza FNB-1001 7000", "DEPOSIT spaza fnb-1001 7000.00"])
@@ -1721,15 +1720,14 @@ fn sell_against_deposits() {
     expect outcome("office", request) == word
   }
 
-  expect outcome("spaza", "METER {other}") == "OK"
-  sixth = send("spaza", "AMOUNT 200")
+  sixth = quote("spaza", "200", other)
   expect field(sixth, "ARREARS").starts_with("R50.00 ") and field(sixth, "UNITS") == "66.9 kWh"
   expect field(sixth, "CHANGE").starts_with("R0.21 ")
   for _ in 0..2 { expect is_saved("VOID FNB-1001") }
   expect outcome("office", "DEPOSIT spaza FNB-1001 7000") == "reference"
   expect outcome("spaza", "CONFIRM 6") == "credit" and send("spaza", "CASHUP 1") == first_cashup
   expect is_saved("DEPOSIT spaza FNB-1002 799.29")
-  for request in ["CONFIRM 6", "DONE 6"] { expect outcome("spaza", request) == "OK" }
+  _ = complete_sale("spaza", 6)
   expect send("spaza", "BALANCE").contains("taken R799.29, deposited R799.29, owes R0.00")
 }
 
@@ -1840,8 +1838,7 @@ fn replace_b_twice() {
     expect outcome("office", request) == "replaced"
   }
 
-  expect outcome("garage", "METER {meter_e}") == "OK"
-  expect send("garage", "AMOUNT 200") == """
+  expect quote("garage", "200", meter_e) == """
     QUOTE 1 for meter 04123456783
     PAID       R200.00
     ARREARS     R50.00  up to 25% of the payment, leaving R200.00 owed
@@ -1852,7 +1849,7 @@ fn replace_b_twice() {
     UNITS 116.9 kWh
     OK CONFIRM 1 or CANCEL 1
     """
-  for request in ["CONFIRM 1", "DONE 1"] { expect outcome("garage", request) == "OK" }
+  _ = complete_sale("garage", 1)
 }
 
 // Ends at noon on 2027-03-05.
@@ -1863,8 +1860,7 @@ fn trade_through_replacements() {
 
   restart(at: "2027-03-05T12:00")
   expect outcome("garage", "METER {home}") == "replaced"
-  expect outcome("garage", "METER {meter_c}") == "OK"
-  expect send("garage", "AMOUNT 200") == """
+  expect quote("garage", "200", meter_c) == """
     QUOTE 2 for meter 04123456781
     PAID       R200.00
     CHARGES    R112.00  daily charges, leaving R0.00 owed
@@ -1874,7 +1870,7 @@ fn trade_through_replacements() {
     UNITS 91.9 kWh
     OK CONFIRM 2 or CANCEL 2
     """
-  for request in ["CONFIRM 2", "DONE 2"] { expect outcome("garage", request) == "OK" }
+  _ = complete_sale("garage", 2)
   expect is_saved("REPLACE {home} {meter_c}")
   expect field(send("office", "METER {meter_c}"), "CHARGES") == "R0.00 owed, at R3.50 a day"
 
@@ -1908,8 +1904,8 @@ const meter_g = "04123456785"
 const meter_h = "04123456786"
 
 fn undo_mistyped_replacement() {
-  expect is_saved("REPLACE {meter_e} {meter_f}") and outcome("garage", "METER {meter_f}") == "OK"
-  offer = send("garage", "AMOUNT 200")
+  expect is_saved("REPLACE {meter_e} {meter_f}")
+  offer = quote("garage", "200", meter_f)
   expect offer.starts_with("QUOTE 3") and field(offer, "ARREARS").starts_with("R50.00 ")
   expect outcome("office", "UNREPLACE {meter_c} {meter_f}") == "no_replacement"
   expect is_saved("UNREPLACE {meter_e} {meter_f}")
@@ -1953,9 +1949,9 @@ fn fit_registered_meter() {
     OK
     """
 
-  expect is_saved("REGISTER {meter_g}") and outcome("garage", "METER {meter_g}") == "OK"
-  expect field(send("garage", "AMOUNT 10"), "ENERGY") == "R9.87  4.7 kWh at R2.1000"
-  for request in ["CONFIRM 4", "DONE 4"] { expect outcome("garage", request) == "OK" }
+  expect is_saved("REGISTER {meter_g}")
+  expect field(quote("garage", "10", meter_g), "ENERGY") == "R9.87  4.7 kWh at R2.1000"
+  _ = complete_sale("garage", 4)
   expect outcome("office", "REPLACE {meter_e} {meter_g}") == "registered"
 }
 
@@ -1975,7 +1971,7 @@ fn correct_mistyped_charge() -> Text {
   }
 
   for _ in 0..2 { expect is_saved("CHARGES {meter_f} 24.50") }
-  expect outcome("garage", "METER {meter_f}") == "OK" and outcome("garage", "AMOUNT 200") == "OK"
+  expect quote("garage", "200", meter_f).starts_with("QUOTE")
   receipt = send("garage", "CONFIRM 5")
   expect receipt.lines()[1..7].join("\n") == """
     PAID       R200.00
@@ -2071,7 +2067,7 @@ fn sell_between_replacements() {
 
   expect is_saved("REPLACE {meter_e} {meter_h}") and outcome("garage", "CONFIRM 6") == "replaced"
   expect is_saved("UNREPLACE {meter_e} {meter_h}")
-  expect items(send("garage", "CONFIRM 6")) == items(offer) and outcome("garage", "DONE 6") == "OK"
+  expect items(complete_sale("garage", 6)) == items(offer)
 }
 
 fn undo_replacement_with_new_terms() {
@@ -2086,13 +2082,11 @@ fn undo_replacement_with_new_terms() {
 }
 
 fn correct_charges_under_quotes() {
-  expect outcome("garage", "METER {meter_f}") == "OK"
-  expect field(send("garage", "AMOUNT 100"), "CHARGES").starts_with("R28.00 ")
+  expect field(quote("garage", "100", meter_f), "CHARGES").starts_with("R28.00 ")
   expect is_saved("CHARGES {meter_f} 20")
   expect outcome("garage", "CONFIRM 7") == "stale" and outcome("garage", "CANCEL 7") == "OK"
 
-  expect outcome("garage", "METER {meter_f}") == "OK"
-  offer = send("garage", "AMOUNT 100")
+  offer = quote("garage", "100", meter_f)
   expect items(offer) == """
     PAID       R100.00
     CHARGES     R20.00  daily charges, leaving R0.00 owed
@@ -2101,13 +2095,12 @@ fn correct_charges_under_quotes() {
     UNITS 30.1 kWh
     """
   expect is_saved("CHARGES {meter_f} 20")
-  expect items(send("garage", "CONFIRM 8")) == items(offer) and outcome("garage", "DONE 8") == "OK"
+  expect items(complete_sale("garage", 8)) == items(offer)
 }
 
 fn quote_under_new_tariff() {
   expect is_saved("TARIFF 10@1 2")
-  expect outcome("garage", "METER {meter_g}") == "OK"
-  expect send("garage", "AMOUNT 10") == """
+  expect quote("garage", "10", meter_g) == """
     QUOTE 9 for meter 04123456785
     PAID        R10.00
     ENERGY       R5.30  5.3 kWh at R1.0000
@@ -2124,10 +2117,8 @@ fn quote_under_new_tariff() {
 fn sell_no_units_to_new_meter() {
   save(["REPLACE {meter_g} {meter_h}", "ARREARS {meter_h} 50 100"])
 
-  expect outcome("garage", "METER {meter_h}") == "OK"
-  expect field(send("garage", "AMOUNT 20"), "ARREARS").starts_with("R20.00 ")
-  expect field(send("garage", "CONFIRM 10"), "VOUCHER") == "none"
-  expect outcome("garage", "DONE 10") == "OK"
+  expect field(quote("garage", "20", meter_h), "ARREARS").starts_with("R20.00 ")
+  expect field(complete_sale("garage", 10), "VOUCHER") == "none"
   expect outcome("office", "UNREPLACE {meter_g} {meter_h}") == "sold"
 }
 
@@ -2220,7 +2211,7 @@ test "an earlier version's sales count nowhere, and its open quote counts once i
 
     expect is_saved("LIMIT spaza 199.80") and outcome("spaza", "CONFIRM 2") == "credit"
     expect is_saved("LIMIT spaza 199.81")
-    for request in ["CONFIRM 2", "DONE 2"] { expect outcome("spaza", request) == "OK" }
+    _ = complete_sale("spaza", 2)
     expect balance("spaza", "taken") == "R199.81"
     expect send("spaza", "CASHUP 1") == """
       CASHUP 1 for spaza
@@ -2244,7 +2235,7 @@ test "a sale that an earlier version confirmed and left unfinished counts nowher
     set_local_time("2027-01-09T16:00")
     for name in ["office", "garage"] { _ = connect(name) }
     expect is_saved("DEPOSIT garage A 5") and outcome("garage", "CASHUP 1") == "unfinished"
-    for request in ["CONFIRM 1", "DONE 1"] { expect outcome("garage", request) == "OK" }
+    _ = complete_sale("garage", 1)
     expect balance("garage", "taken") == "R0.00"
     expect field(send("garage", "CASHUP 1"), "SALES") == "0"
 

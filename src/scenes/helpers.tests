@@ -137,17 +137,24 @@ fn start_and_sign_in(vendors: [Str]) {
 
 // ## Selling
 
-pub fn quote(connection: Str, rands: Str) -> Text {
-  expect outcome(connection, "METER {home}") == "OK"
+// Selects the meter, and returns the reply to AMOUNT.
+pub fn quote(connection: Str, rands: Str, meter: Str = home) -> Text {
+  expect outcome(connection, "METER {meter}") == "OK"
   send(connection, "AMOUNT {rands}")
 }
 
-// Makes a whole sale to `home`, and returns its receipt.
-pub fn sell(connection: Str, rands: Str) -> Text {
-  number = Text(field(quote(connection, rands), "QUOTE").cut(' ').0)
+// Confirms the quote and finishes the sale. Returns its receipt.
+pub fn complete_sale(connection: Str, number: Int) -> Text {
   receipt = send(connection, "CONFIRM {number}")
-  expect outcome(connection, "DONE {number}") == "OK"
+  expect receipt.starts_with("RECEIPT {number} ") and outcome(connection, "DONE {number}") == "OK"
   receipt
+}
+
+// Makes a whole sale, and returns its receipt.
+pub fn sell(connection: Str, rands: Str, meter: Str = home) -> Text {
+  offer = quote(connection, rands, meter)
+  number = field(offer, "QUOTE").cut(' ').0.to_int() else panic("there's no quote in: {offer}")
+  complete_sale(connection, number)
 }
 
 // ## Acting at once
