@@ -1,7 +1,10 @@
 // These tests run the real main on a simulated network, disk and clock.
 import tasks
 import ./amounts { DailyCharge, Kwh, Rand }
-import ./samples { FewDays, home, neighbor, Shop }
+import ./samples {
+  FewDays, fitted, home, meter_b, meter_c, meter_d, meter_e, meter_f, meter_g, meter_h, neighbor,
+  next_fitted, Shop,
+}
 import ./scenes/helpers {
   added, allowance_note, balance, bought, charges_shown, complete_sale, confirm_during, connect,
   connect_many, field, is_saved, items, listed, lose_power, notes, outcome, pass_days, quote, race,
@@ -1119,9 +1122,6 @@ test "any order of sales, deposits, limits and cash-ups agrees with the books" (
 
 // ## Replacing a meter
 
-const fitted = "0412345678902"
-const spare = "04123456783"
-
 test "a new meter has the old one's whole account, with the month's steps and allowance" {
   with_shop(() => {
     save(["ALLOWANCE {home} 50", "DAILY {home} 10", "ARREARS {home} 300 25"])
@@ -1131,7 +1131,7 @@ test "a new meter has the old one's whole account, with the month's steps and al
     offer = quote("spaza", "100")
     expect outcome("spaza", "CANCEL 2") == "OK" and is_saved("REPLACE {home} {fitted}")
     expect send("garage", "METER {fitted}") == """
-      METER 0412345678902
+      METER {fitted}
       BOUGHT 70.0 kWh so far in 2027-01
       ALLOWANCE 50.0 kWh a month, already issued
       CHARGES R30.00 owed, at R10.00 a day
@@ -1144,11 +1144,11 @@ test "a new meter has the old one's whole account, with the month's steps and al
         .replace("CONFIRM 2 or CANCEL 2", "CONFIRM 1 or CANCEL 1")
     expect field(send("garage", "CONFIRM 1"), "RECEIPT").starts_with("1 for meter {fitted} on")
 
-    save(["ALLOWANCE {fitted} 60", "DAILY {fitted} 1", "REPLACE {fitted} {spare}"])
+    save(["ALLOWANCE {fitted} 60", "DAILY {fitted} 1", "REPLACE {fitted} {next_fitted}"])
 
     move_clock(24h)
-    expect send("office", "METER {spare}") == """
-      METER 04123456783
+    expect send("office", "METER {next_fitted}") == """
+      METER {next_fitted}
       BOUGHT 88.0 kWh so far in 2027-01
       ALLOWANCE 60.0 kWh a month, already issued
       CHARGES R1.00 owed, at R1.00 a day
@@ -1185,23 +1185,23 @@ test "a sale that was confirmed before the replacement keeps its receipt, and ca
 
 test "a replacement can be repeated whatever the clock says, whose refusal comes last" {
   with_shop(() => {
-    save(["REGISTER {neighbor}", "REPLACE {home} {fitted}", "REPLACE {fitted} {spare}"])
+    save(["REGISTER {neighbor}", "REPLACE {home} {fitted}", "REPLACE {fitted} {next_fitted}"])
 
     unused = "99999999999"
     set_local_time(each("2000-01-01T12:00", "2028-01-09T12:00"))
     for (request, word) in [
       ("REPLACE {home} {fitted}", "OK"),
-      ("REPLACE {fitted} {spare}", "OK"),
+      ("REPLACE {fitted} {next_fitted}", "OK"),
       ("REPLACE {home} 123", "bad_meter"),
       ("REPLACE {unused} {neighbor}", "unregistered"),
       ("REPLACE {unused} {unused}", "unregistered"),
-      ("REPLACE {home} {spare}", "replaced"),
+      ("REPLACE {home} {next_fitted}", "replaced"),
       ("REPLACE {home} {home}", "replaced"),
       ("REPLACE {fitted} {home}", "replaced"),
-      ("REPLACE {spare} {home}", "registered"),
-      ("REPLACE {spare} {fitted}", "registered"),
-      ("REPLACE {neighbor} {spare}", "registered"),
-      ("REPLACE {spare} {unused}", "clock"),
+      ("REPLACE {next_fitted} {home}", "registered"),
+      ("REPLACE {next_fitted} {fitted}", "registered"),
+      ("REPLACE {neighbor} {next_fitted}", "registered"),
+      ("REPLACE {next_fitted} {unused}", "clock"),
       ("REGISTER {fitted}", "registered"),
       ("METER {fitted}", "replaced"),
       ("DAILY {fitted} 1", "replaced"),
@@ -1240,15 +1240,17 @@ test "when a meter is replaced during a confirmation, the sale is counted in ful
 }
 
 test "when two commands want the same meter or the same new number at once, only one gets it" {
-  (rival, refusal) =
-    each(("REPLACE {home} {spare}", "replaced"), ("REPLACE {neighbor} {fitted}", "registered"))
+  (rival, refusal) = each(
+    ("REPLACE {home} {next_fitted}", "replaced"),
+    ("REPLACE {neighbor} {fitted}", "registered"),
+  )
   with_shop(() => {
     save(["REGISTER {neighbor}", "ARREARS {home} 300 50"])
     _ = connect("office again")
     (first, second) = race(("office", "REPLACE {home} {fitted}"), ("office again", rival))
 
     expect [first, second].sorted() == ["OK", refusal]
-    accounts = [home, neighbor, fitted, spare].map(it => send("office", "METER {it}"))
+    accounts = [home, neighbor, fitted, next_fitted].map(it => send("office", "METER {it}"))
     expect added<Rand>(accounts, "ARREARS") == 300
   })
 }
@@ -1302,7 +1304,7 @@ test "a registered meter can't take over while it has terms or owes anything" {
     ("ALLOWANCE {fitted} 0.1", "ALLOWANCE {fitted} 0"),
     ("DAILY {fitted} 0.01", "DAILY {fitted} 0"),
     ("ARREARS {fitted} 0.01 0", "ARREARS {fitted} 0 25"),
-    ("REPLACE {fitted} {spare}", "UNREPLACE {fitted} {spare}"),
+    ("REPLACE {fitted} {next_fitted}", "UNREPLACE {fitted} {next_fitted}"),
   )
   with_shop(() => {
     save(["REGISTER {fitted}", term])
@@ -1599,7 +1601,7 @@ fn trade_into_february() -> Text {
   expect outcome("spaza", "CANCEL 2") == "OK"
   expect outcome("spaza", "METER {home}") == "clock"
   set_local_time("2000-01-01T12:00")
-  for request in ["REGISTER 04123456780", "DAILY {home} 9"] {
+  for request in ["REGISTER {meter_b}", "DAILY {home} 9"] {
     expect outcome("office", request) == "clock"
   }
 
@@ -1697,10 +1699,9 @@ fn reach_limit_and_cash_up() {
 }
 
 fn sell_against_deposits() {
-  other = "04123456780"
-  save(["REGISTER {other}", "ALLOWANCE {other} 50", "ARREARS {other} 300 25"])
+  save(["REGISTER {meter_b}", "ALLOWANCE {meter_b} 50", "ARREARS {meter_b} 300 25"])
 
-  expect quote("spaza", "200", other).starts_with("ERR credit ")
+  expect quote("spaza", "200", meter_b).starts_with("ERR credit ")
   fifth = send("spaza", "AMOUNT 0")
   expect fifth.starts_with("QUOTE 5") and field(fifth, "UNITS") == "50.0 kWh"
   _ = complete_sale("spaza", 5)
@@ -1720,7 +1721,7 @@ fn sell_against_deposits() {
     expect outcome("office", request) == word
   }
 
-  sixth = quote("spaza", "200", other)
+  sixth = quote("spaza", "200", meter_b)
   expect field(sixth, "ARREARS").starts_with("R50.00 ") and field(sixth, "UNITS") == "66.9 kWh"
   expect field(sixth, "CHANGE").starts_with("R0.21 ")
   for _ in 0..2 { expect is_saved("VOID FNB-1001") }
@@ -1780,12 +1781,6 @@ test "a vendor's account comes through limits, deposits, a crash and the vendor'
     save(["VOID FNB-1003", "LIMIT spaza 5"])
   })
 }
-
-// `home` is replaced by C, and B by D and then E.
-const meter_b = "04123456780"
-const meter_c = "04123456781"
-const meter_d = "0412345678902"
-const meter_e = "04123456783"
 
 fn replace_home() {
   restart(at: "2027-03-03T12:00")
@@ -1898,10 +1893,6 @@ test "two households come through replaced meters and a crash, owing just what t
     expect send("office again", "LIMIT joe-spaza 500") == "OK Saved."
   })
 }
-
-const meter_f = "04123456784"
-const meter_g = "04123456785"
-const meter_h = "04123456786"
 
 fn undo_mistyped_replacement() {
   expect is_saved("REPLACE {meter_e} {meter_f}")
@@ -2155,15 +2146,15 @@ test "open quotes and accounts come through undoings, corrections, new prices an
 
 // That version saved this on 2027-01-09, and the zeros that it reserves have been left out. `home`
 // has an allowance and a daily charge. Spaza made two sales of R200, and garage left a quote open.
-const old_data = embed "../test/old_data/"
+const data_before_trusted_date = embed "../test/data_before_trusted_date/"
 
 fn with_data(saved: [(Str, [u8])], scenario: fn()) {
   paths = saved.map(file => "data/{file.0}")
   with_server(scenario, files: List.filled_by(paths.size, i => (paths[i][..], saved[i].1)))
 }
 
-test "old data has no trusted date, and its receipts and quotes stay as they were" {
-  with_data(old_data, () => {
+test "the first version's data has no trusted date, and its receipts and quotes stay as they were" {
+  with_data(data_before_trusted_date, () => {
     set_local_time("2027-01-09T15:00")
     for name in ["office", "spaza"] { _ = connect(name) }
     expect send("spaza", "CONFIRM 2") == """
@@ -2270,7 +2261,7 @@ test "an earlier version's meter can be replaced, and then its open quote can't 
     expect is_saved("REPLACE {home} {fitted}")
     expect outcome("garage", "CONFIRM 1") == "replaced" and outcome("garage", "CANCEL 1") == "OK"
     expect send("garage", "METER {fitted}") == """
-      METER 0412345678902
+      METER {fitted}
       BOUGHT 66.9 kWh so far in 2027-01
       ALLOWANCE 50.0 kWh a month, already issued
       CHARGES R7.00 owed, at R3.50 a day
@@ -2292,7 +2283,7 @@ test "a number that an earlier version brought into use counts as having had a s
     _ = connect("office")
     expect outcome("office", "UNREPLACE {home} {meter_c}") == "sold"
     expect outcome("office", "REPLACE {meter_c} {meter_b}") == "registered"
-    save(["REPLACE {meter_c} {meter_f}", "UNREPLACE {meter_c} {meter_f}"])
+    save(["REPLACE {meter_c} {fitted}", "UNREPLACE {meter_c} {fitted}"])
     expect outcome("office", "UNREPLACE {home} {meter_c}") == "sold"
   })
 }

@@ -4,5 +4,18 @@ import ./meter { MeterNumber }
 pub const home: MeterNumber = "04123456789"
 pub const neighbor: MeterNumber = "04123456790"
 
+// The meters that take over from `home`, one after the other.
+pub const fitted: MeterNumber = "0412345679101"
+pub const next_fitted: MeterNumber = "04123456792"
+
+// The meters that the owner's cases call B to H.
+pub const meter_b: MeterNumber = "04123456780"
+pub const meter_c: MeterNumber = "04123456781"
+pub const meter_d: MeterNumber = "0412345678902"
+pub const meter_e: MeterNumber = "04123456783"
+pub const meter_f: MeterNumber = "04123456784"
+pub const meter_g: MeterNumber = "04123456785"
+pub const meter_h: MeterNumber = "04123456786"
+
 pub type Shop = spaza | garage
 pub type FewDays = Int where 0 <= it <= 20

@@ -1,7 +1,8 @@
 import ./amounts { Rand }
 import ./protocol
-import ./samples { FewDays, home, Shop }
+import ./samples { FewDays, fitted, home, neighbor, next_fitted, Shop }
 
+const spare: MeterNumber = "04123456793"  // It's registered, and left idle.
 const voucher: Voucher = "01234567890123456789"
 
 // The supplier sends TODAY.
@@ -140,7 +141,7 @@ test "the store refuses to move an account by a clock that isn't trusted" {
     (0, "2027-01-10", rule),
   ] {
     account = account_after(day, 50, 10)
-    number: MeterNumber = each(home, "04123456780")
+    number: MeterNumber = each(home, neighbor)
     expect broken_rule(before, state => state.meters.put(number, account), days_out) == broken
   }
 
@@ -241,9 +242,6 @@ test "the store refuses to change a cash-up, or to leave a sale in two shifts or
     == "a cash-up is never changed or removed"
 }
 
-const fitted: MeterNumber = "0412345678902"
-const spare: MeterNumber = "04123456783"
-
 test "the store refuses a receipt for a meter that has been replaced" {
   var before = with_home()
   _ = before.quote("spaza", home, 10, Moment.epoch())
@@ -290,7 +288,7 @@ test "the store refuses to undo a replacement after a sale or another, or to cha
   if each(true, false) {
     before.sell_to(fitted)
   } else {
-    before.carry_out(:replace(fitted, spare), Moment.epoch())
+    before.carry_out(:replace(fitted, next_fitted), Moment.epoch())
   }
 
   expect rule == broken_rule(before, state => {
