@@ -1,12 +1,12 @@
 // These tests run the real main on a simulated network, disk and clock.
 import tasks
 import server/scenarios { close, move_clock, send_sigterm, set_disk_fault, start, write_bytes }
-import ./amounts { DailyCharge, Kwh, Rand }
-import ./samples { FewDays, home, neighbor, Shop }
+import ./amounts { Kwh, Rand }
+import ./samples { home, neighbor, Shop, Sum }
 import ./scenes/helpers {
-  added, allowance_note, balance, bought, confirm_during, connect, connect_many, field, is_saved,
-  listed, lose_power, notes, outcome, pass_days, quote, race, restart, save, sell, send,
-  set_local_time, token, trust_clock, with_shop,
+  added, balance, bought, confirm_during, connect, connect_many, field, is_saved, listed,
+  lose_power, outcome, pass_days, quote, race, restart, save, sell, send, set_local_time, token,
+  trust_clock, with_shop,
 }
 
 with scenarios
@@ -23,21 +23,6 @@ pub fn with_server(scenario: fn(), files: [(Str, [u8])] = []) {
     files: files,
     scene: scenario,
   )
-}
-
-test "a meter is registered once, and survives a power failure" {
-  with_server(() => {
-    expect connect("office") == "HELLO office\nOK"
-    expect outcome("office", "METER {home}") == "unregistered"
-    expect outcome("office", "REGISTER 123") == "bad_meter"
-    expect outcome("office", "REGISTER") == "arguments"
-    trust_clock()
-    expect is_saved("register {home}")
-
-    lose_power()
-    expect outcome("office", "REGISTER {home}") == "registered"
-    expect outcome("office", "METER {home}") == "OK"
-  })
 }
 
 test "a bad sign-in closes the connection, and the lines after it aren't run" {
@@ -98,21 +83,6 @@ test "a vendor can't use the supplier's commands, and a typing mistake keeps the
     help = send("spaza", "help")
     expect help.contains("USAGE METER") and not help.contains("REGISTER")
     expect write_bytes("spaza", "QUIT\r\n", 1s).is_closed()
-  })
-}
-
-test "the supplier sets the prices, and a vendor can list them" {
-  with_server(() => {
-    for name in ["office", "spaza"] { _ = connect(name) }
-    expect outcome("spaza", "PRICES") == "no_tariff"
-    expect outcome("spaza", "TARIFF 0.01") == "forbidden"
-    expect is_saved("TARIFF 50@2 350@2.5 3.3333")
-    expect send("spaza", "PRICES") == """
-      PRICE R2.0000 a kWh from 0.0 to 50.0 kWh in a month
-      PRICE R2.5000 a kWh from 50.0 to 350.0 kWh in a month
-      PRICE R3.3333 a kWh from 350.0 kWh in a month
-      OK
-      """
   })
 }
 
@@ -317,151 +287,6 @@ test "the comparison with the 1st leaves out what goes to arrears" {
     expect is_saved("ARREARS {home} 300 50")
     _ = sell("spaza", "200")
     expect quote("spaza", "200").contains("NOTE R100.00 buys 40.0 kWh now, and 50.0 kWh when")
-  })
-}
-
-// ## Allowances, charges and arrears
-
-test "the allowance can be collected without paying, and a canceled quote doesn't use it up" {
-  with_shop(() => {
-    expect outcome("office", "ALLOWANCE {home} 1000.1") == "bad_allowance"
-    expect outcome("office", "ALLOWANCE 99999999999 50") == "unregistered"
-    expect is_saved("ALLOWANCE {home} 50")
-    expect field(quote("spaza", "100"), "UNITS") == "100.0 kWh"
-    expect outcome("spaza", "CANCEL 1") == "OK"
-    expect field(send("garage", "METER {home}"), "ALLOWANCE") == "50.0 kWh a month, not yet issued"
-
-    expect field(quote("spaza", "0"), "FREE") == "R0.00  50.0 kWh allowance for 2027-01"
-    expect outcome("spaza", "CONFIRM 2") == "OK"
-    expect field(send("garage", "METER {home}"), "ALLOWANCE") == "50.0 kWh a month, already issued"
-    expect outcome("garage", "AMOUNT 0") == "too_little"
-
-    pass_days(23)
-    expect field(quote("garage", "0"), "UNITS") == "50.0 kWh"
-    expect outcome("garage", "CONFIRM 1") == "OK"
-  })
-}
-
-test "a quote and its receipt say that the allowance was issued, even if it has changed since" {
-  with_shop(() => {
-    expect is_saved("ALLOWANCE {home} 50")
-    expect notes(sell("garage", "0")) == []
-    expect is_saved("ALLOWANCE {home} {each(50, 60, 0)}")
-    expect notes(quote("spaza", "20")) == [allowance_note]
-    receipt = send("spaza", "CONFIRM 1")
-    expect receipt.contains("UNITS 10.0 kWh\n{allowance_note}\nVOUCHER ")
-
-    // The next month has had none, whether or not one is due.
-    pass_days(23)
-    expect notes(quote("garage", "20")) == []
-    expect send("spaza", "CONFIRM 1") == receipt
-  })
-}
-
-test "the allowance's note comes after the one that says that nothing was bought" {
-  with_shop(() => {
-    save(["ALLOWANCE {home} 50", "ARREARS {home} 300 100"])
-
-    _ = sell("spaza", "0")
-    expect notes(quote("spaza", "20")) == [
-      "NOTE This pays toward what is owed, and leaves too little to buy electricity.",
-      allowance_note,
-    ]
-  })
-}
-
-test "an allowance that was only quoted isn't said to have been issued" {
-  with_shop(() => {
-    expect is_saved("ALLOWANCE {home} 50")
-    _ = quote("garage", "0")
-    expect is_saved("ALLOWANCE {home} 0")
-    for _ in 0..2 { expect notes(sell("spaza", "20")) == [] }
-  })
-}
-
-test "a quote is stale if it would now need the allowance's note" {
-  with_shop(() => {
-    _ = quote("spaza", "20")
-    expect is_saved("ALLOWANCE {home} 50")
-    _ = sell("garage", "0")
-    expect outcome("spaza", "CONFIRM 1") == "stale"
-  })
-}
-
-test "a payment that only covers daily charges gets a receipt with no voucher" {
-  with_shop(() => {
-    expect outcome("office", "DAILY {home} 1000.01") == "bad_charge"
-    expect is_saved("DAILY {home} 3.50")
-    pass_days(10)
-    expect field(send("spaza", "METER {home}"), "CHARGES") == "R35.00 owed, at R3.50 a day"
-
-    expect field(send("spaza", "AMOUNT 20"), "UNITS") == "0.0 kWh"
-    receipt = send("spaza", "CONFIRM 1")
-    expect field(receipt, "CHARGES") == "R20.00  daily charges, leaving R15.00 owed"
-    expect field(receipt, "NOTE").ends_with("too little to buy electricity.")
-    expect field(receipt, "VOUCHER") == "none"
-    expect field(quote("garage", "20"), "UNITS") == "2.5 kWh"
-  })
-}
-
-test "a quote can have every kind of part, and confirming twice pays the arrears once" {
-  with_shop(() => {
-    for bad in ["300 101", "-300 25", "10000000.01 25"] {
-      expect outcome("office", "ARREARS {home} {bad}") == "bad_arrears"
-    }
-
-    save(["ALLOWANCE {home} 50", "DAILY {home} 3.50", "ARREARS {home} 300 25"])
-
-    move_clock(24h * 3)
-    expect quote("spaza", "200.10") == """
-      QUOTE 1 for meter 04123456789
-      PAID       R200.10
-      ARREARS     R50.03  up to 25% of the payment, leaving R249.97 owed
-      CHARGES     R10.50  daily charges, leaving R0.00 owed
-      ENERGY     R100.00  50.0 kWh at R2.0000
-      ENERGY      R39.50  15.8 kWh at R2.5000
-      CHANGE       R0.07  to hand back
-      FREE         R0.00  50.0 kWh allowance for 2027-01
-      UNITS 115.8 kWh
-      OK CONFIRM 1 or CANCEL 1
-      """
-    for _ in 0..2 { expect outcome("spaza", "CONFIRM 1") == "OK" }
-    expect field(send("office", "METER {home}"), "ARREARS")
-      == "R249.97 owed, at 25% of each payment"
-  })
-}
-
-test "a supplier's command changes only its own part of one account" {
-  with_shop(() => {
-    save(["REGISTER {neighbor}", "ALLOWANCE {home} 50", "DAILY {home} 10", "ARREARS {home} 300 25"])
-
-    // The first sale uses the allowance and the cheap step, and the second leaves charges owed.
-    _ = sell("spaza", "200")
-    move_clock(24h * 5)
-    _ = sell("spaza", "20")
-    move_clock(24h)
-    account = """
-      METER 04123456789
-      BOUGHT 70.0 kWh so far in 2027-01
-      ALLOWANCE 50.0 kWh a month, already issued
-      CHARGES R45.00 owed, at R10.00 a day
-      ARREARS R245.00 owed, at 25% of each payment
-      OK
-      """
-    expect send("office", "METER {home}") == account
-
-    (request, was, becomes) = each(
-      ("ALLOWANCE {home} 60.5", "50.0 kWh a month", "60.5 kWh a month"),
-      ("DAILY {home} 0", "R10.00 a day", "R0.00 a day"),
-      ("CHARGES {home} 44.99", "R45.00 owed, at R10", "R44.99 owed, at R10"),
-      ("ARREARS {home} 99.95 7", "R245.00 owed, at 25%", "R99.95 owed, at 7%"),
-      ("TARIFF 100@1 2", "OK", "OK"),
-      ("REGISTER 1234567890123", "OK", "OK"),
-    )
-    expect is_saved(request)
-    expect send("office", "METER {home}") == account.replace(was, becomes)
-    expect send("office", "METER {neighbor}")
-      == "METER {neighbor}\nBOUGHT 0.0 kWh so far in 2027-01\nOK"
   })
 }
 
@@ -981,12 +806,6 @@ test "when a vendor cashes up twice and sells at once, each sale is in one cash-
 
 type Slip = a | b | c
 
-table Sum | rands: Rand {
-  nothing | 0
-  small   | 20.10
-  large   | 150.15
-}
-
 type Entry =
   | sale(Shop, Sum)
   | fetch_receipts(Shop)
@@ -1112,105 +931,6 @@ test "any order of sales, deposits, limits and cash-ups agrees with the books" (
       lines = Shop.all.map(shop => books[Int(shop)].line(shop, deposited_by_hand(bank, shop)))
       expect send("office", "BALANCE") == lines.sorted().join("") + "OK"
     }
-  })
-}
-
-// ## Putting the office's slips right
-
-test "what a mistyped daily charge added can be taken off" {
-  with_shop(() => {
-    expect is_saved("DAILY {home} 350")
-    pass_days(7)
-    expect is_saved("DAILY {home} 3.50")
-
-    expect is_saved("CHARGES {home} 24.50")
-    receipt = sell("spaza", "200")
-    expect field(receipt, "CHARGES") == "R24.50  daily charges, leaving R0.00 owed"
-    expect field(receipt, "UNITS") == "80.2 kWh"
-  })
-}
-
-type Nearby = Int where -1 <= it <= 1
-
-type Charging =
-  | set_rate(DailyCharge)
-  | wait(FewDays)
-  | pay(Sum)
-  | correct_to(Sum)
-  | correct_by(cents: Nearby)
-
-test "any order of daily charges, payments and corrections leaves owed what's counted by hand" (
-  steps: [Charging; 16],
-) {
-  with_shop(() => {
-    save(["ALLOWANCE {home} 50", "DAILY {home} 3.50", "ARREARS {home} 300 25"])
-
-    var rate: Rand = 3.50, owed: Rand = 0
-    for step in steps {
-      match step {
-        :set_rate(rands) => {
-          expect is_saved("DAILY {home} {rands}")
-          rate = rands
-        }
-        :wait(days) => {
-          pass_days(days)
-          owed += rate * days
-        }
-        :pay(sum) => owed -= added<Rand>([sell("spaza", "{sum.rands + 1}")], "CHARGES")
-        :correct_to(sum) => correct_charges(edit owed, sum.rands)
-        :correct_by(cents) => correct_charges(edit owed, owed + Rand.units(cents))
-      }
-
-      expect added<Rand>([send("office", "METER {home}")], "CHARGES") == owed
-    }
-  })
-}
-
-// The rest of the meter's account, and the vendors' accounts, have to stay as they were.
-fn correct_charges(edit owed: Rand, figure: Rand) {
-  others = all_but_charges()
-  expect outcome("office", "CHARGES {home} {figure}")
-    == if figure < 0 { "bad_owed" } else if figure > owed { "too_much" } else { "OK" }
-  expect all_but_charges() == others
-  if 0 <= figure <= owed { owed = figure }
-}
-
-fn all_but_charges() -> List<Text> {
-  shown = send("office", "METER {home}") + send("office", "BALANCE")
-  shown.lines().filter(line => not line.starts_with("CHARGES ")).map(line => Text(line))
-}
-
-test "a point between thousands isn't read as a decimal point" {
-  with_shop(() => {
-    expect outcome("office", "DEPOSIT spaza X1 1.500") == "bad_deposit"
-    expect outcome("office", "ARREARS {home} 5.000 25") == "bad_arrears"
-    expect outcome("office", "ALLOWANCE {home} 1.000") == "bad_allowance"
-    expect balance("spaza", "deposited") == "R0.00"
-    expect send("office", "METER {home}") == "METER {home}\nBOUGHT 0.0 kWh so far in 2027-01\nOK"
-  })
-}
-
-test "whatever fails while charges are corrected, they're the old figure or the new one" {
-  with_shop(() => {
-    expect is_saved("DAILY {home} 350")
-    move_clock(24h * 2)
-    first = simulate(() => outcome("office", "CHARGES {home} 7"))
-
-    lose_power()
-    owed = added<Rand>([send("office", "METER {home}")], "CHARGES")
-    expect owed == 7 or (first != "OK" and owed == 700)
-  })
-}
-
-test "when charges are corrected during a confirmation, what was paid off is never owed again" {
-  with_shop(() => {
-    expect is_saved("DAILY {home} 50")
-    move_clock(24h)
-    _ = quote("spaza", "100")
-    (confirm, correction) = confirm_during("CHARGES {home} 5")
-    owed = field(send("office", "METER {home}"), "CHARGES")
-    expect (confirm, correction, owed.cut(' ').0) is ("OK", "too_much", "R0.00")
-      | ("stale", "OK", "R5.00")
   })
 }
 
@@ -1376,17 +1096,6 @@ test "a vendor who reconnects while its confirmation is still being saved can't 
     expect field(connect("spaza again"), "UNFINISHED") == "1 has not been confirmed"
     expect outcome("spaza again", "CANCEL 1") == "confirmed"
     expect field(send("spaza again", "CONFIRM 1"), "UNITS") == "50.0 kWh"
-  })
-}
-
-test "when the supplier changes an account during a confirmation, neither change is lost" {
-  with_shop(() => {
-    expect is_saved("ARREARS {home} 300 50")
-    _ = quote("spaza", "100")
-    (confirm, arrears) = confirm_during("ARREARS {home} 900 10")
-    expect arrears == "OK" and (confirm, bought("office")) is ("OK", "25.0") | ("stale", "0.0")
-    expect field(send("office", "METER {home}"), "ARREARS")
-      == "R900.00 owed, at 10% of each payment"
   })
 }
 

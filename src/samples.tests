@@ -1,4 +1,5 @@
 // The meters' numbers and the small types that tests share.
+import ./amounts { Rand }
 import ./meter { MeterNumber }
 
 pub const home: MeterNumber = "04123456789"
@@ -19,3 +20,9 @@ pub const meter_h: MeterNumber = "04123456786"
 
 pub type Shop = spaza | garage
 pub type FewDays = Int where 0 <= it <= 20
+
+pub table Sum | rands: Rand {
+  nothing     | 0
+  small       | 20.10
+  large       | 150.15
+}
