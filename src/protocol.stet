@@ -102,7 +102,7 @@ pub fn parse(line: [u8], role: Role) -> Request {
   match (verb, words[1..]) {
     (:meter, [number]) => :meter(parse_meter(number))
     (:meter, _) => fail Refusal.bad_meter  // A number is often typed in groups.
-    (:amount, [rands]) => :amount(parse_payment(rands))
+    (:amount, [rands]) => :amount(parse_rands(rands, Payment.of, :bad_amount))
     (:confirm, [number]) => :confirm(parse_sale(number))
     (:cancel, [number]) => :cancel(parse_sale(number))
     (:done, [number]) => :done(parse_sale(number))
@@ -114,17 +114,27 @@ pub fn parse(line: [u8], role: Role) -> Request {
     (:replace, [broken, fitted]) => :supplier(:replace(parse_meter(broken), parse_meter(fitted)))
     (:unreplace, [broken, fitted]) =>
       :supplier(:unreplace(parse_meter(broken), parse_meter(fitted)))
-    (:allowance, [number, kwh]) => :supplier(:allowance(parse_meter(number), parse_allowance(kwh)))
-    (:daily, [number, rands]) => :supplier(:daily(parse_meter(number), parse_daily_charge(rands)))
+    (:allowance, [number, kwh]) =>
+      :supplier(:allowance(parse_meter(number), parse_kwh(kwh, Allowance.of, :bad_allowance)))
+    (:daily, [number, rands]) =>
+      :supplier(:daily(parse_meter(number), parse_rands(rands, DailyCharge.of, :bad_charge)))
     (:charges, [number, rands]) => {
-      owed = parse_owed(rands)  // A bad figure is refused before a bad meter.
+      owed = parse_rands(rands, Debt.of, :bad_owed)  // A bad figure is refused before a bad meter.
       :supplier(:charges(parse_meter(number), owed))
     }
-    (:arrears, [number, rands, percent]) =>
-      :supplier(:arrears(parse_meter(number), parse_debt(rands), parse_percent(percent)))
+    (:arrears, [number, rands, percent]) => :supplier(
+      :arrears(
+        parse_meter(number),
+        parse_rands(rands, Debt.of, :bad_arrears),
+        parse_whole(percent, Percent.of, :bad_arrears),
+      )
+    )
     (:balance, []) => :balance
-    (:deposit, [vendor, reference, rands]) =>
-      :deposit(vendor, parse_reference(reference), parse_deposit(rands))
+    (:deposit, [vendor, reference, rands]) => :deposit(
+      vendor,
+      parse_reference(reference),
+      parse_rands(rands, DepositAmount.of, :bad_deposit),
+    )
     (:void, [reference]) => :void(parse_reference(reference))
     (:limit, [vendor, rands]) => :limit(vendor, parse_limit(rands))
     (:cashup, [number]) if role is :vendor => :cash_up(parse_cashup(number))
@@ -137,59 +147,17 @@ pub fn parse(line: [u8], role: Role) -> Request {
 
 fn parse_meter(word: Str) -> MeterNumber { MeterNumber.of(word) else fail Refusal.bad_meter }
 
-fn parse_sale(word: Str) -> SaleNumber {
-  number = word.parse_digits(10) else fail Refusal.no_sale
-  SaleNumber.of(number) else fail Refusal.no_sale
-}
+fn parse_sale(word: Str) -> SaleNumber { parse_whole(word, SaleNumber.of, :no_sale) }
 
-fn parse_payment(word: Str) -> Payment {
-  rands = parse_quantity<Rand>(word) else fail Refusal.bad_amount
-  Payment.of(rands) else fail Refusal.bad_amount
-}
-
-fn parse_allowance(word: Str) -> Allowance {
-  kwh = parse_quantity<Kwh>(word) else fail Refusal.bad_allowance
-  Allowance.of(kwh) else fail Refusal.bad_allowance
-}
-
-fn parse_daily_charge(word: Str) -> DailyCharge {
-  rands = parse_quantity<Rand>(word) else fail Refusal.bad_charge
-  DailyCharge.of(rands) else fail Refusal.bad_charge
-}
-
-fn parse_owed(word: Str) -> Debt {
-  rands = parse_quantity<Rand>(word) else fail Refusal.bad_owed
-  Debt.of(rands) else fail Refusal.bad_owed
-}
-
-fn parse_debt(word: Str) -> Debt {
-  rands = parse_quantity<Rand>(word) else fail Refusal.bad_arrears
-  Debt.of(rands) else fail Refusal.bad_arrears
-}
-
-fn parse_percent(word: Str) -> Percent {
-  number = word.parse_digits(10) else fail Refusal.bad_arrears
-  Percent.of(number) else fail Refusal.bad_arrears
-}
+fn parse_cashup(word: Str) -> CashupNumber { parse_whole(word, CashupNumber.of, :no_cashup) }
 
 fn parse_reference(word: Str) -> Reference {
   Reference.of(word.upper_ascii()) else fail Refusal.bad_deposit
 }
 
-fn parse_deposit(word: Str) -> DepositAmount {
-  rands = parse_quantity<Rand>(word) else fail Refusal.bad_deposit
-  DepositAmount.of(rands) else fail Refusal.bad_deposit
-}
-
 fn parse_limit(word: Str) -> CreditLimit? {
   if word.equals_no_case_ascii("none") { return none }
-  rands = parse_quantity<Rand>(word) else fail Refusal.bad_limit
-  some(CreditLimit.of(rands) else fail Refusal.bad_limit)
-}
-
-fn parse_cashup(word: Str) -> CashupNumber {
-  number = word.parse_digits(10) else fail Refusal.no_cashup
-  CashupNumber.of(number) else fail Refusal.no_cashup
+  some(parse_rands(word, CreditLimit.of, :bad_limit))
 }
 
 // Reads words such as `50@2.10 350@2.65 3.80`.
@@ -206,6 +174,25 @@ fn parse_tariff(words: [Str]) -> Tariff? {
 }
 
 fn parse_price(word: Str) -> Price? { Price.of(try parse_decimal<RandPerKwh>(word)) }
+
+// ## Figures
+
+fn parse_rands<T: Owned>(word: Str, in_range: fn(Rand) -> T?, refusal: Refusal) -> T {
+  checked(parse_quantity<Rand>(word), in_range, refusal)
+}
+
+fn parse_kwh<T: Owned>(word: Str, in_range: fn(Kwh) -> T?, refusal: Refusal) -> T {
+  checked(parse_quantity<Kwh>(word), in_range, refusal)
+}
+
+fn parse_whole<T: Owned>(word: Str, in_range: fn(Int) -> T?, refusal: Refusal) -> T {
+  checked(word.parse_digits(10), in_range, refusal)
+}
+
+// A malformed figure, which is none, gets the same refusal as one that `in_range` turns down.
+fn checked<N, T: Owned>(figure: N?, in_range: fn(N) -> T?, refusal: Refusal) -> T {
+  in_range(figure else fail refusal) else fail refusal
+}
 
 // Reads rands or kWh. In a figure such as 1.500, the point may be meant to divide thousands.
 fn parse_quantity<D: Decimal>(word: Str) -> D? {
