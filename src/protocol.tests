@@ -1,3 +1,7 @@
+fn parsed(line: [u8], role: Role) -> Text {
+  "{parse(line, role)}" catch reason { "ERR {reason.name}" }
+}
+
 test "a tariff that's malformed, out of range or doesn't rise is refused" {
   steps =
     each("", "0", "100.0001", "2.00001", "-2", "1e1", "50@2", "2 3", "0@1 2", "50@3 2", "5@1@1 2")
@@ -10,9 +14,19 @@ test "a tariff has at most ten prices" {
   expect parse("TARIFF {nine_steps} 10@1 2", :supplier) fails :bad_tariff
 }
 
-test "whatever a vendor sends, it's never a supplier's command" (verb: Verb, rest: List<u8>) {
-  request = parse(concat([verb.name, " ", rest]), :vendor) catch _ { return }
-  expect request is not :supplier(_)
+const only_for_vendors: [Verb] = [:amount, :confirm, :cancel, :done, :status]
+const for_both: [Verb] = [:meter, :prices, :balance, :cashup, :help, :quit]
+
+// The claims on `parse` say which requests a role can make, but not how the rest are refused.
+test "whatever follows its first word, a command is forbidden just if it's the other role's" (
+  rest: List<u8>,
+) {
+  for verb in Verb.all {
+    for role in Role.all {
+      is_allowed = for_both.has(verb) or only_for_vendors.has(verb) == (role is :vendor)
+      expect (parsed(concat([verb.name, " ", rest]), role) != "ERR forbidden") == is_allowed
+    }
+  }
 }
 
 test "an amount is in rands and whole cents, and has a limit" {
@@ -76,10 +90,6 @@ fn lines_with(figure: Str) -> List<(Text, Role)> {
   lines
 }
 
-fn parsed(line: Str, role: Role) -> Text {
-  "{parse(line, role)}" catch reason { "ERR {reason.name}" }
-}
-
 type Tenths = Int where 1 <= it <= 10_000
 type FewZeros = Int where 0 <= it <= 8
 
@@ -109,32 +119,22 @@ test "a meter number has 11 or 13 digits and nothing else" {
   expect parse("REGISTER {number}", :supplier) fails :bad_meter
 }
 
-test "REPLACE takes the old meter's number and then the new one's" {
-  expect parse("replace 04123456789 0412345678902", :supplier)
-    == :supplier(:replace("04123456789", "0412345678902"))
-  expect usages(:supplier).has("REPLACE old new") and not usages(:vendor).has("REPLACE old new")
-
-  for words in ["123 04123456789", "04123456789 123"] {
-    expect parse("REPLACE {words}", :supplier) fails :bad_meter
-  }
-
-  for words in ["", "04123456789", "04123456789 04123456780 04123456781"] {
-    expect parse("REPLACE {words}", :supplier) fails :arguments
-  }
-}
-
-test "UNREPLACE takes the same two numbers, and only from the supplier" {
-  line = "unreplace 04123456789 0412345678902"
-  expect parse(line, :supplier) == :supplier(:unreplace("04123456789", "0412345678902"))
+test "REPLACE and UNREPLACE take the old meter's number and the new one's, only from the supplier" {
+  (verb, command) = each(
+    ("REPLACE", SupplierCommand.replace("04123456789", "0412345678902")),
+    ("UNREPLACE", SupplierCommand.unreplace("04123456789", "0412345678902")),
+  )
+  line = "{verb.lower_ascii()} 04123456789 0412345678902"
+  expect parse(line, :supplier) == :supplier(command)
   expect parse(line, :vendor) fails :forbidden
-  expect usages(:supplier).has("UNREPLACE old new")
+  expect usages(:supplier).has("{verb} old new") and not usages(:vendor).has("{verb} old new")
 
   for words in ["123 04123456789", "04123456789 123"] {
-    expect parse("UNREPLACE {words}", :supplier) fails :bad_meter
+    expect parse("{verb} {words}", :supplier) fails :bad_meter
   }
 
   for words in ["", "04123456789", "04123456789 04123456780 04123456781"] {
-    expect parse("UNREPLACE {words}", :supplier) fails :arguments
+    expect parse("{verb} {words}", :supplier) fails :arguments
   }
 }
 
