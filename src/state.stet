@@ -1,5 +1,5 @@
 // The saved data, and the changes that can be made to it.
-part history, households, ledger, privacy, selling
+part history, households, ledger, privacy, replacements, selling, supplier, trusted_date
 
 import time
 import server/saved_state
@@ -218,178 +218,4 @@ fn is_moved_by_trusted_clock(before: State, now: Moment, was: Meter?, meter: Met
     or (before.trusts_clock(now) and meter.day == max(was?.day else today, today))
 }
 
-// ## The clock
-
-const max_days_from_trusted = 7
-
-fn State.trusts_clock(self, now: Moment) -> Bool {
-  claim result
-    == (@trusted_date is some(date)
-      and time.epoch_day(date) - 7 <= time.epoch_day(local_date(now)) <= time.epoch_day(date) + 7)
-
-  trusted = @trusted_date else return false
-  time.days_between(trusted, local_date(now)).abs() <= max_days_from_trusted
-}
-
-// The date that accounts go by.
-fn State.today(self, now: Moment) -> time.Date {
-  if not @trusts_clock(now) { fail Refusal.clock }
-  local_date(now)
-}
-
-// ## Prices and meters
-
 pub fn State.prices(self) -> Tariff { @tariff else fail Refusal.no_tariff }
-
-fn State.meter(self, number: MeterNumber) -> Meter {
-  @check_not_replaced(number)
-  @meters.get(@household(number)) else fail Refusal.unregistered
-}
-
-// The account as METER shows it, which is brought up to date but not saved.
-pub fn State.account(self, number: MeterNumber, now: Moment) -> Meter {
-  claim if @is_replaced(number) {
-    fails Refusal.replaced
-  } else if @saved_meter(number) is some(saved) {
-    if @trusts_clock(now) {
-      succeeds and result.is_advanced_from(saved, local_date(now))
-    } else {
-      fails Refusal.clock
-    }
-  } else {
-    fails Refusal.unregistered
-  }
-
-  var meter = @meter(number)
-  meter.advance_to(@today(now))
-  meter
-}
-
-pub type SupplierCommand =
-  | today(time.Date)
-  | tariff(Tariff)
-  | register(MeterNumber)
-  | replace(broken: MeterNumber, fitted: MeterNumber)
-  | unreplace(broken: MeterNumber, fitted: MeterNumber)
-  | allowance(MeterNumber, Allowance)
-  | daily(MeterNumber, DailyCharge)
-  | charges(MeterNumber, owed: Debt)
-  | arrears(MeterNumber, Debt, Percent)
-
-pub fn State.carry_out(edit self, command: SupplierCommand, now: Moment) {
-  // **A supplier's command** sets what it names, and changes no other account, and no sale.
-  claim identical(@tills, old @tills) and identical(@receipts, old @receipts)
-  claim identical(@accounts, old @accounts) and identical(@deposits, old @deposits)
-  claim identical(@cashups, old @cashups)
-  claim command is :replace(_, _) | :unreplace(_, _) or @has_same_numbers(old self)
-  claim command is :register(_) | :replace(_, _) | :unreplace(_, _)
-    or identical(@unsold, old @unsold)
-  claim @tariff == if command is :tariff(tariff) { some(tariff) } else { old @tariff }
-  claim @trusted_date
-    == if succeeds and command is :today(date) { some(date) } else { old @trusted_date }
-
-  spec meters = old @meters
-  spec is_trusted = (old self).trusts_clock(now)
-  claim match command {
-    :today(date) => identical(@meters, meters)
-      and if date == local_date(now) { succeeds } else { fails Refusal.clock }
-    :tariff(_) => succeeds and identical(@meters, meters)
-    :register(number) => if (old self).has_used(number) {
-      fails Refusal.registered and identical(@meters, meters)
-    } else if not is_trusted {
-      fails Refusal.clock and identical(@meters, meters)
-    } else {
-      succeeds
-        and @meters.differs_only_at(meters, number)
-        and @meters.row(number) == Meter(local_date(now))
-        and @unsold.differs_only_at(old @unsold, number)
-        and @is_unsold(number)
-    }
-    :replace(broken, fitted) => if (old @replacements).row(broken) == fitted {
-      succeeds and identical(self, old self)
-    } else if (old self).is_replaced(broken) {
-      fails Refusal.replaced
-    } else if (old self).saved_meter(broken) is none {
-      fails Refusal.unregistered
-    } else if fitted == (old self).household(broken) {
-      fails Refusal.registered
-    } else if (old self).has_used(fitted) and not (old self).is_spare(fitted) {
-      fails Refusal.registered
-    } else if not is_trusted {
-      fails Refusal.clock
-    } else {
-      succeeds and @differs_only_by_replacement(old self, broken, fitted)
-    }
-    :unreplace(broken, fitted) => if (old @replacements).row(broken) != fitted {
-      fails Refusal.no_replacement
-    } else if (old self).is_replaced(fitted) {
-      fails Refusal.replaced
-    } else if not (old self).is_unsold(fitted) {
-      fails Refusal.sold
-    } else {
-      succeeds and @differs_only_by_undoing(old self, broken, fitted)
-    }
-    :allowance(number, _)
-      | :daily(number, _)
-      | :charges(number, _)
-      | :arrears(number, _, _) => match (old self).saved_meter(number) {
-        _ if (old self).is_replaced(number) => fails Refusal.replaced
-        none => fails Refusal.unregistered
-        some(_) if command is :daily(_, _) | :charges(_, _) and not is_trusted =>
-          fails Refusal.clock and identical(@meters, meters)
-        some(was)
-          if command is :charges(_, owed) and owed.units > was.cents_charged_by(local_date(now)) =>
-            fails Refusal.too_much
-        some(was) => succeeds
-          and @meters.differs_only_at(meters, @household(number))
-          and @saved_meter(number) is some(meter)
-          and is_set_by(command, was, meter, local_date(now))
-      }
-  }
-
-  claim if fails { identical(self, old self) }
-
-  match command {
-    :today(date) => {
-      if date != local_date(now) { fail Refusal.clock }
-      @trusted_date = date
-    }
-    :tariff(tariff) => @tariff = tariff
-    :register(number) => {
-      if @has_used(number) { fail Refusal.registered }
-      @meters.insert(number, Meter(@today(now)))
-      @unsold.put(number, ())
-    }
-    :replace(broken, fitted) => @replace_meter(broken, fitted, now)
-    :unreplace(broken, fitted) => @undo_replacement(broken, fitted)
-    :allowance(number, kwh) => @update_meter(number, meter => meter.set_allowance(kwh))
-    :daily(number, charge) => {
-      _ = @meter(number)
-      today = @today(now)
-      @update_meter(number, meter => meter.set_daily_charge(today, charge))
-    }
-    :charges(number, owed) => {
-      var meter = @account(number, now)
-      if owed > meter.charges_owed { fail Refusal.too_much }
-      meter.lower_charges(owed)
-      @meters.put(@household(number), meter)
-    }
-    :arrears(number, debt, share) => @update_meter(number, meter => meter.set_arrears(debt, share))
-  }
-}
-
-spec fn is_set_by(command: SupplierCommand, was: Meter, meter: Meter, today: time.Date) -> Bool {
-  match command {
-    :allowance(_, allowance) => meter.is_with_allowance(was, allowance)
-    :daily(_, charge) => meter.is_with_daily_charge(was, today, charge)
-    :charges(_, owed) => meter.is_with_charges(was, today, owed)
-    :arrears(_, debt, share) => meter.is_with_arrears(was, debt, share)
-    :today(_) | :tariff(_) | :register(_) | :replace(_, _) | :unreplace(_, _) => false
-  }
-}
-
-fn State.update_meter(edit self, number: MeterNumber, make_edit: fn(edit Meter)) {
-  var meter = @meter(number)
-  make_edit(edit meter)
-  @meters.put(@household(number), meter)
-}

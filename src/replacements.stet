@@ -1,0 +1,135 @@
+// Replacing a meter, and undoing that. A household's account stays where it was saved, under the
+// number of its first meter, so there's nothing to copy. Both only change which number leads to it.
+part of state
+
+// Whether REGISTER added the number and it was then left idle, so that its account can be dropped.
+fn State.is_spare(self, number: MeterNumber) -> Bool {
+  claim result
+    == (@meters.row(number) is some(meter)
+      and not @is_replaced(number)
+      and @is_unsold(number)
+      and meter.allowance == 0
+      and meter.daily_charge == 0
+      and meter.charges_owed == 0
+      and meter.arrears == 0)
+
+  meter = @meters.get(number) else return false
+  not @replacements.has(number) and @unsold.has(number) and meter.is_blank()
+}
+
+fn State.replace_meter(edit self, broken: MeterNumber, fitted: MeterNumber, now: Moment) {
+  if @replacements.get(broken) == fitted { return }
+
+  _ = @meter(broken)
+  household = @household(broken)
+  if fitted == household or (@has_used(fitted) and not @is_spare(fitted)) {
+    fail Refusal.registered
+  }
+
+  _ = @today(now)
+
+  @meters.remove(fitted)  // A spare meter has an empty account of its own.
+  @households.insert(fitted, household)
+  @replacements.insert(broken, fitted)
+  @unsold.put(fitted, ())
+}
+
+fn State.undo_replacement(edit self, broken: MeterNumber, fitted: MeterNumber) {
+  if @replacements.get(broken) != fitted { fail Refusal.no_replacement }
+  @check_not_replaced(fitted)
+  if not @unsold.has(fitted) { fail Refusal.sold }
+
+  @households.remove(fitted)
+  @replacements.remove(broken)
+  @unsold.remove(fitted)
+}
+
+// ## The store's rules
+
+// An unused or spare number takes over the account, which the same save leaves alone.
+fn hands_over(
+  before: State,
+  after: State,
+  now: Moment,
+  broken: MeterNumber,
+  fitted: MeterNumber,
+) -> Bool {
+  household = before.household(broken)
+  account = before.meters.get(household) else return false
+  before.trusts_clock(now)
+    and (not before.has_used(fitted) or before.is_spare(fitted))
+    and after.households.get(fitted) == household
+    and after.meters.get(household) == account
+}
+
+// A new number that had no sale gives the account back, and the same save leaves that alone.
+fn hands_back(before: State, after: State, broken: MeterNumber, fitted: MeterNumber) -> Bool {
+  household = before.household(broken)
+  before.unsold.has(fitted)
+    and not before.replacements.has(fitted)
+    and not after.households.has(fitted)
+    and after.meters.get(household) == before.meters.get(household)
+}
+
+fn State.remembers_sale_to(self, number: MeterNumber) -> Bool {
+  not @unsold.has(number) and not @unsold.has(@household(number))
+}
+
+// Whether the save undoes the replacement that fitted this number.
+fn is_taken_out(before: State, after: State, number: MeterNumber) -> Bool {
+  not after.replacements.all_old_rows(before.replacements, fitted => fitted != number)
+}
+
+// ## Terms for the claims
+
+spec fn State.is_unsold(self, number: MeterNumber) -> Bool { @unsold.row(number) is not none }
+
+spec fn State.has_same_numbers(self, was: State) -> Bool {
+  identical(@replacements, was.replacements) and identical(@households, was.households)
+}
+
+// Whether this is `was`, except that `fitted` has taken over from `broken`, and has no account of
+// its own.
+spec fn State.differs_only_by_replacement(
+  self,
+  was: State,
+  broken: MeterNumber,
+  fitted: MeterNumber,
+) -> Bool {
+  @differs_only_in_numbers(State { ..was, meters: @meters }, broken, fitted)
+    and @meters.differs_only_at(was.meters, fitted)
+    and @meters.row(fitted) is none
+    and @replacements.row(broken) == fitted
+    and @households.row(fitted) == was.household(broken)
+    and @is_unsold(fitted)
+}
+
+// Whether this is `was`, except that `broken` is back in service, and `fitted` is forgotten.
+spec fn State.differs_only_by_undoing(
+  self,
+  was: State,
+  broken: MeterNumber,
+  fitted: MeterNumber,
+) -> Bool {
+  @differs_only_in_numbers(was, broken, fitted)
+    and not @is_replaced(broken)
+    and @households.row(fitted) is none
+    and not @is_unsold(fitted)
+}
+
+spec fn State.differs_only_in_numbers(
+  self,
+  was: State,
+  broken: MeterNumber,
+  fitted: MeterNumber,
+) -> Bool {
+  identical(self, State {
+    ..was,
+    replacements: @replacements,
+    households: @households,
+    unsold: @unsold,
+  })
+    and @replacements.differs_only_at(was.replacements, broken)
+    and @households.differs_only_at(was.households, fitted)
+    and @unsold.differs_only_at(was.unsold, fitted)
+}

@@ -1,0 +1,19 @@
+// The server's clock may be wrong, so accounts go by it only while it's near a trusted date.
+part of state
+
+const max_days_from_trusted = 7
+
+fn State.trusts_clock(self, now: Moment) -> Bool {
+  claim result
+    == (@trusted_date is some(date)
+      and time.epoch_day(date) - 7 <= time.epoch_day(local_date(now)) <= time.epoch_day(date) + 7)
+
+  trusted = @trusted_date else return false
+  time.days_between(trusted, local_date(now)).abs() <= max_days_from_trusted
+}
+
+// The date that accounts go by.
+fn State.today(self, now: Moment) -> time.Date {
+  if not @trusts_clock(now) { fail Refusal.clock }
+  local_date(now)
+}
