@@ -203,7 +203,7 @@ fn Session.balance(self, vendors: Tokens) -> Text {
     :supplier => state.vendors(vendors.names())
   }
 
-  names.map(name => replies.account(name, state.vendor_account(name))).join("") + "OK"
+  names.map(name => replies.vendor_account(name, state.vendor_account(name))).join("") + "OK"
 }
 
 fn Session.check_no_unfinished_sale(self) {
@@ -215,7 +215,7 @@ fn Session.check_no_unfinished_sale(self) {
 fn Session.select(edit self, number: MeterNumber) -> Text {
   @selected = none
   @check_no_unfinished_sale()
-  meter = database.state().account(number, Clock.now())
+  meter = database.state().current_meter(number, Clock.now())
   @selected = number
   replies.meter(number, meter)
 }

@@ -107,7 +107,7 @@ spec fn State.is_balanced(self) -> Bool {
 }
 
 spec fn State.balances(self, vendor: Text) -> Bool {
-  account = @accounts.row(vendor) else Account {}
+  account = @vendor_accounts.row(vendor) else VendorAccount {}
 
   // **What's owed** is the receipts' takings, less the deposits that stand.
   account.taken.units == @cents_in_sales(vendor, @sales_begun(vendor))
@@ -252,8 +252,8 @@ pub fn correcting_raises_nothing(
 }
 
 // It makes no difference to what's owed later whether the account is brought up to date on the way.
-proof fn days_are_charged_alike(account: Meter?, today: time.Date, later: time.Date) {
-  claim if account is some(meter) and today <= later {
+proof fn days_are_charged_alike(saved: Meter?, today: time.Date, later: time.Date) {
+  claim if saved is some(meter) and today <= later {
     days_left = max(time.days_between(max(meter.day, today), later), 0)
     meter.cents_charged_by(later)
       == meter.cents_charged_by(today) + days_left * meter.daily_charge.units
@@ -263,7 +263,7 @@ proof fn days_are_charged_alike(account: Meter?, today: time.Date, later: time.D
 type Lookup = found(Meter) | refused(Refusal)
 
 fn shown(state: State, number: MeterNumber, now: Moment) -> Lookup {
-  Lookup.found(state.account(number, now)) catch refusal { :refused(refusal) }
+  Lookup.found(state.current_meter(number, now)) catch refusal { :refused(refusal) }
 }
 
 // ## A vendor is never stuck

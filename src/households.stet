@@ -24,8 +24,8 @@ fn State.meter(self, number: MeterNumber) -> Meter {
   @meters.get(@household(number)) else fail Refusal.unregistered
 }
 
-// The account as METER shows it, which is brought up to date but not saved.
-pub fn State.account(self, number: MeterNumber, now: Moment) -> Meter {
+// The household's account as METER shows it, which is brought up to date but not saved.
+pub fn State.current_meter(self, number: MeterNumber, now: Moment) -> Meter {
   claim if @is_replaced(number) {
     fails Refusal.replaced
   } else if @saved_meter(number) is some(saved) {

@@ -1,10 +1,10 @@
 // The vendors' accounts. Below, `current` is the names of the vendors who can sign in.
 part of state
 
-pub fn State.vendor_account(self, vendor: Str) -> Account {
-  claim result == (@accounts.row(Text(vendor)) else Account {})
+pub fn State.vendor_account(self, vendor: Str) -> VendorAccount {
+  claim result == (@vendor_accounts.row(Text(vendor)) else VendorAccount {})
 
-  @accounts.get(vendor) else Account {}
+  @vendor_accounts.get(vendor) else VendorAccount {}
 }
 
 // Sorted by name.
@@ -12,13 +12,13 @@ pub fn State.vendors(self, current: [Text]) -> List<Text> {
   claim result.is_sorted()
   claim every name: Text { result.has(name) == @is_vendor(name, current) }
 
-  var names = (@accounts.all().keys() + current).sorted()
+  var names = (@vendor_accounts.all().keys() + current).sorted()
   names.dedup()
   names
 }
 
 fn State.check_vendor(self, vendor: Str, current: [Text]) {
-  if not @accounts.has(vendor) and not current.has(vendor) { fail Refusal.no_vendor }
+  if not @vendor_accounts.has(vendor) and not current.has(vendor) { fail Refusal.no_vendor }
 }
 
 // ## Deposits
@@ -55,7 +55,7 @@ pub fn State.deposit(
   }
 
   account = @vendor_account(vendor)
-  @accounts.put(vendor, Account { ..account, deposited: account.deposited + amount })
+  @vendor_accounts.put(vendor, VendorAccount { ..account, deposited: account.deposited + amount })
   @deposits.insert(reference, deposit)
 }
 
@@ -74,7 +74,7 @@ pub fn State.void(edit self, reference: Reference) {
   if deposit.is_void { return }
 
   account = @vendor_account(deposit.vendor)
-  @accounts.put(deposit.vendor, Account {
+  @vendor_accounts.put(deposit.vendor, VendorAccount {
     ..account,
     deposited: account.deposited - deposit.amount,
   })
@@ -88,18 +88,20 @@ pub fn State.set_limit(edit self, vendor: Str, limit: CreditLimit?, current: [Te
   // **Any limit can be set,** whatever the vendor owes, and nothing else changes.
   claim if (old self).is_vendor(vendor, current) { succeeds } else { fails Refusal.no_vendor }
 
-  spec earlier = (old @accounts).row(Text(vendor)) else Account {}
+  spec earlier = (old @vendor_accounts).row(Text(vendor)) else VendorAccount {}
   claim if succeeds and earlier.limit != limit {
-    @accounts.row(Text(vendor)) == Account { ..earlier, limit }
-      and @accounts.differs_only_at(old @accounts, Text(vendor))
-      and identical(self, State { ..old self, accounts: @accounts })
+    @vendor_accounts.row(Text(vendor)) == VendorAccount { ..earlier, limit }
+      and @vendor_accounts.differs_only_at(old @vendor_accounts, Text(vendor))
+      and identical(self, State { ..old self, vendor_accounts: @vendor_accounts })
   } else {
     identical(self, old self)
   }
 
   @check_vendor(vendor, current)
   account = @vendor_account(vendor)
-  if account.limit != limit { @accounts.put(vendor, Account { ..account, limit }) }
+  if account.limit != limit {
+    @vendor_accounts.put(vendor, VendorAccount { ..account, limit })
+  }
 }
 
 fn State.check_credit(self, vendor: Str, bill: Bill) {
@@ -125,7 +127,7 @@ pub fn State.closed_cashup(self, vendor: Str, number: CashupNumber, current: [Te
 pub fn State.cash_up(edit self, vendor: Str, number: CashupNumber) -> Shift {
   // **An earlier number** repeats that cash-up, and only the next one closes the shift.
   spec earlier = (old @cashups).row((Text(vendor), number))
-  spec was = (old @accounts).row(Text(vendor)) else Account {}
+  spec was = (old @vendor_accounts).row(Text(vendor)) else VendorAccount {}
   claim if earlier is some(shift) {
     succeeds and result == shift
   } else if number != was.cashups + 1 {
@@ -139,10 +141,15 @@ pub fn State.cash_up(edit self, vendor: Str, number: CashupNumber) -> Shift {
   // **Closing** saves the shift and begins an empty one. It doesn't change what's owed.
   claim if succeeds and earlier is none {
     @cashups.row((Text(vendor), number)) == result
-      and @accounts.row(Text(vendor)) == Account { ..was, cashups: number, shift: Shift {} }
+      and @vendor_accounts.row(Text(vendor))
+        == VendorAccount { ..was, cashups: number, shift: Shift {} }
       and @cashups.differs_only_at(old @cashups, (Text(vendor), number))
-      and @accounts.differs_only_at(old @accounts, Text(vendor))
-      and identical(self, State { ..old self, accounts: @accounts, cashups: @cashups })
+      and @vendor_accounts.differs_only_at(old @vendor_accounts, Text(vendor))
+      and identical(self, State {
+        ..old self,
+        vendor_accounts: @vendor_accounts,
+        cashups: @cashups,
+      })
   } else {
     identical(self, old self)
   }
@@ -154,7 +161,7 @@ pub fn State.cash_up(edit self, vendor: Str, number: CashupNumber) -> Shift {
   if @unfinished_sale(vendor) is not none { fail Refusal.unfinished }
 
   @cashups.insert((vendor, number), account.shift)
-  @accounts.put(vendor, Account { ..account, cashups: number, shift: Shift {} })
+  @vendor_accounts.put(vendor, VendorAccount { ..account, cashups: number, shift: Shift {} })
   account.shift
 }
 
@@ -174,7 +181,7 @@ fn counts_takings(before: State, after: State, vendor: Str) -> Bool {
 }
 
 // LIMIT and VOID may leave a vendor over its limit, but new takings never do.
-fn keeps_limit(was: Account, now: Account) -> Bool {
+fn keeps_limit(was: VendorAccount, now: VendorAccount) -> Bool {
   limit = now.limit else return true
   now.taken == was.taken or now.taken - now.deposited <= limit
 }
@@ -196,14 +203,14 @@ fn keeps_shift(before: State, after: State, vendor: Str) -> Bool {
 
 // Whether the bill has takings, and they'd leave the vendor owing more than its limit.
 spec fn State.breaks_limit(self, vendor: Str, bill: Bill) -> Bool {
-  account = @accounts.row(Text(vendor)) else return false
+  account = @vendor_accounts.row(Text(vendor)) else return false
   limit = account.limit else return false
   takings = bill.paid.units - bill.change.units
   takings > 0 and account.taken.units + takings - account.deposited.units > limit.units
 }
 
 spec fn State.is_vendor(self, vendor: Str, current: [Text]) -> Bool {
-  @accounts.row(Text(vendor)) is not none or current.has(Text(vendor))
+  @vendor_accounts.row(Text(vendor)) is not none or current.has(Text(vendor))
 }
 
 // Whether this is `was` with that one deposit changed, and its vendor's total moved by `cents`.
@@ -214,11 +221,11 @@ spec fn State.differs_only_by_deposit(
   reference: Reference,
   cents: Int,
 ) -> Bool {
-  earlier = was.accounts.row(Text(vendor)) else Account {}
-  identical(self, State { ..was, accounts: @accounts, deposits: @deposits })
+  earlier = was.vendor_accounts.row(Text(vendor)) else VendorAccount {}
+  identical(self, State { ..was, vendor_accounts: @vendor_accounts, deposits: @deposits })
     and @deposits.differs_only_at(was.deposits, reference)
-    and @accounts.differs_only_at(was.accounts, Text(vendor))
-    and @accounts.row(Text(vendor)) is some(account)
-    and account == Account { ..earlier, deposited: account.deposited }
+    and @vendor_accounts.differs_only_at(was.vendor_accounts, Text(vendor))
+    and @vendor_accounts.row(Text(vendor)) is some(account)
+    and account == VendorAccount { ..earlier, deposited: account.deposited }
     and account.deposited.units == earlier.deposited.units + cents
 }

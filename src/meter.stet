@@ -1,4 +1,4 @@
-// One meter's account with the supplier, and how a payment is divided up.
+// A household's account with the supplier, and how a payment is divided up.
 import time { Date, YearMonth }
 import server/store
 import ./amounts { Allowance, DailyCharge, Debt, Energy, Money, Payment, Percent, Rand }
@@ -8,6 +8,7 @@ pub type MeterNumber = Text where is_meter_number(it)
 
 fn is_meter_number(text: Str) -> Bool { text.size is 11 | 13 and text.bytes.all(c => c.is_digit()) }
 
+// A household's account, which its meter in service leads to. It outlasts a meter that's replaced.
 pub type Meter {
   pub readonly day: Date,                 // The account is up to date as of this day.
   pub readonly bought: Energy = 0,        // What was paid for in that day's month.

@@ -13,7 +13,7 @@ pub type SaleRequest =
 type Answer =
   | status(Sale?, has_warning: Bool)
   | shown(Sale)
-  | account(Account)
+  | account(VendorAccount)
   | cashup(Shift)
   | ended
   | refused(Refusal)
@@ -29,7 +29,7 @@ pub fn hides_other_vendors(
   other: Str,
   other_till: Till,
   other_receipt: Receipt,
-  other_account: Account,
+  other_account: VendorAccount,
   other_cashup: (CashupNumber, Shift),
   any_deposit: (Reference, Deposit),
 ) -> Bool fails nothing {
@@ -41,7 +41,7 @@ pub fn hides_other_vendors(
   // allow(lost-edit): this State exists only to be compared with the real one.
   changed.tills.put(other, other_till)
   changed.receipts.put((other, other_receipt.quote.number), other_receipt)
-  changed.accounts.put(other, other_account)
+  changed.vendor_accounts.put(other, other_account)
   changed.cashups.put((other, other_cashup.0), other_cashup.1)
   changed.deposits.put(any_deposit.0, any_deposit.1)
   answer(edit state, vendor, request, now) == answer(edit changed, vendor, request, now)

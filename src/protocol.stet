@@ -1,6 +1,5 @@
 // Parses a line into a request. README.md lists the commands.
 import time { Date }
-import ./account { Reference }
 import ./amounts {
   Allowance, CreditLimit, DailyCharge, Debt, DepositAmount, Kwh, Payment, Percent, Price, Rand,
   RandPerKwh, StepLimit,
@@ -11,6 +10,7 @@ import ./sale { SaleNumber }
 import ./shift { CashupNumber }
 import ./state { SupplierCommand }
 import ./tariff { Step, Tariff }
+import ./vendor_account { Reference }
 
 pub type Role = vendor | supplier
 

@@ -55,11 +55,11 @@ fn hands_over(
   fitted: MeterNumber,
 ) -> Bool {
   household = before.household(broken)
-  account = before.meters.get(household) else return false
+  meter = before.meters.get(household) else return false
   before.trusts_clock(now)
     and (not before.has_used(fitted) or before.is_spare(fitted))
     and after.households.get(fitted) == household
-    and after.meters.get(household) == account
+    and after.meters.get(household) == meter
 }
 
 // A new number that had no sale gives the account back, and the same save leaves that alone.

@@ -1,11 +1,11 @@
 // The wording of replies. Each is some lines that begin with a keyword, and then one that begins
 // with OK.
-import ./account { Account }
 import ./amounts { Kwh, Payment }
 import ./meter { Bill, local_date, local_time, Meter, MeterNumber }
 import ./sale { Quote, Receipt, Sale, Voucher }
 import ./shift { CashupNumber, Shift }
 import ./tariff { Tariff }
+import ./vendor_account { VendorAccount }
 
 pub fn help(usages: [Text]) -> Text { usages.map(usage => "USAGE {usage}\n").join("") + "OK" }
 
@@ -19,32 +19,32 @@ pub fn prices(tariff: Tariff) -> Text {
   text + "PRICE R{tariff.top_price} a kWh from {from} kWh in a month\nOK"
 }
 
-pub fn meter(number: MeterNumber, account: Meter) -> Text {
-  var text = "METER {number}\nBOUGHT {account.bought} kWh so far in {account.day.year_month()}\n"
-  if account.allowance > 0 {
-    this_month = if account.allowance_due() > 0 { "not yet issued" } else { "already issued" }
-    text.add("ALLOWANCE {account.allowance} kWh a month, {this_month}\n")
+pub fn meter(number: MeterNumber, current: Meter) -> Text {
+  var text = "METER {number}\nBOUGHT {current.bought} kWh so far in {current.day.year_month()}\n"
+  if current.allowance > 0 {
+    this_month = if current.allowance_due() > 0 { "not yet issued" } else { "already issued" }
+    text.add("ALLOWANCE {current.allowance} kWh a month, {this_month}\n")
   }
 
-  if account.daily_charge > 0 or account.charges_owed > 0 {
-    text.add("CHARGES R{account.charges_owed} owed, at R{account.daily_charge} a day\n")
+  if current.daily_charge > 0 or current.charges_owed > 0 {
+    text.add("CHARGES R{current.charges_owed} owed, at R{current.daily_charge} a day\n")
   }
 
-  if account.arrears > 0 {
-    text.add("ARREARS R{account.arrears} owed, at {account.share}% of each payment\n")
+  if current.arrears > 0 {
+    text.add("ARREARS R{current.arrears} owed, at {current.share}% of each payment\n")
   }
 
   text + "OK"
 }
 
 // One of BALANCE's lines.
-pub fn account(vendor: Str, totals: Account) -> Text {
-  owed = totals.owed()
+pub fn vendor_account(vendor: Str, account: VendorAccount) -> Text {
+  owed = account.owed()
   position = if owed < 0 { "ahead R{-owed}" } else { "owes R{owed}" }
-  limit: Text = if totals.limit is some(rands) { "R{rands}" } else { "none" }
+  limit: Text = if account.limit is some(rands) { "R{rands}" } else { "none" }
 
-  "ACCOUNT {vendor} taken R{totals.taken}, deposited R{totals.deposited}, {position}, "
-    + "limit {limit}, cash-ups {totals.cashups}\n"
+  "ACCOUNT {vendor} taken R{account.taken}, deposited R{account.deposited}, {position}, "
+    + "limit {limit}, cash-ups {account.cashups}\n"
 }
 
 pub fn cashup(vendor: Str, number: CashupNumber, shift: Shift) -> Text {

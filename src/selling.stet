@@ -131,9 +131,9 @@ pub fn State.confirm(
   // **The meter's new account is saved** with the receipt, and no other meter or sale changes.
   claim if succeeds and earlier is none {
     Quote { meter, bill, .. } = result.quote
-    (old self).sale_at(meter, bill.paid, now) is some((account, due))
+    (old self).sale_at(meter, bill.paid, now) is some((charged, due))
       and due.is_as_quoted(bill)
-      and @saved_meter(meter) == account
+      and @saved_meter(meter) == charged
       and @meters.differs_only_at(old @meters, @household(meter))
       and @receipts.differs_only_at(old @receipts, (Text(vendor), number))
       and @tills.differs_only_at(old @tills, Text(vendor))
@@ -142,8 +142,8 @@ pub fn State.confirm(
 
   // **The sale is counted** in its own vendor's account, and in no other.
   claim if succeeds and earlier is none {
-    @accounts.row(Text(vendor)) == (old self).vendor_account(vendor).with_sale(result)
-      and @accounts.differs_only_at(old @accounts, Text(vendor))
+    @vendor_accounts.row(Text(vendor)) == (old self).vendor_account(vendor).with_sale(result)
+      and @vendor_accounts.differs_only_at(old @vendor_accounts, Text(vendor))
   }
 
   // **The sale is remembered** for its number and its household's, and for no other.
@@ -189,7 +189,7 @@ pub fn State.confirm(
   @unsold.remove(quote.meter)
   @receipts.insert((vendor, number), receipt)
   @tills.put(vendor, Till { ..till, unfinished: :confirmed(receipt) })
-  @accounts.put(vendor, @vendor_account(vendor).with_sale(receipt))
+  @vendor_accounts.put(vendor, @vendor_account(vendor).with_sale(receipt))
   @trusted_date = @trusted_date.map(date => max(date, local_date(now)))
   receipt
 }

@@ -10,7 +10,7 @@ pub data Installment { day: Date, paid: Payment }
 // payment of as much or more on `today`. Change isn't counted as spent, so the customer may use it
 // for the next installment.
 pub fn splitting_gains(
-  account: Meter,
+  saved: Meter,
   tariff: Tariff,
   today: Date,
   installments: [Installment],
@@ -18,7 +18,7 @@ pub fn splitting_gains(
 ) -> Bool {
   claim not result
 
-  var meter = copy account
+  var meter = copy saved
   meter.advance_to(today)
   month = meter.day.year_month()
 

@@ -4,13 +4,13 @@ part history, households, ledger, privacy, replacements, selling, supplier, trus
 import time
 import server/saved_state
 import server/store
-import ./account { Account, Deposit, Reference }
 import ./amounts { Allowance, CreditLimit, DailyCharge, Debt, DepositAmount, Payment, Percent }
 import ./meter { Bill, local_date, Meter, MeterNumber }
 import ./refusal { Refusal }
 import ./sale { Quote, Receipt, Sale, SaleNumber, Till, Voucher }
 import ./shift { CashupNumber, Shift }
 import ./tariff { Tariff }
+import ./vendor_account { Deposit, Reference, VendorAccount }
 
 pub type State {
   tariff: Tariff? = none,
@@ -19,7 +19,7 @@ pub type State {
   receipts: store.Table<(Text, SaleNumber), Receipt, store.OnDisk, ReceiptIndexes> = store.Table(),
   trusted_date: time.Date? = none,  // the supplier's last TODAY, or the day of a later sale
   // By vendor. A row keeps a former vendor listed, so none is added until there's something in it.
-  accounts: store.Table<Text, Account> = store.Table(),
+  vendor_accounts: store.Table<Text, VendorAccount> = store.Table(),
   deposits: store.Table<Reference, Deposit, store.OnDisk> = store.Table(),
   cashups: store.Table<(Text, CashupNumber), Shift, store.OnDisk> = store.Table(),
   // For each meter that has been replaced, the one that was fitted in its place.
@@ -31,7 +31,7 @@ pub type State {
   unsold: store.Table<MeterNumber, ()> = store.Table(),
 }
 
-pub State is store.Tables
+pub State is store.Tables { vendor_accounts as "accounts" }
 
 data ReceiptIndexes { allowance: store.Index<(MeterNumber, time.Date)> }
 
@@ -131,16 +131,20 @@ pub State is saved_state.Stored {
       before.receipts,
       (key, _, _) => counts_takings(before, after, key.0),
     )
-      and after.accounts.all_changes(before.accounts, (vendor, _, now) => {
+      and after.vendor_accounts.all_changes(before.vendor_accounts, (vendor, _, now) => {
         now is not none and counts_takings(before, after, vendor)
       })
 
     kept_takings = tx.keeps_rule("each sale is counted once for its vendor", sales_are_counted)
     proved require kept_takings
 
-    limits_are_kept = after.accounts.all_changes(before.accounts, (vendor, _, now) => {
-      now is none or (now is some(account) and keeps_limit(before.vendor_account(vendor), account))
-    })
+    limits_are_kept = after.vendor_accounts.all_changes(
+      before.vendor_accounts,
+      (vendor, _, now) => {
+        now is none
+          or (now is some(account) and keeps_limit(before.vendor_account(vendor), account))
+      },
+    )
 
     kept_limits = tx.keeps_rule("no takings leave a vendor over its limit", limits_are_kept)
     proved require kept_limits
@@ -156,8 +160,8 @@ pub State is saved_state.Stored {
       before.deposits,
       key: deposit => deposit.vendor,
       amount: deposit => deposit.standing().units,
-      totals: after.accounts,
-      totals_before: before.accounts,
+      totals: after.vendor_accounts,
+      totals_before: before.vendor_accounts,
       total: account => account.deposited.units,
     )
 
@@ -168,8 +172,8 @@ pub State is saved_state.Stored {
     kept_cashups = tx.keeps_rule("a cash-up is never changed or removed", cashups_are_fixed)
     proved require kept_cashups
 
-    shifts_are_whole = after.accounts.all_changes(
-      before.accounts,
+    shifts_are_whole = after.vendor_accounts.all_changes(
+      before.vendor_accounts,
       (vendor, _, _) => keeps_shift(before, after, vendor),
     )
       and after.receipts.all_changes(

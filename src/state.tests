@@ -107,7 +107,7 @@ test "the store refuses a receipt that wasn't quoted, or isn't counted on its me
       state.receipts.put((vendor, 1), receipt)
       state.unsold.remove(home)
       state.tills.put(vendor, sold.till("spaza"))
-      state.accounts.put(vendor, sold.vendor_account("spaza"))
+      state.vendor_accounts.put(vendor, sold.vendor_account("spaza"))
     })
 
     expect broken
@@ -174,10 +174,13 @@ test "the store refuses a sale that isn't counted just once, for its own vendor"
 
   expect broken == broken_rule(before, state => {
     _ = state.confirm("spaza", 1, Moment.epoch(), voucher)
-    state.accounts.put(vendor, Account { ..state.vendor_account(vendor), taken: Rand.units(taken) })
+    state.vendor_accounts.put(vendor, VendorAccount {
+      ..state.vendor_account(vendor),
+      taken: Rand.units(taken),
+    })
   })
 
-  expect broken_rule(after_one_sale(), state => state.accounts.remove("spaza")) == rule
+  expect broken_rule(after_one_sale(), state => state.vendor_accounts.remove("spaza")) == rule
 }
 
 test "the store refuses a sale that leaves its vendor over its limit" {
@@ -209,7 +212,7 @@ test "the store refuses to rewrite a deposit, or to count it wrongly" {
 
   expect broken == broken_rule(before, state => {
     state.deposits.put(reference, deposit)
-    state.accounts.put("spaza", Account { deposited: Rand.units(cents) })
+    state.vendor_accounts.put("spaza", VendorAccount { deposited: Rand.units(cents) })
   })
 
   expect broken_rule(before, state => state.deposits.remove("B")) == fixed
@@ -220,20 +223,20 @@ test "the store refuses to change a cash-up, or to leave a sale in two shifts or
   var open = after_one_sale()
   open.finish("spaza", 1)
   account = open.vendor_account("spaza")
-  emptied = Account { ..account, cashups: 1, shift: Shift {} }
+  emptied = VendorAccount { ..account, cashups: 1, shift: Shift {} }
 
-  cases: List<(Shift?, Account, Text)> = [
+  cases: List<(Shift?, VendorAccount, Text)> = [
     (some(account.shift), emptied, "none"),
-    (some(account.shift), Account { ..account, cashups: 1 }, rule),
+    (some(account.shift), VendorAccount { ..account, cashups: 1 }, rule),
     (some(account.shift), account, rule),
     (some(Shift {}), emptied, rule),
     (none, emptied, rule),
-    (none, Account { ..account, shift: Shift {} }, rule),
+    (none, VendorAccount { ..account, shift: Shift {} }, rule),
   ]
   for (saved, later, broken) in cases {
     expect broken == broken_rule(open, state => {
       if saved is some(shift) { state.cashups.put(("spaza", 1), shift) }
-      state.accounts.put("spaza", later)
+      state.vendor_accounts.put("spaza", later)
     })
   }
 

@@ -15,7 +15,7 @@ pub type SupplierCommand =
 pub fn State.carry_out(edit self, command: SupplierCommand, now: Moment) {
   // **A supplier's command** sets what it names, and changes no other account, and no sale.
   claim identical(@tills, old @tills) and identical(@receipts, old @receipts)
-  claim identical(@accounts, old @accounts) and identical(@deposits, old @deposits)
+  claim identical(@vendor_accounts, old @vendor_accounts) and identical(@deposits, old @deposits)
   claim identical(@cashups, old @cashups)
   claim command is :replace(_, _) | :unreplace(_, _) or @has_same_numbers(old self)
   claim command is :register(_) | :replace(_, _) | :unreplace(_, _)
@@ -105,7 +105,7 @@ pub fn State.carry_out(edit self, command: SupplierCommand, now: Moment) {
       @update_meter(number, meter => meter.set_daily_charge(today, charge))
     }
     :charges(number, owed) => {
-      var meter = @account(number, now)
+      var meter = @current_meter(number, now)
       if owed > meter.charges_owed { fail Refusal.too_much }
       meter.lower_charges(owed)
       @meters.put(@household(number), meter)

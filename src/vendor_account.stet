@@ -4,7 +4,7 @@ import ./sale { Receipt }
 import ./shift { Shift }
 
 // These are running totals, so that no command has to read the vendor's receipts.
-pub data Account {
+pub data VendorAccount {
   taken: Money = 0,
   deposited: Money = 0,  // the deposits that haven't been voided
   limit: CreditLimit? = none,
@@ -13,24 +13,28 @@ pub data Account {
 }
 
 // It's negative for a vendor who has paid ahead.
-pub fn Account.owed(self) -> Rand {
+pub fn VendorAccount.owed(self) -> Rand {
   claim result.units == @taken.units - @deposited.units
 
   @taken - @deposited
 }
 
 // A sale with no takings needs none, so customers can always collect their allowance.
-pub fn Account.has_credit_for(self, takings: Payment) -> Bool {
+pub fn VendorAccount.has_credit_for(self, takings: Payment) -> Bool {
   limit = @limit else return true
   takings == 0 or @owed() + takings <= limit
 }
 
-pub fn Account.with_sale(self, receipt: Receipt) -> Account {
+pub fn VendorAccount.with_sale(self, receipt: Receipt) -> VendorAccount {
   spec bill = receipt.quote.bill
   claim result.taken.units == @taken.units + bill.paid.units - bill.change.units
-  claim result == Account { ..self, taken: result.taken, shift: @shift.with_sale(receipt) }
+  claim result == VendorAccount { ..self, taken: result.taken, shift: @shift.with_sale(receipt) }
 
-  Account { ..self, taken: @taken + receipt.quote.bill.takings(), shift: @shift.with_sale(receipt) }
+  VendorAccount {
+    ..self,
+    taken: @taken + receipt.quote.bill.takings(),
+    shift: @shift.with_sale(receipt),
+  }
 }
 
 // ## Deposits
