@@ -17,7 +17,7 @@ pub proof fn new_state_is_consistent() { claim State {}.is_consistent() }
 spec fn State.has_sound_numbers(self) -> Bool {
   every number: MeterNumber {
     (@households.row(number) is none
-        or (@meters.row(number) is none
+        or (@meters_by_household.row(number) is none
           and (@is_replaced(number) or @saved_meter(number) is not none)))
       and every other: MeterNumber {
         if other != number and @is_in_service(number) and @is_in_service(other) {
@@ -32,7 +32,7 @@ spec fn State.has_sound_numbers(self) -> Bool {
 spec fn State.has_sound_replacements(self) -> Bool {
   every broken: MeterNumber {
     if @replacements.row(broken) is some(fitted) {
-      (@meters.row(broken) is not none or @households.row(broken) is not none)
+      (@meters_by_household.row(broken) is not none or @households.row(broken) is not none)
         and @households.row(fitted) == @household(broken)
         and every other: MeterNumber { other == broken or @replacements.row(other) != fitted }
     }

@@ -1,8 +1,11 @@
 // Finding a household's account from the number of its meter.
 part of state
 
-// The key of the account that this number leads to, or led to before it was replaced.
-fn State.household(self, number: MeterNumber) -> MeterNumber {
+// A household goes by the number of its first meter, however many have been fitted since.
+type Household = MeterNumber
+
+// The household that this number leads to, or led to before it was replaced.
+fn State.household(self, number: MeterNumber) -> Household {
   claim result == (@households.row(number) else number)
 
   @households.get(number) else number
@@ -10,9 +13,10 @@ fn State.household(self, number: MeterNumber) -> MeterNumber {
 
 // Whether REGISTER, or a REPLACE that stands, brought the number into use.
 fn State.has_used(self, number: MeterNumber) -> Bool {
-  claim result == (@meters.row(number) is not none or @households.row(number) is not none)
+  claim result
+    == (@meters_by_household.row(number) is not none or @households.row(number) is not none)
 
-  @meters.has(number) or @households.has(number)
+  @meters_by_household.has(number) or @households.has(number)
 }
 
 fn State.check_not_replaced(self, number: MeterNumber) {
@@ -21,7 +25,7 @@ fn State.check_not_replaced(self, number: MeterNumber) {
 
 fn State.meter(self, number: MeterNumber) -> Meter {
   @check_not_replaced(number)
-  @meters.get(@household(number)) else fail Refusal.unregistered
+  @meters_by_household.get(@household(number)) else fail Refusal.unregistered
 }
 
 // The household's account as METER shows it, which is brought up to date but not saved.
@@ -49,4 +53,6 @@ spec fn State.is_replaced(self, number: MeterNumber) -> Bool {
   @replacements.row(number) is not none
 }
 
-spec fn State.saved_meter(self, number: MeterNumber) -> Meter? { @meters.row(@household(number)) }
+spec fn State.saved_meter(self, number: MeterNumber) -> Meter? {
+  @meters_by_household.row(@household(number))
+}

@@ -5,7 +5,7 @@ part of state
 // Whether REGISTER added the number and it was then left idle, so that its account can be dropped.
 fn State.is_spare(self, number: MeterNumber) -> Bool {
   claim result
-    == (@meters.row(number) is some(meter)
+    == (@meters_by_household.row(number) is some(meter)
       and not @is_replaced(number)
       and @is_unsold(number)
       and meter.allowance == 0
@@ -13,7 +13,7 @@ fn State.is_spare(self, number: MeterNumber) -> Bool {
       and meter.charges_owed == 0
       and meter.arrears == 0)
 
-  meter = @meters.get(number) else return false
+  meter = @meters_by_household.get(number) else return false
   not @replacements.has(number) and @unsold.has(number) and meter.is_blank()
 }
 
@@ -28,7 +28,7 @@ fn State.replace_meter(edit self, broken: MeterNumber, fitted: MeterNumber, now:
 
   _ = @today(now)
 
-  @meters.remove(fitted)  // A spare meter has an empty account of its own.
+  @meters_by_household.remove(fitted)  // A spare meter has an empty account of its own.
   @households.insert(fitted, household)
   @replacements.insert(broken, fitted)
   @unsold.put(fitted, ())
@@ -55,11 +55,11 @@ fn hands_over(
   fitted: MeterNumber,
 ) -> Bool {
   household = before.household(broken)
-  meter = before.meters.get(household) else return false
+  meter = before.meters_by_household.get(household) else return false
   before.trusts_clock(now)
     and (not before.has_used(fitted) or before.is_spare(fitted))
     and after.households.get(fitted) == household
-    and after.meters.get(household) == meter
+    and after.meters_by_household.get(household) == meter
 }
 
 // A new number that had no sale gives the account back, and the same save leaves that alone.
@@ -68,7 +68,7 @@ fn hands_back(before: State, after: State, broken: MeterNumber, fitted: MeterNum
   before.unsold.has(fitted)
     and not before.replacements.has(fitted)
     and not after.households.has(fitted)
-    and after.meters.get(household) == before.meters.get(household)
+    and after.meters_by_household.get(household) == before.meters_by_household.get(household)
 }
 
 fn State.remembers_sale_to(self, number: MeterNumber) -> Bool {
@@ -96,9 +96,13 @@ spec fn State.differs_only_by_replacement(
   broken: MeterNumber,
   fitted: MeterNumber,
 ) -> Bool {
-  @differs_only_in_numbers(State { ..was, meters: @meters }, broken, fitted)
-    and @meters.differs_only_at(was.meters, fitted)
-    and @meters.row(fitted) is none
+  @differs_only_in_numbers(
+    State { ..was, meters_by_household: @meters_by_household },
+    broken,
+    fitted,
+  )
+    and @meters_by_household.differs_only_at(was.meters_by_household, fitted)
+    and @meters_by_household.row(fitted) is none
     and @replacements.row(broken) == fitted
     and @households.row(fitted) == was.household(broken)
     and @is_unsold(fitted)

@@ -70,7 +70,7 @@ pub fn State.quote(
   }
 
   // **Nothing else changes.**
-  claim identical(@meters, old @meters)
+  claim identical(@meters_by_household, old @meters_by_household)
   claim if succeeds { @differs_only_in_till(old self, vendor) } else { identical(self, old self) }
 
   till = @till(vendor)
@@ -134,7 +134,7 @@ pub fn State.confirm(
     (old self).sale_at(meter, bill.paid, now) is some((charged, due))
       and due.is_as_quoted(bill)
       and @saved_meter(meter) == charged
-      and @meters.differs_only_at(old @meters, @household(meter))
+      and @meters_by_household.differs_only_at(old @meters_by_household, @household(meter))
       and @receipts.differs_only_at(old @receipts, (Text(vendor), number))
       and @tills.differs_only_at(old @tills, Text(vendor))
       and @unfinished_sale(vendor) == :confirmed(result)
@@ -184,7 +184,7 @@ pub fn State.confirm(
   }
 
   household = @household(quote.meter)
-  @meters.put(household, meter)
+  @meters_by_household.put(household, meter)
   @unsold.remove(household)
   @unsold.remove(quote.meter)
   @receipts.insert((vendor, number), receipt)

@@ -14,24 +14,29 @@ import ./vendor_account { Deposit, Reference, VendorAccount }
 
 pub type State {
   tariff: Tariff? = none,
-  meters: store.Table<MeterNumber, Meter> = store.Table(),  // by household
-  tills: store.Table<Text, Till> = store.Table(),           // by vendor
+  // A fitted meter has no row of its own here. `State.household` gives the key for any number.
+  meters_by_household: store.Table<Household, Meter> = store.Table(),
+  tills: store.Table<Text, Till> = store.Table(),  // by vendor
   receipts: store.Table<(Text, SaleNumber), Receipt, store.OnDisk, ReceiptIndexes> = store.Table(),
   trusted_date: time.Date? = none,  // the supplier's last TODAY, or the day of a later sale
-  // By vendor. A row keeps a former vendor listed, so none is added until there's something in it.
+  // A row keeps a former vendor listed, so none is added until there's something in it.
   vendor_accounts: store.Table<Text, VendorAccount> = store.Table(),
   deposits: store.Table<Reference, Deposit, store.OnDisk> = store.Table(),
   cashups: store.Table<(Text, CashupNumber), Shift, store.OnDisk> = store.Table(),
   // For each meter that has been replaced, the one that was fitted in its place.
   replacements: store.Table<MeterNumber, MeterNumber> = store.Table(),
-  // For each meter that was fitted, its household, which goes by the number of its first meter.
-  households: store.Table<MeterNumber, MeterNumber> = store.Table(),
+  // For each meter that was fitted, its household.
+  households: store.Table<MeterNumber, Household> = store.Table(),
   // The numbers that have had no sale. One that an earlier version brought into use is never here.
   // A sale also counts for its household's number, since that holds the account.
   unsold: store.Table<MeterNumber, ()> = store.Table(),
 }
 
-pub State is store.Tables { vendor_accounts as "accounts" }
+// These tables were first saved under other names.
+pub State is store.Tables {
+  meters_by_household as "meters"
+  vendor_accounts as "accounts"
+}
 
 data ReceiptIndexes { allowance: store.Index<(MeterNumber, time.Date)> }
 
@@ -54,13 +59,16 @@ pub State is saved_state.Stored {
     kept_receipts = tx.keeps_rule("a receipt is never changed or removed", receipts_are_fixed)
     proved require kept_receipts
 
-    months_go_forward = after.meters.all_changes(before.meters, (number, was, now) => {
-      match (was, now) {
-        (none, _) => true
-        (some(earlier), some(later)) => later.remembers(earlier)
-        (some(_), none) => before.is_spare(number) and after.households.has(number)
-      }
-    })
+    months_go_forward = after.meters_by_household.all_changes(
+      before.meters_by_household,
+      (number, was, now) => {
+        match (was, now) {
+          (none, _) => true
+          (some(earlier), some(later)) => later.remembers(earlier)
+          (some(_), none) => before.is_spare(number) and after.households.has(number)
+        }
+      },
+    )
 
     kept_months = tx.keeps_rule("a meter never forgets what it has had", months_go_forward)
     proved require kept_months
@@ -80,12 +88,15 @@ pub State is saved_state.Stored {
     kept_order = tx.keeps_rule("a sale ends before the next begins", sales_are_in_order)
     proved require kept_order
 
-    dates_are_trusted = after.meters.all_changes(before.meters, (_, was, now) => {
-      match now {
-        some(later) => is_moved_by_trusted_clock(before, tx.now, was, later)
-        none => before.trusts_clock(tx.now)
-      }
-    })
+    dates_are_trusted = after.meters_by_household.all_changes(
+      before.meters_by_household,
+      (_, was, now) => {
+        match now {
+          some(later) => is_moved_by_trusted_clock(before, tx.now, was, later)
+          none => before.trusts_clock(tx.now)
+        }
+      },
+    )
 
     kept_dates = tx.keeps_rule("only a trusted clock moves an account", dates_are_trusted)
     proved require kept_dates
@@ -105,10 +116,10 @@ pub State is saved_state.Stored {
         if now is none {
           is_taken_out(before, after, number)
         } else {
-          was is none and not after.meters.has(number)
+          was is none and not after.meters_by_household.has(number)
         }
       })
-      and after.meters.all_changes(before.meters, (number, was, _) => {
+      and after.meters_by_household.all_changes(before.meters_by_household, (number, was, _) => {
         was is not none or not after.households.has(number)
       })
 
@@ -208,8 +219,8 @@ pub State is saved_state.Stored {
 fn is_earned(before: State, after: State, vendor: Str, receipt: Receipt) -> Bool {
   quote = receipt.quote
   household = before.household(quote.meter)
-  was = before.meters.get(household) else return false
-  now = after.meters.get(household) else return false
+  was = before.meters_by_household.get(household) else return false
+  now = after.meters_by_household.get(household) else return false
   before.unfinished_sale(vendor) == :quoted(quote)
     and after.unfinished_sale(vendor) == :confirmed(receipt)
     and now.counts(was, quote.bill)

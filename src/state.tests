@@ -77,8 +77,8 @@ fn account_after(day: Str, allowance: Allowance, paid: Payment) -> Meter {
 test "the store refuses to give a meter its cheap units or its allowance again" {
   rule = "a meter never forgets what it has had"
   var before = State { trusted_date: date("2027-02-01") }
-  before.meters.put(home, account_after("2027-01-09", 50, 10))
-  expect broken_rule(before, state => state.meters.remove(home)) == rule
+  before.meters_by_household.put(home, account_after("2027-01-09", 50, 10))
+  expect broken_rule(before, state => state.meters_by_household.remove(home)) == rule
 
   for (account, broken) in [
     (account_after("2027-01-09", 50, 9), rule),
@@ -86,7 +86,7 @@ test "the store refuses to give a meter its cheap units or its allowance again" 
     (account_after("2027-01-09", 0, 10), rule),
     (account_after("2027-02-01", 50, 0), "none"),
   ] {
-    expect broken_rule(before, state => state.meters.put(home, account)) == broken
+    expect broken_rule(before, state => state.meters_by_household.put(home, account)) == broken
   }
 }
 
@@ -103,7 +103,7 @@ test "the store refuses a receipt that wasn't quoted, or isn't counted on its me
     ("spaza", account_after("1970-01-01", 0, 10), false),
   ] {
     broken = broken_rule(before, state => {
-      state.meters.put(home, account)
+      state.meters_by_household.put(home, account)
       state.receipts.put((vendor, 1), receipt)
       state.unsold.remove(home)
       state.tills.put(vendor, sold.till("spaza"))
@@ -133,7 +133,7 @@ test "the store refuses to replace an unfinished sale, or to use a sale's number
 test "the store refuses to move an account by a clock that isn't trusted" {
   rule = "only a trusted clock moves an account"
   var before = State { trusted_date: date("2027-01-09") }
-  before.meters.put(home, account_after("2027-01-09", 50, 10))
+  before.meters_by_household.put(home, account_after("2027-01-09", 50, 10))
 
   for (days_out, day, broken) in [
     (7, "2027-01-16", "none"),
@@ -142,7 +142,8 @@ test "the store refuses to move an account by a clock that isn't trusted" {
   ] {
     account = account_after(day, 50, 10)
     number: MeterNumber = each(home, neighbor)
-    expect broken_rule(before, state => state.meters.put(number, account), days_out) == broken
+    expect broken_rule(before, state => state.meters_by_household.put(number, account), days_out)
+      == broken
   }
 
   // A clock that's behind wouldn't change the date, but would still change what's charged.
@@ -151,7 +152,10 @@ test "the store refuses to move an account by a clock that isn't trusted" {
   })
 
   expect set_charge == rule
-  expect broken_rule(State {}, state => state.meters.put(home, Meter(date("1970-01-01")))) == rule
+  expect broken_rule(
+    State {},
+    state => state.meters_by_household.put(home, Meter(date("1970-01-01"))),
+  ) == rule
 }
 
 test "the store refuses a second allowance in a month" {
@@ -269,7 +273,10 @@ test "the store refuses to undo half of a replacement, or to use a meter's numbe
   expect broken_rule(before, state => state.households.remove(fitted)) == rule
   expect broken_rule(before, state => state.households.put(fitted, spare)) == rule
   expect broken_rule(before, state => state.households.put(spare, home)) == rule
-  expect broken_rule(before, state => state.meters.put(fitted, Meter(date("1970-01-01")))) == rule
+  expect broken_rule(
+    before,
+    state => state.meters_by_household.put(fitted, Meter(date("1970-01-01"))),
+  ) == rule
 }
 
 fn State.sell_to(edit self, number: MeterNumber) {
@@ -306,7 +313,7 @@ test "the store refuses to drop an account, except a spare meter's as it's fitte
   before.carry_out(:register(spare), Moment.epoch())
   expect broken_rule(before, state => state.carry_out(:replace(home, spare), Moment.epoch()))
     == "none"
-  expect broken_rule(before, state => state.meters.remove(spare)) == rule
+  expect broken_rule(before, state => state.meters_by_household.remove(spare)) == rule
 
   match each("sold", "owing", "replaced") {
     "sold" => before.sell_to(spare)
@@ -315,7 +322,7 @@ test "the store refuses to drop an account, except a spare meter's as it's fitte
   }
 
   expect rule == broken_rule(before, state => {
-    state.meters.remove(spare)
+    state.meters_by_household.remove(spare)
     state.households.put(spare, home)
     state.replacements.put(home, spare)
   })

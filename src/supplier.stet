@@ -24,20 +24,20 @@ pub fn State.carry_out(edit self, command: SupplierCommand, now: Moment) {
   claim @trusted_date
     == if succeeds and command is :today(date) { some(date) } else { old @trusted_date }
 
-  spec meters = old @meters
+  spec meters = old @meters_by_household
   spec is_trusted = (old self).trusts_clock(now)
   claim match command {
-    :today(date) => identical(@meters, meters)
+    :today(date) => identical(@meters_by_household, meters)
       and if date == local_date(now) { succeeds } else { fails Refusal.clock }
-    :tariff(_) => succeeds and identical(@meters, meters)
+    :tariff(_) => succeeds and identical(@meters_by_household, meters)
     :register(number) => if (old self).has_used(number) {
-      fails Refusal.registered and identical(@meters, meters)
+      fails Refusal.registered and identical(@meters_by_household, meters)
     } else if not is_trusted {
-      fails Refusal.clock and identical(@meters, meters)
+      fails Refusal.clock and identical(@meters_by_household, meters)
     } else {
       succeeds
-        and @meters.differs_only_at(meters, number)
-        and @meters.row(number) == Meter(local_date(now))
+        and @meters_by_household.differs_only_at(meters, number)
+        and @meters_by_household.row(number) == Meter(local_date(now))
         and @unsold.differs_only_at(old @unsold, number)
         and @is_unsold(number)
     }
@@ -72,12 +72,12 @@ pub fn State.carry_out(edit self, command: SupplierCommand, now: Moment) {
         _ if (old self).is_replaced(number) => fails Refusal.replaced
         none => fails Refusal.unregistered
         some(_) if command is :daily(_, _) | :charges(_, _) and not is_trusted =>
-          fails Refusal.clock and identical(@meters, meters)
+          fails Refusal.clock and identical(@meters_by_household, meters)
         some(was)
           if command is :charges(_, owed) and owed.units > was.cents_charged_by(local_date(now)) =>
             fails Refusal.too_much
         some(was) => succeeds
-          and @meters.differs_only_at(meters, @household(number))
+          and @meters_by_household.differs_only_at(meters, @household(number))
           and @saved_meter(number) is some(meter)
           and is_set_by(command, was, meter, local_date(now))
       }
@@ -93,7 +93,7 @@ pub fn State.carry_out(edit self, command: SupplierCommand, now: Moment) {
     :tariff(tariff) => @tariff = tariff
     :register(number) => {
       if @has_used(number) { fail Refusal.registered }
-      @meters.insert(number, Meter(@today(now)))
+      @meters_by_household.insert(number, Meter(@today(now)))
       @unsold.put(number, ())
     }
     :replace(broken, fitted) => @replace_meter(broken, fitted, now)
@@ -108,7 +108,7 @@ pub fn State.carry_out(edit self, command: SupplierCommand, now: Moment) {
       var meter = @current_meter(number, now)
       if owed > meter.charges_owed { fail Refusal.too_much }
       meter.lower_charges(owed)
-      @meters.put(@household(number), meter)
+      @meters_by_household.put(@household(number), meter)
     }
     :arrears(number, debt, share) => @update_meter(number, meter => meter.set_arrears(debt, share))
   }
@@ -127,5 +127,5 @@ spec fn is_set_by(command: SupplierCommand, was: Meter, meter: Meter, today: tim
 fn State.update_meter(edit self, number: MeterNumber, make_edit: fn(edit Meter)) {
   var meter = @meter(number)
   make_edit(edit meter)
-  @meters.put(@household(number), meter)
+  @meters_by_household.put(@household(number), meter)
 }
