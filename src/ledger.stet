@@ -165,40 +165,6 @@ pub fn State.cash_up(edit self, vendor: Str, number: CashupNumber) -> Shift {
   account.shift
 }
 
-// ## The store's rules
-
-// The receipt that a change issued to this vendor, if it issued one.
-fn new_receipt(before: State, after: State, vendor: Str) -> Receipt? {
-  some(:confirmed(receipt)) = after.unfinished_sale(vendor) else return none
-  key = (vendor, receipt.quote.number)
-  if before.receipts.has(key) { none } else { after.receipts.get(key) }
-}
-
-// What a vendor has taken goes up by its new receipt's takings, and by nothing else.
-fn counts_takings(before: State, after: State, vendor: Str) -> Bool {
-  takings = new_receipt(before, after, vendor)?.quote.bill.takings() else 0
-  after.vendor_account(vendor).taken - before.vendor_account(vendor).taken == takings
-}
-
-// LIMIT and VOID may leave a vendor over its limit, but new takings never do.
-fn keeps_limit(was: VendorAccount, now: VendorAccount) -> Bool {
-  limit = now.limit else return true
-  now.taken == was.taken or now.taken - now.deposited <= limit
-}
-
-// A new sale joins the open shift, which otherwise changes only by becoming the next cash-up.
-fn keeps_shift(before: State, after: State, vendor: Str) -> Bool {
-  was = before.vendor_account(vendor)
-  now = after.vendor_account(vendor)
-  if new_receipt(before, after, vendor) is some(receipt) {
-    now.cashups == was.cashups and now.shift == was.shift.with_sale(receipt)
-  } else if now.cashups == was.cashups + 1 {
-    after.cashups.get((vendor, now.cashups)) == was.shift and now.shift == Shift {}
-  } else {
-    now.cashups == was.cashups and now.shift == was.shift
-  }
-}
-
 // ## Terms for the claims
 
 // Whether the bill has takings, and they'd leave the vendor owing more than its limit.

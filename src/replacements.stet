@@ -44,42 +44,6 @@ fn State.undo_replacement(edit self, broken: MeterNumber, fitted: MeterNumber) {
   @unsold.remove(fitted)
 }
 
-// ## The store's rules
-
-// An unused or spare number takes over the account, which the same save leaves alone.
-fn hands_over(
-  before: State,
-  after: State,
-  now: Moment,
-  broken: MeterNumber,
-  fitted: MeterNumber,
-) -> Bool {
-  household = before.household(broken)
-  meter = before.meters_by_household.get(household) else return false
-  before.trusts_clock(now)
-    and (not before.has_used(fitted) or before.is_spare(fitted))
-    and after.households.get(fitted) == household
-    and after.meters_by_household.get(household) == meter
-}
-
-// A new number that had no sale gives the account back, and the same save leaves that alone.
-fn hands_back(before: State, after: State, broken: MeterNumber, fitted: MeterNumber) -> Bool {
-  household = before.household(broken)
-  before.unsold.has(fitted)
-    and not before.replacements.has(fitted)
-    and not after.households.has(fitted)
-    and after.meters_by_household.get(household) == before.meters_by_household.get(household)
-}
-
-fn State.remembers_sale_to(self, number: MeterNumber) -> Bool {
-  not @unsold.has(number) and not @unsold.has(@household(number))
-}
-
-// Whether the save undoes the replacement that fitted this number.
-fn is_taken_out(before: State, after: State, number: MeterNumber) -> Bool {
-  not after.replacements.all_old_rows(before.replacements, fitted => fitted != number)
-}
-
 // ## Terms for the claims
 
 spec fn State.is_unsold(self, number: MeterNumber) -> Bool { @unsold.row(number) is not none }
