@@ -5,14 +5,24 @@ part of state
 // ## Households' accounts
 
 inline fn keep_meter_rules(before: State, after: State, edit tx: saved_state.Tx) {
+  // REPLACE drops a spare meter's own account, since its number then leads to the household's. That
+  // loses nothing, because a spare meter has had no sale and owes nothing.
+  only_spares_are_dropped = after.meters_by_household.all_changes(
+    before.meters_by_household,
+    (household, _, now) => now is not none or is_spare_fitted(before, after, tx.now, household),
+  )
+
+  kept_accounts = tx.keeps_rule(
+    "only a spare meter's account is dropped, as it's fitted",
+    only_spares_are_dropped,
+  )
+  proved require kept_accounts
+
   months_go_forward = after.meters_by_household.all_changes(
     before.meters_by_household,
-    (number, was, now) => {
-      match (was, now) {
-        (none, _) => true
-        (some(earlier), some(later)) => later.remembers(earlier)
-        (some(_), none) => before.is_spare(number) and after.households.has(number)
-      }
+    (_, was, now) => match (was, now) {
+      (some(earlier), some(later)) => later.remembers(earlier)
+      else => true
     },
   )
 
@@ -22,15 +32,16 @@ inline fn keep_meter_rules(before: State, after: State, edit tx: saved_state.Tx)
   dates_are_trusted = after.meters_by_household.all_changes(
     before.meters_by_household,
     (_, was, now) => {
-      match now {
-        some(later) => is_moved_by_trusted_clock(before, tx.now, was, later)
-        none => before.trusts_clock(tx.now)
-      }
+      now is none or (now is some(later) and is_moved_by_trusted_clock(before, tx.now, was, later))
     },
   )
 
   kept_dates = tx.keeps_rule("only a trusted clock moves an account", dates_are_trusted)
   proved require kept_dates
+}
+
+fn is_spare_fitted(before: State, after: State, now: Moment, number: MeterNumber) -> Bool {
+  before.is_spare(number) and after.households.has(number) and before.trusts_clock(now)
 }
 
 // An account either stands still in time, or is brought up to the date of a trusted clock.

@@ -28,11 +28,13 @@ fn account_after(day: Str, allowance: Allowance, paid: Payment) -> Meter {
   meter
 }
 
+const dropping_rule = "only a spare meter's account is dropped, as it's fitted"
+
 test "the store refuses to give a meter its cheap units or its allowance again" {
   rule = "a meter never forgets what it has had"
   var before = State { trusted_date: date("2027-02-01") }
   before.meters_by_household.put(home, account_after("2027-01-09", 50, 10))
-  expect broken_rule(before, state => state.meters_by_household.remove(home)) == rule
+  expect broken_rule(before, state => state.meters_by_household.remove(home)) == dropping_rule
 
   for (account, broken) in [
     (account_after("2027-01-09", 50, 9), rule),
@@ -262,11 +264,17 @@ test "the store refuses to undo a replacement after a sale or another, or to cha
 }
 
 test "the store refuses to drop an account, except a spare meter's as it's fitted" {
-  rule = "a meter never forgets what it has had"
+  rule = dropping_rule
   var before = with_home()
   before.carry_out(:register(spare), Moment.epoch())
-  expect broken_rule(before, state => state.carry_out(:replace(home, spare), Moment.epoch()))
-    == "none"
+  for (days_out, broken) in [(0, "none"), (8, rule)] {
+    expect broken == broken_rule(
+      before,
+      state => state.carry_out(:replace(home, spare), Moment.epoch()),
+      days_out,
+    )
+  }
+
   expect broken_rule(before, state => state.meters_by_household.remove(spare)) == rule
 
   match each("sold", "owing", "replaced") {
