@@ -94,23 +94,32 @@ fn is_earned(before: State, after: State, vendor: Str, receipt: Receipt) -> Bool
 // ## Meters' numbers
 
 inline fn keep_number_rules(before: State, after: State, edit tx: saved_state.Tx) {
-  numbers_are_spent = after.replacements.all_changes(before.replacements, (broken, was, now) => {
+  replacements_stand = after.replacements.all_changes(before.replacements, (broken, was, now) => {
     was is none
       or (was is some(fitted) and now is none and hands_back(before, after, broken, fitted))
   })
-    and after.households.all_changes(before.households, (number, was, now) => {
-      if now is none {
-        is_taken_out(before, after, number)
-      } else {
-        was is none and not after.meters_by_household.has(number)
-      }
-    })
-    and after.meters_by_household.all_changes(before.meters_by_household, (number, was, _) => {
-      was is not none or not after.households.has(number)
+
+  kept_replacements =
+    tx.keeps_rule("a replacement changes only by being undone before any sale", replacements_stand)
+  proved require kept_replacements
+
+  households_stand = after.households.all_changes(before.households, (fitted, was, now) => {
+    if now is none { is_taken_out(before, after, fitted) } else { was is none }
+  })
+
+  kept_households =
+    tx.keeps_rule("a fitted meter keeps its household until that's undone", households_stand)
+  proved require kept_households
+
+  fitted_have_no_account = after.households.all_changes(before.households, (fitted, _, now) => {
+    now is none or not after.meters_by_household.has(fitted)
+  })
+    and after.meters_by_household.all_changes(before.meters_by_household, (household, was, _) => {
+      was is not none or not after.households.has(household)
     })
 
-  kept_numbers = tx.keeps_rule("only an unsold number in service is used again", numbers_are_spent)
-  proved require kept_numbers
+  kept_fitted = tx.keeps_rule("a fitted meter has no account of its own", fitted_have_no_account)
+  proved require kept_fitted
 
   accounts_are_handed_over = after.replacements.all_changes(
     before.replacements,

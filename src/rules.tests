@@ -218,21 +218,24 @@ test "the store refuses a receipt for a meter that has been replaced" {
   expect broken == "no receipt is issued for a replaced meter"
 }
 
+const undoing_rule = "a replacement changes only by being undone before any sale"
+
 test "the store refuses to undo half of a replacement, or to use a meter's number again" {
-  rule = "only an unsold number in service is used again"
   var before = with_home()
   before.carry_out(:register(spare), Moment.epoch())
   before.carry_out(:replace(home, fitted), Moment.epoch())
 
-  expect broken_rule(before, state => state.replacements.remove(home)) == rule
-  expect broken_rule(before, state => state.replacements.put(home, spare)) == rule
-  expect broken_rule(before, state => state.households.remove(fitted)) == rule
-  expect broken_rule(before, state => state.households.put(fitted, spare)) == rule
-  expect broken_rule(before, state => state.households.put(spare, home)) == rule
-  expect broken_rule(
-    before,
-    state => state.meters_by_household.put(fitted, Meter(date("1970-01-01"))),
-  ) == rule
+  expect broken_rule(before, state => state.replacements.remove(home)) == undoing_rule
+  expect broken_rule(before, state => state.replacements.put(home, spare)) == undoing_rule
+
+  same_household = "a fitted meter keeps its household until that's undone"
+  expect broken_rule(before, state => state.households.remove(fitted)) == same_household
+  expect broken_rule(before, state => state.households.put(fitted, spare)) == same_household
+
+  no_account = "a fitted meter has no account of its own"
+  blank = Meter(date("1970-01-01"))
+  expect broken_rule(before, state => state.households.put(spare, home)) == no_account
+  expect broken_rule(before, state => state.meters_by_household.put(fitted, blank)) == no_account
 }
 
 fn State.sell_to(edit self, number: MeterNumber) {
@@ -241,7 +244,7 @@ fn State.sell_to(edit self, number: MeterNumber) {
 }
 
 test "the store refuses to undo a replacement after a sale or another, or to change its account" {
-  rule = "only an unsold number in service is used again"
+  rule = undoing_rule
   var before = with_home()
   before.carry_out(:replace(home, fitted), Moment.epoch())
   undo: SupplierCommand = :unreplace(home, fitted)
