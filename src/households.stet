@@ -1,4 +1,4 @@
-// Finding a household's account from the number of its meter.
+// The households' accounts: finding one from a meter's number, and setting its terms.
 part of state
 
 // A household goes by the number of its first meter, however many have been fitted since.
@@ -23,9 +23,14 @@ fn State.check_not_replaced(self, number: MeterNumber) {
   if @replacements.has(number) { fail Refusal.replaced }
 }
 
+// The account as it was last saved, if the number is in service.
 fn State.meter(self, number: MeterNumber) -> Meter {
   @check_not_replaced(number)
   @meters_by_household.get(@household(number)) else fail Refusal.unregistered
+}
+
+fn State.put_meter(edit self, number: MeterNumber, take meter: Meter) {
+  @meters_by_household.put(@household(number), meter)
 }
 
 // The household's account as METER shows it, which is brought up to date but not saved.
@@ -45,6 +50,34 @@ pub fn State.current_meter(self, number: MeterNumber, now: Moment) -> Meter {
   var meter = @meter(number)
   meter.advance_to(@today(now))
   meter
+}
+
+// ## The supplier's terms
+
+fn State.set_allowance(edit self, number: MeterNumber, allowance: Allowance) {
+  var meter = @meter(number)
+  meter.set_allowance(allowance)
+  @put_meter(number, meter)
+}
+
+fn State.set_daily_charge(edit self, number: MeterNumber, charge: DailyCharge, now: Moment) {
+  var meter = @meter(number)
+  meter.set_daily_charge(@today(now), charge)
+  @put_meter(number, meter)
+}
+
+fn State.correct_charges(edit self, number: MeterNumber, owed: Debt, now: Moment) {
+  var meter = @meter(number)
+  meter.advance_to(@today(now))
+  if owed > meter.charges_owed { fail Refusal.too_much }
+  meter.lower_charges(owed)
+  @put_meter(number, meter)
+}
+
+fn State.set_arrears(edit self, number: MeterNumber, debt: Debt, share: Percent) {
+  var meter = @meter(number)
+  meter.set_arrears(debt, share)
+  @put_meter(number, meter)
 }
 
 // ## Terms for the claims

@@ -104,7 +104,9 @@ test "the store refuses to move an account by a clock that isn't trusted" {
 
   // A clock that's behind wouldn't change the date, but would still change what's charged.
   set_charge = broken_rule(before, days_out: -8, change: state => {
-    state.update_meter(home, meter => meter.set_daily_charge(date("2027-01-01"), 9))
+    var meter = state.meter(home)
+    meter.set_daily_charge(date("2027-01-01"), 9)
+    state.put_meter(home, meter)
   })
 
   expect set_charge == rule

@@ -98,19 +98,10 @@ pub fn State.carry_out(edit self, command: SupplierCommand, now: Moment) {
     }
     :replace(broken, fitted) => @replace_meter(broken, fitted, now)
     :unreplace(broken, fitted) => @undo_replacement(broken, fitted)
-    :allowance(number, kwh) => @update_meter(number, meter => meter.set_allowance(kwh))
-    :daily(number, charge) => {
-      _ = @meter(number)
-      today = @today(now)
-      @update_meter(number, meter => meter.set_daily_charge(today, charge))
-    }
-    :charges(number, owed) => {
-      var meter = @current_meter(number, now)
-      if owed > meter.charges_owed { fail Refusal.too_much }
-      meter.lower_charges(owed)
-      @meters_by_household.put(@household(number), meter)
-    }
-    :arrears(number, debt, share) => @update_meter(number, meter => meter.set_arrears(debt, share))
+    :allowance(number, kwh) => @set_allowance(number, kwh)
+    :daily(number, charge) => @set_daily_charge(number, charge, now)
+    :charges(number, owed) => @correct_charges(number, owed, now)
+    :arrears(number, debt, share) => @set_arrears(number, debt, share)
   }
 }
 
@@ -122,10 +113,4 @@ spec fn is_set_by(command: SupplierCommand, was: Meter, meter: Meter, today: tim
     :arrears(_, debt, share) => meter.is_with_arrears(was, debt, share)
     :today(_) | :tariff(_) | :register(_) | :replace(_, _) | :unreplace(_, _) => false
   }
-}
-
-fn State.update_meter(edit self, number: MeterNumber, make_edit: fn(edit Meter)) {
-  var meter = @meter(number)
-  make_edit(edit meter)
-  @meters_by_household.put(@household(number), meter)
 }
