@@ -23,6 +23,11 @@ fn State.check_not_replaced(self, number: MeterNumber) {
   if @replacements.has(number) { fail Refusal.replaced }
 }
 
+fn State.check_in_service(self, number: MeterNumber) {
+  @check_not_replaced(number)
+  if not @meters_by_household.has(@household(number)) { fail Refusal.unregistered }
+}
+
 // The account as it was last saved, if the number is in service.
 fn State.meter(self, number: MeterNumber) -> Meter {
   @check_not_replaced(number)

@@ -20,13 +20,14 @@ fn State.is_spare(self, number: MeterNumber) -> Bool {
 fn State.replace_meter(edit self, broken: MeterNumber, fitted: MeterNumber, now: Moment) {
   if @replacements.get(broken) == fitted { return }
 
-  _ = @meter(broken)
-  household = @household(broken)
-  if fitted == household or (@has_used(fitted) and not @is_spare(fitted)) {
-    fail Refusal.registered
-  }
+  @check_in_service(broken)
+  if @has_used(fitted) and not @is_spare(fitted) { fail Refusal.registered }
 
-  _ = @today(now)
+  // An idle meter is spare itself. If it replaced itself, the account that it's handing over would
+  // be dropped below.
+  household = @household(broken)
+  if fitted == household { fail Refusal.registered }
+  @check_clock(now)
 
   @meters_by_household.remove(fitted)  // A spare meter has an empty account of its own.
   @households.insert(fitted, household)

@@ -12,8 +12,12 @@ fn State.trusts_clock(self, now: Moment) -> Bool {
   time.days_between(trusted, local_date(now)).abs() <= max_days_from_trusted
 }
 
+fn State.check_clock(self, now: Moment) {
+  if not @trusts_clock(now) { fail Refusal.clock }
+}
+
 // The date that accounts go by.
 fn State.today(self, now: Moment) -> time.Date {
-  if not @trusts_clock(now) { fail Refusal.clock }
+  @check_clock(now)
   local_date(now)
 }
