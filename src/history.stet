@@ -174,7 +174,7 @@ pub fn replacing_keeps_accounts(
   claim if (old state).is_consistent() { result }
 
   was = copy state
-  state.carry_out(:replace(broken, fitted), now) catch _ { return true }
+  state.replace_meter(broken, fitted, now) catch _ { return true }
   if was.replacements.has(broken) {
     return shown(state, other, later) == shown(was, other, later)
   }
@@ -192,14 +192,13 @@ pub fn undoing_keeps_accounts(
   edit state: State,
   broken: MeterNumber,
   fitted: MeterNumber,
-  now: Moment,
   other: MeterNumber,
   later: Moment,
 ) -> Bool fails nothing {
   claim if (old state).is_consistent() { result }
 
   was = copy state
-  state.carry_out(:unreplace(broken, fitted), now) catch _ { return true }
+  state.undo_replacement(broken, fitted) catch _ { return true }
   shown(state, broken, later) == shown(was, fitted, later)
     and not state.has_used(fitted)
     and shown(state, fitted, later) == :refused(:unregistered)
@@ -220,7 +219,7 @@ pub fn replacing_drops_nothing(
   claim if (old state).is_consistent() { result }
 
   was = copy state
-  state.carry_out(:replace(broken, fitted), now) catch _ { return true }
+  state.replace_meter(broken, fitted, now) catch _ { return true }
   if was.replacements.has(broken) { return true }
   if shown(was, fitted, later) is :found(meter) and (meter.charges_owed > 0 or meter.arrears > 0) {
     return false
@@ -242,7 +241,7 @@ pub fn correcting_raises_nothing(
   claim if local_date(later) >= local_date(now) { result }
 
   was = copy state
-  state.carry_out(:charges(number, owed), now) catch _ {}
+  state.correct_charges(number, owed, now) catch _ {}
   proof days_are_charged_alike(was.saved_meter(number), local_date(now), local_date(later))
   match (shown(was, other, later), shown(state, other, later)) {
     (:found(before), :found(after)) =>

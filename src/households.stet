@@ -1,4 +1,4 @@
-// The households' accounts: finding one from a meter's number, and setting its terms.
+// The households' accounts: finding one from a meter's number, opening one and setting its terms.
 part of state
 
 // A household goes by the number of its first meter, however many have been fitted since.
@@ -57,21 +57,78 @@ pub fn State.current_meter(self, number: MeterNumber, now: Moment) -> Meter {
   meter
 }
 
-// ## The supplier's terms
+// ## The supplier's commands
+
+fn State.register(edit self, number: MeterNumber, now: Moment) {
+  // **REGISTER** gives an unused number a new account, and counts it as having had no sale.
+  claim if (old self).has_used(number) {
+    fails Refusal.registered
+  } else if not (old self).trusts_clock(now) {
+    fails Refusal.clock
+  } else {
+    succeeds and @meters_by_household.row(number) == Meter(local_date(now)) and @is_unsold(number)
+  }
+
+  claim if succeeds {
+    @differs_only_in_meter(State { ..old self, unsold: @unsold }, number)
+      and @unsold.differs_only_at(old @unsold, number)
+  } else {
+    identical(self, old self)
+  }
+
+  if @has_used(number) { fail Refusal.registered }
+  @meters_by_household.insert(number, Meter(@today(now)))
+  @unsold.put(number, ())
+}
 
 fn State.set_allowance(edit self, number: MeterNumber, allowance: Allowance) {
+  // **ALLOWANCE** sets just that, whatever the clock says.
+  claim match (old self).saved_meter(number) {
+    _ if (old self).is_replaced(number) => fails Refusal.replaced
+    none => fails Refusal.unregistered
+    some(was) =>
+      succeeds and @saved_meter(number) is some(meter) and meter.is_with_allowance(was, allowance)
+  }
+
+  claim if succeeds { @differs_only_in_meter(old self, number) } else { identical(self, old self) }
+
   var meter = @meter(number)
   meter.set_allowance(allowance)
   @put_meter(number, meter)
 }
 
 fn State.set_daily_charge(edit self, number: MeterNumber, charge: DailyCharge, now: Moment) {
+  // **DAILY** brings the account up to date at the old rate, and then sets the new one.
+  claim match (old self).saved_meter(number) {
+    _ if (old self).is_replaced(number) => fails Refusal.replaced
+    none => fails Refusal.unregistered
+    some(_) if not (old self).trusts_clock(now) => fails Refusal.clock
+    some(was) => succeeds
+      and @saved_meter(number) is some(meter)
+      and meter.is_with_daily_charge(was, local_date(now), charge)
+  }
+
+  claim if succeeds { @differs_only_in_meter(old self, number) } else { identical(self, old self) }
+
   var meter = @meter(number)
   meter.set_daily_charge(@today(now), charge)
   @put_meter(number, meter)
 }
 
 fn State.correct_charges(edit self, number: MeterNumber, owed: Debt, now: Moment) {
+  // **CHARGES** brings the account up to date, and then can only lower what it owes.
+  claim match (old self).saved_meter(number) {
+    _ if (old self).is_replaced(number) => fails Refusal.replaced
+    none => fails Refusal.unregistered
+    some(_) if not (old self).trusts_clock(now) => fails Refusal.clock
+    some(was) if owed.units > was.cents_charged_by(local_date(now)) => fails Refusal.too_much
+    some(was) => succeeds
+      and @saved_meter(number) is some(meter)
+      and meter.is_with_charges(was, local_date(now), owed)
+  }
+
+  claim if succeeds { @differs_only_in_meter(old self, number) } else { identical(self, old self) }
+
   var meter = @meter(number)
   meter.advance_to(@today(now))
   if owed > meter.charges_owed { fail Refusal.too_much }
@@ -80,6 +137,16 @@ fn State.correct_charges(edit self, number: MeterNumber, owed: Debt, now: Moment
 }
 
 fn State.set_arrears(edit self, number: MeterNumber, debt: Debt, share: Percent) {
+  // **ARREARS** sets just the debt and its share, whatever the clock says.
+  claim match (old self).saved_meter(number) {
+    _ if (old self).is_replaced(number) => fails Refusal.replaced
+    none => fails Refusal.unregistered
+    some(was) =>
+      succeeds and @saved_meter(number) is some(meter) and meter.is_with_arrears(was, debt, share)
+  }
+
+  claim if succeeds { @differs_only_in_meter(old self, number) } else { identical(self, old self) }
+
   var meter = @meter(number)
   meter.set_arrears(debt, share)
   @put_meter(number, meter)
@@ -93,4 +160,10 @@ spec fn State.is_replaced(self, number: MeterNumber) -> Bool {
 
 spec fn State.saved_meter(self, number: MeterNumber) -> Meter? {
   @meters_by_household.row(@household(number))
+}
+
+// Whether this is `was`, except for the account that the number leads to.
+spec fn State.differs_only_in_meter(self, was: State, number: MeterNumber) -> Bool {
+  identical(self, State { ..was, meters_by_household: @meters_by_household })
+    and @meters_by_household.differs_only_at(was.meters_by_household, @household(number))
 }

@@ -18,6 +18,26 @@ fn State.is_spare(self, number: MeterNumber) -> Bool {
 }
 
 fn State.replace_meter(edit self, broken: MeterNumber, fitted: MeterNumber, now: Moment) {
+  // **REPLACE** gives an unused or spare number the account of one that's in service. Repeating it
+  // changes nothing.
+  claim if (old @replacements).row(broken) == fitted {
+    succeeds and identical(self, old self)
+  } else if (old self).is_replaced(broken) {
+    fails Refusal.replaced
+  } else if (old self).saved_meter(broken) is none {
+    fails Refusal.unregistered
+  } else if fitted == (old self).household(broken) {
+    fails Refusal.registered
+  } else if (old self).has_used(fitted) and not (old self).is_spare(fitted) {
+    fails Refusal.registered
+  } else if not (old self).trusts_clock(now) {
+    fails Refusal.clock
+  } else {
+    succeeds and @differs_only_by_replacement(old self, broken, fitted)
+  }
+
+  claim if fails { identical(self, old self) }
+
   if @replacements.get(broken) == fitted { return }
 
   @check_in_service(broken)
@@ -36,6 +56,20 @@ fn State.replace_meter(edit self, broken: MeterNumber, fitted: MeterNumber, now:
 }
 
 fn State.undo_replacement(edit self, broken: MeterNumber, fitted: MeterNumber) {
+  // **UNREPLACE** undoes a replacement that stands, until its new number has had a sale or has been
+  // replaced in its turn.
+  claim if (old @replacements).row(broken) != fitted {
+    fails Refusal.no_replacement
+  } else if (old self).is_replaced(fitted) {
+    fails Refusal.replaced
+  } else if not (old self).is_unsold(fitted) {
+    fails Refusal.sold
+  } else {
+    succeeds and @differs_only_by_undoing(old self, broken, fitted)
+  }
+
+  claim if fails { identical(self, old self) }
+
   if @replacements.get(broken) != fitted { fail Refusal.no_replacement }
   @check_not_replaced(fitted)
   if not @unsold.has(fitted) { fail Refusal.sold }

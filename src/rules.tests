@@ -210,7 +210,7 @@ test "the store refuses to change a cash-up, or to leave a sale in two shifts or
 test "the store refuses a receipt for a meter that has been replaced" {
   var before = with_home()
   _ = before.quote("spaza", home, 10, Moment.epoch())
-  before.carry_out(:replace(home, fitted), Moment.epoch())
+  before.replace_meter(home, fitted, Moment.epoch())
   broken = broken_rule(before, state => {
     state.replacements.remove(home)
     _ = state.confirm("spaza", 1, Moment.epoch(), voucher)
@@ -224,8 +224,8 @@ const undoing_rule = "a replacement changes only by being undone before any sale
 
 test "the store refuses to undo half of a replacement, or to use a meter's number again" {
   var before = with_home()
-  before.carry_out(:register(spare), Moment.epoch())
-  before.carry_out(:replace(home, fitted), Moment.epoch())
+  before.register(spare, Moment.epoch())
+  before.replace_meter(home, fitted, Moment.epoch())
 
   expect broken_rule(before, state => state.replacements.remove(home)) == undoing_rule
   expect broken_rule(before, state => state.replacements.put(home, spare)) == undoing_rule
@@ -248,18 +248,17 @@ fn State.sell_to(edit self, number: MeterNumber) {
 test "the store refuses to undo a replacement after a sale or another, or to change its account" {
   rule = undoing_rule
   var before = with_home()
-  before.carry_out(:replace(home, fitted), Moment.epoch())
-  undo: SupplierCommand = :unreplace(home, fitted)
-  expect broken_rule(before, state => state.carry_out(undo, Moment.epoch()), days_out: 8) == "none"
+  before.replace_meter(home, fitted, Moment.epoch())
+  expect broken_rule(before, state => state.undo_replacement(home, fitted), days_out: 8) == "none"
   expect rule == broken_rule(before, state => {
-    state.carry_out(undo, Moment.epoch())
-    state.carry_out(:arrears(home, 5, 5), Moment.epoch())
+    state.undo_replacement(home, fitted)
+    state.set_arrears(home, 5, 5)
   })
 
   if each(true, false) {
     before.sell_to(fitted)
   } else {
-    before.carry_out(:replace(fitted, next_fitted), Moment.epoch())
+    before.replace_meter(fitted, next_fitted, Moment.epoch())
   }
 
   expect rule == broken_rule(before, state => {
@@ -271,21 +270,18 @@ test "the store refuses to undo a replacement after a sale or another, or to cha
 test "the store refuses to drop an account, except a spare meter's as it's fitted" {
   rule = dropping_rule
   var before = with_home()
-  before.carry_out(:register(spare), Moment.epoch())
+  before.register(spare, Moment.epoch())
   for (days_out, broken) in [(0, "none"), (8, rule)] {
-    expect broken == broken_rule(
-      before,
-      state => state.carry_out(:replace(home, spare), Moment.epoch()),
-      days_out,
-    )
+    expect broken
+      == broken_rule(before, state => state.replace_meter(home, spare, Moment.epoch()), days_out)
   }
 
   expect broken_rule(before, state => state.meters_by_household.remove(spare)) == rule
 
   match each("sold", "owing", "replaced") {
     "sold" => before.sell_to(spare)
-    "owing" => before.carry_out(:arrears(spare, 0.01, 0), Moment.epoch())
-    else => before.carry_out(:replace(spare, fitted), Moment.epoch())
+    "owing" => before.set_arrears(spare, 0.01, 0)
+    else => before.replace_meter(spare, fitted, Moment.epoch())
   }
 
   expect rule == broken_rule(before, state => {
@@ -298,7 +294,7 @@ test "the store refuses to drop an account, except a spare meter's as it's fitte
 test "the store refuses to forget that a number has had a sale" {
   rule = "a number is unsold only until its first sale"
   var before = with_home()
-  before.carry_out(:replace(home, fitted), Moment.epoch())
+  before.replace_meter(home, fitted, Moment.epoch())
   _ = before.quote("spaza", fitted, 10, Moment.epoch())
   expect rule == broken_rule(before, state => {
     _ = state.confirm("spaza", 1, Moment.epoch(), voucher)
@@ -311,22 +307,21 @@ test "the store refuses to forget that a number has had a sale" {
 test "the store refuses a replacement that loses or changes the account, or has a wrong clock" {
   rule = "a new meter gets the old one's account as it was"
   var before = with_home()
-  before.carry_out(:register(spare), Moment.epoch())
-  replace_home: SupplierCommand = :replace(home, fitted)
+  before.register(spare, Moment.epoch())
 
   for (days_out, broken) in [(7, "none"), (8, rule)] {
     expect broken
-      == broken_rule(before, state => state.carry_out(replace_home, Moment.epoch()), days_out)
+      == broken_rule(before, state => state.replace_meter(home, fitted, Moment.epoch()), days_out)
   }
 
   expect broken_rule(before, state => state.replacements.put(home, each(fitted, spare))) == rule
   expect rule == broken_rule(before, state => {
-    state.carry_out(replace_home, Moment.epoch())
+    state.replace_meter(home, fitted, Moment.epoch())
     state.households.put(fitted, spare)
   })
 
   expect rule == broken_rule(before, state => {
-    state.carry_out(replace_home, Moment.epoch())
-    state.carry_out(:arrears(fitted, 5, 5), Moment.epoch())
+    state.replace_meter(home, fitted, Moment.epoch())
+    state.set_arrears(fitted, 5, 5)
   })
 }

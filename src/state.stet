@@ -69,3 +69,9 @@ pub State is saved_state.Stored {
 }
 
 pub fn State.prices(self) -> Tariff { @tariff else fail Refusal.no_tariff }
+
+fn State.set_tariff(edit self, tariff: Tariff) {
+  claim identical(self, State { ..old self, tariff })
+
+  @tariff = tariff
+}

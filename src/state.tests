@@ -4,15 +4,15 @@ import ./samples { FewDays, home, Shop }
 const voucher: Voucher = "01234567890123456789"
 
 // The supplier sends TODAY.
-fn State.trust(edit self, now: Moment) { @carry_out(:today(local_date(now)), now) }
+fn State.trust(edit self, now: Moment) { @set_today(local_date(now), now) }
 
 // A State with one price, in which `home` has an allowance.
 fn with_home() -> State {
   var state = State {}
   state.trust(Moment.epoch())
-  state.carry_out(:tariff(Tariff { steps: [], top_price: 2 }), Moment.epoch())
-  state.carry_out(:register(home), Moment.epoch())
-  state.carry_out(:allowance(home, 50), Moment.epoch())
+  state.set_tariff(Tariff { steps: [], top_price: 2 })
+  state.register(home, Moment.epoch())
+  state.set_allowance(home, 50)
   state
 }
 
@@ -27,7 +27,7 @@ fn after_one_sale() -> State {
 test "a new sale moves the trusted date forward, and only TODAY moves it back" {
   var state = with_home()
   later = Moment.epoch() + 24h * 5
-  state.carry_out(:daily(home, 1), later)
+  state.set_daily_charge(home, 1, later)
   _ = state.quote("spaza", home, 10, later)
   expect state.trusted_date == local_date(Moment.epoch())
 
@@ -67,7 +67,7 @@ test "any order of commands agrees with a plain list of each vendor's sales" (
 ) {
   var state = with_home(), now = Moment.epoch(), sales = [List<Stage>(), List<Stage>()]
   var era = 0, confirmations = 0, is_allowance_due = true
-  state.carry_out(:arrears(home, 10_000, 10), now)
+  state.set_arrears(home, 10_000, 10)
 
   for step, action in actions {
     match action {

@@ -21,3 +21,15 @@ fn State.today(self, now: Moment) -> time.Date {
   @check_clock(now)
   local_date(now)
 }
+
+fn State.set_today(edit self, date: time.Date, now: Moment) {
+  // **TODAY** is saved just if it names the clock's date, and nothing else changes.
+  claim if date == local_date(now) {
+    succeeds and identical(self, State { ..old self, trusted_date: date })
+  } else {
+    fails Refusal.clock and identical(self, old self)
+  }
+
+  if date != local_date(now) { fail Refusal.clock }
+  @trusted_date = date
+}
