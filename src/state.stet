@@ -1,5 +1,15 @@
-// The saved data, and the changes that can be made to it.
-part history, households, ledger, privacy, replacements, rules, selling, supplier, trusted_date
+// The saved data. The module's parts have the changes that can be made to it, the rules that every
+// save keeps, and the proofs.
+part guarantees
+part history
+part households
+part ledger
+part privacy
+part replacements
+part rules
+part selling
+part supplier
+part trusted_date
 
 import time
 import server/saved_state
