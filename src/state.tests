@@ -162,13 +162,14 @@ type Street {
 
 fn numbered(i: FewMeters) -> MeterNumber { i.zero_pad(11) }
 
-fn Street.refusal_for(self, number: MeterNumber) -> Refusal? {
+// How a command that names the number is refused, unless it's in service.
+fn Street.lookup_refusal(self, number: MeterNumber) -> Refusal? {
   if @replaced_by.has(number) { return :replaced }
   if @live.has(number) { none } else { :unregistered }
 }
 
-fn Street.refusal_for_new(self, number: MeterNumber) -> Refusal? {
-  if @refusal_for(number) == Refusal.unregistered { none } else { :registered }
+fn Street.new_number_refusal(self, number: MeterNumber) -> Refusal? {
+  if @lookup_refusal(number) == Refusal.unregistered { none } else { :registered }
 }
 
 // Whether REGISTER added the number, and nobody would lose or gain anything if it were unused.
@@ -186,8 +187,8 @@ fn Street.move_account(edit self, from: MeterNumber, to: MeterNumber) {
 
 fn Street.replace(edit self, broken: MeterNumber, new: MeterNumber) -> Refusal? {
   if @replaced_by.get(broken) == new { return none }
-  if @refusal_for(broken) is some(refusal) { return refusal }
-  if new == broken or (@refusal_for_new(new) is not none and not @is_spare(new)) {
+  if @lookup_refusal(broken) is some(refusal) { return refusal }
+  if new == broken or (@new_number_refusal(new) is not none and not @is_spare(new)) {
     return :registered
   }
 
@@ -206,7 +207,7 @@ fn Street.unreplace(edit self, broken: MeterNumber, new: MeterNumber) -> Refusal
 }
 
 fn Street.confirm(edit self, quote: Quote, today: time.Date) -> Refusal? {
-  if @refusal_for(quote.meter) is some(refusal) { return refusal }
+  if @lookup_refusal(quote.meter) is some(refusal) { return refusal }
   var meter = @live.get(quote.meter) else panic("it's live")
   if meter.pay(flat_tariff, today, quote.bill.paid) != quote.bill { return :stale }
   @live[quote.meter] = meter
@@ -219,8 +220,8 @@ fn refusal_of(command: fn() fails Refusal) -> Refusal? {
   none
 }
 
-// The supplier sends a line.
-fn State.refusal_for(edit self, line: Str, now: Moment) -> Refusal? {
+// Carries out a line from the supplier, and returns its refusal if it had one.
+fn State.send_line(edit self, line: Str, now: Moment) -> Refusal? {
   refusal_of(() => {
     :supplier(command) = protocol.parse(line, :supplier) else panic("it's about a meter")
     @carry_out(command, now)
@@ -239,7 +240,7 @@ fn set_terms(
     "DAILY {number} {terms.charge}",
     "ARREARS {number} {terms.debt} {terms.share}",
   ] {
-    expect state.refusal_for(line, now) == street.refusal_for(number)
+    expect state.send_line(line, now) == street.lookup_refusal(number)
   }
 
   edit meter = street.live.get(number) else return
@@ -272,7 +273,7 @@ fn begin_sale(
 ) {
   _ = end_sale(edit state, edit street, vendor, now)
   paid = max(rands, 1)  // Less may be too little to buy anything.
-  expect street.refusal_for(number) == refusal_of(() => {
+  expect street.lookup_refusal(number) == refusal_of(() => {
     quote = state.quote(vendor, number, paid, now)
     expect quote.meter == number and quote.bill.paid == paid
   })
@@ -291,19 +292,19 @@ test "any order of replacements, terms and sales agrees with accounts that are m
     match job {
       :wait(_) => {}
       :register(i) => {
-        refusal = street.refusal_for_new(numbered(i))
-        expect state.refusal_for("REGISTER {numbered(i)}", now) == refusal
+        refusal = street.new_number_refusal(numbered(i))
+        expect state.send_line("REGISTER {numbered(i)}", now) == refusal
         if refusal is none { street.live[numbered(i)] = Meter(today) }
       }
-      :replace(i, j) => expect state.refusal_for("REPLACE {numbered(i)} {numbered(j)}", now)
+      :replace(i, j) => expect state.send_line("REPLACE {numbered(i)} {numbered(j)}", now)
         == street.replace(numbered(i), numbered(j))
-      :unreplace(i, j) => expect state.refusal_for("UNREPLACE {numbered(i)} {numbered(j)}", now)
+      :unreplace(i, j) => expect state.send_line("UNREPLACE {numbered(i)} {numbered(j)}", now)
         == street.unreplace(numbered(i), numbered(j))
       :unreplace_standing(which) => {
         standing = street.replaced_by.entry_list()
         if standing.is_empty() { continue }
         MapEntry { key: broken, value: new } = standing[Int(which) % standing.size]
-        expect state.refusal_for("UNREPLACE {broken} {new}", now) == street.unreplace(broken, new)
+        expect state.send_line("UNREPLACE {broken} {new}", now) == street.unreplace(broken, new)
       }
       :set_terms(i, terms) => set_terms(edit state, edit street, numbered(i), terms, now)
       :clear_terms(i, but) => {
@@ -326,7 +327,8 @@ test "any order of replacements, terms and sales agrees with accounts that are m
     }
 
     for i in 0..=4 {
-      expect refusal_of(() => { _ = state.meter(numbered(i)) }) == street.refusal_for(numbered(i))
+      expect refusal_of(() => { _ = state.meter(numbered(i)) })
+        == street.lookup_refusal(numbered(i))
     }
 
     for number, meter in street.live { expect state.meter(number) == meter }
