@@ -91,7 +91,7 @@ fn Session.respond(edit self, request: Request, vendors: Tokens) -> Text {
     vendor == old @name and request == :cash_up(number)
   }
 
-  claim before State.carry_out(_, command, _) { request == :supplier(command) }
+  claim before State.carry_out(_, command, _) { request == :setup(command) }
   claim before State.void(_, reference) { request == :void(reference) }
   claim before State.set_limit(_, vendor, limit, _) { request == :limit(vendor, limit) }
   claim before State.deposit(_, vendor, reference, amount, _) {
@@ -108,7 +108,7 @@ fn Session.respond(edit self, request: Request, vendors: Tokens) -> Text {
   // **A command is acknowledged** only if its change was made.
   claim if succeeds {
     match request {
-      :supplier(_) => State.carry_out returned _
+      :setup(_) => State.carry_out returned _
       :amount(_) => State.quote returned _
       :confirm(_) => State.confirm returned _
       :cancel(_) => State.cancel returned _
@@ -129,7 +129,7 @@ fn Session.respond(edit self, request: Request, vendors: Tokens) -> Text {
   }
 
   match request {
-    :supplier(command) => {
+    :setup(command) => {
       change((state, now) => state.carry_out(command, now))
       "OK Saved."
     }

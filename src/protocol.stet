@@ -8,14 +8,14 @@ import ./meter { MeterNumber }
 import ./refusal { Refusal }
 import ./sale { SaleNumber }
 import ./shift { CashupNumber }
-import ./state { SupplierCommand }
+import ./state { SetupCommand }
 import ./tariff { Step, Tariff }
 import ./vendor_account { Reference }
 
 pub type Role = vendor | supplier
 
 pub type Request =
-  | supplier(SupplierCommand)
+  | setup(SetupCommand)
   | meter(MeterNumber)
   | amount(Payment)
   | confirm(SaleNumber)
@@ -81,7 +81,7 @@ pub fn parse_sign_in(line: [u8]) -> (Role, Text)? {
 pub fn parse(line: [u8], role: Role) -> Request {
   // **Only the supplier** sets prices, terms and limits or records deposits, and only a vendor
   // sells.
-  claim if succeeds and result is :supplier(_) | :deposit(_, _, _) | :void(_) | :limit(_, _) {
+  claim if succeeds and result is :setup(_) | :deposit(_, _, _) | :void(_) | :limit(_, _) {
     role is :supplier
   }
 
@@ -108,21 +108,20 @@ pub fn parse(line: [u8], role: Role) -> Request {
     (:done, [number]) => :done(parse_sale(number))
     (:status, []) => :status
     (:prices, []) => :prices
-    (:today, [date]) => :supplier(:today(Date.parse(date) else fail Refusal.bad_date))
-    (:tariff, steps) => :supplier(:tariff(parse_tariff(steps) else fail Refusal.bad_tariff))
-    (:register, [number]) => :supplier(:register(parse_meter(number)))
-    (:replace, [broken, fitted]) => :supplier(:replace(parse_meter(broken), parse_meter(fitted)))
-    (:unreplace, [broken, fitted]) =>
-      :supplier(:unreplace(parse_meter(broken), parse_meter(fitted)))
+    (:today, [date]) => :setup(:today(Date.parse(date) else fail Refusal.bad_date))
+    (:tariff, steps) => :setup(:tariff(parse_tariff(steps) else fail Refusal.bad_tariff))
+    (:register, [number]) => :setup(:register(parse_meter(number)))
+    (:replace, [broken, fitted]) => :setup(:replace(parse_meter(broken), parse_meter(fitted)))
+    (:unreplace, [broken, fitted]) => :setup(:unreplace(parse_meter(broken), parse_meter(fitted)))
     (:allowance, [number, kwh]) =>
-      :supplier(:allowance(parse_meter(number), parse_kwh(kwh, Allowance.of, :bad_allowance)))
+      :setup(:allowance(parse_meter(number), parse_kwh(kwh, Allowance.of, :bad_allowance)))
     (:daily, [number, rands]) =>
-      :supplier(:daily(parse_meter(number), parse_rands(rands, DailyCharge.of, :bad_charge)))
+      :setup(:daily(parse_meter(number), parse_rands(rands, DailyCharge.of, :bad_charge)))
     (:charges, [number, rands]) => {
       owed = parse_rands(rands, Debt.of, :bad_owed)  // A bad figure is refused before a bad meter.
-      :supplier(:charges(parse_meter(number), owed))
+      :setup(:charges(parse_meter(number), owed))
     }
-    (:arrears, [number, rands, percent]) => :supplier(
+    (:arrears, [number, rands, percent]) => :setup(
       :arrears(
         parse_meter(number),
         parse_rands(rands, Debt.of, :bad_arrears),

@@ -10,7 +10,7 @@ test "a tariff that's malformed, out of range or doesn't rise is refused" {
 
 test "a tariff has at most ten prices" {
   nine_steps = List.filled_by(9, i => "{i + 1}@1").join(" ")
-  expect parse("TARIFF {nine_steps} 2", :supplier) is :supplier(:tariff(_))
+  expect parse("TARIFF {nine_steps} 2", :supplier) is :setup(:tariff(_))
   expect parse("TARIFF {nine_steps} 10@1 2", :supplier) fails :bad_tariff
 }
 
@@ -53,13 +53,12 @@ test "every value in range is read as it was written" (
 
   meter: MeterNumber = each("04123456789", "0412345678901")
   expect parse("METER {meter}", :vendor) == :meter(meter)
-  expect parse("REGISTER {meter}", :supplier) == :supplier(:register(meter))
-  expect parse("ALLOWANCE {meter} {kwh}", :supplier) == :supplier(:allowance(meter, kwh))
-  expect parse("DAILY {meter} {charge}", :supplier) == :supplier(:daily(meter, charge))
-  expect parse("ARREARS {meter} {debt} {share}", :supplier)
-    == :supplier(:arrears(meter, debt, share))
+  expect parse("REGISTER {meter}", :supplier) == :setup(:register(meter))
+  expect parse("ALLOWANCE {meter} {kwh}", :supplier) == :setup(:allowance(meter, kwh))
+  expect parse("DAILY {meter} {charge}", :supplier) == :setup(:daily(meter, charge))
+  expect parse("ARREARS {meter} {debt} {share}", :supplier) == :setup(:arrears(meter, debt, share))
   expect parse("TARIFF {step.up_to}@{step.price} 100", :supplier)
-    == :supplier(:tariff(Tariff { steps: [step], top_price: 100 }))
+    == :setup(:tariff(Tariff { steps: [step], top_price: 100 }))
 }
 
 test "a malformed term is refused, and never rounded or taken as zero" {
@@ -111,7 +110,7 @@ test "in every command, rands and kWh may have two digits after the point, and n
 test "a price has up to four places, and then any number of zeros" (price: Price, zeros: FewZeros) {
   word = "{price}{"0".repeat(zeros)}"
   expect parse("TARIFF 50@{word} {word}", :supplier)
-    == :supplier(:tariff(Tariff { steps: [Step { up_to: 50, price }], top_price: price }))
+    == :setup(:tariff(Tariff { steps: [Step { up_to: 50, price }], top_price: price }))
 }
 
 test "a meter number has 11 or 13 digits and nothing else" {
@@ -121,11 +120,11 @@ test "a meter number has 11 or 13 digits and nothing else" {
 
 test "REPLACE and UNREPLACE take the old meter's number and the new one's, only from the supplier" {
   (verb, command) = each(
-    ("REPLACE", SupplierCommand.replace("04123456789", "0412345678902")),
-    ("UNREPLACE", SupplierCommand.unreplace("04123456789", "0412345678902")),
+    ("REPLACE", SetupCommand.replace("04123456789", "0412345678902")),
+    ("UNREPLACE", SetupCommand.unreplace("04123456789", "0412345678902")),
   )
   line = "{verb.lower_ascii()} 04123456789 0412345678902"
-  expect parse(line, :supplier) == :supplier(command)
+  expect parse(line, :supplier) == :setup(command)
   expect parse(line, :vendor) fails :forbidden
   expect usages(:supplier).has("{verb} old new") and not usages(:vendor).has("{verb} old new")
 
@@ -140,7 +139,7 @@ test "REPLACE and UNREPLACE take the old meter's number and the new one's, only 
 
 test "CHARGES takes a meter and a figure in range, and only from the supplier" (owed: Debt) {
   line = "charges 04123456789 {owed}"
-  expect parse(line, :supplier) == :supplier(:charges("04123456789", owed))
+  expect parse(line, :supplier) == :setup(:charges("04123456789", owed))
   expect parse(line, :vendor) fails :forbidden
   expect usages(:supplier).has("CHARGES meter rands")
 
@@ -155,7 +154,7 @@ test "CHARGES takes a meter and a figure in range, and only from the supplier" (
 test "a blank line isn't a command" { expect parse(each("", " "), :vendor) fails :unknown }
 
 test "TODAY takes one real date, written as YYYY-MM-DD" (date: Date) {
-  expect parse("today {date}", :supplier) == :supplier(:today(date))
+  expect parse("today {date}", :supplier) == :setup(:today(date))
   expect parse("TODAY {date}", :vendor) fails :forbidden
   for words in ["", "{date} 12:00"] { expect parse("TODAY {words}", :supplier) fails :arguments }
 

@@ -8,7 +8,7 @@ part privacy
 part replacements
 part rules
 part selling
-part supplier
+part setup
 part trusted_date
 
 import time

@@ -223,7 +223,7 @@ fn refusal_of(command: fn() fails Refusal) -> Refusal? {
 // Carries out a line from the supplier, and returns its refusal if it had one.
 fn State.send_line(edit self, line: Str, now: Moment) -> Refusal? {
   refusal_of(() => {
-    :supplier(command) = protocol.parse(line, :supplier) else panic("it's about a meter")
+    :setup(command) = protocol.parse(line, :supplier) else panic("it's about a meter")
     @carry_out(command, now)
   })
 }

@@ -1,7 +1,9 @@
-// The supplier's commands. What each one promises is claimed on its method, beside its code.
+// The commands by which the supplier sets up the date, the prices and the meters. Its commands on
+// vendors' accounts are in ledger.stet. What each one promises is claimed on its method, beside its
+// code.
 part of state
 
-pub type SupplierCommand =
+pub type SetupCommand =
   | today(time.Date)
   | tariff(Tariff)
   | register(MeterNumber)
@@ -12,7 +14,7 @@ pub type SupplierCommand =
   | charges(MeterNumber, owed: Debt)
   | arrears(MeterNumber, Debt, Percent)
 
-pub fn State.carry_out(edit self, command: SupplierCommand, now: Moment) {
+pub fn State.carry_out(edit self, command: SetupCommand, now: Moment) {
   claim same as State.call_own_method
 
   match command {
@@ -28,9 +30,9 @@ pub fn State.carry_out(edit self, command: SupplierCommand, now: Moment) {
   }
 }
 
-// The spec for `carry_out`, which the server doesn't run. A method's claims hold of its command
-// only while that calls it with the same arguments, and does nothing else.
-fn State.call_own_method(edit self, command: SupplierCommand, now: Moment) {
+// The spec for `carry_out`, which the server doesn't run. The two are alike on purpose: a method's
+// claims hold of its command only if `carry_out` calls it with these arguments, and does no more.
+fn State.call_own_method(edit self, command: SetupCommand, now: Moment) {
   match command {
     :today(date) => @set_today(date, now)
     :tariff(tariff) => @set_tariff(tariff)
