@@ -1,50 +1,110 @@
 # Prepaid Electricity Counter
-A TCP server through which vendors sell prepaid electricity. It applies the supplier's monthly price steps, free allowances, daily charges and debt recovery, shows an itemized quote, and issues a voucher number once that's confirmed. It keeps each vendor's account of takings and deposits. NOTES.md has the rules that SPEC.md leaves open.
+This is a TCP server through which vendors, such as shops and garages, sell prepaid electricity for a South African supplier. A vendor selects a meter, enters an amount and gets an itemized quote, which says why the same money buys less late in the month. Confirming the quote issues a voucher number. The server also keeps each household's account, and what each vendor owes the supplier.
 
-## Running it
-    stet build
-    export VENDORS="spaza:$(openssl rand -hex 16)" SUPPLIERS="office:$(openssl rand -hex 16)"
-    echo "$VENDORS $SUPPLIERS"
-    tmp/main --listen 127.0.0.1:9000
+Any arrears take their agreed share of the whole payment, and daily charges are paid from the rest. What remains buys electricity, at prices that rise in steps through the month, and cents that can't buy another 0.1 kWh are change. A household may also have a free allowance each month. Days and months go by South African time, which is UTC+2.
 
-Each variable is a comma-separated list of `name:token`. No token may appear twice, in one list or across both. A vendor's sales and account are saved under its name, so its token can be changed. That name has to be one word, with no spaces, so that the supplier's commands can name it. Otherwise the server exits with status 2 before it listens. A former vendor whose name had a space stays in `BALANCE`, under that name. The connection isn't encrypted, so use a private network or a TLS tunnel.
+SPEC.md is the owner's brief. NOTES.md has the rules that must always hold, and the smaller ones that this page leaves out.
 
-The data goes in the folder that `DATA` names, or else in `data`. After the first start, set `DATA_THERE=1`, so that the server won't start empty if that folder is missing. Nothing backs it up, but you can copy it while the server is stopped. Going back to a copy forgets the sales since then, so their numbers, allowances and cheap units can be issued again. It also forgets later deposits, limits, cash-ups, replacements and corrections. An earlier version refuses to start on data that it can't keep in full, so don't count on going back to one.
+## Making a first sale
+Run these commands in one bash shell, from the project's folder. The first ones build the server and start it on an empty temporary folder, with one vendor and one supplier. The function `talk` connects, sends each of its arguments as a line, and prints the replies.
 
-## A sale
-Connect with any client that sends lines, such as `nc`. First the supplier sets things up, beginning with today's date in South Africa:
+```bash
+stet build
+vendor=$(openssl rand -hex 16) supplier=$(openssl rand -hex 16)
+VENDORS="spaza:$vendor" SUPPLIERS="office:$supplier" DATA=$(mktemp -d) tmp/main --listen 127.0.0.1:9000 &
+until (: < /dev/tcp/127.0.0.1/9000) 2> /dev/null; do sleep 0.1; done
+talk() { { printf '%s\n' "$@" QUIT >&3; cat <&3; } 3<> /dev/tcp/127.0.0.1/9000; }
+```
 
-    SUPPLIER <office's token>
-    TODAY 2027-01-09
-    TARIFF 50@2.10 350@2.65 3.80
-    REGISTER 04123456789
-    ALLOWANCE 04123456789 50
-    ARREARS 04123456789 300 25
+The supplier vouches for today's date, sets the prices, and registers a meter that gets 50 kWh free each month and owes R300. Each of those five commands gets `OK Saved.`
 
-Then a vendor signs in with `VENDOR <spaza's token>`, and sells. Lines with `>` are the vendor's.
+```bash
+talk "SUPPLIER $supplier" "TODAY $(TZ=SAST-2 date +%F)" "TARIFF 50@2.10 350@2.65 3.80" \
+  "REGISTER 04123456789" "ALLOWANCE 04123456789 50" "ARREARS 04123456789 300 25"
+```
 
-    > METER 04123456789
-    METER 04123456789
-    BOUGHT 0.0 kWh so far in 2027-01
-    ALLOWANCE 50.0 kWh a month, not yet issued
-    ARREARS R300.00 owed, at 25% of each payment
-    OK
-    > AMOUNT 200
-    QUOTE 1 for meter 04123456789
-    PAID       R200.00
-    ARREARS     R50.00  up to 25% of the payment, leaving R250.00 owed
-    ENERGY     R105.00  50.0 kWh at R2.1000
-    ENERGY      R44.79  16.9 kWh at R2.6500
-    CHANGE       R0.21  to hand back
-    FREE         R0.00  50.0 kWh allowance for 2027-01
-    UNITS 116.9 kWh
-    OK CONFIRM 1 or CANCEL 1
+The vendor sells R200 of electricity. Your dates, times and voucher will differ from those shown.
 
-`CONFIRM 1` returns the same items as a `RECEIPT`, with a line such as `VOUCHER 8536 7289 3613 3480 9346`, and `DONE 1` ends the sale. The next R200 that month buys less, and its quote says why:
+```bash
+talk "VENDOR $vendor" "METER 04123456789" "AMOUNT 200" "CONFIRM 1" "DONE 1"
+```
+```text
+OK Prepaid electricity counter. Sign in with VENDOR and your token.
+HELLO spaza
+OK Select a METER, and then enter an AMOUNT.
+METER 04123456789
+BOUGHT 0.0 kWh so far in 2027-01
+ALLOWANCE 50.0 kWh a month, not yet issued
+ARREARS R300.00 owed, at 25% of each payment
+OK
+QUOTE 1 for meter 04123456789
+PAID       R200.00
+ARREARS     R50.00  up to 25% of the payment, leaving R250.00 owed
+ENERGY     R105.00  50.0 kWh at R2.1000
+ENERGY      R44.79  16.9 kWh at R2.6500
+CHANGE       R0.21  to hand back
+FREE         R0.00  50.0 kWh allowance for 2027-01
+UNITS 116.9 kWh
+OK CONFIRM 1 or CANCEL 1
+RECEIPT 1 for meter 04123456789 on 2027-01-09 12:00
+PAID       R200.00
+ARREARS     R50.00  up to 25% of the payment, leaving R250.00 owed
+ENERGY     R105.00  50.0 kWh at R2.1000
+ENERGY      R44.79  16.9 kWh at R2.6500
+CHANGE       R0.21  to hand back
+FREE         R0.00  50.0 kWh allowance for 2027-01
+UNITS 116.9 kWh
+VOUCHER 8536 7289 3613 3480 9346
+OK Hand over the receipt, and then send DONE 1
+OK Sale 1 is finished.
+OK Goodbye.
+```
 
-    NOTE Prices rise in steps, and this meter had already bought 66.9 kWh in 2027-01.
-    NOTE R150.00 buys 56.6 kWh now, and 66.9 kWh when the steps start again on the 1st.
-    NOTE This meter has already had its free allowance for 2027-01.
+The next R200 that month buys less, and its quote says why.
+
+```bash
+talk "VENDOR $vendor" "METER 04123456789" "AMOUNT 200" "CANCEL 2" | grep NOTE
+```
+```text
+NOTE Prices rise in steps, and this meter had already bought 66.9 kWh in 2027-01.
+NOTE R150.00 buys 56.6 kWh now, and 66.9 kWh when the steps start again on the 1st.
+NOTE This meter has already had its free allowance for 2027-01.
+```
+
+Last, the vendor cashes up and looks at what it owes, and you stop the server.
+
+```bash
+talk "VENDOR $vendor" "CASHUP 1" BALANCE | grep -v -e ^OK -e ^HELLO
+kill $!
+```
+```text
+CASHUP 1 for spaza
+SALES 1
+FIRST sale 1 on 2027-01-09 12:00
+LAST sale 1 on 2027-01-09 12:00
+PAID R200.00
+ARREARS R50.00
+CHARGES R0.00
+ENERGY R149.79 for 66.9 kWh
+CHANGE R0.21
+FREE 50.0 kWh, allowances 1
+TAKEN R199.79
+ACCOUNT spaza taken R199.79, deposited R0.00, owes R199.79, limit none, cash-ups 1
+```
+
+## Running it for real
+**Callers.** `VENDORS` and `SUPPLIERS` are each a comma-separated list of `name:token`. Any client that sends lines can connect, and signs in with `VENDOR token` or `SUPPLIER token`. The connection isn't encrypted, so use a private network or a TLS tunnel.
+- No token may appear twice, in one list or across both. A vendor's name has to be one word, so that the supplier's commands can name it, or the server exits with status 2 before it listens.
+- Nobody can sign in with a token that has a space in it, and the server doesn't warn of one.
+- A vendor's sales and account are saved under its name, so its token can be changed. One name twice in `VENDORS` is one vendor with two tokens.
+- A vendor should finish its sale, cash up and settle before it's removed or renamed. Nobody else can fetch its voucher or close its shift, and a new name starts with no debt and no limit.
+- A former vendor whose name had a space stays in `BALANCE`, but no command can name it, so its account can't be settled.
+
+**Data.** The data goes in the folder that `DATA` names, or else in `data`. After the first start, set `DATA_THERE=1`, so that the server won't start empty if that folder is missing. Nothing backs it up, but you can copy it while the server is stopped.
+- Going back to a copy forgets the sales since then, so their numbers, allowances and cheap units can be issued again. It also forgets later deposits, limits, cash-ups, replacements and corrections.
+- A log that's cut short after a crash, as by an incomplete copy, opens without its later sales.
+- A restored copy keeps whatever file modes it was given, and has vouchers in it. So make sure that other users can't read it.
+- An earlier version refuses to start on data that it can't keep in full, so don't count on going back to one.
 
 ## Commands
 The greeting and every reply end with a line that begins with `OK` or `ERR word`. src/refusal.stet lists the words. A refused request saves nothing, but after `ERR down` or no reply, a change may or may not have been saved.
@@ -96,29 +156,12 @@ While the unfinished sale has a voucher for a number that stands replaced, signi
 **A mistyped daily charge.** Put the rate right with `DAILY`, and what's owed with `CHARGES`, which first brings the account up to date. It gets `ERR bad_owed` for a bad figure, then the same refusals as `DAILY` for the meter and the clock, and last `ERR too_much` if the figure is more than is owed.
 
 **A vendor's account.** A sale's takings are what was paid, less its change, and count when it's first confirmed. A vendor owes its takings, less its deposits, or is `ahead` if those are more. Sales that a version without `BALANCE` confirmed count nowhere.
-
-    ACCOUNT spaza taken R599.50, deposited R500.00, owes R99.50, limit R600.00, cash-ups 1
-
 - The vendors are those in `VENDORS`, and any former ones who ever had a counted sale, a deposit, a limit or a cash-up. Names match exactly.
 - A reference is 1 to 32 ASCII letters, digits or hyphens, ignoring case. It belongs to one deposit, among all vendors.
 - Nobody has a limit until the supplier sets one. `AMOUNT` and a first `CONFIRM` then get `ERR credit` if the takings would leave the vendor owing more, and nothing else is wrong. The meter stays selected, or the quote open, so it can be tried again after a deposit. A sale with no takings is never refused for this.
 - `LIMIT` and `VOID` may leave a vendor over its limit, which undoes no sale.
 
 **Cash-ups.** Each vendor's are numbered from 1. One totals the sales since the last, and doesn't change what's owed. A shift can't be closed during an unfinished sale. An empty one can, and has no `FIRST` or `LAST` line.
-
-    > CASHUP 1
-    CASHUP 1 for spaza
-    SALES 3
-    FIRST sale 1 on 2027-01-09 12:00
-    LAST sale 4 on 2027-02-01 12:00
-    PAID R600.00
-    ARREARS R0.00
-    CHARGES R80.50
-    ENERGY R519.00 for 216.6 kWh
-    CHANGE R0.50
-    FREE 100.0 kWh, allowances 2
-    TAKEN R599.50
-    OK
 
 **Connections.** A vendor may have 20 signed in at once. A further sign-in gets `ERR busy` and is closed, and the first 20 and any unfinished sale are untouched. A place is freed whenever a connection ends, which takes up to 15 minutes if the till vanishes without closing it. The supplier has no such limit.
 
