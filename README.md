@@ -167,96 +167,38 @@ While the unfinished sale has a voucher for a number that stands replaced, signi
 
 **A wrong clock.** The server saves a trusted date, which `TODAY` sets and each newly confirmed sale moves forward to the clock's date. New data has none, and nor does data from a version without `TODAY`. While there's none, or the clock's date is more than 7 days before or after it, `METER`, `AMOUNT`, a first `CONFIRM`, `REGISTER`, a first `REPLACE`, `DAILY` and `CHARGES` get `ERR clock`, and everything else still works. The supplier then checks the clock, and sends `TODAY` with the date from a calendar, not from the server. This has limits:
 - An error of 7 days or less goes unnoticed, and a sale then moves the trusted date with it.
-- `DAILY` and `CHARGES` bring an account up to the clock's date. If a fast clock is then set back, those days are owed early, though none is charged twice.
+- `DAILY` and `CHARGES` bring an account up to the clock's date. If a fast clock is then set back, those days are owed early, though none is charged twice. So `CHARGES` is sure to raise nothing only from the clock's date on.
 - Over 7 days without a sale needs `TODAY` again.
 - No account's date or month is corrected afterwards.
 
 ## What's proved
-**How a payment is divided up** (src/meter.stet, src/tariff.stet and src/splitting.stet):
-- Arrears, daily charges, electricity and change add up to exactly what was paid.
-- The money for electricity buys as many tenths of a kWh as it can, at the steps that the month has reached. There's one line for each step, with that step's own price, energy and cost.
-- The note that explains a late purchase compares it with what the same money for electricity would buy at the start of a month.
-- A meter's allowance is given in full, and only in a later month than the last one that had it.
-- The note that the allowance has been used is due just when the account has had it that month, and never beside free units.
-- While the prices and the meter's terms stay the same, any number of payments in a month get no more electricity than one payment of their total on the first one's day.
-- Arrears take the agreed share, rounded up to a cent, or what's owed if that's less.
-- A payment adds one daily charge for each day since the account was last brought up to date, and buys electricity only once those are all paid. It never changes the supplier's terms.
+The compiler proves these rules for every input. A sentence that's marked † is proved only for data that began empty under this version, and isn't checked at startup.
 
-**What each command does** (src/state.stet, src/households.stet and src/ledger.stet):
-- A quote is worked out from the meter's saved account, and changes only that vendor's sales. It's given just when all of these hold:
-  - The vendor has no unfinished sale, and any takings would leave it within its limit.
-  - The meter exists and hasn't been replaced, the prices are set, and the clock is trusted.
-  - The payment buys or pays something, or collects the allowance.
-- A first confirmation is accepted unless, in this order, its meter has been replaced or is no longer in use, the clock isn't trusted, the quote is no longer exactly right, or its takings would leave the vendor over its limit. An earlier version's quote may lack the note about the allowance.
-- A confirmation issues just what that vendor was quoted, with a voucher if there are any units. It saves the meter's new account and the vendor's, and changes no other meter, and no other vendor's sales or account.
-- Repeating a confirmation returns the saved receipt, whatever the clock says, and changes nothing.
-- `CANCEL` and `DONE` end only the sale that they name. Only a confirmed sale can be finished, and only an unconfirmed one canceled.
-- A supplier's command sets what it names, and changes nothing else, except that `DAILY` and `CHARGES` first bring that account up to date.
-- `CHARGES` is accepted just when the meter is in service, the clock is trusted and the figure is at most what's owed. No meter then owes more than it would have, on that day or any later one.
-- `REPLACE` accepts a repeat without changing anything. Any other is accepted just when the old number is in service, the new one is unused or spare and the clock is trusted. It changes which number leads to the account, and drops a spare meter's empty one. It changes no other account, and no receipt or sale.
-- `UNREPLACE` is accepted just when that replacement stands, and the new number hasn't been replaced or had a sale. It changes no account, receipt or sale.
-- A number counts as having had no sale only from its `REGISTER` or `REPLACE` until the first sale to it, or to a meter that took over its own account.
-- A vendor's warning is due just when its unfinished sale has a voucher for a number that stands replaced.
-- A replaced number gets `ERR replaced` when its account is looked up or its terms are set, and no number that's in service or stands replaced can be registered.
-- `DEPOSIT` records a new reference, accepts an exact repeat of a deposit that stands without changing anything, and refuses any other use. `VOID` undoes a deposit once. `LIMIT` can be set whatever is owed.
-- A vendor's `CASHUP` repeats a closed one, or closes the shift just when it has the next number and no sale is unfinished. That doesn't change what's owed. The supplier's `CASHUP` only reads a closed one.
-- The supplier's list of vendors is in order, and has just those who can sign in or have a saved account. Any other name gets `ERR no_vendor`.
-- Looking a meter up gives its saved account, brought up to the clock's date.
-- While the clock isn't trusted, looking a meter up, `REGISTER`, `DAILY` and `CHARGES` are refused, and `TARIFF`, `ALLOWANCE`, `ARREARS` and `UNREPLACE` still work.
-- The clock is trusted just when there's a trusted date, and its own is at most 7 days from that. `TODAY` sets the trusted date just when it names the clock's date, a new sale moves it forward to the clock's, and nothing else changes it.
-- Quotes, confirmations and the supplier's commands go by the date in South Africa.
+- **Every cent.** Arrears, daily charges, electricity and change add up to exactly what was paid. Arrears take their agreed share, rounded up to a cent, or what's owed if that's less. Each day is charged once, and the rest buys all the electricity that it can, at the steps that the month has reached.
+- **The allowance.** It's given in full, and only in a later month than the last one that had it. At most one of a household's receipts for a month has it, whichever of its meters they're for.†
+- **Splitting a purchase.** While the prices and the terms stay the same, several payments in a month get no more electricity than one payment of their total on the first one's day. No household is sold the same part of a step twice in a month.†
+- **Vouchers.** A first confirmation issues just what that vendor was quoted, and only while that's still exactly right. Repeating it returns the saved receipt, and no receipt is ever changed. Each digit of a voucher is drawn at random, so only chance keeps two from being equal.
+- **Unfinished sales.** A vendor's next sale begins only once its last has ended. A new quote can be confirmed at once, and any unfinished sale can be resolved, whatever the clock says.†
+- **The clock.** No account's date, daily charges or month is moved by a clock that's more than 7 days from the trusted date.
+- **The supplier's commands.** Each changes only what it names, except that `DAILY` and `CHARGES` first bring the account up to date. After `CHARGES`, no meter owes more than it would have, from the clock's date on.
+- **Replacements.** No voucher is issued for a number that stands replaced, and a replacement can't be undone after a sale to the new number. Making or undoing one gives the number that comes into service just the account that the other had, and a spare meter that takes over owed nothing.†
+- **Vendors' accounts.** Each new sale and deposit is counted once, no takings leave a vendor over its limit, and a closed cash-up never changes. A vendor owes exactly its receipts' takings, less its deposits that stand, and its cash-ups and open shift add up to those takings.†
+- **Callers.** A vendor can't use the supplier's commands, sells only under its own name, and has at most 20 places for connections. Other vendors' sales and accounts make no difference to its answers, except through the meters and the trusted date, which all vendors share. That doesn't cover timing.
 
-**Every save, whichever command makes it** (`State.rules`). These are also checked at run time, before each save:
-- No receipt is changed or removed. A new one is the vendor's open quote, and its units are counted on its meter in the same save.
-- No meter's account is removed, except a spare one's as it takes over another. Its date never goes back, and it never forgets the month's purchases or an allowance.
-- Unless the clock is trusted, no meter is registered or replaced, and none has its date, its daily charges, or its month's purchases or use of the allowance changed. A date only ever moves to the clock's.
-- A vendor's next sale begins only once the last has ended, and takes the next number.
-- No new receipt, and so no new voucher, is issued for a number while it stands replaced.
-- A replacement gives an unused or spare number the household's account. It changes only by being undone, while the new number hasn't been replaced or had a sale. Both saves leave the account as it was.
-- A number that gets a receipt counts as having had a sale, and that's never forgotten while it's in use.
-- A vendor's takings go up by those of each new receipt, and change in no other way. New takings never leave it owing more than its limit.
-- A vendor's deposits move by just what's recorded or voided. A deposit is never removed, and changes only by being voided.
-- A new sale is added to its vendor's open shift, which otherwise changes only by becoming the next cash-up. No cash-up is changed or removed.
+The rules in src/rules.stet are also checked before every save, on any data, and the store refuses a second allowance in a month for one meter number. `stet prove --list-claims` lists every claim in full.
 
-**The whole history, if the data began empty under this version** (src/history.stet). For data that was carried over from an earlier version, these aren't proved, or checked at startup:
-- No two numbers that are in service share an account.
-- After a replacement, the new number has just the account that the old one would have had, on any date. No third number is affected.
-- A spare meter that takes over an account owed nothing, and had no receipt.
-- After `UNREPLACE`, the old number has just the account that the new one would have had, on any date, and the new one is unused. No third number is affected.
-- Of all the receipts for one household and month, from any vendors and for any of its meters, at most one has the allowance, and no two were sold the same part of a step.
-- The voucher in an unfinished sale is the one on its saved receipt. A new quote can be confirmed at once, and any unfinished sale can be resolved, whatever the clock says.
-- A vendor owes exactly the takings on all its receipts, less all its deposits that stand. Its cash-ups and its open shift add up to those same takings.
-
-On any data, a second allowance in a month for the same meter number is also refused at run time.
-
-**Callers** (src/protocol.stet, src/dialogue.stet, src/places.stet, src/sale.stet and src/privacy.stet):
-- A vendor's line is never carried out as a supplier's command, nor a supplier's as a sale or the closing of a shift, and no line changes a connection's name or role.
-- A connection sells only under its own name. Its `AMOUNT` quotes for the meter that its latest `METER` selected. Its `CONFIRM` goes by the sale's number alone, so it can confirm a quote that the same vendor got on another connection, for another meter.
-- After a line that isn't understood, no meter is selected, unless it was refused as a bad amount.
-- A vendor's `BALANCE` and `CASHUP` look up only its own name.
-- A command that makes a change is acknowledged only if it was carried out.
-- Each vendor has 20 places for connections. Every one that's signed in holds a place, and the supplier's need none. A place is given just when one is free, and freeing one frees no other.
-- Each of a voucher's 20 digits is a new random draw from all ten. That no two vouchers are equal rests on chance alone.
-- Another vendor's sales, vouchers, account and cash-ups make no difference to the quote, receipt, status, warning, balance, cash-up or refusal that a vendor gets, except through the meter's account and whether it's in service, which any vendor may look up, and the trusted date. This doesn't cover timing.
-
-### Where the proofs stop
+The proofs have these limits:
 - They cover calls that return, and assume that the store and the random numbers work as documented. A command that's accepted can still fail to be saved.
-- Apart from the rules about roles and lines that aren't understood, they begin once a line has been read as a command, and end before its reply is printed.
+- Apart from the rules about roles, they begin once a line has been read as a command, and end before its reply is printed.
 - They take a trusted clock as right. A meter that was saved under a later date goes by that date, so nothing proves that its steps and allowance start again each real month.
 
-### Only tested
-- Signing in, including the name and the role that a token gets.
-- Refusing to start if a vendor's name isn't one word.
-- Reading a line: which command it is, and its figures, meter numbers, names and references.
-- Printing quotes, receipts, their notes, vouchers, accounts and cash-ups.
-- That `METER` looks up the number that it was given, and shows that account or its refusal.
-- That signing in and `STATUS` show an unfinished sale and any warning that's due, and that `METER` is refused during one.
-- Adding up a cash-up's lines other than `TAKEN`, and finding its first and last sales.
-- That the supplier's commands are given the right list of who can sign in, and that its `BALANCE` lists each vendor once, with that vendor's own account.
-- That a place is freed when its connection ends, and not before.
-- That each command is given the current time.
-- Which word a refusal has, and which comes first, except as stated above.
-- Opening an earlier version's data, repeating its receipts word for word, and counting its numbers as having had a sale.
-- That a change is on disk before its reply, and that the reply is sent before the next line is carried out.
-- Vendors and the supplier acting at once, and surviving crashes, power failures and a bad disk.
-- That other users of the machine can't read the saved data.
+## What's only tested
+`stet test --scripts` runs the tests. They are all that checks the following:
+- The server checks its settings, gives each token its name and role, and frees a place when its connection ends, and not before.
+- It reads each line as the right command, with the right figures, and gives that command the current time and the right list of vendors.
+- It prints quotes, receipts, notes, accounts and cash-ups correctly, and adds up a cash-up's lines other than `TAKEN`.
+- `METER` shows the meter that it named, or is refused during a sale. Signing in and `STATUS` show an unfinished sale and any warning, and the supplier's `BALANCE` lists each vendor once.
+- Each refusal has the right word, and comes in the right order. Only some of that is proved.
+- An earlier version's data opens, its receipts are repeated word for word, and its numbers count as having had a sale.
+- A change is on disk before its reply, which is sent before the next line is carried out. Other users of the machine can't read the files that the server creates.
+- The rules survive callers who act at once, crashes, power failures and a bad disk.
