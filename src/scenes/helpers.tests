@@ -174,10 +174,12 @@ pub fn confirm_during(request: Str) -> (Text, Text) {
 
 // ## Looking accounts up
 
+// The kWh that METER shows `home` to have bought this month, such as "50.0".
 pub fn bought(connection: Str) -> Text {
   field(send(connection, "METER {home}"), "BOUGHT").cut(' ').0
 }
 
+// The daily charges that METER shows to be owed, such as "R3.50".
 pub fn charges_shown(meter: Str) -> Text {
   field(send("office", "METER {meter}"), "CHARGES").cut(' ').0
 }

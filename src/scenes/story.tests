@@ -416,7 +416,7 @@ fn correct_mistyped_charge() -> Text {
   for _ in 0..2 { expect is_saved("CHARGES {meter_f} 24.50") }
   expect quote("garage", "200", meter_f).starts_with("QUOTE")
   receipt = send("garage", "CONFIRM 5")
-  expect receipt.lines()[1..7].join("\n") == """
+  expect items(receipt) == """
     PAID       R200.00
     CHARGES     R24.50  daily charges, leaving R0.00 owed
     ENERGY      R17.01  8.1 kWh at R2.1000

@@ -4,8 +4,8 @@ import ../amounts { DailyCharge, Rand }
 import ../main { with_server }
 import ../samples { FewDays, home, neighbor, Sum }
 import ./helpers {
-  added, allowance_note, balance, bought, confirm_during, connect, field, is_saved, lose_power,
-  notes, outcome, pass_days, quote, save, sell, send, trust_clock, with_shop,
+  added, allowance_note, balance, bought, charges_shown, confirm_during, connect, field, is_saved,
+  lose_power, notes, outcome, pass_days, quote, save, sell, send, trust_clock, with_shop,
 }
 
 with scenarios
@@ -293,8 +293,7 @@ test "when charges are corrected during a confirmation, what was paid off is nev
     move_clock(24h)
     _ = quote("spaza", "100")
     (confirm, correction) = confirm_during("CHARGES {home} 5")
-    owed = field(send("office", "METER {home}"), "CHARGES")
-    expect (confirm, correction, owed.cut(' ').0) is ("OK", "too_much", "R0.00")
+    expect (confirm, correction, charges_shown(home)) is ("OK", "too_much", "R0.00")
       | ("stale", "OK", "R5.00")
   })
 }
