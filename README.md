@@ -123,7 +123,7 @@ The greeting and every reply end with a line that begins with `OK` or `ERR word`
 | | `REPLACE old new` | Moves a household to a new meter, which needs no `REGISTER`. Repeating it changes nothing. |
 | | `UNREPLACE old new` | Undoes a replacement, unless there has been a sale to the new number. |
 | | `ALLOWANCE meter kWh` | Sets what's free each month. |
-| | `DAILY meter rands` | Sets the daily charge, from tomorrow. |
+| | `DAILY meter rands` | Sets the daily charge, from tomorrow. The days so far stay at the old rate. |
 | | `CHARGES meter rands` | Lowers the unpaid daily charges to that figure, from 0 to R10,000,000. |
 | | `ARREARS meter rands percent` | Sets the debt, and the share of each payment that recovers it. |
 | | `DEPOSIT vendor reference rands` | Records R0.01 to R10,000,000 that a vendor has paid in. Repeating it changes nothing. |
@@ -193,7 +193,7 @@ The proofs have these limits:
 - They take a trusted clock as right. A meter that was saved under a later date goes by that date, so nothing proves that its steps and allowance start again each real month.
 
 ## What's only tested
-`stet test --scripts` runs the tests. They are all that checks the following:
+Only the tests check what follows. `stet test --scripts` runs them, along with this page's example.
 - The server checks its settings, gives each token its name and role, and frees a place when its connection ends, and not before.
 - It reads each line as the right command, with the right figures, and gives that command the current time and the right list of vendors.
 - It prints quotes, receipts, notes, accounts and cash-ups correctly, and adds up a cash-up's lines other than `TAKEN`.
